@@ -4,7 +4,7 @@ import gpu
 import graphics
 import shading { vec2 }
 import ./draw/camera { Camera }
-import ./draw/scene
+import ./draw/scene { Scene }
 
 var screen: HTMLCanvasElement? = none
 var has_gpu: Bool? = none
@@ -25,6 +25,7 @@ task find_gpu {
 task play {
   run while @has_gpu == true and @screen is some(canvas)
 
+  scene = Scene()
   var camera = Camera()
   loop {
     now = await Window.next_frame()

@@ -6,10 +6,10 @@ import ./shot { Shot }
 const deep_water = srgb(0x0d3338)
 const clear_water = srgb(0x1f6662)
 const shallows = srgb(0x5f9478)
-const sky = srgb(0xa9d6d8)
+const sky = srgb(0x6fd0d6)
 const foam = srgb(0xf0f2df)
 const wet_sand = srgb(0x6b5b42)
-const dry_sand = srgb(0xb39a70)
+const dry_sand = srgb(0xa8926c)
 
 pub fn color_at(at: Vec2, shot: Shot) -> Rgb {
   inland = at.y - land.waterline(at.x)
@@ -34,7 +34,7 @@ fn water(at: Vec2, offshore: F32, time: F32) -> Rgb {
   sunlit = bed * (1 + caustics(bent, time) * (0.2 + banks * banks * 0.8 + shallowness * 0.6))
 
   clouds = noise((at + ripple * 5) * vec2(0.022, 0.04) + vec2(time * 0.012, 7))
-  sunlit.mix(sky, smoothstep(0.5, 0.95, clouds) * 0.1)
+  sunlit.mix(sky, smoothstep(0.5, 0.95, clouds) * 0.09)
 }
 
 // The net of bright lines that ripples throw on the bottom.

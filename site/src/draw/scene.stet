@@ -1,16 +1,32 @@
 // Draws the marsh, from the water up.
 import browser
+import gpu
 import graphics { Frame }
 import shading { black }
 import ./camera { Camera }
 import ./ground
+import ./lilies { Lilies }
+import ./nests { Nests }
+import ./reeds
 import ./shot { Shot }
+import ./stroke { Stroke }
 
-pub fn draw(canvas: HTMLCanvasElement, camera: Camera, time: F32) {
+// All that's kept on the GPU. It can be made again at any time.
+pub type Scene { lilies: Lilies, reeds: gpu.Buffer<Stroke>, nests: Nests }
+
+pub fn Scene.new() -> Scene {
+  Scene { lilies: Lilies(), reeds: gpu.Buffer.of(reeds.grow()), nests: Nests() }
+}
+
+pub fn Scene.draw(self, canvas: HTMLCanvasElement, camera: Camera, time: F32) {
   frame = Frame.new(canvas)
   shot = Shot { time, pixel: camera.view().size.y / F32(frame.height) }
   frame.render_to_screen(black, (edit pass) => {
     pass.camera = camera.view()
     pass.fill(pixel => ground.color_at(pixel.position_2d(), shot))
+    @lilies.draw(edit pass, shot)
+    stroke.draw_shadows(edit pass, @reeds, shot, 0.3)
+    stroke.draw(edit pass, @reeds, shot)
+    @nests.draw(edit pass, shot)
   })
 }

@@ -1,10 +1,46 @@
 // Where things are. The marsh is seen from above, with y running down toward the shore.
-import shading { Vec2, noise, sin, vec2 }
+import math { tau }
+import shading { Vec2, direction, noise, random, sin, vec2 }
+import ../rules/ledger { NestId, Seat }
 
 // The part of the world that the first screen shows.
 pub const size = vec2(160, 100)
 
+pub const nest_radius: F32 = 7.5
+
+// Half of an egg's length.
+pub const egg_size: F32 = 2.55
+
 // The y at which the water meets the shore.
 pub fn waterline(x: F32) -> F32 {
   71.5 + sin(x * 0.055 + 1) * 0.9 + noise(vec2(x * 0.13, 3)) * 1.6
+}
+
+// Nests are numbered from left to right, and no two are directly above one another.
+pub fn column(nest: NestId) -> F32 { 15.5 + F32(nest) * 7.9 }
+
+pub fn nest_at(nest: NestId) -> Vec2 {
+  row = F32((nest + 2) % 3)
+  vec2(column(nest) + random(nest + 70) * 3 - 3.5, 17 + row * 20 + random(nest + 31) * 6)
+}
+
+// The direction from the middle of a nest to one of its seats.
+pub fn seat_angle(seat: Seat) -> F32 {
+  (F32(seat) / F32(ledger.clutch_size) + random(ledger.nest_of(seat))) * tau
+}
+
+pub fn seat_at(seat: Seat) -> Vec2 {
+  nest_at(ledger.nest_of(seat)) + direction(seat_angle(seat)) * 2.85
+}
+
+pub fn nest_under(at: Vec2) -> NestId? {
+  for nest in 0..ledger.nest_count {
+    if (nest_at(nest) - at).length() < nest_radius { return nest }
+  }
+
+  none
+}
+
+pub fn seat_under(at: Vec2) -> Seat? {
+  ledger.seats_in(try nest_under(at)).min_by(seat => (seat_at(seat) - at).length())
 }
