@@ -5,9 +5,17 @@ import graphics
 import shading { vec2 }
 import ./draw/camera { Camera }
 import ./draw/scene { Scene }
+import ./marsh/marsh { Marsh }
 
+var marsh = Marsh(choose_seed())
 var screen: HTMLCanvasElement? = none
 var has_gpu: Bool? = none
+
+// Each visit gets a new marsh, unless the address asks for one, as in /?seed=7.
+fn choose_seed() -> Int {
+  (_, asked) = Window.address().cut_text("?seed=")
+  asked?.to_int() else Random.below(1_000_000)
+}
 
 // A browser may take its GPU away, as after a long sleep, and then have none for a while.
 task find_gpu {
@@ -25,13 +33,16 @@ task find_gpu {
 task play {
   run while @has_gpu == true and @screen is some(canvas)
 
-  scene = Scene()
-  var camera = Camera()
+  var scene = Scene(), camera = Camera(), last_frame = await Window.next_frame()
   loop {
     now = await Window.next_frame()
+
+    // A hidden tab gets no frames, so the gap is limited.
+    @marsh.run_for(min(now - last_frame, 250.0) / 1000.0)
+    last_frame = now
     graphics.resize_to_display(canvas)
     camera.resize(vec2(F32(canvas.client_width), F32(canvas.client_height)))
-    scene.draw(canvas, camera, F32(now / 1000.0))
+    scene.draw(canvas, @marsh, camera, F32(now / 1000.0))
   }
 }
 

@@ -1,26 +1,16 @@
-import shading { Vec2, direction, vec2 }
-import test_tabs { BrowserTab, TestColor, css, open_blank_tab, open_tab, wait }
+import shading { direction, vec2 }
+import test_tabs { open_tab }
+import ./draw/clutches
 import ./marsh/land
+import ./rules/ledger
+import ./visit { Visit, resembles }
 
 with test_tabs
 
-// At this size, the first screen has five pixels for each of the world's units.
-fn open_marsh() -> BrowserTab {
-  tab = open_blank_tab()
-  tab.add_gpu()
-  tab.resize(800, 500)
-  tab.visit("/")
-  wait(50ms)
-  tab
-}
-
-fn color_at(tab: BrowserTab, at: Vec2) -> TestColor {
-  tab.color_at(css(".marsh"), F64(at.x) * 5, F64(at.y) * 5)
-}
-
 test "there's water above the shore, and sand below it" {
-  tab = open_marsh()
-  (water, sand) = (color_at(tab, vec2(146, 60)), color_at(tab, vec2(146, 76)))
+  set_time_limit(2m)
+  visit = Visit(0.25)
+  (water, sand) = (visit.color_at(vec2(146, 60)), visit.color_at(vec2(146, 76)))
   expect water.g > water.r and water.b > water.r
   expect sand.r > sand.g > sand.b > 60
 }
@@ -29,16 +19,41 @@ test "a browser with no GPU is told so" {
   expect open_tab("/").is_visible("This page needs a browser that has WebGPU.")
 }
 
-// How many of forty places on a circle have a color that passes the test.
-fn count_around(tab: BrowserTab, at: Vec2, radius: F32, passes: fn(TestColor) -> Bool) -> Int {
-  List
-    .filled_by(40, k => at + direction(F32(k) * 0.157) * radius)
-    .count(place => passes(color_at(tab, place)))
+test "a nest is a dark cup with a rim of straw, among green reeds" {
+  set_time_limit(2m)
+  (visit, nest) = (Visit(0.25), land.nest_at(7))
+  expect visit.color_at(nest).r < 90
+  expect visit.ring(nest, 6.5).count(color => color.r > color.g > color.b) >= 30
+  expect visit.ring(nest, 8.6).count(color => color.g > color.r > Int(color.b) + 10) >= 10
 }
 
-test "a nest is a dark cup with a rim of straw, among green reeds" {
-  (tab, nest) = (open_marsh(), land.nest_at(7))
-  expect color_at(tab, nest).r < 90
-  expect count_around(tab, nest, 6.5, color => color.r > color.g > color.b) >= 30
-  expect count_around(tab, nest, 8.6, color => color.g > color.r > Int(color.b) + 10) >= 10
+test "each egg is drawn in its seat, in its own color" {
+  set_time_limit(2m)
+  visit = Visit(9)
+  for seat in 0..ledger.seat_count by 5 {
+    egg = visit.marsh.commons.ledger.egg_at(seat) else panic("the nests are full")
+    expect visit.shows_egg(egg.pattern, land.seat_at(seat), land.egg_size)
+  }
+}
+
+test "an egg's blotches are drawn where its pattern has them" {
+  set_time_limit(2m)
+  var visit = Visit(9), tried = 0
+  for egg in clutches.in_nests(visit.marsh) {
+    is_bold = egg.pattern.look.ink > 50
+    for mark in egg.pattern.marks() {
+      if not is_bold
+          or mark.radius < 150
+          or mark.radius % 3 == 0
+          or mark.from.vector().length() > 0.4 {
+        continue
+      }
+
+      at = egg.pose.at + mark.from.vector().rotate(direction(egg.pose.angle)) * egg.pose.size
+      expect visit.color_at(at).g < 125
+      tried += 1
+    }
+  }
+
+  expect tried >= 5
 }

@@ -10,15 +10,19 @@ import ./nests { Nests }
 import ./reeds
 import ./shot { Shot }
 import ./stroke { Stroke }
+import ../marsh/marsh { Marsh }
+import ./clutches
+import ./eggs { Eggs }
 
 // All that's kept on the GPU. It can be made again at any time.
-pub type Scene { lilies: Lilies, reeds: gpu.Buffer<Stroke>, nests: Nests }
+pub type Scene { lilies: Lilies, reeds: gpu.Buffer<Stroke>, nests: Nests, eggs: Eggs }
 
 pub fn Scene.new() -> Scene {
-  Scene { lilies: Lilies(), reeds: gpu.Buffer.of(reeds.grow()), nests: Nests() }
+  Scene { lilies: Lilies(), reeds: gpu.Buffer.of(reeds.grow()), nests: Nests(), eggs: Eggs() }
 }
 
-pub fn Scene.draw(self, canvas: HTMLCanvasElement, camera: Camera, time: F32) {
+pub fn Scene.draw(edit self, canvas: HTMLCanvasElement, marsh: Marsh, camera: Camera, time: F32) {
+  @eggs.start_frame()
   frame = Frame.new(canvas)
   shot = Shot { time, pixel: camera.view().size.y / F32(frame.height) }
   frame.render_to_screen(black, (edit pass) => {
@@ -28,5 +32,6 @@ pub fn Scene.draw(self, canvas: HTMLCanvasElement, camera: Camera, time: F32) {
     stroke.draw_shadows(edit pass, @reeds, shot, 0.3)
     stroke.draw(edit pass, @reeds, shot)
     @nests.draw(edit pass, shot)
+    @eggs.draw(edit pass, clutches.in_nests(marsh), shot)
   })
 }

@@ -9,7 +9,7 @@ pub const size = vec2(160, 100)
 pub const nest_radius: F32 = 7.5
 
 // Half of an egg's length.
-pub const egg_size: F32 = 2.55
+pub const egg_size: F32 = 2.7
 
 // The y at which the water meets the shore.
 pub fn waterline(x: F32) -> F32 {
@@ -30,7 +30,7 @@ pub fn seat_angle(seat: Seat) -> F32 {
 }
 
 pub fn seat_at(seat: Seat) -> Vec2 {
-  nest_at(ledger.nest_of(seat)) + direction(seat_angle(seat)) * 2.85
+  nest_at(ledger.nest_of(seat)) + direction(seat_angle(seat)) * 3.05
 }
 
 pub fn nest_under(at: Vec2) -> NestId? {

@@ -38,7 +38,10 @@ pub fn Mark.amount(self) -> Int {
 // How much the mark catches the eye, on a scale that all the brushes share.
 pub fn Mark.weight(self) -> Int { @amount() * 100_000 / @brush.full }
 
-pub fn half_width(y: F32) -> F32 { 0.74 * sqrt(max(1 - y * y, 0)) * (1 - 0.15 * y) }
+// An egg is a ball that's been squeezed sideways by this much, and more so toward its point.
+pub fn girth(y: F32) -> F32 { 0.74 * (1 - 0.15 * y) }
+
+pub fn half_width(y: F32) -> F32 { girth(y) * sqrt(max(1 - y * y, 0)) }
 
 pub fn is_on_shell(at: Vec2) -> Bool { at.x.abs() < half_width(at.y) }
 

@@ -1,0 +1,19 @@
+// The parts of a year, which lasts about a minute.
+
+// `ends` is in seconds from the start of the year.
+pub table Season | label: Str               | ends: F64 {
+  laying         | "The warblers lay"       | 9
+  prowling       | "The cuckoos search"     | 41
+  sitting        | "The warblers sit tight" | 47
+  hatching       | "The eggs hatch"         | 55
+  fledging       | "The young fly"          | 62
+}
+
+pub const year_seconds = Season.fledging.ends
+
+// Seconds since the start of the year.
+pub fn clock(now: F64) -> F64 { now - (now / year_seconds).floor() * year_seconds }
+
+pub fn at(now: F64) -> Season {
+  Season.all.first_where(season => clock(now) < season.ends) else :fledging
+}

@@ -1,0 +1,61 @@
+// A visit to the page in a tab that has a GPU, for the tests that look at its picture.
+import shading { Rgb, Vec2, direction, vec3 }
+import test_tabs { BrowserTab, TestColor, css, open_blank_tab, wait }
+import ./draw/dyes
+import ./marsh/marsh { Marsh }
+import ./rules/pattern { Pattern }
+
+// At the tab's size, the first screen has this many pixels for each of the world's units.
+const scale = 6.0
+
+// `marsh` has the same seed as the page's, and runs beside it, so it says what should be showing.
+pub data Visit { tab: BrowserTab, marsh: Marsh }
+
+// Opens the page, and lets it run for this long.
+pub fn Visit.new(seconds: F64) -> Visit {
+  tab = open_blank_tab()
+  tab.add_gpu()
+  tab.resize(960, 600)
+  tab.set_frame_rate(4)
+  tab.set_gpu_drawing(false)
+  tab.visit("/?seed=1")
+  wait(600ms)
+  var visit = Visit { tab, marsh: Marsh(1) }
+  visit.marsh.run_for(0.25)
+  visit.pass(seconds)
+  visit
+}
+
+// Drawing in software is slow, so only the last frame is drawn.
+pub fn Visit.pass(edit self, seconds: F64) {
+  frames = (seconds * 4).round().to_int_clamped(1, 10_000)
+  @tab.set_gpu_drawing(false)
+  wait(250ms * (frames - 1))
+  @tab.set_gpu_drawing(true)
+  wait(250ms)
+  @marsh.run_for(F64(frames) / 4)
+}
+
+pub fn Visit.color_at(self, at: Vec2) -> TestColor {
+  @tab.color_at(css(".marsh"), F64(at.x) * scale, F64(at.y) * scale)
+}
+
+// The colors at evenly spaced places on a circle.
+pub fn Visit.ring(self, at: Vec2, radius: F32, count: Size = 40) -> List<TestColor> {
+  List.filled_by(count, k => @color_at(at + direction(F32(k) * 6.283 / F32(count)) * radius))
+}
+
+// Marks hide some of a shell, so it's enough to find its color in a few places.
+pub fn Visit.shows_egg(self, pattern: Pattern, at: Vec2, size: F32) -> Bool {
+  ground = dyes.ground(pattern.look.hue, pattern.look.depth)
+  @ring(at, size * 0.45, count: 10).count(color => resembles(color, ground)) >= 2
+}
+
+// Whether a pixel has this color, in any light that isn't dim.
+pub fn resembles(seen: TestColor, color: Rgb) -> Bool {
+  wanted = color.to_srgb()
+  (ours, theirs) =
+    (vec3(F32(seen.r), F32(seen.g), F32(seen.b)) / 255, vec3(wanted.r, wanted.g, wanted.b))
+  ours.length() > theirs.length() * 0.7
+    and (ours.normalize_or_zero() - theirs.normalize_or_zero()).length() < 0.05
+}
