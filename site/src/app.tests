@@ -4,6 +4,7 @@ import ./draw/clutches
 import ./marsh/land
 import ./rules/ledger
 import ./visit { Visit, resembles }
+import ./draw/birds
 
 with test_tabs
 
@@ -56,4 +57,15 @@ test "an egg's blotches are drawn where its pattern has them" {
   }
 
   expect tried >= 5
+}
+
+test "warblers are drawn where they are, on their perches or away" {
+  set_time_limit(2m)
+  visit = Visit(16)
+  backs =
+    visit.marsh.warblers.map(warbler => visit.color_at(warbler.flight.posture(visit.marsh.now).at))
+  expect visit.marsh.warblers.count(warbler => warbler.errand == :foraging) >= 4
+
+  // One may be under another as it flies over.
+  expect backs.count(color => resembles(color, birds.warbler.back)) >= 17
 }

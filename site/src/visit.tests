@@ -19,9 +19,10 @@ pub fn Visit.new(seconds: F64) -> Visit {
   tab.set_frame_rate(4)
   tab.set_gpu_drawing(false)
   tab.visit("/?seed=1")
-  wait(600ms)
+  wait(500ms)
   var visit = Visit { tab, marsh: Marsh(1) }
-  visit.marsh.run_for(0.25)
+
+  visit.marsh.run_for(0.5)
   visit.pass(seconds)
   visit
 }

@@ -13,6 +13,7 @@ import ./stroke { Stroke }
 import ../marsh/marsh { Marsh }
 import ./clutches
 import ./eggs { Eggs }
+import ./flock
 
 // All that's kept on the GPU. It can be made again at any time.
 pub type Scene { lilies: Lilies, reeds: gpu.Buffer<Stroke>, nests: Nests, eggs: Eggs }
@@ -33,5 +34,9 @@ pub fn Scene.draw(edit self, canvas: HTMLCanvasElement, marsh: Marsh, camera: Ca
     stroke.draw(edit pass, @reeds, shot)
     @nests.draw(edit pass, shot)
     @eggs.draw(edit pass, clutches.in_nests(marsh), shot)
+
+    feathers = gpu.Buffer.of(flock.strokes(marsh, time))
+    stroke.draw_shadows(edit pass, feathers, shot, 0.16)
+    stroke.draw(edit pass, feathers, shot)
   })
 }

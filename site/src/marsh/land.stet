@@ -44,3 +44,11 @@ pub fn nest_under(at: Vec2) -> NestId? {
 pub fn seat_under(at: Vec2) -> Seat? {
   ledger.seats_in(try nest_under(at)).min_by(seat => (seat_at(seat) - at).length())
 }
+
+// A place to feed, in the reed bed or at the water's edge, whichever is nearer to a nest. `across`
+// runs from -1 to 1, and `into` from 0 to 1.
+pub fn feeding_place(nest: NestId, across: F32, into: F32) -> Vec2 {
+  home = nest_at(nest)
+  x = (home.x + across * 26).clamp(3, size.x - 3)
+  vec2(x, if home.y < 40 { 7 - into * 5 } else { waterline(x) + 0.5 - into * 2 })
+}

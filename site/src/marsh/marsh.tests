@@ -1,5 +1,6 @@
 import ../rules/look
 import ./season { Season }
+import ./land
 
 test "by the end of laying, each warbler has four eggs of her own, and has learned them" (
   seed: u8,
@@ -21,4 +22,21 @@ test "the screen's rate makes no difference to what happens" {
   for _ in 0..1920 { smooth.run_for(1.0 / 64.0) }
   for _ in 0..120 { jerky.run_for(0.25) }
   expect smooth.commons.ledger.eggs == jerky.commons.ledger.eggs
+}
+
+test "every warbler leaves her nest to feed, and is home again before the eggs hatch" {
+  var marsh = Marsh(1), has_left = Set<Int>()
+  while marsh.now < Season.sitting.ends {
+    marsh.run_for(0.25)
+    for nest in 0..ledger.nest_count {
+      if distance_from_home(marsh, nest) > 12 { has_left.add(nest) }
+    }
+  }
+
+  expect has_left.size == ledger.nest_count
+  for nest in 0..ledger.nest_count { expect distance_from_home(marsh, nest) < 9 }
+}
+
+fn distance_from_home(marsh: Marsh, nest: ledger.NestId) -> F32 {
+  (marsh.warblers[nest].flight.posture(marsh.now).at - land.nest_at(nest)).length()
 }

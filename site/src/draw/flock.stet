@@ -1,0 +1,21 @@
+// Which birds are drawn, and where.
+import ../marsh/marsh { Marsh }
+import ./birds { Bird }
+import ./stroke { Stroke }
+
+// Flying birds come last, so that they pass over perched ones.
+pub fn strokes(marsh: Marsh, time: F32) -> List<Stroke> {
+  var flock = List<Bird>()
+  for warbler in marsh.warblers {
+    flock.push(Bird {
+      plumage: birds.warbler,
+      posture: warbler.flight.posture(marsh.now),
+      time: time + F32(warbler.nest) * 1.7,
+    })
+  }
+
+  flock.sort_by(bird => bird.posture.lift * bird.plumage.size)
+  var all = List<Stroke>()
+  for bird in flock { bird.add_to(edit all) }
+  all
+}
