@@ -1,15 +1,24 @@
-// What all the birds share: the eggs, the time of year, and chance.
+// What all the birds share: the eggs, the time of year, the news, and chance.
 import random { Rng }
-import ../rules/ledger { Ledger, NestId, Seat }
+import ../rules/ledger { Ledger, Mother, NestId, Seat }
 import ../rules/look { Look }
 import ./season { Season }
+import ../rules/mind { Mind }
+import ../rules/pattern { Pattern }
+import ./news { Event, News }
 
 // The birds think twenty times a second, whatever the screen's rate, so a seed always gives the
 // same history.
 pub const tick_seconds = 0.05
 
 // `ticks` counts from the start of the first year.
-pub data Commons { ledger: Ledger, rng: Rng, ticks: Int = 0, bird_count: Int = 0 }
+pub data Commons {
+  ledger: Ledger,
+  rng: Rng,
+  ticks: Int = 0,
+  bird_count: Int = 0,
+  news: List<News> = [],
+}
 
 pub fn Commons.new(seed: Int) -> Commons { Commons { ledger: Ledger(), rng: random.new(seed) } }
 
@@ -36,4 +45,28 @@ pub fn Commons.empty_seat(self, nest: NestId) -> Seat? {
 // What a bird sees when she looks into a nest.
 pub fn Commons.looks_in(self, nest: NestId) -> List<Look> {
   ledger.seats_in(nest).filter_map(seat => @ledger.egg_at(seat)?.pattern.look)
+}
+
+pub fn Commons.tick(edit self) {
+  @ticks += 1
+  now = @now()
+  @news.retain(item => now - item.time < news.lasts)
+}
+
+pub fn Commons.report(edit self, nest: NestId, event: Event) {
+  @news.push(News { event, nest, time: @now() })
+}
+
+pub fn Commons.lay(edit self, seat: Seat, mother: Mother, pattern: Pattern) {
+  @report(ledger.nest_of(seat), :laid(@ledger.eggs.size))
+  @ledger.lay(seat, mother, pattern)
+}
+
+// Has a host judge the egg in a seat, and returns its id if she throws it out.
+pub fn Commons.judge(edit self, seat: Seat, mind: Mind) -> Size? {
+  egg = try @ledger.seats[seat]
+  @ledger.judge(seat, mind)
+  if @ledger.seats[seat] is not none { return none }
+  @report(ledger.nest_of(seat), :rejected(egg))
+  egg
 }

@@ -52,3 +52,16 @@ pub fn feeding_place(nest: NestId, across: F32, into: F32) -> Vec2 {
   x = (home.x + across * 26).clamp(3, size.x - 3)
   vec2(x, if home.y < 40 { 7 - into * 5 } else { waterline(x) + 0.5 - into * 2 })
 }
+
+// A place near a nest where an egg would fall in the water. The search starts at `angle`.
+pub fn open_water(nest: NestId, angle: F32) -> Vec2 {
+  places = List.filled_by(12, k => nest_at(nest) + direction(angle + F32(k) * tau / 12) * 13)
+  places.first_where(is_open_water) else places[0]
+}
+
+fn is_open_water(at: Vec2) -> Bool {
+  at.y < waterline(at.x) - 3
+    and List
+      .filled_by(ledger.nest_count, nest => nest_at(nest))
+      .all(center => (center - at).length() > nest_radius + 3)
+}

@@ -11,3 +11,7 @@ test "every nest is over the water, and on the first screen" (nest: NestId) {
 test "pointing at a seat finds it" (seat: Seat) { expect seat_under(seat_at(seat)) == seat }
 
 expect seat_under(vec2(80, 90)) is none
+
+test "every nest has open water to drop an egg in" (nest: NestId, turn: u8) {
+  expect is_open_water(open_water(nest, F32(turn) / 40))
+}

@@ -27,6 +27,6 @@ pub fn Marsh.run_for(edit self, seconds: F64) {
 }
 
 fn Marsh.tick(edit self) {
-  @commons.ticks += 1
-  for edit warbler in @warblers { warbler.step(edit @commons) }
+  @commons.tick()
+  for edit warbler in @warblers { warbler.step(edit @commons, []) }
 }

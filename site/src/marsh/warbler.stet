@@ -1,7 +1,7 @@
 // A reed warbler, the host of one nest.
 import math { tau }
-import shading { direction, random }
-import ../rules/ledger { NestId }
+import shading { Vec2, direction, random }
+import ../rules/ledger { NestId, Seat }
 import ../rules/look { Look }
 import ../rules/mind { Mind }
 import ./commons { Commons }
@@ -10,10 +10,23 @@ import ./heredity
 import ./land
 
 const speed = 22.0
+const seconds_per_egg = 0.45
+const ticks_to_calm = 16
 
-pub type Errand = laying | guarding | foraging
+// How far she can see a cuckoo, and how long it takes before another sight of one adds to her fear.
+pub const sight: F32 = 13
+const seconds_between_frights = 2.5
 
-// She keeps at her errand until `busy_until`, and then chooses the next.
+pub type Errand =
+  | laying
+  | guarding
+  | foraging
+  | returning
+  | inspecting(Seat)
+  | discarding(egg: Size)
+
+// She keeps at her errand until `busy_until`, and then chooses the next. `has_doubts` says that
+// she'll look over her eggs as soon as she can.
 pub type Warbler {
   pub readonly id: Int,
   pub readonly nest: NestId,
@@ -22,6 +35,8 @@ pub type Warbler {
   pub readonly flight: Flight,
   pub readonly errand: Errand = :laying,
   busy_until: F64,
+  frightened_until: F64 = 0,
+  has_doubts: Bool = false,
 }
 
 pub fn Warbler.new(nest: NestId, genes: Look, edit commons: Commons) -> Warbler {
@@ -41,38 +56,87 @@ pub fn perch(nest: NestId) -> Posture {
   Posture.facing(land.nest_at(nest) + side * 8.3, land.nest_at(nest))
 }
 
-pub fn Warbler.step(edit self, edit commons: Commons) {
+// `threats` are the places of everything that's shaped like a cuckoo.
+pub fn Warbler.step(edit self, edit commons: Commons, threats: [Vec2]) {
+  @keep_watch(edit commons, threats)
+  if @errand == :guarding and @has_doubts { @inspect_clutch(commons) }
   if commons.now() < @busy_until { return }
   match @errand {
     :laying => @lay(edit commons)
     :guarding => if commons.season() == :prowling { @forage(edit commons) }
-    :foraging => @come_home(edit commons)
+    :foraging => @come_home(commons)
+    :returning => @inspect_clutch(commons)
+    :inspecting(seat) => @decide(edit commons, seat)
+    :discarding(egg) => @let_go(edit commons, egg)
+  }
+}
+
+// She only worries about a cuckoo that she can see, and that's near her own nest.
+fn Warbler.keep_watch(edit self, edit commons: Commons, threats: [Vec2]) {
+  if commons.ticks % ticks_to_calm == 0 { @mind.calm_down() }
+  if commons.now() < @frightened_until { return }
+
+  (eyes, home) = (@flight.posture(commons.now()).at, land.nest_at(@nest))
+  if threats.any(at => (at - home).length() < sight and (at - eyes).length() < sight * 1.6) {
+    @mind.see_cuckoo()
+    (@has_doubts, @frightened_until) = (true, commons.now() + seconds_between_frights)
+    commons.report(@nest, :alarmed)
   }
 }
 
 // She lays until the nest is full, whoever filled it, and then takes in how it looks.
 fn Warbler.lay(edit self, edit commons: Commons) {
   if commons.empty_seat(@nest) is some(seat) {
-    commons.ledger.lay(seat, :warbler(@id), heredity.egg(@genes, edit commons.rng))
+    commons.lay(seat, :warbler(@id), heredity.egg(@genes, edit commons.rng))
     @busy_until = commons.later(1, 1.7)
   } else {
     @mind.learn(commons.looks_in(@nest))
-    @guard(edit commons)
+    @inspect_clutch(commons)
   }
 }
 
-fn Warbler.guard(edit self, edit commons: Commons) {
-  (@errand, @busy_until) = (:guarding, commons.later(1.5, 12))
-}
-
-// She hunts insects in the nearer of the reed beds and the shallows, out of sight of her nest.
+// She hunts insects in the reed bed or the shallows, which leaves her nest open.
 fn Warbler.forage(edit self, edit commons: Commons) {
   at = land.feeding_place(@nest, F32(commons.between(-1, 1)), F32(commons.between(0, 1)))
   @flight.head_for(Posture { at, angle: F32(commons.between(0, tau)) }, speed, commons.now())
   (@errand, @busy_until) = (:foraging, @flight.ends + commons.between(0.8, 2))
 }
 
-fn Warbler.come_home(edit self, edit commons: Commons) {
+fn Warbler.come_home(edit self, commons: Commons) {
   @flight.head_for(perch(@nest), speed, commons.now())
-  (@errand, @busy_until) = (:guarding, @flight.ends + commons.between(5, 12))
+  (@errand, @busy_until) = (:returning, @flight.ends)
+}
+
+fn Warbler.inspect_clutch(edit self, commons: Commons) {
+  @has_doubts = false
+  @inspect(commons, ledger.seats_in(@nest)[0])
+}
+
+fn Warbler.inspect(edit self, commons: Commons, seat: Seat) {
+  @flight.head_for(Posture.facing(perch(@nest).at, land.seat_at(seat)), speed, commons.now())
+  (@errand, @busy_until) = (:inspecting(seat), commons.now() + seconds_per_egg)
+}
+
+fn Warbler.decide(edit self, edit commons: Commons, seat: Seat) {
+  if commons.judge(seat, @mind) is some(egg) {
+    water = land.open_water(@nest, F32(commons.between(0, tau)))
+    outward = flight.angle_of(water - land.nest_at(@nest))
+    over_water = Posture { at: water - direction(outward) * beak_reach, angle: outward, lift: 1 }
+    @flight.head_for(over_water, speed / 2, commons.now())
+    (@errand, @busy_until) = (:discarding(egg), @flight.ends)
+  } else if seat != ledger.seats_in(@nest).last() {
+    @inspect(commons, seat + 1)
+  } else {
+    @flight.head_for(perch(@nest), speed, commons.now())
+    (@errand, @busy_until) = (:guarding, commons.later(2, 11))
+  }
+}
+
+// How far in front of her she carries an egg.
+pub const beak_reach: F32 = 5.2
+
+fn Warbler.let_go(edit self, edit commons: Commons, egg: Size) {
+  at = @flight.to.ahead(beak_reach)
+  commons.report(@nest, :fell(egg, at, at))
+  @come_home(commons)
 }
