@@ -5,6 +5,8 @@ import ./marsh/land
 import ./rules/ledger
 import ./visit { Visit, resembles }
 import ./draw/birds
+import ./draw/signs
+import ./marsh/warbler
 
 with test_tabs
 
@@ -61,11 +63,57 @@ test "an egg's blotches are drawn where its pattern has them" {
 
 test "warblers are drawn where they are, on their perches or away" {
   set_time_limit(2m)
-  visit = Visit(16)
+  visit = Visit.when(marsh => marsh.warblers.count(host => host.errand == :foraging) >= 4)
   backs =
     visit.marsh.warblers.map(warbler => visit.color_at(warbler.flight.posture(visit.marsh.now).at))
-  expect visit.marsh.warblers.count(warbler => warbler.errand == :foraging) >= 4
 
   // One may be under another as it flies over.
   expect backs.count(color => resembles(color, birds.warbler.back)) >= 17
+}
+
+test "cuckoos are drawn where they are" {
+  set_time_limit(2m)
+  visit = Visit(20)
+  for cuckoo in visit.marsh.cuckoos {
+    expect resembles(visit.color_at(cuckoo.flight.posture(visit.marsh.now).at), birds.cuckoo.back)
+  }
+}
+
+test "a cuckoo shows the egg that she has in mind, and a host who has seen her shows her suspicion" {
+  set_time_limit(2m)
+  visit = Visit.when(
+    marsh => clutches.in_mind(marsh).any(egg => egg.pose.size > 2.2)
+      and marsh.warblers.any(host => host.mind.suspicion > 45)
+  )
+  egg = clutches.in_mind(visit.marsh).first_where(egg => egg.pose.size > 2.2)
+    else panic("it's there")
+  expect visit.shows_egg(egg.pattern, egg.pose.at, egg.pose.size)
+
+  for host in visit.marsh.warblers {
+    arc = visit.ring(land.nest_at(host.nest), signs.gauge_radius, count: 20)
+      .count(color => color.r > 235 and color.b < 110)
+    if host.mind.suspicion == 0 { expect arc == 0 }
+    if host.mind.suspicion > 45 { expect 4 <= arc <= host.mind.suspicion / 5 + 1 }
+  }
+}
+
+test "a rejected egg is carried off, and then floats where it was dropped" {
+  set_time_limit(2m)
+  var visit = Visit.when(
+    marsh => marsh.commons.news.any(
+      item => item.event is :rejected(_) and item.age(marsh.now) > 0.5
+    )
+  )
+  :rejected(id) = visit.marsh.commons.news.first_where(item => item.event is :rejected(_))?.event
+    else panic("it's there")
+  egg = visit.marsh.commons.ledger.eggs[id]
+  beak = visit.marsh.warblers[ledger.nest_of(egg.seat)].flight.posture(visit.marsh.now)
+    .ahead(warbler.beak_reach)
+  expect visit.shows_egg(egg.pattern, beak, land.egg_size)
+
+  visit.pass(2.5)
+  :fell(_, _, water) = visit.marsh.commons.news.first_where(item => item.event is :fell(..))?.event
+    else panic("it fell")
+  expect visit.shows_egg(egg.pattern, water, land.egg_size * 0.8)
+  expect not visit.shows_egg(egg.pattern, land.seat_at(egg.seat), land.egg_size)
 }

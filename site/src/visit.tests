@@ -60,3 +60,15 @@ pub fn resembles(seen: TestColor, color: Rgb) -> Bool {
   ours.length() > theirs.length() * 0.7
     and (ours.normalize_or_zero() - theirs.normalize_or_zero()).length() < 0.05
 }
+
+// Opens the page at the first moment that passes the test.
+pub fn Visit.when(is_ready: fn(Marsh) -> Bool) -> Visit {
+  var ahead = Marsh(1)
+  ahead.run_for(0.75)
+  while not is_ready(ahead) {
+    expect ahead.now < 200
+    ahead.run_for(0.25)
+  }
+
+  Visit(ahead.now - 0.5)
+}

@@ -32,6 +32,20 @@ pub const warbler = Plumage {
   beat: 26,
 }
 
+pub const cuckoo = Plumage {
+  size: 1.55,
+  back: srgb(0x93a3bd),
+  head: srgb(0xb9c5d8),
+  feather: srgb(0x4a5470),
+  fringe: srgb(0xf4f4f6),
+  beak: srgb(0xe0b030),
+  eye: srgb(0xffd028),
+  wing: 3.1,
+  tail: 4.2,
+  bars: 6,
+  beat: 13,
+}
+
 const pupil = srgb(0x0c0908)
 
 // A bird that's being drawn. In her own frame, x is forward and y is to her right. `time` should

@@ -1,25 +1,102 @@
-// Where each egg in a nest is drawn.
+// Where each of this year's eggs is drawn: in a nest, in a beak, or in the water.
 import math { tau }
-import ../marsh/land
+import shading { Vec2, direction, mix, saturate, sin, smoothstep }
+import ../marsh/land { egg_size }
 import ../marsh/marsh { Marsh }
+import ../marsh/news { News }
+import ../marsh/warbler { Warbler }
 import ../rules/ledger { Seat }
 import ./eggs { Pose, Posed }
 
+pub const fall_seconds: F32 = 0.5
+
+// Eggs lie with their points toward the middle of the nest, and a little askew.
+pub fn seated(seat: Seat) -> Pose {
+  Pose { at: land.seat_at(seat), size: egg_size, angle: land.seat_angle(seat) + tau / 4 + 0.25 }
+}
+
 pub fn in_nests(marsh: Marsh) -> List<Posed> {
   var eggs = List<Posed>()
-  for seat in 0..ledger.seat_count {
-    egg = marsh.commons.ledger.egg_at(seat) else continue
-    eggs.push(Posed { pattern: egg.pattern, pose: seated(seat) })
+  for seat, held in marsh.commons.ledger.seats {
+    id = held else continue
+    var pose = seated(seat)
+
+    // A new egg swells into place, and one that's being inspected rocks.
+    if marsh.commons.news.first_where(item => item.event == :laid(id)) is some(item) {
+      pose.size *= smoothstep(-0.15, 0.45, item.age(marsh.now))
+    }
+
+    if marsh.warblers[ledger.nest_of(seat)].errand == :inspecting(seat) {
+      pose.angle += F32((marsh.now * 17).sin()) * 0.1
+    }
+
+    eggs.push(posed(marsh, id, pose))
   }
 
   eggs
 }
 
-// Eggs lie with their points toward the middle of the nest, and a little askew.
-pub fn seated(seat: Seat) -> Pose {
+// The eggs that are leaving their nests.
+pub fn on_the_move(marsh: Marsh) -> List<Posed> {
+  var eggs = List<Posed>()
+  for item in marsh.commons.news {
+    age = item.age(marsh.now)
+    match item.event {
+      :fell(id, from, to) =>
+        eggs.push(posed(marsh, id, falling(last_seat(marsh, id), from, to, age)))
+      :eaten(id, beak) if age < 1 =>
+        eggs.push(posed(marsh, id, swallowed(last_seat(marsh, id), beak, age)))
+      :rejected(id) if marsh.warblers[item.nest].errand == :discarding(id) => {
+        beak = marsh.warblers[item.nest].flight.posture(marsh.now).ahead(warbler.beak_reach)
+        eggs.push(posed(marsh, id, carried(last_seat(marsh, id), beak, age)))
+      }
+      else => {}
+    }
+  }
+
+  eggs
+}
+
+// A cuckoo who's choosing a nest holds her own egg up to it in her mind.
+pub fn in_mind(marsh: Marsh) -> List<Posed> {
+  var eggs = List<Posed>()
+  for cuckoo in marsh.cuckoos {
+    if cuckoo.errand is not :surveying(_) | :sneaking(_) { continue }
+    posture = cuckoo.flight.posture(marsh.now)
+    size = egg_size * 0.85 * smoothstep(-0.5, 0, F32(marsh.now - cuckoo.flight.ends))
+    at = posture.ahead(6.2) + direction(posture.angle + tau / 4) * 6.5
+    if size > 0.1 {
+      eggs.push(Posed { pattern: cuckoo.next_egg, pose: Pose { at, size } })
+    }
+  }
+
+  eggs
+}
+
+fn posed(marsh: Marsh, id: Size, pose: Pose) -> Posed {
+  Posed { pattern: marsh.commons.ledger.eggs[id].pattern, pose }
+}
+
+fn last_seat(marsh: Marsh, id: Size) -> Pose { seated(marsh.commons.ledger.eggs[id].seat) }
+
+fn carried(seat: Pose, beak: Vec2, age: F32) -> Pose {
+  lifted = smoothstep(0, 0.35, age)
+  Pose { ..seat, at: seat.at.mix(beak, lifted), height: lifted * 2.5 }
+}
+
+fn swallowed(seat: Pose, beak: Vec2, age: F32) -> Pose {
+  Pose { ..carried(seat, beak, age), size: egg_size * mix(0.01, 1, smoothstep(1, 0.5, age)) }
+}
+
+// It tumbles into the water, bobs for a while, and sinks.
+fn falling(seat: Pose, from: Vec2, to: Vec2, age: F32) -> Pose {
+  fallen = saturate(age / fall_seconds)
+  sunk = smoothstep(2, F32(news.lasts), age)
   Pose {
-    at: land.seat_at(seat),
-    size: land.egg_size,
-    angle: land.seat_angle(seat) + tau / 4 + 0.25,
+    at: from.mix(to, fallen),
+    size: egg_size * (1 - fallen * 0.15 - sunk * 0.3 + sin(age * 5) * 0.03),
+    angle: seat.angle + fallen * 1.5 + age * 0.25,
+    height: (1 - fallen * fallen) * 2.5,
+    opacity: 1 - sunk,
   }
 }

@@ -3,12 +3,16 @@ import ../rules/ledger
 import ./commons { Commons, tick_seconds }
 import ./heredity
 import ./warbler { Warbler }
+import ./cuckoo { Cuckoo }
+
+pub const cuckoo_count = 4
 
 // There's one warbler for each nest, in the nests' order. `now` is in seconds, and runs smoothly
 // between the birds' ticks.
 pub type Marsh {
   pub readonly commons: Commons,
   pub readonly warblers: List<Warbler>,
+  pub readonly cuckoos: List<Cuckoo>,
   pub readonly now: F64 = 0,
 }
 
@@ -18,7 +22,12 @@ pub fn Marsh.new(seed: Int) -> Marsh {
     warblers.push(Warbler(nest, heredity.stranger(edit commons.rng), edit commons))
   }
 
-  Marsh { commons, warblers }
+  var cuckoos = List<Cuckoo>()
+  for _ in 0..cuckoo_count {
+    cuckoos.push(Cuckoo(heredity.stranger(edit commons.rng), none, edit commons))
+  }
+
+  Marsh { commons, warblers, cuckoos }
 }
 
 pub fn Marsh.run_for(edit self, seconds: F64) {
@@ -28,5 +37,7 @@ pub fn Marsh.run_for(edit self, seconds: F64) {
 
 fn Marsh.tick(edit self) {
   @commons.tick()
-  for edit warbler in @warblers { warbler.step(edit @commons, []) }
+  for edit cuckoo in @cuckoos { cuckoo.step(edit @commons, @warblers) }
+  threats = @cuckoos.filter_map(cuckoo => cuckoo.threat(@commons.now()))
+  for edit warbler in @warblers { warbler.step(edit @commons, threats) }
 }

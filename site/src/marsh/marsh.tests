@@ -24,17 +24,21 @@ test "the screen's rate makes no difference to what happens" {
   expect smooth.commons.ledger.eggs == jerky.commons.ledger.eggs
 }
 
-test "every warbler leaves her nest to feed, and is home again before the eggs hatch" {
-  var marsh = Marsh(1), has_left = Set<Int>()
+test "every warbler goes to feed unless cuckoos keep her in, and is home for the hatching" {
+  var marsh = Marsh(1), has_left = Set<Int>(), was_alarmed = Set<Int>()
   while marsh.now < Season.sitting.ends {
     marsh.run_for(0.25)
     for nest in 0..ledger.nest_count {
       if distance_from_home(marsh, nest) > 12 { has_left.add(nest) }
+      if marsh.warblers[nest].mind.suspicion > 0 { was_alarmed.add(nest) }
     }
   }
 
-  expect has_left.size == ledger.nest_count
-  for nest in 0..ledger.nest_count { expect distance_from_home(marsh, nest) < 9 }
+  expect has_left.size >= 15
+  for nest in 0..ledger.nest_count {
+    expect has_left.has(nest) or was_alarmed.has(nest)
+    expect distance_from_home(marsh, nest) < 9
+  }
 }
 
 fn distance_from_home(marsh: Marsh, nest: ledger.NestId) -> F32 {

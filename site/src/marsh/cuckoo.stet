@@ -1,0 +1,150 @@
+// A cuckoo, who looks into a few nests, and then gambles an egg on the best of them.
+import math { tau }
+import shading { Vec2, direction, vec2 }
+import ../rules/ledger { NestId }
+import ../rules/look { Look }
+import ../rules/pattern { Pattern }
+import ./commons { Commons }
+import ./flight { Flight, Posture }
+import ./heredity
+import ./land
+import ./warbler { Warbler }
+
+const speed = 30.0
+const looks_per_gamble = 3
+pub const eggs_per_year = 3
+
+pub type Errand = waiting | surveying(NestId) | sneaking(NestId) | laying(NestId) | gone
+
+// `risk` is how bad a bet the nest looked, and is none once she's used it or found it empty.
+data Visit { nest: NestId, risk: Int? }
+
+// `next_egg` is the one that she's about to lay. `birthplace` is the nest that raised her, if she
+// comes from this marsh.
+pub type Cuckoo {
+  pub readonly id: Int,
+  pub readonly genes: Look,
+  pub readonly next_egg: Pattern,
+  pub readonly flight: Flight,
+  pub readonly errand: Errand = :waiting,
+  birthplace: NestId?,
+  visits: List<Visit> = [],
+  looks_left: Int = looks_per_gamble + 1,
+  eggs_left: Int = eggs_per_year,
+  busy_until: F64,
+}
+
+pub fn Cuckoo.new(genes: Look, birthplace: NestId?, edit commons: Commons) -> Cuckoo {
+  Cuckoo {
+    id: commons.next_bird_id(),
+    genes,
+    next_egg: heredity.egg(genes, edit commons.rng),
+    flight: Flight.still(out_of_sight(F32(commons.between(0, 1)) * land.size.x)),
+    birthplace,
+    busy_until: commons.later(7, 12),
+  }
+}
+
+fn out_of_sight(x: F32) -> Posture { Posture { at: vec2(x, -45), angle: tau / 4, lift: 1 } }
+
+// Where the warblers can see her. They take no notice of one that's only passing over.
+pub fn Cuckoo.threat(self, now: F64) -> Vec2? {
+  if @errand is :waiting | :gone or now < @flight.ends { return none }
+  @flight.to.at
+}
+
+pub fn Cuckoo.step(edit self, edit commons: Commons, hosts: [Warbler]) {
+  if commons.now() < @busy_until { return }
+  match @errand {
+    :waiting | :laying(_) => @move_on(edit commons)
+    :surveying(nest) => {
+      @visits.push(Visit { nest, risk: @risk(commons.looks_in(nest), hosts[nest].mind.suspicion) })
+      @looks_left -= 1
+      @move_on(edit commons)
+    }
+    :sneaking(nest) => @lay(edit commons, nest)
+    :gone => {}
+  }
+}
+
+// She wants a clutch that looks like her eggs, with a host who isn't already scolding.
+fn Cuckoo.risk(self, clutch: [Look], suspicion: Int) -> Int? {
+  @genes.difference(try look.average(clutch)) + suspicion / 2
+}
+
+fn Cuckoo.best_bet(self) -> NestId? {
+  @visits.filter(visit => visit.risk is not none).min_by(visit => visit.risk else 0)?.nest
+}
+
+fn Cuckoo.move_on(edit self, edit commons: Commons) {
+  if @eggs_left == 0 or commons.season() is not :laying | :prowling {
+    @leave(commons)
+  } else if @looks_left <= 0 and @best_bet() is some(nest) {
+    @approach(commons, :sneaking(nest), nest, 9.5, 0, 0.7)
+  } else if @next_to_survey(edit commons) is some(nest) {
+    @approach(commons, :surveying(nest), nest, 12, 1, 1.2)
+  } else {
+    @leave(commons)
+  }
+}
+
+// She tries the nest that raised her first. After that she goes by what she can make out from the
+// air, which is only a clutch's color.
+fn Cuckoo.next_to_survey(self, edit commons: Commons) -> NestId? {
+  if @visits.is_empty() and @birthplace is some(nest) { return nest }
+  var choices = List<(NestId, F64)>()
+  for nest in 0..ledger.nest_count {
+    if @visits.any(visit => visit.nest == nest) { continue }
+    clutch = look.average(commons.looks_in(nest)) else continue
+    distance = F64((land.nest_at(nest) - @flight.to.at).length())
+    choices.push(
+      (nest, distance * 0.5 + F64((clutch.hue - @genes.hue).abs()) + commons.between(0, 25))
+    )
+  }
+
+  choices.min_by(choice => choice.1)?.0
+}
+
+// She comes to the side of the nest that's away from the host's perch, and stays for `seconds`.
+fn Cuckoo.approach(
+  edit self,
+  commons: Commons,
+  errand: Errand,
+  nest: NestId,
+  distance: F32,
+  lift: F32,
+  seconds: F64,
+) {
+  side = direction(F32(@id % 3 - 1) * 0.7)
+  center = land.nest_at(nest)
+  @flight.head_for(Posture.facing(center + side * distance, center, lift), speed, commons.now())
+  (@errand, @busy_until) = (errand, @flight.ends + seconds)
+}
+
+// If the nest is full, she eats an egg to make room.
+fn Cuckoo.lay(edit self, edit commons: Commons, nest: NestId) {
+  if commons.season() != :prowling { return @leave(commons) }
+  seat = commons.empty_seat(nest) else ledger.seats_in(nest)[commons.rng.below(ledger.clutch_size)]
+  if commons.ledger.seats[seat] is some(egg) {
+    commons.ledger.settle(seat, :eaten)
+    commons.report(nest, :eaten(egg, @flight.to.ahead(4.5)))
+  }
+
+  commons.lay(seat, :cuckoo(@id), @next_egg)
+  @next_egg = heredity.egg(@genes, edit commons.rng)
+  for edit visit in @visits {
+    if visit.nest == nest { visit.risk = none }
+  }
+
+  (@eggs_left, @looks_left) = (@eggs_left - 1, looks_per_gamble)
+  (@errand, @busy_until) = (:laying(nest), commons.now() + 1.1)
+}
+
+fn Cuckoo.leave(edit self, commons: Commons) {
+  @flight.head_for(
+    Posture { ..out_of_sight(@flight.to.at.x), angle: -tau / 4 },
+    speed,
+    commons.now(),
+  )
+  @errand = :gone
+}
