@@ -7,6 +7,8 @@ import ./visit { Visit, resembles }
 import ./draw/birds
 import ./draw/signs
 import ./marsh/warbler
+import ./draw/chicks
+import ./marsh/season { Season }
 
 with test_tabs
 
@@ -116,4 +118,19 @@ test "a rejected egg is carried off, and then floats where it was dropped" {
     else panic("it fell")
   expect visit.shows_egg(egg.pattern, water, land.egg_size * 0.8)
   expect not visit.shows_egg(egg.pattern, land.seat_at(egg.seat), land.egg_size)
+}
+
+test "chicks gape where the eggs were, and a cuckoo's fills its nest" {
+  set_time_limit(2m)
+  visit = Visit(Season.hatching.ends)
+  expect visit.marsh.chicks.any(chick => chick.is_cuckoo)
+  for chick in visit.marsh.chicks {
+    at = if chick.is_cuckoo { land.nest_at(chick.nest()) } else { land.seat_at(chick.seat) }
+    mouth = visit.color_at(at - vec2(0, if chick.is_cuckoo { 0.7 } else { 0.3 }))
+    expect mouth.r > 170 and mouth.b < 100
+    if chick.is_cuckoo {
+      expect visit.ring(at, 2.9, count: 10).count(color => resembles(color, chicks.cuckoo_down))
+        >= 6
+    }
+  }
 }

@@ -57,6 +57,30 @@ pub fn on_the_move(marsh: Marsh) -> List<Posed> {
   eggs
 }
 
+// The two halves of each shell that a chick has just burst out of.
+pub fn broken(marsh: Marsh) -> List<Posed> {
+  var pieces = List<Posed>()
+  for chick in marsh.chicks {
+    (age, whole) = (F32(marsh.now - chick.hatched), seated(chick.seat))
+    if age > 1.8 { continue }
+    apart = 1 - (-age * 4).exp()
+    for half in [F32(-1), 1] {
+      at = whole.at + direction(whole.angle + tau / 4) * (half * apart * 1.3)
+      pose = Pose {
+        ..whole,
+        at,
+        half,
+        angle: whole.angle + apart * 0.35 * half,
+        opacity: smoothstep(1.8, 1, age),
+      }
+
+      pieces.push(posed(marsh, chick.egg, pose))
+    }
+  }
+
+  pieces
+}
+
 // A cuckoo who's choosing a nest holds her own egg up to it in her mind.
 pub fn in_mind(marsh: Marsh) -> List<Posed> {
   var eggs = List<Posed>()

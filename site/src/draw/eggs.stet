@@ -2,7 +2,7 @@
 import gpu
 import graphics { RenderPass }
 import shading {
-  Quad, Rgb, Rgba, Vec2, Vec3, direction, noise, rgb, saturate, smoothstep, sqrt, vec2, vec3,
+  Quad, Rgb, Rgba, Vec2, Vec3, direction, fract, noise, rgb, saturate, smoothstep, sqrt, vec2, vec3,
 }
 import ../rules/marks { Brush, Mark }
 import ../rules/pattern { Pattern }
@@ -10,8 +10,16 @@ import ./dyes
 import ./shot { Shot }
 import ./stroke
 
-// `size` is half of the egg's length. At an `angle` of 0, its point is straight down.
-pub data Pose { at: Vec2, size: F32, angle: F32 = 0, height: F32 = 0, opacity: F32 = 1 }
+// `size` is half of the egg's length. At an `angle` of 0, its point is straight down. A hatched
+// egg is drawn as two pieces, whose `half` is -1 for the blunt end and 1 for the point.
+pub data Pose {
+  at: Vec2,
+  size: F32,
+  angle: F32 = 0,
+  height: F32 = 0,
+  opacity: F32 = 1,
+  half: F32 = 0,
+}
 
 pub data Posed { pattern: Pattern, pose: Pose }
 
@@ -96,14 +104,17 @@ fn Pose.shadow_quad(self) -> Quad {
 
 fn Pose.shadow(self, on_shell: Vec2) -> Rgba {
   darkness = smoothstep(1.25, 0.7, as_ball(on_shell).length()) * 0.75 / (1 + @height * 0.3)
-  stroke.shadow_color.with_alpha(darkness * @opacity)
+  stroke.shadow_color.with_alpha(darkness * @opacity * (1 - @half.abs()))
 }
 
 // Stretches the egg's outline into a circle of radius 1.
 fn as_ball(on_shell: Vec2) -> Vec2 { vec2(on_shell.x / marks.girth(on_shell.y), on_shell.y) }
 
 fn Pose.coverage(self, on_shell: Vec2, shot: Shot) -> F32 {
-  shot.coverage((as_ball(on_shell).length() - 1) * @size * 0.85) * @opacity
+  past_outline = (as_ball(on_shell).length() - 1) * 0.85
+  past_crack = ((fract(on_shell.x * 2.7) - 0.5).abs() * 0.4 - 0.15 - on_shell.y) * @half
+  outside = if @half == 0 { past_outline } else { max(past_outline, past_crack) }
+  shot.coverage(outside * @size) * @opacity
 }
 
 const sun = vec3(-0.38, -0.52, 0.765)

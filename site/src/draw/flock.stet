@@ -2,10 +2,12 @@
 import ../marsh/marsh { Marsh }
 import ./birds { Bird }
 import ./stroke { Stroke }
+import ./chicks
+import ../marsh/land
 
 // Flying birds come last, so that they pass over perched ones.
 pub fn strokes(marsh: Marsh, time: F32) -> List<Stroke> {
-  var flock = List<Bird>()
+  var flock = chicks.fledglings(marsh.chicks, marsh.now, time)
   for warbler in marsh.warblers {
     flock.push(Bird {
       plumage: birds.warbler,
@@ -17,13 +19,13 @@ pub fn strokes(marsh: Marsh, time: F32) -> List<Stroke> {
 
   for cuckoo in marsh.cuckoos {
     posture = cuckoo.flight.posture(marsh.now)
-    if posture.at.y > -44 {
+    if posture.at.y > land.out_of_sight {
       flock.push(Bird { plumage: birds.cuckoo, posture, time: time + F32(cuckoo.id % 7) })
     }
   }
 
   flock.sort_by(bird => bird.posture.lift * bird.plumage.size)
-  var all = List<Stroke>()
+  var all = chicks.nestlings(marsh.chicks, marsh.now, time)
   for bird in flock { bird.add_to(edit all) }
   all
 }

@@ -53,6 +53,7 @@ fn Scene.draw_life(edit self, edit pass: RenderPass, marsh: Marsh, shot: Shot) {
   stroke.draw_shadows(edit pass, feathers, shot, 0.16)
   stroke.draw(edit pass, feathers, shot)
 
+  @eggs.draw(edit pass, clutches.broken(marsh), shot)
   rings.draw(edit pass, signs.calls(marsh) + signs.bubbles(marsh), shot)
   @eggs.draw(edit pass, clutches.in_mind(marsh), shot)
 }

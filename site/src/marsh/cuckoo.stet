@@ -45,7 +45,9 @@ pub fn Cuckoo.new(genes: Look, birthplace: NestId?, edit commons: Commons) -> Cu
   }
 }
 
-fn out_of_sight(x: F32) -> Posture { Posture { at: vec2(x, -45), angle: tau / 4, lift: 1 } }
+fn out_of_sight(x: F32) -> Posture {
+  Posture { at: vec2(x, land.out_of_sight), angle: tau / 4, lift: 1 }
+}
 
 // Where the warblers can see her. They take no notice of one that's only passing over.
 pub fn Cuckoo.threat(self, now: F64) -> Vec2? {

@@ -21,6 +21,10 @@ pub fn egg(genes: Look, edit rng: Rng) -> Pattern {
   Pattern.laid(vary(genes, reach, edit rng), rng.below(1_000_000_000))
 }
 
+// The genes of a cuckoo from outside the marsh. She has come because some of its eggs are a little
+// like hers.
+pub fn rough_copy(model: Look, edit rng: Rng) -> Look { vary(model, 28, edit rng) }
+
 fn vary(genes: Look, reach: Int, edit rng: Rng) -> Look {
   Look.of(feature => {
     most = if feature == :hue { reach / 2 } else { reach }

@@ -6,6 +6,9 @@ import ../rules/ledger { NestId, Seat }
 // The part of the world that the first screen shows.
 pub const size = vec2(160, 100)
 
+// Birds come from, and leave for, this y, which is above the top of any window.
+pub const out_of_sight: F32 = -45
+
 pub const nest_radius: F32 = 7.5
 
 // Half of an egg's length.

@@ -4,6 +4,7 @@ import ./commons { Commons, tick_seconds }
 import ./heredity
 import ./warbler { Warbler }
 import ./cuckoo { Cuckoo }
+import ./brood { Chick }
 
 pub const cuckoo_count = 4
 
@@ -13,6 +14,7 @@ pub type Marsh {
   pub readonly commons: Commons,
   pub readonly warblers: List<Warbler>,
   pub readonly cuckoos: List<Cuckoo>,
+  pub readonly chicks: List<Chick> = [],
   pub readonly now: F64 = 0,
 }
 
@@ -24,7 +26,8 @@ pub fn Marsh.new(seed: Int) -> Marsh {
 
   var cuckoos = List<Cuckoo>()
   for _ in 0..cuckoo_count {
-    cuckoos.push(Cuckoo(heredity.stranger(edit commons.rng), none, edit commons))
+    model = warblers[commons.rng.below(ledger.nest_count)].genes
+    cuckoos.push(Cuckoo(heredity.rough_copy(model, edit commons.rng), none, edit commons))
   }
 
   Marsh { commons, warblers, cuckoos }
@@ -40,4 +43,9 @@ fn Marsh.tick(edit self) {
   for edit cuckoo in @cuckoos { cuckoo.step(edit @commons, @warblers) }
   threats = @cuckoos.filter_map(cuckoo => cuckoo.threat(@commons.now()))
   for edit warbler in @warblers { warbler.step(edit @commons, threats) }
+  for nest in 0..ledger.nest_count {
+    if brood.is_due(@commons, nest) {
+      brood.hatch_next(edit @chicks, edit @commons, nest, @warblers[nest].mind)
+    }
+  }
 }

@@ -44,3 +44,9 @@ test "every warbler goes to feed unless cuckoos keep her in, and is home for the
 fn distance_from_home(marsh: Marsh, nest: ledger.NestId) -> F32 {
   (marsh.warblers[nest].flight.posture(marsh.now).at - land.nest_at(nest)).length()
 }
+
+test "by the end of hatching, every egg has met its fate" (seed: u8) {
+  var marsh = Marsh(seed)
+  marsh.run_for(Season.hatching.ends)
+  expect marsh.commons.ledger.eggs.all(egg => egg.fate is not none)
+}

@@ -11,8 +11,10 @@ pub table Season | label: Str               | ends: F64 {
 
 pub const year_seconds = Season.fledging.ends
 
+pub fn year_start(now: F64) -> F64 { (now / year_seconds).floor() * year_seconds }
+
 // Seconds since the start of the year.
-pub fn clock(now: F64) -> F64 { now - (now / year_seconds).floor() * year_seconds }
+pub fn clock(now: F64) -> F64 { now - year_start(now) }
 
 pub fn at(now: F64) -> Season {
   Season.all.first_where(season => clock(now) < season.ends) else :fledging

@@ -1,0 +1,49 @@
+// Hatching. A cuckoo's chick is always first out of its shell, and heaves the other eggs overboard.
+import math { tau }
+import ../rules/ledger { NestId, Seat }
+import ../rules/mind { Mind }
+import ./commons { Commons }
+import ./land
+
+const ticks_between_eggs = 24
+
+// `egg` is the id of the one that it came out of.
+pub data Chick { egg: Size, seat: Seat, is_cuckoo: Bool, hatched: F64 }
+
+pub fn Chick.nest(self) -> NestId { ledger.nest_of(@seat) }
+
+// Each nest takes its turn, so that they don't all hatch together.
+pub fn is_due(commons: Commons, nest: NestId) -> Bool {
+  commons.season() == :hatching and (commons.ticks + nest * 7) % ticks_between_eggs == 0
+}
+
+// Deals with one of a nest's eggs. Its host takes a last look first, so nothing hatches that she
+// would reject just then.
+pub fn hatch_next(edit chicks: List<Chick>, edit commons: Commons, nest: NestId, host: Mind) {
+  seat = next_to_hatch(commons, nest) else return
+  egg = commons.ledger.seats[seat] else return
+  if chicks.any(chick => chick.is_cuckoo and chick.nest() == nest) {
+    commons.ledger.settle(seat, :pushed_out)
+    tip_overboard(edit commons, seat, egg)
+  } else if commons.judge(seat, host) is not none {
+    tip_overboard(edit commons, seat, egg)
+  } else {
+    chicks.push(Chick { egg, seat, is_cuckoo: is_cuckoos(commons, seat), hatched: commons.now() })
+    commons.ledger.settle(seat, :hatched)
+  }
+}
+
+fn next_to_hatch(commons: Commons, nest: NestId) -> Seat? {
+  filled = ledger.seats_in(nest).filter(seat => commons.ledger.seats[seat] is not none)
+  filled.min_by(seat => (not is_cuckoos(commons, seat), commons.ledger.seats[seat] else 0))
+}
+
+fn is_cuckoos(commons: Commons, seat: Seat) -> Bool {
+  commons.ledger.egg_at(seat)?.mother is :cuckoo(_)
+}
+
+fn tip_overboard(edit commons: Commons, seat: Seat, egg: Size) {
+  nest = ledger.nest_of(seat)
+  water = land.open_water(nest, land.seat_angle(seat) - tau / 24)
+  commons.report(nest, :fell(egg, land.seat_at(seat), water))
+}
