@@ -41,6 +41,14 @@ pub fn Visit.color_at(self, at: Vec2) -> TestColor {
   @tab.color_at(css(".marsh"), F64(at.x) * scale, F64(at.y) * scale)
 }
 
+// Whether no cuckoo, and no warbler on the wing, could be in the way of a place.
+pub fn Visit.is_clear(self, at: Vec2, margin: F32 = 0) -> Bool {
+  warblers = @marsh.warblers.map(host => host.flight.posture(@marsh.now))
+  cuckoos = @marsh.cuckoos.map(cuckoo => cuckoo.flight.posture(@marsh.now))
+  warblers.all(bird => bird.lift == 0 or (bird.at - at).length() > 7 + margin)
+    and cuckoos.all(bird => (bird.at - at).length() > 11 + margin)
+}
+
 // The colors at evenly spaced places on a circle.
 pub fn Visit.ring(self, at: Vec2, radius: F32, count: Size = 40) -> List<TestColor> {
   List.filled_by(count, k => @color_at(at + direction(F32(k) * 6.283 / F32(count)) * radius))

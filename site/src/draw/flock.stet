@@ -17,6 +17,12 @@ pub fn strokes(marsh: Marsh, time: F32) -> List<Stroke> {
     })
   }
 
+  for flight in marsh.departures {
+    if marsh.now < flight.ends {
+      flock.push(Bird { plumage: birds.warbler, posture: flight.posture(marsh.now), time })
+    }
+  }
+
   for cuckoo in marsh.cuckoos {
     posture = cuckoo.flight.posture(marsh.now)
     if posture.at.y > land.out_of_sight {

@@ -11,12 +11,14 @@ import ./news { Event, News }
 // same history.
 pub const tick_seconds = 0.05
 
-// `ticks` counts from the start of the first year.
+// `ticks` counts from the start of the first year. The eggs of the latest year start at the id
+// `first_egg`.
 pub data Commons {
   ledger: Ledger,
   rng: Rng,
   ticks: Int = 0,
   bird_count: Int = 0,
+  first_egg: Size = 0,
   news: List<News> = [],
 }
 
@@ -69,4 +71,16 @@ pub fn Commons.judge(edit self, seat: Seat, mind: Mind) -> Size? {
   if @ledger.seats[seat] is not none { return none }
   @report(ledger.nest_of(seat), :rejected(egg))
   egg
+}
+
+pub fn Commons.latest_eggs(self) -> List<Size> {
+  List.filled_by(@ledger.eggs.size - @first_egg, k => @first_egg + k)
+}
+
+// The latest year's eggs that no warbler laid, and that lie or last lay in this nest.
+pub fn Commons.forgeries_in(self, nest: NestId) -> List<Size> {
+  @latest_eggs().filter(
+    id => @ledger.eggs[id].mother is not :warbler(_)
+      and ledger.nest_of(@ledger.eggs[id].seat) == nest
+  )
 }

@@ -71,7 +71,7 @@ pub fn Cuckoo.step(edit self, edit commons: Commons, hosts: [Warbler]) {
 
 // She wants a clutch that looks like her eggs, with a host who isn't already scolding.
 fn Cuckoo.risk(self, clutch: [Look], suspicion: Int) -> Int? {
-  @genes.difference(try look.average(clutch)) + suspicion / 2
+  @genes.difference(try look.average(clutch)) + suspicion
 }
 
 fn Cuckoo.best_bet(self) -> NestId? {

@@ -8,7 +8,7 @@ fn search(seed: Int, blue_nest: NestId, birthplace: NestId?) -> Commons {
   var commons = Commons(seed), hosts = List<Warbler>()
   for nest in 0..ledger.nest_count {
     genes = colored(if nest == blue_nest { 85 } else { 5 })
-    hosts.push(Warbler(nest, genes, edit commons))
+    hosts.push(Warbler(nest, genes, none, edit commons))
     for seat in ledger.seats_in(nest) {
       commons.lay(seat, :warbler(nest), Pattern.laid(genes, seat))
     }
@@ -43,6 +43,6 @@ test "she eats an egg for each that she lays, and never uses a nest twice" {
 test "of two equal clutches, she prefers the one with the calmer host" {
   var commons = Commons(1)
   cuckoo = Cuckoo(colored(85), none, edit commons)
-  expect cuckoo.risk([colored(80)], 0) == 20 and cuckoo.risk([colored(80)], 60) == 50
+  expect cuckoo.risk([colored(80)], 0) == 20 and cuckoo.risk([colored(80)], 60) == 80
   expect cuckoo.risk([], 0) is none
 }

@@ -1,4 +1,4 @@
-// How the look of an egg passes from a mother to her eggs.
+// How the look of an egg passes from a mother to her eggs, and from them to her daughters.
 import random { Rng }
 import ../rules/look { Look }
 import ../rules/pattern { Pattern }
@@ -23,7 +23,24 @@ pub fn egg(genes: Look, edit rng: Rng) -> Pattern {
 
 // The genes of a cuckoo from outside the marsh. She has come because some of its eggs are a little
 // like hers.
-pub fn rough_copy(model: Look, edit rng: Rng) -> Look { vary(model, 28, edit rng) }
+pub fn rough_copy(model: Look, edit rng: Rng) -> Look { vary(model, 24, edit rng) }
+
+// A year here stands for many real ones, so the daughter who comes back is the fittest of several.
+const rivals = 5
+
+fn daughters(shell: Look, edit rng: Rng) -> List<Look> {
+  List.filled_by(rivals, _ => vary(shell, 16, edit rng))
+}
+
+// If her mother's nest had a forgery in it, the daughter whose eggs are least like that does best.
+pub fn host_daughter(shell: Look, forgery: Look?, edit rng: Rng) -> Look {
+  daughters(shell, edit rng).max_by(genes => forgery?.difference(genes) else 0) else shell
+}
+
+// The daughter whose eggs are most like her foster mother's does best.
+pub fn cuckoo_daughter(shell: Look, foster: Look, edit rng: Rng) -> Look {
+  daughters(shell, edit rng).min_by(genes => foster.difference(genes)) else shell
+}
 
 fn vary(genes: Look, reach: Int, edit rng: Rng) -> Look {
   Look.of(feature => {

@@ -5,31 +5,30 @@ import ./heredity
 import ./warbler { Warbler }
 import ./cuckoo { Cuckoo }
 import ./brood { Chick }
+import ./flight { Flight }
+import ./season
+import ./succession
 
 pub const cuckoo_count = 4
 
 // There's one warbler for each nest, in the nests' order. `now` is in seconds, and runs smoothly
-// between the birds' ticks.
+// between the birds' ticks. `departures` are the flights of the hosts who retired this spring.
 pub type Marsh {
   pub readonly commons: Commons,
   pub readonly warblers: List<Warbler>,
   pub readonly cuckoos: List<Cuckoo>,
   pub readonly chicks: List<Chick> = [],
+  pub readonly departures: List<Flight> = [],
   pub readonly now: F64 = 0,
 }
 
 pub fn Marsh.new(seed: Int) -> Marsh {
   var commons = Commons(seed), warblers = List<Warbler>()
   for nest in 0..ledger.nest_count {
-    warblers.push(Warbler(nest, heredity.stranger(edit commons.rng), edit commons))
+    warblers.push(Warbler(nest, heredity.stranger(edit commons.rng), none, edit commons))
   }
 
-  var cuckoos = List<Cuckoo>()
-  for _ in 0..cuckoo_count {
-    model = warblers[commons.rng.below(ledger.nest_count)].genes
-    cuckoos.push(Cuckoo(heredity.rough_copy(model, edit commons.rng), none, edit commons))
-  }
-
+  cuckoos = List.filled_by(cuckoo_count, _ => succession.stray_cuckoo(warblers, edit commons))
   Marsh { commons, warblers, cuckoos }
 }
 
@@ -40,6 +39,7 @@ pub fn Marsh.run_for(edit self, seconds: F64) {
 
 fn Marsh.tick(edit self) {
   @commons.tick()
+  if season.year(@commons.now()) > @commons.ledger.year { @start_year() }
   for edit cuckoo in @cuckoos { cuckoo.step(edit @commons, @warblers) }
   threats = @cuckoos.filter_map(cuckoo => cuckoo.threat(@commons.now()))
   for edit warbler in @warblers { warbler.step(edit @commons, threats) }
@@ -48,4 +48,24 @@ fn Marsh.tick(edit self) {
       brood.hatch_next(edit @chicks, edit @commons, nest, @warblers[nest].mind)
     }
   }
+}
+
+fn Marsh.start_year(edit self) {
+  @commons.ledger.turn_year()
+  for edit cuckoo in @cuckoos {
+    cuckoo = succession.next_cuckoo(cuckoo, @warblers, @chicks, edit @commons)
+  }
+
+  @departures.clear()
+  for edit host in @warblers {
+    if succession.next_host(host, @chicks, edit @commons) is some(heir) {
+      @departures.push(host.last_flight(@commons.now()))
+      host = heir
+    } else {
+      host.start_year(edit @commons)
+    }
+  }
+
+  @chicks.clear()
+  @commons.first_egg = @commons.ledger.eggs.size
 }

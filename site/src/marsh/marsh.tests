@@ -50,3 +50,26 @@ test "by the end of hatching, every egg has met its fate" (seed: u8) {
   marsh.run_for(Season.hatching.ends)
   expect marsh.commons.ledger.eggs.all(egg => egg.fate is not none)
 }
+
+test "over twenty years, neither side wins, and the marsh stays colorful" {
+  set_time_limit(2m)
+  var marsh = Marsh(each(1..4))
+  marsh.run_for(season.year_seconds * 20)
+  eggs = marsh.commons.ledger.eggs
+  forgeries = eggs.filter(egg => egg.mother is :cuckoo(_))
+  fooled = forgeries.count(egg => egg.fate == ledger.Fate.hatched)
+  expect forgeries.size >= 120 and forgeries.size / 8 < fooled < forgeries.size / 2
+  expect 2
+    <= eggs.count(egg => egg.mother is :warbler(_) and egg.fate == ledger.Fate.thrown_out)
+    < 40
+  expect Set.of(marsh.warblers.map(host => host.genes.hue / 20)).size >= 4
+}
+
+test "a host keeps the memory of her first clutch for life" {
+  var marsh = Marsh(1)
+  marsh.run_for(Season.laying.ends)
+  first = marsh.warblers
+  marsh.run_for(season.year_seconds)
+  expect marsh.warblers.map(host => (host.id, host.mind.memory))
+    == first.map(host => (host.id, host.mind.memory))
+}

@@ -1,7 +1,7 @@
 // A reed warbler, the host of one nest.
 import math { tau }
-import shading { Vec2, direction, random }
-import ../rules/ledger { NestId, Seat }
+import shading { Vec2, direction, random, vec2 }
+import ../rules/ledger { Mother, NestId, Seat }
 import ../rules/look { Look }
 import ../rules/mind { Mind }
 import ./commons { Commons }
@@ -11,10 +11,10 @@ import ./land
 
 const speed = 22.0
 const seconds_per_egg = 0.45
-const ticks_to_calm = 16
+const ticks_to_calm = 12
 
 // How far she can see a cuckoo, and how long it takes before another sight of one adds to her fear.
-pub const sight: F32 = 13
+pub const sight: F32 = 12.5
 const seconds_between_frights = 2.5
 
 pub type Errand =
@@ -25,12 +25,16 @@ pub type Errand =
   | inspecting(Seat)
   | discarding(egg: Size)
 
+// `mother` is none for a stranger to the marsh.
 // She keeps at her errand until `busy_until`, and then chooses the next. `has_doubts` says that
 // she'll look over her eggs as soon as she can.
 pub type Warbler {
   pub readonly id: Int,
   pub readonly nest: NestId,
   pub readonly genes: Look,
+  pub readonly mother: Mother?,
+  pub readonly first_year: Int,
+  pub readonly last_year: Int,
   pub readonly mind: Mind,
   pub readonly flight: Flight,
   pub readonly errand: Errand = :laying,
@@ -39,15 +43,36 @@ pub type Warbler {
   has_doubts: Bool = false,
 }
 
-pub fn Warbler.new(nest: NestId, genes: Look, edit commons: Commons) -> Warbler {
+// She flies in from the reeds, and will nest for two or three years.
+pub fn Warbler.new(nest: NestId, genes: Look, mother: Mother?, edit commons: Commons) -> Warbler {
+  var flight = Flight.still(far_from(nest))
+  flight.head_for(perch(nest), commons.between(34, 44), commons.now())
   Warbler {
     id: commons.next_bird_id(),
     nest,
     genes,
+    mother,
+    first_year: commons.ledger.year,
+    last_year: commons.ledger.year + commons.rng.between(1, 2),
     mind: Mind(),
-    flight: Flight.still(perch(nest)),
-    busy_until: commons.later(0.3, 2),
+    flight,
+    busy_until: flight.ends,
   }
+}
+
+fn far_from(nest: NestId) -> Posture {
+  Posture { at: vec2(land.column(nest), land.out_of_sight), angle: tau / 4, lift: 1 }
+}
+
+pub fn Warbler.start_year(edit self, edit commons: Commons) {
+  (@errand, @busy_until) = (:laying, commons.later(0.3, 3))
+}
+
+// The way that she leaves the marsh for good.
+pub fn Warbler.last_flight(self, now: F64) -> Flight {
+  var flight = @flight
+  flight.head_for(Posture { ..far_from(@nest), angle: -tau / 4 }, speed * 1.5, now)
+  flight
 }
 
 // She stands on the rim at one side, where she hides neither her eggs nor her neighbors'.
@@ -88,7 +113,7 @@ fn Warbler.keep_watch(edit self, edit commons: Commons, threats: [Vec2]) {
 fn Warbler.lay(edit self, edit commons: Commons) {
   if commons.empty_seat(@nest) is some(seat) {
     commons.lay(seat, :warbler(@id), heredity.egg(@genes, edit commons.rng))
-    @busy_until = commons.later(1, 1.7)
+    @busy_until = commons.later(0.9, 1.5)
   } else {
     @mind.learn(commons.looks_in(@nest))
     @inspect_clutch(commons)

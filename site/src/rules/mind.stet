@@ -33,7 +33,7 @@ pub fn Mind.calm_down(edit self) {
 
 // The largest difference from her memory that she'll put up with. At its least, it's smaller than
 // the differences within some of her own clutches.
-pub fn Mind.tolerance(self) -> Int { 160 - @suspicion * 13 / 10 }
+pub fn Mind.tolerance(self) -> Int { 190 - @suspicion * 16 / 10 }
 
 // How far an egg is from what she remembers. Nothing is odd to a host who has learned nothing.
 pub fn Mind.oddness(self, egg: Look) -> Int {

@@ -20,7 +20,8 @@ test "an empty nest teaches her nothing, so she learns from the next" {
 
 test "a calm host accepts an egg right at her limit, and none beyond it" {
   mind = taught([colored(10)])
-  expect mind.accepts(colored(50)) and not mind.accepts(colored(51))
+  expect mind.accepts(Look { ..colored(57), ink: 52 })
+  expect not mind.accepts(Look { ..colored(57), ink: 53 })
 }
 
 test "cuckoos frighten her into rejecting an egg of the very clutch that she learned" {

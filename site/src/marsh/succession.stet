@@ -1,0 +1,52 @@
+// Who comes back each spring.
+import ../rules/ledger { Egg, NestId }
+import ./brood { Chick }
+import ./commons { Commons }
+import ./cuckoo { Cuckoo }
+import ./heredity
+import ./warbler { Warbler }
+
+// The bird who takes over a nest, or none if its host has another year in her. An old host leaves
+// it to a chick that she raised, and if she raised none, her line ends and a stranger moves in. A
+// chick from a painted egg doesn't wait, and lays eggs just like the painting.
+pub fn next_host(host: Warbler, chicks: [Chick], edit commons: Commons) -> Warbler? {
+  raised = chicks
+    .filter(chick => chick.nest() == host.nest and not chick.is_cuckoo)
+    .map(chick => commons.ledger.eggs[chick.egg])
+  if raised.last_where(egg => egg.mother == :viewer) is some(painted) {
+    return Warbler(host.nest, painted.pattern.look, painted.mother, edit commons)
+  }
+
+  if commons.ledger.year <= host.last_year { return none }
+  heir = commons.rng.choice(raised)
+    else return Warbler(host.nest, heredity.stranger(edit commons.rng), none, edit commons)
+  forgery = commons.forgeries_in(host.nest).last().map(id => commons.ledger.eggs[id].pattern.look)
+  Warbler(
+    host.nest,
+    heredity.host_daughter(heir.pattern.look, forgery, edit commons.rng),
+    heir.mother,
+    edit commons,
+  )
+}
+
+// A cuckoo is followed by her chick, or by a stranger if she fooled nobody.
+pub fn next_cuckoo(
+  mother: Cuckoo,
+  hosts: [Warbler],
+  chicks: [Chick],
+  edit commons: Commons,
+) -> Cuckoo {
+  hers = chicks.filter(chick => commons.ledger.eggs[chick.egg].mother == :cuckoo(mother.id))
+  heir = commons.rng.choice(hers) else return stray_cuckoo(hosts, edit commons)
+  shell = commons.ledger.eggs[heir.egg].pattern.look
+  Cuckoo(
+    heredity.cuckoo_daughter(shell, hosts[heir.nest()].genes, edit commons.rng),
+    heir.nest(),
+    edit commons,
+  )
+}
+
+pub fn stray_cuckoo(hosts: [Warbler], edit commons: Commons) -> Cuckoo {
+  model = hosts[commons.rng.below(hosts.size)].genes
+  Cuckoo(heredity.rough_copy(model, edit commons.rng), none, edit commons)
+}
