@@ -7,7 +7,7 @@ import ./draw/camera { Camera }
 import ./draw/scene { Scene }
 import ./marsh/marsh { Marsh }
 
-var marsh = Marsh(choose_seed())
+var marsh = Marsh.under_way(choose_seed())
 var screen: HTMLCanvasElement? = none
 var has_gpu: Bool? = none
 

@@ -8,14 +8,16 @@ import ./draw/birds
 import ./draw/signs
 import ./marsh/warbler
 import ./draw/chicks
-import ./marsh/season { Season }
+import ./marsh/season
+import ./draw/gallery
+import ./marsh/shore
 
 with test_tabs
 
 test "there's water above the shore, and sand below it" {
   set_time_limit(2m)
   visit = Visit(0.25)
-  (water, sand) = (visit.color_at(vec2(146, 60)), visit.color_at(vec2(146, 76)))
+  (water, sand) = (visit.color_at(vec2(146, 60)), visit.color_at(vec2(4, 76)))
   expect water.g > water.r and water.b > water.r
   expect sand.r > sand.g > sand.b > 60
 }
@@ -27,14 +29,14 @@ test "a browser with no GPU is told so" {
 test "a nest is a dark cup with a rim of straw, among green reeds" {
   set_time_limit(2m)
   (visit, nest) = (Visit(0.25), land.nest_at(7))
-  expect visit.color_at(nest).r < 90
+  expect visit.ring(nest, 5).count(color => color.r < 90) >= 10
   expect visit.ring(nest, 6.5).count(color => color.r > color.g > color.b) >= 30
   expect visit.ring(nest, 8.6).count(color => color.g > color.r > Int(color.b) + 10) >= 10
 }
 
 test "each egg is drawn in its seat, in its own color" {
   set_time_limit(2m)
-  visit = Visit(10)
+  visit = Visit(0.25)
   for seat in 0..ledger.seat_count by 5 {
     egg = visit.marsh.commons.ledger.egg_at(seat) else panic("the nests are full")
     if not visit.is_clear(land.seat_at(seat)) { continue }
@@ -44,7 +46,7 @@ test "each egg is drawn in its seat, in its own color" {
 
 test "an egg's blotches are drawn where its pattern has them" {
   set_time_limit(2m)
-  var visit = Visit(10), tried = 0
+  var visit = Visit(0.25), tried = 0
   for egg in clutches.in_nests(visit.marsh) {
     is_bold = egg.pattern.look.ink > 50 and visit.is_clear(egg.pose.at)
     for mark in egg.pattern.marks() {
@@ -79,7 +81,7 @@ test "warblers are drawn where they are, on their perches or away" {
 
 test "cuckoos are drawn where they are" {
   set_time_limit(2m)
-  visit = Visit(20)
+  visit = Visit(10)
   for cuckoo in visit.marsh.cuckoos {
     expect resembles(visit.color_at(cuckoo.flight.posture(visit.marsh.now).at), birds.cuckoo.back)
   }
@@ -129,8 +131,9 @@ test "a rejected egg is carried off, and then floats where it was dropped" {
 
 test "chicks gape where the eggs were, and a cuckoo's fills its nest" {
   set_time_limit(2m)
-  visit = Visit(Season.hatching.ends)
-  expect visit.marsh.chicks.any(chick => chick.is_cuckoo)
+  visit = Visit.when(
+    marsh => season.at(marsh.now) == :fledging and marsh.chicks.any(chick => chick.is_cuckoo)
+  )
   for chick in visit.marsh.chicks {
     at = if chick.is_cuckoo { land.nest_at(chick.nest()) } else { land.seat_at(chick.seat) }
     mouth = visit.color_at(at - vec2(0, if chick.is_cuckoo { 0.7 } else { 0.3 }))
@@ -138,6 +141,33 @@ test "chicks gape where the eggs were, and a cuckoo's fills its nest" {
     if chick.is_cuckoo {
       expect visit.ring(at, 2.9, count: 10).count(color => resembles(color, chicks.cuckoo_down))
         >= 6
+    }
+  }
+}
+
+test "the shore shows each year's signatures and forgeries, with a gold rim where one hatched" {
+  set_time_limit(2m)
+  visit = Visit(0.25)
+  expect visit.marsh.shore.size == 3
+  for row in visit.marsh.shore {
+    y = shore.row_y(row.year, visit.marsh.now)
+    for exhibit in row.exhibits.filter(exhibit => exhibit.is_forgery or exhibit.nest % 6 == 0) {
+      expect visit.shows_egg(
+        visit.marsh.commons.ledger.eggs[exhibit.egg].pattern,
+        exhibit.at(y),
+        exhibit.size,
+      )
+    }
+
+    for nest in 0..ledger.nest_count {
+      was_fooled = visit.marsh.commons.ledger.eggs.any(
+        egg => egg.year == row.year
+          and ledger.nest_of(egg.seat) == nest
+          and egg.mother is :cuckoo(_)
+          and egg.fate == ledger.Fate.hatched
+      )
+      expect resembles(visit.color_at(vec2(land.column(nest) - 0.5, y - 3)), gallery.gold)
+        == was_fooled
     }
   }
 }

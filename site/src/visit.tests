@@ -20,7 +20,7 @@ pub fn Visit.new(seconds: F64) -> Visit {
   tab.set_gpu_drawing(false)
   tab.visit("/?seed=1")
   wait(500ms)
-  var visit = Visit { tab, marsh: Marsh(1) }
+  var visit = Visit { tab, marsh: Marsh.under_way(1) }
 
   visit.marsh.run_for(0.5)
   visit.pass(seconds)
@@ -71,12 +71,13 @@ pub fn resembles(seen: TestColor, color: Rgb) -> Bool {
 
 // Opens the page at the first moment that passes the test.
 pub fn Visit.when(is_ready: fn(Marsh) -> Bool) -> Visit {
-  var ahead = Marsh(1)
+  var ahead = Marsh.under_way(1)
+  start = ahead.now
   ahead.run_for(0.75)
   while not is_ready(ahead) {
-    expect ahead.now < 200
+    expect ahead.now < start + 200
     ahead.run_for(0.25)
   }
 
-  Visit(ahead.now - 0.5)
+  Visit(ahead.now - start - 0.5)
 }

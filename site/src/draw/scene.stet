@@ -16,6 +16,7 @@ import ./eggs { Eggs }
 import ./flock
 import ./rings
 import ./signs
+import ./gallery
 
 // All that's kept on the GPU. It can be made again at any time.
 pub type Scene { lilies: Lilies, reeds: gpu.Buffer<Stroke>, nests: Nests, eggs: Eggs }
@@ -31,6 +32,7 @@ pub fn Scene.draw(edit self, canvas: HTMLCanvasElement, marsh: Marsh, camera: Ca
   frame.render_to_screen(black, (edit pass) => {
     pass.camera = camera.view()
     @draw_scenery(edit pass, marsh, shot)
+    gallery.draw(edit pass, edit @eggs, marsh, shot)
     @draw_life(edit pass, marsh, shot)
   })
 }

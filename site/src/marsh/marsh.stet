@@ -6,8 +6,9 @@ import ./warbler { Warbler }
 import ./cuckoo { Cuckoo }
 import ./brood { Chick }
 import ./flight { Flight }
-import ./season
+import ./season { Season }
 import ./succession
+import ./shore { Row }
 
 pub const cuckoo_count = 4
 
@@ -19,6 +20,7 @@ pub type Marsh {
   pub readonly cuckoos: List<Cuckoo>,
   pub readonly chicks: List<Chick> = [],
   pub readonly departures: List<Flight> = [],
+  pub readonly shore: List<Row> = [],
   pub readonly now: F64 = 0,
 }
 
@@ -30,6 +32,13 @@ pub fn Marsh.new(seed: Int) -> Marsh {
 
   cuckoos = List.filled_by(cuckoo_count, _ => succession.stray_cuckoo(warblers, edit commons))
   Marsh { commons, warblers, cuckoos }
+}
+
+// A marsh that already has three rows on its shore, and full nests for the cuckoos to find.
+pub fn Marsh.under_way(seed: Int) -> Marsh {
+  var marsh = Marsh(seed)
+  marsh.run_for(season.year_seconds * 3 + Season.laying.ends)
+  marsh
 }
 
 pub fn Marsh.run_for(edit self, seconds: F64) {
@@ -51,6 +60,7 @@ fn Marsh.tick(edit self) {
 }
 
 fn Marsh.start_year(edit self) {
+  @shore.push(Row.of(@commons, @warblers))
   @commons.ledger.turn_year()
   for edit cuckoo in @cuckoos {
     cuckoo = succession.next_cuckoo(cuckoo, @warblers, @chicks, edit @commons)

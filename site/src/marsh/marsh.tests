@@ -1,5 +1,4 @@
 import ../rules/look
-import ./season { Season }
 import ./land
 
 test "by the end of laying, each warbler has four eggs of her own, and has learned them" (
