@@ -1,3 +1,18 @@
-html, body { margin: 0; height: 100%; overflow: hidden; font: 16px/1.5 system-ui, sans-serif; color: white; background: #0d3338; }
-.marsh { position: fixed; inset: 0; width: 100%; height: 100%; touch-action: none; }
-.no-gpu { position: fixed; inset: 45% 1rem auto; text-align: center; }
+@import "stet/look";
+
+@palette { color: #e9b949; gray: neutral }
+
+:root {
+  --font-heading: "Iowan Old Style", "Palatino Linotype", Palatino, Georgia, serif;
+  --glass: rgb(10 27 29 / 0.9);
+  --edge: rgb(255 244 214 / 0.16);
+  --cream: #f7efd9;
+  --gold: #ffc83c;
+  --alarm: #ff6a4d;
+}
+
+html, body { margin: 0; height: 100%; overflow: hidden; background: #0d3338; }
+main { position: fixed; inset: 0; color: var(--cream); }
+
+.marsh { position: absolute; inset: 0; width: 100%; height: 100%; touch-action: none; }
+.no-gpu { position: absolute; inset: 45% 1rem auto; text-align: center; }

@@ -1,21 +1,19 @@
-// The page: it finds a GPU, and draws the marsh on each frame.
+// The page: it finds a GPU, and then runs the marsh and draws it on each frame.
 import browser
 import gpu
 import graphics
 import shading { vec2 }
-import ./draw/camera { Camera }
+import extra/gestures
+import widgets/tooltips { Tooltips }
 import ./draw/scene { Scene }
-import ./marsh/marsh { Marsh }
+import ./page/header { Header }
+import ./page/labels { Labels }
+import ./page/lens { ZoomButtons }
+import ./page/stage
 
-var marsh = Marsh.under_way(choose_seed())
 var screen: HTMLCanvasElement? = none
 var has_gpu: Bool? = none
-
-// Each visit gets a new marsh, unless the address asks for one, as in /?seed=7.
-fn choose_seed() -> Int {
-  (_, asked) = Window.address().cut_text("?seed=")
-  asked?.to_int() else Random.below(1_000_000)
-}
+var pointers = gestures.Pointers.new()
 
 // A browser may take its GPU away, as after a long sleep, and then have none for a while.
 task find_gpu {
@@ -33,29 +31,39 @@ task find_gpu {
 task play {
   run while @has_gpu == true and @screen is some(canvas)
 
-  var scene = Scene(), camera = Camera(), last_frame = await Window.next_frame()
+  var scene = Scene(), last_frame = await Window.next_frame()
   loop {
     now = await Window.next_frame()
 
     // A hidden tab gets no frames, so the gap is limited.
-    @marsh.run_for(min(now - last_frame, 250.0) / 1000.0)
+    stage.advance(min(now - last_frame, 250.0) / 1000.0)
     last_frame = now
     graphics.resize_to_display(canvas)
-    camera.resize(vec2(F32(canvas.client_width), F32(canvas.client_height)))
-    scene.draw(canvas, @marsh, camera, F32(now / 1000.0))
+    lens.resize(vec2(F32(canvas.client_width), F32(canvas.client_height)))
+    scene.draw(canvas, stage.marsh, lens.camera, F32(now / 1000.0))
   }
 }
 
 view Page() {
-  <main>
+  <main class="dark">
     <canvas
       class="marsh"
       role="img"
-      aria-label="A marsh, seen from above"
+      aria-label="A marsh, seen from above. Warblers tend nests of patterned eggs, cuckoos search among them, and earlier years' eggs lie in rows on the shore."
       on.mount={@screen = element}
+      on.pointerdown={@pointers.press(event)}
+      on.pointermove={if @pointers.move(event) is some(motion) { lens.follow(motion) }}
+      on.pointerup={@pointers.lift(event)}
+      on.pointercancel={@pointers.cancel(event)}
+      on.wheel.prevent={lens.follow(gestures.wheel(event, always_zooms: true))}
     ></canvas>
     if @has_gpu == false {
       <p class="no-gpu">"This page needs a browser that has WebGPU."</p>
+    } else {
+      <Labels/>
+      <Header/>
+      <ZoomButtons/>
     }
+    <Tooltips/>
   </main>
 }

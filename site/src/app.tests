@@ -1,5 +1,5 @@
 import shading { direction, vec2 }
-import test_tabs { open_tab }
+import test_tabs { css, open_tab }
 import ./draw/clutches
 import ./marsh/land
 import ./rules/ledger
@@ -169,5 +169,45 @@ test "the shore shows each year's signatures and forgeries, with a gold rim wher
       expect resembles(visit.color_at(vec2(land.column(nest) - 0.5, y - 3)), gallery.gold)
         == was_fooled
     }
+  }
+}
+
+test "the header tells the time of year, which can be paused and hurried" {
+  set_time_limit(2m)
+  var visit = Visit(0.25)
+  expect visit.tab.texts(css(".date")) == ["Year 4 · The cuckoos search"]
+  expect visit.tab.texts(css(".row-year")) == ["Year 1", "Year 2", "Year 3"]
+
+  visit.tab.click("Hurry")
+  visit.pass(8)
+  expect visit.tab.texts(css(".date")) == ["Year 4 · The eggs hatch"]
+
+  visit.tab.click("Pause")
+  visit.pass(8)
+  expect visit.tab.texts(css(".date")) == ["Year 4 · The eggs hatch"]
+}
+
+test "a caption says when a forgery is caught" {
+  set_time_limit(2m)
+  visit = Visit.when(
+    marsh => marsh.commons.news.any(
+      item => item.event is :rejected(id) and marsh.commons.ledger.eggs[id].mother is :cuckoo(_)
+    )
+  )
+  expect visit.tab.texts(css(".caption")) == ["Forgery caught"]
+}
+
+test "zooming in makes the eggs larger, and the marsh outlasts a lost GPU" {
+  set_time_limit(2m)
+  var visit = Visit(0.25)
+  visit.tab.click("Pause")
+  visit.tab.click("Zoom in")
+  visit.tab.lose_gpu(missing_for: 1s)
+  visit.pass(5)
+  for seat in ledger.seats_in(8) {
+    egg = visit.marsh.commons.ledger.eggs[visit.marsh.commons.first_egg..].first_where(
+      egg => egg.seat == seat
+    ) else panic("the nest is full")
+    expect visit.shows_egg(egg.pattern, land.seat_at(seat) * 2 - land.size / 2, land.egg_size * 2)
   }
 }

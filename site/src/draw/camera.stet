@@ -2,16 +2,30 @@
 import shading { Camera2d, Vec2, vec2 }
 import ../marsh/land
 
-// `window` is in the page's pixels, and `center` is in the world's units.
-pub type Camera { window: Vec2 = vec2(1280, 800), center: Vec2 = land.size / 2 }
+pub const most_zoom: F32 = 5
+
+// How far the view can be pulled past the top and the sides of the marsh.
+const slack: F32 = 10
+
+// `window` is in the page's pixels, and `center` is in the world's units. `bottom` is the y at
+// which the rows on the shore end.
+pub type Camera {
+  pub readonly window: Vec2 = vec2(1280, 800),
+  pub readonly zoom: F32 = 1,
+  center: Vec2 = land.size / 2,
+  bottom: F32 = land.size.y,
+}
 
 pub fn Camera.new() -> Camera { Camera {} }
 
-pub fn Camera.resize(edit self, window: Vec2) { @window = window.max(vec2(1, 1)) }
+pub fn Camera.resize(edit self, window: Vec2, bottom: F32) {
+  (@window, @bottom) = (window.max(vec2(1, 1)), max(bottom, land.size.y))
+  @stay_in_bounds()
+}
 
 // Pixels for each unit. A tall window shows only some of the marsh, since all of it would be tiny.
 pub fn Camera.scale(self) -> F32 {
-  max(min(@window.x / land.size.x, @window.y / land.size.y), @window.y / 135)
+  max(min(@window.x / land.size.x, @window.y / land.size.y), @window.y / 135) * @zoom
 }
 
 pub fn Camera.view(self) -> Camera2d {
@@ -22,3 +36,23 @@ pub fn Camera.view(self) -> Camera2d {
 pub fn Camera.to_world(self, pixel: Vec2) -> Vec2 { @view().top_left + pixel / @scale() }
 
 pub fn Camera.to_window(self, at: Vec2) -> Vec2 { (at - @view().top_left) * @scale() }
+
+// Zooms by a factor, and moves so that what was at the pixel `from` is at `to`.
+pub fn Camera.follow(edit self, from: Vec2, to: Vec2, factor: F32) {
+  held = @to_world(from)
+  @zoom = (@zoom * factor).clamp(1, most_zoom)
+  @center += held - @to_world(to)
+  @stay_in_bounds()
+}
+
+pub fn Camera.go_home(edit self) { (@center, @zoom) = (land.size / 2, 1) }
+
+fn Camera.stay_in_bounds(edit self) {
+  half = @view().size / 2
+  sideways = max(land.size.x / 2 - half.x, 0) + slack
+  highest = half.y - slack * 1.5
+  @center = vec2(
+    @center.x.clamp(land.size.x / 2 - sideways, land.size.x / 2 + sideways),
+    @center.y.clamp(highest, max(@bottom + slack - half.y, highest)),
+  )
+}

@@ -1,0 +1,24 @@
+.bar {
+  position: absolute;
+  inset: 0.5rem 0.6rem auto;
+  display: grid;
+  grid-template-columns: 1fr auto 1fr;
+  align-items: start;
+  gap: 0.5rem;
+  pointer-events: none;
+}
+
+.bar > * {
+  pointer-events: auto;
+  background: var(--glass);
+  border: 1px solid var(--edge);
+  border-radius: 0.7rem;
+}
+
+hgroup { justify-self: start; display: block; width: 15.5rem; overflow: hidden; }
+h1 { margin: 0; padding: 0.35rem 0.8rem 0; font-size: 1.2rem; line-height: 1.2; color: var(--cream); }
+.date { margin: 0; padding: 0 0.8rem 0.25rem; font-size: 0.8rem; color: #c5d3c4; white-space: nowrap; }
+.year-track > div { height: 3px; background: var(--gold); }
+
+.extras { grid-column: 3; justify-self: end; display: flex; padding: 0.25rem; gap: 0.15rem; }
+button[aria-pressed="true"] { background: var(--gold); color: #22190a; }

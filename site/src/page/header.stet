@@ -1,0 +1,34 @@
+// The bar along the top: the title, the time of year, and the controls.
+import icons { Drawing, Icon }
+import ../marsh/season
+import ./stage { Pace }
+
+pub view Header() {
+  live year = stage.marsh.commons.ledger.year
+  live time_of_year = stage.marsh.commons.season()
+  live percent = (season.clock(stage.marsh.now) / season.year_seconds * 100).round()
+
+  <header class="bar">
+    <hgroup>
+      <h1>"Whose Egg Is This"</h1>
+      <p class="date">"Year {@year} · {@time_of_year.label}"</p>
+      <div class="year-track"><div style.width="{@percent}%"></div></div>
+    </hgroup>
+    <div class="extras">
+      <PaceButton pace={:paused} label="Pause" icon={icons.pause}/>
+      <PaceButton pace={:fast} label="Hurry" icon={icons.fast_forward}/>
+    </div>
+  </header>
+}
+
+view PaceButton(pace: Pace, label: Str, icon: Drawing) {
+  <button
+    class="ghost icon"
+    aria-label={label}
+    data-tip={label}
+    aria-pressed={stage.pace == pace}
+    on.click={stage.toggle_pace(pace)}
+  >
+    <Icon name={icon}/>
+  </button>
+}

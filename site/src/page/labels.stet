@@ -1,0 +1,83 @@
+// Words that are pinned to places in the picture.
+import shading { Vec2, vec2 }
+import ../marsh/land
+import ../marsh/marsh { Marsh }
+import ../marsh/news { News }
+import ../marsh/shore
+import ../rules/ledger { Egg, NestId }
+import ./lens
+import ./stage
+
+table Outcome | words: Str {
+  caught      | "Forgery caught"
+  own         | "Her own egg!"
+  neighbors   | "A neighbor’s egg"
+  painted     | "Your egg, caught"
+  cuckoo      | "A cuckoo!"
+}
+
+data Caption { key egg: Size, nest: NestId, outcome: Outcome }
+
+const caption_seconds = 3.2
+
+// The viewer is told what the host can't know: whose egg it really was.
+fn captions(marsh: Marsh) -> List<Caption> {
+  var all = List<Caption>()
+  for item in marsh.commons.news {
+    :rejected(egg) = item.event else continue
+    outcome = rejection(marsh.commons.ledger.eggs[egg], marsh.warblers[item.nest].id)
+    if marsh.now < item.time + caption_seconds {
+      all.push(Caption { egg, nest: item.nest, outcome })
+    }
+  }
+
+  for chick in marsh.chicks {
+    if chick.is_cuckoo and marsh.now < chick.hatched + caption_seconds * 2 {
+      all.push(Caption { egg: chick.egg, nest: chick.nest(), outcome: :cuckoo })
+    }
+  }
+
+  // A nest has room for only its latest.
+  all.filter(caption => all.last_where(other => other.nest == caption.nest) == caption)
+}
+
+fn rejection(egg: Egg, host: Int) -> Outcome {
+  match egg.mother {
+    :cuckoo(_) => :caught
+    :viewer => :painted
+    :warbler(id) => if id == host { :own } else { :neighbors }
+  }
+}
+
+data RowLabel { key year: Int, y: F32 }
+
+fn row_labels() -> List<RowLabel> {
+  (seen, now) = (lens.camera.view(), stage.marsh.now)
+  shore.between(stage.marsh.shore, seen.top_left.y, seen.top_left.y + seen.size.y, now)
+    .map(row => RowLabel {
+      year: row.year,
+      y: max(shore.row_y(row.year, now), shore.first_row_y - 3),
+    })
+}
+
+pub view Labels() {
+  live shown = captions(stage.marsh)
+  live rows = row_labels()
+
+  <div class="labels">
+    for caption in @shown {
+      <Pinned at={land.nest_at(caption.nest) - vec2(0, land.nest_radius)}>
+        <span class="caption {caption.outcome.name}">{caption.outcome.words}</span>
+      </Pinned>
+    }
+    for row in @rows {
+      <Pinned at={vec2(5.2, row.y)}><span class="row-year">"Year {row.year}"</span></Pinned>
+    }
+  </div>
+}
+
+view Pinned(at: Vec2, children: view()) {
+  live pixel = lens.camera.to_window(at)
+
+  <div class="pinned" style.left="{F64(@pixel.x)}px" style.top="{F64(@pixel.y)}px">children()</div>
+}

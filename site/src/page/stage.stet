@@ -1,0 +1,24 @@
+// The marsh that the page is showing, and how fast it runs.
+import ../marsh/marsh { Marsh }
+
+pub table Pace | rate: F64 {
+  paused       | 0
+  normal       | 1
+  fast         | 5
+}
+
+pub var marsh = Marsh.under_way(choose_seed())
+pub var pace = Pace.normal
+
+// Each visit gets a new marsh, unless the address asks for one, as in /?seed=7.
+fn choose_seed() -> Int {
+  (_, asked) = Window.address().cut_text("?seed=")
+  asked?.to_int() else Random.below(1_000_000)
+}
+
+pub fn advance(seconds: F64) { @marsh.run_for(seconds * @pace.rate) }
+
+// Choosing the pace that it already has goes back to normal.
+pub fn toggle_pace(chosen: Pace) {
+  @pace = if @pace == chosen { :normal } else { chosen }
+}
