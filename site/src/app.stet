@@ -5,11 +5,14 @@ import graphics
 import shading { vec2 }
 import extra/gestures
 import widgets/tooltips { Tooltips }
-import ./draw/scene { Scene }
+import ./draw/scene { Overlay, Scene }
 import ./page/header { Header }
 import ./page/labels { Labels }
 import ./page/lens { ZoomButtons }
 import ./page/stage
+import ./page/card { Card }
+import ./page/panel
+import ./draw/signs
 
 var screen: HTMLCanvasElement? = none
 var has_gpu: Bool? = none
@@ -40,7 +43,11 @@ task play {
     last_frame = now
     graphics.resize_to_display(canvas)
     lens.resize(vec2(F32(canvas.client_width), F32(canvas.client_height)))
-    scene.draw(canvas, stage.marsh, lens.camera, F32(now / 1000.0))
+    overlay = Overlay { highlights: card.chosen.map(id => signs.highlight(stage.marsh, id)) else [] }
+    scene.draw(canvas, stage.marsh, overlay, lens.camera, F32(now / 1000.0))
+    if panel.portrait is some(small) and card.shown is some(story) {
+      scene.draw_portrait(small, story.pattern, story.model?.pattern)
+    }
   }
 }
 
@@ -53,7 +60,7 @@ view Page() {
       on.mount={@screen = element}
       on.pointerdown={@pointers.press(event)}
       on.pointermove={if @pointers.move(event) is some(motion) { lens.follow(motion) }}
-      on.pointerup={@pointers.lift(event)}
+      on.pointerup={if @pointers.lift(event) { card.choose_at(lens.camera.to_world(vec2(F32(event.x), F32(event.y)))) }}
       on.pointercancel={@pointers.cancel(event)}
       on.wheel.prevent={lens.follow(gestures.wheel(event, always_zooms: true))}
     ></canvas>
@@ -62,6 +69,7 @@ view Page() {
     } else {
       <Labels/>
       <Header/>
+      <Card/>
       <ZoomButtons/>
     }
     <Tooltips/>

@@ -4,6 +4,8 @@ import test_tabs { BrowserTab, TestColor, css, open_blank_tab, wait }
 import ./draw/dyes
 import ./marsh/marsh { Marsh }
 import ./rules/pattern { Pattern }
+import ./draw/eggs { Pose }
+import ./draw/portrait
 
 // At the tab's size, the first screen has this many pixels for each of the world's units.
 const scale = 6.0
@@ -35,6 +37,27 @@ pub fn Visit.pass(edit self, seconds: F64) {
   @tab.set_gpu_drawing(true)
   wait(250ms)
   @marsh.run_for(F64(frames) / 4)
+}
+
+pub fn Visit.point_at(self, at: Vec2) {
+  @tab.point_at(css(".marsh"), F64(at.x) * scale, F64(at.y) * scale)
+}
+
+pub fn Visit.tap(self, at: Vec2) {
+  @point_at(at)
+  @tab.pointer_down()
+  @tab.pointer_up()
+}
+
+// Whether the open panel's portrait shows an egg in this pose.
+pub fn Visit.portrays(self, pattern: Pattern, pose: Pose) -> Bool {
+  (ground, pixels) = (dyes.ground(pattern.look.hue, pattern.look.depth), @portrait_scale())
+  List.filled_by(16, k => (pose.at + direction(F32(k)) * (pose.size * 0.45)) * pixels)
+    .count(at => resembles(@tab.color_at(css(".portrait"), F64(at.x), F64(at.y)), ground)) >= 4
+}
+
+pub fn Visit.portrait_scale(self) -> F32 {
+  F32(@tab.bounding_box(css(".portrait")).width) / portrait.size.x
 }
 
 pub fn Visit.color_at(self, at: Vec2) -> TestColor {

@@ -14,18 +14,23 @@ import ../marsh/marsh { Marsh }
 import ./clutches
 import ./eggs { Eggs }
 import ./flock
-import ./rings
+import ./portrait
+import ./rings { Ring }
 import ./signs
 import ./gallery
+import ../rules/pattern { Pattern }
 
 // All that's kept on the GPU. It can be made again at any time.
 pub type Scene { lilies: Lilies, reeds: gpu.Buffer<Stroke>, nests: Nests, eggs: Eggs }
+
+// What the viewer adds to the picture.
+pub data Overlay { highlights: List<Ring> }
 
 pub fn Scene.new() -> Scene {
   Scene { lilies: Lilies(), reeds: gpu.Buffer.of(reeds.grow()), nests: Nests(), eggs: Eggs() }
 }
 
-pub fn Scene.draw(edit self, canvas: HTMLCanvasElement, marsh: Marsh, camera: Camera, time: F32) {
+pub fn Scene.draw(edit self, canvas: HTMLCanvasElement, marsh: Marsh, overlay: Overlay, camera: Camera, time: F32) {
   @eggs.start_frame()
   frame = Frame.new(canvas)
   shot = Shot { time, pixel: camera.view().size.y / F32(frame.height) }
@@ -34,7 +39,12 @@ pub fn Scene.draw(edit self, canvas: HTMLCanvasElement, marsh: Marsh, camera: Ca
     @draw_scenery(edit pass, marsh, shot)
     gallery.draw(edit pass, edit @eggs, marsh, shot)
     @draw_life(edit pass, marsh, shot)
+    rings.draw(edit pass, overlay.highlights, shot)
   })
+}
+
+pub fn Scene.draw_portrait(edit self, canvas: HTMLCanvasElement, egg: Pattern, model: Pattern?) {
+  portrait.draw(canvas, edit @eggs, egg, model)
 }
 
 fn Scene.draw_scenery(self, edit pass: RenderPass, marsh: Marsh, shot: Shot) {

@@ -1,11 +1,12 @@
 // The rings that show what the birds are feeling and doing.
 import math { tau }
-import shading { Vec2, mix, saturate, smoothstep, srgb }
+import shading { Vec2, mix, saturate, smoothstep, srgb, white }
 import ../marsh/land
 import ../marsh/marsh { Marsh }
 import ../marsh/warbler
 import ./clutches
 import ./rings { Ring }
+import ../rules/ledger
 
 pub const uneasy = srgb(0xffd24a)
 pub const alarmed = srgb(0xff4a32)
@@ -91,4 +92,13 @@ pub fn bubbles(marsh: Marsh) -> List<Ring> {
   }
 
   circles
+}
+
+// Rings an egg, and if that's on the shore, the nest that it came from too.
+pub fn highlight(marsh: Marsh, id: Size) -> List<Ring> {
+  at = marsh.place_of(id) else return []
+  egg = marsh.commons.ledger.eggs[id]
+  around = Ring { at, radius: 3.1, width: 0.13, color: white }
+  if egg.fate is none { return [around] }
+  [around, Ring { ..around, at: land.nest_at(ledger.nest_of(egg.seat)), radius: gauge_radius + 0.7 }]
 }

@@ -1,5 +1,4 @@
 import ../rules/look
-import ./land
 
 test "by the end of laying, each warbler has four eggs of her own, and has learned them" (
   seed: u8,

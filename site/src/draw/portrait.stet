@@ -1,0 +1,28 @@
+// A close look at one egg, on a canvas of its own, with a smaller one beside it to compare.
+import browser
+import graphics { Frame }
+import shading { Camera2d, Vec2, smoothstep, srgb, vec2 }
+import ../rules/pattern { Pattern }
+import ./eggs { Eggs, Pose, Posed }
+import ./shot { Shot }
+
+// The canvas has to have this shape.
+pub const size = vec2(4, 3)
+pub const subject = Pose { at: vec2(1.3, 1.48), size: 1.3 }
+pub const beside = Pose { at: vec2(3.15, 1.48), size: 0.82 }
+
+const cloth = srgb(0x27403e)
+
+pub fn draw(canvas: HTMLCanvasElement, edit painter: Eggs, egg: Pattern, model: Pattern?) {
+  graphics.resize_to_display(canvas)
+  frame = Frame.new(canvas)
+  shot = Shot { time: 0, pixel: size.y / F32(frame.height) }
+  var shown: List<Posed> = [Posed { pattern: egg, pose: subject }]
+  if model is some(pattern) { shown.push(Posed { pattern, pose: beside }) }
+
+  frame.render_to_screen(cloth, (edit pass) => {
+    pass.camera = Camera2d { top_left: Vec2.zero(), size }
+    pass.fill(pixel => cloth * (0.35 + smoothstep(0.8, 0, (pixel.uv - vec2(0.4, 0.4)).length())))
+    painter.draw(edit pass, shown, shot)
+  })
+}

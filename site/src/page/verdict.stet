@@ -1,0 +1,33 @@
+// Shows how a host weighs an egg: her suspicion, the limit that it sets, and where the egg falls.
+import ../marsh/warbler { Warbler }
+import ../rules/look { Look }
+import ./stage
+import ./story
+
+// The oddness at the right end of the scale.
+const scale_end = 300
+
+fn percent(oddness: Int) -> Int { min(oddness, scale_end) * 100 / scale_end }
+
+pub view Verdict(host: Warbler, egg: Look) {
+  <div class="verdict">
+    <p class="host">{story.background(host, stage.marsh.commons.ledger.year)}</p>
+    if host.mind.memory is none {
+      <p class="ruling">"She’s still laying her first clutch, and will learn whatever is in it."</p>
+    } else {
+      is_kept = host.mind.accepts(egg)
+      <div class="scale" aria-hidden="true">
+        <div class="allowed" style.width="{percent(host.mind.tolerance())}%"></div>
+        <div class="egg" style.left="{percent(host.mind.oddness(egg))}%"></div>
+      </div>
+      <p class="figures">
+        <span>"Oddness {host.mind.oddness(egg)}"</span>
+        <span>"Her limit {host.mind.tolerance()}"</span>
+        <span>"Suspicion {host.mind.suspicion}%"</span>
+      </p>
+      <p class="ruling" class.rejected={not is_kept}>
+        if is_kept { "She would keep it." } else { "She would throw it out." }
+      </p>
+    }
+  </div>
+}
