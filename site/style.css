@@ -16,3 +16,19 @@ main { position: fixed; inset: 0; color: var(--cream); }
 
 .marsh { position: absolute; inset: 0; width: 100%; height: 100%; touch-action: none; }
 .no-gpu { position: absolute; inset: 45% 1rem auto; text-align: center; }
+
+.hint {
+  position: absolute;
+  bottom: 0.2rem;
+  left: 50%;
+  translate: -50%;
+  width: max-content;
+  max-width: calc(100% - 17rem);
+  margin: 0;
+  padding: 0.05rem 0.8rem;
+  border-radius: 0.8rem;
+  font-size: 0.82rem;
+  text-align: center;
+  background: var(--glass);
+  pointer-events: none;
+}

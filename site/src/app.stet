@@ -5,18 +5,17 @@ import graphics
 import shading { vec2 }
 import extra/gestures
 import widgets/tooltips { Tooltips }
-import ./draw/scene { Overlay, Scene }
+import ./draw/scene { Scene }
 import ./page/header { Header }
 import ./page/labels { Labels }
 import ./page/lens { ZoomButtons }
 import ./page/stage
 import ./page/card { Card }
 import ./page/panel
-import ./draw/signs
+import ./page/tools
 
 var screen: HTMLCanvasElement? = none
 var has_gpu: Bool? = none
-var pointers = gestures.Pointers.new()
 
 // A browser may take its GPU away, as after a long sleep, and then have none for a while.
 task find_gpu {
@@ -39,12 +38,11 @@ task play {
     now = await Window.next_frame()
 
     // A hidden tab gets no frames, so the gap is limited.
-    stage.advance(min(now - last_frame, 250.0) / 1000.0)
+    tools.advance(min(now - last_frame, 250.0) / 1000.0)
     last_frame = now
     graphics.resize_to_display(canvas)
     lens.resize(vec2(F32(canvas.client_width), F32(canvas.client_height)))
-    overlay = Overlay { highlights: card.chosen.map(id => signs.highlight(stage.marsh, id)) else [] }
-    scene.draw(canvas, stage.marsh, overlay, lens.camera, F32(now / 1000.0))
+    scene.draw(canvas, stage.marsh, tools.overlay(), lens.camera, F32(now / 1000.0))
     if panel.portrait is some(small) and card.shown is some(story) {
       scene.draw_portrait(small, story.pattern, story.model?.pattern)
     }
@@ -58,10 +56,10 @@ view Page() {
       role="img"
       aria-label="A marsh, seen from above. Warblers tend nests of patterned eggs, cuckoos search among them, and earlier years' eggs lie in rows on the shore."
       on.mount={@screen = element}
-      on.pointerdown={@pointers.press(event)}
-      on.pointermove={if @pointers.move(event) is some(motion) { lens.follow(motion) }}
-      on.pointerup={if @pointers.lift(event) { card.choose_at(lens.camera.to_world(vec2(F32(event.x), F32(event.y)))) }}
-      on.pointercancel={@pointers.cancel(event)}
+      on.pointerdown={tools.press(event)}
+      on.pointermove={tools.move(event)}
+      on.pointerup={tools.lift(event)}
+      on.pointercancel={tools.cancel(event)}
       on.wheel.prevent={lens.follow(gestures.wheel(event, always_zooms: true))}
     ></canvas>
     if @has_gpu == false {
@@ -70,6 +68,7 @@ view Page() {
       <Labels/>
       <Header/>
       <Card/>
+      <p class="hint">{tools.tool.hint}</p>
       <ZoomButtons/>
     }
     <Tooltips/>

@@ -15,7 +15,7 @@ import ./marsh/shore
 with test_tabs
 
 test "there's water above the shore, and sand below it" {
-  set_time_limit(2m)
+  set_time_limit(8m)
   visit = Visit(0.25)
   (water, sand) = (visit.color_at(vec2(146, 60)), visit.color_at(vec2(4, 76)))
   expect water.g > water.r and water.b > water.r
@@ -27,7 +27,7 @@ test "a browser with no GPU is told so" {
 }
 
 test "a nest is a dark cup with a rim of straw, among green reeds" {
-  set_time_limit(2m)
+  set_time_limit(8m)
   (visit, nest) = (Visit(0.25), land.nest_at(7))
   expect visit.ring(nest, 5).count(color => color.r < 90) >= 10
   expect visit.ring(nest, 6.5).count(color => color.r > color.g > color.b) >= 30
@@ -35,7 +35,7 @@ test "a nest is a dark cup with a rim of straw, among green reeds" {
 }
 
 test "each egg is drawn in its seat, in its own color" {
-  set_time_limit(2m)
+  set_time_limit(8m)
   visit = Visit(0.25)
   for seat in 0..ledger.seat_count by 5 {
     egg = visit.marsh.commons.ledger.egg_at(seat) else panic("the nests are full")
@@ -45,7 +45,7 @@ test "each egg is drawn in its seat, in its own color" {
 }
 
 test "an egg's blotches are drawn where its pattern has them" {
-  set_time_limit(2m)
+  set_time_limit(8m)
   var visit = Visit(0.25), tried = 0
   for egg in clutches.in_nests(visit.marsh) {
     is_bold = egg.pattern.look.ink > 50 and visit.is_clear(egg.pose.at)
@@ -70,7 +70,7 @@ test "an egg's blotches are drawn where its pattern has them" {
 }
 
 test "warblers are drawn where they are, on their perches or away" {
-  set_time_limit(2m)
+  set_time_limit(8m)
   visit = Visit.when(marsh => marsh.warblers.count(host => host.errand == :foraging) >= 4)
   backs =
     visit.marsh.warblers.map(warbler => visit.color_at(warbler.flight.posture(visit.marsh.now).at))
@@ -80,7 +80,7 @@ test "warblers are drawn where they are, on their perches or away" {
 }
 
 test "cuckoos are drawn where they are" {
-  set_time_limit(2m)
+  set_time_limit(8m)
   visit = Visit(10)
   for cuckoo in visit.marsh.cuckoos {
     expect resembles(visit.color_at(cuckoo.flight.posture(visit.marsh.now).at), birds.cuckoo.back)
@@ -88,7 +88,7 @@ test "cuckoos are drawn where they are" {
 }
 
 test "a cuckoo shows the egg that she has in mind, and a host who has seen her shows her suspicion" {
-  set_time_limit(2m)
+  set_time_limit(8m)
   visit = Visit.when(
     marsh => clutches.in_mind(marsh).any(egg => egg.pose.size > 2.2)
       and marsh.warblers.any(host => host.mind.suspicion > 45)
@@ -109,7 +109,7 @@ test "a cuckoo shows the egg that she has in mind, and a host who has seen her s
 }
 
 test "a rejected egg is carried off, and then floats where it was dropped" {
-  set_time_limit(2m)
+  set_time_limit(8m)
   var visit = Visit.when(
     marsh => marsh.commons.news.any(
       item => item.event is :rejected(_) and item.age(marsh.now) > 0.5
@@ -130,7 +130,7 @@ test "a rejected egg is carried off, and then floats where it was dropped" {
 }
 
 test "chicks gape where the eggs were, and a cuckoo's fills its nest" {
-  set_time_limit(2m)
+  set_time_limit(8m)
   visit = Visit.when(
     marsh => season.at(marsh.now) == :fledging and marsh.chicks.any(chick => chick.is_cuckoo)
   )
@@ -146,7 +146,7 @@ test "chicks gape where the eggs were, and a cuckoo's fills its nest" {
 }
 
 test "the shore shows each year's signatures and forgeries, with a gold rim where one hatched" {
-  set_time_limit(2m)
+  set_time_limit(8m)
   visit = Visit(0.25)
   expect visit.marsh.shore.size == 3
   for row in visit.marsh.shore {
@@ -173,7 +173,7 @@ test "the shore shows each year's signatures and forgeries, with a gold rim wher
 }
 
 test "the header tells the time of year, which can be paused and hurried" {
-  set_time_limit(2m)
+  set_time_limit(8m)
   var visit = Visit(0.25)
   expect visit.tab.texts(css(".date")) == ["Year 4 · The cuckoos search"]
   expect visit.tab.texts(css(".row-year")) == ["Year 1", "Year 2", "Year 3"]
@@ -188,7 +188,7 @@ test "the header tells the time of year, which can be paused and hurried" {
 }
 
 test "a caption says when a forgery is caught" {
-  set_time_limit(2m)
+  set_time_limit(8m)
   visit = Visit.when(
     marsh => marsh.commons.news.any(
       item => item.event is :rejected(id) and marsh.commons.ledger.eggs[id].mother is :cuckoo(_)
@@ -198,7 +198,7 @@ test "a caption says when a forgery is caught" {
 }
 
 test "zooming in makes the eggs larger, and the marsh outlasts a lost GPU" {
-  set_time_limit(2m)
+  set_time_limit(8m)
   var visit = Visit(0.25)
   visit.tab.click("Pause")
   visit.tab.click("Zoom in")

@@ -2,7 +2,7 @@
 import browser
 import gpu
 import graphics { Frame, RenderPass }
-import shading { black }
+import shading { black, vec2 }
 import ./camera { Camera }
 import ./ground
 import ./lilies { Lilies }
@@ -19,6 +19,7 @@ import ./rings { Ring }
 import ./signs
 import ./gallery
 import ../rules/pattern { Pattern }
+import ./kite
 
 // All that's kept on the GPU. It can be made again at any time.
 pub type Scene { lilies: Lilies, reeds: gpu.Buffer<Stroke>, nests: Nests, eggs: Eggs }
@@ -39,7 +40,7 @@ pub fn Scene.draw(edit self, canvas: HTMLCanvasElement, marsh: Marsh, overlay: O
     @draw_scenery(edit pass, marsh, shot)
     gallery.draw(edit pass, edit @eggs, marsh, shot)
     @draw_life(edit pass, marsh, shot)
-    rings.draw(edit pass, overlay.highlights, shot)
+    draw_overlay(edit pass, marsh, overlay, shot)
   })
 }
 
@@ -61,11 +62,24 @@ fn Scene.draw_life(edit self, edit pass: RenderPass, marsh: Marsh, shot: Shot) {
   @eggs.draw(edit pass, clutches.in_nests(marsh), shot)
   for egg in clutches.on_the_move(marsh) { @eggs.draw(edit pass, [egg], shot) }
 
-  feathers = gpu.Buffer.of(flock.strokes(marsh, shot.time))
-  stroke.draw_shadows(edit pass, feathers, shot, 0.16)
-  stroke.draw(edit pass, feathers, shot)
+  draw_feathers(edit pass, flock.strokes(marsh, shot.time), shot)
 
   @eggs.draw(edit pass, clutches.broken(marsh), shot)
   rings.draw(edit pass, signs.calls(marsh) + signs.bubbles(marsh), shot)
   @eggs.draw(edit pass, clutches.in_mind(marsh), shot)
+}
+
+fn draw_overlay(edit pass: RenderPass, marsh: Marsh, overlay: Overlay, shot: Shot) {
+  rings.draw(edit pass, overlay.highlights, shot)
+  if marsh.decoy is some(decoy) {
+    below_window = pass.camera.top_left + pass.camera.size * vec2(0.5, 1.3)
+    draw_feathers(edit pass, kite.strokes(decoy, below_window, shot.time), shot)
+  }
+}
+
+// Many feathers overlap, so each casts only a faint shadow.
+fn draw_feathers(edit pass: RenderPass, strokes: [Stroke], shot: Shot) {
+  feathers = gpu.Buffer.of(strokes)
+  stroke.draw_shadows(edit pass, feathers, shot, 0.16)
+  stroke.draw(edit pass, feathers, shot)
 }

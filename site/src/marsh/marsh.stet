@@ -1,4 +1,5 @@
 // The whole living marsh. It has nothing on the GPU, so it outlasts a lost one.
+import shading { Vec2 }
 import ../rules/ledger
 import ./commons { Commons, tick_seconds }
 import ./heredity
@@ -10,7 +11,7 @@ import ./season { Season }
 import ./succession
 import ./shore { Row }
 import ./land
-import shading { Vec2 }
+import ./decoy { Decoy }
 
 pub const cuckoo_count = 4
 
@@ -23,6 +24,7 @@ pub type Marsh {
   pub readonly chicks: List<Chick> = [],
   pub readonly departures: List<Flight> = [],
   pub readonly shore: List<Row> = [],
+  pub readonly decoy: Decoy? = none,
   pub readonly now: F64 = 0,
 }
 
@@ -52,7 +54,8 @@ fn Marsh.tick(edit self) {
   @commons.tick()
   if season.year(@commons.now()) > @commons.ledger.year { @start_year() }
   for edit cuckoo in @cuckoos { cuckoo.step(edit @commons, @warblers) }
-  threats = @cuckoos.filter_map(cuckoo => cuckoo.threat(@commons.now()))
+  var threats = @cuckoos.filter_map(cuckoo => cuckoo.threat(@commons.now()))
+  if @decoy is some(flying) { threats.push(flying.posture.at) }
   for edit warbler in @warblers { warbler.step(edit @commons, threats) }
   for nest in 0..ledger.nest_count {
     if brood.is_due(@commons, nest) {
@@ -80,6 +83,17 @@ fn Marsh.start_year(edit self) {
 
   @chicks.clear()
   @commons.first_egg = @commons.ledger.eggs.size
+}
+
+// Pulls the decoy toward a place, or puts it away if there's none.
+pub fn Marsh.fly_decoy(edit self, goal: Vec2?, seconds: F32) {
+  if goal is some(at) {
+    var flying = @decoy.take() else Decoy(at)
+    flying.chase(at, seconds)
+    @decoy = flying
+  } else {
+    @decoy = none
+  }
 }
 
 // The id of the egg at a place, in a nest or on the shore.

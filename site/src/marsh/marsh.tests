@@ -71,3 +71,16 @@ test "a host keeps the memory of her first clutch for life" {
   expect marsh.warblers.map(host => (host.id, host.mind.memory))
     == first.map(host => (host.id, host.mind.memory))
 }
+
+test "the decoy frightens the host that it hangs over, and she calms down once it's put away" {
+  var marsh = Marsh(1)
+  marsh.fly_decoy(land.nest_at(4), 0)
+  marsh.run_for(12)
+  expect marsh.warblers[4].mind.suspicion >= 75
+  expect marsh.warblers[..4].all(host => host.mind.suspicion <= 25)
+
+  marsh.fly_decoy(none, 0)
+  marsh.cuckoos.clear()
+  marsh.run_for(61)
+  expect marsh.warblers[4].mind.suspicion == 0
+}

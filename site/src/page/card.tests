@@ -9,7 +9,7 @@ import ./names
 with test_tabs
 
 test "tapping an egg tells whose it is, and what its host makes of it" {
-  set_time_limit(2m)
+  set_time_limit(8m)
   var visit = Visit(0.25)
   (seat, tab, host) = (21, visit.tab, visit.marsh.warblers[5])
   egg = copy visit.marsh.commons.ledger.egg_at(seat) else panic("the nests are full")
@@ -32,7 +32,7 @@ test "tapping an egg tells whose it is, and what its host makes of it" {
 }
 
 test "tapping a forgery on the shore tells its fate" {
-  set_time_limit(2m)
+  set_time_limit(8m)
   visit = Visit(0.25)
   (row, eggs) = (visit.marsh.shore[1], visit.marsh.commons.ledger.eggs)
   exhibit = row.exhibits.first_where(

@@ -20,5 +20,7 @@ h1 { margin: 0; padding: 0.35rem 0.8rem 0; font-size: 1.2rem; line-height: 1.2; 
 .date { margin: 0; padding: 0 0.8rem 0.25rem; font-size: 0.8rem; color: #c5d3c4; white-space: nowrap; }
 .year-track > div { height: 3px; background: var(--gold); }
 
-.extras { grid-column: 3; justify-self: end; display: flex; padding: 0.25rem; gap: 0.15rem; }
+.tools, .extras { display: flex; padding: 0.25rem; gap: 0.15rem; }
+.extras { justify-self: end; }
+button { color: var(--cream); }
 button[aria-pressed="true"] { background: var(--gold); color: #22190a; }

@@ -2,6 +2,12 @@
 import icons { Drawing, Icon }
 import ../marsh/season
 import ./stage { Pace }
+import ./tools { Tool }
+
+table icon_for(tool: Tool) -> Drawing {
+  :look  => icons.search
+  :decoy => icons.bird
+}
 
 pub view Header() {
   live year = stage.marsh.commons.ledger.year
@@ -14,6 +20,14 @@ pub view Header() {
       <p class="date">"Year {@year} · {@time_of_year.label}"</p>
       <div class="year-track"><div style.width="{@percent}%"></div></div>
     </hgroup>
+    <div class="tools" role="group" aria-label="Tools">
+      for tool in Tool.all {
+        <button class="ghost" aria-pressed={tools.tool == tool} on.click={tools.take_up(tool)}>
+          <Icon name={icon_for(tool)}/>
+          {tool.label}
+        </button>
+      }
+    </div>
     <div class="extras">
       <PaceButton pace={:paused} label="Pause" icon={icons.pause}/>
       <PaceButton pace={:fast} label="Hurry" icon={icons.fast_forward}/>

@@ -1,4 +1,5 @@
 // The marsh that the page is showing, and how fast it runs.
+import shading { Vec2 }
 import ../marsh/marsh { Marsh }
 
 pub table Pace | rate: F64 {
@@ -22,3 +23,5 @@ pub fn advance(seconds: F64) { @marsh.run_for(seconds * @pace.rate) }
 pub fn toggle_pace(chosen: Pace) {
   @pace = if @pace == chosen { :normal } else { chosen }
 }
+
+pub fn fly_decoy(goal: Vec2?, seconds: F64) { @marsh.fly_decoy(goal, F32(seconds)) }
