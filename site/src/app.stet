@@ -68,7 +68,7 @@ view Page() {
       <Labels/>
       <Header/>
       <Card/>
-      <p class="hint">{tools.tool.hint}</p>
+      <p class="hint">{tools.hint}</p>
       <ZoomButtons/>
     }
     <Tooltips/>

@@ -15,15 +15,20 @@ pub fn seated(seat: Seat) -> Pose {
   Pose { at: land.seat_at(seat), size: egg_size, angle: land.seat_angle(seat) + tau / 4 + 0.25 }
 }
 
-pub fn in_nests(marsh: Marsh) -> List<Posed> {
+// The seat that the viewer has `emptied` is left out.
+pub fn in_nests(marsh: Marsh, emptied: Seat? = none) -> List<Posed> {
   var eggs = List<Posed>()
   for seat, held in marsh.commons.ledger.seats {
     id = held else continue
+    if seat == emptied { continue }
     var pose = seated(seat)
 
-    // A new egg swells into place, and one that's being inspected rocks.
-    if marsh.commons.news.first_where(item => item.event == :laid(id)) is some(item) {
-      pose.size *= smoothstep(-0.15, 0.45, item.age(marsh.now))
+    // A new egg swells into place, a moved one glides there, and one that's being inspected rocks.
+    for item in marsh.commons.news {
+      if item.event == :laid(id) { pose.size *= smoothstep(-0.15, 0.45, item.age(marsh.now)) }
+      if item.event is :moved(egg, from) and egg == id {
+        pose.at = from.mix(land.seat_at(seat), smoothstep(0, 0.45, item.age(marsh.now)))
+      }
     }
 
     if marsh.warblers[ledger.nest_of(seat)].errand == :inspecting(seat) {

@@ -12,7 +12,7 @@ import ./shot { Shot }
 import ./stroke { Stroke }
 import ../marsh/marsh { Marsh }
 import ./clutches
-import ./eggs { Eggs }
+import ./eggs { Eggs, Pose, Posed }
 import ./flock
 import ./portrait
 import ./rings { Ring }
@@ -20,12 +20,16 @@ import ./signs
 import ./gallery
 import ../rules/pattern { Pattern }
 import ./kite
+import ../rules/ledger { Seat }
 
 // All that's kept on the GPU. It can be made again at any time.
 pub type Scene { lilies: Lilies, reeds: gpu.Buffer<Stroke>, nests: Nests, eggs: Eggs }
 
 // What the viewer adds to the picture.
-pub data Overlay { highlights: List<Ring> }
+pub data Overlay { highlights: List<Ring>, held: Held? }
+
+// An egg that has been lifted from its seat.
+pub data Held { seat: Seat, pose: Pose }
 
 pub fn Scene.new() -> Scene {
   Scene { lilies: Lilies(), reeds: gpu.Buffer.of(reeds.grow()), nests: Nests(), eggs: Eggs() }
@@ -39,8 +43,8 @@ pub fn Scene.draw(edit self, canvas: HTMLCanvasElement, marsh: Marsh, overlay: O
     pass.camera = camera.view()
     @draw_scenery(edit pass, marsh, shot)
     gallery.draw(edit pass, edit @eggs, marsh, shot)
-    @draw_life(edit pass, marsh, shot)
-    draw_overlay(edit pass, marsh, overlay, shot)
+    @draw_life(edit pass, marsh, overlay.held?.seat, shot)
+    @draw_overlay(edit pass, marsh, overlay, shot)
   })
 }
 
@@ -57,9 +61,9 @@ fn Scene.draw_scenery(self, edit pass: RenderPass, marsh: Marsh, shot: Shot) {
   @nests.draw(edit pass, shot)
 }
 
-fn Scene.draw_life(edit self, edit pass: RenderPass, marsh: Marsh, shot: Shot) {
+fn Scene.draw_life(edit self, edit pass: RenderPass, marsh: Marsh, emptied: Seat?, shot: Shot) {
   rings.draw(edit pass, signs.gauges(marsh), shot)
-  @eggs.draw(edit pass, clutches.in_nests(marsh), shot)
+  @eggs.draw(edit pass, clutches.in_nests(marsh, emptied), shot)
   for egg in clutches.on_the_move(marsh) { @eggs.draw(edit pass, [egg], shot) }
 
   draw_feathers(edit pass, flock.strokes(marsh, shot.time), shot)
@@ -69,8 +73,12 @@ fn Scene.draw_life(edit self, edit pass: RenderPass, marsh: Marsh, shot: Shot) {
   @eggs.draw(edit pass, clutches.in_mind(marsh), shot)
 }
 
-fn draw_overlay(edit pass: RenderPass, marsh: Marsh, overlay: Overlay, shot: Shot) {
+fn Scene.draw_overlay(edit self, edit pass: RenderPass, marsh: Marsh, overlay: Overlay, shot: Shot) {
   rings.draw(edit pass, overlay.highlights, shot)
+  if overlay.held is some(held) and marsh.commons.ledger.egg_at(held.seat) is some(egg) {
+    @eggs.draw(edit pass, [Posed { pattern: egg.pattern, pose: held.pose }], shot)
+  }
+
   if marsh.decoy is some(decoy) {
     below_window = pass.camera.top_left + pass.camera.size * vec2(0.5, 1.3)
     draw_feathers(edit pass, kite.strokes(decoy, below_window, shot.time), shot)

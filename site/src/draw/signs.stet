@@ -6,7 +6,7 @@ import ../marsh/marsh { Marsh }
 import ../marsh/warbler
 import ./clutches
 import ./rings { Ring }
-import ../rules/ledger
+import ../rules/ledger { Seat }
 
 pub const uneasy = srgb(0xffd24a)
 pub const alarmed = srgb(0xff4a32)
@@ -94,11 +94,15 @@ pub fn bubbles(marsh: Marsh) -> List<Ring> {
   circles
 }
 
+pub fn seat_ring(seat: Seat) -> Ring { egg_ring(land.seat_at(seat)) }
+
+fn egg_ring(at: Vec2) -> Ring { Ring { at, radius: 3.1, width: 0.13, color: white } }
+
 // Rings an egg, and if that's on the shore, the nest that it came from too.
 pub fn highlight(marsh: Marsh, id: Size) -> List<Ring> {
   at = marsh.place_of(id) else return []
   egg = marsh.commons.ledger.eggs[id]
-  around = Ring { at, radius: 3.1, width: 0.13, color: white }
+  around = egg_ring(at)
   if egg.fate is none { return [around] }
   [around, Ring { ..around, at: land.nest_at(ledger.nest_of(egg.seat)), radius: gauge_radius + 0.7 }]
 }

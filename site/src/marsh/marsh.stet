@@ -1,6 +1,6 @@
 // The whole living marsh. It has nothing on the GPU, so it outlasts a lost one.
 import shading { Vec2 }
-import ../rules/ledger
+import ../rules/ledger { Seat }
 import ./commons { Commons, tick_seconds }
 import ./heredity
 import ./warbler { Warbler }
@@ -94,6 +94,24 @@ pub fn Marsh.fly_decoy(edit self, goal: Vec2?, seconds: F32) {
   } else {
     @decoy = none
   }
+}
+
+// The viewer can only meddle with the eggs until they start to hatch.
+pub fn Marsh.are_nests_open(self) -> Bool { @commons.season() is :laying | :prowling | :sitting }
+
+// Moves the egg in one seat to another, and any egg that's there takes its place. The first is let
+// go at `dropped_at`.
+pub fn Marsh.swap(edit self, from: Seat, to: Seat, dropped_at: Vec2) {
+  if not @are_nests_open() { return }
+  @commons.ledger.exchange(from, to)
+  @settle_into(to, dropped_at)
+  if from != to { @settle_into(from, land.seat_at(to)) }
+}
+
+fn Marsh.settle_into(edit self, seat: Seat, from: Vec2) {
+  egg = @commons.ledger.seats[seat] else return
+  @commons.report(ledger.nest_of(seat), :moved(egg, from))
+  @warblers[ledger.nest_of(seat)].disturb()
 }
 
 // The id of the egg at a place, in a nest or on the shore.

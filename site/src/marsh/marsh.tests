@@ -84,3 +84,29 @@ test "the decoy frightens the host that it hangs over, and she calms down once i
   marsh.run_for(61)
   expect marsh.warblers[4].mind.suspicion == 0
 }
+
+test "two hosts with unlike eggs each throw out the one that's swapped into her nest" {
+  var marsh = Marsh(1)
+  marsh.cuckoos.clear()
+  marsh.run_for(Season.laying.ends)
+  by_hue = marsh.warblers.sorted_by(host => host.genes.hue)
+  (red, blue) = (ledger.seats_in(by_hue[0].nest)[1], ledger.seats_in(by_hue[17].nest)[3])
+  swapped =
+    [marsh.egg_under(land.seat_at(red)), marsh.egg_under(land.seat_at(blue))].filter_map(id => id)
+  marsh.swap(red, blue, land.seat_at(blue))
+  expect marsh.place_of(swapped[0]) == land.seat_at(blue)
+
+  marsh.run_for(15)
+  expect marsh.commons.latest_eggs().filter(id => marsh.commons.ledger.eggs[id].fate is not none)
+    == swapped.sorted()
+}
+
+test "a host whose nest is robbed all year stops laying in time for the year to end" {
+  var marsh = Marsh(1)
+  while marsh.now < season.year_seconds + 1 {
+    marsh.run_for(0.5)
+    if marsh.are_nests_open() { marsh.commons.ledger.settle(0, :taken) }
+  }
+
+  expect marsh.commons.ledger.year == 2
+}

@@ -6,6 +6,7 @@ import ../rules/ledger { NestId }
 pub type Event =
   | laid(egg: Size)
   | rejected(egg: Size)
+  | moved(egg: Size, from: Vec2)
   | eaten(egg: Size, beak: Vec2)
   | fell(egg: Size, from: Vec2, to: Vec2)
   | alarmed

@@ -96,6 +96,9 @@ pub fn Warbler.step(edit self, edit commons: Commons, threats: [Vec2]) {
   }
 }
 
+// The reeds have been stirred, which makes her look. It tells her nothing about any egg.
+pub fn Warbler.disturb(edit self) { @has_doubts = true }
+
 // She only worries about a cuckoo that she can see, and that's near her own nest.
 fn Warbler.keep_watch(edit self, edit commons: Commons, threats: [Vec2]) {
   if commons.ticks % ticks_to_calm == 0 { @mind.calm_down() }
@@ -109,9 +112,10 @@ fn Warbler.keep_watch(edit self, edit commons: Commons, threats: [Vec2]) {
   }
 }
 
-// She lays until the nest is full, whoever filled it, and then takes in how it looks.
+// She lays until the nest is full, whoever filled it, and then takes in how it looks. If it keeps
+// being robbed, she gives up in time for the rest to hatch.
 fn Warbler.lay(edit self, edit commons: Commons) {
-  if commons.empty_seat(@nest) is some(seat) {
+  if commons.season() is :laying | :prowling and commons.empty_seat(@nest) is some(seat) {
     commons.lay(seat, :warbler(@id), heredity.egg(@genes, edit commons.rng))
     @busy_until = commons.later(0.9, 1.5)
   } else {

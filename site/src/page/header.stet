@@ -7,6 +7,7 @@ import ./tools { Tool }
 table icon_for(tool: Tool) -> Drawing {
   :look  => icons.search
   :decoy => icons.bird
+  :swap => icons.arrow_left_right
 }
 
 pub view Header() {

@@ -6,10 +6,13 @@ import ../draw/signs
 import ./card
 import ./lens
 import ./stage
+import ./hand
+import ../marsh/land
 
 pub table Tool | label: Str | hint: Str {
   look         | "Look"     | "Can you spot a forgery? Tap any egg to learn whose it is. Drag to see more of the shore."
   decoy        | "Decoy"    | "Fly it over a nest. The host grows stricter, and may turn on her own eggs."
+  swap         | "Swap"     | "Drag an egg onto one in another nest, and they trade places. The marsh waits for you."
 }
 
 pub var tool = Tool.look
@@ -18,7 +21,20 @@ var pointers = gestures.Pointers.new()
 // Where the pointer was last seen, in the window's pixels.
 var pointer: Vec2? = none
 
-pub fn take_up(chosen: Tool) { @tool = chosen }
+// Whether this press is the one that picked an egg up. If it turns out to be a tap, the egg stays
+// in hand until the next.
+var is_first_press = false
+
+pub live hint = if @tool == :swap and not stage.marsh.are_nests_open() {
+  "The eggs are hatching. There’ll be new ones in a moment."
+} else {
+  @tool.hint
+}
+
+pub fn take_up(chosen: Tool) {
+  @tool = chosen
+  hand.let_go()
+}
 
 fn track(event: PointerEvent) -> Vec2 {
   pixel = vec2(F32(event.x), F32(event.y))
@@ -28,30 +44,42 @@ fn track(event: PointerEvent) -> Vec2 {
 
 pub fn press(event: PointerEvent) {
   @pointers.press(event)
-  _ = track(event)
+  at = track(event)
+  @is_first_press = hand.seat is none
+  if @tool == :swap and @is_first_press { hand.pick_up(at) }
 }
 
 // A drag moves the camera unless the tool has a use for it, and two fingers always do.
 pub fn move(event: PointerEvent) {
   _ = track(event)
   motion = @pointers.move(event) else return
-  if motion.pointer_count > 1 or @tool != :decoy { lens.follow(motion) }
+  if motion.pointer_count > 1 or (@tool != :decoy and hand.seat is none) { lens.follow(motion) }
 }
 
 pub fn lift(event: PointerEvent) {
   (at, is_tap) = (track(event), @pointers.lift(event))
   if is_tap and @tool == :look { card.choose_at(at) }
+  if not (is_tap and @is_first_press) { hand.put_down(at) }
 }
 
-pub fn cancel(event: PointerEvent) { @pointers.cancel(event) }
+pub fn cancel(event: PointerEvent) {
+  @pointers.cancel(event)
+  hand.let_go()
+}
+
+fn pointed_at() -> Vec2 { lens.camera.to_world(@pointer else lens.camera.window / 2) }
 
 // The page calls this on each frame.
 pub fn advance(seconds: F64) {
-  at = lens.camera.to_world(@pointer else lens.camera.window / 2)
-  stage.fly_decoy(if @tool == :decoy { at } else { none }, seconds)
-  stage.advance(seconds)
+  stage.fly_decoy(if @tool == :decoy { pointed_at() } else { none }, seconds)
+  if hand.seat is none { stage.advance(seconds) }
 }
 
 pub fn overlay() -> Overlay {
-  Overlay { highlights: card.chosen.map(id => signs.highlight(stage.marsh, id)) else [] }
+  var highlights = card.chosen.map(id => signs.highlight(stage.marsh, id)) else []
+  if hand.seat is not none and land.seat_under(pointed_at()) is some(target) {
+    highlights.push(signs.seat_ring(target))
+  }
+
+  Overlay { highlights, held: hand.held(pointed_at()) }
 }
