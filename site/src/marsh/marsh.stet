@@ -1,6 +1,6 @@
 // The whole living marsh. It has nothing on the GPU, so it outlasts a lost one.
 import shading { Vec2 }
-import ../rules/ledger { Seat }
+import ../rules/ledger { Mother, NestId, Seat }
 import ./commons { Commons, tick_seconds }
 import ./heredity
 import ./warbler { Warbler }
@@ -12,6 +12,7 @@ import ./succession
 import ./shore { Row }
 import ./land
 import ./decoy { Decoy }
+import ../rules/pattern { Pattern }
 
 pub const cuckoo_count = 4
 
@@ -106,6 +107,20 @@ pub fn Marsh.swap(edit self, from: Seat, to: Seat, dropped_at: Vec2) {
   @commons.ledger.exchange(from, to)
   @settle_into(to, dropped_at)
   if from != to { @settle_into(from, land.seat_at(to)) }
+}
+
+// Puts a painted egg in a nest, and returns its id. If the nest is full, the viewer takes an egg as
+// a cuckoo would, and would rather not take an earlier painting.
+pub fn Marsh.slip_in(edit self, nest: NestId, pattern: Pattern) -> Size? {
+  if not @are_nests_open() { return none }
+  seats = ledger.seats_in(nest)
+  seat = @commons.empty_seat(nest)
+    else seats.first_where(other => @commons.ledger.egg_at(other)?.mother != Mother.viewer)
+    else seats[0]
+  @commons.ledger.settle(seat, :taken)
+  @commons.lay(seat, :viewer, pattern)
+  @warblers[nest].disturb()
+  @commons.ledger.seats[seat]
 }
 
 fn Marsh.settle_into(edit self, seat: Seat, from: Vec2) {

@@ -110,3 +110,53 @@ test "a host whose nest is robbed all year stops laying in time for the year to 
 
   expect marsh.commons.ledger.year == 2
 }
+
+test "a good painting hatches and takes over the nest, and a bad one is thrown out" {
+  var marsh = Marsh(1)
+  marsh.cuckoos.clear()
+  marsh.run_for(Season.laying.ends)
+  model = marsh.warblers[3].genes
+  copied = Pattern.painted(model.hue, model.depth, Pattern.laid(model, 7).marks())
+  clashing = Pattern.painted((marsh.warblers[9].genes.hue + 50) % 100, 50, [])
+  painted = [marsh.slip_in(3, copied), marsh.slip_in(9, clashing)].filter_map(id => id)
+
+  marsh.run_for(season.year_seconds)
+  expect painted.map(id => marsh.commons.ledger.eggs[id].fate)
+    == [some(ledger.Fate.hatched), some(ledger.Fate.thrown_out)]
+  expect marsh.commons.ledger.eggs.count(egg => egg.fate == ledger.Fate.taken) == 2
+  expect marsh.warblers[3].genes == copied.look and marsh.warblers[9].id == 9
+  expect marsh.shore[0].exhibits.filter(shown => shown.is_forgery).map(shown => shown.egg)
+    == painted
+}
+
+// What a viewer can do, and when.
+type Meddling =
+  | wait(quarter_seconds: u8)
+  | swap(Seat, Seat)
+  | paint(NestId, look.Level)
+  | fly(NestId?)
+
+test "whatever the viewer does, no egg's history is rewritten, and the years go on" (
+  seed: u8,
+  steps: List<Meddling>,
+) {
+  set_time_limit(2m)
+  var marsh = Marsh(seed)
+  for step in steps[..min(steps.size, 30)] + [:wait(255)] {
+    before = marsh.commons.ledger.eggs
+    match step {
+      :wait(time) => marsh.run_for(F64(time) / 4)
+      :swap(from, to) => marsh.swap(from, to, land.seat_at(to))
+      :paint(nest, hue) => _ = marsh.slip_in(nest, Pattern.painted(hue, 50, []))
+      :fly(nest) => marsh.fly_decoy(nest.map(land.nest_at), 1)
+    }
+
+    for id, egg in before {
+      after = marsh.commons.ledger.eggs[id]
+      expect after.mother == egg.mother and after.pattern == egg.pattern
+      expect egg.fate is none or after == egg
+    }
+  }
+
+  expect marsh.shore.size == marsh.commons.ledger.year - 1 >= 1
+}

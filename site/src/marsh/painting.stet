@@ -1,0 +1,91 @@
+// An egg that the viewer is painting. Places are on the shell, as in rules/marks.stet.
+import math { tau }
+import shading { Vec2, direction, mix, random }
+import ../rules/look { Feature, Level, Look }
+import ../rules/marks { Brush, Mark, Spot }
+import ../rules/pattern { Pattern }
+
+// This is several times what it takes to reach the top of every scale.
+pub const most_marks = 1200
+
+pub data Painting { hue: Level = 37, depth: Level = 35, marks: List<Mark> = [] }
+
+pub fn Painting.pattern(self) -> Pattern { Pattern.painted(@hue, @depth, @marks) }
+
+// A brush that's touching the shell. `at` is where it last left a mark.
+pub data Touch { brush: Brush, ink: Level, at: Vec2 }
+
+// How far each brush travels between marks.
+table spacing(brush: Brush) -> F32 {
+  :speckle => 0.09
+  :blotch  => 0.3
+  :scrawl  => 0.04
+}
+
+pub fn Painting.touch(edit self, touch: Touch) { @dab(touch, touch.at) }
+
+// The marks are evenly spaced, however fast the hand moves.
+pub fn Painting.drag(edit self, edit touch: Touch, to: Vec2) {
+  while (to - touch.at).length() >= spacing(touch.brush) {
+    next = touch.at + (to - touch.at).normalize_or_zero() * spacing(touch.brush)
+    @dab(touch, next)
+    touch.at = next
+  }
+}
+
+fn Painting.dab(edit self, touch: Touch, to: Vec2) {
+  match touch.brush {
+    :speckle => for k in 0..3 {
+      at = to + direction(@roll(k) * tau) * (@roll(k + 3).sqrt() * 0.3)
+      @add(touch, at, at, mix(14, 34, @roll(k + 6).powi(2)))
+    }
+    :blotch => @add(touch, to, to, mix(85, 170, @roll(0)))
+    :scrawl => if to != touch.at { @add(touch, touch.at, to, 16) }
+  }
+}
+
+// Paint that misses the shell leaves no mark, so a host never counts what can't be seen.
+fn Painting.add(edit self, touch: Touch, from: Vec2, to: Vec2, radius: F32) {
+  if @marks.size >= most_marks or not marks.is_on_shell(from) or not marks.is_on_shell(to) {
+    return
+  }
+
+  size = u8(radius.to_int_clamped(1, 255))
+  @marks.push(Mark {
+    brush: touch.brush,
+    from: Spot.of(from),
+    to: Spot.of(to),
+    radius: size,
+    ink: touch.ink,
+  })
+}
+
+fn Painting.roll(self, k: Int) -> F32 { random(@marks.size * 9 + k) }
+
+// The one change that would bring an egg nearest to a model, unless it's already very near.
+pub fn advice(egg: Look, model: Look) -> Text? {
+  feature = try Feature.all.max_by(feature => gain_from(feature, egg, model))
+  if gain_from(feature, egg, model) < 10 { return none }
+  remedy(feature, egg.level(feature) < model.level(feature))
+}
+
+fn gain_from(fixed: Feature, egg: Look, model: Look) -> Int {
+  egg.difference(Look.of(feature => (if feature == fixed { model } else { egg }).level(feature)))
+}
+
+table remedy(feature: Feature, needs_more: Bool) -> Str {
+  :hue      | true  => "Move the color toward blue."
+  :hue      | false => "Move the color toward red."
+  :depth    | true  => "Make the shell richer."
+  :depth    | false => "Make the shell paler."
+  :ink      | true  => "Use darker ink."
+  :ink      | false => "Use redder ink."
+  :speckles | true  => "Add speckles."
+  :speckles | false => "It has too many speckles."
+  :blotches | true  => "Add blotches."
+  :blotches | false => "It has too many blotches."
+  :scrawls  | true  => "Add scrawls."
+  :scrawls  | false => "It has too many scrawls."
+  :crown    | true  => "Put more marks near the top."
+  :crown    | false => "Put more marks near the point."
+}

@@ -1,0 +1,41 @@
+import shading { vec2 }
+
+fn stroke(brush: Brush, from: Vec2, to: Vec2, events: Int) -> Painting {
+  var painting = Painting {}, touch = Touch { brush, ink: 80, at: from }
+  painting.touch(touch)
+  for k in 1..=events {
+    painting.drag(edit touch, from.mix(to, F32(k) / F32(events)))
+  }
+
+  painting
+}
+
+test "a scrawl is as long as the stroke, whether the hand is quick or slow" {
+  seen = stroke(:scrawl, vec2(-0.46, -0.3), vec2(0.47, -0.3), each(1, 200)).pattern().look
+  expect (seen.scrawls, seen.speckles, seen.blotches, seen.ink, seen.crown) == (10, 0, 0, 80, 80)
+}
+
+test "each brush raises its own feature" {
+  (from, to) = (vec2(0, -0.5), vec2(0, 0.5))
+  (speckled, blotched) =
+    (stroke(:speckle, from, to, 5).pattern().look, stroke(:blotch, from, to, 5).pattern().look)
+  expect speckled.speckles == 24 and speckled.blotches == 0
+  expect 13 <= blotched.blotches <= 26 and blotched.speckles == 0
+}
+
+test "paint that misses the shell leaves no mark" (brush: Brush) {
+  expect stroke(brush, vec2(1.2, -1), vec2(1.2, 1), 5).marks.is_empty()
+}
+
+test "endless scribbling stops at the limit" {
+  var painting = Painting {}, touch = Touch { brush: :scrawl, ink: 0, at: vec2(0, 0) }
+  for k in 0..200 { painting.drag(edit touch, direction(F32(k) * 2) * 0.5) }
+  expect painting.marks.size == most_marks
+}
+
+test "advice names the feature that matters most, and the way to go" {
+  model = Look.of(_ => 50)
+  expect advice(Look { ..model, hue: 60, speckles: 15 }, model) == "Move the color toward red."
+  expect advice(Look { ..model, hue: 55, speckles: 15 }, model) == "Add speckles."
+  expect advice(Look { ..model, ink: 55 }, model) is none
+}
