@@ -13,6 +13,7 @@ import ./page/stage
 import ./page/card { Card }
 import ./page/panel
 import ./page/tools
+import ./page/easel { Easel }
 
 var screen: HTMLCanvasElement? = none
 var has_gpu: Bool? = none
@@ -43,9 +44,16 @@ task play {
     graphics.resize_to_display(canvas)
     lens.resize(vec2(F32(canvas.client_width), F32(canvas.client_height)))
     scene.draw(canvas, stage.marsh, tools.overlay(), lens.camera, F32(now / 1000.0))
-    if panel.portrait is some(small) and card.shown is some(story) {
-      scene.draw_portrait(small, story.pattern, story.model?.pattern)
-    }
+    draw_portrait(edit scene)
+  }
+}
+
+fn draw_portrait(edit scene: Scene) {
+  canvas = panel.portrait else return
+  if tools.tool == :paint {
+    scene.draw_portrait(canvas, easel.pattern, easel.model?.pattern)
+  } else if card.shown is some(story) {
+    scene.draw_portrait(canvas, story.pattern, story.model?.pattern)
   }
 }
 
@@ -67,7 +75,11 @@ view Page() {
     } else {
       <Labels/>
       <Header/>
-      <Card/>
+      if tools.tool == :paint {
+        <Easel on.close={tools.take_up(:look)} on.slip={tools.watch(value)}/>
+      } else {
+        <Card/>
+      }
       <p class="hint">{tools.hint}</p>
       <ZoomButtons/>
     }

@@ -50,12 +50,7 @@ test "an egg's blotches are drawn where its pattern has them" {
   for egg in clutches.in_nests(visit.marsh) {
     is_bold = egg.pattern.look.ink > 50 and visit.is_clear(egg.pose.at)
     for mark in egg.pattern.marks() {
-      if not is_bold
-          or mark.radius < 150
-          or mark.radius % 3 == 0
-          or mark.from.vector().length() > 0.4 {
-        continue
-      }
+      if not is_bold or mark.radius < 150 or mark.from.vector().length() > 0.4 { continue }
 
       at = egg.pose.at + mark.from.vector().rotate(direction(egg.pose.angle)) * egg.pose.size
 

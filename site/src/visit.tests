@@ -52,8 +52,10 @@ pub fn Visit.tap(self, at: Vec2) {
 // Whether the open panel's portrait shows an egg in this pose.
 pub fn Visit.portrays(self, pattern: Pattern, pose: Pose) -> Bool {
   (ground, pixels) = (dyes.ground(pattern.look.hue, pattern.look.depth), @portrait_scale())
-  List.filled_by(16, k => (pose.at + direction(F32(k)) * (pose.size * 0.45)) * pixels)
-    .count(at => resembles(@tab.color_at(css(".portrait"), F64(at.x), F64(at.y)), ground)) >= 4
+  List
+      .filled_by(16, k => (pose.at + direction(F32(k)) * (pose.size * 0.45)) * pixels)
+      .count(at => resembles(@tab.color_at(css(".portrait"), F64(at.x), F64(at.y)), ground))
+    >= 4
 }
 
 pub fn Visit.portrait_scale(self) -> F32 {

@@ -25,8 +25,8 @@ pub data Posed { pattern: Pattern, pose: Pose }
 
 data Shell { pose: Pose, color: Rgb }
 
-// A mark as the GPU takes it. Only a blotch has a `ragged` edge.
-data Stain { from: Vec2, to: Vec2, radius: F32, color: Rgb, ragged: F32, strength: F32 }
+// A mark as the GPU takes it. `ragged` goes from 0 for a clean edge to 1 for a blotch's.
+data Stain { from: Vec2, to: Vec2, radius: F32, color: Rgb, ragged: F32 }
 
 // The marks of the eggs that were drawn in this frame and the last, so they're only made once.
 pub type Eggs {
@@ -76,16 +76,17 @@ fn Eggs.stains_of(edit self, pattern: Pattern) -> edit gpu.Buffer<Stain> {
   @recent.get(pattern) else panic("it was just added")
 }
 
-// Some blotches lie under the shell's last coat of chalk, and show faintly.
 fn stain(mark: Mark) -> Stain {
-  is_blotch = mark.brush == :blotch
   Stain {
     from: mark.from.vector(),
     to: mark.to.vector(),
     radius: F32(mark.radius) / 1000,
     color: dyes.ink(mark.ink),
-    ragged: if is_blotch { 1 } else { 0 },
-    strength: if is_blotch and mark.radius % 3 == 0 { 0.55 } else { 0.95 },
+    ragged: match mark.brush {
+      :blotch => 1
+      :speckle => 0.55
+      :scrawl => 0
+    },
   }
 }
 
@@ -126,7 +127,7 @@ fn Pose.lit(self, color: Rgb, on_shell: Vec2) -> Rgb {
   normal = Vec3.of(ball.rotate(direction(@angle)), sqrt(saturate(1 - ball.length_squared())))
   daylight = rgb(1, 0.97, 0.9) * (saturate(normal.dot(sun)) * 0.85)
   gloss = saturate(normal.dot(glint)).powi(70) * 0.22
-  color * (daylight + rgb(0.27, 0.27, 0.3)) + gloss
+  color * (daylight + rgb(0.31, 0.28, 0.28)) + gloss
 }
 
 fn Shell.color_at(self, at: Vec2, shot: Shot) -> Rgba {
@@ -145,11 +146,10 @@ fn Stain.color_at(self, on_shell: Vec2, pose: Pose, shot: Shot) -> Rgba {
   lumps =
     noise((on_shell - @from) / @radius * 1.1 + @from * 40) * 0.75 + noise(on_shell * 24) * 0.25
   radius = @radius * (1 + (lumps - 0.5) * 1.3 * @ragged)
-  thinning = 1 - @ragged * lumps * 0.25
+  thinning = 0.97 - @ragged * lumps * 0.2
 
   // A mark that's narrower than a pixel fades, so that a far egg doesn't look darker than it is.
   inked =
     shot.coverage((distance - radius) * pose.size) * saturate(radius * pose.size * 2.4 / shot.pixel)
-  pose.lit(@color, on_shell)
-    .with_alpha(inked * thinning * @strength * pose.coverage(on_shell, shot))
+  pose.lit(@color, on_shell).with_alpha(inked * thinning * pose.coverage(on_shell, shot))
 }

@@ -35,7 +35,14 @@ pub fn Scene.new() -> Scene {
   Scene { lilies: Lilies(), reeds: gpu.Buffer.of(reeds.grow()), nests: Nests(), eggs: Eggs() }
 }
 
-pub fn Scene.draw(edit self, canvas: HTMLCanvasElement, marsh: Marsh, overlay: Overlay, camera: Camera, time: F32) {
+pub fn Scene.draw(
+  edit self,
+  canvas: HTMLCanvasElement,
+  marsh: Marsh,
+  overlay: Overlay,
+  camera: Camera,
+  time: F32,
+) {
   @eggs.start_frame()
   frame = Frame.new(canvas)
   shot = Shot { time, pixel: camera.view().size.y / F32(frame.height) }
@@ -73,7 +80,13 @@ fn Scene.draw_life(edit self, edit pass: RenderPass, marsh: Marsh, emptied: Seat
   @eggs.draw(edit pass, clutches.in_mind(marsh), shot)
 }
 
-fn Scene.draw_overlay(edit self, edit pass: RenderPass, marsh: Marsh, overlay: Overlay, shot: Shot) {
+fn Scene.draw_overlay(
+  edit self,
+  edit pass: RenderPass,
+  marsh: Marsh,
+  overlay: Overlay,
+  shot: Shot,
+) {
   rings.draw(edit pass, overlay.highlights, shot)
   if overlay.held is some(held) and marsh.commons.ledger.egg_at(held.seat) is some(egg) {
     @eggs.draw(edit pass, [Posed { pattern: egg.pattern, pose: held.pose }], shot)

@@ -6,7 +6,7 @@ import ../marsh/marsh { Marsh }
 import ../marsh/warbler
 import ./clutches
 import ./rings { Ring }
-import ../rules/ledger { Seat }
+import ../rules/ledger { NestId, Seat }
 
 pub const uneasy = srgb(0xffd24a)
 pub const alarmed = srgb(0xff4a32)
@@ -96,13 +96,19 @@ pub fn bubbles(marsh: Marsh) -> List<Ring> {
 
 pub fn seat_ring(seat: Seat) -> Ring { egg_ring(land.seat_at(seat)) }
 
+pub fn nest_ring(nest: NestId) -> Ring {
+  Ring { ..egg_ring(land.nest_at(nest)), radius: gauge_radius + 0.7 }
+}
+
 fn egg_ring(at: Vec2) -> Ring { Ring { at, radius: 3.1, width: 0.13, color: white } }
 
 // Rings an egg, and if that's on the shore, the nest that it came from too.
 pub fn highlight(marsh: Marsh, id: Size) -> List<Ring> {
   at = marsh.place_of(id) else return []
   egg = marsh.commons.ledger.eggs[id]
-  around = egg_ring(at)
-  if egg.fate is none { return [around] }
-  [around, Ring { ..around, at: land.nest_at(ledger.nest_of(egg.seat)), radius: gauge_radius + 0.7 }]
+  if egg.fate is none {
+    [egg_ring(at)]
+  } else {
+    [egg_ring(at), nest_ring(ledger.nest_of(egg.seat))]
+  }
 }

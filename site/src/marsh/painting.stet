@@ -8,12 +8,15 @@ import ../rules/pattern { Pattern }
 // This is several times what it takes to reach the top of every scale.
 pub const most_marks = 1200
 
-pub data Painting { hue: Level = 37, depth: Level = 35, marks: List<Mark> = [] }
+pub data Painting { hue: Level = 37, depth: Level = 35, ink: Level = 40, marks: List<Mark> = [] }
 
-pub fn Painting.pattern(self) -> Pattern { Pattern.painted(@hue, @depth, @marks) }
+// Like a bird, the viewer has one ink for the whole egg, so changing it changes every mark.
+pub fn Painting.pattern(self) -> Pattern {
+  Pattern.painted(@hue, @depth, @marks.map(mark => Mark { ..mark, ink: @ink }))
+}
 
 // A brush that's touching the shell. `at` is where it last left a mark.
-pub data Touch { brush: Brush, ink: Level, at: Vec2 }
+pub data Touch { brush: Brush, at: Vec2 }
 
 // How far each brush travels between marks.
 table spacing(brush: Brush) -> F32 {
@@ -56,7 +59,7 @@ fn Painting.add(edit self, touch: Touch, from: Vec2, to: Vec2, radius: F32) {
     from: Spot.of(from),
     to: Spot.of(to),
     radius: size,
-    ink: touch.ink,
+    ink: @ink,
   })
 }
 

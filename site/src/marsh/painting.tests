@@ -1,13 +1,13 @@
 import shading { vec2 }
 
 fn stroke(brush: Brush, from: Vec2, to: Vec2, events: Int) -> Painting {
-  var painting = Painting {}, touch = Touch { brush, ink: 80, at: from }
+  var painting = Painting {}, touch = Touch { brush, at: from }
   painting.touch(touch)
   for k in 1..=events {
     painting.drag(edit touch, from.mix(to, F32(k) / F32(events)))
   }
 
-  painting
+  Painting { ..painting, ink: 80 }
 }
 
 test "a scrawl is as long as the stroke, whether the hand is quick or slow" {
@@ -28,7 +28,7 @@ test "paint that misses the shell leaves no mark" (brush: Brush) {
 }
 
 test "endless scribbling stops at the limit" {
-  var painting = Painting {}, touch = Touch { brush: :scrawl, ink: 0, at: vec2(0, 0) }
+  var painting = Painting {}, touch = Touch { brush: :scrawl, at: vec2(0, 0) }
   for k in 0..200 { painting.drag(edit touch, direction(F32(k) * 2) * 0.5) }
   expect painting.marks.size == most_marks
 }

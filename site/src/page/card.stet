@@ -8,16 +8,18 @@ import ./verdict { Verdict }
 
 pub var chosen: Size? = none
 pub live shown = @chosen.map(id => Story.of(stage.marsh, id))
+pub live nest = @chosen.map(id => ledger.nest_of(stage.marsh.commons.ledger.eggs[id].seat))
 
 pub fn choose_at(at: Vec2) { @chosen = stage.marsh.egg_under(at) }
+
+pub fn choose(egg: Size) { @chosen = egg }
 
 pub fn close() { @chosen = none }
 
 pub view Card() {
   story = @shown else return
-  nest = @chosen.map(id => ledger.nest_of(stage.marsh.commons.ledger.eggs[id].seat))
 
-  <Panel title="Whose egg is this?" nest={nest} on.close={close()}>
+  <Panel title="Whose egg is this?" nest={@nest} on.close={close()}>
     <Portrait model_label={story.model?.label} aria-label="The egg, close up"/>
     <div>
       <p class="mother">{story.mother}</p>

@@ -11,7 +11,9 @@ pub var seat: Seat? = none
 
 pub fn pick_up(at: Vec2) {
   found = land.seat_under(at) else return
-  if stage.marsh.are_nests_open() and stage.marsh.commons.ledger.seats[found] is not none { @seat = found }
+  if stage.marsh.are_nests_open() and stage.marsh.commons.ledger.seats[found] is not none {
+    @seat = found
+  }
 }
 
 // Anywhere but over a nest, the egg goes back where it was.

@@ -7,7 +7,8 @@ import ./tools { Tool }
 table icon_for(tool: Tool) -> Drawing {
   :look  => icons.search
   :decoy => icons.bird
-  :swap => icons.arrow_left_right
+  :swap  => icons.arrow_left_right
+  :paint => icons.paintbrush
 }
 
 pub view Header() {

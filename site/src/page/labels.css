@@ -14,7 +14,7 @@
 }
 
 .own { background: var(--alarm); }
-.cuckoo { background: var(--gold); }
+.cuckoo, .changeling { background: var(--gold); }
 
 .row-year { font: italic 600 clamp(0.7rem, 1.15vw, 1.1rem) var(--font-heading); color: #33260f; }
 

@@ -14,6 +14,7 @@ table Outcome | words: Str {
   neighbors   | "A neighbor’s egg"
   painted     | "Your egg, caught"
   cuckoo      | "A cuckoo!"
+  changeling  | "Your egg hatched!"
 }
 
 data Caption { key egg: Size, nest: NestId, outcome: Outcome }
@@ -32,8 +33,11 @@ fn captions(marsh: Marsh) -> List<Caption> {
   }
 
   for chick in marsh.chicks {
-    if chick.is_cuckoo and marsh.now < chick.hatched + caption_seconds * 2 {
-      all.push(Caption { egg: chick.egg, nest: chick.nest(), outcome: :cuckoo })
+    (egg, nest) = (chick.egg, chick.nest())
+    if marsh.now > chick.hatched + caption_seconds * 2 { continue }
+    if chick.is_cuckoo { all.push(Caption { egg, nest, outcome: :cuckoo }) }
+    if marsh.commons.ledger.eggs[egg].mother == :viewer {
+      all.push(Caption { egg, nest, outcome: :changeling })
     }
   }
 

@@ -1,7 +1,8 @@
 // The marsh that the page is showing, and how fast it runs.
 import shading { Vec2 }
 import ../marsh/marsh { Marsh }
-import ../rules/ledger { Seat }
+import ../rules/ledger { NestId, Seat }
+import ../rules/pattern { Pattern }
 
 pub table Pace | rate: F64 {
   paused       | 0
@@ -29,6 +30,11 @@ pub fn advance(seconds: F64) {
 pub fn swap(from: Seat, to: Seat, dropped_at: Vec2) {
   @marsh.swap(from, to, dropped_at)
   @settles_at = @marsh.now + settling_seconds
+}
+
+pub fn slip_in(nest: NestId, pattern: Pattern) -> Size? {
+  @settles_at = @marsh.now + settling_seconds
+  @marsh.slip_in(nest, pattern)
 }
 
 // Choosing the pace that it already has goes back to normal.

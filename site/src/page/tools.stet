@@ -8,11 +8,13 @@ import ./lens
 import ./stage
 import ./hand
 import ../marsh/land
+import ./easel
 
 pub table Tool | label: Str | hint: Str {
   look         | "Look"     | "Can you spot a forgery? Tap any egg to learn whose it is. Drag to see more of the shore."
   decoy        | "Decoy"    | "Fly it over a nest. The host grows stricter, and may turn on her own eggs."
   swap         | "Swap"     | "Drag an egg onto one in another nest, and they trade places. The marsh waits for you."
+  paint        | "Paint"    | "Tap a nest to choose a host, then paint an egg to fool her. The marsh waits for you."
 }
 
 pub var tool = Tool.look
@@ -25,7 +27,7 @@ var pointer: Vec2? = none
 // in hand until the next.
 var is_first_press = false
 
-pub live hint = if @tool == :swap and not stage.marsh.are_nests_open() {
+pub live hint = if @tool is :swap | :paint and not stage.marsh.are_nests_open() {
   "The eggs are hatching. There’ll be new ones in a moment."
 } else {
   @tool.hint
@@ -34,6 +36,18 @@ pub live hint = if @tool == :swap and not stage.marsh.are_nests_open() {
 pub fn take_up(chosen: Tool) {
   @tool = chosen
   hand.let_go()
+
+  // The easel takes the card's place, and starts with the nest that the card was about.
+  if chosen == :paint {
+    if card.nest is some(nest) { easel.aim_at(nest) }
+    card.close()
+  }
+}
+
+// Once a painted egg is in its nest, the viewer will want to see how it fares.
+pub fn watch(egg: Size) {
+  take_up(:look)
+  card.choose(egg)
 }
 
 fn track(event: PointerEvent) -> Vec2 {
@@ -59,6 +73,7 @@ pub fn move(event: PointerEvent) {
 pub fn lift(event: PointerEvent) {
   (at, is_tap) = (track(event), @pointers.lift(event))
   if is_tap and @tool == :look { card.choose_at(at) }
+  if is_tap and @tool == :paint and land.nest_under(at) is some(nest) { easel.aim_at(nest) }
   if not (is_tap and @is_first_press) { hand.put_down(at) }
 }
 
@@ -72,11 +87,18 @@ fn pointed_at() -> Vec2 { lens.camera.to_world(@pointer else lens.camera.window 
 // The page calls this on each frame.
 pub fn advance(seconds: F64) {
   stage.fly_decoy(if @tool == :decoy { pointed_at() } else { none }, seconds)
-  if hand.seat is none { stage.advance(seconds) }
+  if not is_marsh_waiting() { stage.advance(seconds) }
+}
+
+// A painter is only waited for while there are full clutches to copy.
+fn is_marsh_waiting() -> Bool {
+  hand.seat is not none
+    or (@tool == :paint and stage.marsh.commons.season() is :prowling | :sitting)
 }
 
 pub fn overlay() -> Overlay {
   var highlights = card.chosen.map(id => signs.highlight(stage.marsh, id)) else []
+  if @tool == :paint { highlights.push(signs.nest_ring(easel.nest)) }
   if hand.seat is not none and land.seat_under(pointed_at()) is some(target) {
     highlights.push(signs.seat_ring(target))
   }

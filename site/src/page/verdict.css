@@ -20,3 +20,4 @@ p { margin: 0; }
 .figures { display: flex; justify-content: space-between; font-size: 0.78rem; font-variant-numeric: tabular-nums; color: #c5d3c4; }
 .ruling { font-weight: 600; color: #93dcaa; }
 .rejected { color: #ff927b; }
+.advice { display: block; font-weight: 400; color: var(--cream); }

@@ -9,7 +9,7 @@ const scale_end = 300
 
 fn percent(oddness: Int) -> Int { min(oddness, scale_end) * 100 / scale_end }
 
-pub view Verdict(host: Warbler, egg: Look) {
+pub view Verdict(host: Warbler, egg: Look, advice: Str? = none) {
   <div class="verdict">
     <p class="host">{story.background(host, stage.marsh.commons.ledger.year)}</p>
     if host.mind.memory is none {
@@ -27,6 +27,7 @@ pub view Verdict(host: Warbler, egg: Look) {
       </p>
       <p class="ruling" class.rejected={not is_kept}>
         if is_kept { "She would keep it." } else { "She would throw it out." }
+        if advice is some(words) { <span class="advice">" {words}"</span> }
       </p>
     }
   </div>

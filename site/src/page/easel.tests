@@ -1,0 +1,76 @@
+import test_tabs { TestColor, becomes_true, css }
+import ../marsh/land
+import ../rules/pattern { Pattern }
+import ../visit { Visit }
+
+with test_tabs
+
+fn pixel_of(visit: Visit, on_egg: Vec2) -> (F64, F64) {
+  pixel = (portrait.subject.at + on_egg * portrait.subject.size) * visit.portrait_scale()
+  (F64(pixel.x), F64(pixel.y))
+}
+
+fn paint(visit: Visit, path: [Vec2]) {
+  for k, on_egg in path {
+    (x, y) = pixel_of(visit, on_egg)
+    visit.tab.point_at(css(".portrait"), x, y)
+    if k == 0 { visit.tab.pointer_down() }
+  }
+
+  visit.tab.pointer_up()
+}
+
+fn is_inked(visit: Visit, on_egg: Vec2) -> Bool {
+  (x, y) = pixel_of(visit, on_egg)
+  visit.tab.color_at(css(".portrait"), x, y).g < 110
+}
+
+test "each brush marks the egg where it touches, and Undo takes back one stroke" {
+  set_time_limit(8m)
+  var visit = Visit(0.25)
+  (tab, line, blot) = (visit.tab, vec2(0.1, 0.4), vec2(0.35, -0.2))
+  tab.click("Paint")
+  tab.click("Scrawl")
+  paint(visit, [vec2(-0.4, 0.4), vec2(0.4, 0.4)])
+  tab.click("Blotch")
+  paint(visit, [blot])
+  visit.pass(0.25)
+  expect is_inked(visit, line) and is_inked(visit, blot) and not is_inked(visit, vec2(0, 0.1))
+
+  tab.click("Undo")
+  visit.pass(0.25)
+  expect is_inked(visit, line) and not is_inked(visit, blot)
+
+  tab.click("Wipe clean")
+  tab.click("Speckle")
+  paint(visit, [vec2(0.2, 0.2)])
+  visit.pass(0.25)
+  var same = Painting {}
+  same.touch(Touch { brush: :speckle, at: vec2(0.2, 0.2) })
+  expect same.marks.size == 3 and same.marks.all(mark => is_inked(visit, mark.from.vector()))
+}
+
+test "a painted egg goes into the chosen nest, where its host throws out a poor likeness" {
+  set_time_limit(8m)
+  var visit = Visit(0.25)
+  (tab, host) = (visit.tab, visit.marsh.warblers[2])
+  hue = (host.genes.hue + 50) % 100
+  tab.click("Paint")
+  visit.tap(land.nest_at(2))
+  tab.type("Color", "{hue}")
+  tab.type("Depth", "90")
+  visit.pass(45)
+  painted = Pattern.painted(hue, 90, [])
+  expect visit.portrays(painted, portrait.subject)
+  expect tab.has_text(css(".ruling"), "She would throw it out.")
+  expect tab.texts(css(".advice"))
+    == ["Move the color toward {if hue < 50 { "blue" } else { "red" }}."]
+
+  tab.click("Slip it into {names.warbler(host.id)}’s nest")
+  visit.pass(0.5)
+  expect tab.texts(css(".mother")) == ["Yours"]
+
+  tab.set_gpu_drawing(false)
+  expect becomes_true(10s, () => tab.texts(css(".caption")).has("Your egg, caught"))
+  expect tab.texts(css(".fate")) == ["Laid in year 4. Its host threw it out."]
+}
