@@ -11,6 +11,8 @@ import ./draw/chicks
 import ./marsh/season
 import ./draw/gallery
 import ./marsh/shore
+import ./draw/daylight
+import ./marsh/marsh { Marsh }
 
 with test_tabs
 
@@ -103,23 +105,31 @@ test "a cuckoo shows the egg that she has in mind, and a host who has seen her s
   }
 }
 
+// An egg that a host has had in her beak for half a second.
+fn carried_egg(marsh: Marsh) -> Size? {
+  for item in marsh.commons.news {
+    :rejected(id) = item.event else continue
+    if item.age(marsh.now) > 0.5 and marsh.warblers[item.nest].errand == :discarding(id) {
+      return id
+    }
+  }
+
+  none
+}
+
 test "a rejected egg is carried off, and then floats where it was dropped" {
   set_time_limit(8m)
-  var visit = Visit.when(
-    marsh => marsh.commons.news.any(
-      item => item.event is :rejected(_) and item.age(marsh.now) > 0.5
-    )
-  )
-  :rejected(id) = visit.marsh.commons.news.first_where(item => item.event is :rejected(_))?.event
-    else panic("it's there")
+  var visit = Visit.when(marsh => carried_egg(marsh) is not none)
+  id = carried_egg(visit.marsh) else panic("it's there")
   egg = visit.marsh.commons.ledger.eggs[id]
   beak = visit.marsh.warblers[ledger.nest_of(egg.seat)].flight.posture(visit.marsh.now)
     .ahead(warbler.beak_reach)
   expect visit.shows_egg(egg.pattern, beak, land.egg_size)
 
   visit.pass(2.5)
-  :fell(_, _, water) = visit.marsh.commons.news.first_where(item => item.event is :fell(..))?.event
-    else panic("it fell")
+  :fell(_, _, water) = visit.marsh.commons.news.first_where(
+    item => item.event is :fell(fallen, _, _) and fallen == id
+  )?.event else panic("it fell")
   expect visit.shows_egg(egg.pattern, water, land.egg_size * 0.8)
   expect not visit.shows_egg(egg.pattern, land.seat_at(egg.seat), land.egg_size)
 }
@@ -134,7 +144,8 @@ test "chicks gape where the eggs were, and a cuckoo's fills its nest" {
     mouth = visit.color_at(at - vec2(0, if chick.is_cuckoo { 0.7 } else { 0.3 }))
     expect mouth.r > 170 and mouth.b < 100
     if chick.is_cuckoo {
-      expect visit.ring(at, 2.9, count: 10).count(color => resembles(color, chicks.cuckoo_down))
+      expect visit.ring(at, 2.9, count: 10)
+          .count(color => resembles(color, chicks.cuckoo_down * daylight.tint(visit.marsh.now)))
         >= 6
     }
   }
@@ -182,14 +193,28 @@ test "the header tells the time of year, which can be paused and hurried" {
   expect visit.tab.texts(css(".date")) == ["Year 4 · The eggs hatch"]
 }
 
-test "a caption says when a forgery is caught" {
+// The mothers of the eggs that were rejected in the last few seconds.
+fn just_rejected(marsh: Marsh) -> List<ledger.Mother> {
+  var found = List<ledger.Mother>()
+  for item in marsh.commons.news {
+    if item.event is :rejected(id) and item.age(marsh.now) < 3.2 {
+      found.push(marsh.commons.ledger.eggs[id].mother)
+    }
+  }
+
+  found
+}
+
+test "a caption says whether a host has caught a forgery, or thrown out her own egg" {
   set_time_limit(8m)
+  is_forgery = each(true, false)
   visit = Visit.when(
-    marsh => marsh.commons.news.any(
-      item => item.event is :rejected(id) and marsh.commons.ledger.eggs[id].mother is :cuckoo(_)
-    )
+    marsh => just_rejected(marsh) is [mother]
+      and (mother is :cuckoo(_)) == is_forgery
+      and marsh.are_nests_open()
   )
-  expect visit.tab.texts(css(".caption")) == ["Forgery caught"]
+  expect visit.tab.texts(css(".caption"))
+    == [if is_forgery { "Forgery caught" } else { "Her own egg!" }]
 }
 
 test "zooming in makes the eggs larger, and the marsh outlasts a lost GPU" {
@@ -205,4 +230,23 @@ test "zooming in makes the eggs larger, and the marsh outlasts a lost GPU" {
     ) else panic("the nest is full")
     expect visit.shows_egg(egg.pattern, land.seat_at(seat) * 2 - land.size / 2, land.egg_size * 2)
   }
+}
+
+test "night falls at the turn of the year, with fireflies, and a new row then washes up" {
+  set_time_limit(8m)
+  var visit = Visit.when(marsh => marsh.commons.ledger.year == 5)
+  sand = visit.color_at(vec2(4, 76))
+  expect sand.r < 100 and sand.b > sand.r - 15
+  lit = daylight.fireflies(F32(visit.marsh.now - Marsh.under_way(1).now))
+    .filter(fly => fly.brightness == 1 and 5 < fly.at.x < 155 and fly.at.y > 5)
+  expect lit.size > 5 and lit.all(fly => visit.color_at(fly.at).g > 230)
+
+  visit.pass(10)
+  expect visit.tab.texts(css(".row-year")) == ["Year 1", "Year 2", "Year 3", "Year 4"]
+  newest = visit.marsh.shore[3].exhibits[0]
+  expect visit.shows_egg(
+    visit.marsh.commons.ledger.eggs[newest.egg].pattern,
+    newest.at(shore.first_row_y),
+    newest.size,
+  )
 }

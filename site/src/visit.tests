@@ -82,7 +82,14 @@ pub fn Visit.ring(self, at: Vec2, radius: F32, count: Size = 40) -> List<TestCol
 // Marks hide some of a shell, so it's enough to find its color in a few places.
 pub fn Visit.shows_egg(self, pattern: Pattern, at: Vec2, size: F32) -> Bool {
   ground = dyes.ground(pattern.look.hue, pattern.look.depth)
-  @ring(at, size * 0.45, count: 10).count(color => resembles(color, ground)) >= 2
+  var found = 0
+  for k in 0..30 {
+    place = at + direction(F32(k) * 2.4) * (size * (0.35 + F32(k) * 0.01))
+    if resembles(@color_at(place), ground) { found += 1 }
+    if found == 3 { return true }
+  }
+
+  false
 }
 
 // Whether a pixel has this color, in any light that isn't dim.

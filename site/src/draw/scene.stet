@@ -21,6 +21,7 @@ import ./gallery
 import ../rules/pattern { Pattern }
 import ./kite
 import ../rules/ledger { Seat }
+import ./daylight
 
 // All that's kept on the GPU. It can be made again at any time.
 pub type Scene { lilies: Lilies, reeds: gpu.Buffer<Stroke>, nests: Nests, eggs: Eggs }
@@ -51,6 +52,7 @@ pub fn Scene.draw(
     @draw_scenery(edit pass, marsh, shot)
     gallery.draw(edit pass, edit @eggs, marsh, shot)
     @draw_life(edit pass, marsh, overlay.held?.seat, shot)
+    daylight.draw(edit pass, marsh.now, time)
     @draw_overlay(edit pass, marsh, overlay, shot)
   })
 }

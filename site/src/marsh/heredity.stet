@@ -3,9 +3,17 @@ import random { Rng }
 import ../rules/look { Look }
 import ../rules/pattern { Pattern }
 
-// The genes of a bird from outside the marsh. She leaves out a kind of mark now and then, so that
-// some clutches are nearly plain, and some are all scrawls.
-pub fn stranger(edit rng: Rng) -> Look {
+// The genes of a warbler from outside the marsh. Cuckoos soon learn a common pattern, so the one
+// who settles is the most unusual of a few, and that keeps the marsh colorful.
+pub fn stranger(residents: [Look], edit rng: Rng) -> Look {
+  hopefuls = List.filled_by(3, _ => any_genes(edit rng))
+  hopefuls.max_by(genes => residents.map(other => other.difference(genes)).min() else 0)
+    else hopefuls[0]
+}
+
+// A kind of mark is left out now and then, so that some clutches are nearly plain, and some are all
+// scrawls.
+fn any_genes(edit rng: Rng) -> Look {
   Look.of(feature => match feature {
     :hue | :ink => rng.between(0, 100)
     :depth => rng.between(15, 100)

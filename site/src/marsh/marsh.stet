@@ -32,7 +32,8 @@ pub type Marsh {
 pub fn Marsh.new(seed: Int) -> Marsh {
   var commons = Commons(seed), warblers = List<Warbler>()
   for nest in 0..ledger.nest_count {
-    warblers.push(Warbler(nest, heredity.stranger(edit commons.rng), none, edit commons))
+    genes = heredity.stranger(warblers.map(host => host.genes), edit commons.rng)
+    warblers.push(Warbler(nest, genes, none, edit commons))
   }
 
   cuckoos = List.filled_by(cuckoo_count, _ => succession.stray_cuckoo(warblers, edit commons))
@@ -73,8 +74,9 @@ fn Marsh.start_year(edit self) {
   }
 
   @departures.clear()
+  residents = @warblers.map(host => host.genes)
   for edit host in @warblers {
-    if succession.next_host(host, @chicks, edit @commons) is some(heir) {
+    if succession.next_host(host, residents, @chicks, edit @commons) is some(heir) {
       @departures.push(host.last_flight(@commons.now()))
       host = heir
     } else {

@@ -51,7 +51,7 @@ test "by the end of hatching, every egg has met its fate" (seed: u8) {
 
 test "over twenty years, neither side wins, and the marsh stays colorful" {
   set_time_limit(2m)
-  var marsh = Marsh(each(1..4))
+  var marsh = Marsh(each(1..6))
   marsh.run_for(season.year_seconds * 20)
   eggs = marsh.commons.ledger.eggs
   forgeries = eggs.filter(egg => egg.mother is :cuckoo(_))

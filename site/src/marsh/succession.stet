@@ -5,11 +5,17 @@ import ./commons { Commons }
 import ./cuckoo { Cuckoo }
 import ./heredity
 import ./warbler { Warbler }
+import ../rules/look { Look }
 
 // The bird who takes over a nest, or none if its host has another year in her. An old host leaves
 // it to a chick that she raised, and if she raised none, her line ends and a stranger moves in. A
 // chick from a painted egg doesn't wait, and lays eggs just like the painting.
-pub fn next_host(host: Warbler, chicks: [Chick], edit commons: Commons) -> Warbler? {
+pub fn next_host(
+  host: Warbler,
+  residents: [Look],
+  chicks: [Chick],
+  edit commons: Commons,
+) -> Warbler? {
   raised = chicks
     .filter(chick => chick.nest() == host.nest and not chick.is_cuckoo)
     .map(chick => commons.ledger.eggs[chick.egg])
@@ -18,8 +24,12 @@ pub fn next_host(host: Warbler, chicks: [Chick], edit commons: Commons) -> Warbl
   }
 
   if commons.ledger.year <= host.last_year { return none }
-  heir = commons.rng.choice(raised)
-    else return Warbler(host.nest, heredity.stranger(edit commons.rng), none, edit commons)
+  heir = commons.rng.choice(raised) else return Warbler(
+    host.nest,
+    heredity.stranger(residents, edit commons.rng),
+    none,
+    edit commons,
+  )
   forgery = commons.forgeries_in(host.nest).last().map(id => commons.ledger.eggs[id].pattern.look)
   Warbler(
     host.nest,

@@ -1,5 +1,4 @@
 import ../rules/ledger { Mother }
-import ../rules/look { Look }
 import ../rules/pattern { Pattern }
 
 const blue = Look {
@@ -29,7 +28,7 @@ fn Spring.after(hatched: (Mother, Look)?, is_host_old: Bool) -> Spring {
   Spring { commons, host, chicks }
 }
 
-fn Spring.heir(edit self) -> Warbler? { next_host(@host, @chicks, edit @commons) }
+fn Spring.heir(edit self) -> Warbler? { next_host(@host, [blue], @chicks, edit @commons) }
 
 test "a young host keeps her nest" {
   var spring = Spring.after((:warbler(0), blue), false)

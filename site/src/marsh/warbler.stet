@@ -8,9 +8,11 @@ import ./commons { Commons }
 import ./flight { Flight, Posture }
 import ./heredity
 import ./land
+import ./season { Season }
 
 const speed = 22.0
 const seconds_per_egg = 0.45
+const longest_trip_seconds = 8.0
 const ticks_to_calm = 12
 
 // How far she can see a cuckoo, and how long it takes before another sight of one adds to her fear.
@@ -88,7 +90,7 @@ pub fn Warbler.step(edit self, edit commons: Commons, threats: [Vec2]) {
   if commons.now() < @busy_until { return }
   match @errand {
     :laying => @lay(edit commons)
-    :guarding => if commons.season() == :prowling { @forage(edit commons) }
+    :guarding => if has_time_to_feed(commons.now()) { @forage(edit commons) }
     :foraging => @come_home(commons)
     :returning => @inspect_clutch(commons)
     :inspecting(seat) => @decide(edit commons, seat)
@@ -122,6 +124,11 @@ fn Warbler.lay(edit self, edit commons: Commons) {
     @mind.learn(commons.looks_in(@nest))
     @inspect_clutch(commons)
   }
+}
+
+// She won't leave until her neighbors have laid, or so late that she could miss the hatching.
+fn has_time_to_feed(now: F64) -> Bool {
+  Season.laying.ends <= season.clock(now) < Season.sitting.ends - longest_trip_seconds
 }
 
 // She hunts insects in the reed bed or the shallows, which leaves her nest open.

@@ -64,7 +64,7 @@ test "a painted egg goes into the chosen nest, where its host throws out a poor 
   expect visit.portrays(painted, portrait.subject)
   expect tab.has_text(css(".ruling"), "She would throw it out.")
   expect tab.texts(css(".advice"))
-    == ["Move the color toward {if hue < 50 { "blue" } else { "red" }}."]
+    == ["Move the color toward {if hue < host.genes.hue { "blue" } else { "red" }}."]
 
   tab.click("Slip it into {names.warbler(host.id)}’s nest")
   visit.pass(0.5)

@@ -68,7 +68,7 @@ fn Gland.has_room_at(self, at: Vec2) -> Bool {
 
 fn Gland.add_speckles(edit self) {
   for _ in 0..max(@genes.speckles * Brush.speckle.full / 100, fewest_speckles) {
-    at = @choose_place()
+    at = @choose_place(is_stray: @rng.chance(0.15))
     @add(:speckle, at, at, 14 + @rng.below(6) * @rng.below(6))
   }
 }
@@ -80,9 +80,11 @@ fn Gland.add(edit self, brush: Brush, from: Vec2, to: Vec2, radius: Int) {
   @marks.push(mark)
 }
 
-fn Gland.choose_place(edit self) -> Vec2 {
-  offset = @roll() * @spread()
-  y = @middle() + (if @lean > 0 { -offset } else { offset })
+// A stray mark may land anywhere on its side of the middle, which softens the edge of the crown.
+fn Gland.choose_place(edit self, is_stray: Bool = false) -> Vec2 {
+  side: F32 = if @lean > 0 { -1 } else { 1 }
+  room = if is_stray { 0.92 - @middle() * side } else { @spread() }
+  y = @middle() + side * room * @roll()
   vec2((@roll() * 1.9 - 0.95) * marks.half_width(y), y)
 }
 
