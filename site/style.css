@@ -15,6 +15,9 @@ html, body { margin: 0; height: 100%; overflow: hidden; background: #0d3338; }
 main { position: fixed; inset: 0; color: var(--cream); }
 
 .marsh { position: absolute; inset: 0; width: 100%; height: 100%; touch-action: none; }
+.look-tool, .paint-tool { cursor: pointer; }
+.decoy-tool { cursor: crosshair; }
+.swap-tool { cursor: grab; }
 .no-gpu { position: absolute; inset: 45% 1rem auto; text-align: center; }
 
 .hint {
@@ -31,4 +34,12 @@ main { position: fixed; inset: 0; color: var(--cream); }
   text-align: center;
   background: var(--glass);
   pointer-events: none;
+}
+
+dialog { width: 36rem; background: #0d2325; }
+
+/* On a phone, the tools are at the bottom, where a thumb can reach them. */
+@media (max-width: 44rem) {
+  .hint { bottom: 3.9rem; max-width: calc(100% - 2.5rem); }
+  .zoomable-buttons { display: none; }
 }

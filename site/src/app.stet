@@ -14,6 +14,7 @@ import ./page/card { Card }
 import ./page/panel
 import ./page/tools
 import ./page/easel { Easel }
+import ./page/guide { Guide }
 
 var screen: HTMLCanvasElement? = none
 var has_gpu: Bool? = none
@@ -58,9 +59,9 @@ fn draw_portrait(edit scene: Scene) {
 }
 
 view Page() {
-  <main class="dark">
+  <main class="dark" on.keydown={guide.press_key(event)}>
     <canvas
-      class="marsh"
+      class="marsh {tools.tool.name}-tool"
       role="img"
       aria-label="A marsh, seen from above. Warblers tend nests of patterned eggs, cuckoos search among them, and earlier years' eggs lie in rows on the shore."
       on.mount={@screen = element}
@@ -83,6 +84,7 @@ view Page() {
       <p class="hint">{tools.hint}</p>
       <ZoomButtons/>
     }
+    <Guide/>
     <Tooltips/>
   </main>
 }

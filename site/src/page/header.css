@@ -24,3 +24,9 @@ h1 { margin: 0; padding: 0.35rem 0.8rem 0; font-size: 1.2rem; line-height: 1.2; 
 .extras { justify-self: end; }
 button { color: var(--cream); }
 button[aria-pressed="true"] { background: var(--gold); color: #22190a; }
+
+@media (max-width: 44rem) {
+  .bar { grid-template-columns: 1fr auto; }
+  hgroup { width: 100%; max-width: 15.5rem; }
+  .tools { position: fixed; bottom: 0.5rem; left: 50%; translate: -50%; }
+}

@@ -3,6 +3,7 @@ import icons { Drawing, Icon }
 import ../marsh/season
 import ./stage { Pace }
 import ./tools { Tool }
+import ./guide
 
 table icon_for(tool: Tool) -> Drawing {
   :look  => icons.search
@@ -33,6 +34,9 @@ pub view Header() {
     <div class="extras">
       <PaceButton pace={:paused} label="Pause" icon={icons.pause}/>
       <PaceButton pace={:fast} label="Hurry" icon={icons.fast_forward}/>
+      <button class="ghost icon" aria-label="Field guide" data-tip="Field guide" on.click={guide.open()}>
+        <Icon name={icons.book_open}/>
+      </button>
     </div>
   </header>
 }

@@ -19,7 +19,7 @@ aside {
 .left { right: auto; left: 0.6rem; }
 
 header { display: flex; align-items: center; justify-content: space-between; }
-h2 { margin: 0; font-size: 1.15rem; color: var(--cream); }
+h2 { margin: 0; font: 600 1.2rem var(--font-heading); color: var(--cream); }
 
 figure { position: relative; margin: 0; }
 .portrait { display: block; width: 100%; height: auto; aspect-ratio: 4 / 3; border-radius: 0.5rem; touch-action: none; }
@@ -35,4 +35,9 @@ figcaption {
   line-height: 1.2;
   color: #c5d3c4;
   pointer-events: none;
+}
+
+@media (max-width: 44rem) {
+  aside, .left { inset: auto 0.5rem 3.9rem; width: auto; max-height: calc(100% - 11rem); }
+  figure { width: 16rem; justify-self: center; }
 }

@@ -1,0 +1,81 @@
+// The field guide, which explains the picture, and the keys that it lists.
+import extra/gestures
+import widgets/dialog { Dialog }
+import widgets/shortcuts { Command }
+import ./card
+import ./lens
+import ./stage { Pace }
+import ./tools { Tool }
+
+type Action = use_tool(Tool) | set_pace(Pace) | put_away | open_guide
+
+const commands: List<Command<Action>> = [
+  Command { id: :use_tool(:look), label: "Look", keys: "1" },
+  Command { id: :use_tool(:decoy), label: "Decoy", keys: "2" },
+  Command { id: :use_tool(:swap), label: "Swap", keys: "3" },
+  Command { id: :use_tool(:paint), label: "Paint", keys: "4" },
+  Command { id: :set_pace(:paused), label: "Pause", keys: "p" },
+  Command { id: :set_pace(:fast), label: "Hurry", keys: "h" },
+  Command { id: :put_away, label: "Put everything away", keys: "escape" },
+  Command { id: :open_guide, label: "Field guide", keys: "?" },
+]
+
+var listener = shortcuts.Listener()
+var is_open = false
+
+pub fn open() { @is_open = true }
+
+pub fn press_key(event: KeyEvent) {
+  match @listener.press(event, commands) {
+    some(:use_tool(tool)) => tools.take_up(tool)
+    some(:set_pace(pace)) => stage.toggle_pace(pace)
+    some(:open_guide) => open()
+    some(:put_away) => {
+      tools.take_up(:look)
+      card.close()
+    }
+    none => {
+      window = lens.camera.window.to_f64()
+      if gestures.key(event, window.x, window.y) is some(motion) { lens.follow(motion) }
+    }
+  }
+}
+
+pub view Guide() {
+  if not @is_open { return }
+
+  <Dialog aria-label="Field guide" on.close={@is_open = false}>
+    <div class="guide">
+      <h2>"Field guide"</h2>
+      <dl class="entries">
+        <dt>"Warblers"</dt>
+        <dd>
+          "Each learns the look of her first clutch, and throws out eggs that stray too far from "
+          "it. She can’t know who laid one."
+        </dd>
+        <dt>"Suspicion"</dt>
+        <dd>
+          "The arc round a nest grows when its host sees a cuckoo. The longer it is, the stricter "
+          "she is, until even her own eggs look wrong."
+        </dd>
+        <dt>"Cuckoos"</dt>
+        <dd>
+          "The gray birds compare each clutch with the egg in their bubble, and lay in the best "
+          "match. If it hatches, the chick pushes out the rest."
+        </dd>
+        <dt>"The shore"</dt>
+        <dd>
+          "Each year leaves a row, with every host’s first egg below her nest. Forgeries share a "
+          "slate with it, and the rim is gold if one hatched."
+        </dd>
+        <dt>"Your eggs"</dt>
+        <dd>
+          "If a painted egg hatches, its chick takes over the nest and lays eggs like yours. A "
+          "host in her first year will learn whatever you put in her nest before it’s full."
+        </dd>
+      </dl>
+      <shortcuts.Sheet commands={commands}/>
+      <button class="primary" on.click={@is_open = false}>"Back to the marsh"</button>
+    </div>
+  </Dialog>
+}
