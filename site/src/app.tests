@@ -241,7 +241,12 @@ test "night falls at the turn of the year, with fireflies, and a new row then wa
     .filter(fly => fly.brightness == 1 and 5 < fly.at.x < 155 and fly.at.y > 5)
   expect lit.size > 5 and lit.all(fly => visit.color_at(fly.at).g > 230)
 
-  visit.pass(10)
+  visit.pass(5)
+  newcomers = visit.marsh.warblers.count(host => host.first_year == 5)
+  expect newcomers > 0
+    and visit.tab.texts(css(".caption")) == List.filled(newcomers, "Learning her first clutch")
+
+  visit.pass(5)
   expect visit.tab.texts(css(".row-year")) == ["Year 1", "Year 2", "Year 3", "Year 4"]
   newest = visit.marsh.shore[3].exhibits[0]
   expect visit.shows_egg(

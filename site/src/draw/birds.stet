@@ -25,7 +25,7 @@ pub const warbler = Plumage {
   head: srgb(0xdc9a58),
   feather: srgb(0x5a3420),
   fringe: srgb(0xf3dcae),
-  beak: srgb(0x3a2a22),
+  beak: srgb(0xf0c078),
   eye: srgb(0xfff3d6),
   wing: 2.5,
   tail: 3.1,

@@ -33,7 +33,7 @@ pub fn seat_angle(seat: Seat) -> F32 {
 }
 
 pub fn seat_at(seat: Seat) -> Vec2 {
-  nest_at(ledger.nest_of(seat)) + direction(seat_angle(seat)) * 3.05
+  nest_at(ledger.nest_of(seat)) + direction(seat_angle(seat)) * 3.25
 }
 
 pub fn nest_under(at: Vec2) -> NestId? {

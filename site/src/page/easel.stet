@@ -24,6 +24,8 @@ pub live model = story.memory_of(stage.marsh.warblers[@nest])
 
 pub fn aim_at(chosen: NestId) { @nest = chosen }
 
+fn aim_along(steps: Int) { @nest = (@nest + steps).floor_mod(ledger.nest_count) }
+
 fn on_shell(event: PointerEvent) -> Vec2 {
   at = vec2(F32(event.x / event.width), F32(event.y / event.height)) * portrait.size
   (at - portrait.subject.at) / portrait.subject.size
@@ -73,13 +75,26 @@ pub view Easel(on.close, on.slip: Size) {
       </label>
     </div>
     <Verdict host={@host} egg={@pattern.look} advice={@advice}/>
-    <button
-      class="primary"
-      disabled={not stage.marsh.are_nests_open()}
-      on.click={if stage.slip_in(@nest, @pattern) is some(egg) { on.slip(egg) }}
-    >
-      "Slip it into {names.warbler(@host.id)}’s nest"
-    </button>
+    <div class="choice">
+      <button
+        class="icon"
+        aria-label="Previous nest"
+        data-tip="Previous nest"
+        on.click={aim_along(-1)}
+      >
+        <Icon name={icons.chevron_left}/>
+      </button>
+      <button
+        class="primary"
+        disabled={not stage.marsh.are_nests_open()}
+        on.click={if stage.slip_in(@nest, @pattern) is some(egg) { on.slip(egg) }}
+      >
+        "Slip it into {names.warbler(@host.id)}’s nest"
+      </button>
+      <button class="icon" aria-label="Next nest" data-tip="Next nest" on.click={aim_along(1)}>
+        <Icon name={icons.chevron_right}/>
+      </button>
+    </div>
   </Panel>
 }
 

@@ -60,8 +60,8 @@ pub view Guide() {
         </dd>
         <dt>"Cuckoos"</dt>
         <dd>
-          "The gray birds compare each clutch with the egg in their bubble, and lay in the best "
-          "match. If it hatches, the chick pushes out the rest."
+          "The gray birds compare clutches with their own eggs, which show in a bubble, and "
+          "gamble on a good match. If one hatches, the chick pushes out the rest."
         </dd>
         <dt>"The shore"</dt>
         <dd>

@@ -34,7 +34,12 @@ pub view Header() {
     <div class="extras">
       <PaceButton pace={:paused} label="Pause" icon={icons.pause}/>
       <PaceButton pace={:fast} label="Hurry" icon={icons.fast_forward}/>
-      <button class="ghost icon" aria-label="Field guide" data-tip="Field guide" on.click={guide.open()}>
+      <button
+        class="ghost icon"
+        aria-label="Field guide"
+        data-tip="Field guide"
+        on.click={guide.open()}
+      >
         <Icon name={icons.book_open}/>
       </button>
     </div>

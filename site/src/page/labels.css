@@ -13,6 +13,7 @@
   animation: rise 0.3s ease-out;
 }
 
+.learning { font-size: 0.75rem; font-weight: 400; color: var(--cream); background: var(--glass); }
 .own { background: var(--alarm); }
 .cuckoo, .changeling { background: var(--gold); }
 

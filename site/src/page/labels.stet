@@ -15,34 +15,47 @@ table Outcome | words: Str {
   painted     | "Your egg, caught"
   cuckoo      | "A cuckoo!"
   changeling  | "Your egg hatched!"
+  learning    | "Learning her first clutch"
 }
 
-data Caption { key egg: Size, nest: NestId, outcome: Outcome }
+data Caption { key nest: NestId, outcome: Outcome }
 
 const caption_seconds = 3.2
 
 // The viewer is told what the host can't know: whose egg it really was.
 fn captions(marsh: Marsh) -> List<Caption> {
   var all = List<Caption>()
-  for item in marsh.commons.news {
-    :rejected(egg) = item.event else continue
-    outcome = rejection(marsh.commons.ledger.eggs[egg], marsh.warblers[item.nest].id)
-    if marsh.now < item.time + caption_seconds {
-      all.push(Caption { egg, nest: item.nest, outcome })
-    }
+  for nest in 0..ledger.nest_count {
+    outcome = hatchling(marsh, nest)
+      else latest_rejection(marsh, nest)
+      else lesson(marsh, nest)
+      else continue
+    all.push(Caption { nest, outcome })
   }
 
+  all
+}
+
+fn hatchling(marsh: Marsh, nest: NestId) -> Outcome? {
   for chick in marsh.chicks {
-    (egg, nest) = (chick.egg, chick.nest())
-    if marsh.now > chick.hatched + caption_seconds * 2 { continue }
-    if chick.is_cuckoo { all.push(Caption { egg, nest, outcome: :cuckoo }) }
-    if marsh.commons.ledger.eggs[egg].mother == :viewer {
-      all.push(Caption { egg, nest, outcome: :changeling })
-    }
+    if chick.nest() != nest or marsh.now > chick.hatched + caption_seconds * 2 { continue }
+    if chick.is_cuckoo { return :cuckoo }
+    if marsh.commons.ledger.eggs[chick.egg].mother == :viewer { return :changeling }
   }
 
-  // A nest has room for only its latest.
-  all.filter(caption => all.last_where(other => other.nest == caption.nest) == caption)
+  none
+}
+
+fn latest_rejection(marsh: Marsh, nest: NestId) -> Outcome? {
+  item = try marsh.commons.news.last_where(item => item.nest == nest and item.event is :rejected(_))
+  :rejected(egg) = item.event else return none
+  if marsh.now >= item.time + caption_seconds { return none }
+  rejection(marsh.commons.ledger.eggs[egg], marsh.warblers[nest].id)
+}
+
+fn lesson(marsh: Marsh, nest: NestId) -> Outcome? {
+  host = marsh.warblers[nest]
+  if host.mind.memory is none and marsh.now > host.flight.ends { :learning } else { none }
 }
 
 fn rejection(egg: Egg, host: Int) -> Outcome {
