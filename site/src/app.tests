@@ -22,6 +22,11 @@ test "there's water above the shore, and sand below it" {
   (water, sand) = (visit.color_at(vec2(146, 60)), visit.color_at(vec2(4, 76)))
   expect water.g > water.r and water.b > water.r
   expect sand.r > sand.g > sand.b > 60
+
+  // The scenery is the same on every visit, and has a water lily here.
+  expect visit.ring(vec2(151.1, 64.3), 0.8, count: 8)
+      .count(color => color.r > 190 and color.b > 150)
+    >= 5
 }
 
 test "a browser with no GPU is told so" {
@@ -254,4 +259,43 @@ test "night falls at the turn of the year, with fireflies, and a new row then wa
     newest.at(shore.first_row_y),
     newest.size,
   )
+}
+
+test "a host who sees a cuckoo scolds it" {
+  set_time_limit(8m)
+  visit = Visit.when(marsh => signs.calls(marsh).any(call => call.opacity > 0.9))
+  call = signs.calls(visit.marsh).first_where(call => call.opacity > 0.9) else panic("it's there")
+  arc = List.filled_by(9, k => call.at + direction(call.angle + F32(k - 4) * 0.2) * call.radius)
+  expect arc.count(at => visit.color_at(at).r > 215 and visit.color_at(at).g < 150) >= 4
+}
+
+test "a dropped egg sends ripples across the water" {
+  set_time_limit(8m)
+  visit =
+    Visit.when(marsh => signs.ripples(marsh).any(wave => wave.opacity > 0.5 and wave.radius > 3))
+  wave = signs.ripples(visit.marsh).first_where(wave => wave.opacity > 0.5 and wave.radius > 3)
+    else panic("it's there")
+  expect visit.ring(wave.at, wave.radius, count: 16).count(color => color.b > 130) >= 8
+}
+
+test "a shell breaks in two as it hatches, and the young later fly away" {
+  set_time_limit(8m)
+  var visit = Visit.when(marsh => marsh.chicks.size >= 10)
+  tips = clutches.broken(visit.marsh).filter(piece => piece.pose.half > 0)
+  expect tips.size >= 10
+  expect tips.count(
+    piece => visit.shows_egg(
+      piece.pattern,
+      piece.pose.at + direction(piece.pose.angle + 1.57) * 1.4,
+      1.2,
+    )
+  ) >= 8
+
+  visit.pass(10)
+  young = chicks.fledglings(visit.marsh.chicks, visit.marsh.now, 0)
+    .filter(bird => 8 < bird.posture.at.y and 5 < bird.posture.at.x < 155)
+  light = daylight.tint(visit.marsh.now)
+  expect young.size >= 8
+  expect young.count(bird => resembles(visit.color_at(bird.posture.at), bird.plumage.back * light))
+    > young.size * 3 / 4
 }

@@ -32,10 +32,10 @@ pub fn Visit.new(seconds: F64) -> Visit {
 // Drawing in software is slow, so only the last frame is drawn.
 pub fn Visit.pass(edit self, seconds: F64) {
   frames = (seconds * 4).round().to_int_clamped(1, 10_000)
-  @tab.set_gpu_drawing(false)
   wait(250ms * (frames - 1))
   @tab.set_gpu_drawing(true)
   wait(250ms)
+  @tab.set_gpu_drawing(false)
   @marsh.run_for(F64(frames) / 4)
 }
 

@@ -71,7 +71,6 @@ test "a painted egg goes into the chosen nest, where its host throws out a poor 
   visit.pass(0.5)
   expect tab.texts(css(".mother")) == ["Yours"]
 
-  tab.set_gpu_drawing(false)
   expect becomes_true(10s, () => tab.texts(css(".caption")).has("Your egg, caught"))
   expect tab.texts(css(".fate")) == ["Laid in year 4. Its host threw it out."]
 }

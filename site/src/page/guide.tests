@@ -6,7 +6,6 @@ with test_tabs
 test "keys choose tools, and open the guide" {
   set_time_limit(8m)
   tab = Visit(0.25).tab
-  tab.set_gpu_drawing(false)
   tab.press("4")
   expect tab.is_visible("Paint an egg")
   tab.press("escape")
@@ -22,7 +21,6 @@ test "keys choose tools, and open the guide" {
 test "on a phone, the controls and the easel are all within the window" {
   set_time_limit(8m)
   tab = Visit(0.25).tab
-  tab.set_gpu_drawing(false)
   tab.resize(360, 740)
   tab.click("Paint")
   for part in ["hgroup", ".tools", ".extras", "aside", ".hint"] {

@@ -60,7 +60,12 @@ pub fn press(event: PointerEvent) {
   @pointers.press(event)
   at = track(event)
   @is_first_press = hand.seat is none
-  if @tool == :swap and @is_first_press { hand.pick_up(at) }
+  if @pointers.count() > 1 {
+    // A pinch that happens to start on an egg shouldn't move it.
+    hand.let_go()
+  } else if @tool == :swap and @is_first_press {
+    hand.pick_up(at)
+  }
 }
 
 // A drag moves the camera unless the tool has a use for it, and two fingers always do.

@@ -71,6 +71,5 @@ test "two taps swap eggs too, even while the marsh is paused, and the hosts then
   expect visit.shows_egg(red_egg, land.seat_at(blue), land.egg_size)
 
   tab.click("Pause")
-  tab.set_gpu_drawing(false)
   expect becomes_true(10s, () => tab.texts(css(".caption")).has("A neighbor’s egg"))
 }
