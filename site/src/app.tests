@@ -156,6 +156,14 @@ test "chicks gape where the eggs were, and a cuckoo's fills its nest" {
   }
 }
 
+test "a caption marks each nest where a cuckoo has hatched" {
+  set_time_limit(8m)
+  visit =
+    Visit.when(marsh => marsh.chicks.size >= 40 and marsh.chicks.any(chick => chick.is_cuckoo))
+  expect visit.tab.texts(css(".caption.cuckoo"))
+    == List.filled(visit.marsh.chicks.count(chick => chick.is_cuckoo), "A cuckoo!")
+}
+
 test "the shore shows each year's signatures and forgeries, with a gold rim where one hatched" {
   set_time_limit(8m)
   visit = Visit(0.25)
