@@ -6,15 +6,15 @@ import shading { vec2 }
 import extra/gestures
 import widgets/tooltips { Tooltips }
 import ./draw/scene { Scene }
+import ./page/card { Card }
+import ./page/easel { Easel }
+import ./page/guide { Guide }
 import ./page/header { Header }
 import ./page/labels { Labels }
 import ./page/lens { ZoomButtons }
-import ./page/stage
-import ./page/card { Card }
 import ./page/panel
+import ./page/stage
 import ./page/tools
-import ./page/easel { Easel }
-import ./page/guide { Guide }
 
 var screen: HTMLCanvasElement? = none
 var has_gpu: Bool? = none

@@ -1,18 +1,18 @@
 import shading { direction, vec2 }
 import test_tabs { css, open_tab }
+import ./draw/birds
+import ./draw/chicks
 import ./draw/clutches
+import ./draw/daylight
+import ./draw/gallery
+import ./draw/signs
 import ./marsh/land
+import ./marsh/marsh { Marsh }
+import ./marsh/season
+import ./marsh/shore
+import ./marsh/warbler
 import ./rules/ledger
 import ./visit { Visit, resembles }
-import ./draw/birds
-import ./draw/signs
-import ./marsh/warbler
-import ./draw/chicks
-import ./marsh/season
-import ./draw/gallery
-import ./marsh/shore
-import ./draw/daylight
-import ./marsh/marsh { Marsh }
 
 with test_tabs
 

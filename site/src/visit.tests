@@ -2,10 +2,10 @@
 import shading { Rgb, Vec2, direction, vec3 }
 import test_tabs { BrowserTab, TestColor, css, open_blank_tab, wait }
 import ./draw/dyes
-import ./marsh/marsh { Marsh }
-import ./rules/pattern { Pattern }
 import ./draw/eggs { Pose }
 import ./draw/portrait
+import ./marsh/marsh { Marsh }
+import ./rules/pattern { Pattern }
 
 // At the tab's size, the first screen has this many pixels for each of the world's units.
 const scale = 6.0

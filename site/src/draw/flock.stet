@@ -1,9 +1,9 @@
 // Which birds are drawn, and where.
+import ../marsh/land
 import ../marsh/marsh { Marsh }
 import ./birds { Bird }
-import ./stroke { Stroke }
 import ./chicks
-import ../marsh/land
+import ./stroke { Stroke }
 
 // Flying birds come last, so that they pass over perched ones.
 pub fn strokes(marsh: Marsh, time: F32) -> List<Stroke> {

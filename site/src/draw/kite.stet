@@ -1,9 +1,9 @@
 // The decoy, which is a cuckoo cut from red and white paper, with a streamer and a string.
 import shading { Vec2, sin, srgb, vec2 }
 import ../marsh/decoy { Decoy }
+import ../marsh/flight { Posture }
 import ./birds { Bird, Plumage }
 import ./stroke { Stroke }
-import ../marsh/flight { Posture }
 
 pub const paper = srgb(0xfaf3e4)
 const vermilion = srgb(0xe8452c)

@@ -3,25 +3,25 @@ import browser
 import gpu
 import graphics { Frame, RenderPass }
 import shading { black, vec2 }
-import ./camera { Camera }
-import ./ground
-import ./lilies { Lilies }
-import ./nests { Nests }
-import ./reeds
-import ./shot { Shot }
-import ./stroke { Stroke }
 import ../marsh/marsh { Marsh }
+import ../rules/ledger { Seat }
+import ../rules/pattern { Pattern }
+import ./camera { Camera }
 import ./clutches
+import ./daylight
 import ./eggs { Eggs, Pose, Posed }
 import ./flock
-import ./portrait
-import ./rings { Ring }
-import ./signs
 import ./gallery
-import ../rules/pattern { Pattern }
+import ./ground
 import ./kite
-import ../rules/ledger { Seat }
-import ./daylight
+import ./lilies { Lilies }
+import ./nests { Nests }
+import ./portrait
+import ./reeds
+import ./rings { Ring }
+import ./shot { Shot }
+import ./signs
+import ./stroke { Stroke }
 
 // All that's kept on the GPU. It can be made again at any time.
 pub type Scene { lilies: Lilies, reeds: gpu.Buffer<Stroke>, nests: Nests, eggs: Eggs }

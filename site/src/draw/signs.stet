@@ -4,9 +4,9 @@ import shading { Vec2, mix, saturate, smoothstep, srgb, white }
 import ../marsh/land
 import ../marsh/marsh { Marsh }
 import ../marsh/warbler
+import ../rules/ledger { NestId, Seat }
 import ./clutches
 import ./rings { Ring }
-import ../rules/ledger { NestId, Seat }
 
 pub const uneasy = srgb(0xffd24a)
 pub const alarmed = srgb(0xff4a32)

@@ -2,10 +2,10 @@
 import random { Rng }
 import ../rules/ledger { Ledger, Mother, NestId, Seat }
 import ../rules/look { Look }
-import ./season { Season }
 import ../rules/mind { Mind }
 import ../rules/pattern { Pattern }
 import ./news { Event, News }
+import ./season { Season }
 
 // The birds think twenty times a second, whatever the screen's rate, so a seed always gives the
 // same history.

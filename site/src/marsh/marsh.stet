@@ -1,18 +1,18 @@
 // The whole living marsh. It has nothing on the GPU, so it outlasts a lost one.
 import shading { Vec2 }
 import ../rules/ledger { Mother, NestId, Seat }
-import ./commons { Commons, tick_seconds }
-import ./heredity
-import ./warbler { Warbler }
-import ./cuckoo { Cuckoo }
-import ./brood { Chick }
-import ./flight { Flight }
-import ./season { Season }
-import ./succession
-import ./shore { Row }
-import ./land
-import ./decoy { Decoy }
 import ../rules/pattern { Pattern }
+import ./brood { Chick }
+import ./commons { Commons, tick_seconds }
+import ./cuckoo { Cuckoo }
+import ./decoy { Decoy }
+import ./flight { Flight }
+import ./heredity
+import ./land
+import ./season { Season }
+import ./shore { Row }
+import ./succession
+import ./warbler { Warbler }
 
 pub const cuckoo_count = 4
 

@@ -1,11 +1,11 @@
 // Who comes back each spring.
 import ../rules/ledger { Egg, NestId }
+import ../rules/look { Look }
 import ./brood { Chick }
 import ./commons { Commons }
 import ./cuckoo { Cuckoo }
 import ./heredity
 import ./warbler { Warbler }
-import ../rules/look { Look }
 
 // The bird who takes over a nest, or none if its host has another year in her. An old host leaves
 // it to a chick that she raised, and if she raised none, her line ends and a stranger moves in. A

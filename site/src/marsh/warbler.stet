@@ -27,9 +27,8 @@ pub type Errand =
   | inspecting(Seat)
   | discarding(egg: Size)
 
-// `mother` is none for a stranger to the marsh.
-// She keeps at her errand until `busy_until`, and then chooses the next. `has_doubts` says that
-// she'll look over her eggs as soon as she can.
+// `mother` is none for a stranger to the marsh. She keeps at her errand until `busy_until`, and
+// then chooses the next. `has_doubts` says that she'll look over her eggs as soon as she can.
 pub type Warbler {
   pub readonly id: Int,
   pub readonly nest: NestId,

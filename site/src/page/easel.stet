@@ -6,9 +6,9 @@ import ../draw/portrait
 import ../marsh/painting { Painting, Touch }
 import ../rules/ledger { NestId }
 import ../rules/marks { Brush }
+import ./names
 import ./panel { Panel, Portrait }
 import ./stage
-import ./names
 import ./story
 import ./verdict { Verdict }
 

@@ -1,9 +1,9 @@
 // The bar along the top: the title, the time of year, and the controls.
 import icons { Drawing, Icon }
 import ../marsh/season
+import ./guide
 import ./stage { Pace }
 import ./tools { Tool }
-import ./guide
 
 table icon_for(tool: Tool) -> Drawing {
   :look  => icons.search

@@ -2,7 +2,6 @@
 import shading { Vec2, vec2 }
 import ../marsh/land
 import ../marsh/marsh { Marsh }
-import ../marsh/news { News }
 import ../marsh/shore
 import ../rules/ledger { Egg, NestId }
 import ./lens

@@ -3,12 +3,12 @@ import shading { Vec2, vec2 }
 import extra/gestures
 import ../draw/scene { Overlay }
 import ../draw/signs
+import ../marsh/land
 import ./card
+import ./easel
+import ./hand
 import ./lens
 import ./stage
-import ./hand
-import ../marsh/land
-import ./easel
 
 pub table Tool | label: Str | hint: Str {
   look         | "Look"     | "Can you spot a forgery? Tap any egg to learn whose it is. Drag to see more of the shore."

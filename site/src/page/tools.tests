@@ -1,8 +1,8 @@
 import test_tabs { becomes_true, css }
 import ../draw/kite
-import ../visit { Visit, resembles }
 import ../rules/ledger { Seat }
 import ../rules/pattern { Pattern }
+import ../visit { Visit, resembles }
 
 with test_tabs
 
