@@ -12,20 +12,29 @@ pub data Chick { egg: Size, seat: Seat, is_cuckoo: Bool, hatched: F64 }
 
 pub fn Chick.nest(self) -> NestId { ledger.nest_of(@seat) }
 
+// The hosts take their last look, and tip whatever they reject over the side.
+pub fn start_hatching(edit commons: Commons, hosts: [Mind]) {
+  before = copy commons.ledger.seats
+  commons.ledger.start_hatching(hosts)
+  for seat in 0..ledger.seat_count {
+    if before[seat] is some(egg) and commons.ledger.seats[seat] is none {
+      commons.report(ledger.nest_of(seat), :rejected(egg))
+      tip_overboard(edit commons, seat, egg)
+    }
+  }
+}
+
 // Each nest takes its turn, so that they don't all hatch together.
 pub fn is_due(commons: Commons, nest: NestId) -> Bool {
   commons.season() == :hatching and (commons.ticks + nest * 7) % ticks_between_eggs == 0
 }
 
-// Deals with one of a nest's eggs. Its host takes a last look first, so nothing hatches that she
-// would reject just then.
-pub fn hatch_next(edit chicks: List<Chick>, edit commons: Commons, nest: NestId, host: Mind) {
+// Deals with one of a nest's eggs.
+pub fn hatch_next(edit chicks: List<Chick>, edit commons: Commons, nest: NestId) {
   seat = next_to_hatch(commons, nest) else return
   egg = commons.ledger.seats[seat] else return
   if chicks.any(chick => chick.is_cuckoo and chick.nest() == nest) {
     commons.ledger.settle(seat, :pushed_out)
-    tip_overboard(edit commons, seat, egg)
-  } else if commons.judge(seat, host) is not none {
     tip_overboard(edit commons, seat, egg)
   } else {
     chicks.push(Chick { egg, seat, is_cuckoo: is_cuckoos(commons, seat), hatched: commons.now() })

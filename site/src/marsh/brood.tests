@@ -10,7 +10,8 @@ fn hatch(eggs: [(Mother, Level)]) -> List<Fate?> {
     commons.lay(Seat(seat), mother, Pattern.painted(hue, 50, []))
   }
 
-  for _ in 0..ledger.clutch_size { hatch_next(edit chicks, edit commons, 0, host) }
+  start_hatching(edit commons, List.filled(ledger.nest_count, host))
+  for _ in 0..ledger.clutch_size { hatch_next(edit chicks, edit commons, 0) }
   expect chicks.size == commons.ledger.eggs.count(egg => egg.fate == Fate.hatched)
   commons.ledger.eggs.map(egg => egg.fate)
 }

@@ -55,14 +55,16 @@ pub fn Marsh.run_for(edit self, seconds: F64) {
 fn Marsh.tick(edit self) {
   @commons.tick()
   if season.year(@commons.now()) > @commons.ledger.year { @start_year() }
+  if @commons.season() == :hatching and not @commons.ledger.is_hatching {
+    brood.start_hatching(edit @commons, @warblers.map(host => host.mind))
+  }
+
   for edit cuckoo in @cuckoos { cuckoo.step(edit @commons, @warblers) }
   var threats = @cuckoos.filter_map(cuckoo => cuckoo.threat(@commons.now()))
   if @decoy is some(flying) { threats.push(flying.posture.at) }
   for edit warbler in @warblers { warbler.step(edit @commons, threats) }
   for nest in 0..ledger.nest_count {
-    if brood.is_due(@commons, nest) {
-      brood.hatch_next(edit @chicks, edit @commons, nest, @warblers[nest].mind)
-    }
+    if brood.is_due(@commons, nest) { brood.hatch_next(edit @chicks, edit @commons, nest) }
   }
 }
 

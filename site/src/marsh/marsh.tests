@@ -129,6 +129,51 @@ test "a good painting hatches and takes over the nest, and a bad one is thrown o
     == painted
 }
 
+// An egg that's exactly this odd to a host.
+fn egg_of_oddness(host: Warbler, oddness: Int) -> Pattern {
+  marks = Pattern.laid(host.genes, 1).marks()
+  for hue in 0..=100 {
+    for depth in 48..52 {
+      egg = Pattern.painted(hue, depth, marks)
+      if host.mind.oddness(egg.look) == oddness { return egg }
+    }
+  }
+
+  panic("no color is that odd")
+}
+
+// The decoy hangs over nest 3 for six seconds from `decoy_at`, and the egg in that nest's last seat
+// is replaced just before the hatching.
+fn fate_of_late_egg(mother: Mother, oddness: Int, decoy_at: F64) -> ledger.Fate? {
+  var marsh = Marsh(1), id = 0
+  marsh.cuckoos.clear()
+  for tenth in 0..550 {
+    is_flying = decoy_at <= marsh.now < decoy_at + 6
+    marsh.fly_decoy(if is_flying { land.nest_at(3) } else { none }, 0)
+    if tenth == 469 {
+      id = marsh.commons.ledger.eggs.size
+      marsh.commons.ledger.settle(15, :taken)
+      marsh.commons.lay(15, mother, egg_of_oddness(marsh.warblers[3], oddness))
+    }
+
+    marsh.run_for(0.1)
+  }
+
+  marsh.commons.ledger.eggs[id].fate
+}
+
+test "a host who is calming down is as strict with any late egg as with a cuckoo's" {
+  mother = each(Mother.cuckoo(99), Mother.warbler(3), Mother.viewer)
+  expect fate_of_late_egg(mother, 122, 30) == ledger.Fate.thrown_out
+  expect fate_of_late_egg(mother, 126, 30) == ledger.Fate.thrown_out
+  expect fate_of_late_egg(mother, 110, 30) == ledger.Fate.hatched
+}
+
+test "a fright during the hatching doesn't fall on the eggs that are slower than a cuckoo's" {
+  mother = each(Mother.cuckoo(99), Mother.warbler(3), Mother.viewer)
+  expect fate_of_late_egg(mother, 140, 47.1) == ledger.Fate.hatched
+}
+
 // What a viewer can do, and when.
 type Meddling =
   | wait(quarter_seconds: u8)

@@ -21,7 +21,7 @@ fn Spring.after(hatched: (Mother, Look)?, is_host_old: Bool) -> Spring {
   host = Warbler(0, blue, none, edit commons)
   if hatched is some((mother, genes)) {
     commons.lay(0, mother, Pattern.laid(genes, 1))
-    brood.hatch_next(edit chicks, edit commons, 0, host.mind)
+    brood.hatch_next(edit chicks, edit commons, 0)
   }
 
   for _ in 0..(if is_host_old { host.last_year } else { 1 }) { commons.ledger.turn_year() }

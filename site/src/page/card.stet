@@ -25,6 +25,12 @@ pub view Card() {
       <p class="mother">{story.mother}</p>
       <p class="fate">{story.fate}</p>
     </div>
-    if story.host is some(host) { <Verdict host={host} egg={story.pattern.look}/> }
+    if story.host is some(host) {
+      <Verdict
+        host={host}
+        egg={story.pattern.look}
+        has_passed={stage.marsh.commons.ledger.is_hatching}
+      />
+    }
   </Panel>
 }

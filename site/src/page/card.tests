@@ -42,3 +42,12 @@ test "tapping a forgery on the shore tells its fate" {
   expect visit.tab.has_text(css(".mother"), " the cuckoo’s")
   expect visit.tab.texts(css(".fate")) == ["Laid in year 2. Its host threw it out."]
 }
+
+test "once hatching starts, an egg's card no longer says what its host would do" {
+  set_time_limit(8m)
+  visit = Visit.when(marsh => marsh.commons.ledger.is_hatching)
+  egg = visit.marsh.commons.ledger.eggs.last_where(egg => egg.fate is none)
+    else panic("few have hatched")
+  visit.tap(land.seat_at(egg.seat))
+  expect visit.tab.texts(css(".ruling")) == ["She has taken her last look, and kept it."]
+}

@@ -9,10 +9,13 @@ const scale_end = 300
 
 fn percent(oddness: Int) -> Int { min(oddness, scale_end) * 100 / scale_end }
 
-pub view Verdict(host: Warbler, egg: Look, advice: Str? = none) {
+// An egg `has_passed` once it has come through her last look, and then her mind no longer matters.
+pub view Verdict(host: Warbler, egg: Look, advice: Str? = none, has_passed: Bool = false) {
   <div class="verdict">
     <p class="host">{story.background(host, stage.marsh.commons.ledger.year)}</p>
-    if host.mind.memory is none {
+    if has_passed {
+      <p class="ruling">"She has taken her last look, and kept it."</p>
+    } else if host.mind.memory is none {
       <p class="ruling">"She’s still laying her first clutch, and will learn whatever is in it."</p>
     } else {
       is_kept = host.mind.accepts(egg)

@@ -29,10 +29,12 @@ pub type Fate = hatched | thrown_out | eaten | pushed_out | taken
 pub data Egg { mother: Mother, pattern: Pattern, year: Int, seat: Seat, fate: Fate? = none }
 
 // An egg's id is its position in `eggs`, and `seats` has the id of the egg that lies in each.
+// `is_hatching` is true from the hosts' last look until the year turns.
 pub type Ledger {
   pub readonly eggs: List<Egg>,
   pub readonly seats: List<Size?>,
   pub readonly year: Int,
+  pub readonly is_hatching: Bool = false,
 } where seats.size == seat_count
   // Every egg either has a fate or lies in exactly one seat, and never both.
   claim every id, egg in @eggs { (egg.fate is none) == (@seats[egg.seat] == id) }
@@ -80,16 +82,35 @@ pub fn Ledger.exchange(edit self, a: Seat, b: Seat) {
   (@seats[a], @seats[b]) = (from_b, from_a)
 }
 
-// Has a host look at the egg in a seat, if there is one. This is the only way to throw an egg out.
+// Has a host look at the egg in a seat, if there is one. This is the only way to throw an egg out,
+// and it's too late for that once she has had her last look.
 pub fn Ledger.judge(edit self, seat: Seat, mind: Mind) {
   claim keeps_history(old @eggs, @eggs) and @eggs.size == old @eggs.size
   claim every id, egg in old @eggs {
-    is_rejected = egg.fate is none and egg.seat == seat and not mind.accepts(egg.pattern.look)
+    is_judged = egg.fate is none and egg.seat == seat and not @is_hatching
+    is_rejected = is_judged and not mind.accepts(egg.pattern.look)
     @eggs[id].fate == (if is_rejected { some(Fate.thrown_out) } else { egg.fate })
   }
 
+  if @is_hatching { return }
   id = @seats[seat] else return
   if not mind.accepts(@eggs[id].pattern.look) { @record(seat, :thrown_out) }
+}
+
+// Each nest's host takes a last look at her whole clutch. She can't wait for each egg's turn to
+// hatch, since a cuckoo's turn comes first, and her suspicion would have changed by the others'.
+pub fn Ledger.start_hatching(edit self, hosts: [Mind]) {
+  require hosts.size == nest_count
+  claim @is_hatching
+  claim keeps_history(old @eggs, @eggs) and @eggs.size == old @eggs.size
+  claim every id, egg in old @eggs {
+    is_judged = egg.fate is none and not old @is_hatching
+    is_rejected = is_judged and not hosts[nest_of(egg.seat)].accepts(egg.pattern.look)
+    @eggs[id].fate == (if is_rejected { some(Fate.thrown_out) } else { egg.fate })
+  }
+
+  for seat in 0..seat_count { @judge(seat, hosts[nest_of(seat)]) }
+  @is_hatching = true
 }
 
 // Records any other end for the egg in a seat, if there is one.
@@ -114,10 +135,12 @@ pub fn Ledger.turn_year(edit self) {
   claim @year == old @year + 1 and identical(@eggs, old @eggs)
 
   @year += 1
+  @is_hatching = false
 }
 
 // Whoever is named as an egg's mother, the host does the same with it.
 pub proof fn the_mother_makes_no_difference(a: Ledger, b: Ledger, seat: Seat, mind: Mind) {
+  require a.is_hatching == b.is_hatching
   require a.egg_at(seat) is some(ours)
     and b.egg_at(seat) is some(theirs)
     and ours.pattern.look == theirs.pattern.look
