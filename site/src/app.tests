@@ -114,9 +114,7 @@ test "a cuckoo shows the egg that she has in mind, and a host who has seen her s
 fn carried_egg(marsh: Marsh) -> Size? {
   for item in marsh.commons.news {
     :rejected(id) = item.event else continue
-    if item.age(marsh.now) > 0.5 and marsh.warblers[item.nest].errand == :discarding(id) {
-      return id
-    }
+    if item.age(marsh.now) > 0.5 and marsh.commons.carried[item.nest] == id { return id }
   }
 
   none

@@ -51,7 +51,7 @@ pub fn on_the_move(marsh: Marsh) -> List<Posed> {
         eggs.push(posed(marsh, id, falling(last_seat(marsh, id), from, to, age)))
       :eaten(id, beak) if age < 1 =>
         eggs.push(posed(marsh, id, swallowed(last_seat(marsh, id), beak, age)))
-      :rejected(id) if marsh.warblers[item.nest].errand == :discarding(id) => {
+      :rejected(id) if marsh.commons.carried[item.nest] == id => {
         beak = marsh.warblers[item.nest].flight.posture(marsh.now).ahead(warbler.beak_reach)
         eggs.push(posed(marsh, id, carried(last_seat(marsh, id), beak, age)))
       }

@@ -1,5 +1,6 @@
 // What all the birds share: the eggs, the time of year, the news, and chance.
 import random { Rng }
+import shading { Vec2 }
 import ../rules/ledger { Ledger, Mother, NestId, Seat }
 import ../rules/look { Look }
 import ../rules/mind { Mind }
@@ -12,7 +13,7 @@ import ./season { Season }
 pub const tick_seconds = 0.05
 
 // `ticks` counts from the start of the first year. The eggs of the latest year start at the id
-// `first_egg`.
+// `first_egg`. `carried` has the id of any egg that each nest's host has in her beak.
 pub data Commons {
   ledger: Ledger,
   rng: Rng,
@@ -20,7 +21,12 @@ pub data Commons {
   bird_count: Int = 0,
   first_egg: Size = 0,
   news: List<News> = [],
+  carried: [Size?; ledger.nest_count] = [none; ledger.nest_count],
 }
+
+// All that a host is told: the time, and the look of whatever is in each of her nest's seats.
+pub data Glimpse { now: F64, season: Season, is_hatching: Bool, clutch: List<Look?> }
+  where clutch.size == ledger.clutch_size
 
 pub fn Commons.new(seed: Int) -> Commons { Commons { ledger: Ledger(), rng: random.new(seed) } }
 
@@ -28,7 +34,9 @@ pub fn Commons.now(self) -> F64 { F64(@ticks) * tick_seconds }
 
 pub fn Commons.season(self) -> Season { season.at(@now()) }
 
-pub fn Commons.between(edit self, low: F64, high: F64) -> F64 { low + (high - low) * @rng.float() }
+pub fn draw(edit rng: Rng, low: F64, high: F64) -> F64 { low + (high - low) * rng.float() }
+
+pub fn Commons.between(edit self, low: F64, high: F64) -> F64 { draw(edit @rng, low, high) }
 
 // A moment that's between these numbers of seconds from now.
 pub fn Commons.later(edit self, soonest: F64, latest: F64) -> F64 {
@@ -46,7 +54,12 @@ pub fn Commons.empty_seat(self, nest: NestId) -> Seat? {
 
 // What a bird sees when she looks into a nest.
 pub fn Commons.looks_in(self, nest: NestId) -> List<Look> {
-  ledger.seats_in(nest).filter_map(seat => @ledger.egg_at(seat)?.pattern.look)
+  ledger.seats_in(nest).filter_map(seat => @ledger.look_at(seat))
+}
+
+pub fn Commons.glimpse(self, nest: NestId) -> Glimpse {
+  clutch = ledger.seats_in(nest).map(seat => @ledger.look_at(seat))
+  Glimpse { now: @now(), season: @season(), is_hatching: @ledger.is_hatching, clutch }
 }
 
 pub fn Commons.tick(edit self) {
@@ -64,13 +77,18 @@ pub fn Commons.lay(edit self, seat: Seat, mother: Mother, pattern: Pattern) {
   @ledger.lay(seat, mother, pattern)
 }
 
-// Has a host judge the egg in a seat, and returns its id if she throws it out.
-pub fn Commons.judge(edit self, seat: Seat, mind: Mind) -> Size? {
-  egg = try @ledger.seats[seat]
+// Has a host judge the egg in a seat. If she rejects it, she takes it in her beak.
+pub fn Commons.judge(edit self, seat: Seat, mind: Mind) {
+  egg = @ledger.seats[seat] else return
   @ledger.judge(seat, mind)
-  if @ledger.seats[seat] is not none { return none }
+  if @ledger.seats[seat] is not none { return }
   @report(ledger.nest_of(seat), :rejected(egg))
-  egg
+  @carried[ledger.nest_of(seat)] = egg
+}
+
+pub fn Commons.drop_carried(edit self, nest: NestId, at: Vec2) {
+  egg = @carried[nest].take() else return
+  @report(nest, :fell(egg, at, at))
 }
 
 pub fn Commons.latest_eggs(self) -> List<Size> {

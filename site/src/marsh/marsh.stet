@@ -9,6 +9,7 @@ import ./decoy { Decoy }
 import ./flight { Flight }
 import ./heredity
 import ./land
+import ./nesting
 import ./season { Season }
 import ./shore { Row }
 import ./succession
@@ -62,7 +63,7 @@ fn Marsh.tick(edit self) {
   for edit cuckoo in @cuckoos { cuckoo.step(edit @commons, @warblers) }
   var threats = @cuckoos.filter_map(cuckoo => cuckoo.threat(@commons.now()))
   if @decoy is some(flying) { threats.push(flying.posture.at) }
-  for edit warbler in @warblers { warbler.step(edit @commons, threats) }
+  for edit warbler in @warblers { nesting.tend(edit warbler, edit @commons, threats) }
   for nest in 0..ledger.nest_count {
     if brood.is_due(@commons, nest) { brood.hatch_next(edit @chicks, edit @commons, nest) }
   }

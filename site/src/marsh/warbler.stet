@@ -1,10 +1,13 @@
-// A reed warbler, the host of one nest.
+// A reed warbler, the host of one nest. While there are eggs in it, she's never handed the ledger.
+// She gets a Glimpse and answers with a Deed, which nesting.stet carries out.
 import math { tau }
-import shading { Vec2, direction, random, vec2 }
+import random { Rng }
+import shading { Vec2, direction, vec2 }
 import ../rules/ledger { Mother, NestId, Seat }
 import ../rules/look { Look }
 import ../rules/mind { Mind }
-import ./commons { Commons }
+import ../rules/pattern { Pattern }
+import ./commons { Commons, Glimpse, draw }
 import ./flight { Flight, Posture }
 import ./heredity
 import ./land
@@ -19,13 +22,10 @@ const ticks_to_calm = 12
 pub const sight: F32 = 12.5
 const seconds_between_frights = 2.5
 
-pub type Errand =
-  | laying
-  | guarding
-  | foraging
-  | returning
-  | inspecting(Seat)
-  | discarding(egg: Size)
+pub type Errand = laying | guarding | foraging | returning | inspecting(Seat) | discarding
+
+// She takes an egg that she rejects in her beak, and drops it once she's over the water.
+pub type Deed = lay(Seat, Pattern) | reject(Seat) | drop(at: Vec2)
 
 // `mother` is none for a stranger to the marsh. She keeps at her errand until `busy_until`, and
 // then chooses the next. `has_doubts` says that she'll look over her eggs as soon as she can.
@@ -43,6 +43,13 @@ pub type Warbler {
   frightened_until: F64 = 0,
   has_doubts: Bool = false,
 }
+  claim if @errand is :inspecting(seat) { ledger.nest_of(seat) == @nest }
+  // She stays the same bird, and never forgets or replaces what she has learned.
+  claim every pub method {
+    @id == old @id
+      and @nest == old @nest
+      and (old @mind.memory is none or @mind.memory == old @mind.memory)
+  }
 
 // She flies in from the reeds, and will nest for two or three years.
 pub fn Warbler.new(nest: NestId, genes: Look, mother: Mother?, edit commons: Commons) -> Warbler {
@@ -78,51 +85,64 @@ pub fn Warbler.last_flight(self, now: F64) -> Flight {
 
 // She stands on the rim at one side, where she hides neither her eggs nor her neighbors'.
 pub fn perch(nest: NestId) -> Posture {
-  side = direction(tau / 2 + random(nest + 11) * 1.1 - 0.55)
+  side = direction(tau / 2 + shading.random(nest + 11) * 1.1 - 0.55)
   Posture.facing(land.nest_at(nest) + side * 8.3, land.nest_at(nest))
-}
-
-// `threats` are the places of everything that's shaped like a cuckoo.
-pub fn Warbler.step(edit self, edit commons: Commons, threats: [Vec2]) {
-  @keep_watch(edit commons, threats)
-  if @errand == :guarding and @has_doubts { @inspect_clutch(commons) }
-  if commons.now() < @busy_until { return }
-  match @errand {
-    :laying => @lay(edit commons)
-    :guarding => if has_time_to_feed(commons.now()) { @forage(edit commons) }
-    :foraging => @come_home(commons)
-    :returning => @inspect_clutch(commons)
-    :inspecting(seat) => @decide(edit commons, seat)
-    :discarding(egg) => @let_go(edit commons, egg)
-  }
 }
 
 // The reeds have been stirred, which makes her look. It tells her nothing about any egg.
 pub fn Warbler.disturb(edit self) { @has_doubts = true }
 
-// She only worries about a cuckoo that she can see, and that's near her own nest.
-fn Warbler.keep_watch(edit self, edit commons: Commons, threats: [Vec2]) {
-  if commons.ticks % ticks_to_calm == 0 { @mind.calm_down() }
-  if commons.now() < @frightened_until { return }
+// `threats` are the places of everything that's shaped like a cuckoo. She only worries about one
+// that she can see, and that's near her own nest. Returns whether she has taken fright.
+pub fn Warbler.keep_watch(edit self, ticks: Int, now: F64, threats: [Vec2]) -> Bool {
+  claim if threats.is_empty() { not result }
+  claim if not result { @mind.suspicion <= old @mind.suspicion }
 
-  (eyes, home) = (@flight.posture(commons.now()).at, land.nest_at(@nest))
-  if threats.any(at => (at - home).length() < sight and (at - eyes).length() < sight * 1.6) {
+  if ticks % ticks_to_calm == 0 { @mind.calm_down() }
+  if now < @frightened_until { return false }
+
+  (eyes, home) = (@flight.posture(now).at, land.nest_at(@nest))
+  sees_one = threats.any(at => (at - home).length() < sight and (at - eyes).length() < sight * 1.6)
+  if sees_one {
     @mind.see_cuckoo()
-    (@has_doubts, @frightened_until) = (true, commons.now() + seconds_between_frights)
-    commons.report(@nest, :alarmed)
+    (@has_doubts, @frightened_until) = (true, now + seconds_between_frights)
   }
+
+  sees_one
+}
+
+// Doubts cut her guarding short, but no other errand.
+pub fn Warbler.is_busy(self, now: F64) -> Bool {
+  now < @busy_until and not (@errand == :guarding and @has_doubts)
+}
+
+// Finishes her errand, and starts the next.
+pub fn Warbler.step(edit self, seen: Glimpse, edit rng: Rng) -> Deed? {
+  match @errand {
+    :laying => return @lay(seen, edit rng)
+    :inspecting(seat) => return @decide(seen, seat, edit rng)
+    :discarding => return @let_go(seen.now)
+    :guarding if @has_doubts => @inspect_clutch(seen.now)
+    :guarding => if has_time_to_feed(seen.now) { @forage(seen.now, edit rng) }
+    :foraging => @come_home(seen.now)
+    :returning => @inspect_clutch(seen.now)
+  }
+
+  none
 }
 
 // She lays until the nest is full, whoever filled it, and then takes in how it looks. If it keeps
 // being robbed, she gives up in time for the rest to hatch.
-fn Warbler.lay(edit self, edit commons: Commons) {
-  if commons.season() is :laying | :prowling and commons.empty_seat(@nest) is some(seat) {
-    commons.lay(seat, :warbler(@id), heredity.egg(@genes, edit commons.rng))
-    @busy_until = commons.later(0.9, 1.5)
-  } else {
-    @mind.learn(commons.looks_in(@nest))
-    @inspect_clutch(commons)
+fn Warbler.lay(edit self, seen: Glimpse, edit rng: Rng) -> Deed? {
+  if seen.season is :laying | :prowling and seen.clutch.find(none) is some(place) {
+    egg = heredity.egg(@genes, edit rng)
+    @busy_until = seen.now + draw(edit rng, 0.9, 1.5)
+    return :lay(ledger.seats_in(@nest)[place], egg)
   }
+
+  @mind.learn(seen.clutch.filter_map(egg => egg))
+  @inspect_clutch(seen.now)
+  none
 }
 
 // She won't leave until her neighbors have laid, or so late that she could miss the hatching.
@@ -131,47 +151,57 @@ fn has_time_to_feed(now: F64) -> Bool {
 }
 
 // She hunts insects in the reed bed or the shallows, which leaves her nest open.
-fn Warbler.forage(edit self, edit commons: Commons) {
-  at = land.feeding_place(@nest, F32(commons.between(-1, 1)), F32(commons.between(0, 1)))
-  @flight.head_for(Posture { at, angle: F32(commons.between(0, tau)) }, speed, commons.now())
-  (@errand, @busy_until) = (:foraging, @flight.ends + commons.between(0.8, 2))
+fn Warbler.forage(edit self, now: F64, edit rng: Rng) {
+  at = land.feeding_place(@nest, F32(draw(edit rng, -1, 1)), F32(draw(edit rng, 0, 1)))
+  @flight.head_for(Posture { at, angle: F32(draw(edit rng, 0, tau)) }, speed, now)
+  (@errand, @busy_until) = (:foraging, @flight.ends + draw(edit rng, 0.8, 2))
 }
 
-fn Warbler.come_home(edit self, commons: Commons) {
-  @flight.head_for(perch(@nest), speed, commons.now())
+fn Warbler.come_home(edit self, now: F64) {
+  @flight.head_for(perch(@nest), speed, now)
   (@errand, @busy_until) = (:returning, @flight.ends)
 }
 
-fn Warbler.inspect_clutch(edit self, commons: Commons) {
+fn Warbler.inspect_clutch(edit self, now: F64) {
   @has_doubts = false
-  @inspect(commons, ledger.seats_in(@nest)[0])
+  @inspect(now, ledger.seats_in(@nest)[0])
 }
 
-fn Warbler.inspect(edit self, commons: Commons, seat: Seat) {
-  @flight.head_for(Posture.facing(perch(@nest).at, land.seat_at(seat)), speed, commons.now())
-  (@errand, @busy_until) = (:inspecting(seat), commons.now() + seconds_per_egg)
+fn Warbler.inspect(edit self, now: F64, seat: Seat) {
+  proved require ledger.nest_of(seat) == @nest
+
+  @flight.head_for(Posture.facing(perch(@nest).at, land.seat_at(seat)), speed, now)
+  (@errand, @busy_until) = (:inspecting(seat), now + seconds_per_egg)
 }
 
-fn Warbler.decide(edit self, edit commons: Commons, seat: Seat) {
-  if commons.judge(seat, @mind) is some(egg) {
-    water = land.open_water(@nest, F32(commons.between(0, tau)))
+fn Warbler.decide(edit self, seen: Glimpse, seat: Seat, edit rng: Rng) -> Deed? {
+  proved require ledger.nest_of(seat) == @nest
+
+  place = seat % ledger.clutch_size
+  if not seen.is_hatching and seen.clutch[place] is some(egg) and not @mind.accepts(egg) {
+    water = land.open_water(@nest, F32(draw(edit rng, 0, tau)))
     outward = flight.angle_of(water - land.nest_at(@nest))
     over_water = Posture { at: water - direction(outward) * beak_reach, angle: outward, lift: 1 }
-    @flight.head_for(over_water, speed / 2, commons.now())
-    (@errand, @busy_until) = (:discarding(egg), @flight.ends)
-  } else if seat != ledger.seats_in(@nest).last() {
-    @inspect(commons, seat + 1)
-  } else {
-    @flight.head_for(perch(@nest), speed, commons.now())
-    (@errand, @busy_until) = (:guarding, commons.later(2, 11))
+    @flight.head_for(over_water, speed / 2, seen.now)
+    (@errand, @busy_until) = (:discarding, @flight.ends)
+    return :reject(seat)
   }
+
+  if place + 1 < ledger.clutch_size {
+    @inspect(seen.now, seat + 1)
+  } else {
+    @flight.head_for(perch(@nest), speed, seen.now)
+    (@errand, @busy_until) = (:guarding, seen.now + draw(edit rng, 2, 11))
+  }
+
+  none
 }
 
 // How far in front of her she carries an egg.
 pub const beak_reach: F32 = 5.2
 
-fn Warbler.let_go(edit self, edit commons: Commons, egg: Size) {
+fn Warbler.let_go(edit self, now: F64) -> Deed {
   at = @flight.to.ahead(beak_reach)
-  commons.report(@nest, :fell(egg, at, at))
-  @come_home(commons)
+  @come_home(now)
+  :drop(at)
 }

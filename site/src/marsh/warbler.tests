@@ -1,5 +1,5 @@
 import ../rules/ledger { Fate }
-import ../rules/pattern { Pattern }
+import ./nesting
 
 const home = 7
 
@@ -24,7 +24,7 @@ fn Colony.new() -> Colony {
 fn Colony.run_for(edit self, seconds: u8, threats: [Vec2] = []) {
   for _ in 0..Int(seconds) * 20 {
     @commons.tick()
-    @warbler.step(edit @commons, threats)
+    nesting.tend(edit @warbler, edit @commons, threats)
   }
 }
 

@@ -1,5 +1,6 @@
 // The record of every egg that has ever been laid. Other modules can only change it through these
 // methods, so its rules hold whatever the birds or the viewer do.
+import ./look { Look }
 import ./mind { Mind }
 import ./pattern { Pattern }
 
@@ -57,6 +58,8 @@ pub fn Ledger.new() -> Ledger {
 }
 
 pub fn Ledger.egg_at(self, seat: Seat) -> read Egg? { @eggs[try @seats[seat]] }
+
+pub fn Ledger.look_at(self, seat: Seat) -> Look? { @egg_at(seat)?.pattern.look }
 
 pub fn Ledger.lay(edit self, seat: Seat, mother: Mother, pattern: Pattern) {
   require @seats[seat] is none
