@@ -174,6 +174,10 @@ test "a fright during the hatching doesn't fall on the eggs that are slower than
   expect fate_of_late_egg(mother, 140, 47.1) == ledger.Fate.hatched
 }
 
+pub fn misattribute(edit marsh: Marsh, mother_for: fn(Warbler) -> Mother) {
+  ledger.misattribute(edit marsh.commons.ledger, nest => mother_for(marsh.warblers[nest]))
+}
+
 // What a viewer can do, and when.
 type Meddling =
   | wait(quarter_seconds: u8)

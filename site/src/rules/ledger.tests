@@ -41,3 +41,10 @@ test "a seat is used again, and its first egg keeps the fate that it had" {
   expect ledger.eggs.map(egg => (egg.year, egg.fate))
     == [(1, some(Fate.eaten)), (2, some(Fate.hatched))]
 }
+
+// Gives every egg in the nests another mother, as only a test can.
+pub fn misattribute(edit ledger: Ledger, mother_for: fn(NestId) -> Mother) {
+  for seat in 0..seat_count {
+    if ledger.seats[seat] is some(id) { ledger.eggs[id].mother = mother_for(nest_of(seat)) }
+  }
+}
