@@ -1,6 +1,6 @@
 // Hatching. A cuckoo's chick is always first out of its shell, and heaves the other eggs overboard.
 import math { tau }
-import ../rules/ledger { NestId, Seat }
+import ../rules/ledger { Fate, NestId, Seat }
 import ../rules/mind { Mind }
 import ./commons { Commons }
 import ./land
@@ -26,29 +26,19 @@ pub fn start_hatching(edit commons: Commons, hosts: [Mind]) {
 
 // Each nest takes its turn, so that they don't all hatch together.
 pub fn is_due(commons: Commons, nest: NestId) -> Bool {
-  commons.season() == :hatching and (commons.ticks + nest * 7) % ticks_between_eggs == 0
+  commons.ledger.is_hatching and (commons.ticks + nest * 7) % ticks_between_eggs == 0
 }
 
 // Deals with one of a nest's eggs.
 pub fn hatch_next(edit chicks: List<Chick>, edit commons: Commons, nest: NestId) {
-  seat = next_to_hatch(commons, nest) else return
-  egg = commons.ledger.seats[seat] else return
-  if chicks.any(chick => chick.is_cuckoo and chick.nest() == nest) {
-    commons.ledger.settle(seat, :pushed_out)
-    tip_overboard(edit commons, seat, egg)
+  id = commons.ledger.hatch_next(nest) else return
+  egg = commons.ledger.eggs[id]
+  if egg.fate == Fate.hatched {
+    is_cuckoo = egg.mother is :cuckoo(_)
+    chicks.push(Chick { egg: id, seat: egg.seat, is_cuckoo, hatched: commons.now() })
   } else {
-    chicks.push(Chick { egg, seat, is_cuckoo: is_cuckoos(commons, seat), hatched: commons.now() })
-    commons.ledger.settle(seat, :hatched)
+    tip_overboard(edit commons, egg.seat, id)
   }
-}
-
-fn next_to_hatch(commons: Commons, nest: NestId) -> Seat? {
-  filled = ledger.seats_in(nest).filter(seat => commons.ledger.seats[seat] is not none)
-  filled.min_by(seat => (not is_cuckoos(commons, seat), commons.ledger.seats[seat] else 0))
-}
-
-fn is_cuckoos(commons: Commons, seat: Seat) -> Bool {
-  commons.ledger.egg_at(seat)?.mother is :cuckoo(_)
 }
 
 fn tip_overboard(edit commons: Commons, seat: Seat, egg: Size) {

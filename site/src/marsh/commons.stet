@@ -73,6 +73,8 @@ pub fn Commons.report(edit self, nest: NestId, event: Event) {
 }
 
 pub fn Commons.lay(edit self, seat: Seat, mother: Mother, pattern: Pattern) {
+  proved require @ledger.may_lay(seat, mother)
+
   @report(ledger.nest_of(seat), :laid(@ledger.eggs.size))
   @ledger.lay(seat, mother, pattern)
 }

@@ -128,7 +128,6 @@ fn Cuckoo.lay(edit self, edit commons: Commons, nest: NestId) {
   if commons.season() != :prowling { return @leave(commons) }
   seat = commons.empty_seat(nest) else ledger.seats_in(nest)[commons.rng.below(ledger.clutch_size)]
   if commons.ledger.seats[seat] is some(egg) {
-    commons.ledger.settle(seat, :eaten)
     commons.report(nest, :eaten(egg, @flight.to.ahead(4.5)))
   }
 

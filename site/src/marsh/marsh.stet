@@ -122,7 +122,6 @@ pub fn Marsh.slip_in(edit self, nest: NestId, pattern: Pattern) -> Size? {
   seat = @commons.empty_seat(nest)
     else seats.first_where(other => @commons.ledger.egg_at(other)?.mother != Mother.viewer)
     else seats[0]
-  @commons.ledger.settle(seat, :taken)
   @commons.lay(seat, :viewer, pattern)
   @warblers[nest].disturb()
   @commons.ledger.seats[seat]

@@ -105,7 +105,7 @@ test "a host whose nest is robbed all year stops laying in time for the year to 
   var marsh = Marsh(1)
   while marsh.now < season.year_seconds + 1 {
     marsh.run_for(0.5)
-    if marsh.are_nests_open() { marsh.commons.ledger.settle(0, :taken) }
+    if marsh.are_nests_open() { ledger.rob(edit marsh.commons.ledger, 0) }
   }
 
   expect marsh.commons.ledger.year == 2
@@ -152,7 +152,7 @@ fn fate_of_late_egg(mother: Mother, oddness: Int, decoy_at: F64) -> ledger.Fate?
     marsh.fly_decoy(if is_flying { land.nest_at(3) } else { none }, 0)
     if tenth == 469 {
       id = marsh.commons.ledger.eggs.size
-      marsh.commons.ledger.settle(15, :taken)
+      ledger.rob(edit marsh.commons.ledger, 15)
       marsh.commons.lay(15, mother, egg_of_oddness(marsh.warblers[3], oddness))
     }
 

@@ -21,6 +21,7 @@ fn Spring.after(hatched: (Mother, Look)?, is_host_old: Bool) -> Spring {
   host = Warbler(0, blue, none, edit commons)
   if hatched is some((mother, genes)) {
     commons.lay(0, mother, Pattern.laid(genes, 1))
+    brood.start_hatching(edit commons, List.filled(ledger.nest_count, host.mind))
     brood.hatch_next(edit chicks, edit commons, 0)
   }
 

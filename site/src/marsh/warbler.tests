@@ -37,7 +37,6 @@ test "she throws out an odd egg, from any seat, and keeps the rest" {
   var colony = Colony()
   colony.run_for(10)
   (seat, odd) = (ledger.seats_in(home)[place], Pattern.painted(10, 60, []))
-  colony.commons.ledger.settle(seat, :eaten)
   colony.commons.lay(seat, :cuckoo(99), odd)
   colony.run_for(25)
   expect colony.thrown_out() == [odd.look]

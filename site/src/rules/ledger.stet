@@ -30,12 +30,14 @@ pub type Fate = hatched | thrown_out | eaten | pushed_out | taken
 pub data Egg { mother: Mother, pattern: Pattern, year: Int, seat: Seat, fate: Fate? = none }
 
 // An egg's id is its position in `eggs`, and `seats` has the id of the egg that lies in each.
-// `is_hatching` is true from the hosts' last look until the year turns.
+// `is_hatching` is true from the hosts' last look until the year turns, and `cuckoo_chicks` has
+// the id of the cuckoo's egg that has hatched in each nest this year.
 pub type Ledger {
   pub readonly eggs: List<Egg>,
   pub readonly seats: List<Size?>,
   pub readonly year: Int,
   pub readonly is_hatching: Bool = false,
+  cuckoo_chicks: [Size?; nest_count] = [none; nest_count],
 } where seats.size == seat_count
   // Every egg either has a fate or lies in exactly one seat, and never both.
   claim every id, egg in @eggs { (egg.fate is none) == (@seats[egg.seat] == id) }
@@ -44,13 +46,70 @@ pub type Ledger {
   }
   // Every egg of an earlier year has a fate.
   claim every egg in @eggs { egg.year == @year or egg.fate is not none }
+  claim every egg in @eggs { egg.year <= @year }
+  claim every nest, chick in @cuckoo_chicks {
+    if chick is some(id) { id < @eggs.size and is_cuckoo_chick(@eggs[id], nest, @year) }
+  }
+  claim every egg in @eggs {
+    nest = nest_of(egg.seat)
+    if is_cuckoo_chick(egg, nest, @year) { @cuckoo_chicks[nest] is not none }
+  }
+  claim every pub method { keeps_history(old @eggs, @eggs) }
+  claim every pub method {
+    every id, egg in old @eggs {
+      if egg.fate is none and @eggs[id].fate is some(fate) { has_cause(fate, egg, old self, self) }
+    }
+  }
+  // No egg is laid with its fate already decided, and only a host's judgment throws one out.
+  claim every pub method {
+    every id in old @eggs.size..@eggs.size { @eggs[id].fate is none }
+  }
+  claim every pub method except [judge, start_hatching] {
+    every id, egg in old @eggs { egg.fate is not none or @eggs[id].fate != Fate.thrown_out }
+  }
 
 // No egg is lost, none gets another mother or pattern, and a fate that's recorded is final.
-spec fn keeps_history(before: [Egg], after: [Egg]) -> Bool {
+pub spec fn keeps_history(before: [Egg], after: [Egg]) -> Bool {
   before.size <= after.size and every id, egg in before {
     identical(after[id], Egg { ..egg, seat: after[id].seat, fate: after[id].fate })
       and (egg.fate is none or identical(after[id], egg))
   }
+}
+
+// What has to be true around the moment when an egg meets its fate.
+spec fn has_cause(fate: Fate, egg: Egg, before: Ledger, after: Ledger) -> Bool {
+  nest = nest_of(egg.seat)
+  has_cuckoo_chick = any other in before.eggs { is_cuckoo_chick(other, nest, before.year) }
+  has_cuckoo_egg = any other in before.eggs {
+    other.mother is :cuckoo(_) and other.fate is none and nest_of(other.seat) == nest
+  }
+
+  has_made_room = before.is_full(nest) and after.seats[egg.seat] == before.eggs.size
+  match fate {
+    :thrown_out => not before.is_hatching
+    :eaten => has_made_room and after.egg_at(egg.seat)?.mother is :cuckoo(_)
+    :taken => has_made_room and after.egg_at(egg.seat)?.mother == Mother.viewer
+    :pushed_out => before.is_hatching and has_cuckoo_chick
+    :hatched => before.is_hatching
+      and not has_cuckoo_chick
+      and (egg.mother is :cuckoo(_) or not has_cuckoo_egg)
+  }
+}
+
+spec fn is_cuckoo_chick(egg: Egg, nest: Int, year: Int) -> Bool {
+  egg.mother is :cuckoo(_)
+    and egg.fate == Fate.hatched
+    and nest_of(egg.seat) == nest
+    and egg.year == year
+}
+
+pub spec fn Ledger.is_full(self, nest: NestId) -> Bool {
+  every seat in nest * clutch_size..(nest + 1) * clutch_size { @seats[seat] is not none }
+}
+
+// A warbler only lays in an empty seat, and so do the others if the nest has one.
+pub spec fn Ledger.may_lay(self, seat: Seat, mother: Mother) -> Bool {
+  @seats[seat] is none or (mother is not :warbler(_) and @is_full(nest_of(seat)))
 }
 
 pub fn Ledger.new() -> Ledger {
@@ -61,16 +120,22 @@ pub fn Ledger.egg_at(self, seat: Seat) -> read Egg? { @eggs[try @seats[seat]] }
 
 pub fn Ledger.look_at(self, seat: Seat) -> Look? { @egg_at(seat)?.pattern.look }
 
+// If the seat has an egg already, a cuckoo eats it, and the viewer takes it.
 pub fn Ledger.lay(edit self, seat: Seat, mother: Mother, pattern: Pattern) {
-  require @seats[seat] is none
-  claim identical(@eggs, old @eggs + [Egg { mother, pattern, year: @year, seat }])
+  require not @is_hatching
+  proved require @may_lay(seat, mother)
+  claim @eggs.size == old @eggs.size + 1
+  claim identical(@eggs[old @eggs.size], Egg { mother, pattern, year: @year, seat })
+  claim every id, egg in old @eggs { (old @seats)[seat] == id or identical(@eggs[id], egg) }
 
+  @record(seat, if mother == :viewer { :taken } else { :eaten })
   @seats[seat] = @eggs.size
   @eggs.push(Egg { mother, pattern, year: @year, seat })
 }
 
 // Exchanges what's in two seats, either of which may be empty.
 pub fn Ledger.exchange(edit self, a: Seat, b: Seat) {
+  require not @is_hatching
   claim @seats[a] == (old @seats)[b] and @seats[b] == (old @seats)[a]
   claim every other in 0..seat_count {
     other == a or other == b or @seats[other] == (old @seats)[other]
@@ -116,21 +181,35 @@ pub fn Ledger.start_hatching(edit self, hosts: [Mind]) {
   @is_hatching = true
 }
 
-// Records any other end for the egg in a seat, if there is one.
-pub fn Ledger.settle(edit self, seat: Seat, fate: Fate) {
-  proved require fate != :thrown_out
-  claim keeps_history(old @eggs, @eggs) and @eggs.size == old @eggs.size
+// Ends one of a nest's eggs, and returns its id. A cuckoo's is always first to hatch, and its chick
+// pushes out the rest.
+pub fn Ledger.hatch_next(edit self, nest: NestId) -> Size? {
+  require @is_hatching
+  claim @eggs.size == old @eggs.size
   claim every id, egg in old @eggs {
-    @eggs[id].fate == (if egg.fate is none and egg.seat == seat { some(fate) } else { egg.fate })
+    is_in_nest = egg.fate is none and nest_of(egg.seat) == nest
+    if result == id {
+      is_in_nest and @eggs[id].fate is some(:hatched | :pushed_out)
+    } else {
+      identical(@eggs[id], egg) and not (is_in_nest and result is none)
+    }
   }
 
-  @record(seat, fate)
+  id = try @next_to_hatch(nest)
+  @record(@eggs[id].seat, if @cuckoo_chicks[nest] is none { :hatched } else { :pushed_out })
+  id
+}
+
+fn Ledger.next_to_hatch(self, nest: NestId) -> Size? {
+  clutch = seats_in(nest).filter_map(seat => @seats[seat])
+  clutch.filter(id => @eggs[id].mother is :cuckoo(_)).min() else clutch.min()
 }
 
 fn Ledger.record(edit self, seat: Seat, fate: Fate) {
   id = @seats[seat] else return
   @eggs[id].fate = fate
   @seats[seat] = none
+  if fate == :hatched and @eggs[id].mother is :cuckoo(_) { @cuckoo_chicks[nest_of(seat)] = id }
 }
 
 pub fn Ledger.turn_year(edit self) {
@@ -138,7 +217,7 @@ pub fn Ledger.turn_year(edit self) {
   claim @year == old @year + 1 and identical(@eggs, old @eggs)
 
   @year += 1
-  @is_hatching = false
+  (@is_hatching, @cuckoo_chicks) = (false, [none; nest_count])
 }
 
 // Whoever is named as an egg's mother, the host does the same with it.

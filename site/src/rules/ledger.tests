@@ -30,17 +30,27 @@ test "exchanged eggs take their mothers and patterns with them" {
   expect ledger.egg_at(7) is none
 }
 
+fn hatch_all(edit ledger: Ledger) {
+  ledger.start_hatching(List.filled(nest_count, Mind()))
+  for seat in 0..seat_count { _ = ledger.hatch_next(nest_of(seat)) }
+}
+
 test "a seat is used again, and its first egg keeps the fate that it had" {
   var ledger = Ledger()
-  ledger.lay(5, :warbler(1), colored(10))
-  ledger.settle(5, :eaten)
-  ledger.settle(5, :hatched)
+  for seat in [5, 4, 6, 7] { ledger.lay(Seat(seat), :warbler(1), colored(10)) }
+  ledger.lay(5, :cuckoo(2), colored(10))
+  ledger.lay(4, :viewer, colored(10))
+  hatch_all(edit ledger)
   ledger.turn_year()
   ledger.lay(5, :viewer, colored(20))
-  ledger.settle(5, :hatched)
-  expect ledger.eggs.map(egg => (egg.year, egg.fate))
-    == [(1, some(Fate.eaten)), (2, some(Fate.hatched))]
+  hatch_all(edit ledger)
+  expect ledger.eggs.map(egg => egg.year) == [1, 1, 1, 1, 1, 1, 2]
+  expect ledger.eggs.filter_map(egg => egg.fate)
+    == [Fate.eaten, :taken, :pushed_out, :pushed_out, :hatched, :pushed_out, :hatched]
 }
+
+// Takes an egg and leaves nothing in its place, as only a test can.
+pub fn rob(edit ledger: Ledger, seat: Seat) { ledger.record(seat, :taken) }
 
 // Gives every egg in the nests another mother, as only a test can.
 pub fn misattribute(edit ledger: Ledger, mother_for: fn(NestId) -> Mother) {
