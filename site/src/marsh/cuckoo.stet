@@ -56,6 +56,12 @@ pub fn Cuckoo.threat(self, now: F64) -> Vec2? {
 }
 
 pub fn Cuckoo.step(edit self, edit commons: Commons, hosts: [Warbler]) {
+  claim ledger.keeps_history(old commons.ledger.eggs, commons.ledger.eggs)
+  claim ledger.ends_only_as(:eaten, old commons.ledger.eggs, commons.ledger.eggs)
+  claim every id in old commons.ledger.eggs.size..commons.ledger.eggs.size {
+    commons.ledger.eggs[id].mother == :cuckoo(@id)
+  }
+
   if commons.now() < @busy_until { return }
   match @errand {
     :waiting | :laying(_) => @move_on(edit commons)

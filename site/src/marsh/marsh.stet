@@ -29,6 +29,9 @@ pub type Marsh {
   pub readonly decoy: Decoy? = none,
   pub readonly now: F64 = 0,
 }
+  claim @warblers.size == ledger.nest_count and every nest, host in @warblers { host.nest == nest }
+  // The birds can edit the commons, so this is what stops one from putting in another ledger.
+  claim every method { ledger.keeps_history(old @commons.ledger.eggs, @commons.ledger.eggs) }
 
 pub fn Marsh.new(seed: Int) -> Marsh {
   var commons = Commons(seed), warblers = List<Warbler>()
@@ -108,6 +111,14 @@ pub fn Marsh.are_nests_open(self) -> Bool { @commons.season() is :laying | :prow
 // Moves the egg in one seat to another, and any egg that's there takes its place. The first is let
 // go at `dropped_at`.
 pub fn Marsh.swap(edit self, from: Seat, to: Seat, dropped_at: Vec2) {
+  claim if (old self).are_nests_open() {
+    @commons.ledger.seats[to] == (old @commons.ledger.seats)[from]
+      and @commons.ledger.seats[from] == (old @commons.ledger.seats)[to]
+  }
+
+  claim every id, egg in old @commons.ledger.eggs { @commons.ledger.eggs[id].fate == egg.fate }
+  claim every nest, host in old @warblers { @warblers[nest].mind == host.mind }
+
   if not @are_nests_open() { return }
   @commons.ledger.exchange(from, to)
   @settle_into(to, dropped_at)
@@ -117,6 +128,15 @@ pub fn Marsh.swap(edit self, from: Seat, to: Seat, dropped_at: Vec2) {
 // Puts a painted egg in a nest, and returns its id. If the nest is full, the viewer takes an egg as
 // a cuckoo would, and would rather not take an earlier painting.
 pub fn Marsh.slip_in(edit self, nest: NestId, pattern: Pattern) -> Size? {
+  claim (result is not none) == (old self).are_nests_open()
+  claim if result is some(id) {
+    egg = @commons.ledger.eggs[id]
+    egg.mother == :viewer and egg.pattern == pattern and ledger.nest_of(egg.seat) == nest
+  }
+
+  claim ledger.ends_only_as(:taken, old @commons.ledger.eggs, @commons.ledger.eggs)
+  claim every other, host in old @warblers { @warblers[other].mind == host.mind }
+
   if not @are_nests_open() { return none }
   seats = ledger.seats_in(nest)
   seat = @commons.empty_seat(nest)

@@ -1,8 +1,9 @@
 // The whole marsh, watched tick by tick, with a viewer who never leaves it alone.
 import random { Rng }
-import ../rules/ledger { Fate, Mother, NestId, Seat }
+import ../rules/ledger { Egg, Fate, Mother, NestId, Seat }
 import ../rules/pattern { Pattern }
 import ./commons { tick_seconds }
+import ./cuckoo { Cuckoo }
 import ./heredity
 import ./land
 import ./marsh { Marsh, misattribute }
@@ -63,4 +64,74 @@ test "every host does just the same all year, if all the eggs are given other mo
   }
 
   expect thrown_out(real).size >= 5
+}
+
+// Whether something that happened in this move explains the fate that an egg has just met. It goes
+// by the birds and the chicks that the viewer sees, and not by what the ledger says of itself.
+fn is_explained(egg: Egg, id: Size, move: Move, before: Marsh, after: Marsh) -> Bool {
+  nest = ledger.nest_of(egg.seat)
+  (host, newcomer) = (after.warblers[nest], after.commons.ledger.egg_at(egg.seat)?.mother)
+  was_full = before.commons.looks_in(nest).size == ledger.clutch_size
+  is_hatching = after.commons.season() == :hatching
+  has_cuckoo_chick = before.chicks.any(chick => chick.is_cuckoo and chick.nest() == nest)
+  match egg.fate else panic("it has just ended") {
+    :thrown_out if is_hatching =>
+      before.are_nests_open() and not before.warblers[nest].mind.accepts(egg.pattern.look)
+    :thrown_out => before.warblers[nest].errand == :inspecting(egg.seat)
+      and host.errand == :discarding
+      and after.commons.carried[nest] == id
+      and not host.mind.accepts(egg.pattern.look)
+    :eaten => after.commons.news.any(item => item.event is :eaten(eaten, _) and eaten == id)
+      and after.cuckoos.any(cuckoo => has_just_laid(cuckoo, nest, before))
+    :taken =>
+      was_full and move is :paint(chosen, _) and chosen == nest and newcomer == Mother.viewer
+    :pushed_out => is_hatching and has_cuckoo_chick
+    :hatched => is_hatching
+      and not has_cuckoo_chick
+      and after.chicks.any(
+        chick => chick.egg == id and chick.is_cuckoo == (egg.mother is :cuckoo(_))
+      )
+  }
+}
+
+fn has_just_laid(cuckoo: Cuckoo, nest: NestId, before: Marsh) -> Bool {
+  cuckoo.errand == :laying(nest)
+    and before.cuckoos.any(earlier => earlier.id == cuckoo.id and earlier.errand == :sneaking(nest))
+}
+
+// Whether a new egg's mother was at its nest, and laying.
+fn was_laid_by_mother(egg: Egg, move: Move, before: Marsh, after: Marsh) -> Bool {
+  nest = ledger.nest_of(egg.seat)
+  match egg.mother {
+    :warbler(id) => before.warblers[nest].id == id and before.warblers[nest].errand == :laying
+    :cuckoo(id) =>
+      after.cuckoos.any(cuckoo => cuckoo.id == id and has_just_laid(cuckoo, nest, before))
+    :viewer => move == :paint(nest, egg.pattern)
+  }
+}
+
+type Seed = Int where 0 <= it < 32
+
+test "every egg is laid by its mother, and every fate has its proper cause" (seed: Seed) {
+  set_time_limit(2m)
+  var marsh = marsh_after(0, seed), rng = random.new(seed)
+  while marsh.shore.size < 2 {
+    (before, move) = (copy marsh, next_move(marsh, edit rng))
+    make(move, edit marsh)
+    for id, egg in marsh.commons.ledger.eggs {
+      earlier = before.commons.ledger.eggs.get(id)
+      if earlier is none { expect was_laid_by_mother(egg, move, before, marsh) }
+      if egg.fate != earlier?.fate { expect is_explained(egg, id, move, before, marsh) }
+
+      // No egg slips past its own host's last look.
+      if egg.fate != Fate.thrown_out
+          and earlier?.fate is none
+          and before.are_nests_open()
+          and not marsh.are_nests_open() {
+        expect before.warblers[ledger.nest_of(egg.seat)].mind.accepts(egg.pattern.look)
+      }
+    }
+  }
+
+  expect Fate.all.all(fate => marsh.commons.ledger.eggs.any(egg => egg.fate == fate))
 }

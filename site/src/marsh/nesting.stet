@@ -6,6 +6,8 @@ import ./warbler { Warbler }
 
 // Gives a host her turn, which she has on every tick.
 pub fn tend(edit host: Warbler, edit commons: Commons, threats: [Vec2]) {
+  claim ledger.keeps_history(old commons.ledger.eggs, commons.ledger.eggs)
+
   // She throws out the egg that she has just inspected exactly when her own mind refuses its look,
   // and ends no egg in any other way.
   claim every id, egg in old commons.ledger.eggs {

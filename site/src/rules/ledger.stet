@@ -76,6 +76,11 @@ pub spec fn keeps_history(before: [Egg], after: [Egg]) -> Bool {
   }
 }
 
+// Whichever eggs have met their fate between these two times, it was this one.
+pub spec fn ends_only_as(fate: Fate, before: [Egg], after: [Egg]) -> Bool {
+  every id, egg in after { egg.fate == fate or egg.fate == before.get(id)?.fate }
+}
+
 // What has to be true around the moment when an egg meets its fate.
 spec fn has_cause(fate: Fate, egg: Egg, before: Ledger, after: Ledger) -> Bool {
   nest = nest_of(egg.seat)
