@@ -8,7 +8,6 @@ import ./draw/gallery
 import ./draw/signs
 import ./marsh/land
 import ./marsh/marsh { Marsh }
-import ./marsh/season
 import ./marsh/shore
 import ./marsh/warbler
 import ./rules/ledger
@@ -140,7 +139,7 @@ test "a rejected egg is carried off, and then floats where it was dropped" {
 test "chicks gape where the eggs were, and a cuckoo's fills its nest" {
   set_time_limit(8m)
   visit = Visit.when(
-    marsh => season.at(marsh.now) == :fledging and marsh.chicks.any(chick => chick.is_cuckoo)
+    marsh => marsh.commons.season() == :fledging and marsh.chicks.any(chick => chick.is_cuckoo)
   )
   for chick in visit.marsh.chicks {
     at = if chick.is_cuckoo { land.nest_at(chick.nest()) } else { land.seat_at(chick.seat) }

@@ -12,12 +12,19 @@ import ./season { Season }
 // same history.
 pub const tick_seconds = 0.05
 
+// The birds' calendar is in whole ticks, which proofs can follow.
+const season_ends: List<Int> = Season.all.map(part => ticks_in(part.ends))
+const ticks_per_year = ticks_in(season.year_seconds)
+const hatching_starts = ticks_in(Season.sitting.ends)
+
+fn ticks_in(seconds: F64) -> Int { (seconds / tick_seconds).round().to_int_clamped() }
+
 // `ticks` counts from the start of the first year. The eggs of the latest year start at the id
 // `first_egg`. `carried` has the id of any egg that each nest's host has in her beak.
 pub data Commons {
   ledger: Ledger,
   rng: Rng,
-  ticks: Int = 0,
+  ticks: Size = 0,
   bird_count: Int = 0,
   first_egg: Size = 0,
   news: List<News> = [],
@@ -32,7 +39,21 @@ pub fn Commons.new(seed: Int) -> Commons { Commons { ledger: Ledger(), rng: rand
 
 pub fn Commons.now(self) -> F64 { F64(@ticks) * tick_seconds }
 
-pub fn Commons.season(self) -> Season { season.at(@now()) }
+pub fn Commons.year(self) -> Int { @ticks / ticks_per_year + 1 }
+
+pub fn Commons.season(self) -> Season {
+  claim (result is :hatching | :fledging) == (@ticks_of_hatching() >= 0)
+
+  Season.all.first_where(part => @ticks % ticks_per_year < season_ends[Int(part)]) else :fledging
+}
+
+// How long ago this year's hatching started, which is negative until it has.
+pub spec fn Commons.ticks_of_hatching(self) -> Int { @ticks % ticks_per_year - hatching_starts }
+
+// The ledger agrees with the calendar.
+pub spec fn Commons.is_in_step(self) -> Bool {
+  @ledger.year == @year() and @ledger.is_hatching == (@ticks_of_hatching() >= 0)
+}
 
 pub fn draw(edit rng: Rng, low: F64, high: F64) -> F64 { low + (high - low) * rng.float() }
 

@@ -56,6 +56,7 @@ pub fn Cuckoo.threat(self, now: F64) -> Vec2? {
 }
 
 pub fn Cuckoo.step(edit self, edit commons: Commons, hosts: [Warbler]) {
+  proved require commons.is_in_step()
   claim ledger.keeps_history(old commons.ledger.eggs, commons.ledger.eggs)
   claim ledger.ends_only_as(:eaten, old commons.ledger.eggs, commons.ledger.eggs)
   claim every id in old commons.ledger.eggs.size..commons.ledger.eggs.size {
@@ -131,6 +132,8 @@ fn Cuckoo.approach(
 
 // If the nest is full, she eats an egg to make room.
 fn Cuckoo.lay(edit self, edit commons: Commons, nest: NestId) {
+  proved require commons.is_in_step()
+
   if commons.season() != :prowling { return @leave(commons) }
   seat = commons.empty_seat(nest) else ledger.seats_in(nest)[commons.rng.below(ledger.clutch_size)]
   if commons.ledger.seats[seat] is some(egg) {

@@ -30,8 +30,12 @@ pub type Marsh {
   pub readonly now: F64 = 0,
 }
   claim @warblers.size == ledger.nest_count and every nest, host in @warblers { host.nest == nest }
+  claim @commons.is_in_step()
+  claim if @commons.ledger.is_hatching { brood.is_on_time(@commons) }
   // The birds can edit the commons, so this is what stops one from putting in another ledger.
-  claim every method { ledger.keeps_history(old @commons.ledger.eggs, @commons.ledger.eggs) }
+  claim every method {
+    ledger.keeps_history(old @commons.ledger.eggs, @commons.ledger.eggs)
+  }
 
 pub fn Marsh.new(seed: Int) -> Marsh {
   var commons = Commons(seed), warblers = List<Warbler>()
@@ -57,24 +61,37 @@ pub fn Marsh.run_for(edit self, seconds: F64) {
 }
 
 fn Marsh.tick(edit self) {
-  @commons.tick()
-  if season.year(@commons.now()) > @commons.ledger.year { @start_year() }
-  if @commons.season() == :hatching and not @commons.ledger.is_hatching {
-    brood.start_hatching(edit @commons, @warblers.map(host => host.mind))
-  }
+  @follow_calendar()
+  @move_cuckoos()
+  @tend_nests()
+}
 
+fn Marsh.move_cuckoos(edit self) {
   for edit cuckoo in @cuckoos { cuckoo.step(edit @commons, @warblers) }
+}
+
+fn Marsh.tend_nests(edit self) {
   var threats = @cuckoos.filter_map(cuckoo => cuckoo.threat(@commons.now()))
   if @decoy is some(flying) { threats.push(flying.posture.at) }
   for edit warbler in @warblers { nesting.tend(edit warbler, edit @commons, threats) }
-  for nest in 0..ledger.nest_count {
-    if brood.is_due(@commons, nest) { brood.hatch_next(edit @chicks, edit @commons, nest) }
+}
+
+fn Marsh.follow_calendar(edit self) {
+  @commons.tick()
+  if @commons.year() > @commons.ledger.year {
+    @shore.push(Row.of(@commons, @warblers))
+    @commons.ledger.turn_year()
+    @start_year()
+  } else if @commons.season() is :hatching | :fledging {
+    if not @commons.ledger.is_hatching {
+      brood.start_hatching(edit @commons, @warblers.map(host => host.mind))
+    }
+
+    brood.take_turns(edit @chicks, edit @commons)
   }
 }
 
 fn Marsh.start_year(edit self) {
-  @shore.push(Row.of(@commons, @warblers))
-  @commons.ledger.turn_year()
   for edit cuckoo in @cuckoos {
     cuckoo = succession.next_cuckoo(cuckoo, @warblers, @chicks, edit @commons)
   }
@@ -92,6 +109,11 @@ fn Marsh.start_year(edit self) {
 
   @chicks.clear()
   @commons.first_egg = @commons.ledger.eggs.size
+}
+
+pub proof fn every_egg_has_a_fate_when_the_young_fly(marsh: Marsh) {
+  require marsh.commons.season() == :fledging
+  claim every egg in marsh.commons.ledger.eggs { egg.fate is not none }
 }
 
 // Pulls the decoy toward a place, or puts it away if there's none.

@@ -6,6 +6,7 @@ import ./warbler { Warbler }
 
 // Gives a host her turn, which she has on every tick.
 pub fn tend(edit host: Warbler, edit commons: Commons, threats: [Vec2]) {
+  proved require commons.is_in_step()
   claim ledger.keeps_history(old commons.ledger.eggs, commons.ledger.eggs)
 
   // She throws out the egg that she has just inspected exactly when her own mind refuses its look,
@@ -59,7 +60,7 @@ pub fn only_looks_matter(
   edit there: Commons,
   threats: [Vec2],
 ) -> ProofOnly<Bool> {
-  proved require look_alike(here, there)
+  proved require here.is_in_step() and there.is_in_step() and look_alike(here, there)
   claim result
 
   var twin = copy host

@@ -17,7 +17,3 @@ pub fn year_start(now: F64) -> F64 { F64(year(now) - 1) * year_seconds }
 
 // Seconds since the start of the year.
 pub fn clock(now: F64) -> F64 { now - year_start(now) }
-
-pub fn at(now: F64) -> Season {
-  Season.all.first_where(season => clock(now) < season.ends) else :fledging
-}

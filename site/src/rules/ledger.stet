@@ -108,13 +108,19 @@ spec fn is_cuckoo_chick(egg: Egg, nest: Int, year: Int) -> Bool {
     and egg.year == year
 }
 
+pub spec fn Ledger.count_in(self, nest: NestId) -> Int {
+  @seats[nest * clutch_size..(nest + 1) * clutch_size].count(held => held is not none)
+}
+
 pub spec fn Ledger.is_full(self, nest: NestId) -> Bool {
   every seat in nest * clutch_size..(nest + 1) * clutch_size { @seats[seat] is not none }
 }
 
-// A warbler only lays in an empty seat, and so do the others if the nest has one.
+// Nobody lays once hatching starts. A warbler only lays in an empty seat, and so do the others if
+// the nest has one.
 pub spec fn Ledger.may_lay(self, seat: Seat, mother: Mother) -> Bool {
-  @seats[seat] is none or (mother is not :warbler(_) and @is_full(nest_of(seat)))
+  makes_room = mother is not :warbler(_) and @is_full(nest_of(seat))
+  not @is_hatching and (@seats[seat] is none or makes_room)
 }
 
 pub fn Ledger.new() -> Ledger {
@@ -127,7 +133,6 @@ pub fn Ledger.look_at(self, seat: Seat) -> Look? { @egg_at(seat)?.pattern.look }
 
 // If the seat has an egg already, a cuckoo eats it, and the viewer takes it.
 pub fn Ledger.lay(edit self, seat: Seat, mother: Mother, pattern: Pattern) {
-  require not @is_hatching
   proved require @may_lay(seat, mother)
   claim @eggs.size == old @eggs.size + 1
   claim identical(@eggs[old @eggs.size], Egg { mother, pattern, year: @year, seat })
@@ -140,7 +145,7 @@ pub fn Ledger.lay(edit self, seat: Seat, mother: Mother, pattern: Pattern) {
 
 // Exchanges what's in two seats, either of which may be empty.
 pub fn Ledger.exchange(edit self, a: Seat, b: Seat) {
-  require not @is_hatching
+  proved require not @is_hatching
   claim @seats[a] == (old @seats)[b] and @seats[b] == (old @seats)[a]
   claim every other in 0..seat_count {
     other == a or other == b or @seats[other] == (old @seats)[other]
@@ -173,7 +178,7 @@ pub fn Ledger.judge(edit self, seat: Seat, mind: Mind) {
 // Each nest's host takes a last look at her whole clutch. She can't wait for each egg's turn to
 // hatch, since a cuckoo's turn comes first, and her suspicion would have changed by the others'.
 pub fn Ledger.start_hatching(edit self, hosts: [Mind]) {
-  require hosts.size == nest_count
+  proved require hosts.size == nest_count
   claim @is_hatching
   claim keeps_history(old @eggs, @eggs) and @eggs.size == old @eggs.size
   claim every id, egg in old @eggs {
@@ -189,8 +194,12 @@ pub fn Ledger.start_hatching(edit self, hosts: [Mind]) {
 // Ends one of a nest's eggs, and returns its id. A cuckoo's is always first to hatch, and its chick
 // pushes out the rest.
 pub fn Ledger.hatch_next(edit self, nest: NestId) -> Size? {
-  require @is_hatching
+  proved require @is_hatching
   claim @eggs.size == old @eggs.size
+  claim every other: NestId {
+    @count_in(other) == max((old self).count_in(other) - (if other == nest { 1 } else { 0 }), 0)
+  }
+
   claim every id, egg in old @eggs {
     is_in_nest = egg.fate is none and nest_of(egg.seat) == nest
     if result == id {
@@ -218,7 +227,7 @@ fn Ledger.record(edit self, seat: Seat, fate: Fate) {
 }
 
 pub fn Ledger.turn_year(edit self) {
-  require @seats.all(held => held is none)
+  proved require @seats.all(held => held is none)
   claim @year == old @year + 1 and identical(@eggs, old @eggs)
 
   @year += 1
