@@ -1,6 +1,6 @@
 // The whole living marsh. It has nothing on the GPU, so it outlasts a lost one.
 import shading { Vec2 }
-import ../rules/ledger { Mother, NestId, Seat }
+import ../rules/ledger { Fate, Mother, NestId, Seat }
 import ../rules/pattern { Pattern }
 import ./brood { Chick }
 import ./commons { Commons, tick_seconds }
@@ -77,6 +77,16 @@ fn Marsh.tend_nests(edit self) {
 }
 
 fn Marsh.follow_calendar(edit self) {
+  // Every egg gets its last look on the same tick, from the host of the nest that it's in.
+  claim every id, egg in old @commons.ledger.eggs {
+    is_last_look = @commons.ledger.is_hatching and not old @commons.ledger.is_hatching
+    host = (old @warblers)[ledger.nest_of(egg.seat)]
+    is_rejected = is_last_look and not host.mind.accepts(egg.pattern.look)
+    if egg.fate is none {
+      (@commons.ledger.eggs[id].fate == Fate.thrown_out) == is_rejected
+    }
+  }
+
   @commons.tick()
   if @commons.year() > @commons.ledger.year {
     @shore.push(Row.of(@commons, @warblers))

@@ -63,6 +63,8 @@ pub fn only_looks_matter(
   proved require here.is_in_step() and there.is_in_step() and look_alike(here, there)
   claim result
 
+  // She's shown the same glimpse in both, and has nothing else to go on.
+  prove identical(here.glimpse(host.nest), there.glimpse(host.nest))
   var twin = copy host
   tend(edit host, edit here, threats)
   tend(edit twin, edit there, threats)

@@ -96,6 +96,10 @@ pub fn Warbler.disturb(edit self) { @has_doubts = true }
 // that she can see, and that's near her own nest. Returns whether she has taken fright.
 pub fn Warbler.keep_watch(edit self, ticks: Int, now: F64, threats: [Vec2]) -> Bool {
   claim if threats.is_empty() { not result }
+  claim if result {
+    @mind.suspicion > old @mind.suspicion or @mind.suspicion == 100
+  }
+
   claim if not result { @mind.suspicion <= old @mind.suspicion }
 
   if ticks % ticks_to_calm == 0 { @mind.calm_down() }

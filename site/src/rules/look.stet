@@ -68,6 +68,11 @@ fn gap(a: Level, b: Level) -> Level { max(a, b) - min(a, b) }
 // The look of a clutch as a whole, or none if it has no eggs.
 pub fn average(clutch: [Look]) -> Look? {
   claim (result is none) == clutch.is_empty()
+  claim if result is some(whole) {
+    every feature: Feature {
+      whole.level(feature) == clutch.sum(look => Int(look.level(feature))) / clutch.size
+    }
+  }
 
   if clutch.is_empty() { return none }
   Look.of(feature => clutch.sum(look => Int(look.level(feature))) / clutch.size)

@@ -6,6 +6,7 @@ pub const fright = 25
 
 // `memory` is the look of her first clutch, and is none until she has had one.
 pub type Mind { pub readonly memory: Look? = none, pub readonly suspicion: Level = 0 }
+  claim every method { old @memory is none or @memory == old @memory }
 
 pub fn Mind.new() -> Mind { Mind {} }
 
@@ -42,6 +43,8 @@ pub fn Mind.oddness(self, egg: Look) -> Int {
 }
 
 pub fn Mind.accepts(self, egg: Look) -> Bool {
+  claim if @memory is some(memory) { result == (memory.difference(egg) <= @tolerance()) }
+
   // However frightened she is, she keeps an egg that's just as she remembers.
   claim if @memory is none or @memory == egg { result }
 

@@ -10,11 +10,15 @@ type Markings = laid(genes: Look, seed: Int) | painted(List<Mark>)
 pub type Pattern { pub readonly look: Look, markings: Markings }
 
 pub fn Pattern.laid(genes: Look, seed: Int) -> Pattern {
+  claim result.look == marks.measure(genes.hue, genes.depth, result.marks())
+
   look = marks.measure(genes.hue, genes.depth, pigment.lay_down(genes, seed))
   Pattern { look, markings: :laid(genes, seed) }
 }
 
 pub fn Pattern.painted(hue: Level, depth: Level, strokes: [Mark]) -> Pattern {
+  claim result.look == marks.measure(hue, depth, result.marks())
+
   Pattern { look: marks.measure(hue, depth, strokes), markings: :painted(strokes) }
 }
 
