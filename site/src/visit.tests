@@ -1,17 +1,17 @@
 // A visit to the page in a tab that has a GPU, for the tests that look at its picture.
-import shading { Rgb, Vec2, direction, vec3 }
+import shading { Rgb, Vec2, direction, floor, vec2, vec3 }
 import test_tabs { BrowserTab, TestColor, css, open_blank_tab, wait }
+import ./draw/camera { Camera, most_zoom }
 import ./draw/dyes
 import ./draw/eggs { Pose }
 import ./draw/portrait
 import ./marsh/marsh { Marsh }
+import ./rules/marks { Brush, Mark }
 import ./rules/pattern { Pattern }
 
-// At the tab's size, the first screen has this many pixels for each of the world's units.
-const scale = 6.0
-
 // `marsh` has the same seed as the page's, and runs beside it, so it says what should be showing.
-pub data Visit { tab: BrowserTab, marsh: Marsh }
+// `camera` says where.
+pub data Visit { tab: BrowserTab, marsh: Marsh, camera: Camera }
 
 // Opens the page, and lets it run for this long.
 pub fn Visit.new(seconds: F64) -> Visit {
@@ -22,7 +22,8 @@ pub fn Visit.new(seconds: F64) -> Visit {
   tab.set_gpu_drawing(false)
   tab.visit("/?seed=1")
   wait(500ms)
-  var visit = Visit { tab, marsh: Marsh.under_way(1) }
+  var visit = Visit { tab, marsh: Marsh.under_way(1), camera: Camera() }
+  visit.camera.resize(vec2(960, 600), 0)
 
   visit.marsh.run_for(0.5)
   visit.pass(seconds)
@@ -40,7 +41,26 @@ pub fn Visit.pass(edit self, seconds: F64) {
 }
 
 pub fn Visit.point_at(self, at: Vec2) {
-  @tab.point_at(css(".marsh"), F64(at.x) * scale, F64(at.y) * scale)
+  pixel = @camera.to_window(at).to_f64()
+  @tab.point_at(css(".marsh"), pixel.x, pixel.y)
+}
+
+// Zooms in until a speckle is wider than a pixel, and drags a place to the middle of the window.
+pub fn Visit.close_in_on(edit self, at: Vec2) {
+  middle = @camera.window / 2
+  while @camera.zoom < most_zoom {
+    @tab.click("Zoom in")
+    @camera.follow(middle, middle, 2)
+  }
+
+  grip = (middle + (@camera.to_window(at) - middle) / 8).map(floor)
+  for _ in 0..8 {
+    @point_at(@camera.to_world(grip))
+    @tab.pointer_down()
+    @point_at(@camera.to_world(middle))
+    @tab.pointer_up()
+    @camera.follow(grip, middle, 1)
+  }
 }
 
 pub fn Visit.tap(self, at: Vec2) {
@@ -63,7 +83,8 @@ pub fn Visit.portrait_scale(self) -> F32 {
 }
 
 pub fn Visit.color_at(self, at: Vec2) -> TestColor {
-  @tab.color_at(css(".marsh"), F64(at.x) * scale, F64(at.y) * scale)
+  pixel = @camera.to_window(at).to_f64()
+  @tab.color_at(css(".marsh"), pixel.x, pixel.y)
 }
 
 // Whether no cuckoo, and no warbler on the wing, could be in the way of a place.
@@ -90,6 +111,43 @@ pub fn Visit.shows_egg(self, pattern: Pattern, at: Vec2, size: F32) -> Bool {
   }
 
   false
+}
+
+// Whether an egg that's seen close up has ink on its pattern's marks, and none between them.
+pub fn Visit.shows_marks(self, pattern: Pattern, pose: Pose) -> Bool {
+  ground = dyes.ground(pattern.look.hue, pattern.look.depth)
+  plain_marks(pattern, pose).all(mark => not resembles(@color_on(pose, mark.from.vector()), ground))
+    and bare_places(pattern, pose).all(at => resembles(@color_on(pose, at), ground))
+}
+
+// Whether an egg in this pose has every kind of mark in plain sight, and some bare shell too.
+pub fn is_well_marked(pattern: Pattern, pose: Pose) -> Bool {
+  Brush.all.all(brush => plain_marks(pattern, pose).any(mark => mark.brush == brush))
+    and bare_places(pattern, pose).size >= 8
+}
+
+fn plain_marks(pattern: Pattern, pose: Pose) -> List<Mark> {
+  pattern.marks().filter(mark => mark.radius >= 18 and is_evenly_lit(mark.from.vector(), pose))
+}
+
+// A blotch's ragged edge reaches past its radius, and a scrawl's line runs on to its next spot.
+fn bare_places(pattern: Pattern, pose: Pose) -> List<Vec2> {
+  inked = pattern.marks().map(mark => (mark.from.vector(), F32(mark.radius) / 600 + 0.04))
+  List
+    .filled_by(100, k => direction(F32(k) * 2.4) * (F32(k).sqrt() * 0.05))
+    .filter(at => is_evenly_lit(at, pose))
+    .filter(at => inked.all(((middle, reach)) => (middle - at).length() > reach))
+}
+
+// The sun is at the upper left. The rest of a shell is in shade, and its gloss is pale whatever is
+// under it.
+fn is_evenly_lit(on_shell: Vec2, pose: Pose) -> Bool {
+  (at, sunny, gloss) = (on_shell.rotate(direction(pose.angle)), vec2(-0.08, -0.11), vec2(-0.23, -0.32))
+  (at - sunny).length() < 0.5 and (at - gloss).length() > 0.33
+}
+
+fn Visit.color_on(self, pose: Pose, on_shell: Vec2) -> TestColor {
+  @color_at(pose.at + on_shell.rotate(direction(pose.angle)) * pose.size)
 }
 
 // Whether a pixel has this color, in any light that isn't dim.

@@ -1,8 +1,10 @@
 import test_tabs { becomes_true, css }
+import ../draw/clutches
+import ../draw/eggs { Pose }
 import ../draw/kite
 import ../rules/ledger { Seat }
 import ../rules/pattern { Pattern }
-import ../visit { Visit, resembles }
+import ../visit { Visit, is_well_marked, resembles }
 
 with test_tabs
 
@@ -72,4 +74,50 @@ test "two taps swap eggs too, even while the marsh is paused, and the hosts then
 
   tab.click("Pause")
   expect becomes_true(10s, () => tab.texts(css(".caption")).has("A neighbor’s egg"))
+}
+
+// Two seats in sight whose eggs would be well marked in each other's places. Each is the last in
+// its nest, so its host won't get to it, and rock it, for a second or more.
+fn well_marked_seats(visit: Visit) -> (Seat, Seat) {
+  seats = visit.marsh.warblers
+    .filter(host => host.errand is :guarding | :foraging)
+    .filter_map(host => ledger.seats_in(host.nest).last())
+    .filter(seat => visit.is_clear(land.seat_at(seat), margin: 5))
+  for here in seats {
+    for there in seats {
+      is_good_pair = is_well_marked(pattern_in(visit, here), clutches.seated(there))
+        and is_well_marked(pattern_in(visit, there), clutches.seated(here))
+      if here != there and is_good_pair { return (here, there) }
+    }
+  }
+
+  panic("no two eggs have every kind of mark")
+}
+
+test "an egg's speckles, blotches and scrawls go with it, in the hand and into another nest" {
+  set_time_limit(8m)
+  var visit = Visit(0.25)
+  (here, there) = well_marked_seats(visit)
+  (ours, theirs, tab) = (pattern_in(visit, here), pattern_in(visit, there), visit.tab)
+  tab.click("Pause")
+  tab.click("Swap")
+  visit.tap(land.seat_at(here))
+  visit.tap(land.seat_at(there))
+  tab.click("Look")
+  for (seat, arrived, left) in [(there, ours, theirs), (here, theirs, ours)] {
+    visit.close_in_on(land.seat_at(seat))
+    visit.pass(1)
+    expect visit.shows_marks(arrived, clutches.seated(seat))
+
+    only_recolored = Pattern.painted(arrived.look.hue, arrived.look.depth, left.marks())
+    expect not visit.shows_marks(only_recolored, clutches.seated(seat))
+  }
+
+  held = Pose { at: land.seat_at(here) + vec2(6, 0), size: land.egg_size * 1.35, angle: 0.2 }
+  tab.click("Swap")
+  visit.tap(land.seat_at(here))
+  visit.point_at(held.at)
+  visit.pass(0.25)
+  expect visit.shows_marks(theirs, held)
+  expect not visit.shows_marks(Pattern.painted(theirs.look.hue, theirs.look.depth, []), held)
 }
