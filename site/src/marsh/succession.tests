@@ -63,7 +63,7 @@ test "a cuckoo's daughter takes after the egg that she came from" {
     < 150
 }
 
-test "over the generations, forgeries close in on a signature, and a signature runs from them" {
+test "forgeries close in on a signature that holds still, and a signature runs from a forgery" {
   var commons = Commons(1), forgery = Look { ..blue, hue: 55, blotches: 80 }, signature = blue
   for _ in 0..10 {
     forgery = heredity.cuckoo_daughter(forgery, blue, edit commons.rng)
