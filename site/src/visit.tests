@@ -142,7 +142,8 @@ fn bare_places(pattern: Pattern, pose: Pose) -> List<Vec2> {
 // The sun is at the upper left. The rest of a shell is in shade, and its gloss is pale whatever is
 // under it.
 fn is_evenly_lit(on_shell: Vec2, pose: Pose) -> Bool {
-  (at, sunny, gloss) = (on_shell.rotate(direction(pose.angle)), vec2(-0.08, -0.11), vec2(-0.23, -0.32))
+  (at, sunny, gloss) =
+    (on_shell.rotate(direction(pose.angle)), vec2(-0.08, -0.11), vec2(-0.23, -0.32))
   (at - sunny).length() < 0.5 and (at - gloss).length() > 0.33
 }
 

@@ -71,6 +71,11 @@ fn Marsh.move_cuckoos(edit self) {
 }
 
 fn Marsh.tend_nests(edit self) {
+  // With no cuckoo or decoy about, nobody grows more suspicious, whatever is in her nest.
+  claim if @decoy is none and every cuckoo in @cuckoos { cuckoo.threat(@commons.now()) is none } {
+    every nest, host in old @warblers { @warblers[nest].mind.suspicion <= host.mind.suspicion }
+  }
+
   var threats = @cuckoos.filter_map(cuckoo => cuckoo.threat(@commons.now()))
   if @decoy is some(flying) { threats.push(flying.posture.at) }
   for edit warbler in @warblers { nesting.tend(edit warbler, edit @commons, threats) }
