@@ -15,27 +15,42 @@ Drag and zoom to get closer, or to walk down the shore. Each visit gets a new ma
 
 ## The rules, and what's proved
 
-Every egg is in a ledger, which the birds and the viewer can only change through a few operations. These are proved of all of them:
+Every egg is in a ledger, which the birds and the viewer can only change through a few operations. package.stet says which module may call each.
 
-- **A host judges an egg only by its appearance and her suspicion.** Only her judgment can throw an egg out. It does so exactly when her mind refuses the egg's look, and her mind holds only a memory and a suspicion. So two eggs that look the same get the same verdict, whoever laid them.
-- **Every egg has one mother and one recorded fate.** An egg either lies in exactly one place in one nest, or has a fate. No egg is lost, its mother never changes, and a fate is final. Every egg of an earlier year has one.
-- **An egg's pattern stays fixed when it's moved.** A swap exchanges two places, and no operation changes a pattern.
+**A host judges an egg only by its appearance and her suspicion.**
+
+- Only a judgment can throw an egg out. A host judges each egg of her own nest as she finishes inspecting it, and throws it out exactly when its look is further from her memory than her suspicion allows.
+- She's shown nothing of an egg but its look. In two marshes whose nests look alike, her turn leaves her with the same mind, errand and timing, and leaves the nests alike, whoever laid the eggs.
+- As hatching starts, every egg gets a last look from its own nest's host, all on the same tick. No egg is laid, moved or thrown out after that, so a cuckoo's gains and loses nothing by hatching first.
+- With no cuckoo or decoy about, her suspicion never rises as she tends her nest. A swap or a painting leaves her mind as it was.
+
+**Every egg has one mother and one recorded fate.**
+
+- An egg either lies in exactly one place in one nest, or has a fate. Every egg has one by the time the young fly.
+- Whatever the birds or the viewer do to a marsh, no egg is lost, its mother never changes, and a fate is final.
+- A new egg is entered under the warbler or cuckoo whose turn it is, and a painted one under the viewer.
+- Each fate has its cause. An egg is only eaten as a cuckoo's takes its place in a full nest, and only taken as a painted one does. It's only pushed out of a nest where a cuckoo has hatched that year. It only hatches after the last look, in a nest with no cuckoo's chick, and a cuckoo's egg goes first.
+- A host can only end an egg by throwing it out, a cuckoo by eating it, and a painter by taking it. A swap ends none.
+
+**An egg's pattern stays fixed when it's moved.** Nothing that's done to a marsh changes an egg's pattern, and a swap exchanges the two places whenever the nests are open.
 
 These are proved of a host's mind:
 
-- Once she has learned a clutch, her memory never changes.
+- Her memory is the average of the clutch that she's given to learn, and never changes after that.
 - Seeing a cuckoo makes her stricter, unless she's as strict as she can be. More suspicion never saves an egg, and a closer match never does worse.
 - She keeps an egg that looks just as she remembers, however frightened she is. Once she has learned, she rejects one from half the color scale away, however calm she is.
+- Laid and painted eggs get their looks from their own marks, by the same measure.
 
-The ledger checks on every call that an egg is laid in an empty place, and that the nests are empty before a year turns. That the marsh always gets those right is only tested, with a viewer who meddles at random.
+The proofs stop at the marsh. They say nothing of what's drawn, or of whether the page passes on the viewer's moves rightly and keeps one marsh for the whole visit. They cover the calls that return. Indexes and sums that the compiler can't prove safe are checked as the page runs, but none of the rules above is left to such a check.
 
 ## What's only tested
 
-- That an egg's look is measured rightly from its marks, and that a memory is the average of the clutch. Laid and painted eggs are measured by the same code, from the marks that are drawn.
-- That each egg is judged by its own nest's host, and is entered in the ledger under the bird who laid it.
-- What the birds do: who sees a cuckoo, where a cuckoo lays, what hatches, and who inherits a nest. In five runs of twenty years, between an eighth and a half of the forgeries hatch, and the marsh stays colorful.
+- That a whole year is as blind to mothers as one host's turn is. The code that hands out the turns, says where the cuckoos are and has a host look again after the viewer's move could read a mother. So a test gives every egg another mother after every tick, while a viewer meddles, and expects each host to do just the same.
+- That the bird who lays or eats an egg has come to that nest, and that each hatched egg leaves its chick. A test with the same viewer matches every new egg and every fate with its cause.
+- That the measure of an egg's marks is a fair one, that the features are weighed rightly, and that the clutch which a host learns is her first full nest.
+- What the birds do: who sees a cuckoo, how soon a host inspects her eggs, where a cuckoo lays, and who inherits a nest. In five runs of twenty years, between an eighth and a half of the forgeries hatch, and the marsh stays colorful. The figures below on daughters and forgeries are tested too.
 - That the shore has each year's signatures and forgeries.
-- The picture and the page's words. Tests open the page with a GPU, and look for eggs, marks, birds, chicks, ripples, the decoy and the shore. They use Chromium's software GPU, and it hasn't been run on a real one.
+- The picture and the page's words. Tests open the page with a GPU, and look for eggs, marks, birds, chicks, ripples, the decoy and the shore. One zooms in on two swapped eggs and a held one, and looks for their speckles, blotches and scrawls. They use Chromium's software GPU, and it hasn't been run on a real one.
 
 ## Where the brief was silent
 
@@ -45,6 +60,8 @@ The ledger checks on every call that an egg is laid in an empty place, and that 
 - One year stands for many. Each daughter is the fittest of five variations on the egg that she hatched from. That brings a cuckoo's daughter about 8 points of oddness closer to her foster mother, and takes a host's daughter about 35 further from the forgery in her nest.
 - Forgeries don't get better over the years. In 15 marshes of 20 years, a cuckoo's egg has a mean oddness to its host of about 160 in every span of five years. Its oddness to a host picked at random is over 300.
 - The marsh waits while an egg is in the viewer's hand, and while there are full clutches for a painter to copy. Eggs can't be moved or added once hatching starts.
+- A host's last look is final, so a decoy that's flown during the hatching costs her no eggs that year.
+- A swap or a painting stirs the reeds, so the host looks over her whole clutch as soon as she can, as she does when she sees a cuckoo. It tells her nothing about any egg.
 
 ## The code
 
@@ -52,8 +69,8 @@ It's all in site/src.
 
 | Folder | What it has | Start with |
 |-|-|-|
-| rules | Looks, patterns, a host's mind and the ledger, with every claim | ledger.stet |
-| marsh | The birds, the seasons, heredity and the shore, with no GPU | marsh.stet |
+| rules | Looks, patterns, a host's mind and the ledger, with their claims | ledger.stet |
+| marsh | The birds, the seasons, heredity and the shore, with no GPU. The claims about a host's turn are in nesting.stet | marsh.stet |
 | draw | The shaders. There are no images, and reeds, straws and feathers are all one kind of stroke | scene.stet |
 | page | The tools, panels and labels | tools.stet |
 

@@ -47,6 +47,7 @@ pub type Ledger {
   // Every egg of an earlier year has a fate.
   claim every egg in @eggs { egg.year == @year or egg.fate is not none }
   claim every egg in @eggs { egg.year <= @year }
+  // `cuckoo_chicks` only saves a search, and always agrees with the eggs.
   claim every nest, chick in @cuckoo_chicks {
     if chick is some(id) { id < @eggs.size and is_cuckoo_chick(@eggs[id], nest, @year) }
   }
@@ -54,6 +55,7 @@ pub type Ledger {
     nest = nest_of(egg.seat)
     if is_cuckoo_chick(egg, nest, @year) { @cuckoo_chicks[nest] is not none }
   }
+  // These cover any method that's added later, too.
   claim every pub method { keeps_history(old @eggs, @eggs) }
   claim every pub method {
     every id, egg in old @eggs {
