@@ -51,6 +51,7 @@ pub fn take_turns(edit chicks: List<Chick>, edit commons: Commons) {
   claim have_had_turns(ledger.nest_count, old commons, commons)
 
   for nest in 0..ledger.nest_count {
+    // The nests from this one on are still as they were.
     invariant have_had_turns(nest, old commons, commons)
 
     if ticks_since_turn(commons, nest) == 0 { hatch_next(edit chicks, edit commons, nest) }
