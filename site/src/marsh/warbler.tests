@@ -57,3 +57,10 @@ test "a cuckoo that hangs about makes her throw out her own eggs, and one far of
   expect harried.warbler.mind.suspicion > 90 and not harried.thrown_out().is_empty()
   expect peaceful.warbler.mind.suspicion == 0 and peaceful.thrown_out().is_empty()
 }
+
+test "she sees a cuckoo that hovers straight across the nest from her" {
+  var colony = Colony()
+  colony.run_for(9)
+  colony.run_for(1, threats: [land.nest_at(home) + vec2(12, 0)])
+  expect colony.warbler.mind.suspicion > 0
+}
