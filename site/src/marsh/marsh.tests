@@ -85,6 +85,41 @@ test "the decoy frightens the host that it hangs over, and she calms down once i
   expect marsh.warblers[4].mind.suspicion == 0
 }
 
+fn is_on_her_perch(marsh: Marsh, nest: NestId) -> Bool {
+  (marsh.warblers[nest].flight.posture(marsh.now).at - warbler.perch(nest).at).length() < 0.01
+}
+
+test "a host who's at home takes fright at a decoy anywhere near her nest, and at no other" (
+  nest: NestId,
+  turn: u8,
+) {
+  distance: F32 = each(0, 6, 12.4, 12.6, 20)
+  var marsh = Marsh(1)
+  marsh.run_for(5)
+  expect is_on_her_perch(marsh, nest)
+
+  marsh.fly_decoy(land.nest_at(nest) + shading.direction(F32(turn) / 40) * distance, 0)
+  marsh.run_for(0.1)
+  expect (marsh.warblers[nest].mind.suspicion > 0) == (distance < warbler.sight)
+}
+
+test "no cuckoo comes to a nest unnoticed while its host is at home" {
+  var marsh = Marsh(each(1..6)), meetings = 0
+  while marsh.now < season.year_seconds * 3 {
+    marsh.run_for(tick_seconds)
+    for cuckoo in marsh.cuckoos {
+      :surveying(nest) | :sneaking(nest) | :laying(nest) = cuckoo.errand else continue
+      if marsh.commons.now() < cuckoo.flight.ends or not is_on_her_perch(marsh, nest) { continue }
+      meetings += 1
+      expect marsh.commons.news.any(
+        item => item.nest == nest and item.event == :alarmed and item.age(marsh.now) < 3
+      )
+    }
+  }
+
+  expect meetings > 500
+}
+
 test "two hosts with unlike eggs each throw out the one that's swapped into her nest" {
   var marsh = Marsh(1)
   marsh.cuckoos.clear()
