@@ -55,9 +55,10 @@ The proofs stop at the marsh. They say nothing of what's drawn, or of whether th
 ## Where the brief was silent
 
 - A first clutch is whatever fills the nest, so a young host can be taught a stranger's eggs.
+- A host at home sees every cuckoo or decoy that stops near her nest. While she's away feeding, she may not.
 - A painted egg's mother is the viewer, and it hatches into a warbler.
 - A host's signature is the first egg that she lays in a year.
-- One year stands for many. Each daughter is the fittest of five variations on the egg that she hatched from. That brings a cuckoo's daughter about 8 points of oddness closer to her foster mother, and takes a host's daughter about 35 further from the forgery in her nest.
+- One year stands for many. Each daughter is the fittest of five variations on the egg that she hatched from. That brings a cuckoo's daughter about 7 points of oddness closer to her foster mother, and takes a host's daughter about 35 further from the forgery in her nest.
 - Forgeries don't get better over the years. In 15 marshes of 20 years, a cuckoo's egg has a mean oddness to its host of about 160 in every span of five years. Its oddness to a host picked at random is over 300.
 - The marsh waits while an egg is in the viewer's hand, and while there are full clutches for a painter to copy. Eggs can't be moved or added once hatching starts.
 - A host's last look is final, so a decoy that's flown during the hatching costs her no eggs that year.

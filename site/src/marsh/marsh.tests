@@ -100,7 +100,7 @@ test "a host who's at home takes fright at a decoy anywhere near her nest, and a
 
   marsh.fly_decoy(land.nest_at(nest) + shading.direction(F32(turn) / 40) * distance, 0)
   marsh.run_for(0.1)
-  expect (marsh.warblers[nest].mind.suspicion > 0) == (distance < warbler.sight)
+  expect (marsh.warblers[nest].mind.suspicion > 0) == (distance < warbler.alarm_radius)
 }
 
 test "no cuckoo comes to a nest unnoticed while its host is at home" {

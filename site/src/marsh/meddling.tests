@@ -110,12 +110,18 @@ fn was_laid_by_mother(egg: Egg, move: Move, before: Marsh, after: Marsh) -> Bool
   }
 }
 
+fn has_every_fate(marsh: Marsh) -> Bool {
+  Fate.all.all(fate => marsh.commons.ledger.eggs.any(egg => egg.fate == fate))
+}
+
 type Seed = Int where 0 <= it < 32
 
 test "every egg is laid by its mother, and every fate has its proper cause" (seed: Seed) {
   set_time_limit(2m)
   var marsh = marsh_after(0, seed), rng = random.new(seed)
-  while marsh.shore.size < 2 {
+
+  // It can take a few years for a cuckoo to get past hosts who are so often frightened.
+  while marsh.shore.size < 2 or (marsh.shore.size < 5 and not has_every_fate(marsh)) {
     (before, move) = (copy marsh, next_move(marsh, edit rng))
     make(move, edit marsh)
     for id, egg in marsh.commons.ledger.eggs {
@@ -133,5 +139,5 @@ test "every egg is laid by its mother, and every fate has its proper cause" (see
     }
   }
 
-  expect Fate.all.all(fate => marsh.commons.ledger.eggs.any(egg => egg.fate == fate))
+  expect has_every_fate(marsh)
 }

@@ -18,8 +18,12 @@ const seconds_per_egg = 0.45
 const longest_trip_seconds = 8.0
 const ticks_to_calm = 12
 
-// How far she can see a cuckoo, and how long it takes before another sight of one adds to her fear.
-pub const sight: F32 = 12.5
+// She worries about a cuckoo that's this near her nest. From her perch, she can see all of that.
+pub const alarm_radius: F32 = 12.5
+const perch_radius: F32 = 8.3
+const sight = perch_radius + alarm_radius
+
+// How long it takes before another sight of a cuckoo adds to her fear.
 const seconds_between_frights = 2.5
 
 pub type Errand = laying | guarding | foraging | returning | inspecting(Seat) | discarding
@@ -86,7 +90,7 @@ pub fn Warbler.last_flight(self, now: F64) -> Flight {
 // She stands on the rim at one side, where she hides neither her eggs nor her neighbors'.
 pub fn perch(nest: NestId) -> Posture {
   side = direction(tau / 2 + shading.random(nest + 11) * 1.1 - 0.55)
-  Posture.facing(land.nest_at(nest) + side * 8.3, land.nest_at(nest))
+  Posture.facing(land.nest_at(nest) + side * perch_radius, land.nest_at(nest))
 }
 
 // The reeds have been stirred, which makes her look. It tells her nothing about any egg.
@@ -106,7 +110,7 @@ pub fn Warbler.keep_watch(edit self, ticks: Int, now: F64, threats: [Vec2]) -> B
   if now < @frightened_until { return false }
 
   (eyes, home) = (@flight.posture(now).at, land.nest_at(@nest))
-  sees_one = threats.any(at => (at - home).length() < sight and (at - eyes).length() < sight * 1.6)
+  sees_one = threats.any(at => (at - home).length() < alarm_radius and (at - eyes).length() < sight)
   if sees_one {
     @mind.see_cuckoo()
     (@has_doubts, @frightened_until) = (true, now + seconds_between_frights)
