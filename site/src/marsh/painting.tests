@@ -39,3 +39,9 @@ test "advice names the feature that matters most, and the way to go" {
   expect advice(Look { ..model, hue: 55, speckles: 15 }, model) == "Add speckles."
   expect advice(Look { ..model, ink: 55 }, model) is none
 }
+
+test "dabbing one place again and again makes one blotch, and counts as one" {
+  var painting = Painting {}
+  for _ in 0..25 { painting.touch(Touch { brush: :blotch, at: vec2(0, 0) }) }
+  expect 3 <= painting.pattern().look.blotches <= 6
+}
