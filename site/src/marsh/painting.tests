@@ -1,4 +1,5 @@
 import shading { vec2 }
+import ../rules/marks { layers, most_layers }
 
 fn stroke(brush: Brush, from: Vec2, to: Vec2, events: Int) -> Painting {
   var painting = Painting {}, touch = Touch { brush, at: from }
@@ -44,4 +45,36 @@ test "dabbing one place again and again makes one blotch, and counts as one" {
   var painting = Painting {}
   for _ in 0..25 { painting.touch(Touch { brush: :blotch, at: vec2(0, 0) }) }
   expect 3 <= painting.pattern().look.blotches <= 6
+}
+
+// Strokes between random places in a patch of the shell that's this many hundredths across.
+fn scribble(brush: Brush, patch: u8, strokes: Int, seed: Int) -> Painting {
+  var painting = Painting {}
+  for k in 0..strokes {
+    var touch = Touch { brush, at: place_in(patch, seed + k * 4) }
+    painting.touch(touch)
+    painting.drag(edit touch, place_in(patch, seed + k * 4 + 2))
+  }
+
+  painting
+}
+
+fn place_in(patch: u8, seed: Int) -> Vec2 {
+  (vec2(random(seed), random(seed + 1)) - 0.5) * (F32(patch) / 100)
+}
+
+test "however a painter goes over her work, the paint that counts is paint that shows" (
+  brush: Brush,
+  patch: u8,
+  strokes: u8,
+  seed: u16,
+) {
+  expect layers(scribble(brush, patch, strokes, seed).pattern().marks(), brush) <= most_layers
+}
+
+test "each brush can reach the top of its scale" {
+  (speckled, blotched, scrawled) =
+    (scribble(:speckle, 140, 20, 1), scribble(:blotch, 140, 20, 1), scribble(:scrawl, 140, 20, 1))
+  expect speckled.pattern().look.speckles == 100 and blotched.pattern().look.blotches == 100
+  expect scrawled.pattern().look.scrawls == 100
 }

@@ -22,3 +22,29 @@ test "a shell is wider at its blunt end" {
   expect is_on_shell(vec2(0.65, -0.5)) and not is_on_shell(vec2(0.65, 0.5))
   expect not is_on_shell(vec2(0, 1.2))
 }
+
+// How thickly one brush's marks are piled up: the ink that's counted, over the ink that shows. A
+// place that's under several of them shows only once. The ink is thin, so another brush's marks
+// show through.
+pub fn layers(all: [Mark], brush: Brush) -> F32 {
+  same = all.filter(mark => mark.brush == brush)
+  dots = same.map(mark => (mark.from.vector().mix(mark.to.vector(), 0.5), F32(mark.radius) / 1000))
+  var counted: F32 = 0, shown: F32 = 0
+  for k, (middle, radius) in dots {
+    for turn in 0..5 {
+      at = middle + shading.direction(F32(turn) * 2.4) * (radius * sqrt((F32(turn) + 0.5) / 5))
+      counted += F32(same[k].amount())
+      shown += F32(same[k].amount()) / F32(dots.count(dot => (dot.0 - at).length() < dot.1))
+    }
+  }
+
+  if same.is_empty() { 0 } else { counted / shown }
+}
+
+// Marks may overlap, but not so much that a shell could pass for one with far more of them.
+pub const most_layers: F32 = 3
+
+test "marks that lie apart make one layer, and a pile of them makes many" {
+  expect layers([dab(:blotch, -400, 100, 0), dab(:blotch, 400, 100, 0)], :blotch) == 1
+  expect layers(List.filled(8, dab(:speckle, 0, 20, 0)), :speckle) == 8
+}

@@ -1,3 +1,5 @@
+import ./marks { Brush, layers, most_layers }
+
 test "an egg takes after its mother" (genes: Look, seed: u32) {
   expect Pattern.laid(genes, seed).look.difference(genes) <= 30
 }
@@ -13,6 +15,10 @@ test "a painted copy of an egg looks exactly like it" (genes: Look, seed: u32) {
 
 test "every mark that's measured is on the shell, where it can be seen" (genes: Look, seed: u32) {
   expect Pattern.laid(genes, seed).marks().all(mark => marks.is_on_shell(mark.from.vector() * 0.98))
+}
+
+test "a laid egg's marks aren't hidden under one another" (genes: Look, seed: u32, brush: Brush) {
+  expect layers(Pattern.laid(genes, seed).marks(), brush) <= most_layers
 }
 
 test "a lone scrawl neither leaves the shell nor drags the crown after it" {
