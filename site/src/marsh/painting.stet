@@ -47,11 +47,14 @@ fn Painting.dab(edit self, touch: Touch, to: Vec2) {
   }
 }
 
-// Paint that misses the shell leaves no mark, so a host never counts what can't be seen.
+// Paint leaves no mark if it misses the shell, or lands on one that the same brush has made, so a
+// host never counts what can't be seen.
 fn Painting.add(edit self, touch: Touch, from: Vec2, to: Vec2, radius: F32) {
   if @marks.size >= most_marks or not marks.is_on_shell(from) or not marks.is_on_shell(to) {
     return
   }
+
+  if @marks.any(mark => mark.brush == touch.brush and mark.covers(from.mix(to, 0.5))) { return }
 
   size = u8(radius.to_int_clamped(1, 255))
   @marks.push(Mark {

@@ -29,9 +29,7 @@ test "paint that misses the shell leaves no mark" (brush: Brush) {
 }
 
 test "endless scribbling stops at the limit" {
-  var painting = Painting {}, touch = Touch { brush: :scrawl, at: vec2(0, 0) }
-  for k in 0..200 { painting.drag(edit touch, direction(F32(k) * 2) * 0.5) }
-  expect painting.marks.size == most_marks
+  expect scribble(:scrawl, 200, 600, 1).marks.size == most_marks
 }
 
 test "advice names the feature that matters most, and the way to go" {

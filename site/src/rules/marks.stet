@@ -3,7 +3,7 @@
 //
 // A shell is measured from its middle, in half lengths: y is -1 at the blunt end and 1 at the
 // point.
-import shading { Vec2, sqrt, vec2 }
+import shading { Vec2, saturate, sqrt, vec2 }
 import ./look { Level, Look }
 
 // `full` is how much of that kind of mark it takes to reach the top of the scale.
@@ -37,6 +37,12 @@ pub fn Mark.amount(self) -> Int {
 
 // How much the mark catches the eye, on a scale that all the brushes share.
 pub fn Mark.weight(self) -> Int { @amount() * 100_000 / @brush.full }
+
+pub fn Mark.covers(self, at: Vec2) -> Bool {
+  (offset, line) = (at - @from.vector(), @to.vector() - @from.vector())
+  along = if @from == @to { 0 } else { saturate(offset.dot(line) / line.length_squared()) }
+  (offset - line * along).length() * 1000 < F32(@radius)
+}
 
 // An egg is a ball that's been squeezed sideways by this much, and more so toward its point.
 pub fn girth(y: F32) -> F32 { 0.74 * (1 - 0.15 * y) }
