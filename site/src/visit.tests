@@ -15,6 +15,13 @@ pub data Visit { tab: BrowserTab, marsh: Marsh, camera: Camera }
 
 // Opens the page, and lets it run for this long.
 pub fn Visit.new(seconds: F64) -> Visit {
+  var visit = Visit.undrawn()
+  visit.pass(seconds)
+  visit
+}
+
+// Opens the page without drawing it, which is much quicker for a test that only reads its words.
+pub fn Visit.undrawn() -> Visit {
   tab = open_blank_tab()
   tab.add_gpu()
   tab.resize(960, 600)
@@ -26,7 +33,6 @@ pub fn Visit.new(seconds: F64) -> Visit {
   visit.camera.resize(vec2(960, 600), 0)
 
   visit.marsh.run_for(0.5)
-  visit.pass(seconds)
   visit
 }
 

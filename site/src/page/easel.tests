@@ -74,3 +74,38 @@ test "a painted egg goes into the chosen nest, where its host throws out a poor 
   expect becomes_true(10s, () => tab.texts(css(".caption")).has("Your egg, caught"))
   expect tab.texts(css(".fate")) == ["Laid in year 4. Its host threw it out."]
 }
+
+fn at_the_easel() -> Visit {
+  visit = Visit.undrawn()
+  visit.tab.click("Paint")
+  visit.tab.click("Scrawl")
+  visit
+}
+
+test "a brush that was down when the easel closed doesn't paint when it opens again" {
+  set_time_limit(8m)
+  tab = at_the_easel().tab
+  tab.point_at(css(".portrait"), 100, 60)
+  tab.pointer_down()
+  tab.press("escape")
+  tab.pointer_up()
+  tab.click("Paint")
+  tab.point_at(css(".portrait"), 100, 180)
+  expect tab.is_disabled("Wipe clean")
+}
+
+test "a second finger on the easel doesn't draw a line to the first" {
+  set_time_limit(8m)
+  tab = at_the_easel().tab
+  tab.finger_down(css(".portrait"), 10, 120)
+  tab.finger_down(css(".portrait"), 300, 120, finger: 2)
+  tab.finger_move(css(".portrait"), 10, 140)
+  expect tab.is_disabled("Wipe clean")
+}
+
+test "a stroke that leaves no mark leaves nothing to undo" {
+  set_time_limit(8m)
+  visit = at_the_easel()
+  paint(visit, [vec2(-0.9, -0.9), vec2(-0.8, -1)])
+  expect visit.tab.is_disabled("Undo")
+}
