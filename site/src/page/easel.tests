@@ -1,3 +1,4 @@
+import random
 import test_tabs { TestColor, becomes_true, css }
 import ../marsh/land
 import ../rules/pattern { Pattern }
@@ -108,4 +109,77 @@ test "a stroke that leaves no mark leaves nothing to undo" {
   visit = at_the_easel()
   paint(visit, [vec2(-0.9, -0.9), vec2(-0.8, -1)])
   expect visit.tab.is_disabled("Undo")
+}
+
+// What the easel should hold. The brush belongs to the finger that came down while it was free,
+// until that lifts or the easel closes. `versions` has the marks as each stroke found them.
+data Expected {
+  work: Painting = Painting {},
+  versions: List<List<marks.Mark>> = [],
+  holder: (Int, Touch)? = none,
+}
+
+fn Expected.press(edit self, finger: Int, at: Vec2) {
+  if @holder is not none { return }
+  @versions.push(@work.marks)
+  @holder = (finger, Touch { brush: :blotch, at })
+  @work.touch(Touch { brush: :blotch, at })
+}
+
+fn Expected.slide(edit self, finger: Int, from: Vec2, to: Vec2) {
+  if edit @holder is some(held) and held.0 == finger {
+    for k in 1..=8 { @work.drag(edit held.1, from.mix(to, F32(k) / 8)) }
+  }
+}
+
+fn Expected.can_undo(self) -> Bool { @versions.any(version => version != @work.marks) }
+
+fn Expected.undo(edit self) {
+  @work.marks = @versions.last_where(version => version != @work.marks) else panic("it can undo")
+  @versions.retain(version => version.size < @work.marks.size)
+}
+
+test "whatever fingers, a mouse and keys do, the easel holds just the strokes that were drawn" {
+  set_time_limit(8m)
+  visit = at_the_easel()
+  (tab, easel, host) = (visit.tab, css(".portrait"), visit.marsh.warblers[7])
+  tab.click("Blotch")
+  var expected = Expected {}, fingers = Map<Int, Vec2>(), rng = random.new(each(1, 2))
+  for _ in 0..60 {
+    (finger, at) = (rng.between(1, 2), vec2(F32(rng.float()), F32(rng.float())) * 1.8 - 0.9)
+    (x, y) = pixel_of(visit, at)
+    match (rng.below(10), fingers.get(finger)) {
+      (0, _) => tab.point_at(easel, x, y)
+      (1, _) if fingers.is_empty() => tab.right_click(easel)
+      (2, _) => {
+        tab.press("escape")
+        if not fingers.is_empty() { tab.cancel_touch() }
+        tab.press("4")
+        (fingers, expected.holder) = (Map(), none)
+      }
+      (3 | 4, _) if fingers.is_empty() and expected.can_undo() => {
+        tab.click("Undo")
+        expected.undo()
+      }
+      (_, none) => {
+        tab.finger_down(easel, x, y, finger: finger)
+        expected.press(finger, at)
+        fingers[finger] = at
+      }
+      (0..=5, some(from)) => {
+        tab.finger_move(easel, x, y, finger: finger)
+        expected.slide(finger, from, at)
+        fingers[finger] = at
+      }
+      else => {
+        tab.finger_up(finger: finger)
+        _ = fingers.swap_remove(finger)
+        if expected.holder?.0 == finger { expected.holder = none }
+      }
+    }
+
+    expect tab.texts(css(".figures span"))[0]
+      == "Oddness {host.mind.oddness(expected.work.pattern().look)}"
+    expect tab.is_enabled("Undo") == expected.can_undo()
+  }
 }
