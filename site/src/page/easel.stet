@@ -16,7 +16,6 @@ import ./verdict { Verdict }
 var work = Painting {}
 var history = History<List<marks.Mark>>.new(max_steps: 100)
 var brush = Brush.speckle
-var touch: Touch? = none
 pub var nest: NestId = 7
 
 pub live pattern = @work.pattern()
@@ -31,17 +30,29 @@ fn on_shell(event: PointerEvent) -> Vec2 {
   (at - portrait.subject.at) / portrait.subject.size
 }
 
-fn start_stroke(event: PointerEvent) {
-  @history.record(@work.marks)
-  started = Touch { brush: @brush, at: on_shell(event) }
-  @work.touch(started)
-  @touch = started
+// The brush while it's down. `pointer` is the finger or mouse that holds it, and `has_marked` says
+// whether it has left anything to undo.
+data Stroke { pointer: Int, touch: Touch, has_marked: Bool = false }
+
+fn begin(pointer: Int, at: Vec2) -> Stroke {
+  var stroke = Stroke { pointer, touch: Touch { brush: @brush, at } }
+  earlier = @work.marks.size
+  @work.touch(stroke.touch)
+  remember(edit stroke, earlier)
+  stroke
 }
 
-fn continue_stroke(event: PointerEvent) {
-  var moving = @touch else return
-  @work.drag(edit moving, on_shell(event))
-  @touch = moving
+fn extend(edit stroke: Stroke, to: Vec2) {
+  earlier = @work.marks.size
+  @work.drag(edit stroke.touch, to)
+  remember(edit stroke, earlier)
+}
+
+// A stroke becomes a step in the history with its first mark.
+fn remember(edit stroke: Stroke, earlier: Size) {
+  if stroke.has_marked or @work.marks.size == earlier { return }
+  @history.record(@work.marks[..earlier])
+  stroke.has_marked = true
 }
 
 fn wipe() { @history.change(edit @work.marks, all => all.clear()) }
@@ -54,14 +65,7 @@ pub view Easel(on.close, on.slip: Size) {
   )
 
   <Panel title="Paint an egg" nest={@nest} on.close={on.close()}>
-    <Portrait
-      model_label={@model?.label}
-      aria-label="Your egg. Drag across it to paint."
-      on.pointerdown={start_stroke(event)}
-      on.pointermove={continue_stroke(event)}
-      on.pointerup={@touch = none}
-      on.pointercancel={@touch = none}
-    />
+    <Shell/>
     <Brushes/>
     <div class="dyes">
       <label>
@@ -96,6 +100,30 @@ pub view Easel(on.close, on.slip: Size) {
       </button>
     </div>
   </Panel>
+}
+
+// The stroke belongs to this view, so that it ends if the easel closes.
+view Shell() {
+  var stroke: Stroke? = none
+
+  fn lift(event: PointerEvent) {
+    if @stroke?.pointer == event.id { @stroke = none }
+  }
+
+  <Portrait
+    model_label={@model?.label}
+    aria-label="Your egg. Drag across it to paint."
+    on.pointerdown={
+      if @stroke is none and event.button == 0 { @stroke = begin(event.id, on_shell(event)) }
+    }
+    on.pointermove={
+      if edit @stroke is some(held) and held.pointer == event.id {
+        extend(edit held, on_shell(event))
+      }
+    }
+    on.pointerup={lift(event)}
+    on.pointercancel={lift(event)}
+  />
 }
 
 view Brushes() {
