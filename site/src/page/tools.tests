@@ -1,9 +1,10 @@
-import test_tabs { becomes_true, css }
+import test_tabs { becomes_true, css, wait }
 import ../draw/clutches
 import ../draw/eggs { Pose }
 import ../draw/kite
 import ../rules/ledger { Seat }
 import ../rules/pattern { Pattern }
+import ./names
 import ../visit { Visit, is_well_marked, resembles }
 
 with test_tabs
@@ -120,4 +121,47 @@ test "an egg's speckles, blotches and scrawls go with it, in the hand and into a
   visit.pass(0.25)
   expect visit.shows_marks(theirs, held)
   expect not visit.shows_marks(Pattern.painted(theirs.look.hue, theirs.look.depth, []), held)
+}
+
+// A paused marsh on a phone, which shows less than half of it.
+fn on_a_phone() -> Visit {
+  var visit = Visit.undrawn()
+  visit.tab.click("Pause")
+  visit.tab.resize(390, 800)
+  visit.camera.resize(vec2(390, 800), 0)
+  wait(250ms)
+  visit
+}
+
+// Slides the marsh to the left with two fingers, the first of which starts at `grip`.
+fn slide_left(edit visit: Visit, grip: Vec2, pixels: F64) {
+  (tab, at) = (visit.tab, visit.camera.to_window(grip).to_f64())
+  tab.finger_down(css(".marsh"), at.x, at.y)
+  tab.finger_down(css(".marsh"), at.x + 40, at.y, finger: 2)
+  tab.finger_move(css(".marsh"), at.x - pixels, at.y)
+  tab.finger_move(css(".marsh"), at.x + 40 - pixels, at.y, finger: 2)
+  tab.finger_up()
+  tab.finger_up(finger: 2)
+  visit.camera.follow(vec2(F32(pixels), 0), vec2(0, 0), 1)
+}
+
+// Whether the card says that the egg in this seat was laid by the host of that nest.
+fn has_egg_from(visit: Visit, seat: Seat, nest: ledger.NestId) -> Bool {
+  visit.tab.press("escape")
+  visit.tap(land.seat_at(seat))
+  visit.tab.texts(css(".mother"))
+    == ["{names.warbler(visit.marsh.warblers[nest].id)} the warbler’s"]
+}
+
+test "on a phone, an egg can be carried to a nest that's out of sight" {
+  set_time_limit(8m)
+  var visit = on_a_phone()
+  visit.tab.click("Swap")
+  visit.tap(land.seat_at(31))
+  for _ in 0..2 {
+    slide_left(edit visit, visit.camera.to_world(vec2(200, 560)), 130)
+  }
+
+  visit.tap(land.seat_at(67))
+  expect has_egg_from(visit, 67, 7)
 }
