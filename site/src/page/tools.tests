@@ -165,3 +165,31 @@ test "on a phone, an egg can be carried to a nest that's out of sight" {
   visit.tap(land.seat_at(67))
   expect has_egg_from(visit, 67, 7)
 }
+
+type Gesture = fingers_on_sand | fingers_on_an_egg | wheel | keys | buttons | menu
+
+test "moving the view never picks an egg up, puts it down or drops it" {
+  set_time_limit(8m)
+  (gesture, is_holding) = (each(Gesture.all), each(true, false))
+  var visit = Visit.undrawn()
+  (tab, held, passed, goal) = (visit.tab, 3, 31, 15)
+  tab.click("Pause")
+  tab.click("Swap")
+  if is_holding { visit.tap(land.seat_at(held)) }
+  match gesture {
+    :fingers_on_sand => slide_left(edit visit, vec2(80, 75), 100)
+    :fingers_on_an_egg => slide_left(edit visit, land.seat_at(passed), 100)
+    :wheel => tab.scroll_by(css(".marsh"), 0, -200)
+    :keys => for key in ["+", "down"] { tab.press(key) }
+    :buttons => tab.click("Zoom in")
+    :menu => tab.right_click(css(".marsh"))
+  }
+
+  tab.click("Zoom in")
+  tab.click("Show all")
+  visit.camera.go_home()
+  visit.tap(land.seat_at(goal))
+  expect has_egg_from(visit, goal, if is_holding { 0 } else { 3 })
+  expect has_egg_from(visit, held, if is_holding { 3 } else { 0 })
+  expect has_egg_from(visit, passed, 7)
+}
