@@ -17,15 +17,19 @@ pub table Tool | label: Str | hint: Str {
   paint        | "Paint"    | "Tap a nest to choose a host, then paint an egg to fool her. The marsh waits for you."
 }
 
+const menu_button = 2
+
 pub var tool = Tool.look
 var pointers = gestures.Pointers.new()
 
 // Where the pointer was last seen, in the window's pixels.
 var pointer: Vec2? = none
 
-// Whether this press is the one that picked an egg up. If it turns out to be a tap, the egg stays
-// in hand until the next.
-var is_first_press = false
+// A press that finds the hand empty may pick an egg up. If that turns out to be a tap, the egg
+// stays in hand for a later one to put down. A second finger makes either into a pinch.
+type Press = picks_up | puts_down | pinches
+
+var current: Press? = none
 
 pub live hint = if @tool is :swap | :paint and not stage.marsh.are_nests_open() {
   "The eggs are hatching. There’ll be new ones in a moment."
@@ -57,14 +61,20 @@ fn track(event: PointerEvent) -> Vec2 {
 }
 
 pub fn press(event: PointerEvent) {
+  // The menu that this button opens can swallow its release.
+  if event.button == menu_button { return }
+
   @pointers.press(event)
   at = track(event)
-  @is_first_press = hand.seat is none
   if @pointers.count() > 1 {
     // A pinch that happens to start on an egg shouldn't move it.
-    hand.let_go()
-  } else if @tool == :swap and @is_first_press {
-    hand.pick_up(at)
+    if @current == Press.picks_up { hand.let_go() }
+    @current = :pinches
+  } else if hand.seat is none {
+    @current = :picks_up
+    if @tool == :swap { hand.pick_up(at) }
+  } else {
+    @current = :puts_down
   }
 }
 
@@ -79,7 +89,11 @@ pub fn lift(event: PointerEvent) {
   (at, is_tap) = (track(event), @pointers.lift(event))
   if is_tap and @tool == :look { card.choose_at(at) }
   if is_tap and @tool == :paint and land.nest_under(at) is some(nest) { easel.aim_at(nest) }
-  if not (is_tap and @is_first_press) { hand.put_down(at) }
+  match @current.take() {
+    some(:picks_up) if not is_tap => hand.put_down(at)
+    some(:puts_down) => hand.put_down(at)
+    else => {}
+  }
 }
 
 pub fn cancel(event: PointerEvent) {
