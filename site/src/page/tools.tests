@@ -193,3 +193,18 @@ test "moving the view never picks an egg up, puts it down or drops it" {
   expect has_egg_from(visit, held, if is_holding { 3 } else { 0 })
   expect has_egg_from(visit, passed, 7)
 }
+
+test "while the marsh is paused, two whole clutches can be swapped before either host objects" {
+  set_time_limit(8m)
+  visit = Visit.undrawn()
+  visit.tab.click("Pause")
+  visit.tab.click("Swap")
+  for place in 0..ledger.clutch_size {
+    visit.tap(land.seat_at(ledger.seats_in(0)[place]))
+    visit.tap(land.seat_at(ledger.seats_in(3)[place]))
+    wait(1s)
+  }
+
+  expect visit.tab.texts(css(".caption")) == []
+  expect ledger.seats_in(3).all(seat => has_egg_from(visit, seat, 0))
+}
