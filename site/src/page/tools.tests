@@ -208,3 +208,41 @@ test "while the marsh is paused, two whole clutches can be swapped before either
   expect visit.tab.texts(css(".caption")) == []
   expect ledger.seats_in(3).all(seat => has_egg_from(visit, seat, 0))
 }
+
+type Move = swap | put_back | paint | fly_decoy | look
+
+test "whatever the viewer does while the marsh is paused, no time passes in it" {
+  set_time_limit(8m)
+  visit = Visit.undrawn()
+  (tab, clock) = (visit.tab, css(".year-track > div"))
+  tab.click("Pause")
+  paused_at = tab.attribute(clock, "style")
+  for move in Move.all {
+    // The clock shows hundredths of a year, so it takes a few moves to show a little time.
+    for _ in 0..3 {
+      match move {
+        :swap | :put_back => {
+          tab.click("Swap")
+          visit.tap(land.seat_at(3))
+          visit.tap(if move == :swap { land.seat_at(15) } else { vec2(80, 75) })
+        }
+        :paint => {
+          tab.click("Paint")
+          tab.click(css(".choice .primary"))
+        }
+        :fly_decoy | :look => {
+          tab.click(if move == :look { "Look" } else { "Decoy" })
+          visit.tap(land.seat_at(3))
+        }
+      }
+
+      wait(1s)
+    }
+
+    expect (move, tab.attribute(clock, "style")) == (move, paused_at)
+  }
+
+  tab.click("Pause")
+  wait(1s)
+  expect tab.attribute(clock, "style") != paused_at
+}
