@@ -60,6 +60,15 @@ pub fn Marsh.run_for(edit self, seconds: F64) {
   while @commons.now() + tick_seconds <= @now { @tick() }
 }
 
+// No time passes for the birds, but an egg that has just been put down still reaches its seat.
+pub fn Marsh.stand_still(edit self, seconds: F64) {
+  claim identical(self, Marsh { ..old self, commons: Commons { ..old @commons, news: @commons.news } })
+
+  for edit item in @commons.news {
+    if item.event is :laid(_) | :moved(_, _) { item.time -= seconds }
+  }
+}
+
 fn Marsh.tick(edit self) {
   @follow_calendar()
   @move_cuckoos()

@@ -13,29 +13,23 @@ pub table Pace | rate: F64 {
 pub var marsh = Marsh.under_way(choose_seed())
 pub var pace = Pace.normal
 
-// Even a paused marsh runs on for this long after an egg is put down, so that it reaches its seat.
-const settling_seconds = 0.5
-var settles_at = 0.0
-
 // Each visit gets a new marsh, unless the address asks for one, as in /?seed=7.
 fn choose_seed() -> Int {
   (_, asked) = Window.address().cut_text("?seed=")
   asked?.to_int() else Random.below(1_000_000)
 }
 
-pub fn advance(seconds: F64) {
-  @marsh.run_for(seconds * (if @marsh.now < @settles_at { 1 } else { @pace.rate }))
+pub fn advance(seconds: F64, is_waiting: Bool) {
+  if is_waiting or @pace == :paused {
+    @marsh.stand_still(seconds)
+  } else {
+    @marsh.run_for(seconds * @pace.rate)
+  }
 }
 
-pub fn swap(from: Seat, to: Seat, dropped_at: Vec2) {
-  @marsh.swap(from, to, dropped_at)
-  @settles_at = @marsh.now + settling_seconds
-}
+pub fn swap(from: Seat, to: Seat, dropped_at: Vec2) { @marsh.swap(from, to, dropped_at) }
 
-pub fn slip_in(nest: NestId, pattern: Pattern) -> Size? {
-  @settles_at = @marsh.now + settling_seconds
-  @marsh.slip_in(nest, pattern)
-}
+pub fn slip_in(nest: NestId, pattern: Pattern) -> Size? { @marsh.slip_in(nest, pattern) }
 
 // Choosing the pace that it already has goes back to normal.
 pub fn toggle_pace(chosen: Pace) {

@@ -106,7 +106,7 @@ fn pointed_at() -> Vec2 { lens.camera.to_world(@pointer else lens.camera.window 
 // The page calls this on each frame.
 pub fn advance(seconds: F64) {
   stage.fly_decoy(if @tool == :decoy { pointed_at() } else { none }, seconds)
-  if not is_marsh_waiting() { stage.advance(seconds) }
+  stage.advance(seconds, is_marsh_waiting())
 }
 
 // A painter is only waited for while there are full clutches to copy.
