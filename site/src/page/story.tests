@@ -19,3 +19,12 @@ test "a forgery on the shore is shown with the signature that lies beside it" {
 }
 
 expect background(Marsh(1).warblers[1], 2) == "Tansy, a stranger to the marsh, in her second year"
+
+test "the cuckoos of the first four years don't share a name" {
+  var marsh = Marsh.under_way(each(1..6))
+  marsh.run_for(30)
+  eggs = marsh.commons.ledger.eggs
+  forgeries = List.filled_by(eggs.size, id => id).filter(id => eggs[id].mother is :cuckoo(_))
+  expect Set.of(forgeries.map(id => Story.of(marsh, id).mother)).size
+    == Set.of(forgeries.map(id => eggs[id].mother)).size
+}
