@@ -5,3 +5,6 @@ test "no two birds ever have the same name" {
     List.filled_by(count, id => warbler(id)) + List.filled_by(count, id => cuckoo(id))
   ).size == count * 2
 }
+
+expect [cuckoo(0), cuckoo(22), cuckoo(23), cuckoo(23 * 48)]
+  == ["Circe", "Nyx", "Circe II", "Circe XLIX"]
