@@ -1,4 +1,5 @@
 // The marsh that the page is showing, and how fast it runs.
+import router
 import shading { Vec2 }
 import ../marsh/marsh { Marsh }
 import ../rules/ledger { NestId, Seat }
@@ -14,10 +15,7 @@ pub var marsh = Marsh.under_way(choose_seed())
 pub var pace = Pace.normal
 
 // Each visit gets a new marsh, unless the address asks for one, as in /?seed=7.
-fn choose_seed() -> Int {
-  (_, asked) = Window.address().cut_text("?seed=")
-  asked?.to_int() else Random.below(1_000_000)
-}
+fn choose_seed() -> Int { router.query("seed")?.to_int() else Random.below(1_000_000) }
 
 pub fn advance(seconds: F64, is_waiting: Bool) {
   if is_waiting or @pace == :paused {
