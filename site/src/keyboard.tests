@@ -1,8 +1,10 @@
 import shading { Vec2, vec2 }
 import test_tabs { css, wait }
 import ./marsh/land
+import ./rules/marks { Brush }
 import ./visit { Visit }
 import ./page/names
+import ./page/tools { Tool }
 
 with test_tabs
 
@@ -52,4 +54,52 @@ test "with only a keyboard, an egg can be painted" {
   tab.press_in("Close", "tab")
   tab.press("enter")
   expect tab.is_enabled("Wipe clean")
+}
+
+// All that the page says after a tool has been used on a few eggs, and each has been looked at.
+fn after_using(tool: Tool, by_keys: Bool) -> List<Text> {
+  // They're in the nests and on the shore, and none is under a panel.
+  places = [vec2(22, 22), vec2(28, 38), vec2(40, 80), vec2(46, 20)]
+  var visit = Visit.undrawn(), at = land.size / 2, screens = List<Text>()
+  for chosen in [tool, Tool.look] {
+    visit.tab.press("{Int(chosen) + 1}")
+    for place in places {
+      if by_keys {
+        at = steer(visit, at, place)
+        visit.tab.press("enter")
+      } else {
+        visit.tap(place)
+      }
+
+      wait(1s)
+      screens.push(visit.tab.screen())
+    }
+  }
+
+  visit.tab.close()
+  screens
+}
+
+test "every tool does the same for the keyboard as for the mouse" {
+  set_time_limit(8m)
+  tool = each(Tool.all)
+  by_mouse = after_using(tool, false)
+  expect after_using(tool, true) == by_mouse and Set.of(by_mouse).size >= 4
+}
+
+test "every brush paints by the keyboard, but only while Shift is held" {
+  set_time_limit(8m)
+  tab = Visit.undrawn().tab
+  tab.press("4")
+  for brush in Brush.all {
+    tab.press_in(brush.label, "enter")
+    tab.press_in(css(".portrait"), "up")
+    expect tab.is_disabled("Wipe clean")
+    tab.press("shift+down")
+    expect tab.is_enabled("Wipe clean")
+    tab.press_in("Undo", "enter")
+  }
+
+  tab.press_in("Color", "right")
+  expect tab.value("Color") == "38" and tab.is_focused("Color")
 }
