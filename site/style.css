@@ -15,10 +15,23 @@ html, body { margin: 0; height: 100%; overflow: hidden; background: #0d3338; }
 main { position: fixed; inset: 0; color: var(--cream); }
 
 .marsh { position: absolute; inset: 0; width: 100%; height: 100%; touch-action: none; }
+.marsh:focus-visible { outline-offset: -2px; }
 .look-tool, .paint-tool { cursor: pointer; }
 .decoy-tool { cursor: crosshair; }
 .swap-tool { cursor: grab; }
 .no-gpu { position: absolute; inset: 45% 1rem auto; text-align: center; }
+
+.crosshair {
+  position: absolute;
+  width: 1rem;
+  height: 1rem;
+  translate: -50% -50%;
+  border: 2px solid white;
+  border-radius: 50%;
+  box-shadow: 0 0 0 2px #0a1b1d, inset 0 0 0 2px #0a1b1d;
+  pointer-events: none;
+  z-index: 3;
+}
 
 .hint {
   position: absolute;

@@ -10,11 +10,12 @@ import ./page/card { Card }
 import ./page/easel { Easel }
 import ./page/guide { Guide }
 import ./page/header { Header }
+import ./page/keys
 import ./page/labels { Labels }
 import ./page/lens { ZoomButtons }
 import ./page/panel
 import ./page/stage
-import ./page/tools
+import ./page/tools { Crosshair }
 
 var screen: HTMLCanvasElement? = none
 var has_gpu: Bool? = none
@@ -61,10 +62,13 @@ fn draw_portrait(edit scene: Scene) {
 view Page() {
   <main class="dark" on.keydown={guide.press_key(event)}>
     <canvas
+      id="marsh"
       class="marsh {tools.tool.name}-tool"
-      role="img"
+      role="application"
+      tabindex="0"
       aria-label="A marsh, seen from above. Warblers tend nests of patterned eggs, cuckoos search among them, and earlier years' eggs lie in rows on the shore."
       on.mount={@screen = element}
+      on.keydown={if keys.is_tap(event) { tools.tap() }}
       on.pointerdown={tools.press(event)}
       on.pointermove={tools.move(event)}
       on.pointerup={tools.lift(event)}
@@ -75,6 +79,7 @@ view Page() {
       <p class="no-gpu">"This page needs a browser that has WebGPU."</p>
     } else {
       <Labels/>
+      <Crosshair/>
       <Header/>
       if tools.tool == :paint {
         <Easel on.close={tools.take_up(:look)} on.slip={tools.watch(value)}/>

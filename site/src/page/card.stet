@@ -20,7 +20,7 @@ pub view Card() {
   story = @shown else return
 
   <Panel title="Whose egg is this?" nest={@nest} on.close={close()}>
-    <Portrait model_label={story.model?.label} aria-label="The egg, close up"/>
+    <Portrait model_label={story.model?.label} role="img" aria-label="The egg, close up"/>
     <div>
       <p class="mother">{story.mother}</p>
       <p class="fate">{story.fate}</p>

@@ -6,11 +6,15 @@ import ../draw/portrait
 import ../marsh/painting { Painting, Touch }
 import ../rules/ledger { NestId }
 import ../rules/marks { Brush }
+import ./keys
 import ./names
 import ./panel { Panel, Portrait }
 import ./stage
 import ./story
 import ./verdict { Verdict }
+
+// How far an arrow moves the brush.
+const key_step: F32 = 0.125
 
 // The painting outlasts the panel, so that it can be tried on another host.
 var work = Painting {}
@@ -30,11 +34,11 @@ fn on_shell(event: PointerEvent) -> Vec2 {
   (at - portrait.subject.at) / portrait.subject.size
 }
 
-// The brush while it's down. `pointer` is the finger or mouse that holds it, and `has_marked` says
-// whether it has left anything to undo.
-data Stroke { pointer: Int, touch: Touch, has_marked: Bool = false }
+// The brush while it's down. `pointer` is the finger or mouse that holds it, or none for a key, and
+// `has_marked` says whether it has left anything to undo.
+data Stroke { pointer: Int?, touch: Touch, has_marked: Bool = false }
 
-fn begin(pointer: Int, at: Vec2) -> Stroke {
+fn begin(pointer: Int?, at: Vec2) -> Stroke {
   var stroke = Stroke { pointer, touch: Touch { brush: @brush, at } }
   earlier = @work.marks.size
   @work.touch(stroke.touch)
@@ -105,14 +109,35 @@ pub view Easel(on.close, on.slip: Size) {
 // The stroke belongs to this view, so that it ends if the easel closes.
 view Shell() {
   var stroke: Stroke? = none
+  var nib = Vec2.zero()
 
   fn lift(event: PointerEvent) {
     if @stroke?.pointer == event.id { @stroke = none }
   }
 
+  fn press_key(event: KeyEvent) {
+    from = @nib
+    if keys.is_tap(event) {
+      _ = begin(none, from)
+    } else {
+      way = keys.arrow(event) else return
+      @nib = (from + way * key_step).max(vec2(-0.75, -1)).min(vec2(0.75, 1))
+      if event.shift {
+        var step = begin(none, from)
+        extend(edit step, @nib)
+      }
+    }
+
+    event.prevent_default()
+  }
+
   <Portrait
     model_label={@model?.label}
-    aria-label="Your egg. Drag across it to paint."
+    nib={(portrait.subject.at + @nib * portrait.subject.size) / portrait.size}
+    role="application"
+    tabindex="0"
+    aria-label="Your egg. Drag across it to paint, or hold Shift and use the arrows."
+    on.keydown={press_key(event)}
     on.pointerdown={
       if @stroke is none and event.button == 0 { @stroke = begin(event.id, on_shell(event)) }
     }

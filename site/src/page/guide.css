@@ -7,6 +7,8 @@ h2 { margin: 0; font-family: var(--font-heading); }
 
 .guide :global(.shortcuts) { display: grid; grid-template-columns: 1fr 1fr; gap: 0 2rem; margin: 0; }
 
+.arrows { margin: 0; }
+
 @media (hover: none), (max-width: 44rem) {
-  .guide :global(.shortcuts) { display: none; }
+  .guide :global(.shortcuts), .arrows { display: none; }
 }

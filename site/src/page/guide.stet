@@ -3,6 +3,7 @@ import extra/gestures
 import widgets/dialog { Dialog }
 import widgets/shortcuts { Command }
 import ./card
+import ./keys
 import ./lens
 import ./stage { Pace }
 import ./tools { Tool }
@@ -34,10 +35,19 @@ pub fn press_key(event: KeyEvent) {
       tools.take_up(:look)
       card.close()
     }
-    none => {
-      window = lens.camera.window.to_f64()
-      if gestures.key(event, window.x, window.y) is some(motion) { lens.follow(motion) }
-    }
+    none => get_about(event)
+  }
+}
+
+// These keys work wherever the focus is. An arrow brings it to the marsh, so that Enter taps there.
+fn get_about(event: KeyEvent) {
+  window = lens.camera.window.to_f64()
+  if keys.arrow(event) is some(way) {
+    tools.steer(if event.shift { way * 5 } else { way })
+    Window.focus("marsh")
+  } else if gestures.key(KeyEvent { ..event, target_is_self: true }, window.x, window.y)
+      is some(motion) {
+    lens.follow(motion)
   }
 }
 
@@ -75,6 +85,10 @@ pub view Guide() {
         </dd>
       </dl>
       <shortcuts.Sheet commands={commands}/>
+      <p class="arrows">
+        "The arrows move a crosshair, further with Shift, and Enter taps there. + and − zoom. To "
+        "paint, Tab to your egg. There Enter dabs, and Shift with an arrow draws."
+      </p>
       <button class="primary" on.click={@is_open = false}>"Back to the marsh"</button>
     </div>
   </Dialog>

@@ -15,6 +15,12 @@ pub fn follow(motion: Motion) {
   @camera.follow(to - vec2(F32(motion.dx), F32(motion.dy)), to, F32(motion.scale))
 }
 
+// Moves as little as it can to keep a place clear of the window's edges.
+pub fn bring_into_view(at: Vec2) {
+  (pixel, margin) = (@camera.to_window(at), @camera.window * 0.12)
+  @camera.follow(pixel, pixel.max(margin).min(@camera.window - margin), 1)
+}
+
 // A factor of 0 goes back to the first screen.
 fn zoom_by(factor: F64) {
   middle = @camera.window / 2

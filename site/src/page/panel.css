@@ -23,6 +23,7 @@ h2 { margin: 0; font: 600 1.2rem var(--font-heading); color: var(--cream); }
 
 figure { position: relative; margin: 0; }
 .portrait { display: block; width: 100%; height: auto; aspect-ratio: 4 / 3; border-radius: 0.5rem; touch-action: none; }
+.portrait:not(:focus-visible) + .crosshair { display: none; }
 
 figcaption {
   position: absolute;

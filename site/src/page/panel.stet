@@ -1,17 +1,21 @@
 // A panel beside the marsh, with a portrait of an egg in it.
 import browser
 import icons { Icon }
+import shading { Vec2 }
 import ../marsh/land
 import ../rules/ledger { NestId }
+import ./keys
 
 // The canvas of the panel that's open, for the frame loop to draw on.
 pub var portrait: HTMLCanvasElement? = none
 
-// It opens on the side that's away from the nest in question.
+// It opens on the side that's away from the nest in question. It keeps the arrows for its own
+// controls.
 pub view Panel(title: Str, nest: NestId?, on.close, children: view()) {
   <aside
     aria-label={title}
     class.left={nest is some(shown) and land.column(shown) > land.size.x / 2}
+    on.keydown={if keys.arrow(event) is not none { event.stop_propagation() }}
   >
     <header>
       <h2>{title}</h2>
@@ -23,9 +27,13 @@ pub view Panel(title: Str, nest: NestId?, on.close, children: view()) {
   </aside>
 }
 
-pub view Portrait(model_label: Str?, ...canvas) {
+// `nib` is where the keys would paint, as a share of the canvas's width and height.
+pub view Portrait(model_label: Str?, nib: Vec2? = none, ...canvas) {
   <figure>
-    <canvas class="portrait" role="img" on.mount={@portrait = element} ...></canvas>
+    <canvas class="portrait" on.mount={@portrait = element} ...></canvas>
+    if nib is some(at) {
+      <div class="crosshair" style.left="{F64(at.x) * 100}%" style.top="{F64(at.y) * 100}%"></div>
+    }
     if model_label is some(label) { <figcaption>{label}</figcaption> }
   </figure>
 }

@@ -25,6 +25,12 @@ var pointers = gestures.Pointers.new()
 // Where the pointer was last seen, in the window's pixels.
 var pointer: Vec2? = none
 
+// Whether the keys were the last to move it, in which case it shows as a crosshair.
+var is_steered = false
+
+// How far an arrow moves it before any zoom, which is too little to step over an egg.
+const key_step: F32 = 2
+
 // A press that finds the hand empty may pick an egg up. If that turns out to be a tap, the egg
 // stays in hand for a later one to put down. A second finger makes either into a pinch.
 type Press = picks_up | puts_down | pinches
@@ -56,7 +62,7 @@ pub fn watch(egg: Size) {
 
 fn track(event: PointerEvent) -> Vec2 {
   pixel = vec2(F32(event.x), F32(event.y))
-  @pointer = pixel
+  (@pointer, @is_steered) = (pixel, false)
   lens.camera.to_world(pixel)
 }
 
@@ -87,8 +93,7 @@ pub fn move(event: PointerEvent) {
 
 pub fn lift(event: PointerEvent) {
   (at, is_tap) = (track(event), @pointers.lift(event))
-  if is_tap and @tool == :look { card.choose_at(at) }
-  if is_tap and @tool == :paint and land.nest_under(at) is some(nest) { easel.aim_at(nest) }
+  if is_tap { choose_at(at) }
   match @current.take() {
     some(:picks_up) if not is_tap => hand.put_down(at)
     some(:puts_down) => hand.put_down(at)
@@ -101,7 +106,34 @@ pub fn cancel(event: PointerEvent) {
   hand.let_go()
 }
 
-fn pointed_at() -> Vec2 { lens.camera.to_world(@pointer else lens.camera.window / 2) }
+fn choose_at(at: Vec2) {
+  if @tool == :look { card.choose_at(at) }
+  if @tool == :paint and land.nest_under(at) is some(nest) { easel.aim_at(nest) }
+}
+
+// Moves the pointer by the keys, and the view with it if it nears the edge.
+pub fn steer(steps: Vec2) {
+  at = pointed_at() + steps * (key_step / lens.camera.zoom)
+  lens.bring_into_view(at)
+  @pointer = lens.camera.to_window(at).max(Vec2.zero()).min(lens.camera.window)
+  @is_steered = true
+}
+
+// Does by a key what a tap would.
+pub fn tap() {
+  at = pointed_at()
+  @is_steered = true
+  choose_at(at)
+  if hand.seat is not none {
+    hand.put_down(at)
+  } else if @tool == :swap {
+    hand.pick_up(at)
+  }
+}
+
+fn pointed_pixel() -> Vec2 { @pointer else lens.camera.window / 2 }
+
+fn pointed_at() -> Vec2 { lens.camera.to_world(pointed_pixel()) }
 
 // The page calls this on each frame.
 pub fn advance(seconds: F64) {
@@ -123,4 +155,11 @@ pub fn overlay() -> Overlay {
   }
 
   Overlay { highlights, held: hand.held(pointed_at()) }
+}
+
+pub view Crosshair() {
+  if not @is_steered { return }
+  pixel = pointed_pixel().to_f64()
+
+  <div class="crosshair" style.left="{pixel.x}px" style.top="{pixel.y}px"></div>
 }
