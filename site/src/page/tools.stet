@@ -124,11 +124,7 @@ pub fn tap() {
   at = pointed_at()
   @is_steered = true
   choose_at(at)
-  if hand.seat is not none {
-    hand.put_down(at)
-  } else if @tool == :swap {
-    hand.pick_up(at)
-  }
+  if hand.seat is not none { hand.put_down(at) } else if @tool == :swap { hand.pick_up(at) }
 }
 
 fn pointed_pixel() -> Vec2 { @pointer else lens.camera.window / 2 }
@@ -159,6 +155,7 @@ pub fn overlay() -> Overlay {
 
 pub view Crosshair() {
   if not @is_steered { return }
+
   pixel = pointed_pixel().to_f64()
 
   <div class="crosshair" style.left="{pixel.x}px" style.top="{pixel.y}px"></div>
