@@ -36,6 +36,11 @@ pub type Marsh {
   claim every method {
     ledger.keeps_history(old @commons.ledger.eggs, @commons.ledger.eggs)
   }
+  // Every year that's over has its row on the shore, and no row is ever changed.
+  claim @shore.size == @commons.ledger.year - 1 and every k, row in @shore { row.year == k + 1 }
+  claim every method {
+    every k, row in old @shore { k < @shore.size and identical(@shore[k], row) }
+  }
 
 pub fn Marsh.new(seed: Int) -> Marsh {
   var commons = Commons(seed), warblers = List<Warbler>()
@@ -62,7 +67,10 @@ pub fn Marsh.run_for(edit self, seconds: F64) {
 
 // No time passes for the birds, but an egg that has just been put down still reaches its seat.
 pub fn Marsh.stand_still(edit self, seconds: F64) {
-  claim identical(self, Marsh { ..old self, commons: Commons { ..old @commons, news: @commons.news } })
+  claim identical(self, Marsh {
+    ..old self,
+    commons: Commons { ..old @commons, news: @commons.news },
+  })
 
   for edit item in @commons.news {
     if item.event is :laid(_) | :moved(_, _) { item.time -= seconds }
@@ -152,7 +160,11 @@ pub fn Marsh.fly_decoy(edit self, goal: Vec2?, seconds: F32) {
 }
 
 // The viewer can only meddle with the eggs until they start to hatch.
-pub fn Marsh.are_nests_open(self) -> Bool { @commons.season() is :laying | :prowling | :sitting }
+pub fn Marsh.are_nests_open(self) -> Bool {
+  claim result == not @commons.ledger.is_hatching
+
+  @commons.season() is :laying | :prowling | :sitting
+}
 
 // Moves the egg in one seat to another, and any egg that's there takes its place. The first is let
 // go at `dropped_at`.
@@ -160,6 +172,10 @@ pub fn Marsh.swap(edit self, from: Seat, to: Seat, dropped_at: Vec2) {
   claim if (old self).are_nests_open() {
     @commons.ledger.seats[to] == (old @commons.ledger.seats)[from]
       and @commons.ledger.seats[from] == (old @commons.ledger.seats)[to]
+  }
+
+  claim every other, held in old @commons.ledger.seats {
+    other == from or other == to or @commons.ledger.seats[other] == held
   }
 
   claim every id, egg in old @commons.ledger.eggs { @commons.ledger.eggs[id].fate == egg.fate }
@@ -178,6 +194,13 @@ pub fn Marsh.slip_in(edit self, nest: NestId, pattern: Pattern) -> Size? {
   claim if result is some(id) {
     egg = @commons.ledger.eggs[id]
     egg.mother == :viewer and egg.pattern == pattern and ledger.nest_of(egg.seat) == nest
+  }
+
+  // It's the only new egg, and the only seat that changes is the one that it goes in.
+  claim @commons.ledger.eggs.size
+    == old @commons.ledger.eggs.size + (if result is none { 0 } else { 1 })
+  claim every other, held in @commons.ledger.seats {
+    held == (old @commons.ledger.seats)[other] or (held is not none and held == result)
   }
 
   claim ledger.ends_only_as(:taken, old @commons.ledger.eggs, @commons.ledger.eggs)

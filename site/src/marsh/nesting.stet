@@ -33,6 +33,11 @@ pub fn tend(edit host: Warbler, edit commons: Commons, threats: [Vec2]) {
   // Only a cuckoo or the decoy can make her more suspicious, and no egg can.
   claim if threats.is_empty() { host.mind.suspicion <= old host.mind.suspicion }
 
+  // Any that she notices does, whatever she's busy with.
+  claim if any threat in threats { (old host).notices(threat, commons.now()) } {
+    host.mind.suspicion > old host.mind.suspicion or host.mind.suspicion == 100
+  }
+
   if host.keep_watch(commons.ticks, commons.now(), threats) { commons.report(host.nest, :alarmed) }
   if host.is_busy(commons.now()) { return }
   match host.step(commons.glimpse(host.nest), edit commons.rng) {

@@ -96,21 +96,26 @@ pub fn perch(nest: NestId) -> Posture {
 // The reeds have been stirred, which makes her look. It tells her nothing about any egg.
 pub fn Warbler.disturb(edit self) { @has_doubts = true }
 
-// `threats` are the places of everything that's shaped like a cuckoo. She only worries about one
-// that she can see, and that's near her own nest. Returns whether she has taken fright.
+// She only notices a cuckoo that she can see, and that's near her own nest. For a moment after one
+// fright, she notices no other.
+pub fn Warbler.notices(self, threat: Vec2, now: F64) -> Bool {
+  now >= @frightened_until
+    and (threat - land.nest_at(@nest)).length() < alarm_radius
+    and (threat - @flight.posture(now).at).length() < sight
+}
+
+// `threats` are the places of everything that's shaped like a cuckoo. Returns whether she has taken
+// fright.
 pub fn Warbler.keep_watch(edit self, ticks: Int, now: F64, threats: [Vec2]) -> Bool {
-  claim if threats.is_empty() { not result }
+  claim result == any threat in threats { (old self).notices(threat, now) }
   claim if result {
     @mind.suspicion > old @mind.suspicion or @mind.suspicion == 100
   }
 
   claim if not result { @mind.suspicion <= old @mind.suspicion }
 
+  sees_one = threats.any(threat => @notices(threat, now))
   if ticks % ticks_to_calm == 0 { @mind.calm_down() }
-  if now < @frightened_until { return false }
-
-  (eyes, home) = (@flight.posture(now).at, land.nest_at(@nest))
-  sees_one = threats.any(at => (at - home).length() < alarm_radius and (at - eyes).length() < sight)
   if sees_one {
     @mind.see_cuckoo()
     (@has_doubts, @frightened_until) = (true, now + seconds_between_frights)
