@@ -141,3 +141,21 @@ test "every egg is laid by its mother, and every fate has its proper cause" (see
 
   expect has_every_fate(marsh)
 }
+
+test "however the viewer meddles, every forgery and signature can be found on the shore" (
+  seed: Seed,
+) {
+  set_time_limit(2m)
+  var marsh = marsh_after(0, seed), rng = random.new(seed)
+  while marsh.shore.size < 2 { make(next_move(marsh, edit rng), edit marsh) }
+  marsh.run_for(3)
+
+  var signed = Set<(Int, Mother)>()
+  for id, egg in marsh.commons.ledger.eggs {
+    if egg.year > 2 { continue }
+    is_kept = egg.mother is not :warbler(_) or not signed.has((egg.year, egg.mother))
+    signed.add((egg.year, egg.mother))
+    found = marsh.place_of(id).map(at => marsh.egg_under(at) == id)
+    expect found == (if is_kept { some(true) } else { none })
+  }
+}
