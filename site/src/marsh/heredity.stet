@@ -8,7 +8,7 @@ import ../rules/pattern { Pattern }
 pub fn stranger(residents: [Look], edit rng: Rng) -> Look {
   hopefuls = List.filled_by(3, _ => any_genes(edit rng))
   hopefuls.max_by(genes => residents.map(other => other.difference(genes)).min() else 0)
-    else hopefuls[0]
+    else panic("there are three")
 }
 
 // A kind of mark is left out now and then, so that some clutches are nearly plain, and some are all
@@ -42,12 +42,14 @@ fn daughters(shell: Look, edit rng: Rng) -> List<Look> {
 
 // If her mother's nest had a forgery in it, the daughter whose eggs are least like that does best.
 pub fn host_daughter(shell: Look, forgery: Look?, edit rng: Rng) -> Look {
-  daughters(shell, edit rng).max_by(genes => forgery?.difference(genes) else 0) else shell
+  daughters(shell, edit rng).max_by(genes => forgery?.difference(genes) else 0)
+    else panic("she has daughters")
 }
 
 // The daughter whose eggs are most like her foster mother's does best.
 pub fn cuckoo_daughter(shell: Look, foster: Look, edit rng: Rng) -> Look {
-  daughters(shell, edit rng).min_by(genes => foster.difference(genes)) else shell
+  daughters(shell, edit rng).min_by(genes => foster.difference(genes))
+    else panic("she has daughters")
 }
 
 fn vary(genes: Look, reach: Int, edit rng: Rng) -> Look {

@@ -72,6 +72,6 @@ pub fn background(host: Warbler, year: Int) -> Text {
     some(:viewer) => "hatched from your painted egg"
   }
 
-  ordinal = ["first", "second", "third"].get(year - host.first_year) else "last"
+  ordinal = ["first", "second", "third"][year - host.first_year]
   "{names.warbler(host.id)}, {birth}, in her {ordinal} year"
 }
