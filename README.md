@@ -7,11 +7,18 @@ A marsh of eighteen nests, drawn in the browser by WebGPU. Each warbler learns t
 - **Swap.** Drag an egg onto one in another nest, and see whether either host notices.
 - **Paint.** Speckle, blotch and scrawl an egg by hand, and slip it into a nest. If it hatches, its chick takes over that nest and lays eggs like yours.
 
-Drag and zoom to get closer, or to walk down the shore. Each visit gets a new marsh, and `/?seed=7` always gets the same one. Nothing is saved.
+Drag and zoom to get closer, or to walk down the shore. Every tool works by the keyboard too, where the arrows move a crosshair and Enter taps. Each visit gets a new marsh, and `/?seed=7` always gets the same one. Nothing is saved.
 
     stet run     # serves it at http://127.0.0.1:8080
     stet prove   # proves the claims
     stet test    # runs the tests, which takes a few minutes, since many draw the page in software
+
+## Questions for the owner
+
+- **Should a visit be saved?** A reload loses the marsh, its shore and the painting on the easel. The painting would be simple to keep. The marsh would need a saved format, and a button to start a new one.
+- **Should forgeries get better over the years?** They don't. About half the time, a young cuckoo comes back to find her foster mother gone, and often a stranger with other eggs in her place. An arms race would need hosts' lines that outlast a cuckoo's chick.
+- **Should a cuckoo lay more?** She's allowed three eggs a year, and usually has time for two.
+- **Should a decoy cost a host eggs during the hatching?** It doesn't, since her last look is final. A later look could only fall on the eggs that are slower to hatch than a cuckoo's.
 
 ## The rules, and what's proved
 
@@ -22,17 +29,20 @@ Every egg is in a ledger, which the birds and the viewer can only change through
 - Only a judgment can throw an egg out. A host judges each egg of her own nest as she finishes inspecting it, and throws it out exactly when its look is further from her memory than her suspicion allows.
 - She's shown nothing of an egg but its look. In two marshes whose nests look alike, her turn leaves her with the same mind, errand and timing, and leaves the nests alike, whoever laid the eggs.
 - As hatching starts, every egg gets a last look from its own nest's host, all on the same tick. No egg is laid, moved or thrown out after that, so a cuckoo's gains and loses nothing by hatching first.
+- On her turn, any cuckoo or decoy that she notices makes her more suspicious, unless she's as suspicious as she can be. Which ones she notices is only tested.
 - With no cuckoo or decoy about, her suspicion never rises as she tends her nest. A swap or a painting leaves her mind as it was.
 
 **Every egg has one mother and one recorded fate.**
 
 - An egg either lies in exactly one place in one nest, or has a fate. Every egg has one by the time the young fly.
 - Whatever the birds or the viewer do to a marsh, no egg is lost, its mother never changes, and a fate is final.
-- A new egg is entered under the warbler or cuckoo whose turn it is, and a painted one under the viewer.
+- A new egg is entered under the warbler or cuckoo whose turn it is, and a painted one under the viewer. A painting adds just one egg, and changes just one seat.
 - Each fate has its cause. An egg is only eaten as a cuckoo's takes its place in a full nest, and only taken as a painted one does. It's only pushed out of a nest where a cuckoo has hatched that year. It only hatches after the last look, in a nest with no cuckoo's chick, and a cuckoo's egg goes first.
 - A host can only end an egg by throwing it out, a cuckoo by eating it, and a painter by taking it. A swap ends none.
 
-**An egg's pattern stays fixed when it's moved.** Nothing that's done to a marsh changes an egg's pattern, and a swap exchanges the two places whenever the nests are open.
+**An egg's pattern stays fixed when it's moved.** Nothing that's done to a marsh changes an egg's pattern, and until the hatching starts, a swap exchanges the two places and moves no other egg.
+
+**The shore preserves every year.** Each year that's over has its row, and no row is ever changed. What goes into a row is only tested.
 
 These are proved of a host's mind:
 
@@ -47,22 +57,25 @@ The proofs stop at the marsh. They say nothing of what's drawn, or of whether th
 
 - That a whole year is as blind to mothers as one host's turn is. The code that hands out the turns, says where the cuckoos are and has a host look again after the viewer's move could read a mother. So a test gives every egg another mother after every tick, while a viewer meddles, and expects each host to do just the same.
 - That the bird who lays or eats an egg has come to that nest, and that each hatched egg leaves its chick. A test with the same viewer matches every new egg and every fate with its cause.
-- That the measure of an egg's marks is a fair one, that the features are weighed rightly, and that the clutch which a host learns is her first full nest.
-- What the birds do: who sees a cuckoo, how soon a host inspects her eggs, where a cuckoo lays, and who inherits a nest. In five runs of twenty years, between an eighth and a half of the forgeries hatch, and the marsh stays colorful. The figures below on daughters and forgeries are tested too.
-- That the shore has each year's signatures and forgeries.
+- That the paint which a host counts can be seen. On a laid egg or a scribbled one, a brush's marks may overlap, but on average they lie no more than three deep.
+- That the features are weighed rightly, and that the clutch which a host learns is her first full nest.
+- What the birds do: who notices a cuckoo, how soon a host inspects her eggs, where a cuckoo lays, and who inherits a nest. In five runs of twenty years, between an eighth and a half of the forgeries hatch, and the marsh stays colorful. The figures below on daughters and forgeries are tested too.
+- That the shore has each year's signatures and forgeries, however the viewer meddles.
+- The controls: that each tool does the same by keyboard as by mouse, that the easel holds just the strokes that were drawn, that moving the view never moves or drops an egg, and that no time passes while the marsh is paused.
 - The picture and the page's words. Tests open the page with a GPU, and look for eggs, marks, birds, chicks, ripples, the decoy and the shore. One zooms in on two swapped eggs and a held one, and looks for their speckles, blotches and scrawls. They use Chromium's software GPU, and it hasn't been run on a real one.
 
 ## Where the brief was silent
 
-- A first clutch is whatever fills the nest, so a young host can be taught a stranger's eggs.
+- A first clutch is whatever fills the nest, so a young host can be taught a stranger's eggs. If the viewer leaves her none at all, she learns nothing until the next year.
 - A host at home sees every cuckoo or decoy that stops near her nest. While she's away feeding, she may not.
 - A painted egg's mother is the viewer, and it hatches into a warbler.
+- A brush leaves no mark on top of one of its own.
+- No two birds have the same name, so one that comes round again gets a numeral.
 - A host's signature is the first egg that she lays in a year.
 - One year stands for many. Each daughter is the fittest of five variations on the egg that she hatched from. That brings a cuckoo's daughter about 7 points of oddness closer to her foster mother, and takes a host's daughter about 35 further from the forgery in her nest.
 - Forgeries don't get better over the years. In 15 marshes of 20 years, a cuckoo's egg has a mean oddness to its host of about 160 in every span of five years. Its oddness to a host picked at random is over 300.
 - The marsh waits while an egg is in the viewer's hand, and while there are full clutches for a painter to copy. Eggs can't be moved or added once hatching starts.
-- A host's last look is final, so a decoy that's flown during the hatching costs her no eggs that year.
-- A swap or a painting stirs the reeds, so the host looks over her whole clutch as soon as she can, as she does when she sees a cuckoo. It tells her nothing about any egg.
+- An egg that's swapped or slipped into a nest stirs the reeds, so its host looks over her whole clutch as soon as she can, as she does when she sees a cuckoo. It tells her nothing about any egg.
 
 ## The code
 
