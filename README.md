@@ -67,7 +67,7 @@ The proofs stop at the marsh. They say nothing of what's drawn, or of whether th
 ## Where the brief was silent
 
 - A first clutch is whatever fills the nest, so a young host can be taught a stranger's eggs. If the viewer leaves her none at all, she learns nothing until the next year.
-- A host at home sees every cuckoo or decoy that stops near her nest. While she's away feeding, she may not.
+- A host at home sees every cuckoo or decoy that stops near her nest, though she takes fright at most once in two and a half seconds. While she's away, she may miss one.
 - A painted egg's mother is the viewer, and it hatches into a warbler.
 - A brush leaves no mark on top of one of its own.
 - No two birds have the same name, so one that comes round again gets a numeral.
