@@ -1,3 +1,4 @@
+import random
 import test_tabs { BrowserTab, BoundingBox, becomes_true, css, open_blank_tab, wait }
 
 with test_tabs
@@ -68,4 +69,66 @@ test "on a phone, Show all is lit after a drag sideways" {
 
   tab.click("Show all")
   expect landmarks(tab) == first_screen and tab.is_disabled("Show all")
+}
+
+type Move = drag_across | drag_up | there_and_back | fingers | wheel | zoom_keys | arrows | nudge
+
+// `way` is 1 or -1.
+fn make(move: Move, way: F64, tab: BrowserTab) {
+  marsh = css(".marsh")
+  match move {
+    :drag_across => drag(tab, 60 * way, 0)
+    :drag_up => drag(tab, 0, 60 * way)
+    :there_and_back => for across in [31 * way, -31 * way] { drag(tab, across, 0) }
+    :fingers => {
+      tab.finger_down(marsh, 100, 400)
+      tab.finger_down(marsh, 250, 400, finger: 2)
+      tab.finger_move(marsh, 250 + 80 * way, 400, finger: 2)
+      tab.finger_up()
+      tab.finger_up(finger: 2)
+    }
+    :wheel => tab.scroll_by(marsh, 0, 100 * way)
+    :zoom_keys => tab.press(if way < 0 { "-" } else { "+" })
+    :arrows => for _ in 0..9 {
+      tab.press(if way < 0 { "shift+left" } else { "shift+right" })
+    }
+    :nudge => tab.press(if way < 0 { "up" } else { "down" })
+  }
+}
+
+fn is_same_view(a: [BoundingBox], b: [BoundingBox]) -> Bool {
+  a.size == b.size
+    and List
+      .filled_by(a.size, k => (a[k].x - b[k].x).abs() + (a[k].y - b[k].y).abs())
+      .all(pixels => pixels < 0.5)
+}
+
+test "in any window, however the view is moved, Show all is dimmed just on the first screen" {
+  set_time_limit(8m)
+  (width, height) = each((1280, 800), (1000, 780), (390, 800))
+  tab = open_at(width, height)
+  tab.click("Pause")
+  first_screen = landmarks(tab)
+  var rng = random.new(width)
+  for first in Move.all {
+    for move in [first] + List.filled_by(2, _ => Move.all[rng.below(Move.all.size)]) {
+      make(move, if rng.chance(0.5) { 1 } else { -1 }, tab)
+      is_first_screen = is_same_view(landmarks(tab), first_screen)
+      expect (move, tab.is_disabled("Show all")) == (move, is_first_screen)
+    }
+
+    if tab.is_enabled("Show all") { tab.click("Show all") }
+    expect is_same_view(landmarks(tab), first_screen) and tab.is_disabled("Show all")
+  }
+}
+
+test "Show all stays dimmed while the shore grows and the window changes shape" {
+  set_time_limit(8m)
+  tab = open_at(1000, 780)
+  hurry_to(tab, 5)
+  for (width, height) in [(1000, 780), (390, 800), (800, 390), (1000, 780)] {
+    tab.resize(width, height)
+    wait(500ms)
+    expect tab.is_visible("Show all") and tab.is_disabled("Show all")
+  }
 }
