@@ -7,7 +7,7 @@ A marsh of eighteen nests, drawn in the browser by WebGPU. Each warbler learns t
 - **Swap.** Drag an egg onto one in another nest, and see whether either host notices.
 - **Paint.** Speckle, blotch and scrawl an egg by hand, and slip it into a nest. If it hatches, its chick takes over that nest and lays eggs like yours.
 
-Drag and zoom to get closer, or to walk down the shore. Every tool works by the keyboard too, where the arrows move a crosshair and Enter taps. Each visit gets a new marsh, and `/?seed=7` always gets the same one. Nothing is saved.
+Drag and zoom to get closer, or to walk down the shore. Show all brings back the first screen, and is lit whenever the view is anywhere else. Every tool works by the keyboard too, where the arrows move a crosshair and Enter taps. Each visit gets a new marsh, and `/?seed=7` always gets the same one. Nothing is saved.
 
     stet run     # serves it at http://127.0.0.1:8080
     stet prove   # proves the claims
@@ -61,7 +61,7 @@ The proofs stop at the marsh. They say nothing of what's drawn, or of whether th
 - That the features are weighed rightly, and that the clutch which a host learns is her first full nest.
 - What the birds do: who notices a cuckoo, how soon a host inspects her eggs, where a cuckoo lays, and who inherits a nest. In five runs of twenty years, between an eighth and a half of the forgeries hatch, and the marsh stays colorful. The figures below on daughters and forgeries are tested too.
 - That the shore has each year's signatures and forgeries, however the viewer meddles.
-- The controls: that each tool does the same by keyboard as by mouse, that the easel holds just the strokes that were drawn, that moving the view never moves or drops an egg, and that no time passes while the marsh is paused.
+- The controls: that each tool does the same by keyboard as by mouse, that the easel holds just the strokes that were drawn, that moving the view never moves or drops an egg, that Show all is dimmed just on the first screen, and that no time passes while the marsh is paused.
 - The picture and the page's words. Tests open the page with a GPU, and look for eggs, marks, birds, chicks, ripples, the decoy and the shore. One zooms in on two swapped eggs and a held one, and looks for their speckles, blotches and scrawls. They use Chromium's software GPU, and it hasn't been run on a real one.
 
 ## Where the brief was silent
@@ -88,4 +88,4 @@ It's all in site/src.
 | draw | The shaders. There are no images, and reeds, straws and feathers are all one kind of stroke | scene.stet |
 | page | The tools, panels and labels | tools.stet |
 
-The page uses Stet's look, icons, dialog, tooltips, shortcuts, extra/gestures, extra/undo and extra/zoomable's buttons. It leaves out the rest of extra/zoomable, which scales a finished picture, where this one is drawn again at each zoom. It leaves out toasts because each notice belongs over a nest, and tabs because the tools change what the pointer does, and most have no panel.
+The page uses Stet's look, icons, dialog, tooltips, shortcuts, extra/gestures and extra/undo. It leaves out extra/zoomable, which scales a finished picture, where this one is drawn again at each zoom. Its buttons light Zoom out and Show all together, and here the view can move without zooming. It leaves out toasts because each notice belongs over a nest, and tabs because the tools change what the pointer does, and most have no panel.

@@ -54,5 +54,4 @@ dialog { width: 36rem; background: #0d2325; }
 /* On a phone, the tools are at the bottom, where a thumb can reach them. */
 @media (max-width: 44rem) {
   .hint { bottom: 3.9rem; max-width: calc(100% - 2.5rem); }
-  .zoomable-buttons { display: none; }
 }

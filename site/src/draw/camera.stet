@@ -19,7 +19,9 @@ pub type Camera {
 pub fn Camera.new() -> Camera { Camera {} }
 
 pub fn Camera.resize(edit self, window: Vec2, bottom: F32) {
+  stays_home = window != @window and @is_home()
   (@window, @bottom) = (window.max(vec2(1, 1)), max(bottom, land.size.y))
+  if stays_home { @go_home() }
   @stay_in_bounds()
 }
 
@@ -45,7 +47,20 @@ pub fn Camera.follow(edit self, from: Vec2, to: Vec2, factor: F32) {
   @stay_in_bounds()
 }
 
-pub fn Camera.go_home(edit self) { (@center, @zoom) = (land.size / 2, 1) }
+// The first screen depends on the window's shape, but not on how long the shore has grown.
+fn Camera.home(self) -> Camera {
+  var home = Camera { window: @window }
+  home.stay_in_bounds()
+  Camera { ..home, bottom: @bottom }
+}
+
+pub fn Camera.go_home(edit self) { self = @home() }
+
+// A view that's moved away and back again is left with some rounding, which is too small to see.
+pub fn Camera.is_home(self) -> Bool {
+  home = @home()
+  [Vec2.zero(), @window].all(corner => (home.to_window(@to_world(corner)) - corner).length() < 0.5)
+}
 
 fn Camera.stay_in_bounds(edit self) {
   half = @view().size / 2

@@ -1,7 +1,7 @@
 // The viewer's camera, and the gestures that move it.
+import icons { Drawing, Icon }
 import shading { Vec2, vec2 }
 import extra/gestures { Motion }
-import extra/zoomable/buttons { Buttons }
 import ../draw/camera { Camera, most_zoom }
 import ../marsh/shore
 import ./stage
@@ -21,16 +21,32 @@ pub fn bring_into_view(at: Vec2) {
   @camera.follow(pixel, pixel.max(margin).min(@camera.window - margin), 1)
 }
 
-// A factor of 0 goes back to the first screen.
-fn zoom_by(factor: F64) {
+fn zoom_by(factor: F32) {
   middle = @camera.window / 2
-  if factor == 0 { @camera.go_home() } else { @camera.follow(middle, middle, F32(factor)) }
+  @camera.follow(middle, middle, factor)
 }
 
 pub view ZoomButtons() {
-  <Buttons
-    can_zoom_in={@camera.zoom < most_zoom}
-    can_zoom_out={@camera.zoom > 1}
-    on.zoom={zoom_by(value)}
-  />
+  <div class="zoom-buttons">
+    <Button
+      label="Zoom in"
+      icon={icons.plus}
+      is_lit={@camera.zoom < most_zoom}
+      on.press={zoom_by(2)}
+    />
+    <Button label="Zoom out" icon={icons.minus} is_lit={@camera.zoom > 1} on.press={zoom_by(0.5)}/>
+    <Button
+      label="Show all"
+      icon={icons.maximize}
+      is_lit={not @camera.is_home()}
+      on.press={@camera.go_home()}
+    />
+  </div>
+}
+
+// It's only marked as disabled, so that it keeps the keyboard's focus when a press dims it.
+view Button(label: Str, icon: Drawing, is_lit: Bool, on.press) {
+  <button class="icon" aria-label={label} aria-disabled={not is_lit} on.click={on.press()}>
+    <Icon name={icon}/>
+  </button>
 }

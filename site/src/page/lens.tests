@@ -32,7 +32,8 @@ fn drag(tab: BrowserTab, across: F64, down: F64) {
 // The years' labels are pinned to the shore, so they tell where the view is.
 fn landmarks(tab: BrowserTab) -> List<BoundingBox> {
   wait(250ms)
-  tab.bounding_boxes(css(".row-year"))
+  labels = css(".row-year")
+  if tab.count(labels) == 0 { [] } else { tab.bounding_boxes(labels) }
 }
 
 test "Show all is lit far down the shore, and brings the first screen back" {
