@@ -7,18 +7,11 @@ A marsh of eighteen nests, drawn in the browser by WebGPU. Each warbler learns t
 - **Swap.** Drag an egg onto one in another nest, and see whether either host notices.
 - **Paint.** Speckle, blotch and scrawl an egg by hand, and slip it into a nest. If it hatches, its chick takes over that nest and lays eggs like yours.
 
-Drag and zoom to get closer, or to walk down the shore. Show all brings back the first screen, and is lit whenever the view is anywhere else. Every tool works by the keyboard too, where the arrows move a crosshair and Enter taps. Each visit gets a new marsh, and `/?seed=7` always gets the same one. Nothing is saved.
+Drag and zoom to get closer, or to walk down the shore. Show all brings back the first screen, and is lit whenever the view is anywhere else. Every tool works by the keyboard too, where the arrows move a crosshair and Enter taps. Each visit gets a new marsh, and `/?seed=7` always gets the same one. Nothing is saved, so a reload starts afresh.
 
     stet run     # serves it at http://127.0.0.1:8080
     stet prove   # proves the claims
     stet test    # runs the tests, which takes a few minutes, since many draw the page in software
-
-## Questions for the owner
-
-- **Should a visit be saved?** A reload loses the marsh, its shore and the painting on the easel. The painting would be simple to keep. The marsh would need a saved format, and a button to start a new one.
-- **Should forgeries get better over the years?** They don't. About half the time, a young cuckoo comes back to find her foster mother gone, and often a stranger with other eggs in her place. An arms race would need hosts' lines that outlast a cuckoo's chick.
-- **Should a cuckoo lay more?** She's allowed three eggs a year, and usually has time for two.
-- **Should a decoy cost a host eggs during the hatching?** It doesn't, since her last look is final. A later look could only fall on the eggs that are slower to hatch than a cuckoo's.
 
 ## The rules, and what's proved
 
@@ -66,6 +59,10 @@ The proofs stop at the marsh. They say nothing of what's drawn, or of whether th
 
 ## Where the brief was silent
 
+- A nest stays in the family. A host's heir is a warbler chick that hatched in her nest in her last year, or else in the latest of her years that had one. A stranger comes only if she raised none. The heir's mother is whoever laid that egg, and a painted chick takes over at once.
+- A cuckoo makes no hopeless bet. She never lays an egg that's more than 190, a calm host's limit, from the average of the clutch as she last saw it in that nest. She can't read a host's memory, and doesn't know of a swap that came after her look. With no nest good enough, she looks further, and may leave with eggs unlaid.
+- Three eggs a year is a cuckoo's ceiling, and she needn't reach it.
+- A host's last look is final, so a decoy costs no eggs during the hatching.
 - A first clutch is whatever fills the nest, so a young host can be taught a stranger's eggs. If the viewer leaves her none at all, she learns nothing until the next year.
 - A host at home sees every cuckoo or decoy that stops near her nest, though she takes fright at most once in two and a half seconds. While she's away, she may miss one.
 - A painted egg's mother is the viewer, and it hatches into a warbler.
