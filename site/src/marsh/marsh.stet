@@ -131,7 +131,7 @@ fn Marsh.start_year(edit self) {
   @departures.clear()
   residents = @warblers.map(host => host.genes)
   for edit host in @warblers {
-    if succession.next_host(host, residents, @chicks, edit @commons) is some(heir) {
+    if succession.next_host(host, residents, edit @commons) is some(heir) {
       @departures.push(host.last_flight(@commons.now()))
       host = heir
     } else {

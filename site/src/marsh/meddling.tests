@@ -159,3 +159,36 @@ test "however the viewer meddles, every forgery and signature can be found on th
     expect found == (if is_kept { some(true) } else { none })
   }
 }
+
+test "however the viewer meddles, a nest goes to a chick of its host's latest brood" (seed: Seed) {
+  set_time_limit(2m)
+  var marsh = marsh_after(0, seed), rng = random.new(seed)
+
+  // For each nest, the mothers of the last warbler chicks that its host was seen to raise.
+  var broods = List.filled(ledger.nest_count, List<Mother>()), late_heirs = 0
+  while marsh.shore.size < 6 or (marsh.shore.size < 20 and late_heirs == 0) {
+    while marsh.commons.season() != :fledging { make(next_move(marsh, edit rng), edit marsh) }
+    autumn = copy marsh
+    marsh.run_for(Season.fledging.ends - Season.hatching.ends)
+    for nest, host in autumn.warblers {
+      brood = autumn.chicks
+        .filter(chick => chick.nest() == nest and not chick.is_cuckoo)
+        .map(chick => autumn.commons.ledger.eggs[chick.egg].mother)
+      if not brood.is_empty() { broods[nest] = brood }
+
+      heir = marsh.warblers[nest]
+      expect (heir.id != host.id) == (brood.has(:viewer) or host.last_year == marsh.shore.size)
+      if heir.id == host.id { continue }
+      if heir.mother is some(mother) {
+        expect broods[nest].has(mother) and (mother == :viewer) == brood.has(:viewer)
+        if brood.is_empty() { late_heirs += 1 }
+      } else {
+        expect broods[nest].is_empty()
+      }
+
+      broods[nest].clear()
+    }
+  }
+
+  expect late_heirs > 0
+}

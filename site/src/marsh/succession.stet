@@ -1,5 +1,5 @@
 // Who comes back each spring.
-import ../rules/ledger { Egg, NestId }
+import ../rules/ledger { Egg, Fate, NestId }
 import ../rules/look { Look }
 import ./brood { Chick }
 import ./commons { Commons }
@@ -8,23 +8,21 @@ import ./heredity
 import ./warbler { Warbler }
 
 // The bird who takes over a nest, or none if its host has another year in her. An old host leaves
-// it to a chick that she raised, and if she raised none, her line ends and a stranger moves in. A
-// chick from a painted egg doesn't wait, and lays eggs just like the painting.
-pub fn next_host(
-  host: Warbler,
-  residents: [Look],
-  chicks: [Chick],
-  edit commons: Commons,
-) -> Warbler? {
-  raised = chicks
-    .filter(chick => chick.nest() == host.nest and not chick.is_cuckoo)
-    .map(chick => commons.ledger.eggs[chick.egg])
+// it to a chick of her latest brood, and if she never raised one, her line ends and a stranger
+// moves in. A chick from a painted egg doesn't wait, and lays eggs just like the painting.
+pub fn next_host(host: Warbler, residents: [Look], edit commons: Commons) -> Warbler? {
+  raised = commons.ledger.eggs_since(host.first_year).filter(
+    egg => egg.fate == Fate.hatched
+      and egg.mother is not :cuckoo(_)
+      and ledger.nest_of(egg.seat) == host.nest
+  )
   if raised.last_where(egg => egg.mother == :viewer) is some(painted) {
     return Warbler(host.nest, painted.pattern.look, painted.mother, edit commons)
   }
 
   if commons.ledger.year <= host.last_year { return none }
-  heir = commons.rng.choice(raised) else return Warbler(
+  latest_brood = raised.filter(egg => egg.year == raised.last()?.year)
+  heir = commons.rng.choice(latest_brood) else return Warbler(
     host.nest,
     heredity.stranger(residents, edit commons.rng),
     none,

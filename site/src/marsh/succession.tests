@@ -1,3 +1,5 @@
+import ../page/names
+import ../page/story
 import ../rules/ledger { Mother }
 import ../rules/pattern { Pattern }
 
@@ -29,7 +31,7 @@ fn Spring.after(hatched: (Mother, Look)?, is_host_old: Bool) -> Spring {
   Spring { commons, host, chicks }
 }
 
-fn Spring.heir(edit self) -> Warbler? { next_host(@host, [blue], @chicks, edit @commons) }
+fn Spring.heir(edit self) -> Warbler? { next_host(@host, [blue], edit @commons) }
 
 test "a young host keeps her nest" {
   var spring = Spring.after((:warbler(0), blue), false)
@@ -53,6 +55,67 @@ test "a painted egg's chick takes the nest at once, and lays eggs like the paint
   var spring = Spring.after((:viewer, red), false)
   heir = spring.heir() else panic("it hatched")
   expect heir.mother == Mother.viewer and heir.genes == spring.commons.ledger.eggs[0].pattern.look
+}
+
+// A host with blue eggs, who has come to nest 0 in year 5. Her forerunner raised a chick there
+// every year.
+fn Spring.of_year_five() -> Spring {
+  var spring = Spring.after((:warbler(0), red), false)
+  for _ in 2..5 { spring.raise([(:warbler(0), red)]) }
+  spring.host = Warbler(0, blue, none, edit spring.commons)
+  spring
+}
+
+// Takes a clutch through to the next spring. The nest next door always raises a chick.
+fn Spring.raise(edit self, clutch: [(Mother, Look)]) {
+  for seat, (mother, genes) in clutch { @commons.lay(seat, mother, Pattern.laid(genes, seat)) }
+  @commons.lay(4, :warbler(77), Pattern.laid(red, 1))
+  brood.start_hatching(edit @commons, List.filled(ledger.nest_count, @host.mind))
+  for seat in 0..8 {
+    brood.hatch_next(edit @chicks, edit @commons, ledger.nest_of(seat))
+  }
+
+  @commons.ledger.turn_year()
+}
+
+// A cuckoo's chick pushes out all of her eggs, in each year that she has left.
+fn Spring.heir_after_cuckoos(edit self) -> Warbler {
+  loop {
+    if @heir() is some(heir) { return heir }
+    @raise(List.filled(3, (Mother.warbler(@host.id), blue)) + [(:cuckoo(9), blue)])
+  }
+}
+
+test "a host who loses her last clutch to a cuckoo leaves her nest to a chick of the year before" {
+  var spring = Spring.of_year_five()
+  expect (spring.host.first_year, spring.host.last_year) == (5, 6)
+  spring.raise(List.filled(4, (Mother.warbler(spring.host.id), blue)))
+  heir = spring.heir_after_cuckoos()
+  expect heir.first_year == 7 and heir.genes.difference(blue) < 150
+  expect story.background(heir, 7)
+    == "{names.warbler(heir.id)}, daughter of {names.warbler(spring.host.id)}, in her first year"
+}
+
+test "a host who raises a cuckoo in every one of her years is followed by a stranger" {
+  var spring = Spring.of_year_five()
+  expect spring.heir_after_cuckoos().mother is none
+}
+
+test "if her only chick came from a neighbor's egg, her heir is the neighbor's daughter" {
+  var spring = Spring.of_year_five()
+  spring.commons.lay(8, :warbler(42), Pattern.laid(red, 1))
+  spring.commons.ledger.exchange(8, 0)
+  spring.raise([])
+  heir = spring.heir_after_cuckoos()
+  expect story.background(heir, 7).contains(", daughter of {names.warbler(42)},")
+  expect heir.genes.difference(red) < 150
+}
+
+test "a chick of her last year comes before any number of earlier ones" {
+  var spring = Spring.of_year_five()
+  spring.raise(List.filled(4, (Mother.warbler(41), blue)))
+  spring.raise([(:warbler(42), red)])
+  for _ in 0..20 { expect spring.heir()?.mother == Mother.warbler(42) }
 }
 
 test "a cuckoo's daughter takes after the egg that she came from" {

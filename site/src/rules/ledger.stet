@@ -47,6 +47,9 @@ pub type Ledger {
   // Every egg of an earlier year has a fate.
   claim every egg in @eggs { egg.year == @year or egg.fate is not none }
   claim every egg in @eggs { egg.year <= @year }
+  claim every later, egg in @eggs {
+    every earlier in 0..later { @eggs[earlier].year <= egg.year }
+  }
   // `cuckoo_chicks` only saves a search, and always agrees with the eggs.
   claim every nest, chick in @cuckoo_chicks {
     if chick is some(id) { id < @eggs.size and is_cuckoo_chick(@eggs[id], nest, @year) }
@@ -132,6 +135,11 @@ pub fn Ledger.new() -> Ledger {
 pub fn Ledger.egg_at(self, seat: Seat) -> read Egg? { @eggs[try @seats[seat]] }
 
 pub fn Ledger.look_at(self, seat: Seat) -> Look? { @egg_at(seat)?.pattern.look }
+
+// The eggs of this year and later ones. Only those are looked at, however old the marsh.
+pub fn Ledger.eggs_since(self, year: Int) -> [Egg] {
+  @eggs[@eggs.partition_point(egg => egg.year < year)..]
+}
 
 // If the seat has an egg already, a cuckoo eats it, and the viewer takes it.
 pub fn Ledger.lay(edit self, seat: Seat, mother: Mother, pattern: Pattern) {
