@@ -1,8 +1,10 @@
-// A cuckoo, who looks into a few nests, and then gambles an egg on the best of them.
+// A cuckoo, who looks into a few nests, and then gambles an egg on the best of them. If none is
+// good enough, she looks further.
 import math { tau }
 import shading { Vec2, direction, vec2 }
 import ../rules/ledger { NestId }
 import ../rules/look { Look }
+import ../rules/mind
 import ../rules/pattern { Pattern }
 import ./commons { Commons }
 import ./flight { Flight, Posture }
@@ -16,8 +18,9 @@ pub const eggs_per_year = 3
 
 pub type Errand = waiting | surveying(NestId) | sneaking(NestId) | laying(NestId) | gone
 
-// `risk` is how bad a bet the nest looked, and is none once she's used it or found it empty.
-data Visit { nest: NestId, risk: Int? }
+// What she saw in a nest: the average of its eggs, which is none if it was empty, and how hard its
+// host scolded her. She only uses a nest once.
+data Visit { nest: NestId, clutch: Look?, suspicion: Int, is_used: Bool = false }
 
 // `next_egg` is the one that she's about to lay. `birthplace` is the nest that raised her, if she
 // comes from this marsh.
@@ -67,7 +70,8 @@ pub fn Cuckoo.step(edit self, edit commons: Commons, hosts: [Warbler]) {
   match @errand {
     :waiting | :laying(_) => @move_on(edit commons)
     :surveying(nest) => {
-      @visits.push(Visit { nest, risk: @risk(commons.looks_in(nest), hosts[nest].mind.suspicion) })
+      clutch = look.average(commons.looks_in(nest))
+      @visits.push(Visit { nest, clutch, suspicion: hosts[nest].mind.suspicion })
       @looks_left -= 1
       @move_on(edit commons)
     }
@@ -76,13 +80,17 @@ pub fn Cuckoo.step(edit self, edit commons: Commons, hosts: [Warbler]) {
   }
 }
 
-// She wants a clutch that looks like her eggs, with a host who isn't already scolding.
-fn Cuckoo.risk(self, clutch: [Look], suspicion: Int) -> Int? {
-  @genes.difference(try look.average(clutch)) + suspicion
+// She wants a clutch that looks like her egg, with a host who isn't already scolding. It's no bet
+// at all if even a calm host would throw the egg out.
+fn Visit.risk(self, egg: Look) -> Int? {
+  difference = egg.difference(try @clutch)
+  if @is_used or difference > mind.calm_tolerance { return none }
+  difference + @suspicion
 }
 
 fn Cuckoo.best_bet(self) -> NestId? {
-  @visits.filter(visit => visit.risk is not none).min_by(visit => visit.risk else 0)?.nest
+  bets = @visits.filter_map(visit => visit.risk(@next_egg.look).map(risk => (visit.nest, risk)))
+  bets.min_by(bet => bet.1)?.0
 }
 
 fn Cuckoo.move_on(edit self, edit commons: Commons) {
@@ -143,7 +151,7 @@ fn Cuckoo.lay(edit self, edit commons: Commons, nest: NestId) {
   commons.lay(seat, :cuckoo(@id), @next_egg)
   @next_egg = heredity.egg(@genes, edit commons.rng)
   for edit visit in @visits {
-    if visit.nest == nest { visit.risk = none }
+    if visit.nest == nest { visit.is_used = true }
   }
 
   (@eggs_left, @looks_left) = (@eggs_left - 1, looks_per_gamble)

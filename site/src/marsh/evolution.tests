@@ -25,7 +25,7 @@ fn mean(samples: [Int]) -> Int {
   samples.sum() / samples.size
 }
 
-test "forgeries suit the nests that they're laid in, but get no closer over the years" {
+test "forgeries suit the nests that they're laid in, and few are hopeless" {
   set_time_limit(2m)
   var by_span = List.filled(year_count / 5, List<Int>()), to_any_host = List<Int>()
   at_each_spring((autumn, _) => {
@@ -38,7 +38,9 @@ test "forgeries suit the nests that they're laid in, but get no closer over the 
     }
   })
 
-  for span in by_span { expect 150 <= mean(span) <= 170 }
+  for span in by_span { expect 105 <= mean(span) <= 125 }
+  expect by_span.sum(span => span.count(oddness => oddness > 190)) * 10
+    <= by_span.sum(span => span.size)
   expect mean(to_any_host) > 300
 }
 

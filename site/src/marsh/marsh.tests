@@ -56,7 +56,7 @@ test "over twenty years, neither side wins, and the marsh stays colorful" {
   eggs = marsh.commons.ledger.eggs
   forgeries = eggs.filter(egg => egg.mother is :cuckoo(_))
   fooled = forgeries.count(egg => egg.fate == ledger.Fate.hatched)
-  expect forgeries.size >= 120 and forgeries.size / 8 < fooled < forgeries.size / 2
+  expect forgeries.size >= 100 and forgeries.size / 8 < fooled < forgeries.size / 2
   expect 2
     <= eggs.count(egg => egg.mother is :warbler(_) and egg.fate == ledger.Fate.thrown_out)
     < 40

@@ -1,6 +1,7 @@
 // The whole marsh, watched tick by tick, with a viewer who never leaves it alone.
 import random { Rng }
 import ../rules/ledger { Egg, Fate, Mother, NestId, Seat }
+import ../rules/look { Look }
 import ../rules/pattern { Pattern }
 import ./commons { tick_seconds }
 import ./cuckoo { Cuckoo }
@@ -191,4 +192,31 @@ test "however the viewer meddles, a nest goes to a chick of its host's latest br
   }
 
   expect late_heirs > 0
+}
+
+test "however the viewer meddles, no cuckoo lays over 190 from what she last saw" (seed: Seed) {
+  set_time_limit(2m)
+  var marsh = marsh_after(0, seed), rng = random.new(seed), forgeries = 0
+
+  // By cuckoo and nest. Another cuckoo may lay on the tick of her look, just before it or after.
+  var seen = Map<(Int, NestId), List<Look>>()
+  while marsh.shore.size < 3 {
+    before = copy marsh
+    make(next_move(marsh, edit rng), edit marsh)
+    for k, cuckoo in before.cuckoos {
+      if cuckoo.errand is :surveying(nest) and marsh.cuckoos[k].errand != cuckoo.errand {
+        seen[(cuckoo.id, nest)] =
+          [before.commons.looks_in(nest), marsh.commons.looks_in(nest)].filter_map(look.average)
+      }
+    }
+
+    for egg in marsh.commons.ledger.eggs[before.commons.ledger.eggs.size..] {
+      :cuckoo(id) = egg.mother else continue
+      clutches = seen.get((id, ledger.nest_of(egg.seat))) else panic("she never looked")
+      expect clutches.any(clutch => clutch.difference(egg.pattern.look) <= 190)
+      forgeries += 1
+    }
+  }
+
+  expect forgeries >= 5
 }

@@ -4,6 +4,9 @@ import ./look { Level, Look }
 // How much one sight of a cuckoo adds to her suspicion.
 pub const fright = 25
 
+// The oddest egg that a host will keep, when she has no suspicion at all.
+pub const calm_tolerance = 190
+
 // `memory` is the look of her first clutch, and is none until she has had one.
 pub type Mind { pub readonly memory: Look? = none, pub readonly suspicion: Level = 0 }
   claim every method { old @memory is none or @memory == old @memory }
@@ -34,7 +37,7 @@ pub fn Mind.calm_down(edit self) {
 
 // The largest difference from her memory that she'll put up with. At its least, it's smaller than
 // the differences within some of her own clutches.
-pub fn Mind.tolerance(self) -> Int { 190 - @suspicion * 16 / 10 }
+pub fn Mind.tolerance(self) -> Int { calm_tolerance - @suspicion * 16 / 10 }
 
 // How far an egg is from what she remembers. Nothing is odd to a host who has learned nothing.
 pub fn Mind.oddness(self, egg: Look) -> Int {
