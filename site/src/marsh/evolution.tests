@@ -1,5 +1,5 @@
 // What the generations add up to, over many marshes.
-import ../rules/ledger { Fate }
+import ../rules/ledger { Fate, Mother }
 import ./marsh { Marsh }
 import ./season
 
@@ -44,7 +44,61 @@ test "forgeries suit the nests that they're laid in, and few are hopeless" {
   expect mean(to_any_host) > 300
 }
 
-test "a cuckoo's daughter is a little more like her foster mother than her own egg was" {
+// `generation` is 0 for a stranger's egg, 1 for her daughter's, and so on.
+data Forgery { generation: Int, oddness: Int, has_hatched: Bool }
+
+fn all_forgeries() -> List<Forgery> {
+  var forgeries = List<Forgery>(), generations = List<Int>()
+  at_each_spring((autumn, _) => {
+    if autumn.shore.is_empty() { generations = List.filled(autumn.cuckoos.size, 0) }
+    for k, cuckoo in autumn.cuckoos {
+      hers = autumn.commons.ledger.eggs
+        .filter(egg => egg.mother == Mother.cuckoo(cuckoo.id))
+        .map(egg => Forgery {
+          generation: generations[k],
+          oddness: autumn.warblers[ledger.nest_of(egg.seat)].mind.oddness(egg.pattern.look),
+          has_hatched: egg.fate == Fate.hatched,
+        })
+
+      forgeries.extend(hers)
+      generations[k] = if hers.any(egg => egg.has_hatched) { generations[k] + 1 } else { 0 }
+    }
+  })
+
+  forgeries
+}
+
+fn percent_hatched(forgeries: [Forgery]) -> Int {
+  expect forgeries.size >= 100
+  forgeries.count(egg => egg.has_hatched) * 100 / forgeries.size
+}
+
+test "cuckoos who hatched in the marsh lay closer forgeries than strangers, and hatch more" {
+  set_time_limit(2m)
+  forgeries = all_forgeries()
+  (strangers, natives) =
+    (forgeries.filter(egg => egg.generation == 0), forgeries.filter(egg => egg.generation > 0))
+  expect mean(natives.map(egg => egg.oddness)) + 10 < mean(strangers.map(egg => egg.oddness))
+
+  groups = List.filled_by(4, group => forgeries.filter(egg => min(egg.generation, 3) == group))
+  for later in groups[1..] { expect percent_hatched(later) > percent_hatched(strangers) }
+
+  // These are the figures in README.md.
+  expect groups.map(group => group.sum(egg => egg.oddness) / group.size) == [120, 102, 106, 121]
+  expect groups.map(percent_hatched) == [29, 50, 47, 40]
+}
+
+test "every marsh has five forgeries a year, of which some but not most hatch, and stays colorful" {
+  set_time_limit(2m)
+  var marsh = Marsh(each(1..=marsh_count))
+  marsh.run_for(season.year_seconds * F64(year_count) + 0.5)
+  forgeries = marsh.commons.ledger.eggs.filter(egg => egg.mother is :cuckoo(_))
+  fooled = forgeries.count(egg => egg.fate == Fate.hatched)
+  expect forgeries.size >= 5 * year_count and fooled * 2 < forgeries.size < fooled * 8
+  expect Set.of(marsh.warblers.map(host => host.genes.hue / 20)).size >= 4
+}
+
+test "a cuckoo's daughter is more like her foster mother than her own egg was" {
   set_time_limit(2m)
   var gains = List<Int>()
   at_each_spring((autumn, spring) => {
@@ -59,7 +113,7 @@ test "a cuckoo's daughter is a little more like her foster mother than her own e
     }
   })
 
-  expect 4 <= mean(gains) <= 12
+  expect 15 <= mean(gains) <= 23
 }
 
 test "a host's daughter moves further from the forgery that was in her nest" {

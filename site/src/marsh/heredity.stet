@@ -46,9 +46,12 @@ pub fn host_daughter(shell: Look, forgery: Look?, edit rng: Rng) -> Look {
     else panic("she has daughters")
 }
 
-// The daughter whose eggs are most like her foster mother's does best.
+// A cuckoo's daughters start halfway from the egg that they came from to their foster mother's, and
+// the one whose eggs are most like hers does best.
 pub fn cuckoo_daughter(shell: Look, foster: Look, edit rng: Rng) -> Look {
-  daughters(shell, edit rng).min_by(genes => foster.difference(genes))
+  halfway =
+    Look.of(feature => shell.level(feature) + (foster.level(feature) - shell.level(feature)) / 2)
+  daughters(halfway, edit rng).min_by(genes => foster.difference(genes))
     else panic("she has daughters")
 }
 

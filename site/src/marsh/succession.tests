@@ -118,12 +118,19 @@ test "a chick of her last year comes before any number of earlier ones" {
   for _ in 0..20 { expect spring.heir()?.mother == Mother.warbler(42) }
 }
 
-test "a cuckoo's daughter takes after the egg that she came from" {
+test "a cuckoo's daughter takes after both her egg and her foster mother, and visits her first" {
   var spring = Spring.after((:cuckoo(1), red), false)
   mother = Cuckoo(blue, none, edit spring.commons)
-  expect next_cuckoo(mother, [spring.host], spring.chicks, edit spring.commons).genes
-      .difference(red)
-    < 150
+  var daughter = next_cuckoo(mother, [spring.host], spring.chicks, edit spring.commons)
+  expect daughter.genes.difference(Look { ..blue, hue: 47 }) < 150
+    and 39 <= daughter.genes.hue <= 55
+
+  while daughter.errand == :waiting {
+    spring.commons.tick()
+    daughter.step(edit spring.commons, [spring.host])
+  }
+
+  expect daughter.errand == :surveying(0)
 }
 
 test "forgeries close in on a signature that holds still, and a signature runs from a forgery" {

@@ -71,7 +71,8 @@ pub view Guide() {
         <dt>"Cuckoos"</dt>
         <dd>
           "The gray birds compare clutches with their own eggs, which show in a bubble, and "
-          "gamble on a good match. If one hatches, the chick pushes out the rest."
+          "gamble on a good match. If one hatches, the chick pushes out the rest. A cuckoo’s "
+          "daughter comes back to the nest that raised her, with a better forgery."
         </dd>
         <dt>"The shore"</dt>
         <dd>

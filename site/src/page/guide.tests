@@ -14,6 +14,10 @@ test "keys choose tools, and open the guide" {
   tab.press("?")
   expect tab.texts(css(".entries dt"))
     == ["Warblers", "Suspicion", "Cuckoos", "The shore", "Your eggs"]
+  expect tab.has_text(
+    css(".entries"),
+    "A cuckoo’s daughter comes back to the nest that raised her, with a better forgery.",
+  )
   tab.click("Back to the marsh")
   expect tab.count(css(".entries")) == 0
 }
