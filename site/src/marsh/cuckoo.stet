@@ -18,9 +18,9 @@ pub const eggs_per_year = 3
 
 pub type Errand = waiting | surveying(NestId) | sneaking(NestId) | laying(NestId) | gone
 
-// What she saw in a nest: the average of its eggs, which is none if it was empty, and how hard its
-// host scolded her. She only uses a nest once.
-data Visit { nest: NestId, clutch: Look?, suspicion: Int, is_used: Bool = false }
+// What she last saw in a nest: the average of its eggs, which is none if it was empty, and how hard
+// its host scolded her. She only uses a nest once.
+data Visit { clutch: Look?, suspicion: Int, is_used: Bool = false }
 
 // `next_egg` is the one that she's about to lay. `birthplace` is the nest that raised her, if she
 // comes from this marsh.
@@ -31,13 +31,23 @@ pub type Cuckoo {
   pub readonly flight: Flight,
   pub readonly errand: Errand = :waiting,
   birthplace: NestId?,
-  visits: List<Visit> = [],
+  visits: Map<NestId, Visit> = Map(),
   looks_left: Int = looks_per_gamble + 1,
   eggs_left: Int = eggs_per_year,
   busy_until: F64,
 }
+  claim if @errand is :sneaking(nest) { @has_hope(@next_egg.look, nest) }
+
+pub spec fn Cuckoo.last_saw(self, nest: NestId) -> Look? { @visits.get(nest)?.clutch }
+
+// She has seen a clutch in this nest, and the egg is within a calm host's limit of it.
+pub spec fn Cuckoo.has_hope(self, egg: Look, nest: NestId) -> Bool {
+  @last_saw(nest) is some(clutch) and egg.difference(clutch) <= 190
+}
 
 pub fn Cuckoo.new(genes: Look, birthplace: NestId?, edit commons: Commons) -> Cuckoo {
+  claim every nest: NestId { result.last_saw(nest) is none }
+
   Cuckoo {
     id: commons.next_bird_id(),
     genes,
@@ -66,12 +76,29 @@ pub fn Cuckoo.step(edit self, edit commons: Commons, hosts: [Warbler]) {
     commons.ledger.eggs[id].mother == :cuckoo(@id)
   }
 
+  // She makes no hopeless bet.
+  claim every id in old commons.ledger.eggs.size..commons.ledger.eggs.size {
+    egg = commons.ledger.eggs[id]
+    (old self).has_hope(egg.pattern.look, ledger.nest_of(egg.seat))
+  }
+
+  // All that she knows of a clutch is how it looked as she finished looking into its nest.
+  claim every nest: NestId {
+    is_looking = old @errand == :surveying(nest) and not (commons.now() < old @busy_until)
+    @last_saw(nest)
+      == (if is_looking {
+        look.average((old commons).looks_in(nest))
+      } else {
+        (old self).last_saw(nest)
+      })
+  }
+
   if commons.now() < @busy_until { return }
   match @errand {
     :waiting | :laying(_) => @move_on(edit commons)
     :surveying(nest) => {
       clutch = look.average(commons.looks_in(nest))
-      @visits.push(Visit { nest, clutch, suspicion: hosts[nest].mind.suspicion })
+      @visits[nest] = Visit { clutch, suspicion: hosts[nest].mind.suspicion }
       @looks_left -= 1
       @move_on(edit commons)
     }
@@ -89,7 +116,15 @@ fn Visit.risk(self, egg: Look) -> Int? {
 }
 
 fn Cuckoo.best_bet(self) -> NestId? {
-  bets = @visits.filter_map(visit => visit.risk(@next_egg.look).map(risk => (visit.nest, risk)))
+  claim if result is some(nest) { @has_hope(@next_egg.look, nest) }
+
+  // She doesn't give up on a nest that has some hope in it.
+  claim if result is none {
+    every nest, visit in @visits { visit.is_used or not @has_hope(@next_egg.look, nest) }
+  }
+
+  bets =
+    @visits.keys().filter_map(nest => @visits[nest].risk(@next_egg.look).map(risk => (nest, risk)))
   bets.min_by(bet => bet.1)?.0
 }
 
@@ -111,7 +146,7 @@ fn Cuckoo.next_to_survey(self, edit commons: Commons) -> NestId? {
   if @visits.is_empty() and @birthplace is some(nest) { return nest }
   var choices = List<(NestId, F64)>()
   for nest in 0..ledger.nest_count {
-    if @visits.any(visit => visit.nest == nest) { continue }
+    if @visits.has(nest) { continue }
     clutch = look.average(commons.looks_in(nest)) else continue
     distance = F64((land.nest_at(nest) - @flight.to.at).length())
     choices.push(
@@ -132,6 +167,9 @@ fn Cuckoo.approach(
   lift: F32,
   seconds: F64,
 ) {
+  proved require errand is not :sneaking(_)
+    or (errand == :sneaking(nest) and @has_hope(@next_egg.look, nest))
+
   side = direction(F32(@id % 3 - 1) * 0.7)
   center = land.nest_at(nest)
   @flight.head_for(Posture.facing(center + side * distance, center, lift), speed, commons.now())
@@ -150,10 +188,7 @@ fn Cuckoo.lay(edit self, edit commons: Commons, nest: NestId) {
 
   commons.lay(seat, :cuckoo(@id), @next_egg)
   @next_egg = heredity.egg(@genes, edit commons.rng)
-  for edit visit in @visits {
-    if visit.nest == nest { visit.is_used = true }
-  }
-
+  if edit @visits.get(nest) is some(visit) { visit.is_used = true }
   (@eggs_left, @looks_left) = (@eggs_left - 1, looks_per_gamble)
   (@errand, @busy_until) = (:laying(nest), commons.now() + 1.1)
 }

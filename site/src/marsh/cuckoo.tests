@@ -41,7 +41,7 @@ test "she eats an egg for each that she lays, and never uses a nest twice" {
 }
 
 test "of two equal clutches, she prefers the one with the calmer host" {
-  (egg, calm) = (colored(85), Visit { nest: 0, clutch: colored(80), suspicion: 0 })
+  (egg, calm) = (colored(85), Visit { clutch: colored(80), suspicion: 0 })
   expect calm.risk(egg) == 20 and Visit { ..calm, suspicion: 60 }.risk(egg) == 80
   expect Visit { ..calm, clutch: none }.risk(egg) is none
 }

@@ -124,6 +124,13 @@ fn Marsh.follow_calendar(edit self) {
 }
 
 fn Marsh.start_year(edit self) {
+  // Each nest keeps its host, or stays in her family if she has one.
+  claim every nest, host in old @warblers {
+    next = @warblers[nest]
+    (next.id == host.id and next.first_year == host.first_year)
+      or succession.may_follow(next, host, @commons.ledger.eggs)
+  }
+
   for edit cuckoo in @cuckoos {
     cuckoo = succession.next_cuckoo(cuckoo, @warblers, @chicks, edit @commons)
   }

@@ -11,6 +11,11 @@ import ./warbler { Warbler }
 // it to a chick of her latest brood, and if she never raised one, her line ends and a stranger
 // moves in. A chick from a painted egg doesn't wait, and lays eggs just like the painting.
 pub fn next_host(host: Warbler, residents: [Look], edit commons: Commons) -> Warbler? {
+  claim if commons.ledger.year > host.last_year { result is not none }
+  claim if result is some(heir) {
+    heir.first_year == commons.ledger.year and may_follow(heir, host, commons.ledger.eggs)
+  }
+
   raised = commons.ledger.eggs_since(host.first_year).filter(
     egg => egg.fate == Fate.hatched
       and egg.mother is not :cuckoo(_)
@@ -35,6 +40,25 @@ pub fn next_host(host: Warbler, residents: [Look], edit commons: Commons) -> War
     heir.mother,
     edit commons,
   )
+}
+
+// A stranger only follows a host who raised no warbler. Any other heir has the mother of a chick
+// that she did raise, which was either painted or of her latest brood.
+pub spec fn may_follow(heir: Warbler, host: Warbler, eggs: [Egg]) -> Bool {
+  mother = heir.mother else return every egg in eggs { not has_raised(host, egg) }
+  any egg in eggs {
+    has_raised(host, egg)
+      and egg.mother == mother
+      and (mother == :viewer
+        or every other in eggs { not has_raised(host, other) or other.year <= egg.year })
+  }
+}
+
+spec fn has_raised(host: Warbler, egg: Egg) -> Bool {
+  egg.mother is :warbler(_) | :viewer
+    and egg.fate == Fate.hatched
+    and ledger.nest_of(egg.seat) == host.nest
+    and egg.year >= host.first_year
 }
 
 // A cuckoo is followed by her chick, or by a stranger if she fooled nobody.

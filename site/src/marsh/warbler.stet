@@ -52,6 +52,7 @@ pub type Warbler {
   claim every pub method {
     @id == old @id
       and @nest == old @nest
+      and @first_year == old @first_year
       and (old @mind.memory is none or @mind.memory == old @mind.memory)
   }
 

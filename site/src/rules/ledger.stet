@@ -197,7 +197,17 @@ pub fn Ledger.start_hatching(edit self, hosts: [Mind]) {
     @eggs[id].fate == (if is_rejected { some(Fate.thrown_out) } else { egg.fate })
   }
 
-  for seat in 0..seat_count { @judge(seat, hosts[nest_of(seat)]) }
+  for seat in 0..seat_count {
+    // Only the eggs in the seats before this one have had their look.
+    invariant every id, egg in old @eggs {
+      is_judged = egg.fate is none and not old @is_hatching and egg.seat < seat
+      is_rejected = is_judged and not hosts[nest_of(egg.seat)].accepts(egg.pattern.look)
+      @eggs[id].fate == (if is_rejected { some(Fate.thrown_out) } else { egg.fate })
+    }
+
+    @judge(seat, hosts[nest_of(seat)])
+  }
+
   @is_hatching = true
 }
 
