@@ -1,6 +1,6 @@
 # Whose Egg Is This
 
-A marsh of eighteen nests, drawn in the browser by WebGPU. Each warbler learns the look of her first clutch, and throws out eggs that stray too far from it. Four cuckoos look into the nests and gamble on the ones that their own eggs might match. The sight of a cuckoo makes a host stricter, sometimes so strict that she throws out her own egg. A year lasts a minute, and leaves a row of its signatures and forgeries on the shore.
+A marsh of eighteen nests, drawn in the browser by WebGPU. Each warbler learns the look of her first clutch, and throws out eggs that stray too far from it. Four cuckoos look into the nests and gamble on the ones that their own eggs might match, and a daughter who hatches comes back with a better forgery. The sight of a cuckoo makes a host stricter, sometimes so strict that she throws out her own egg. A year lasts a minute, and leaves a row of its signatures and forgeries on the shore.
 
 - **Look.** Tap any egg, in a nest or on the shore, to learn whose it is and what becomes of it.
 - **Decoy.** Fly a paper cuckoo over a nest. Its host will be harder to fool, and may turn on her own clutch.
@@ -37,6 +37,10 @@ Every egg is in a ledger, which the birds and the viewer can only change through
 
 **The shore preserves every year.** Each year that's over has its row, and no row is ever changed. What goes into a row is only tested.
 
+**A cuckoo makes no hopeless bet.** Every egg that she lays is within 190 of the clutch that she last saw in that nest. What she saw is the average of the eggs that lay there as she finished looking, and nothing else changes it. When she's ready to choose, she finds a nest if any that she has seen and not used is that close. That she then goes and lays there, or else looks further, is only tested.
+
+**A nest stays in the family.** It passes to a stranger only if no warbler chick hatched there in any of its host's years. Any other heir has the mother of such a chick, which was either painted or of the latest year that had one. That her eggs take after that chick's, and that a painted chick goes first, is only tested.
+
 These are proved of a host's mind:
 
 - Her memory is the average of the clutch that she's given to learn, and never changes after that.
@@ -52,7 +56,7 @@ The proofs stop at the marsh. They say nothing of what's drawn, or of whether th
 - That the bird who lays or eats an egg has come to that nest, and that each hatched egg leaves its chick. A test with the same viewer matches every new egg and every fate with its cause.
 - That the paint which a host counts can be seen. On a laid egg or a scribbled one, a brush's marks may overlap, but on average they lie no more than three deep.
 - That the features are weighed rightly, and that the clutch which a host learns is her first full nest.
-- What the birds do: who notices a cuckoo, how soon a host inspects her eggs, where a cuckoo lays, and who inherits a nest. In five runs of twenty years, between an eighth and a half of the forgeries hatch, and the marsh stays colorful. The figures below on daughters and forgeries are tested too.
+- What the birds do: who notices a cuckoo, how soon a host inspects her eggs, and which of the hopeful nests a cuckoo chooses. The figures below on daughters and forgeries are tested too.
 - That the shore has each year's signatures and forgeries, however the viewer meddles.
 - The controls: that each tool does the same by keyboard as by mouse, that the easel holds just the strokes that were drawn, that moving the view never moves or drops an egg, that Show all is dimmed just on the first screen, and that no time passes while the marsh is paused.
 - The picture and the page's words. Tests open the page with a GPU, and look for eggs, marks, birds, chicks, ripples, the decoy and the shore. One zooms in on two swapped eggs and a held one, and looks for their speckles, blotches and scrawls. They use Chromium's software GPU, and it hasn't been run on a real one.
@@ -69,10 +73,22 @@ The proofs stop at the marsh. They say nothing of what's drawn, or of whether th
 - A brush leaves no mark on top of one of its own.
 - No two birds have the same name, so one that comes round again gets a numeral.
 - A host's signature is the first egg that she lays in a year.
-- One year stands for many. Each daughter is the fittest of five variations on the egg that she hatched from. That brings a cuckoo's daughter about 7 points of oddness closer to her foster mother, and takes a host's daughter about 35 further from the forgery in her nest.
-- Forgeries don't get better over the years. In 15 marshes of 20 years, a cuckoo's egg has a mean oddness to its host of about 160 in every span of five years. Its oddness to a host picked at random is over 300.
+- One year stands for many, so each daughter is the fittest of five. A host's vary from the egg that she hatched from, which takes her about 40 points of oddness further from the forgery in her nest. A cuckoo's vary from halfway between her egg and her foster mother's, which brings her about 19 closer. She looks first into the nest that raised her.
 - The marsh waits while an egg is in the viewer's hand, and while there are full clutches for a painter to copy. Eggs can't be moved or added once hatching starts.
 - An egg that's swapped or slipped into a nest stirs the reeds, so its host looks over her whole clutch as soon as she can, as she does when she sees a cuckoo. It tells her nothing about any egg.
+
+## How the forgeries fare
+
+These are for seeds 1 to 15, run for 20 years each with no meddling.
+
+| Laid by | Mean oddness to its host | Share that hatch |
+|-|-:|-:|
+| A stranger | 120 | 29% |
+| Her daughter | 102 | 50% |
+| Her granddaughter | 106 | 47% |
+| Later generations | 121 | 40% |
+
+Cuckoos who hatched in the marsh, taken together, are more than 10 closer than strangers. The gain comes in the first generation, and a long line's eggs are no closer than a stranger's, though more of them hatch. Fewer than one forgery in ten is over 190 to its host. Mean oddness is about 115 in every span of five years, and over 300 to a host picked at random. Each of the marshes has at least five forgeries a year, between an eighth and a half of them hatch, and it stays colorful.
 
 ## The code
 
