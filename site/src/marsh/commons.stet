@@ -75,6 +75,17 @@ pub fn Commons.empty_seat(self, nest: NestId) -> Seat? {
 
 // What a bird sees when she looks into a nest.
 pub fn Commons.looks_in(self, nest: NestId) -> List<Look> {
+  claim result.size == @ledger.count_in(nest)
+  claim every egg in @ledger.eggs {
+    if egg.fate is none and ledger.nest_of(egg.seat) == nest { result.has(egg.pattern.look) }
+  }
+
+  claim every seen in result {
+    any egg in @ledger.eggs {
+      egg.fate is none and ledger.nest_of(egg.seat) == nest and egg.pattern.look == seen
+    }
+  }
+
   ledger.seats_in(nest).filter_map(seat => @ledger.look_at(seat))
 }
 
