@@ -2,10 +2,12 @@
 
 A marsh of eighteen nests, drawn in the browser by WebGPU. Each warbler learns the look of her first clutch, and throws out eggs that stray too far from it. Four cuckoos look into the nests and gamble on the ones that their own eggs might match, and a daughter who hatches comes back with a better forgery. The sight of a cuckoo makes a host stricter, sometimes so strict that she throws out her own egg. A year lasts a minute, and leaves a row of its signatures and forgeries on the shore.
 
-- **Look.** Tap any egg, in a nest or on the shore, to learn whose it is and what becomes of it.
+- **Look.** Tap any egg, in a nest or on the shore, to learn whose it is and what becomes of it. Tap a bird to learn where she came from, and how her eggs have fared.
 - **Decoy.** Fly a paper cuckoo over a nest. Its host will be harder to fool, and may turn on her own clutch.
 - **Swap.** Drag an egg onto one in another nest, and see whether either host notices.
-- **Paint.** Speckle, blotch and scrawl an egg by hand, and slip it into a nest. If it hatches, its chick takes over that nest and lays eggs like yours.
+- **Paint.** Speckle, blotch and scrawl an egg by hand, and slip it into a nest. If it hatches, its chick takes over that nest and lays eggs like yours. Your eggs lists all that you've painted.
+
+Every card has a Follow button for its family, which is one stranger or one painted egg, with every bird and egg descended from it. Descent goes by who laid an egg, and never by the nest. The family's birds and eggs are marked, a thread joins them down the shore, and a list tells their story, until Stop following or Escape.
 
 Drag and zoom to get closer, or to walk down the shore. Show all brings back the first screen, and is lit whenever the view is anywhere else. Every tool works by the keyboard too, where the arrows move a crosshair and Enter taps. Each visit gets a new marsh, and `/?seed=7` always gets the same one. Nothing is saved, so a reload starts afresh.
 
@@ -76,6 +78,16 @@ The proofs stop at the marsh. They say nothing of what's drawn, or of whether th
 - One year stands for many, so each daughter is the fittest of five. A host's vary from the egg that she hatched from, which takes her about 40 points of oddness further from the forgery in her nest. A cuckoo's vary from halfway between her egg and her foster mother's, which brings her about 19 closer. She looks first into the nest that raised her.
 - The marsh waits while an egg is in the viewer's hand, and while there are full clutches for a painter to copy. Eggs can't be moved or added once hatching starts.
 - An egg that's swapped or slipped into a nest stirs the reeds, so its host looks over her whole clutch as soon as she can, as she does when she sees a cuckoo. It tells her nothing about any egg.
+
+These are about families:
+
+- A chick could still become a bird while the host who raised it has her nest, and has raised no later brood of warblers. Until then, its family hasn't died out. Chicks have no names, so they have no cards or marks.
+- A bird was raised by that year's host of the nest where her egg hatched, and a cuckoo's one year is the year after that.
+- An ended egg's oddness is to the clutch that its host learned, even if she learned it after the egg had gone.
+- A tap on an egg's shell goes to the egg, then one on a bird goes to her, and any other in a nest goes to the nearest egg.
+- A warbler's thread runs through her signatures, from her mother's of the year that she hatched. A cuckoo's eggs are each joined to the egg that she came from, and a stranger's to her first.
+- One panel shows at a time. A card or the easel covers an open list, which is where it was left when they close.
+- The view only moves for a card or the easel if its subject would be hidden. It doesn't chase a bird who then flies off. While a panel is open, the view can be pulled further, so that anything can be brought out from under it.
 
 ## How the forgeries fare
 
