@@ -1,7 +1,7 @@
 // The whole marsh, watched tick by tick, with a viewer who never leaves it alone.
 import random { Rng }
 import ../rules/ledger { Egg, Fate, Mother, NestId, Seat }
-import ../rules/look { Look }
+import ../rules/look { Feature, Look }
 import ../rules/pattern { Pattern }
 import ./commons { tick_seconds }
 import ./cuckoo { Cuckoo }
@@ -219,4 +219,34 @@ test "however the viewer meddles, no cuckoo lays over 190 from what she last saw
   }
 
   expect forgeries >= 5
+}
+
+// A number that a change to any egg, or to any bird's luck, would alter.
+fn fingerprint(marsh: Marsh) -> Int {
+  var hash = 0
+  for egg in marsh.commons.ledger.eggs {
+    mother = match egg.mother {
+      :warbler(id) | :cuckoo(id) => id + 1
+      :viewer => 0
+    }
+
+    parts = [mother, egg.year, egg.seat, egg.fate.map(fate => Int(fate)) else 9]
+    for part in parts + Feature.all.map(feature => Int(egg.pattern.look.level(feature))) {
+      hash = (hash * 31 + part) % 1_000_000_007
+    }
+  }
+
+  hash
+}
+
+// Only a change to the birds' rules should need new numbers.
+test "a seed keeps the history that it has always had, with or without meddling" {
+  set_time_limit(2m)
+  (seed, left_alone, meddled_with) =
+    each((1, 689886003, 363643328), (2, 114118319, 624748212), (7, 515186862, 237766076))
+  expect fingerprint(marsh_after(20, seed)) == left_alone
+
+  var marsh = marsh_after(0, seed), rng = random.new(seed)
+  while marsh.shore.size < 8 { make(next_move(marsh, edit rng), edit marsh) }
+  expect fingerprint(marsh) == meddled_with
 }
