@@ -8,7 +8,7 @@ fn search(seed: Int, blue_nests: [NestId], birthplace: NestId?) -> Commons {
   var commons = Commons(seed), hosts = List<Warbler>()
   for nest in 0..ledger.nest_count {
     genes = colored(if blue_nests.has(nest) { 85 } else { 5 })
-    hosts.push(Warbler(nest, genes, none, edit commons))
+    hosts.push(Warbler(nest, genes, edit commons))
     for seat in ledger.seats_in(nest) {
       commons.lay(seat, :warbler(nest), Pattern.laid(genes, seat))
     }
@@ -57,7 +57,7 @@ fn Hunt.new(distances: [Int], others: Int = 400) -> Hunt {
   var commons = Commons(1), hosts = List<Warbler>()
   for nest in 0..ledger.nest_count {
     egg = egg_at(distances.get(nest) else others)
-    hosts.push(Warbler(nest, egg.look, none, edit commons))
+    hosts.push(Warbler(nest, egg.look, edit commons))
     for seat in ledger.seats_in(nest) { commons.lay(seat, :warbler(nest), egg) }
   }
 

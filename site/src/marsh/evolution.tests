@@ -122,7 +122,7 @@ test "a host's daughter moves further from the forgery that was in her nest" {
   at_each_spring((autumn, spring) => {
     for nest, heir in spring.warblers {
       retired = autumn.warblers[nest]
-      if heir.id == retired.id or heir.mother is none { continue }
+      if heir.id == retired.id or spring.birds[heir.id].egg is none { continue }
       id = autumn.commons.forgeries_in(nest).last() else continue
       forgery = autumn.commons.ledger.eggs[id].pattern.look
       gains.push(heir.genes.difference(forgery) - retired.genes.difference(forgery))

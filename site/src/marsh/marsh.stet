@@ -1,6 +1,9 @@
 // The whole living marsh. It has nothing on the GPU, so it outlasts a lost one.
 import shading { Vec2 }
 import ../rules/ledger { Fate, Mother, NestId, Seat }
+import ../rules/lineage { Bird }
+import ../rules/look { Look }
+import ../rules/mind { Mind }
 import ../rules/pattern { Pattern }
 import ./brood { Chick }
 import ./commons { Commons, tick_seconds }
@@ -17,12 +20,18 @@ import ./warbler { Warbler }
 
 pub const cuckoo_count = 4
 
+// What's kept of a host once she has left.
+pub data Retired { last_year: Int, mind: Mind }
+
 // There's one warbler for each nest, in the nests' order. `now` is in seconds, and runs smoothly
 // between the birds' ticks. `departures` are the flights of the hosts who retired this spring.
+// `birds` has every one who has ever come. It's kept out of the commons, where they could read it.
 pub type Marsh {
   pub readonly commons: Commons,
   pub readonly warblers: List<Warbler>,
   pub readonly cuckoos: List<Cuckoo>,
+  pub readonly birds: List<Bird>,
+  pub readonly retired: Map<Int, Retired> = Map(),
   pub readonly chicks: List<Chick> = [],
   pub readonly departures: List<Flight> = [],
   pub readonly shore: List<Row> = [],
@@ -46,11 +55,18 @@ pub fn Marsh.new(seed: Int) -> Marsh {
   var commons = Commons(seed), warblers = List<Warbler>()
   for nest in 0..ledger.nest_count {
     genes = heredity.stranger(warblers.map(host => host.genes), edit commons.rng)
-    warblers.push(Warbler(nest, genes, none, edit commons))
+    warblers.push(Warbler(nest, genes, edit commons))
   }
 
   cuckoos = List.filled_by(cuckoo_count, _ => succession.stray_cuckoo(warblers, edit commons))
-  Marsh { commons, warblers, cuckoos }
+  birds = List.filled_by(ledger.nest_count + cuckoo_count, id => Bird {
+    nest: NestId.of(id),
+    first_year: 1,
+    egg: none,
+    family: :stranger(id),
+  })
+
+  Marsh { commons, warblers, cuckoos, birds }
 }
 
 // A marsh that already has three rows on its shore, and full nests for the cuckoos to find.
@@ -128,26 +144,33 @@ fn Marsh.start_year(edit self) {
   claim every nest, host in old @warblers {
     next = @warblers[nest]
     (next.id == host.id and next.first_year == host.first_year)
-      or succession.may_follow(next, host, @commons.ledger.eggs)
+      or succession.may_follow(@birds[next.id].egg, host, @commons.ledger.eggs)
   }
 
-  for edit cuckoo in @cuckoos {
-    cuckoo = succession.next_cuckoo(cuckoo, @warblers, @chicks, edit @commons)
-  }
+  for place in 0..@cuckoos.size { @replace_cuckoo(place) }
 
   @departures.clear()
   residents = @warblers.map(host => host.genes)
-  for edit host in @warblers {
-    if succession.next_host(host, residents, edit @commons) is some(heir) {
-      @departures.push(host.last_flight(@commons.now()))
-      host = heir
-    } else {
-      host.start_year(edit @commons)
-    }
-  }
+  for nest in 0..ledger.nest_count { @settle_nest(nest, residents) }
 
   @chicks.clear()
   @commons.first_egg = @commons.ledger.eggs.size
+}
+
+fn Marsh.replace_cuckoo(edit self, place: Size) {
+  heir = succession.next_cuckoo(@cuckoos[place], @warblers, @chicks, edit @commons)
+  lineage.enter(edit @birds, none, heir.egg, @commons.ledger)
+  @cuckoos[place] = heir.bird
+}
+
+fn Marsh.settle_nest(edit self, nest: NestId, residents: [Look]) {
+  edit host = @warblers[nest]
+  heir =
+    succession.next_host(host, residents, edit @commons) else return host.start_year(edit @commons)
+  @retired[host.id] = Retired { last_year: @commons.ledger.year - 1, mind: host.mind }
+  @departures.push(host.last_flight(@commons.now()))
+  lineage.enter(edit @birds, nest, heir.egg, @commons.ledger)
+  host = heir.bird
 }
 
 pub proof fn every_egg_has_a_fate_when_the_young_fly(marsh: Marsh) {

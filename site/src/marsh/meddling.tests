@@ -6,6 +6,7 @@ import ../rules/pattern { Pattern }
 import ./commons { tick_seconds }
 import ./cuckoo { Cuckoo }
 import ./heredity
+import ./kin
 import ./land
 import ./marsh { Marsh, misattribute }
 import ./season { Season }
@@ -180,7 +181,7 @@ test "however the viewer meddles, a nest goes to a chick of its host's latest br
       heir = marsh.warblers[nest]
       expect (heir.id != host.id) == (brood.has(:viewer) or host.last_year == marsh.shore.size)
       if heir.id == host.id { continue }
-      if heir.mother is some(mother) {
+      if kin.mother_of(marsh, heir.id) is some(mother) {
         expect broods[nest].has(mother) and (mother == :viewer) == brood.has(:viewer)
         if brood.is_empty() { late_heirs += 1 }
       } else {
@@ -225,11 +226,7 @@ test "however the viewer meddles, no cuckoo lays over 190 from what she last saw
 fn fingerprint(marsh: Marsh) -> Int {
   var hash = 0
   for egg in marsh.commons.ledger.eggs {
-    mother = match egg.mother {
-      :warbler(id) | :cuckoo(id) => id + 1
-      :viewer => 0
-    }
-
+    mother = egg.mother.bird().map(id => id + 1) else 0
     parts = [mother, egg.year, egg.seat, egg.fate.map(fate => Int(fate)) else 9]
     for part in parts + Feature.all.map(feature => Int(egg.pattern.look.level(feature))) {
       hash = (hash * 31 + part) % 1_000_000_007
@@ -249,4 +246,38 @@ test "a seed keeps the history that it has always had, with or without meddling"
   var marsh = marsh_after(0, seed), rng = random.new(seed)
   while marsh.shore.size < 8 { make(next_move(marsh, edit rng), edit marsh) }
   expect fingerprint(marsh) == meddled_with
+}
+
+test "however the viewer meddles, the records name the hosts that each egg really had" (
+  seed: Seed,
+) {
+  set_time_limit(2m)
+  var marsh = marsh_after(0, seed), rng = random.new(seed)
+  var hosts = List<Int>(), memories = Map<Int, Look?>(), years = Map<Int, List<Int>>()
+  loop {
+    while marsh.commons.season() != :fledging { make(next_move(marsh, edit rng), edit marsh) }
+    for egg in marsh.commons.ledger.eggs[hosts.size..] {
+      hosts.push(marsh.warblers[ledger.nest_of(egg.seat)].id)
+    }
+
+    for host in marsh.warblers { memories[host.id] = host.mind.memory }
+    for id in marsh.warblers.map(host => host.id) + marsh.cuckoos.map(cuckoo => cuckoo.id) {
+      years.get_or_insert(id, []).push(marsh.commons.year())
+    }
+
+    if marsh.shore.size == 5 { break }
+    marsh.run_for(Season.fledging.ends - Season.hatching.ends)
+  }
+
+  for id, egg in marsh.commons.ledger.eggs {
+    expect kin.host_of(marsh, id) == hosts[id]
+    expect kin.oddness_of(marsh, id) == memories[hosts[id]]?.difference(egg.pattern.look)
+  }
+
+  expect years.size == marsh.birds.size
+  for id, seen in years {
+    expect marsh.birds[id].first_year == seen.first() and kin.last_year(marsh, id) == seen.last()
+    expect kin.eggs_of(marsh, id).size
+      == marsh.commons.ledger.eggs.count(egg => egg.mother.bird() == id)
+  }
 }

@@ -1,5 +1,5 @@
 // Who comes back each spring.
-import ../rules/ledger { Egg, Fate, NestId }
+import ../rules/ledger { Egg, Fate, Ledger, NestId }
 import ../rules/look { Look }
 import ./brood { Chick }
 import ./commons { Commons }
@@ -7,51 +7,56 @@ import ./cuckoo { Cuckoo }
 import ./heredity
 import ./warbler { Warbler }
 
+// `egg` is the id of the one that she hatched from, and is none for a stranger.
+pub data Heir<T> { bird: T, egg: Size? }
+
 // The bird who takes over a nest, or none if its host has another year in her. An old host leaves
 // it to a chick of her latest brood, and if she never raised one, her line ends and a stranger
 // moves in. A chick from a painted egg doesn't wait, and lays eggs just like the painting.
-pub fn next_host(host: Warbler, residents: [Look], edit commons: Commons) -> Warbler? {
+pub fn next_host(host: Warbler, residents: [Look], edit commons: Commons) -> Heir<Warbler>? {
   claim if commons.ledger.year > host.last_year { result is not none }
   claim if result is some(heir) {
-    heir.first_year == commons.ledger.year and may_follow(heir, host, commons.ledger.eggs)
+    heir.bird.first_year == commons.ledger.year and may_follow(heir.egg, host, commons.ledger.eggs)
   }
 
-  raised = commons.ledger.eggs_since(host.first_year).filter(
-    egg => egg.fate == Fate.hatched
-      and egg.mother is not :cuckoo(_)
-      and ledger.nest_of(egg.seat) == host.nest
-  )
-  if raised.last_where(egg => egg.mother == :viewer) is some(painted) {
-    return Warbler(host.nest, painted.pattern.look, painted.mother, edit commons)
+  chicks = hopefuls(host, commons.ledger)
+  if chicks.last_where(id => commons.ledger.eggs[id].mother == :viewer) is some(egg) {
+    return Heir { bird: Warbler(host.nest, shell_of(egg, commons), edit commons), egg }
   }
 
   if commons.ledger.year <= host.last_year { return none }
-  latest_brood = raised.filter(egg => egg.year == raised.last()?.year)
-  heir = commons.rng.choice(latest_brood) else return Warbler(
-    host.nest,
-    heredity.stranger(residents, edit commons.rng),
-    none,
-    edit commons,
-  )
-  forgery = commons.forgeries_in(host.nest).last().map(id => commons.ledger.eggs[id].pattern.look)
-  Warbler(
-    host.nest,
-    heredity.host_daughter(heir.pattern.look, forgery, edit commons.rng),
-    heir.mother,
-    edit commons,
-  )
+  egg = commons.rng.choice(chicks)
+  genes = if egg is some(id) {
+    forgery = commons.forgeries_in(host.nest).last().map(other => shell_of(other, commons))
+    heredity.host_daughter(shell_of(id, commons), forgery, edit commons.rng)
+  } else {
+    heredity.stranger(residents, edit commons.rng)
+  }
+
+  Heir { bird: Warbler(host.nest, genes, edit commons), egg }
 }
 
-// A stranger only follows a host who raised no warbler. Any other heir has the mother of a chick
-// that she did raise, which was either painted or of her latest brood.
-pub spec fn may_follow(heir: Warbler, host: Warbler, eggs: [Egg]) -> Bool {
-  mother = heir.mother else return every egg in eggs { not has_raised(host, egg) }
-  any egg in eggs {
-    has_raised(host, egg)
-      and egg.mother == mother
-      and (mother == :viewer
-        or every other in eggs { not has_raised(host, other) or other.year <= egg.year })
-  }
+fn shell_of(egg: Size, commons: Commons) -> Look { commons.ledger.eggs[egg].pattern.look }
+
+// The eggs whose chicks could still take over a host's nest.
+pub fn hopefuls(host: Warbler, book: Ledger) -> List<Size> {
+  raised = book.laid_in(host.first_year, book.year).filter(
+    id => book.eggs[id].fate == Fate.hatched
+      and book.eggs[id].mother is not :cuckoo(_)
+      and ledger.nest_of(book.eggs[id].seat) == host.nest
+  )
+  latest = raised.last().map(id => book.eggs[id].year)
+  raised.filter(id => book.eggs[id].mother == :viewer or book.eggs[id].year == latest)
+}
+
+// A stranger only follows a host who raised no warbler. Any other heir is a chick that she did
+// raise, which was either painted or of her latest brood.
+pub spec fn may_follow(shell: Size?, host: Warbler, eggs: [Egg]) -> Bool {
+  id = shell else return every egg in eggs { not has_raised(host, egg) }
+  id < eggs.size
+    and has_raised(host, eggs[id])
+    and (eggs[id].mother == :viewer
+      or every other in eggs { not has_raised(host, other) or other.year <= eggs[id].year })
 }
 
 spec fn has_raised(host: Warbler, egg: Egg) -> Bool {
@@ -67,15 +72,13 @@ pub fn next_cuckoo(
   hosts: [Warbler],
   chicks: [Chick],
   edit commons: Commons,
-) -> Cuckoo {
+) -> Heir<Cuckoo> {
   hers = chicks.filter(chick => commons.ledger.eggs[chick.egg].mother == :cuckoo(mother.id))
-  heir = commons.rng.choice(hers) else return stray_cuckoo(hosts, edit commons)
-  shell = commons.ledger.eggs[heir.egg].pattern.look
-  Cuckoo(
-    heredity.cuckoo_daughter(shell, hosts[heir.nest()].genes, edit commons.rng),
-    heir.nest(),
-    edit commons,
-  )
+  heir = commons.rng.choice(hers)
+    else return Heir { bird: stray_cuckoo(hosts, edit commons), egg: none }
+  foster = hosts[heir.nest()].genes
+  genes = heredity.cuckoo_daughter(shell_of(heir.egg, commons), foster, edit commons.rng)
+  Heir { bird: Cuckoo(genes, heir.nest(), edit commons), egg: heir.egg }
 }
 
 pub fn stray_cuckoo(hosts: [Warbler], edit commons: Commons) -> Cuckoo {

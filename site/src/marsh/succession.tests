@@ -20,7 +20,7 @@ data Spring { commons: Commons, host: Warbler, chicks: List<Chick> }
 
 fn Spring.after(hatched: (Mother, Look)?, is_host_old: Bool) -> Spring {
   var commons = Commons(1), chicks = List<Chick>()
-  host = Warbler(0, blue, none, edit commons)
+  host = Warbler(0, blue, edit commons)
   if hatched is some((mother, genes)) {
     commons.lay(0, mother, Pattern.laid(genes, 1))
     brood.start_hatching(edit commons, List.filled(ledger.nest_count, host.mind))
@@ -31,7 +31,11 @@ fn Spring.after(hatched: (Mother, Look)?, is_host_old: Bool) -> Spring {
   Spring { commons, host, chicks }
 }
 
-fn Spring.heir(edit self) -> Warbler? { next_host(@host, [blue], edit @commons) }
+fn Spring.heir(edit self) -> Heir<Warbler>? { next_host(@host, [blue], edit @commons) }
+
+fn Spring.mother_of(self, heir: Heir<Warbler>) -> Mother? {
+  @commons.ledger.eggs[try heir.egg].mother
+}
 
 test "a young host keeps her nest" {
   var spring = Spring.after((:warbler(0), blue), false)
@@ -41,20 +45,21 @@ test "a young host keeps her nest" {
 test "an old host is followed by the chick that she raised, who takes after its egg" {
   var spring = Spring.after((:warbler(9), red), true)
   heir = spring.heir() else panic("she's old")
-  expect heir.mother == Mother.warbler(9) and heir.mind.memory is none
-  expect 0 < heir.genes.difference(red) < 150
+  expect spring.mother_of(heir) == Mother.warbler(9) and heir.bird.mind.memory is none
+  expect 0 < heir.bird.genes.difference(red) < 150
 }
 
 test "if she raised only a cuckoo, a stranger takes her nest" {
   var spring = Spring.after((:cuckoo(9), blue), true)
   heir = spring.heir() else panic("she's old")
-  expect heir.mother is none
+  expect heir.egg is none
 }
 
 test "a painted egg's chick takes the nest at once, and lays eggs like the painting" {
   var spring = Spring.after((:viewer, red), false)
   heir = spring.heir() else panic("it hatched")
-  expect heir.mother == Mother.viewer and heir.genes == spring.commons.ledger.eggs[0].pattern.look
+  expect spring.mother_of(heir) == Mother.viewer
+    and heir.bird.genes == spring.commons.ledger.eggs[0].pattern.look
 }
 
 // A host with blue eggs, who has come to nest 0 in year 5. Her forerunner raised a chick there
@@ -62,7 +67,7 @@ test "a painted egg's chick takes the nest at once, and lays eggs like the paint
 fn Spring.of_year_five() -> Spring {
   var spring = Spring.after((:warbler(0), red), false)
   for _ in 2..5 { spring.raise([(:warbler(0), red)]) }
-  spring.host = Warbler(0, blue, none, edit spring.commons)
+  spring.host = Warbler(0, blue, edit spring.commons)
   spring
 }
 
@@ -79,7 +84,7 @@ fn Spring.raise(edit self, clutch: [(Mother, Look)]) {
 }
 
 // A cuckoo's chick pushes out all of her eggs, in each year that she has left.
-fn Spring.heir_after_cuckoos(edit self) -> Warbler {
+fn Spring.heir_after_cuckoos(edit self) -> Heir<Warbler> {
   loop {
     if @heir() is some(heir) { return heir }
     @raise(List.filled(3, (Mother.warbler(@host.id), blue)) + [(:cuckoo(9), blue)])
@@ -91,14 +96,14 @@ test "a host who loses her last clutch to a cuckoo leaves her nest to a chick of
   expect (spring.host.first_year, spring.host.last_year) == (5, 6)
   spring.raise(List.filled(4, (Mother.warbler(spring.host.id), blue)))
   heir = spring.heir_after_cuckoos()
-  expect heir.first_year == 7 and heir.genes.difference(blue) < 150
-  expect story.background(heir, 7)
-    == "{names.warbler(heir.id)}, daughter of {names.warbler(spring.host.id)}, in her first year"
+  expect heir.bird.first_year == 7 and heir.bird.genes.difference(blue) < 150
+  expect story.background(heir.bird, spring.mother_of(heir), 7)
+    == "{names.warbler(heir.bird.id)}, daughter of {names.warbler(spring.host.id)}, in her first year"
 }
 
 test "a host who raises a cuckoo in every one of her years is followed by a stranger" {
   var spring = Spring.of_year_five()
-  expect spring.heir_after_cuckoos().mother is none
+  expect spring.heir_after_cuckoos().egg is none
 }
 
 test "if her only chick came from a neighbor's egg, her heir is the neighbor's daughter" {
@@ -107,21 +112,25 @@ test "if her only chick came from a neighbor's egg, her heir is the neighbor's d
   spring.commons.ledger.exchange(8, 0)
   spring.raise([])
   heir = spring.heir_after_cuckoos()
-  expect story.background(heir, 7).contains(", daughter of {names.warbler(42)},")
-  expect heir.genes.difference(red) < 150
+  expect story.background(heir.bird, spring.mother_of(heir), 7)
+    .contains(", daughter of {names.warbler(42)},")
+  expect heir.bird.genes.difference(red) < 150
 }
 
 test "a chick of her last year comes before any number of earlier ones" {
   var spring = Spring.of_year_five()
   spring.raise(List.filled(4, (Mother.warbler(41), blue)))
   spring.raise([(:warbler(42), red)])
-  for _ in 0..20 { expect spring.heir()?.mother == Mother.warbler(42) }
+  for _ in 0..20 {
+    heir = spring.heir() else panic("she's old")
+    expect spring.mother_of(heir) == Mother.warbler(42)
+  }
 }
 
 test "a cuckoo's daughter takes after both her egg and her foster mother, and visits her first" {
   var spring = Spring.after((:cuckoo(1), red), false)
   mother = Cuckoo(blue, none, edit spring.commons)
-  var daughter = next_cuckoo(mother, [spring.host], spring.chicks, edit spring.commons)
+  var daughter = next_cuckoo(mother, [spring.host], spring.chicks, edit spring.commons).bird
   expect daughter.genes.difference(Look { ..blue, hue: 47 }) < 150
     and 39 <= daughter.genes.hue <= 55
 

@@ -3,7 +3,7 @@
 import math { tau }
 import random { Rng }
 import shading { Vec2, direction, vec2 }
-import ../rules/ledger { Mother, NestId, Seat }
+import ../rules/ledger { NestId, Seat }
 import ../rules/look { Look }
 import ../rules/mind { Mind }
 import ../rules/pattern { Pattern }
@@ -31,13 +31,12 @@ pub type Errand = laying | guarding | foraging | returning | inspecting(Seat) | 
 // She takes an egg that she rejects in her beak, and drops it once she's over the water.
 pub type Deed = lay(Seat, Pattern) | reject(Seat) | drop(at: Vec2)
 
-// `mother` is none for a stranger to the marsh. She keeps at her errand until `busy_until`, and
-// then chooses the next. `has_doubts` says that she'll look over her eggs as soon as she can.
+// She keeps at her errand until `busy_until`, and then chooses the next. `has_doubts` says that
+// she'll look over her eggs as soon as she can. She knows nothing of her family.
 pub type Warbler {
   pub readonly id: Int,
   pub readonly nest: NestId,
   pub readonly genes: Look,
-  pub readonly mother: Mother?,
   pub readonly first_year: Int,
   pub readonly last_year: Int,
   pub readonly mind: Mind,
@@ -57,14 +56,13 @@ pub type Warbler {
   }
 
 // She flies in from the reeds, and will nest for two or three years.
-pub fn Warbler.new(nest: NestId, genes: Look, mother: Mother?, edit commons: Commons) -> Warbler {
+pub fn Warbler.new(nest: NestId, genes: Look, edit commons: Commons) -> Warbler {
   var flight = Flight.still(far_from(nest))
   flight.head_for(perch(nest), commons.between(34, 44), commons.now())
   Warbler {
     id: commons.next_bird_id(),
     nest,
     genes,
-    mother,
     first_year: commons.ledger.year,
     last_year: commons.ledger.year + commons.rng.between(1, 2),
     mind: Mind(),

@@ -17,7 +17,7 @@ data Colony { commons: Commons, warbler: Warbler }
 
 fn Colony.new() -> Colony {
   var commons = Commons(1)
-  warbler = Warbler(home, genes, none, edit commons)
+  warbler = Warbler(home, genes, edit commons)
   Colony { commons, warbler }
 }
 

@@ -1,7 +1,7 @@
 // The answer to "Whose egg is this?", in words.
 import ../marsh/marsh { Marsh }
 import ../marsh/warbler { Warbler }
-import ../rules/ledger { Egg, Fate }
+import ../rules/ledger { Egg, Fate, Mother }
 import ../rules/pattern { Pattern }
 import ./names
 
@@ -64,8 +64,9 @@ fn signature_beside(marsh: Marsh, id: Size) -> Model? {
   Model { pattern: marsh.commons.ledger.eggs[signature.egg].pattern, label: "Its host’s signature" }
 }
 
-pub fn background(host: Warbler, year: Int) -> Text {
-  birth = match host.mother {
+// `mother` laid the egg that she came from.
+pub fn background(host: Warbler, mother: Mother?, year: Int) -> Text {
+  birth = match mother {
     none => "a stranger to the marsh"
     some(:warbler(id)) => "daughter of {names.warbler(id)}"
     some(:cuckoo(id)) => "daughter of {names.cuckoo(id)}"

@@ -18,7 +18,8 @@ test "a forgery on the shore is shown with the signature that lies beside it" {
   expect story.model?.pattern == marsh.commons.ledger.eggs[exhibits[at - 1].egg].pattern
 }
 
-expect background(Marsh(1).warblers[1], 2) == "Tansy, a stranger to the marsh, in her second year"
+expect background(Marsh(1).warblers[1], none, 2)
+  == "Tansy, a stranger to the marsh, in her second year"
 
 test "the cuckoos of the first four years don't share a name" {
   var marsh = Marsh.under_way(each(1..6))

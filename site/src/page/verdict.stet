@@ -1,4 +1,5 @@
 // Shows how a host weighs an egg: her suspicion, the limit that it sets, and where the egg falls.
+import ../marsh/kin
 import ../marsh/warbler { Warbler }
 import ../rules/look { Look }
 import ./stage
@@ -11,8 +12,10 @@ fn percent(oddness: Int) -> Int { min(oddness, scale_end) * 100 / scale_end }
 
 // An egg `has_passed` once it has come through her last look, and then her mind no longer matters.
 pub view Verdict(host: Warbler, egg: Look, advice: Str? = none, has_passed: Bool = false) {
+  mother = kin.mother_of(stage.marsh, host.id)
+
   <div class="verdict">
-    <p class="host">{story.background(host, stage.marsh.commons.ledger.year)}</p>
+    <p class="host">{story.background(host, mother, stage.marsh.commons.ledger.year)}</p>
     if has_passed {
       <p class="ruling">"She has taken her last look, and kept it."</p>
     } else if host.mind.memory is none {

@@ -22,6 +22,13 @@ pub fn seats_in(nest: NestId) -> List<Seat> {
 // Birds are numbered in the order that they come to the marsh.
 pub type Mother = warbler(Int) | cuckoo(Int) | viewer
 
+pub fn Mother.bird(self) -> Int? {
+  match self {
+    :warbler(id) | :cuckoo(id) => id
+    :viewer => none
+  }
+}
+
 // A host throws an egg out, a cuckoo eats one to make room for her own, a cuckoo's chick pushes out
 // the rest, and the viewer takes one to make room for a painted egg.
 pub type Fate = hatched | thrown_out | eaten | pushed_out | taken
@@ -136,9 +143,11 @@ pub fn Ledger.egg_at(self, seat: Seat) -> read Egg? { @eggs[try @seats[seat]] }
 
 pub fn Ledger.look_at(self, seat: Seat) -> Look? { @egg_at(seat)?.pattern.look }
 
-// The eggs of this year and later ones. Only those are looked at, however old the marsh.
-pub fn Ledger.eggs_since(self, year: Int) -> [Egg] {
-  @eggs[@eggs.partition_point(egg => egg.year < year)..]
+// The ids of the eggs of a span of years. Only those are looked at, however old the marsh.
+pub fn Ledger.laid_in(self, first_year: Int, last_year: Int) -> List<Size> {
+  first = @eggs.partition_point(egg => egg.year < first_year)
+  count = @eggs[first..].partition_point(egg => egg.year <= last_year)
+  List.filled_by(count, k => first + k)
 }
 
 // If the seat has an egg already, a cuckoo eats it, and the viewer takes it.

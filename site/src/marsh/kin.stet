@@ -1,0 +1,57 @@
+// What the marsh's records say of a bird, whether she's here or left long ago.
+import ../rules/ledger { Mother }
+import ../rules/lineage { Family }
+import ./marsh { Marsh }
+
+pub fn family_of(marsh: Marsh, egg: Size) -> Family {
+  lineage.family_of(egg, marsh.commons.ledger.eggs, marsh.birds)
+}
+
+// A cuckoo has just one year, and is in the marsh for all of it.
+pub fn is_here(marsh: Marsh, id: Int) -> Bool { last_year(marsh, id) == marsh.commons.ledger.year }
+
+// The last of her years so far.
+pub fn last_year(marsh: Marsh, id: Int) -> Int {
+  if marsh.birds[id].nest is none { return marsh.birds[id].first_year }
+  marsh.retired.get(id)?.last_year else marsh.commons.ledger.year
+}
+
+pub fn eggs_of(marsh: Marsh, id: Int) -> List<Size> {
+  marsh.commons.ledger.laid_in(marsh.birds[id].first_year, last_year(marsh, id))
+    .filter(egg => marsh.commons.ledger.eggs[egg].mother.bird() == id)
+}
+
+// Who laid the egg that she came from, or none for a stranger.
+pub fn mother_of(marsh: Marsh, id: Int) -> Mother? {
+  marsh.commons.ledger.eggs[try marsh.birds[id].egg].mother
+}
+
+pub fn daughters_of(marsh: Marsh, id: Int) -> List<Int> {
+  members(marsh, marsh.birds[id].family).filter(other => mother_of(marsh, other)?.bird() == id)
+}
+
+// A family's birds, oldest first.
+pub fn members(marsh: Marsh, family: Family) -> List<Int> {
+  var found = List<Int>()
+  for id, bird in marsh.birds {
+    if bird.family == family { found.push(id) }
+  }
+
+  found
+}
+
+// Who had the nest where an egg lies or ended, in the egg's year.
+pub fn host_of(marsh: Marsh, id: Size) -> Int {
+  egg = marsh.commons.ledger.eggs[id]
+  arrived = marsh.birds[..marsh.birds.partition_point(bird => bird.first_year <= egg.year)]
+  arrived.find_last_where(bird => bird.nest == ledger.nest_of(egg.seat))
+    else panic("every nest has a host")
+}
+
+// How odd an egg is to that host, or none if she hasn't learned a clutch.
+pub fn oddness_of(marsh: Marsh, id: Size) -> Int? {
+  egg = marsh.commons.ledger.eggs[id]
+  mind =
+    marsh.retired.get(host_of(marsh, id))?.mind else marsh.warblers[ledger.nest_of(egg.seat)].mind
+  mind.memory?.difference(egg.pattern.look)
+}
