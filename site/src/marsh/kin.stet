@@ -2,6 +2,7 @@
 import ../rules/ledger { Mother }
 import ../rules/lineage { Family }
 import ./marsh { Marsh }
+import ./succession
 
 pub fn family_of(marsh: Marsh, egg: Size) -> Family {
   lineage.family_of(egg, marsh.commons.ledger.eggs, marsh.birds)
@@ -54,4 +55,20 @@ pub fn oddness_of(marsh: Marsh, id: Size) -> Int? {
   mind =
     marsh.retired.get(host_of(marsh, id))?.mind else marsh.warblers[ledger.nest_of(egg.seat)].mind
   mind.memory?.difference(egg.pattern.look)
+}
+
+pub fn nests_held(marsh: Marsh, family: Family) -> Size {
+  marsh.warblers.count(host => marsh.birds[host.id].family == family)
+}
+
+// None of its birds is in the marsh, and none of its eggs or chicks could still become one. A
+// cuckoo's chick needs no search, since its mother is here until the spring.
+pub fn has_died_out(marsh: Marsh, family: Family) -> Bool {
+  book = marsh.commons.ledger
+  not marsh.warblers.any(host => marsh.birds[host.id].family == family)
+    and not marsh.cuckoos.any(cuckoo => marsh.birds[cuckoo.id].family == family)
+    and not book.seats.any(held => held is some(egg) and family_of(marsh, egg) == family)
+    and not marsh.warblers.any(
+      host => succession.hopefuls(host, book).any(egg => family_of(marsh, egg) == family)
+    )
 }

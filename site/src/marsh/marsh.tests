@@ -213,6 +213,23 @@ pub fn misattribute(edit marsh: Marsh, mother_for: fn(Warbler) -> Mother) {
   ledger.misattribute(edit marsh.commons.ledger, nest => mother_for(marsh.warblers[nest]))
 }
 
+// A marsh where only a test lays forgeries.
+pub fn without_cuckoos(seed: Int) -> Marsh {
+  var marsh = Marsh(seed)
+  marsh.cuckoos.clear()
+  marsh
+}
+
+pub fn rob_nest(edit marsh: Marsh, nest: NestId) {
+  for seat in ledger.seats_in(nest) { ledger.rob(edit marsh.commons.ledger, seat) }
+}
+
+// Has the first of the marsh's cuckoos lay a fine forgery in a full nest.
+pub fn forge(edit marsh: Marsh, nest: NestId) {
+  forgery = Pattern.laid(marsh.warblers[nest].genes, 1)
+  marsh.commons.lay(ledger.seats_in(nest)[0], :cuckoo(ledger.nest_count), forgery)
+}
+
 // What a viewer can do, and when.
 type Meddling =
   | wait(quarter_seconds: u8)

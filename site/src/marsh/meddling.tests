@@ -1,6 +1,7 @@
 // The whole marsh, watched tick by tick, with a viewer who never leaves it alone.
 import random { Rng }
 import ../rules/ledger { Egg, Fate, Mother, NestId, Seat }
+import ../rules/lineage { Family }
 import ../rules/look { Feature, Look }
 import ../rules/pattern { Pattern }
 import ./commons { tick_seconds }
@@ -280,4 +281,32 @@ test "however the viewer meddles, the records name the hosts that each egg reall
     expect kin.eggs_of(marsh, id).size
       == marsh.commons.ledger.eggs.count(egg => egg.mother.bird() == id)
   }
+}
+
+// Walks up from an egg to the founder, without the families that the marsh has noted.
+fn founder_of(egg: Size, marsh: Marsh) -> Family {
+  mother = marsh.commons.ledger.eggs[egg].mother.bird() else return :painting(egg)
+  founder_of(marsh.birds[mother].egg else return :stranger(mother), marsh)
+}
+
+test "however the viewer meddles, a family that has died out gets no bird and no egg" (seed: Seed) {
+  set_time_limit(2m)
+  var marsh = marsh_after(0, seed), rng = random.new(seed), ended = Set<Family>()
+  while marsh.shore.size < 6 {
+    (egg_count, bird_count) = (marsh.commons.ledger.eggs.size, marsh.birds.size)
+    for _ in 0..200 { make(next_move(marsh, edit rng), edit marsh) }
+    for bird in marsh.birds[bird_count..] { expect not ended.has(bird.family) }
+    for egg in egg_count..marsh.commons.ledger.eggs.size {
+      family = founder_of(egg, marsh)
+      expect kin.family_of(marsh, egg) == family and not ended.has(family)
+    }
+
+    eggs = marsh.commons.ledger.laid_in(1, marsh.commons.year())
+    for family in Set.of(eggs.map(egg => kin.family_of(marsh, egg))) {
+      if not ended.has(family) and kin.has_died_out(marsh, family) { ended.add(family) }
+    }
+  }
+
+  shells = marsh.birds.filter_map(bird => bird.egg)
+  expect Set.of(shells).size == shells.size and ended.size >= 20
 }
