@@ -15,6 +15,7 @@ import ./page/labels { Labels }
 import ./page/lens { ZoomButtons }
 import ./page/panel
 import ./page/stage
+import ./page/thumbnail
 import ./page/tools { Crosshair }
 
 var screen: HTMLCanvasElement? = none
@@ -47,6 +48,9 @@ task play {
     lens.resize(vec2(F32(canvas.client_width), F32(canvas.client_height)))
     scene.draw(canvas, stage.marsh, tools.overlay(), lens.camera, F32(now / 1000.0))
     draw_portrait(edit scene)
+    for picture in thumbnail.showing() {
+      scene.draw_thumbnail(picture.canvas, stage.marsh.commons.ledger.eggs[picture.egg].pattern)
+    }
   }
 }
 

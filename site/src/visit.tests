@@ -6,6 +6,8 @@ import ./draw/dyes
 import ./draw/eggs { Pose }
 import ./draw/portrait
 import ./marsh/marsh { Marsh }
+import ./marsh/season
+import ./marsh/shore
 import ./rules/marks { Brush, Mark }
 import ./rules/pattern { Pattern }
 
@@ -21,16 +23,16 @@ pub fn Visit.new(seconds: F64) -> Visit {
 }
 
 // Opens the page without drawing it, which is much quicker for a test that only reads its words.
-pub fn Visit.undrawn() -> Visit {
+pub fn Visit.undrawn(seed: Int = 1, width: Int = 960, height: Int = 600) -> Visit {
   tab = open_blank_tab()
   tab.add_gpu()
-  tab.resize(960, 600)
+  tab.resize(width, height)
   tab.set_frame_rate(4)
   tab.set_gpu_drawing(false)
-  tab.visit("/?seed=1")
+  tab.visit("/?seed={seed}")
   wait(500ms)
-  var visit = Visit { tab, marsh: Marsh.under_way(1), camera: Camera() }
-  visit.camera.resize(vec2(960, 600), 0)
+  var visit = Visit { tab, marsh: Marsh.under_way(seed), camera: Camera() }
+  visit.camera.resize(vec2(F32(width), F32(height)), 0)
 
   visit.marsh.run_for(0.5)
   visit
@@ -44,6 +46,24 @@ pub fn Visit.pass(edit self, seconds: F64) {
   wait(250ms)
   @tab.set_gpu_drawing(false)
   @marsh.run_for(F64(frames) / 4)
+}
+
+// Hurries on to some seconds into a year, and pauses there.
+pub fn Visit.hurry_to(edit self, year: Int, seconds: F64 = 10) {
+  goal = season.year_seconds * F64(year - 1) + seconds
+  frames = ((goal - @marsh.now) / 1.25).ceil().to_int_clamped()
+  @tab.press("h")
+  wait(250ms * frames)
+  @tab.press("p")
+  @marsh.run_for(F64(frames) * 1.25)
+  @camera.resize(@camera.window, shore.row_y(0, @marsh.now))
+}
+
+// Draws the marsh while it's paused.
+pub fn Visit.draw(self) {
+  @tab.set_gpu_drawing(true)
+  wait(250ms)
+  @tab.set_gpu_drawing(false)
 }
 
 pub fn Visit.point_at(self, at: Vec2) {
@@ -81,6 +101,16 @@ pub fn Visit.portrays(self, pattern: Pattern, pose: Pose) -> Bool {
   List
       .filled_by(16, k => (pose.at + direction(F32(k)) * (pose.size * 0.45)) * pixels)
       .count(at => resembles(@tab.color_at(css(".portrait"), F64(at.x), F64(at.y)), ground))
+    >= 4
+}
+
+// Whether a thumbnail shows an egg of this pattern's color.
+pub fn Visit.pictures(self, target: Str, pattern: Pattern) -> Bool {
+  (ground, pixels) =
+    (dyes.ground(pattern.look.hue, pattern.look.depth), F32(@tab.bounding_box(target).width))
+  List
+      .filled_by(24, k => (direction(F32(k) * 2.4) * (F32(k) * 0.01) + 0.5) * pixels)
+      .count(at => resembles(@tab.color_at(target, F64(at.x), F64(at.y)), ground))
     >= 4
 }
 

@@ -61,6 +61,10 @@ pub fn Scene.draw_portrait(edit self, canvas: HTMLCanvasElement, egg: Pattern, m
   portrait.draw(canvas, edit @eggs, egg, model)
 }
 
+pub fn Scene.draw_thumbnail(edit self, canvas: HTMLCanvasElement, egg: Pattern) {
+  portrait.draw_thumbnail(canvas, edit @eggs, egg)
+}
+
 fn Scene.draw_scenery(self, edit pass: RenderPass, marsh: Marsh, shot: Shot) {
   pass.fill(pixel => ground.color_at(pixel.position_2d(), shot))
   rings.draw(edit pass, signs.ripples(marsh), shot)

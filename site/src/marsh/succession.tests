@@ -1,5 +1,6 @@
 import ../page/names
 import ../page/story
+import ../page/words
 import ../rules/ledger { Mother }
 import ../rules/pattern { Pattern }
 
@@ -35,6 +36,10 @@ fn Spring.heir(edit self) -> Heir<Warbler>? { next_host(@host, [blue], edit @com
 
 fn Spring.mother_of(self, heir: Heir<Warbler>) -> Mother? {
   @commons.ledger.eggs[try heir.egg].mother
+}
+
+fn Spring.background(self, heir: Heir<Warbler>) -> Text {
+  words.plain(story.background(heir.bird, @mother_of(heir), @commons.ledger.year))
 }
 
 test "a young host keeps her nest" {
@@ -97,7 +102,7 @@ test "a host who loses her last clutch to a cuckoo leaves her nest to a chick of
   spring.raise(List.filled(4, (Mother.warbler(spring.host.id), blue)))
   heir = spring.heir_after_cuckoos()
   expect heir.bird.first_year == 7 and heir.bird.genes.difference(blue) < 150
-  expect story.background(heir.bird, spring.mother_of(heir), 7)
+  expect spring.background(heir)
     == "{names.warbler(heir.bird.id)}, daughter of {names.warbler(spring.host.id)}, in her first year"
 }
 
@@ -112,8 +117,7 @@ test "if her only chick came from a neighbor's egg, her heir is the neighbor's d
   spring.commons.ledger.exchange(8, 0)
   spring.raise([])
   heir = spring.heir_after_cuckoos()
-  expect story.background(heir.bird, spring.mother_of(heir), 7)
-    .contains(", daughter of {names.warbler(42)},")
+  expect spring.background(heir).contains(", daughter of {names.warbler(42)},")
   expect heir.bird.genes.difference(red) < 150
 }
 

@@ -1,36 +1,94 @@
-// The egg that the viewer has picked to look at, and the card that tells its story.
+// The egg or the bird that the viewer has picked to look at, and the card that tells its story.
 import shading { Vec2 }
-import ../rules/ledger
+import ../rules/ledger { NestId }
+import ./life { Life }
 import ./panel { Panel, Portrait }
 import ./stage
 import ./story { Story }
+import ./thumbnail { Thumbnail }
 import ./verdict { Verdict }
+import ./words { Phrase }
 
-pub var chosen: Size? = none
-pub live shown = @chosen.map(id => Story.of(stage.marsh, id))
-pub live nest = @chosen.map(id => ledger.nest_of(stage.marsh.commons.ledger.eggs[id].seat))
+pub type Subject = egg(Size) | bird(Int)
 
-pub fn choose_at(at: Vec2) { @chosen = stage.marsh.egg_under(at) }
+pub var chosen: Subject? = none
 
-pub fn choose(egg: Size) { @chosen = egg }
+pub live shown: Story? = if @chosen is some(:egg(id)) { Story.of(stage.marsh, id) } else { none }
+live lived: Life? = if @chosen is some(:bird(id)) { Life.of(stage.marsh, id) } else { none }
+
+pub live nest: NestId? = match @chosen {
+  some(:egg(id)) => ledger.nest_of(stage.marsh.commons.ledger.eggs[id].seat)
+  some(:bird(id)) => stage.marsh.birds[id].nest
+  none => none
+}
+
+pub fn choose_at(at: Vec2) {
+  @chosen = stage.marsh.egg_under(at).map(id => Subject.egg(id))
+}
+
+pub fn choose(subject: Subject) { @chosen = subject }
+
+// For a button that the card will replace or cover, and so has to hand on the keyboard's focus.
+pub fn turn_to(subject: Subject) {
+  choose(subject)
+  Window.focus("card")
+}
 
 pub fn close() { @chosen = none }
 
 pub view Card() {
-  story = @shown else return
+  subject = @chosen else return
 
-  <Panel title="Whose egg is this?" nest={@nest} on.close={close()}>
-    <Portrait model_label={story.model?.label} role="img" aria-label="The egg, close up"/>
-    <div>
-      <p class="mother">{story.mother}</p>
-      <p class="fate">{story.fate}</p>
-    </div>
-    if story.host is some(host) {
-      <Verdict
-        host={host}
-        egg={story.pattern.look}
-        has_passed={stage.marsh.commons.ledger.is_hatching}
-      />
-    }
+  <Panel
+    key={subject}
+    id="card"
+    title={@lived?.title else "Whose egg is this?"}
+    nest={@nest}
+    on.close={close()}
+  >
+    if @shown is some(story) { <OfEgg story={story}/> }
+    if @lived is some(bird) { <OfBird bird={bird}/> }
   </Panel>
+}
+
+view OfEgg(story: Story) {
+  <Portrait role="img" aria-label="The egg, close up">
+    if story.model is some(model) { <Words phrase={model.label}/> }
+  </Portrait>
+  <div>
+    <p class="mother"><Words phrase={story.mother}/></p>
+    <p class="fate"><Words phrase={story.fate}/></p>
+    if story.care is some(care) { <p class="care"><Words phrase={care}/></p> }
+  </div>
+  if story.host is some(host) {
+    <Verdict
+      host={host}
+      egg={story.pattern.look}
+      has_passed={stage.marsh.commons.ledger.is_hatching}
+      has_links={true}
+    />
+  }
+}
+
+view OfBird(bird: Life) {
+  <p class="years">{bird.years}</p>
+  <div class="origin">
+    if bird.shell is some(egg) {
+      <Thumbnail egg={egg} label="The egg that she hatched from"/>
+    }
+    <p><Words phrase={bird.origin}/></p>
+  </div>
+  <p class="tally">{bird.eggs}</p>
+  <p class="daughters"><Words phrase={bird.daughters}/></p>
+}
+
+// Each bird's name opens her card.
+pub view Words(phrase: Phrase) {
+  for k, word in phrase key k {
+    if word.bird is some(id) {
+      <button class="link name" on.click={turn_to(:bird(id))}>{word.text}</button>
+    } else {
+      {word.text}
+    }
+  }
 }

@@ -1,6 +1,7 @@
 import shading { vec2 }
 import test_tabs { css }
 import ../draw/portrait
+import ../marsh/kin { bird_called }
 import ../marsh/land
 import ../marsh/shore
 import ../visit { Visit }
@@ -50,4 +51,45 @@ test "once hatching starts, an egg's card no longer says what its host would do"
     else panic("few have hatched")
   visit.tap(land.seat_at(egg.seat))
   expect visit.tab.texts(css(".ruling")) == ["She has taken her last look, and kept it."]
+}
+
+test "a forgery on the shore names the host that it had, and each name opens that bird's card" {
+  set_time_limit(8m)
+  var visit = Visit.undrawn(seed: 7)
+  tab = visit.tab
+  visit.hurry_to(7)
+  visit.tap(vec2(land.column(12) + 1.85, shore.row_y(4, visit.marsh.now)))
+  expect tab.texts(css(".mother, .fate, .care")) == [
+    "Carmen II the cuckoo’s",
+    "Laid in year 4. It hatched.",
+    "Its host was Holly, and its oddness to her was 91.",
+  ]
+  expect names.warbler(visit.marsh.warblers[12].id) == "Comfrey II"
+
+  tab.click("Carmen II")
+  expect tab.texts(css("aside h2, aside p")) == [
+    "Carmen II the cuckoo",
+    "Year 4",
+    "She came as a stranger.",
+    "Of her 2 eggs, 1 hatched and 1 was thrown out.",
+    "Her one daughter is Lucrezia III.",
+  ]
+  expect tab.is_focused(css("aside")) and tab.count(css(".thumbnail")) == 0
+
+  tab.click("Lucrezia III")
+  visit.draw()
+  shell = visit.marsh.birds[bird_called(visit.marsh, "Lucrezia III")].egg else panic("she hatched")
+  expect visit.pictures(css(".thumbnail"), visit.marsh.commons.ledger.eggs[shell].pattern)
+  expect tab.texts(css("aside .name"))[..2] == ["Carmen II", "Holly"]
+}
+
+test "every name on the card of an egg in a nest is a link, and none on the easel is" {
+  set_time_limit(8m)
+  visit = Visit.undrawn(seed: 7)
+  visit.tap(land.seat_at(28))
+  expect visit.tab.texts(css("aside .name")) == ["Dill", "Dill", "Dill", "Yarrow"]
+  visit.tab.click("Paint")
+  expect visit.tab.texts(css("figcaption, .host"))
+    == ["What Dill remembers", "Dill, daughter of Yarrow, in her first year"]
+  expect visit.tab.count(css("aside .name")) == 0
 }

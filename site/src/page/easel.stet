@@ -12,6 +12,7 @@ import ./panel { Panel, Portrait }
 import ./stage
 import ./story
 import ./verdict { Verdict }
+import ./words
 
 // How far an arrow moves the brush.
 const key_step: F32 = 0.125
@@ -132,7 +133,6 @@ view Shell() {
   }
 
   <Portrait
-    model_label={@model?.label}
     nib={(portrait.subject.at + @nib * portrait.subject.size) / portrait.size}
     role="application"
     tabindex="0"
@@ -148,7 +148,9 @@ view Shell() {
     }
     on.pointerup={lift(event)}
     on.pointercancel={lift(event)}
-  />
+  >
+    if @model is some(model) { {words.plain(model.label)} }
+  </Portrait>
 }
 
 view Brushes() {

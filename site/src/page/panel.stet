@@ -11,11 +11,13 @@ pub var portrait: HTMLCanvasElement? = none
 
 // It opens on the side that's away from the nest in question. It keeps the arrows for its own
 // controls.
-pub view Panel(title: Str, nest: NestId?, on.close, children: view()) {
+pub view Panel(title: Str, nest: NestId?, on.close, children: view(), ...aside) {
   <aside
+    tabindex="-1"
     aria-label={title}
     class.left={nest is some(shown) and land.column(shown) > land.size.x / 2}
     on.keydown={if keys.arrow(event) is not none { event.stop_propagation() }}
+    ...
   >
     <header>
       <h2>{title}</h2>
@@ -27,13 +29,14 @@ pub view Panel(title: Str, nest: NestId?, on.close, children: view()) {
   </aside>
 }
 
-// `nib` is where the keys would paint, as a share of the canvas's width and height.
-pub view Portrait(model_label: Str?, nib: Vec2? = none, ...canvas) {
+// `nib` is where the keys would paint, as a share of the canvas's width and height. The children
+// are a caption for the smaller egg.
+pub view Portrait(nib: Vec2? = none, children: view(), ...canvas) {
   <figure>
     <canvas class="portrait" on.mount={@portrait = element} ...></canvas>
     if nib is some(at) {
       <div class="crosshair" style.left="{F64(at.x) * 100}%" style.top="{F64(at.y) * 100}%"></div>
     }
-    if model_label is some(label) { <figcaption>{label}</figcaption> }
+    <figcaption>children()</figcaption>
   </figure>
 }

@@ -1,15 +1,24 @@
 // The answer to "Whose egg is this?", in words.
+import ../marsh/kin
 import ../marsh/marsh { Marsh }
 import ../marsh/warbler { Warbler }
 import ../rules/ledger { Egg, Fate, Mother }
 import ../rules/pattern { Pattern }
-import ./names
+import ./words { Phrase, say }
 
-// `host` is the warbler whose care the egg is in, if it's still in a nest.
-pub data Story { pattern: Pattern, mother: Text, fate: Text, host: Warbler?, model: Model? }
+// `host` is the warbler whose care the egg is in, if it's still in a nest. After that, `care` tells
+// whose it was in.
+pub data Story {
+  pattern: Pattern,
+  mother: Phrase,
+  fate: Phrase,
+  care: Phrase?,
+  host: Warbler?,
+  model: Model?,
+}
 
 // An egg to compare it with.
-pub data Model { pattern: Pattern, label: Text }
+pub data Model { pattern: Pattern, label: Phrase }
 
 pub fn Story.of(marsh: Marsh, id: Size) -> Story {
   egg = marsh.commons.ledger.eggs[id]
@@ -18,23 +27,31 @@ pub fn Story.of(marsh: Marsh, id: Size) -> Story {
     return Story {
       pattern,
       mother,
-      fate: "Laid in year {egg.year}. {ending(fate)}",
+      fate: say("Laid in year {egg.year}. {ending(fate)}"),
+      care: care_of(marsh, id),
       host: none,
       model: signature_beside(marsh, id),
     }
   }
 
   host = marsh.warblers[ledger.nest_of(egg.seat)]
-  place = if egg.mother == :warbler(host.id) { "her own" } else { "{names.warbler(host.id)}’s" }
-  Story { pattern, mother, fate: "It lies in {place} nest.", host, model: memory_of(host) }
+  is_own = egg.mother == :warbler(host.id)
+  place = if is_own { say("her own") } else { words.warbler(host.id) + say("’s") }
+  fate = say("It lies in ") + place + say(" nest.")
+  Story { pattern, mother, fate, care: none, host, model: memory_of(host) }
 }
 
-fn mother_of(egg: Egg) -> Text {
+fn mother_of(egg: Egg) -> Phrase {
   match egg.mother {
-    :warbler(id) => "{names.warbler(id)} the warbler’s"
-    :cuckoo(id) => "{names.cuckoo(id)} the cuckoo’s"
-    :viewer => "Yours"
+    :warbler(id) => words.warbler(id) + say(" the warbler’s")
+    :cuckoo(id) => words.cuckoo(id) + say(" the cuckoo’s")
+    :viewer => say("Yours")
   }
+}
+
+fn care_of(marsh: Marsh, id: Size) -> Phrase {
+  rest = kin.oddness_of(marsh, id).map(oddness => ", and its oddness to her was {oddness}.")
+  say("Its host was ") + words.warbler(kin.host_of(marsh, id)) + say(rest else ".")
 }
 
 table ending(fate: Fate) -> Str {
@@ -49,7 +66,7 @@ table ending(fate: Fate) -> Str {
 pub fn memory_of(host: Warbler) -> Model? {
   Model {
     pattern: Pattern.laid(try host.mind.memory, host.id),
-    label: "What {names.warbler(host.id)} remembers",
+    label: say("What ") + words.warbler(host.id) + say(" remembers"),
   }
 }
 
@@ -61,18 +78,21 @@ fn signature_beside(marsh: Marsh, id: Size) -> Model? {
     shown => not shown.is_forgery and shown.nest == ledger.nest_of(egg.seat)
   )
   if signature.egg == id { return none }
-  Model { pattern: marsh.commons.ledger.eggs[signature.egg].pattern, label: "Its host’s signature" }
+  Model {
+    pattern: marsh.commons.ledger.eggs[signature.egg].pattern,
+    label: say("Its host’s signature"),
+  }
 }
 
 // `mother` laid the egg that she came from.
-pub fn background(host: Warbler, mother: Mother?, year: Int) -> Text {
+pub fn background(host: Warbler, mother: Mother?, year: Int) -> Phrase {
   birth = match mother {
-    none => "a stranger to the marsh"
-    some(:warbler(id)) => "daughter of {names.warbler(id)}"
-    some(:cuckoo(id)) => "daughter of {names.cuckoo(id)}"
-    some(:viewer) => "hatched from your painted egg"
+    none => say("a stranger to the marsh")
+    some(:warbler(id)) => say("daughter of ") + words.warbler(id)
+    some(:cuckoo(id)) => say("daughter of ") + words.cuckoo(id)
+    some(:viewer) => say("hatched from your painted egg")
   }
 
   ordinal = ["first", "second", "third"][year - host.first_year]
-  "{names.warbler(host.id)}, {birth}, in her {ordinal} year"
+  words.warbler(host.id) + say(", ") + birth + say(", in her {ordinal} year")
 }

@@ -1,3 +1,5 @@
+import ./names
+
 test "a forgery in a nest names its real mother, and its host" {
   var marsh = Marsh(1)
   while not marsh.commons.ledger.eggs.any(egg => egg.mother is :cuckoo(_)) { marsh.run_for(0.05) }
@@ -5,8 +7,8 @@ test "a forgery in a nest names its real mother, and its host" {
   egg = marsh.commons.ledger.eggs[id]
   :cuckoo(mother) = egg.mother else panic("it was the last to be laid")
   story = Story.of(marsh, id)
-  expect story.mother == "{names.cuckoo(mother)} the cuckoo’s"
-  expect story.fate == "It lies in {names.warbler(ledger.nest_of(egg.seat))}’s nest."
+  expect words.plain(story.mother) == "{names.cuckoo(mother)} the cuckoo’s"
+  expect words.plain(story.fate) == "It lies in {names.warbler(ledger.nest_of(egg.seat))}’s nest."
 }
 
 test "a forgery on the shore is shown with the signature that lies beside it" {
@@ -14,11 +16,11 @@ test "a forgery on the shore is shown with the signature that lies beside it" {
   exhibits = marsh.shore[1].exhibits
   at = exhibits.find_where(exhibit => exhibit.is_forgery) else panic("there's one every year")
   story = Story.of(marsh, exhibits[at].egg)
-  expect story.fate.starts_with("Laid in year 2. ") and story.host is none
+  expect words.plain(story.fate).starts_with("Laid in year 2. ") and story.host is none
   expect story.model?.pattern == marsh.commons.ledger.eggs[exhibits[at - 1].egg].pattern
 }
 
-expect background(Marsh(1).warblers[1], none, 2)
+expect words.plain(background(Marsh(1).warblers[1], none, 2))
   == "Tansy, a stranger to the marsh, in her second year"
 
 test "the cuckoos of the first four years don't share a name" {
@@ -26,6 +28,18 @@ test "the cuckoos of the first four years don't share a name" {
   marsh.run_for(30)
   eggs = marsh.commons.ledger.eggs
   forgeries = List.filled_by(eggs.size, id => id).filter(id => eggs[id].mother is :cuckoo(_))
-  expect Set.of(forgeries.map(id => Story.of(marsh, id).mother)).size
+  expect Set.of(forgeries.map(id => words.plain(Story.of(marsh, id).mother))).size
     == Set.of(forgeries.map(id => eggs[id].mother)).size
+}
+
+test "an egg that ends before its host has learned a clutch gets its oddness once she has" {
+  var marsh = Marsh(1)
+  for hue in [0, 10, 20, 30, 40] { _ = marsh.slip_in(1, Pattern.painted(hue, 50, [])) }
+  expect Story.of(marsh, 0).care.map(care => words.plain(care)) == "Its host was Tansy."
+  expect Story.of(marsh, 1).care is none
+
+  // The four that are left have an average hue of 25.
+  marsh.run_for(5)
+  expect Story.of(marsh, 0).care.map(care => words.plain(care))
+    == "Its host was Tansy, and its oddness to her was 100."
 }

@@ -1,6 +1,7 @@
 // The viewer's tools, and what the pointer does with each.
 import shading { Vec2, vec2 }
 import extra/gestures
+import ../draw/rings { Ring }
 import ../draw/scene { Overlay }
 import ../draw/signs
 import ../marsh/land
@@ -57,7 +58,7 @@ pub fn take_up(chosen: Tool) {
 // Once a painted egg is in its nest, the viewer will want to see how it fares.
 pub fn watch(egg: Size) {
   take_up(:look)
-  card.choose(egg)
+  card.choose(:egg(egg))
 }
 
 fn track(event: PointerEvent) -> Vec2 {
@@ -144,7 +145,8 @@ fn is_marsh_waiting() -> Bool {
 }
 
 pub fn overlay() -> Overlay {
-  var highlights = card.chosen.map(id => signs.highlight(stage.marsh, id)) else []
+  var highlights = List<Ring>()
+  if card.chosen is some(:egg(id)) { highlights = signs.highlight(stage.marsh, id) }
   if @tool == :paint { highlights.push(signs.nest_ring(easel.nest)) }
   if hand.seat is not none and land.seat_under(pointed_at()) is some(target) {
     highlights.push(signs.seat_ring(target))

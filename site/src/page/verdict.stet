@@ -2,8 +2,10 @@
 import ../marsh/kin
 import ../marsh/warbler { Warbler }
 import ../rules/look { Look }
+import ./card { Words }
 import ./stage
 import ./story
+import ./words
 
 // The oddness at the right end of the scale.
 const scale_end = 300
@@ -11,11 +13,20 @@ const scale_end = 300
 fn percent(oddness: Int) -> Int { min(oddness, scale_end) * 100 / scale_end }
 
 // An egg `has_passed` once it has come through her last look, and then her mind no longer matters.
-pub view Verdict(host: Warbler, egg: Look, advice: Str? = none, has_passed: Bool = false) {
+pub view Verdict(
+  host: Warbler,
+  egg: Look,
+  advice: Str? = none,
+  has_passed: Bool = false,
+  has_links: Bool = false,
+) {
   mother = kin.mother_of(stage.marsh, host.id)
+  background = story.background(host, mother, stage.marsh.commons.ledger.year)
 
   <div class="verdict">
-    <p class="host">{story.background(host, mother, stage.marsh.commons.ledger.year)}</p>
+    <p class="host">
+      if has_links { <Words phrase={background}/> } else { {words.plain(background)} }
+    </p>
     if has_passed {
       <p class="ruling">"She has taken her last look, and kept it."</p>
     } else if host.mind.memory is none {
