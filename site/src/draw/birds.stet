@@ -1,4 +1,5 @@
 // Birds as they look from above, built feather by feather.
+import math { tau }
 import shading { Rgb, Vec2, direction, mix, sin, srgb, vec2 }
 import ../marsh/flight { Posture }
 import ./stroke { Stroke }
@@ -74,6 +75,19 @@ pub fn Bird.add_to(self, edit strokes: List<Stroke>) {
       height: 0.6 + @posture.lift * @plumage.size * 3,
     })
   }
+}
+
+pub fn Bird.height(self) -> F32 { @posture.lift * @plumage.size }
+
+// The radius of a circle that holds her.
+pub fn Bird.reach(self) -> F32 { @plumage.size * mix(4.2, 5.6, @posture.lift) }
+
+// Whether a place is on her feathers, or near enough for a finger. Her wings count as spread,
+// wherever they are in their beat.
+pub fn Bird.covers(self, at: Vec2) -> Bool {
+  var parts = List<Stroke>()
+  Bird { ..self, time: tau / 4 / @plumage.beat }.add_to(edit parts)
+  parts.any(part => part.distance_to(at) < part.width + 1)
 }
 
 fn Bird.add_tail(self, edit parts: List<Stroke>) {

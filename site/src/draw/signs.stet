@@ -5,6 +5,7 @@ import ../marsh/land
 import ../marsh/marsh { Marsh }
 import ../marsh/warbler
 import ../rules/ledger { NestId, Seat }
+import ./birds { Bird }
 import ./clutches
 import ./rings { Ring }
 
@@ -101,6 +102,8 @@ pub fn nest_ring(nest: NestId) -> Ring {
 }
 
 fn egg_ring(at: Vec2) -> Ring { Ring { at, radius: 3.1, width: 0.13, color: white } }
+
+pub fn bird_ring(bird: Bird) -> Ring { Ring { ..egg_ring(bird.posture.at), radius: bird.reach() } }
 
 // Rings an egg, and if that's on the shore, the nest that it came from too.
 pub fn highlight(marsh: Marsh, id: Size) -> List<Ring> {

@@ -51,6 +51,12 @@ pub fn draw_shadows(edit pass: RenderPass, strokes: gpu.Buffer<Stroke>, shot: Sh
   )
 }
 
+// How far a place is from the straight line between its ends.
+pub fn Stroke.distance_to(self, at: Vec2) -> F32 {
+  (offset, line) = (at - @from, @to - @from)
+  (offset - line * saturate(offset.dot(line) / line.length_squared())).length()
+}
+
 // Gusts cross the marsh from left to right.
 fn wind(at: Vec2, time: F32) -> Vec2 {
   gust = sin(time * 0.7 - at.x * 0.05 + at.y * 0.02)

@@ -33,7 +33,7 @@ pub type Marsh {
   pub readonly birds: List<Bird>,
   pub readonly retired: Map<Int, Retired> = Map(),
   pub readonly chicks: List<Chick> = [],
-  pub readonly departures: List<Flight> = [],
+  pub readonly departures: Map<Int, Flight> = Map(),
   pub readonly shore: List<Row> = [],
   pub readonly decoy: Decoy? = none,
   pub readonly now: F64 = 0,
@@ -168,7 +168,7 @@ fn Marsh.settle_nest(edit self, nest: NestId, residents: [Look]) {
   heir =
     succession.next_host(host, residents, edit @commons) else return host.start_year(edit @commons)
   @retired[host.id] = Retired { last_year: @commons.ledger.year - 1, mind: host.mind }
-  @departures.push(host.last_flight(@commons.now()))
+  @departures[host.id] = host.last_flight(@commons.now())
   lineage.enter(edit @birds, nest, heir.egg, @commons.ledger)
   host = heir.bird
 }

@@ -1,5 +1,9 @@
 // The egg or the bird that the viewer has picked to look at, and the card that tells its story.
 import shading { Vec2 }
+import ../draw/flock
+import ../draw/rings { Ring }
+import ../draw/signs
+import ../marsh/land
 import ../rules/ledger { NestId }
 import ./life { Life }
 import ./panel { Panel, Portrait }
@@ -13,6 +17,9 @@ pub type Subject = egg(Size) | bird(Int)
 
 pub var chosen: Subject? = none
 
+// Where the last bird was as she was chosen. A cuckoo has no nest to place her card by.
+var found_at: F32 = 0
+
 pub live shown: Story? = if @chosen is some(:egg(id)) { Story.of(stage.marsh, id) } else { none }
 live lived: Life? = if @chosen is some(:bird(id)) { Life.of(stage.marsh, id) } else { none }
 
@@ -22,11 +29,35 @@ pub live nest: NestId? = match @chosen {
   none => none
 }
 
+// A bird comes before the rest of a nest, which goes to its nearest egg, but not before a shell.
 pub fn choose_at(at: Vec2) {
-  @chosen = stage.marsh.egg_under(at).map(id => Subject.egg(id))
+  egg = stage.marsh.egg_under(at)
+  is_on_shell = egg is some(id)
+    and stage.marsh.place_of(id) is some(middle)
+    and (middle - at).length() < land.egg_size
+  if not is_on_shell and flock.bird_under(stage.marsh, at) is some(id) {
+    choose(:bird(id))
+  } else {
+    @chosen = egg.map(id => Subject.egg(id))
+  }
 }
 
-pub fn choose(subject: Subject) { @chosen = subject }
+pub fn choose(subject: Subject) {
+  @chosen = subject
+  if subject is :bird(id) and flock.in_sight(stage.marsh).get(id) is some(bird) {
+    @found_at = bird.posture.at.x
+  }
+}
+
+// The rings that show what the card is about.
+pub fn highlights() -> List<Ring> {
+  match @chosen {
+    some(:egg(id)) => signs.highlight(stage.marsh, id)
+    some(:bird(id)) =>
+      flock.in_sight(stage.marsh).get(id).map(bird => [signs.bird_ring(bird)].list()) else []
+    none => []
+  }
+}
 
 // For a button that the card will replace or cover, and so has to hand on the keyboard's focus.
 pub fn turn_to(subject: Subject) {
@@ -43,7 +74,7 @@ pub view Card() {
     key={subject}
     id="card"
     title={@lived?.title else "Whose egg is this?"}
-    nest={@nest}
+    away_from={@nest.map(land.column) else @found_at}
     on.close={close()}
   >
     if @shown is some(story) { <OfEgg story={story}/> }

@@ -1,8 +1,10 @@
 import shading { vec2 }
 import test_tabs { css }
+import ../draw/flock
 import ../draw/portrait
 import ../marsh/kin { bird_called }
 import ../marsh/land
+import ../marsh/marsh { Marsh }
 import ../marsh/shore
 import ../visit { Visit }
 import ./names
@@ -92,4 +94,53 @@ test "every name on the card of an egg in a nest is a link, and none on the ease
   expect visit.tab.texts(css("figcaption, .host"))
     == ["What Dill remembers", "Dill, daughter of Yarrow, in her first year"]
   expect visit.tab.count(css("aside .name")) == 0
+}
+
+test "tapping a host opens her card, and her mother's name opens that of one who has left" {
+  set_time_limit(8m)
+  visit = Visit.undrawn(seed: 7)
+  (tab, dill) = (visit.tab, visit.marsh.warblers[7].flight.posture(visit.marsh.now))
+  tab.click("Pause")
+
+  // Her head is over the nest, where a tap beside her goes to the nearest egg.
+  expect land.nest_under(dill.ahead(1.5)) == 7
+  visit.tap(dill.ahead(1.5))
+  expect tab.texts(css("aside h2, .years, .origin")) == [
+    "Dill the warbler",
+    "Year 4, and still here",
+    "She hatched from this egg, which Yarrow laid in year 3. Yarrow raised her.",
+  ]
+
+  tab.click(css(".origin .name:first-of-type"))
+  expect tab.texts(css("aside h2, aside p")) == [
+    "Yarrow the warbler",
+    "Years 1 to 3",
+    "She came as a stranger.",
+    "Of her 12 eggs, 11 hatched and 1 was eaten.",
+    "Her one daughter is Dill.",
+  ]
+}
+
+// A seat whose egg has a cuckoo's body over it.
+fn overflown(marsh: Marsh) -> (Int, ledger.Seat)? {
+  for cuckoo in marsh.cuckoos {
+    at = cuckoo.flight.posture(marsh.now).at
+    seat = land.seat_under(at) else continue
+    if (land.seat_at(seat) - at).length() < 2 { return (cuckoo.id, seat) }
+  }
+
+  none
+}
+
+test "a cuckoo can be tapped as she flies, but an egg under her wins" {
+  set_time_limit(8m)
+  visit = Visit.when(marsh => overflown(marsh) is not none)
+  (id, seat) = overflown(visit.marsh) else panic("she's there")
+  expect flock.bird_under(visit.marsh, land.seat_at(seat)) == id
+  visit.tap(land.seat_at(seat))
+  expect visit.tab.texts(css("aside h2")) == ["Whose egg is this?"]
+
+  visit.tab.press("escape")
+  visit.tap(flock.in_sight(visit.marsh)[id].posture.ahead(-7.5))
+  expect visit.tab.texts(css("aside h2")) == ["{names.cuckoo(id)} the cuckoo"]
 }

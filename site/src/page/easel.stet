@@ -3,6 +3,7 @@ import icons { Icon }
 import shading { Vec2, vec2 }
 import extra/undo { History }
 import ../draw/portrait
+import ../marsh/land
 import ../marsh/painting { Painting, Touch }
 import ../rules/ledger { NestId }
 import ../rules/marks { Brush }
@@ -69,7 +70,7 @@ pub view Easel(on.close, on.slip: Size) {
     memory => painting.advice(@pattern.look, memory) else "That’s a fine likeness."
   )
 
-  <Panel title="Paint an egg" nest={@nest} on.close={on.close()}>
+  <Panel title="Paint an egg" away_from={land.column(@nest)} on.close={on.close()}>
     <Shell/>
     <Brushes/>
     <div class="dyes">

@@ -3,19 +3,17 @@ import browser
 import icons { Icon }
 import shading { Vec2 }
 import ../marsh/land
-import ../rules/ledger { NestId }
 import ./keys
 
 // The canvas of the panel that's open, for the frame loop to draw on.
 pub var portrait: HTMLCanvasElement? = none
 
-// It opens on the side that's away from the nest in question. It keeps the arrows for its own
-// controls.
-pub view Panel(title: Str, nest: NestId?, on.close, children: view(), ...aside) {
+// It opens on the side of the marsh that's away from an x. It keeps the arrows for its own controls.
+pub view Panel(title: Str, away_from: F32, on.close, children: view(), ...aside) {
   <aside
     tabindex="-1"
     aria-label={title}
-    class.left={nest is some(shown) and land.column(shown) > land.size.x / 2}
+    class.left={away_from > land.size.x / 2}
     on.keydown={if keys.arrow(event) is not none { event.stop_propagation() }}
     ...
   >

@@ -1,7 +1,6 @@
 // The viewer's tools, and what the pointer does with each.
 import shading { Vec2, vec2 }
 import extra/gestures
-import ../draw/rings { Ring }
 import ../draw/scene { Overlay }
 import ../draw/signs
 import ../marsh/land
@@ -12,7 +11,7 @@ import ./lens
 import ./stage
 
 pub table Tool | label: Str | hint: Str {
-  look         | "Look"     | "Can you spot a forgery? Tap any egg to learn whose it is. Drag to see more of the shore."
+  look         | "Look"     | "Can you spot a forgery? Tap any egg or bird to learn its story. Drag to see more of the shore."
   decoy        | "Decoy"    | "Fly it over a nest. The host grows stricter, and may turn on her own eggs."
   swap         | "Swap"     | "Drag an egg onto one in another nest, and they trade places. The marsh waits for you."
   paint        | "Paint"    | "Tap a nest to choose a host, then paint an egg to fool her. The marsh waits for you."
@@ -145,8 +144,7 @@ fn is_marsh_waiting() -> Bool {
 }
 
 pub fn overlay() -> Overlay {
-  var highlights = List<Ring>()
-  if card.chosen is some(:egg(id)) { highlights = signs.highlight(stage.marsh, id) }
+  var highlights = card.highlights()
   if @tool == :paint { highlights.push(signs.nest_ring(easel.nest)) }
   if hand.seat is not none and land.seat_under(pointed_at()) is some(target) {
     highlights.push(signs.seat_ring(target))
