@@ -9,6 +9,7 @@
   --cream: #f7efd9;
   --gold: #ffc83c;
   --alarm: #ff6a4d;
+  --kin: #ff7ae0;
 }
 
 html, body { margin: 0; height: 100%; overflow: hidden; background: #0d3338; }

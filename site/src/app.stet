@@ -8,6 +8,7 @@ import widgets/tooltips { Tooltips }
 import ./draw/scene { Scene }
 import ./page/card { Card }
 import ./page/easel { Easel }
+import ./page/following { FollowingBar }
 import ./page/guide { Guide }
 import ./page/header { Header }
 import ./page/keys
@@ -85,6 +86,7 @@ view Page() {
       <Labels/>
       <Crosshair/>
       <Header/>
+      <FollowingBar/>
       if tools.tool == :paint {
         <Easel on.close={tools.take_up(:look)} on.slip={tools.watch(value)}/>
       } else {

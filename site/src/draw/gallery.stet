@@ -1,18 +1,24 @@
 // The rows of eggs on the shore, each in a furrow in the sand.
 import gpu
 import graphics { RenderPass }
-import shading { Quad, Rgba, Vec2, abs, noise, smoothstep, srgb, vec2 }
+import shading { Quad, Rgb, Rgba, Vec2, abs, noise, rgb, smoothstep, srgb, vec2, white }
+import ../marsh/kin
 import ../marsh/land
 import ../marsh/marsh { Marsh }
 import ../marsh/shore { Exhibit }
+import ../marsh/threads { Thread }
 import ../rules/ledger { Fate }
+import ../rules/lineage { Family }
 import ./eggs { Eggs, Pose, Posed }
 import ./shot { Shot }
+import ./signs
+import ./stroke { Stroke }
 
 pub const damp_sand = srgb(0x4a3c2a)
 pub const slate = srgb(0x232b40)
 pub const gold = srgb(0xffc83c)
 const dry_ridge = srgb(0xd2bd94)
+const dusk = rgb(0.15, 0.15, 0.18)
 
 // A forgery shares a slate with the signature that it copied. The slate's rim is gold if it
 // hatched.
@@ -21,13 +27,18 @@ data Slate { at: Vec2, rim: F32, opacity: F32 }
 const slate_half = vec2(3.85, 3.15)
 const furrow_half = vec2(72.5, 2.9)
 
-pub fn draw(edit pass: RenderPass, edit painter: Eggs, marsh: Marsh, shot: Shot) {
+pub fn draw(edit pass: RenderPass, edit painter: Eggs, marsh: Marsh, followed: Family?, shot: Shot) {
   (top, height) = (pass.camera.top_left.y, pass.camera.size.y)
-  var furrows = List<F32>(), slates = List<Slate>(), shown = List<Posed>()
+  var furrows = List<F32>(), slates = List<Slate>(), shown = List<Posed>(), bright = List<Posed>()
   for row in shore.between(marsh.shore, top, top + height, marsh.now) {
     y = shore.row_y(row.year, marsh.now)
     furrows.push(y)
-    for exhibit in row.exhibits { shown.push(posed(marsh, exhibit, y)) }
+    for exhibit in row.exhibits {
+      is_kin = followed is some(family) and kin.family_of(marsh, exhibit.egg) == family
+      edit group = if is_kin { bright } else { shown }
+      group.push(posed(marsh, exhibit, y))
+    }
+
     for nest in 0..ledger.nest_count {
       fates = row.exhibits
         .filter(exhibit => exhibit.is_forgery and exhibit.nest == nest)
@@ -52,6 +63,22 @@ pub fn draw(edit pass: RenderPass, edit painter: Eggs, marsh: Marsh, shot: Shot)
     (pixel, piece) => piece.color_at(pixel.position_2d(), shot),
   )
   painter.draw(edit pass, shown, shot)
+  if followed is some(family) {
+    pass.fill_with_alpha(:multiply, pixel => shade(pixel.position_2d()).opaque())
+    strands = threads.between(marsh, family, top, top + height).map(strand)
+    stroke.draw(edit pass, gpu.Buffer.of(strands), shot)
+    painter.draw(edit pass, bright, shot)
+  }
+}
+
+// While a family is followed, the whole shore is dimmed, and then its own eggs are drawn on top.
+fn shade(at: Vec2) -> Rgb { white.mix(dusk, smoothstep(0, 2, at.y - land.waterline(at.x))) }
+
+// One that stays in its row bows out, to pass the eggs between its ends.
+fn strand(thread: Thread) -> Stroke {
+  color = signs.kindred
+  bend: F32 = if abs(thread.to.y - thread.from.y) < shore.row_spacing / 2 { 3.5 } else { 0 }
+  Stroke { from: thread.from, to: thread.to, width: 0.26, root: color, tip: color, bend }
 }
 
 // A new row fades in as it comes out of the water.

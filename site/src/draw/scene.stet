@@ -5,6 +5,7 @@ import graphics { Frame, RenderPass }
 import shading { black, vec2 }
 import ../marsh/marsh { Marsh }
 import ../rules/ledger { Seat }
+import ../rules/lineage { Family }
 import ../rules/pattern { Pattern }
 import ./camera { Camera }
 import ./clutches
@@ -27,7 +28,7 @@ import ./stroke { Stroke }
 pub type Scene { lilies: Lilies, reeds: gpu.Buffer<Stroke>, nests: Nests, eggs: Eggs }
 
 // What the viewer adds to the picture.
-pub data Overlay { highlights: List<Ring>, held: Held? }
+pub data Overlay { highlights: List<Ring>, held: Held?, followed: Family? }
 
 // An egg that has been lifted from its seat.
 pub data Held { seat: Seat, pose: Pose }
@@ -50,7 +51,7 @@ pub fn Scene.draw(
   frame.render_to_screen(black, (edit pass) => {
     pass.camera = camera.view()
     @draw_scenery(edit pass, marsh, shot)
-    gallery.draw(edit pass, edit @eggs, marsh, shot)
+    gallery.draw(edit pass, edit @eggs, marsh, overlay.followed, shot)
     @draw_life(edit pass, marsh, overlay.held?.seat, shot)
     daylight.draw(edit pass, marsh.now, time)
     @draw_overlay(edit pass, marsh, overlay, shot)
@@ -93,6 +94,10 @@ fn Scene.draw_overlay(
   overlay: Overlay,
   shot: Shot,
 ) {
+  if overlay.followed is some(family) {
+    rings.draw(edit pass, signs.family_rings(marsh, family), shot)
+  }
+
   rings.draw(edit pass, overlay.highlights, shot)
   if overlay.held is some(held) and marsh.commons.ledger.egg_at(held.seat) is some(egg) {
     @eggs.draw(edit pass, [Posed { pattern: egg.pattern, pose: held.pose }], shot)

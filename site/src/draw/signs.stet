@@ -1,16 +1,20 @@
 // The rings that show what the birds are feeling and doing.
 import math { tau }
 import shading { Vec2, mix, saturate, smoothstep, srgb, white }
+import ../marsh/kin
 import ../marsh/land
 import ../marsh/marsh { Marsh }
 import ../marsh/warbler
 import ../rules/ledger { NestId, Seat }
+import ../rules/lineage { Family }
 import ./birds { Bird }
 import ./clutches
+import ./flock
 import ./rings { Ring }
 
 pub const uneasy = srgb(0xffd24a)
 pub const alarmed = srgb(0xff4a32)
+pub const kindred = srgb(0xff7ae0)
 const spray = srgb(0xdff4ee)
 const bubble = srgb(0x141c2c)
 const bubble_rim = srgb(0xd5deee)
@@ -104,6 +108,21 @@ pub fn nest_ring(nest: NestId) -> Ring {
 fn egg_ring(at: Vec2) -> Ring { Ring { at, radius: 3.1, width: 0.13, color: white } }
 
 pub fn bird_ring(bird: Bird) -> Ring { Ring { ..egg_ring(bird.posture.at), radius: bird.reach() } }
+
+// Marks a family's birds, and its eggs in the nests.
+pub fn family_rings(marsh: Marsh, family: Family) -> List<Ring> {
+  var marks = List<Ring>()
+  for seat, held in marsh.commons.ledger.seats {
+    if held is some(egg) and kin.family_of(marsh, egg) == family { marks.push(seat_ring(seat)) }
+  }
+
+  for id, bird in flock.in_sight(marsh) {
+    if marsh.birds[id].family == family { marks.push(bird_ring(bird)) }
+  }
+
+  // They fit inside the white ring of whatever has been chosen.
+  marks.map(ring => Ring { ..ring, radius: ring.radius - 0.35, width: 0.19, color: kindred })
+}
 
 // Rings an egg, and if that's on the shore, the nest that it came from too.
 pub fn highlight(marsh: Marsh, id: Size) -> List<Ring> {

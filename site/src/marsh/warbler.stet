@@ -17,6 +17,7 @@ const speed = 22.0
 const seconds_per_egg = 0.45
 const longest_trip_seconds = 8.0
 const ticks_to_calm = 12
+pub const most_years = 3
 
 // She worries about a cuckoo that's this near her nest. From her perch, she can see all of that.
 pub const alarm_radius: F32 = 12.5
@@ -64,7 +65,7 @@ pub fn Warbler.new(nest: NestId, genes: Look, edit commons: Commons) -> Warbler 
     nest,
     genes,
     first_year: commons.ledger.year,
-    last_year: commons.ledger.year + commons.rng.between(1, 2),
+    last_year: commons.ledger.year + commons.rng.between(1, most_years - 1),
     mind: Mind(),
     flight,
     busy_until: flight.ends,

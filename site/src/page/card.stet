@@ -3,8 +3,10 @@ import shading { Vec2 }
 import ../draw/flock
 import ../draw/rings { Ring }
 import ../draw/signs
+import ../marsh/kin
 import ../marsh/land
 import ../rules/ledger { NestId }
+import ./following
 import ./life { Life }
 import ./panel { Panel, Portrait }
 import ./stage
@@ -67,6 +69,13 @@ pub fn turn_to(subject: Subject) {
 
 pub fn close() { @chosen = none }
 
+fn follow(subject: Subject) {
+  following.start(match subject {
+    :egg(id) => kin.family_of(stage.marsh, id)
+    :bird(id) => stage.marsh.birds[id].family
+  })
+}
+
 pub view Card() {
   subject = @chosen else return
 
@@ -79,6 +88,7 @@ pub view Card() {
   >
     if @shown is some(story) { <OfEgg story={story}/> }
     if @lived is some(bird) { <OfBird bird={bird}/> }
+    <button class="primary" on.click={follow(subject)}>"Follow"</button>
   </Panel>
 }
 

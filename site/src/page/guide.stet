@@ -3,6 +3,7 @@ import extra/gestures
 import widgets/dialog { Dialog }
 import widgets/shortcuts { Command }
 import ./card
+import ./following
 import ./keys
 import ./lens
 import ./stage { Pace }
@@ -34,6 +35,7 @@ pub fn press_key(event: KeyEvent) {
     some(:put_away) => {
       tools.take_up(:look)
       card.close()
+      following.stop()
     }
     none => get_about(event)
   }

@@ -17,6 +17,13 @@
 .own { background: var(--alarm); }
 .cuckoo, .changeling { background: var(--gold); }
 
-.row-year { font: italic 600 clamp(0.7rem, 1.15vw, 1.1rem) var(--font-heading); color: #33260f; }
+.row-year {
+  display: block;
+  padding: 0 0.35em;
+  border-radius: 1em;
+  font: italic 600 clamp(0.7rem, 1.15vw, 1.1rem) / 1.25 var(--font-heading);
+  color: #33260f;
+  background: #c4af86;
+}
 
 @keyframes rise { from { opacity: 0; translate: 0 0.6rem; } }

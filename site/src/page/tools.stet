@@ -6,6 +6,7 @@ import ../draw/signs
 import ../marsh/land
 import ./card
 import ./easel
+import ./following
 import ./hand
 import ./lens
 import ./stage
@@ -150,7 +151,7 @@ pub fn overlay() -> Overlay {
     highlights.push(signs.seat_ring(target))
   }
 
-  Overlay { highlights, held: hand.held(pointed_at()) }
+  Overlay { highlights, held: hand.held(pointed_at()), followed: following.family }
 }
 
 pub view Crosshair() {
