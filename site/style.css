@@ -13,7 +13,8 @@
 }
 
 html, body { margin: 0; height: 100%; overflow: hidden; background: #0d3338; }
-main { position: fixed; inset: 0; color: var(--cream); }
+main { --below-header: 4.6rem; position: fixed; inset: 0; color: var(--cream); }
+main:has(.following) { --below-header: 6rem; }
 
 .marsh { position: absolute; inset: 0; width: 100%; height: 100%; touch-action: none; }
 .marsh:focus-visible { outline-offset: -2px; }

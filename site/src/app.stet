@@ -8,7 +8,7 @@ import widgets/tooltips { Tooltips }
 import ./draw/scene { Scene }
 import ./page/card { Card }
 import ./page/easel { Easel }
-import ./page/following { FollowingBar }
+import ./page/following { FamilyList, FollowingBar }
 import ./page/guide { Guide }
 import ./page/header { Header }
 import ./page/keys
@@ -92,6 +92,7 @@ view Page() {
       } else {
         <Card/>
       }
+      <FamilyList/>
       <p class="hint">{tools.hint}</p>
       <ZoomButtons/>
     }

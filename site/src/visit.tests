@@ -89,6 +89,16 @@ pub fn Visit.close_in_on(edit self, at: Vec2) {
   }
 }
 
+// Pulls the view by some pixels, from the middle of the window.
+pub fn Visit.drag_by(edit self, pixels: Vec2) {
+  middle = @camera.window / 2
+  @point_at(@camera.to_world(middle))
+  @tab.pointer_down()
+  @point_at(@camera.to_world(middle + pixels))
+  @tab.pointer_up()
+  @camera.follow(middle, middle + pixels, 1)
+}
+
 pub fn Visit.tap(self, at: Vec2) {
   @point_at(at)
   @tab.pointer_down()

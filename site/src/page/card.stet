@@ -8,6 +8,7 @@ import ../marsh/land
 import ../rules/ledger { NestId }
 import ./following
 import ./life { Life }
+import ./lists
 import ./panel { Panel, Portrait }
 import ./stage
 import ./story { Story }
@@ -30,6 +31,8 @@ pub live nest: NestId? = match @chosen {
   some(:bird(id)) => stage.marsh.birds[id].nest
   none => none
 }
+
+live column = @nest.map(land.column) else @found_at
 
 // A bird comes before the rest of a nest, which goes to its nearest egg, but not before a shell.
 pub fn choose_at(at: Vec2) {
@@ -70,10 +73,12 @@ pub fn turn_to(subject: Subject) {
 pub fn close() { @chosen = none }
 
 fn follow(subject: Subject) {
-  following.start(match subject {
+  family = match subject {
     :egg(id) => kin.family_of(stage.marsh, id)
     :bird(id) => stage.marsh.birds[id].family
-  })
+  }
+
+  following.start(family, @column)
 }
 
 pub view Card() {
@@ -83,8 +88,11 @@ pub view Card() {
     key={subject}
     id="card"
     title={@lived?.title else "Whose egg is this?"}
-    away_from={@nest.map(land.column) else @found_at}
-    on.close={close()}
+    away_from={@column}
+    on.close={
+      close()
+      lists.take_focus()
+    }
   >
     if @shown is some(story) { <OfEgg story={story}/> }
     if @lived is some(bird) { <OfBird bird={bird}/> }

@@ -15,10 +15,10 @@ pub fn on_shore(visit: Visit, year: Int, column: Int, offset: F32 = 0) -> Vec2 {
 }
 
 // The year and the column of each egg that's in full daylight, in some of the shore's rows.
-fn bright_eggs(visit: Visit, years: [Int]) -> List<(Int, Int)> {
+fn bright_eggs(visit: Visit, years: [Int], columns: Int = 18) -> List<(Int, Int)> {
   var found = List<(Int, Int)>()
   for year in years {
-    for exhibit in visit.marsh.shore[year - 1].exhibits {
+    for exhibit in visit.marsh.shore[year - 1].exhibits.filter(shown => shown.nest < columns) {
       colors =
         visit.ring(exhibit.at(shore.row_y(year, visit.marsh.now)), exhibit.size * 0.4, count: 5)
       lit = colors.count(
@@ -46,6 +46,18 @@ test "just a followed family's eggs are bright on the shore, with a thread betwe
   visit.hurry_to(7)
   visit.tap(on_shore(visit, 4, 13, offset: 1.85))
   visit.tab.click("Follow")
+  expect visit.tab.texts(css(".who .name, .outcome, .prospects")) == [
+    "This family has died out.",
+    "Carmen II",
+    "With Holly, oddness 91, hatched",
+    "With Quince, oddness 141, thrown out",
+    "Lucrezia III",
+    "With Holly, oddness 31, hatched",
+    "With Quince, oddness 169, thrown out",
+    "Zenobia III",
+    "With Sorrel II, oddness 132, thrown out",
+  ]
+
   visit.tab.click("Close")
   visit.draw()
   expect bright_eggs(visit, [4, 5, 6]) == [(4, 7), (4, 13), (5, 7), (5, 13), (6, 18)]
@@ -83,4 +95,65 @@ test "a fostered daughter is marked with her mother's family, and not with the n
   at = story.marsh.warblers[story.nest].flight.posture(story.marsh.now).at
   expect signs.family_rings(story.marsh, :stranger(story.mother)).any(ring => ring.at == at)
   expect signs.family_rings(story.marsh, :stranger(story.neighbor)) == []
+}
+
+// Opens the card of a bird who's in sight, by a tap that's on her and on no egg.
+fn tap_bird(visit: Visit, name: Str) {
+  visit.tap(flock.in_sight(visit.marsh)[bird_called(visit.marsh, name)].posture.ahead(-2))
+  expect visit.tab.texts(css("#card h2"))[0].starts_with("{name} the ")
+}
+
+test "a cuckoo's daughter joins the list and is marked, with no further tap" {
+  set_time_limit(8m)
+  var visit = Visit.undrawn(seed: 7)
+  tab = visit.tab
+  visit.hurry_to(8, seconds: 15)
+  tap_bird(visit, "Agrippina IV")
+  expect tab.has_text(css(".origin"), "which Calypso IV laid")
+  tab.click("Follow")
+  expect tab.texts(css(".who .name")).last() == "Agrippina IV"
+
+  visit.hurry_to(9, seconds: 15)
+  visit.draw()
+  salome = bird_called(visit.marsh, "Salome V")
+  expect tab.texts(css(".who .name")).last() == "Salome V"
+  expect tab.texts(css(".outcome")).has("With Laurel II, oddness 90, hatched")
+  expect tab.texts(css(".outcome")).has("With Clover II, oddness 180, hatched")
+  expect tab.texts(css(".prospects")) == ["This family lives on."]
+
+  tab.click("Close")
+  visit.draw()
+  expect is_bird_marked(visit, salome)
+
+  tab.click(css(".following [aria-pressed]"))
+  tab.click("Salome V")
+  expect tab.has_text(css(".origin"), "Clover II raised her.")
+}
+
+test "a line of hosts is listed with their years and first eggs, and its nest's new host isn't marked" {
+  set_time_limit(8m)
+  var visit = Visit.undrawn(seed: 7)
+  tab = visit.tab
+  visit.hurry_to(9)
+  visit.drag_by(vec2(0, -230))
+  signature =
+    visit.marsh.shore[0].exhibits.first_where(shown => shown.nest == 1) else panic("she laid")
+  visit.tap(signature.at(shore.row_y(1, visit.marsh.now)))
+  tab.click("Follow")
+  visit.draw()
+  expect tab.texts(css(".prospects, .who .name, .who small")) == [
+    "This family has died out.",
+    "Tansy", "Years 1 to 2", "Laurel", "Years 3 to 4",
+    "Thistle", "Years 5 to 6", "Bramble II", "Years 7 to 8",
+  ]
+  expect tab.count(css(".thumbnail")) == 4
+  expect bright_eggs(visit, [1, 2, 3, 4, 5, 6, 7, 8], columns: 3)
+    == List.filled_by(8, k => (k + 1, 2))
+  expect signs.family_rings(visit.marsh, :stranger(bird_called(visit.marsh, "Tansy"))) == []
+  expect visit.marsh.warblers[1].id == bird_called(visit.marsh, "Woad II")
+
+  tab.click("Thistle")
+  expect tab.has_text(css(".origin"), "laid in year 3")
+  tab.click("Close")
+  expect tab.is_visible("Thistle") and tab.is_focused(css("#family"))
 }

@@ -1,7 +1,8 @@
-// A bird's life so far, in words.
+// A bird's life so far, and a family's, in words.
 import ../marsh/kin
 import ../marsh/marsh { Marsh }
 import ../rules/ledger { Fate }
+import ../rules/lineage { Family }
 import ./words { Phrase, say }
 
 // `shell` is the id of the egg that she hatched from.
@@ -76,4 +77,10 @@ fn daughters(names: [Phrase]) -> Phrase {
   say(if names.size == 1 { "Her one daughter is " } else { "Her daughters are " })
     + words.series(names)
     + say(".")
+}
+
+pub fn prospects(marsh: Marsh, family: Family) -> Text {
+  if kin.has_died_out(marsh, family) { return "This family has died out." }
+  if kin.members(marsh, family).any(id => kin.is_here(marsh, id)) { return "This family lives on." }
+  "It has no bird in the marsh, but an egg or a chick may yet become one."
 }

@@ -1,4 +1,5 @@
 import ../marsh/kin { bird_called, seventh_marsh, two_daughters }
+import ../rules/pattern { Pattern }
 import ./names
 
 fn told(marsh: Marsh, id: Int) -> List<Text> {
@@ -37,3 +38,12 @@ test "a daughter who was fostered is named on her mother's card, and names both 
 
 expect tally([none, some(:pushed_out), some(:taken), some(:pushed_out), some(:hatched)])
   == "Of her 5 eggs, 1 hatched, 2 were pushed out, 1 was taken and 1 is still unhatched."
+
+test "a painting's family has no bird while it lies in the nest, and has died out if it's refused" {
+  var marsh = seventh_marsh(4)
+  clashing = Pattern.painted((marsh.warblers[9].genes.hue + 50) % 100, 50, [])
+  family = Family.painting(marsh.slip_in(9, clashing) else panic("the nests are open"))
+  expect prospects(marsh, family).starts_with("It has no bird in the marsh, but")
+  marsh.run_for(40)
+  expect prospects(marsh, family) == "This family has died out."
+}

@@ -1,12 +1,13 @@
 aside {
   position: absolute;
-  top: 4.6rem;
+  top: var(--below-header);
   right: 0.6rem;
   box-sizing: border-box;
-  display: grid;
+  display: flex;
+  flex-direction: column;
   gap: 0.55rem;
   width: 22rem;
-  max-height: calc(100% - 5.2rem);
+  max-height: calc(100% - var(--below-header) - 0.6rem);
   overflow-y: auto;
   padding: 0.6rem 0.85rem 0.85rem;
   border: 1px solid var(--edge);
@@ -16,6 +17,7 @@ aside {
   z-index: 2;
 }
 
+.covered { visibility: hidden; }
 .left { right: auto; left: 0.6rem; }
 
 header { display: flex; align-items: center; justify-content: space-between; }
@@ -40,5 +42,5 @@ figcaption {
 
 @media (max-width: 44rem) {
   aside, .left { inset: auto 0.5rem 3.9rem; width: auto; max-height: calc(100% - 11rem); }
-  figure { width: 16rem; justify-self: center; }
+  figure { width: 16rem; align-self: center; }
 }

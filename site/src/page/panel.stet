@@ -9,9 +9,10 @@ import ./keys
 pub var portrait: HTMLCanvasElement? = none
 
 // It opens on the side of the marsh that's away from an x. It keeps the arrows for its own controls.
-pub view Panel(title: Str, away_from: F32, on.close, children: view(), ...aside) {
+pub view Panel(title: Str, away_from: F32, is_hidden: Bool = false, on.close, children: view(), ...aside) {
   <aside
     tabindex="-1"
+    class.covered={is_hidden}
     aria-label={title}
     class.left={away_from > land.size.x / 2}
     on.keydown={if keys.arrow(event) is not none { event.stop_propagation() }}
