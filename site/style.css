@@ -53,6 +53,10 @@ main:has(.following) { --below-header: 6rem; }
 
 dialog { width: 36rem; background: #0d2325; }
 
+@media (max-width: 56rem) {
+  main, main:has(.following) { --below-header: 6.6rem; }
+}
+
 /* On a phone, the tools are at the bottom, where a thumb can reach them. */
 @media (max-width: 44rem) {
   .hint { bottom: 3.9rem; max-width: calc(100% - 2.5rem); }

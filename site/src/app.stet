@@ -14,6 +14,7 @@ import ./page/header { Header }
 import ./page/keys
 import ./page/labels { Labels }
 import ./page/lens { ZoomButtons }
+import ./page/paintings { YourEggs }
 import ./page/panel
 import ./page/stage
 import ./page/thumbnail
@@ -93,6 +94,7 @@ view Page() {
         <Card/>
       }
       <FamilyList/>
+      <YourEggs/>
       <p class="hint">{tools.hint}</p>
       <ZoomButtons/>
     }

@@ -22,6 +22,10 @@ p { margin: 0; }
 .who { flex: 1; display: flex; align-items: baseline; justify-content: space-between; gap: 0.5rem; font-weight: 600; }
 .who small { font-weight: 400; color: #c5d3c4; }
 
+@media (max-width: 56rem) {
+  .following { top: 4.2rem; }
+}
+
 @media (max-width: 44rem) {
-  .following { top: 4.3rem; left: 0.6rem; translate: none; box-sizing: border-box; max-width: calc(100% - 4.2rem); }
+  .following { left: 0.6rem; translate: none; box-sizing: border-box; max-width: calc(100% - 8rem); }
 }

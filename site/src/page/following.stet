@@ -4,7 +4,7 @@ import ../marsh/kin
 import ../rules/lineage { Family }
 import ./card { Words }
 import ./life
-import ./lists { ListPanel, Outcome }
+import ./lists { ListPanel, Listing, Outcome }
 import ./stage
 import ./thumbnail { Thumbnail }
 import ./words
@@ -30,7 +30,7 @@ pub view FollowingBar() {
   <div class="following" role="group" aria-label="Following">
     <button
       class="ghost small"
-      aria-pressed={lists.showing == lists.Listing.family}
+      aria-pressed={lists.showing == Listing.family}
       on.click={lists.toggle(:family)}
     >
       <Icon name={icons.list}/>

@@ -6,6 +6,7 @@ import ./card
 import ./following
 import ./keys
 import ./lens
+import ./lists
 import ./stage { Pace }
 import ./tools { Tool }
 
@@ -36,6 +37,7 @@ pub fn press_key(event: KeyEvent) {
       tools.take_up(:look)
       card.close()
       following.stop()
+      lists.close(:your_eggs)
     }
     none => get_about(event)
   }

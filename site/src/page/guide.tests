@@ -27,7 +27,7 @@ test "on a phone, the controls and the easel are all within the window" {
   tab = Visit(0.25).tab
   tab.resize(360, 740)
   tab.click("Paint")
-  for part in ["hgroup", ".tools", ".extras", ".zoom-buttons", "aside", ".hint"] {
+  for part in ["hgroup", ".tools", ".extras", ".your-eggs", ".zoom-buttons", "aside", ".hint"] {
     box = tab.bounding_box(css(part))
     expect box.x >= 0 and box.y >= 0 and box.x + box.width <= 360 and box.y + box.height <= 740
   }

@@ -25,7 +25,24 @@ h1 { margin: 0; padding: 0.35rem 0.8rem 0; font-size: 1.2rem; line-height: 1.2; 
 button { color: var(--cream); }
 button[aria-pressed="true"] { background: var(--gold); color: #22190a; }
 
+/* A narrow header has no room for it, so it goes underneath. */
+@media (max-width: 56rem) {
+  .your-eggs {
+    position: fixed;
+    inset: 3.6rem 0.6rem auto auto;
+    flex-direction: column;
+    gap: 0;
+    height: 2.6rem;
+    min-height: 0;
+    padding: 0 0.3rem;
+    border-color: var(--edge);
+    font-size: 0.68rem;
+    background: var(--glass);
+  }
+}
+
 @media (max-width: 44rem) {
+  .your-eggs { right: 3.45rem; }
   .bar { grid-template-columns: 1fr auto; }
   hgroup { width: 100%; max-width: 15.5rem; }
   .tools { position: fixed; bottom: 0.5rem; left: 50%; translate: -50%; }

@@ -2,6 +2,7 @@
 import icons { Drawing, Icon }
 import ../marsh/season
 import ./guide
+import ./lists { Listing }
 import ./stage { Pace }
 import ./tools { Tool }
 
@@ -32,6 +33,14 @@ pub view Header() {
       }
     </div>
     <div class="extras">
+      <button
+        class="ghost your-eggs"
+        aria-pressed={lists.showing == Listing.your_eggs}
+        on.click={lists.toggle(:your_eggs)}
+      >
+        <Icon name={icons.egg}/>
+        <span>"Your eggs"</span>
+      </button>
       <PaceButton pace={:paused} label="Pause" icon={icons.pause}/>
       <PaceButton pace={:fast} label="Hurry" icon={icons.fast_forward}/>
       <button

@@ -14,6 +14,9 @@ pub table Pace | rate: F64 {
 pub var marsh = Marsh.under_way(choose_seed())
 pub var pace = Pace.normal
 
+// The ids of the viewer's eggs, which saves a search through the whole ledger.
+pub var paintings: List<Size> = []
+
 // Each visit gets a new marsh, unless the address asks for one, as in /?seed=7.
 fn choose_seed() -> Int { router.query("seed")?.to_int() else Random.below(1_000_000) }
 
@@ -27,7 +30,11 @@ pub fn advance(seconds: F64, is_waiting: Bool) {
 
 pub fn swap(from: Seat, to: Seat, dropped_at: Vec2) { @marsh.swap(from, to, dropped_at) }
 
-pub fn slip_in(nest: NestId, pattern: Pattern) -> Size? { @marsh.slip_in(nest, pattern) }
+pub fn slip_in(nest: NestId, pattern: Pattern) -> Size? {
+  egg = try @marsh.slip_in(nest, pattern)
+  @paintings.push(egg)
+  egg
+}
 
 // Choosing the pace that it already has goes back to normal.
 pub fn toggle_pace(chosen: Pace) {
