@@ -16,6 +16,7 @@ import ./page/labels { Labels }
 import ./page/lens { ZoomButtons }
 import ./page/paintings { YourEggs }
 import ./page/panel
+import ./page/sight
 import ./page/stage
 import ./page/thumbnail
 import ./page/tools { Crosshair }
@@ -47,7 +48,7 @@ task play {
     tools.advance(min(now - last_frame, 250.0) / 1000.0)
     last_frame = now
     graphics.resize_to_display(canvas)
-    lens.resize(vec2(F32(canvas.client_width), F32(canvas.client_height)))
+    sight.fit(vec2(F32(canvas.client_width), F32(canvas.client_height)))
     scene.draw(canvas, stage.marsh, tools.overlay(), lens.camera, F32(now / 1000.0))
     draw_portrait(edit scene)
     for picture in thumbnail.showing() {

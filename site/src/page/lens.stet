@@ -2,13 +2,15 @@
 import icons { Drawing, Icon }
 import shading { Vec2, vec2 }
 import extra/gestures { Motion }
-import ../draw/camera { Camera, most_zoom }
+import ../draw/camera { Camera, Cover, most_zoom }
 import ../marsh/shore
 import ./stage
 
 pub var camera = Camera()
 
-pub fn resize(window: Vec2) { @camera.resize(window, shore.row_y(0, stage.marsh.now)) }
+pub fn resize(window: Vec2, cover: Cover) { @camera.resize(window, shore.row_y(0, stage.marsh.now), cover: cover) }
+
+pub fn uncover(at: Vec2, radius: F32) { @camera.uncover(at, radius) }
 
 pub fn follow(motion: Motion) {
   to = vec2(F32(motion.x), F32(motion.y))

@@ -23,7 +23,7 @@ aside {
 header { display: flex; align-items: center; justify-content: space-between; }
 h2 { margin: 0; font: 600 1.2rem var(--font-heading); color: var(--cream); }
 
-figure { position: relative; margin: 0; }
+figure { flex: none; position: relative; margin: 0; }
 .portrait { display: block; width: 100%; height: auto; aspect-ratio: 4 / 3; border-radius: 0.5rem; touch-action: none; }
 .portrait:not(:focus-visible) + .crosshair { display: none; }
 
@@ -41,6 +41,17 @@ figcaption {
 }
 
 @media (max-width: 44rem) {
-  aside, .left { inset: auto 0.5rem 3.9rem; width: auto; max-height: calc(100% - 11rem); }
-  figure { width: 16rem; align-self: center; }
+  figure { width: 15rem; align-self: center; }
+}
+
+/* On a phone it's a sheet, which leaves room for a nest above it. */
+@media (max-width: 44rem) and (orientation: portrait) {
+  aside, .left { inset: auto 0.5rem 3.9rem; width: auto; max-height: calc(100% - 16.3rem); gap: 0.45rem; background: #0a1b1d; }
+
+  /* A list's rows would move if it grew. */
+  aside:has(:global(.rows)) { height: 46%; }
+}
+
+@media (max-width: 44rem) and (orientation: landscape) {
+  aside { max-width: 55%; max-height: calc(100% - var(--below-header) - 3.9rem); }
 }

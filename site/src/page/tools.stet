@@ -116,8 +116,19 @@ fn choose_at(at: Vec2) {
 pub fn steer(steps: Vec2) {
   at = pointed_at() + steps * (key_step / lens.camera.zoom)
   lens.bring_into_view(at)
-  @pointer = lens.camera.to_window(at).max(Vec2.zero()).min(lens.camera.window)
+  point_at(at)
   @is_steered = true
+}
+
+// Moves the view to show a circle. The crosshair stays on whatever it was on.
+pub fn uncover(middle: Vec2, radius: F32) {
+  at = pointed_at()
+  lens.uncover(middle, radius)
+  if @is_steered { point_at(at) }
+}
+
+fn point_at(at: Vec2) {
+  @pointer = lens.camera.to_window(at).max(Vec2.zero()).min(lens.camera.window)
 }
 
 // Does by a key what a tap would.
