@@ -5,6 +5,7 @@ import ../marsh/marsh { Marsh }
 import ../marsh/shore
 import ../rules/ledger { Egg, NestId }
 import ./lens
+import ./sight
 import ./stage
 
 table Outcome | words: Str {
@@ -67,13 +68,17 @@ fn rejection(egg: Egg, host: Int) -> Outcome {
 
 data RowLabel { key year: Int, y: F32 }
 
+// A row gets a label if this many pixels of it are clear of the controls.
+const label_room: F32 = 18
+
 fn row_labels() -> List<RowLabel> {
-  (seen, now) = (lens.camera.view(), stage.marsh.now)
-  shore.between(stage.marsh.shore, seen.top_left.y, seen.top_left.y + seen.size.y, now)
-    .map(row => RowLabel {
-      year: row.year,
-      y: max(shore.row_y(row.year, now), shore.first_row_y - 3),
-    })
+  (camera, now) = (lens.camera, stage.marsh.now)
+  top = camera.to_world(camera.cover.near + label_room).y
+  bottom = camera.to_world(camera.window - camera.cover.far - label_room).y
+  shore.between(stage.marsh.shore, top, bottom, now).map(row => RowLabel {
+    year: row.year,
+    y: max(shore.row_y(row.year, now), shore.first_row_y - 3),
+  })
 }
 
 pub view Labels() {
@@ -86,10 +91,25 @@ pub view Labels() {
         <span class="caption {caption.outcome.name}">{caption.outcome.words}</span>
       </Pinned>
     }
-    for row in @rows {
-      <Pinned at={vec2(5.2, row.y)}><span class="row-year">"Year {row.year}"</span></Pinned>
-    }
+    for row in @rows { <YearLabel row={row}/> }
   </div>
+}
+
+// It belongs at the left end of its row, and slides from there as far as it must to stay in sight.
+view YearLabel(row: RowLabel) {
+  live at = vec2(5.2, row.y)
+  live pixel = lens.camera.to_window(@at)
+  live near = (sight.clear_corner(@pixel.y) + 2 - @pixel).to_f64()
+  live far = (lens.camera.window - lens.camera.cover.far - 2 - @pixel).to_f64()
+
+  <Pinned at={@at}>
+    <span
+      class="row-year"
+      style.translate="clamp({@near.x}px + 50%, 0px, {@far.x}px - 50%) clamp({@near.y}px + 50%, 0px, {@far.y}px - 50%)"
+    >
+      "Year {row.year}"
+    </span>
+  </Pinned>
 }
 
 view Pinned(at: Vec2, children: view()) {

@@ -8,7 +8,9 @@ import ./stage
 
 pub var camera = Camera()
 
-pub fn resize(window: Vec2, cover: Cover) { @camera.resize(window, shore.row_y(0, stage.marsh.now), cover: cover) }
+pub fn resize(window: Vec2, cover: Cover) {
+  @camera.resize(window, shore.row_y(0, stage.marsh.now), cover: cover)
+}
 
 pub fn uncover(at: Vec2, radius: F32) { @camera.uncover(at, radius) }
 

@@ -29,10 +29,11 @@ fn drag(tab: BrowserTab, across: F64, down: F64) {
   tab.pointer_up()
 }
 
-// The years' labels are pinned to the shore, so they tell where the view is.
+// The years' labels slide to stay in the window, but the pins that hold them are fixed to the
+// shore, so they tell where the view is.
 fn landmarks(tab: BrowserTab) -> List<BoundingBox> {
   wait(250ms)
-  labels = css(".row-year")
+  labels = css(".pinned:has(.row-year)")
   if tab.count(labels) == 0 { [] } else { tab.bounding_boxes(labels) }
 }
 

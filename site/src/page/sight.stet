@@ -20,6 +20,14 @@ live topic: Topic? = if tools.tool == :paint {
 }
 
 var last_topic: Topic? = none
+var panel: Rect? = none
+
+// Where the clear part of the window starts, for a label at this height. A panel on the left may
+// end above it.
+pub fn clear_corner(y: F32) -> Vec2 {
+  near = lens.camera.cover.near
+  if @panel is some(box) and y < F32(box.y + box.height) + 10 { near } else { vec2(0, near.y) }
+}
 
 // The page calls this on each frame, with the window's size. The view moves for a new subject, or
 // for a panel that has grown over one that was in sight, and is otherwise left to the viewer.
@@ -27,6 +35,7 @@ pub fn fit(window: Vec2) {
   spot = @topic.map(spot_of) else none
   was_shown = spot is some((at, radius)) and lens.camera.shows(at, radius)
   before = (lens.camera.window, lens.camera.cover)
+  @panel = page.rect("aside:not(.covered)")
   lens.resize(window, measure(window))
   is_crowded = was_shown and (lens.camera.window, lens.camera.cover) != before
   if spot is some((at, radius)) and (@topic != @last_topic or is_crowded) {
@@ -50,17 +59,16 @@ fn spot_of(subject: Topic) -> (Vec2, F32)? {
 
 // A box that spans the window covers its bottom, and any other panel covers one side.
 fn measure(window: Vec2) -> Cover {
-  panel = page.rect("aside:not(.covered)")
-  var cover = Cover { has_panel: panel is not none }
+  var cover = Cover { has_panel: @panel is not none }
   for box in ["hgroup", ".your-eggs", ".following"].filter_map(part => page.rect(part)) {
     cover.near.y = max(cover.near.y, F32(box.y + box.height))
   }
 
-  if (panel else page.rect(".hint")) is some(box) and F32(box.width) > window.x * 0.8 {
+  if (@panel else page.rect(".hint")) is some(box) and F32(box.width) > window.x * 0.8 {
     cover.far.y = window.y - F32(box.y)
-  } else if panel is some(box) and F32(box.x * 2 + box.width) < window.x {
+  } else if @panel is some(box) and F32(box.x * 2 + box.width) < window.x {
     cover.near.x = F32(box.x + box.width)
-  } else if panel is some(box) {
+  } else if @panel is some(box) {
     cover.far.x = window.x - F32(box.x)
   }
 
