@@ -10,6 +10,7 @@ import ../marsh/threads { Thread }
 import ../rules/ledger { Fate }
 import ../rules/lineage { Family }
 import ./eggs { Eggs, Pose, Posed }
+import ./rings { Ring }
 import ./shot { Shot }
 import ./signs
 import ./stroke { Stroke }
@@ -29,7 +30,8 @@ const furrow_half = vec2(72.5, 2.9)
 
 pub fn draw(edit pass: RenderPass, edit painter: Eggs, marsh: Marsh, followed: Family?, shot: Shot) {
   (top, height) = (pass.camera.top_left.y, pass.camera.size.y)
-  var furrows = List<F32>(), slates = List<Slate>(), shown = List<Posed>(), bright = List<Posed>()
+  var furrows = List<F32>(), slates = List<Slate>(), seals = List<Ring>()
+  var shown = List<Posed>(), bright = List<Posed>()
   for row in shore.between(marsh.shore, top, top + height, marsh.now) {
     y = shore.row_y(row.year, marsh.now)
     furrows.push(y)
@@ -40,11 +42,11 @@ pub fn draw(edit pass: RenderPass, edit painter: Eggs, marsh: Marsh, followed: F
     }
 
     for nest in 0..ledger.nest_count {
-      fates = row.exhibits
-        .filter(exhibit => exhibit.is_forgery and exhibit.nest == nest)
-        .map(exhibit => marsh.commons.ledger.eggs[exhibit.egg].fate)
-      if fates.is_empty() { continue }
-      rim: F32 = if fates.has(Fate.hatched) { 1 } else { 0 }
+      forgeries = row.exhibits.filter(exhibit => exhibit.is_forgery and exhibit.nest == nest)
+      if forgeries.is_empty() { continue }
+      hatched = forgeries.filter(exhibit => marsh.commons.ledger.eggs[exhibit.egg].fate == Fate.hatched)
+      if forgeries.size > 1 { seals += hatched.flat_map(exhibit => seal(exhibit, y)) }
+      rim: F32 = if hatched.is_empty() { 0 } else { 1 }
       slates.push(Slate { at: vec2(land.column(nest), y), rim, opacity: opacity(y) })
     }
   }
@@ -69,6 +71,16 @@ pub fn draw(edit pass: RenderPass, edit painter: Eggs, marsh: Marsh, followed: F
     stroke.draw(edit pass, gpu.Buffer.of(strands), shot)
     painter.draw(edit pass, bright, shot)
   }
+
+  rings.draw(edit pass, seals, shot)
+}
+
+// Where several forgeries share a slate, a gold spot marks any that hatched.
+pub fn seal_at(exhibit: Exhibit, y: F32) -> Vec2 { exhibit.at(y) + vec2(0.62, 0) * exhibit.size }
+
+fn seal(exhibit: Exhibit, y: F32) -> List<Ring> {
+  (at, radius) = (seal_at(exhibit, y), exhibit.size * 0.36)
+  [Ring.disc(at, radius * 1.35, slate, opacity(y)), Ring.disc(at, radius, gold, opacity(y))]
 }
 
 // While a family is followed, the whole shore is dimmed, and then its own eggs are drawn on top.

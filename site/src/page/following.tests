@@ -1,12 +1,14 @@
 import shading { Vec2, vec2 }
 import test_tabs { css }
 import ../draw/flock
+import ../draw/gallery
 import ../draw/signs
 import ../marsh/kin { bird_called, two_daughters }
 import ../marsh/land
 import ../marsh/shore
 import ../rules/ledger { Seat }
 import ../visit { Visit, resembles }
+import ./names
 
 with test_tabs
 
@@ -151,6 +153,20 @@ test "a line of hosts is listed with their years and first eggs, and its nest's 
     == List.filled_by(8, k => (k + 1, 2))
   expect signs.family_rings(visit.marsh, :stranger(bird_called(visit.marsh, "Tansy"))) == []
   expect visit.marsh.warblers[1].id == bird_called(visit.marsh, "Woad II")
+
+  // Two cuckoos laid in Thistle's nest in year 5.
+  sealed = visit.marsh.shore[4].exhibits
+    .filter(shown => shown.is_forgery and shown.nest == 1)
+    .map(
+      shown => (
+        visit.marsh.commons.ledger.eggs[shown.egg].mother.bird().map(names.cuckoo),
+        resembles(
+          visit.color_at(gallery.seal_at(shown, shore.row_y(5, visit.marsh.now))),
+          gallery.gold,
+        ),
+      )
+    )
+  expect sealed.size == 2 and sealed.has(("Milady III", true)) and sealed.has(("Hecate III", false))
 
   tab.click("Thistle")
   expect tab.has_text(css(".origin"), "laid in year 3")
