@@ -18,5 +18,12 @@ limits site
   only site/src/marsh/warbler may use site/src/rules/mind.Mind.learn
   only site/src/marsh/warbler may use site/src/rules/mind.Mind.see_cuckoo
   only site/src/marsh/warbler may use site/src/rules/mind.Mind.calm_down
+  only site/src/marsh/marsh may use site/src/rules/lineage.enter
+
+  // Cards, lists and following only read the marsh.
+  only site/src/page/hand may use site/src/page/stage.swap
+  only site/src/page/easel may use site/src/page/stage.slip_in
+  only site/src/page/tools may use site/src/page/stage.advance
+  only site/src/page/tools may use site/src/page/stage.fly_decoy
 
 ui site/

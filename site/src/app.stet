@@ -87,12 +87,12 @@ view Page() {
     } else {
       <Labels/>
       <Crosshair/>
+      // It comes next after the marsh, so that one Tab reaches it.
+      <Card/>
       <Header/>
       <FollowingBar/>
       if tools.tool == :paint {
         <Easel on.close={tools.take_up(:look)} on.slip={tools.watch(value)}/>
-      } else {
-        <Card/>
       }
       <FamilyList/>
       <YourEggs/>

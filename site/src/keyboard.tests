@@ -47,6 +47,41 @@ test "with only a keyboard, an egg can be swapped into another nest and looked a
   ]
 }
 
+fn tab_to(visit: Visit, target: Str) {
+  for _ in 0..12 {
+    visit.tab.press("tab")
+    if visit.tab.is_focused(target) { return }
+  }
+
+  panic("Tab doesn't reach {target}")
+}
+
+test "with only a keyboard, a host's mother's family can be followed, until Escape" {
+  set_time_limit(8m)
+  visit = Visit.undrawn(seed: 7, width: 390, height: 800)
+  tab = visit.tab
+  tab.press("p")
+  dill = visit.marsh.warblers[7].flight.posture(visit.marsh.now).at
+  _ = steer(visit, visit.camera.to_world(visit.camera.window / 2), dill)
+  tab.press("enter")
+  expect tab.texts(css("#card h2")) == ["Dill the warbler"]
+
+  tab_to(visit, css(".origin .name:first-of-type"))
+  tab.press("enter")
+  expect tab.texts(css("#card h2")) == ["Yarrow the warbler"]
+
+  tab_to(visit, "Follow")
+  tab.press("enter")
+  expect tab.texts(css(".who .name")) == ["Yarrow", "Dill"] and tab.is_focused(css("#family"))
+
+  tab.press("3")
+  expect tab.attribute("Swap", "aria-pressed") == "true" and tab.is_visible("Stop following")
+  expect tab.is_visible("The family")
+
+  tab.press("escape")
+  expect not tab.is_visible("Stop following") and not tab.is_visible("The family")
+}
+
 test "with only a keyboard, an egg can be painted" {
   set_time_limit(8m)
   tab = Visit.undrawn().tab

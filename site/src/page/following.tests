@@ -1,5 +1,5 @@
 import shading { Vec2, vec2 }
-import test_tabs { css }
+import test_tabs { css, wait }
 import ../draw/flock
 import ../draw/gallery
 import ../draw/signs
@@ -172,4 +172,85 @@ test "a line of hosts is listed with their years and first eggs, and its nest's 
   expect tab.has_text(css(".origin"), "laid in year 3")
   tab.click("Close")
   expect tab.is_visible("Thistle") and tab.is_focused(css("#family"))
+}
+
+// The names in the rows that are within the list's box, and how far down the window the first is.
+fn rows_in_view(visit: Visit) -> (List<Text>, F64) {
+  wait(500ms)
+  (tab, rows) = (visit.tab, css(".who .name"))
+  (list, shown) = (tab.bounding_box(css("#family")), tab.texts(rows))
+  boxes = tab.bounding_boxes(rows)
+  seen = List.filled_by(boxes.size, k => k).filter(k => boxes[k].overlaps(list))
+  (seen.map(k => shown[k]), boxes[seen[0]].y.round())
+}
+
+test "after 200 years, the longest family's list scrolls from end to end, and keeps its place" {
+  set_time_limit(20m)
+  var visit = Visit.undrawn(seed: 7, width: 390, height: 800)
+  tab = visit.tab
+  visit.hurry_to(200)
+  host = copy visit.marsh.warblers.max_by(
+    host => kin.members(visit.marsh, visit.marsh.birds[host.id].family).size
+  ) else panic("there are eighteen")
+  longest = visit.marsh.birds[host.id].family
+  roll = kin.members(visit.marsh, longest).map(names.warbler)
+  expect visit.marsh.birds.all(bird => kin.members(visit.marsh, bird.family).size <= roll.size)
+
+  visit.drag_by(vec2(195 - visit.camera.to_window(land.nest_at(host.nest)).x, 0))
+  tap_bird(visit, names.warbler(host.id))
+  tab.click("Follow")
+  var seen = Set<Text>()
+  while not seen.has(names.warbler(host.id)) {
+    expect seen.size < roll.size
+    for name in rows_in_view(visit).0 { seen.add(name) }
+    tab.scroll_by(css("#family"), 0, 200)
+  }
+
+  expect seen.keys() == roll and roll.size >= 50
+
+  tab.scroll_by(css("#family"), 0, -1500)
+  place = rows_in_view(visit)
+  visit.hurry_to(204)
+  expect kin.members(visit.marsh, longest).size > roll.size and rows_in_view(visit) == place
+
+  tab.click(place.0[2])
+  tab.click("Close")
+  expect rows_in_view(visit) == place
+  for _ in 0..2 { tab.click(css(".following [aria-pressed]")) }
+  expect rows_in_view(visit) == place
+}
+
+// What the cards of some nests and some of the shore say, early in year 6.
+fn history(is_curious: Bool) -> List<Text> {
+  var visit = Visit.undrawn(seed: 7)
+  tab = visit.tab
+  tab.press("p")
+  for year in [4, 5] {
+    if is_curious {
+      tab.click("Your eggs")
+      visit.tap(land.seat_at(28))
+      tab.click(css(".mother .name"))
+      wait(1s)
+      tab.click("Follow")
+    }
+
+    visit.hurry_to(year + 1, seconds: 30)
+  }
+
+  places = [0, 13, 28, 45, 70].map(seat => land.seat_at(Seat(seat)))
+    + [2, 7, 13].map(column => on_shore(visit, 5, column, offset: 1))
+  cards = places.map(at => {
+    tab.press("escape")
+    visit.tap(at)
+    tab.texts(css("#card")).join("")
+  })
+
+  tab.close()
+  cards
+}
+
+test "looking and following change nothing in the marsh" {
+  set_time_limit(8m)
+  undisturbed = history(false)
+  expect history(true) == undisturbed and Set.of(undisturbed).size >= 7
 }

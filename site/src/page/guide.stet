@@ -81,18 +81,33 @@ pub view Guide() {
         <dt>"The shore"</dt>
         <dd>
           "Each year leaves a row, with every host’s first egg below her nest. Forgeries share a "
-          "slate with it, and the rim is gold if one hatched."
+          "slate with it, and the rim is gold if one hatched. If there are several, that one has a "
+          "gold spot."
+        </dd>
+        <dt>"Cards"</dt>
+        <dd>
+          "With Look, tap an egg or a bird for its card. Any bird’s name there opens hers, even if "
+          "she left long ago."
+        </dd>
+        <dt>"Families"</dt>
+        <dd>
+          "A family is one stranger or one painted egg, and all that descend from it, whoever "
+          "raised them. Press Follow on any card. Pink rings mark its birds and eggs, a thread "
+          "joins mothers and daughters on the shore, and a list tells their story. The family’s "
+          "button at the top closes and reopens that. Stop following, or Escape, ends it."
         </dd>
         <dt>"Your eggs"</dt>
         <dd>
           "If a painted egg hatches, its chick takes over the nest and lays eggs like yours. A "
-          "host in her first year will learn whatever you put in her nest before it’s full."
+          "host in her first year will learn whatever you put in her nest before it’s full. The "
+          "Your eggs button lists all that you’ve painted, and the nests that their families hold."
         </dd>
       </dl>
       <shortcuts.Sheet commands={commands}/>
       <p class="arrows">
-        "The arrows move a crosshair, further with Shift, and Enter taps there. + and − zoom. To "
-        "paint, Tab to your egg. There Enter dabs, and Shift with an arrow draws."
+        "The arrows move a crosshair, further with Shift, and Enter taps there. + and − zoom. Tab "
+        "goes to a card’s names and buttons, and in a list the arrows scroll. To paint, Tab to your "
+        "egg. There Enter dabs, and Shift with an arrow draws."
       </p>
       <button class="primary" on.click={@is_open = false}>"Back to the marsh"</button>
     </div>

@@ -13,7 +13,7 @@ test "keys choose tools, and open the guide" {
 
   tab.press("?")
   expect tab.texts(css(".entries dt"))
-    == ["Warblers", "Suspicion", "Cuckoos", "The shore", "Your eggs"]
+    == ["Warblers", "Suspicion", "Cuckoos", "The shore", "Cards", "Families", "Your eggs"]
   expect tab.has_text(
     css(".entries"),
     "A cuckoo’s daughter comes back to the nest that raised her, with a better forgery.",
