@@ -28,7 +28,13 @@ data Slate { at: Vec2, rim: F32, opacity: F32 }
 const slate_half = vec2(3.85, 3.15)
 const furrow_half = vec2(72.5, 2.9)
 
-pub fn draw(edit pass: RenderPass, edit painter: Eggs, marsh: Marsh, followed: Family?, shot: Shot) {
+pub fn draw(
+  edit pass: RenderPass,
+  edit painter: Eggs,
+  marsh: Marsh,
+  followed: Family?,
+  shot: Shot,
+) {
   (top, height) = (pass.camera.top_left.y, pass.camera.size.y)
   var furrows = List<F32>(), slates = List<Slate>(), seals = List<Ring>()
   var shown = List<Posed>(), bright = List<Posed>()
@@ -44,7 +50,8 @@ pub fn draw(edit pass: RenderPass, edit painter: Eggs, marsh: Marsh, followed: F
     for nest in 0..ledger.nest_count {
       forgeries = row.exhibits.filter(exhibit => exhibit.is_forgery and exhibit.nest == nest)
       if forgeries.is_empty() { continue }
-      hatched = forgeries.filter(exhibit => marsh.commons.ledger.eggs[exhibit.egg].fate == Fate.hatched)
+      hatched =
+        forgeries.filter(exhibit => marsh.commons.ledger.eggs[exhibit.egg].fate == Fate.hatched)
       if forgeries.size > 1 { seals += hatched.flat_map(exhibit => seal(exhibit, y)) }
       rim: F32 = if hatched.is_empty() { 0 } else { 1 }
       slates.push(Slate { at: vec2(land.column(nest), y), rim, opacity: opacity(y) })
@@ -84,7 +91,9 @@ fn seal(exhibit: Exhibit, y: F32) -> List<Ring> {
 }
 
 // While a family is followed, the whole shore is dimmed, and then its own eggs are drawn on top.
-fn shade(at: Vec2) -> Rgb { white.mix(dusk, smoothstep(0, 2, at.y - land.waterline(at.x))) }
+fn shade(at: Vec2) -> Rgb {
+  white.mix(dusk, smoothstep(0, 2, at.y - land.waterline(at.x)))
+}
 
 // One that stays in its row bows out, to pass the eggs between its ends.
 fn strand(thread: Thread) -> Stroke {

@@ -1,6 +1,6 @@
 // Hatching. A cuckoo's chick is always first out of its shell, and heaves the other eggs overboard.
 import math { tau }
-import ../rules/ledger { Fate, NestId, Seat }
+import ../rules/ledger { Egg, Fate, NestId, Seat }
 import ../rules/mind { Mind }
 import ./commons { Commons }
 import ./land
@@ -11,6 +11,12 @@ const ticks_between_eggs = 24
 pub data Chick { egg: Size, seat: Seat, is_cuckoo: Bool, hatched: F64 }
 
 pub fn Chick.nest(self) -> NestId { ledger.nest_of(@seat) }
+
+pub spec fn have_hatched(chicks: [Chick], eggs: [Egg]) -> Bool {
+  every chick in chicks {
+    chick.egg < eggs.size and eggs[chick.egg].fate == Fate.hatched
+  }
+}
 
 // The hosts take their last look, and tip whatever they reject over the side.
 pub fn start_hatching(edit commons: Commons, hosts: [Mind]) {
@@ -46,7 +52,8 @@ pub spec fn is_on_time(commons: Commons) -> Bool {
 }
 
 pub fn take_turns(edit chicks: List<Chick>, edit commons: Commons) {
-  proved require commons.ledger.is_hatching
+  proved require commons.ledger.is_hatching and have_hatched(chicks, commons.ledger.eggs)
+  claim have_hatched(chicks, commons.ledger.eggs)
   claim ledger.keeps_history(old commons.ledger.eggs, commons.ledger.eggs)
   claim have_had_turns(ledger.nest_count, old commons, commons)
 

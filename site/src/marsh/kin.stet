@@ -64,6 +64,8 @@ pub fn nests_held(marsh: Marsh, family: Family) -> Size {
 // None of its birds is in the marsh, and none of its eggs or chicks could still become one. A
 // cuckoo's chick needs no search, since its mother is here until the spring.
 pub fn has_died_out(marsh: Marsh, family: Family) -> Bool {
+  claim if was_founded(marsh, family) { result == is_over(marsh, family) }
+
   book = marsh.commons.ledger
   not marsh.warblers.any(host => marsh.birds[host.id].family == family)
     and not marsh.cuckoos.any(cuckoo => marsh.birds[cuckoo.id].family == family)
@@ -71,4 +73,30 @@ pub fn has_died_out(marsh: Marsh, family: Family) -> Bool {
     and not marsh.warblers.any(
       host => succession.hopefuls(host, book).any(egg => family_of(marsh, egg) == family)
     )
+}
+
+pub spec fn is_over(marsh: Marsh, family: Family) -> Bool {
+  eggs = marsh.commons.ledger.eggs
+  was_founded(marsh, family)
+    and (every host in marsh.warblers { marsh.birds[host.id].family != family })
+    and (every cuckoo in marsh.cuckoos { marsh.birds[cuckoo.id].family != family })
+    and every id, egg in eggs {
+      host = marsh.warblers[ledger.nest_of(egg.seat)]
+      family_of(marsh, id) != family
+        or (egg.fate is not none and not succession.may_follow(id, host, eggs))
+    }
+}
+
+spec fn was_founded(marsh: Marsh, family: Family) -> Bool {
+  match family {
+    :stranger(id) => id < marsh.birds.size
+    :painting(id) => id < marsh.commons.ledger.eggs.size
+  }
+}
+
+pub spec fn has_not_grown(family: Family, before: Marsh, after: Marsh) -> Bool {
+  (every id in before.birds.size..after.birds.size { after.birds[id].family != family })
+    and every id in before.commons.ledger.eggs.size..after.commons.ledger.eggs.size {
+      family_of(after, id) != family
+    }
 }

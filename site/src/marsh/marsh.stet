@@ -1,7 +1,7 @@
 // The whole living marsh. It has nothing on the GPU, so it outlasts a lost one.
 import shading { Vec2 }
-import ../rules/ledger { Fate, Mother, NestId, Seat }
-import ../rules/lineage { Bird }
+import ../rules/ledger { Egg, Fate, Mother, NestId, Seat }
+import ../rules/lineage { Bird, Family }
 import ../rules/look { Look }
 import ../rules/mind { Mind }
 import ../rules/pattern { Pattern }
@@ -11,6 +11,7 @@ import ./cuckoo { Cuckoo }
 import ./decoy { Decoy }
 import ./flight { Flight }
 import ./heredity
+import ./kin
 import ./land
 import ./nesting
 import ./season { Season }
@@ -50,21 +51,59 @@ pub type Marsh {
   claim every method {
     every k, row in old @shore { k < @shore.size and identical(@shore[k], row) }
   }
+  // Every bird is on record with where she came from, and no record is ever changed.
+  claim @birds.size == @commons.bird_count and lineage.is_sound(@birds, @commons.ledger.eggs)
+  claim every host in @warblers {
+    0 <= host.id < @birds.size
+      and @birds[host.id].first_year == host.first_year <= @commons.ledger.year
+  }
+  claim every place, cuckoo in @cuckoos {
+    0 <= cuckoo.id < @birds.size and every other in 0..place { @cuckoos[other].id != cuckoo.id }
+  }
+  claim every method {
+    every id, bird in old @birds { id < @birds.size and identical(@birds[id], bird) }
+  }
+  // A family that has died out stays so, and never gets another bird or egg.
+  claim every method {
+    every family: Family {
+      if kin.is_over(old self, family) {
+        kin.is_over(self, family) and kin.has_not_grown(family, old self, self)
+      }
+    }
+  }
+  // An egg can't be chosen twice, since the bird whose place it took has gone.
+  claim every bird in @birds {
+    if bird.egg is some(id) { is_spent(@commons.ledger.eggs[id], @warblers, @cuckoos) }
+  }
+  claim brood.have_hatched(@chicks, @commons.ledger.eggs)
+
+spec fn is_spent(egg: Egg, hosts: [Warbler], cuckoos: [Cuckoo]) -> Bool {
+  if egg.mother is :cuckoo(mother) {
+    every cuckoo in cuckoos { cuckoo.id != mother }
+  } else {
+    egg.year < hosts[ledger.nest_of(egg.seat)].first_year
+  }
+}
 
 pub fn Marsh.new(seed: Int) -> Marsh {
-  var commons = Commons(seed), warblers = List<Warbler>()
+  var commons = Commons(seed), warblers = List<Warbler>(), cuckoos = List<Cuckoo>()
+  var birds = List<Bird>()
   for nest in 0..ledger.nest_count {
+    invariant commons.bird_count == birds.size == nest
+    invariant every k, host in warblers { host.id == k and host.first_year == 1 }
+
     genes = heredity.stranger(warblers.map(host => host.genes), edit commons.rng)
     warblers.push(Warbler(nest, genes, edit commons))
+    lineage.enter(edit birds, nest, none, commons.ledger)
   }
 
-  cuckoos = List.filled_by(cuckoo_count, _ => succession.stray_cuckoo(warblers, edit commons))
-  birds = List.filled_by(ledger.nest_count + cuckoo_count, id => Bird {
-    nest: NestId.of(id),
-    first_year: 1,
-    egg: none,
-    family: :stranger(id),
-  })
+  for place in 0..cuckoo_count {
+    invariant commons.bird_count == birds.size == ledger.nest_count + place
+    invariant every k, cuckoo in cuckoos { cuckoo.id == ledger.nest_count + k }
+
+    cuckoos.push(succession.stray_cuckoo(warblers, edit commons))
+    lineage.enter(edit birds, none, none, commons.ledger)
+  }
 
   Marsh { commons, warblers, cuckoos, birds }
 }
@@ -139,31 +178,51 @@ fn Marsh.follow_calendar(edit self) {
   }
 }
 
+// No egg has been laid yet this year.
+spec fn Marsh.is_spring(self) -> Bool {
+  every egg in @commons.ledger.eggs { egg.year < @commons.ledger.year }
+}
+
 fn Marsh.start_year(edit self) {
+  proved require @is_spring()
+
   // Each nest keeps its host, or stays in her family if she has one.
-  claim every nest, host in old @warblers {
-    next = @warblers[nest]
-    (next.id == host.id and next.first_year == host.first_year)
-      or succession.may_follow(@birds[next.id].egg, host, @commons.ledger.eggs)
-  }
+  claim every nest, host in old @warblers { @has_passed_on(host, nest) }
 
   for place in 0..@cuckoos.size { @replace_cuckoo(place) }
 
   @departures.clear()
   residents = @warblers.map(host => host.genes)
-  for nest in 0..ledger.nest_count { @settle_nest(nest, residents) }
+  for nest in 0..ledger.nest_count {
+    invariant every other, host in old @warblers {
+      if other < nest { @has_passed_on(host, other) } else { identical(@warblers[other], host) }
+    }
+
+    @settle_nest(nest, residents)
+  }
 
   @chicks.clear()
   @commons.first_egg = @commons.ledger.eggs.size
 }
 
+spec fn Marsh.has_passed_on(self, host: Warbler, nest: NestId) -> Bool {
+  next = @warblers[nest]
+  (next.id == host.id and next.first_year == host.first_year)
+    or succession.may_follow(@birds[next.id].egg, host, @commons.ledger.eggs)
+}
+
 fn Marsh.replace_cuckoo(edit self, place: Size) {
+  proved require @is_spring()
+
   heir = succession.next_cuckoo(@cuckoos[place], @warblers, @chicks, edit @commons)
   lineage.enter(edit @birds, none, heir.egg, @commons.ledger)
   @cuckoos[place] = heir.bird
 }
 
 fn Marsh.settle_nest(edit self, nest: NestId, residents: [Look]) {
+  proved require @is_spring()
+  claim @has_passed_on((old @warblers)[nest], nest)
+
   edit host = @warblers[nest]
   heir =
     succession.next_host(host, residents, edit @commons) else return host.start_year(edit @commons)

@@ -40,12 +40,19 @@ fn shell_of(egg: Size, commons: Commons) -> Look { commons.ledger.eggs[egg].patt
 
 // The eggs whose chicks could still take over a host's nest.
 pub fn hopefuls(host: Warbler, book: Ledger) -> List<Size> {
+  claim every id in result { may_follow(id, host, book.eggs) }
+  claim every id in 0..book.eggs.size {
+    if may_follow(id, host, book.eggs) { result.has(id) }
+  }
+
+  claim if result.is_empty() { may_follow(none, host, book.eggs) }
+
   raised = book.laid_in(host.first_year, book.year).filter(
     id => book.eggs[id].fate == Fate.hatched
       and book.eggs[id].mother is not :cuckoo(_)
       and ledger.nest_of(book.eggs[id].seat) == host.nest
   )
-  latest = raised.last().map(id => book.eggs[id].year)
+  latest = raised.map(id => book.eggs[id].year).max()
   raised.filter(id => book.eggs[id].mother == :viewer or book.eggs[id].year == latest)
 }
 
@@ -73,6 +80,10 @@ pub fn next_cuckoo(
   chicks: [Chick],
   edit commons: Commons,
 ) -> Heir<Cuckoo> {
+  claim if result.egg is some(id) {
+    commons.ledger.eggs[id].mother == :cuckoo(mother.id) and any chick in chicks { chick.egg == id }
+  }
+
   hers = chicks.filter(chick => commons.ledger.eggs[chick.egg].mother == :cuckoo(mother.id))
   heir = commons.rng.choice(hers)
     else return Heir { bird: stray_cuckoo(hosts, edit commons), egg: none }

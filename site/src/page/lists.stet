@@ -33,7 +33,13 @@ pub fn close(listing: Listing) {
 pub fn take_focus() { Window.focus(@showing?.name else "marsh") }
 
 // It's only hidden while it isn't showing, so that it keeps the viewer's place.
-pub view ListPanel(listing: Listing, title: Str, away_from: F32, heading: view(), children: view()) {
+pub view ListPanel(
+  listing: Listing,
+  title: Str,
+  away_from: F32,
+  heading: view(),
+  children: view(),
+) {
   <Panel
     title={title}
     away_from={away_from}

@@ -8,8 +8,16 @@ import ./keys
 // The canvas of the panel that's open, for the frame loop to draw on.
 pub var portrait: HTMLCanvasElement? = none
 
-// It opens on the side of the marsh that's away from an x. It keeps the arrows for its own controls.
-pub view Panel(title: Str, away_from: F32, is_hidden: Bool = false, on.close, children: view(), ...aside) {
+// It opens on the side of the marsh that's away from an x. It keeps the arrows for its own
+// controls.
+pub view Panel(
+  title: Str,
+  away_from: F32,
+  is_hidden: Bool = false,
+  on.close,
+  children: view(),
+  ...aside,
+) {
   <aside
     tabindex="-1"
     class.covered={is_hidden}

@@ -145,9 +145,19 @@ pub fn Ledger.look_at(self, seat: Seat) -> Look? { @egg_at(seat)?.pattern.look }
 
 // The ids of the eggs of a span of years. Only those are looked at, however old the marsh.
 pub fn Ledger.laid_in(self, first_year: Int, last_year: Int) -> List<Size> {
+  claim every id in result {
+    id < @eggs.size and first_year <= @eggs[id].year <= last_year
+  }
+
+  claim every id, egg in @eggs {
+    if first_year <= egg.year <= last_year { result.has(id) }
+  }
+
   first = @eggs.partition_point(egg => egg.year < first_year)
   count = @eggs[first..].partition_point(egg => egg.year <= last_year)
-  List.filled_by(count, k => first + k)
+  ids: List<Size> = List.filled_by(count, k => first + k)
+  prove every id in first..first + count { ids[id - first] == id }
+  ids
 }
 
 // If the seat has an egg already, a cuckoo eats it, and the viewer takes it.
