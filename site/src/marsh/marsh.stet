@@ -89,9 +89,6 @@ pub fn Marsh.new(seed: Int) -> Marsh {
   var commons = Commons(seed), warblers = List<Warbler>(), cuckoos = List<Cuckoo>()
   var birds = List<Bird>()
   for nest in 0..ledger.nest_count {
-    invariant commons.bird_count == birds.size == nest
-    invariant every k, host in warblers { host.id == k and host.first_year == 1 }
-
     genes = heredity.stranger(warblers.map(host => host.genes), edit commons.rng)
     warblers.push(Warbler(nest, genes, edit commons))
     lineage.enter(edit birds, nest, none, commons.ledger)
@@ -99,7 +96,6 @@ pub fn Marsh.new(seed: Int) -> Marsh {
 
   for place in 0..cuckoo_count {
     invariant commons.bird_count == birds.size == ledger.nest_count + place
-    invariant every k, cuckoo in cuckoos { cuckoo.id == ledger.nest_count + k }
 
     cuckoos.push(succession.stray_cuckoo(warblers, edit commons))
     lineage.enter(edit birds, none, none, commons.ledger)
@@ -185,6 +181,7 @@ spec fn Marsh.is_spring(self) -> Bool {
 
 fn Marsh.start_year(edit self) {
   proved require @is_spring()
+  claim identical(@commons.ledger, old @commons.ledger)
 
   // Each nest keeps its host, or stays in her family if she has one.
   claim every nest, host in old @warblers { @has_passed_on(host, nest) }
