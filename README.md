@@ -13,7 +13,7 @@ Drag and zoom to get closer, or to walk down the shore. Show all brings back the
 
     stet run     # serves it at http://127.0.0.1:8080
     stet prove   # proves the claims
-    stet test    # runs the tests, which takes a few minutes, since many draw the page in software
+    stet test    # runs the tests, which takes about a quarter of an hour, since many draw the page in software
 
 ## The rules, and what's proved
 
@@ -41,7 +41,13 @@ Every egg is in a ledger, which the birds and the viewer can only change through
 
 **A cuckoo makes no hopeless bet.** Every egg that she lays is within 190 of the clutch that she last saw in that nest. What she saw is the average of the eggs that lay there as she finished looking, and nothing else changes it. When she's ready to choose, she finds a nest if any that she has seen and not used is that close. That she then goes and lays there, or else looks further, is only tested.
 
-**A nest stays in the family.** It passes to a stranger only if no warbler chick hatched there in any of its host's years. Any other heir has the mother of such a chick, which was either painted or of the latest year that had one. That her eggs take after that chick's, and that a painted chick goes first, is only tested.
+**A nest stays in the family.** It passes to a stranger only if no warbler chick hatched there in any of its host's years. Any other heir came from such a chick's egg, which was either painted or of the latest year that had one. That her eggs take after that chick's, and that a painted chick goes first, is only tested.
+
+**Every bird is a stranger, or came from one egg.** That egg hatched in a year before her first, and gave no other bird. She's of its family, which is that of whoever laid it, and none of that ever changes. That a cuckoo's record has the very egg that her looks came from is only tested.
+
+**A family that has died out never comes back.** It's said to have died out exactly when none of its birds is in the marsh, none of its eggs is in a nest, and none of its chicks could be a nest's heir by the rule above. Whatever the birds or the viewer then do, it stays so, and gets no new bird or egg.
+
+**Looking and following change nothing.** The record of families is kept outside all that a bird is handed on her turn, and a host doesn't know her own mother. package.stet only lets the tools, the hand and the easel change the marsh. That every seed keeps its history is only tested, on three seeds, with and without meddling.
 
 These are proved of a host's mind:
 
@@ -60,6 +66,8 @@ The proofs stop at the marsh. They say nothing of what's drawn, or of whether th
 - That the features are weighed rightly, and that the clutch which a host learns is her first full nest.
 - What the birds do: who notices a cuckoo, how soon a host inspects her eggs, and which of the hopeful nests a cuckoo chooses. The figures below on daughters and forgeries are tested too.
 - That the shore has each year's signatures and forgeries, however the viewer meddles.
+- What cards and lists say of a bird: her years, eggs and daughters, and each egg's host and oddness. A test with the same viewer compares the years, eggs, hosts and oddness with what it saw happen.
+- Which bird a tap finds, the marks, threads and dimming, that a list keeps its place, and that a panel's subject and the year labels stay in sight.
 - The controls: that each tool does the same by keyboard as by mouse, that the easel holds just the strokes that were drawn, that moving the view never moves or drops an egg, that Show all is dimmed just on the first screen, and that no time passes while the marsh is paused.
 - The picture and the page's words. Tests open the page with a GPU, and look for eggs, marks, birds, chicks, ripples, the decoy and the shore. One zooms in on two swapped eggs and a held one, and looks for their speckles, blotches and scrawls. They use Chromium's software GPU, and it hasn't been run on a real one.
 
@@ -86,8 +94,9 @@ These are about families:
 - An ended egg's oddness is to the clutch that its host learned, even if she learned it after the egg had gone.
 - A tap on an egg's shell goes to the egg, then one on a bird goes to her, and any other in a nest goes to the nearest egg.
 - A warbler's thread runs through her signatures, from her mother's of the year that she hatched. A cuckoo's eggs are each joined to the egg that she came from, and a stranger's to her first.
+- A year's label is left out while its row is behind the header, or a phone's hint or panel.
 - One panel shows at a time. A card or the easel covers an open list, which is where it was left when they close.
-- The view only moves for a card or the easel if its subject would be hidden. It doesn't chase a bird who then flies off. While a panel is open, the view can be pulled further, so that anything can be brought out from under it.
+- The view only moves for a card or the easel if its subject would be hidden. It zooms out if the subject wouldn't fit, and doesn't chase a bird who then flies off. While a panel is open, the view can be pulled further, so that anything can be brought out from under it.
 
 ## How the forgeries fare
 
@@ -108,9 +117,9 @@ It's all in site/src.
 
 | Folder | What it has | Start with |
 |-|-|-|
-| rules | Looks, patterns, a host's mind and the ledger, with their claims | ledger.stet |
-| marsh | The birds, the seasons, heredity and the shore, with no GPU. The claims about a host's turn are in nesting.stet | marsh.stet |
+| rules | Looks, patterns, a host's mind, the ledger and lineage, with their claims | ledger.stet |
+| marsh | The birds, the seasons, heredity, kin and the shore, with no GPU. The claims about a host's turn are in nesting.stet | marsh.stet |
 | draw | The shaders. There are no images, and reeds, straws and feathers are all one kind of stroke | scene.stet |
-| page | The tools, panels and labels | tools.stet |
+| page | The tools, cards, lists and labels | tools.stet |
 
-The page uses Stet's look, icons, dialog, tooltips, shortcuts, extra/gestures and extra/undo. It leaves out extra/zoomable, which scales a finished picture, where this one is drawn again at each zoom. Its buttons light Zoom out and Show all together, and here the view can move without zooming. It leaves out toasts because each notice belongs over a nest, and tabs because the tools change what the pointer does, and most have no panel.
+The page uses Stet's look, icons, dialog, tooltips, shortcuts, extra/gestures and extra/undo. It leaves out extra/zoomable, which scales a finished picture, where this one is drawn again at each zoom. Its buttons light Zoom out and Show all together, and here the view can move without zooming. It leaves out toasts because each notice belongs over a nest, and tabs because the tools change what the pointer does, and most have no panel. The lists aren't extra/data_table or extra/tree_view, since their rows are pictures and sentences in one fixed order, and a family's line would nest eighty deep.

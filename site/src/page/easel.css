@@ -2,7 +2,8 @@
 .segmented { margin-right: auto; }
 .segmented [aria-pressed="true"] { background: var(--cream); color: #22190a; }
 
-.choice { display: grid; grid-template-columns: auto 1fr auto; gap: 0.3rem; }
+/* These stay in reach if the easel has to scroll. */
+.choice { position: sticky; bottom: 0; display: grid; grid-template-columns: auto 1fr auto; gap: 0.3rem; }
 
 .dyes { display: grid; gap: 0.45rem; }
 label { display: grid; grid-template-columns: 3rem 1fr; align-items: center; font-size: 0.82rem; }

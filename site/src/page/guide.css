@@ -1,5 +1,5 @@
 .guide { display: grid; gap: 1rem; }
-h2 { margin: 0; font-family: var(--font-heading); }
+h2 { margin: 0; outline: none; font-family: var(--font-heading); }
 
 .entries { display: grid; grid-template-columns: auto 1fr; gap: 0.55rem 1rem; margin: 0; }
 .entries dt { font: italic 600 1rem/1.35 var(--font-heading); color: var(--gold); }

@@ -60,7 +60,8 @@ pub view Guide() {
 
   <Dialog aria-label="Field guide" on.close={@is_open = false}>
     <div class="guide">
-      <h2>"Field guide"</h2>
+      // The focus would otherwise go to the button, and scroll a long guide to its end.
+      <h2 tabindex="-1" autofocus>"Field guide"</h2>
       <dl class="entries">
         <dt>"Warblers"</dt>
         <dd>

@@ -32,3 +32,10 @@ test "on a phone, the controls and the easel are all within the window" {
     expect box.x >= 0 and box.y >= 0 and box.x + box.width <= 360 and box.y + box.height <= 740
   }
 }
+
+test "on a phone, the guide opens at its top" {
+  set_time_limit(8m)
+  tab = Visit.undrawn(width: 390, height: 800).tab
+  tab.click("Field guide")
+  expect tab.bounding_box(css(".guide h2")).y > 0
+}

@@ -18,6 +18,10 @@ aside {
 }
 
 .covered { visibility: hidden; }
+
+/* A long list stops short of the buttons at the bottom. */
+aside:has(:global(.rows)) { max-height: calc(100% - var(--below-header) - 3.9rem); }
+
 .left { right: auto; left: 0.6rem; }
 
 header { display: flex; align-items: center; justify-content: space-between; }
@@ -41,7 +45,7 @@ figcaption {
 }
 
 @media (max-width: 44rem) {
-  figure { width: 15rem; align-self: center; }
+  figure { width: 14rem; align-self: center; }
 }
 
 /* On a phone it's a sheet, which leaves room for a nest above it. */
