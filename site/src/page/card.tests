@@ -76,7 +76,7 @@ test "a forgery on the shore names the host that it had, and each name opens tha
     "Of her 2 eggs, 1 hatched and 1 was thrown out.",
     "Her one daughter is Lucrezia III.",
   ]
-  expect tab.is_focused(css("aside")) and tab.count(css(".thumbnail")) == 0
+  expect tab.is_focused(css("#card")) and tab.count(css(".thumbnail")) == 0
 
   tab.click("Lucrezia III")
   visit.draw()

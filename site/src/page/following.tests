@@ -208,6 +208,15 @@ test "after 200 years, the longest family's list scrolls from end to end, and ke
 
   expect seen.keys() == roll and roll.size >= 50
 
+  // Only the rows near the view are drawn, but the keys still reach them all.
+  tab.press_in(css("#family"), "home")
+  expect rows_in_view(visit).0.first() == roll.first()
+  for name in roll {
+    tab.press("tab")
+    wait(250ms)
+    expect tab.is_focused(name)
+  }
+
   tab.scroll_by(css("#family"), 0, -1500)
   place = rows_in_view(visit)
   visit.hurry_to(204)

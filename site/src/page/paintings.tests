@@ -80,6 +80,9 @@ test "Your eggs lists each painting, newest first, with the nests that its famil
   tab.click("Follow")
   expect tab.texts(css(".prospects")) == ["This family has died out."]
   tab.click("Close")
+
+  // The view has moved, to bring the easel's nests out from under the header.
+  tab.click("Show all")
   visit.draw()
   expect not is_bird_marked(visit, heir)
 
@@ -91,5 +94,9 @@ test "Your eggs lists each painting, newest first, with the nests that its famil
   expect tab.has_text(css(".origin"), "which you painted in year 4")
   expect visit.pictures(css(".origin canvas"), eggs[1].1)
     and not visit.pictures(css(".origin canvas"), eggs[0].1)
+
+  tab.click("Close")
+  if tab.is_enabled("Show all") { tab.click("Show all") }
+  visit.draw()
   expect is_bird_marked(visit, heir)
 }
