@@ -4,7 +4,7 @@ A marsh of eighteen nests, drawn in the browser by WebGPU. Each warbler learns t
 
 - **Look.** Tap any egg, in a nest or on the shore, to learn whose it is and what becomes of it. Tap a bird to learn where she came from, and how her eggs have fared.
 - **Decoy.** Fly a paper cuckoo over a nest. Its host will be harder to fool, and may turn on her own clutch.
-- **Swap.** Drag an egg onto one in another nest, and see whether either host notices.
+- **Swap.** Drag an egg onto one in another nest, and see whether either host notices. Undo swap, Ctrl+Z or Cmd+Z takes back the latest swap, and then the one before, back to the year's first. It's dimmed while an egg is in hand, and once hatching starts.
 - **Paint.** Speckle, blotch and scrawl an egg by hand, and slip it into a nest. If it hatches, its chick takes over that nest and lays eggs like yours. Your eggs lists all that you've painted.
 
 Every card has a Follow button for its family, which is one stranger or one painted egg, with every bird and egg descended from it. Descent goes by who laid an egg, and never by the nest. The family's birds and eggs are marked, a thread joins them down the shore, and a list tells their story, until Stop following or Escape.
@@ -87,6 +87,14 @@ The proofs stop at the marsh. They say nothing of what's drawn, or of whether th
 - The marsh waits while an egg is in the viewer's hand, and while there are full clutches for a painter to copy. Eggs can't be moved or added once hatching starts.
 - An egg that's swapped or slipped into a nest stirs the reeds, so its host looks over her whole clutch as soon as she can, as she does when she sees a cuckoo. It tells her nothing about any egg.
 
+These are about undoing a swap:
+
+- A fate is final, so an undo brings back no egg that has been thrown out, eaten or taken. If one of a swap's eggs is left, it goes back alone.
+- A swap with none of its eggs left has nothing to undo. A press passes over it to the swap before, and the button is dimmed if there's none.
+- An egg that goes back trades places with any that has come to its place since, whether that's a host's, a cuckoo's or a painted one.
+- As with a swap, the reeds are stirred at each nest that an egg arrives in.
+- A host who has learned a swapped egg as part of her first clutch doesn't unlearn it.
+
 These are about families:
 
 - A chick could still become a bird while the host who raised it has her nest, and has raised no later brood of warblers. Until then, its family hasn't died out. Chicks have no names, so they have no cards or marks.
@@ -95,6 +103,7 @@ These are about families:
 - A tap on an egg's shell goes to the egg, then one on a bird goes to her, and any other in a nest goes to the nearest egg.
 - A warbler's thread runs through her signatures, from her mother's of the year that she hatched. A cuckoo's eggs are each joined to the egg that she came from, and a stranger's to her first.
 - A year's label is left out while its row is behind the header, or a phone's hint or panel.
+- An egg with no other to compare is in the middle of its card's picture. On the easel, it stays at the left.
 - One panel shows at a time. A card or the easel covers an open list, which is where it was left when they close.
 - The view only moves for a card or the easel if its subject would be hidden. It zooms out if the subject wouldn't fit, and doesn't chase a bird who then flies off. While a panel is open, the view can be pulled further, so that anything can be brought out from under it.
 
