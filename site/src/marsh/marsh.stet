@@ -24,9 +24,13 @@ pub const cuckoo_count = 4
 // What's kept of a host once she has left.
 pub data Retired { last_year: Int, mind: Mind }
 
+// Two seats that the viewer has exchanged, and the ids of the one or two eggs that moved.
+pub data Swap { from: Seat, to: Seat, eggs: List<Size> }
+
 // There's one warbler for each nest, in the nests' order. `now` is in seconds, and runs smoothly
 // between the birds' ticks. `departures` are the flights of the hosts who retired this spring.
 // `birds` has every one who has ever come. It's kept out of the commons, where they could read it.
+// So are `swaps`, which are those of this year that haven't been undone, with the latest last.
 pub type Marsh {
   pub readonly commons: Commons,
   pub readonly warblers: List<Warbler>,
@@ -38,6 +42,7 @@ pub type Marsh {
   pub readonly shore: List<Row> = [],
   pub readonly decoy: Decoy? = none,
   pub readonly now: F64 = 0,
+  swaps: List<Swap> = [],
 }
   claim @warblers.size == ledger.nest_count and every nest, host in @warblers { host.nest == nest }
   claim @commons.is_in_step()
@@ -199,6 +204,7 @@ fn Marsh.start_year(edit self) {
   }
 
   @chicks.clear()
+  @swaps.clear()
   @commons.first_egg = @commons.ledger.eggs.size
 }
 
@@ -268,6 +274,31 @@ pub fn Marsh.swap(edit self, from: Seat, to: Seat, dropped_at: Vec2) {
   claim every nest, host in old @warblers { @warblers[nest].mind == host.mind }
 
   if not @are_nests_open() { return }
+  eggs = [from, to].filter_map(seat => @commons.ledger.seats[seat])
+  if from != to and not eggs.is_empty() { @swaps.push(Swap { from, to, eggs }) }
+  @trade_places(from, to, dropped_at)
+}
+
+pub fn Marsh.can_undo_swap(self) -> Bool { @swap_to_undo() is not none }
+
+// Exchanges a swap's two seats again. The later swaps have been undone, so each seat has the egg
+// that this one put there, unless that has met its fate, or else one that has been laid since.
+pub fn Marsh.undo_swap(edit self) {
+  latest = @swap_to_undo() else return
+  (from, to) = (@swaps[latest].from, @swaps[latest].to)
+  @swaps.truncate(latest)
+  @trade_places(to, from, land.seat_at(to))
+}
+
+// A position in `swaps`. One whose eggs have all met their fates has nothing left to put back.
+fn Marsh.swap_to_undo(self) -> Size? {
+  if not @are_nests_open() { return none }
+  @swaps.find_last_where(made => made.eggs.any(id => @commons.ledger.eggs[id].fate is none))
+}
+
+fn Marsh.trade_places(edit self, from: Seat, to: Seat, dropped_at: Vec2) {
+  proved require @are_nests_open()
+
   @commons.ledger.exchange(from, to)
   @settle_into(to, dropped_at)
   if from != to { @settle_into(from, land.seat_at(to)) }

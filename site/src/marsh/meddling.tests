@@ -310,3 +310,64 @@ test "however the viewer meddles, a family that has died out gets no bird and no
   shells = marsh.birds.filter_map(bird => bird.egg)
   expect Set.of(shells).size == shells.size and ended.size >= 20
 }
+
+// The ids of the eggs that lay in some seats, and are still in a nest.
+fn survivors(seats: [Size?], marsh: Marsh) -> List<Size> {
+  seats.filter_map(id => id).filter(id => marsh.commons.ledger.eggs[id].fate is none)
+}
+
+// All the seats as they were before a swap, and what was in its own two.
+data Snapshot { seats: List<Size?>, moved: List<Size?> }
+
+test "however the viewer meddles, an undo puts every egg that's left where it was before the swap" (
+  seed: Seed,
+) {
+  set_time_limit(2m)
+  var marsh = marsh_after(0, seed), rng = random.new(seed)
+  var snapshots = List<Snapshot>(), undos = 0, bereaved = 0
+  while marsh.shore.size < 3 {
+    // More swaps than the usual viewer's, among three nests, so that they move the same eggs.
+    move: Move = if rng.below(25) == 0 {
+      :swap(Seat(rng.below(12)), Seat(rng.below(12)))
+    } else {
+      next_move(marsh, edit rng)
+    }
+
+    if move is :swap(from, to) and from != to {
+      seats = marsh.commons.ledger.seats
+      snapshots.push(Snapshot { seats, moved: [seats[from], seats[to]] })
+    }
+
+    make(move, edit marsh)
+    snapshots.retain(was => marsh.are_nests_open() and not survivors(was.moved, marsh).is_empty())
+    expect marsh.can_undo_swap() == not snapshots.is_empty()
+    if rng.below(30) != 0 { continue }
+
+    before = copy marsh
+    marsh.undo_swap()
+    was = snapshots.pop() else {
+      expect marsh.commons.ledger == before.commons.ledger and marsh.warblers == before.warblers
+      continue
+    }
+
+    returned = survivors(was.moved, marsh)
+    for id in survivors(was.seats, marsh) {
+      expect was.seats[marsh.commons.ledger.eggs[id].seat] == id
+    }
+
+    // Any other egg only moves to trade places with one of those.
+    for id, egg in before.commons.ledger.eggs {
+      after = marsh.commons.ledger.eggs[id]
+      expect after == Egg { ..egg, seat: after.seat }
+      if after.seat != egg.seat and not returned.has(id) {
+        expect returned.any(other => marsh.commons.ledger.seats[egg.seat] == other)
+      }
+    }
+
+    expect marsh.warblers.map(host => host.mind) == before.warblers.map(host => host.mind)
+    undos += 1
+    if was.moved.count(id => id is not none) > returned.size { bereaved += 1 }
+  }
+
+  expect undos >= 20 and bereaved >= 1
+}
