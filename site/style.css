@@ -13,8 +13,11 @@
 }
 
 html, body { margin: 0; height: 100%; overflow: hidden; background: #0d3338; }
-main { --below-header: 4.6rem; position: fixed; inset: 0; color: var(--cream); }
+main { --below-header: 4.6rem; --undo-room: 0rem; position: fixed; inset: 0; color: var(--cream); }
 main:has(.following) { --below-header: 6rem; }
+
+/* The hint and the panels keep this much further from the bottom, to leave Undo swap clear. */
+main:has(.undo-swap) { --undo-room: 3.25rem; }
 
 .marsh { position: absolute; inset: 0; width: 100%; height: 100%; touch-action: none; }
 .marsh:focus-visible { outline-offset: -2px; }
@@ -35,9 +38,24 @@ main:has(.following) { --below-header: 6rem; }
   z-index: 3;
 }
 
+.undo-swap {
+  position: absolute;
+  bottom: 0.4rem;
+  left: 50%;
+  translate: -50%;
+  height: 2.75rem;
+  border-color: var(--edge);
+  border-radius: 0.7rem;
+  color: var(--cream);
+  background: var(--glass);
+}
+
+/* Only its words fade, since the shore would show through them. */
+.undo-swap[aria-disabled="true"] { opacity: 1; color: rgb(247 239 217 / 0.35); }
+
 .hint {
   position: absolute;
-  bottom: 0.2rem;
+  bottom: calc(0.2rem + var(--undo-room));
   left: 50%;
   translate: -50%;
   width: max-content;
@@ -59,5 +77,6 @@ dialog { width: 36rem; background: #0d2325; }
 
 /* On a phone, the tools are at the bottom, where a thumb can reach them. */
 @media (max-width: 44rem) {
-  .hint { bottom: 3.9rem; max-width: calc(100% - 2.5rem); }
+  .undo-swap { bottom: 3.9rem; }
+  .hint { bottom: calc(3.9rem + var(--undo-room)); max-width: calc(100% - 2.5rem); }
 }

@@ -19,7 +19,7 @@ import ./page/panel
 import ./page/sight
 import ./page/stage
 import ./page/thumbnail
-import ./page/tools { Crosshair }
+import ./page/tools { Crosshair, UndoSwap }
 
 var screen: HTMLCanvasElement? = none
 var has_gpu: Bool? = none
@@ -90,6 +90,7 @@ view Page() {
       // It comes next after the marsh, so that one Tab reaches it.
       <Card/>
       <Header/>
+      <UndoSwap/>
       <FollowingBar/>
       if tools.tool == :paint {
         <Easel on.close={tools.take_up(:look)} on.slip={tools.watch(value)}/>

@@ -33,7 +33,7 @@ fn bright_eggs(visit: Visit, years: [Int], columns: Int = 18) -> List<(Int, Int)
   found
 }
 
-fn is_marked(visit: Visit, at: Vec2, radius: F32) -> Bool {
+pub fn is_marked(visit: Visit, at: Vec2, radius: F32) -> Bool {
   visit.ring(at, radius - 0.35, count: 8).count(color => resembles(color, signs.kindred)) >= 6
 }
 

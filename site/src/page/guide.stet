@@ -10,13 +10,14 @@ import ./lists
 import ./stage { Pace }
 import ./tools { Tool }
 
-type Action = use_tool(Tool) | set_pace(Pace) | put_away | open_guide
+type Action = use_tool(Tool) | set_pace(Pace) | undo_swap | put_away | open_guide
 
 const commands: List<Command<Action>> = [
   Command { id: :use_tool(:look), label: "Look", keys: "1" },
   Command { id: :use_tool(:decoy), label: "Decoy", keys: "2" },
   Command { id: :use_tool(:swap), label: "Swap", keys: "3" },
   Command { id: :use_tool(:paint), label: "Paint", keys: "4" },
+  Command { id: :undo_swap, label: "Undo swap", keys: "mod+z" },
   Command { id: :set_pace(:paused), label: "Pause", keys: "p" },
   Command { id: :set_pace(:fast), label: "Hurry", keys: "h" },
   Command { id: :put_away, label: "Put everything away", keys: "escape" },
@@ -32,6 +33,7 @@ pub fn press_key(event: KeyEvent) {
   match @listener.press(event, commands) {
     some(:use_tool(tool)) => tools.take_up(tool)
     some(:set_pace(pace)) => stage.toggle_pace(pace)
+    some(:undo_swap) => tools.undo_swap()
     some(:open_guide) => open()
     some(:put_away) => {
       tools.take_up(:look)
@@ -96,6 +98,12 @@ pub view Guide() {
           "raised them. Press Follow on any card. Pink rings mark its birds and eggs, a thread "
           "joins mothers and daughters on the shore, and a list tells their story. The family’s "
           "button at the top closes and reopens that. Stop following, or Escape, ends it."
+        </dd>
+        <dt>"Swaps"</dt>
+        <dd>
+          "While Swap is the tool, Undo swap takes back your latest swap, and so does Ctrl+Z or "
+          "Cmd+Z. Press again for the one before, until the eggs start to hatch. The hosts look "
+          "over their clutches afterward, and an egg that’s lost stays lost."
         </dd>
         <dt>"Your eggs"</dt>
         <dd>

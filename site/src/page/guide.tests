@@ -13,10 +13,14 @@ test "keys choose tools, and open the guide" {
 
   tab.press("?")
   expect tab.texts(css(".entries dt"))
-    == ["Warblers", "Suspicion", "Cuckoos", "The shore", "Cards", "Families", "Your eggs"]
+    == ["Warblers", "Suspicion", "Cuckoos", "The shore", "Cards", "Families", "Swaps", "Your eggs"]
   expect tab.has_text(
     css(".entries"),
     "A cuckoo’s daughter comes back to the nest that raised her, with a better forgery.",
+  )
+  expect tab.has_text(
+    css(".entries"),
+    "Undo swap takes back your latest swap, and so does Ctrl+Z or Cmd+Z.",
   )
   tab.click("Back to the marsh")
   expect tab.count(css(".entries")) == 0

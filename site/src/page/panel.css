@@ -7,7 +7,7 @@ aside {
   flex-direction: column;
   gap: 0.55rem;
   width: 22rem;
-  max-height: calc(100% - var(--below-header) - 0.6rem);
+  max-height: calc(100% - var(--below-header) - 0.6rem - var(--undo-room));
   overflow-y: auto;
   padding: 0.6rem 0.85rem 0.85rem;
   border: 1px solid var(--edge);
@@ -50,12 +50,12 @@ figcaption {
 
 /* On a phone it's a sheet, which leaves room for a nest above it. */
 @media (max-width: 44rem) and (orientation: portrait) {
-  aside, .left { inset: auto 0.5rem 3.9rem; width: auto; max-height: calc(100% - 16.3rem); gap: 0.45rem; background: #0a1b1d; }
+  aside, .left { inset: auto 0.5rem calc(3.9rem + var(--undo-room)); width: auto; max-height: calc(100% - 16.3rem - var(--undo-room)); gap: 0.45rem; background: #0a1b1d; }
 
   /* A list's rows would move if it grew. */
-  aside:has(:global(.rows)) { height: 46%; }
+  aside:has(:global(.rows)) { height: calc(46% - var(--undo-room)); }
 }
 
 @media (max-width: 44rem) and (orientation: landscape) {
-  aside { max-width: 55%; max-height: calc(100% - var(--below-header) - 3.9rem); }
+  aside, aside:has(:global(.rows)) { max-width: 55%; max-height: calc(100% - var(--below-header) - 3.9rem - var(--undo-room)); }
 }

@@ -30,6 +30,8 @@ pub fn advance(seconds: F64, is_waiting: Bool) {
 
 pub fn swap(from: Seat, to: Seat, dropped_at: Vec2) { @marsh.swap(from, to, dropped_at) }
 
+pub fn undo_swap() { @marsh.undo_swap() }
+
 pub fn slip_in(nest: NestId, pattern: Pattern) -> Size? {
   egg = try @marsh.slip_in(nest, pattern)
   @paintings.push(egg)

@@ -1,4 +1,5 @@
 // The viewer's tools, and what the pointer does with each.
+import icons { Icon }
 import shading { Vec2, vec2 }
 import extra/gestures
 import ../draw/scene { Overlay }
@@ -42,6 +43,12 @@ pub live hint = if @tool is :swap | :paint and not stage.marsh.are_nests_open() 
   "The eggs are hatching. There’ll be new ones in a moment."
 } else {
   @tool.hint
+}
+
+live can_undo_swap = @tool == :swap and hand.seat is none and stage.marsh.can_undo_swap()
+
+pub fn undo_swap() {
+  if @can_undo_swap { stage.undo_swap() }
 }
 
 pub fn take_up(chosen: Tool) {
@@ -163,6 +170,16 @@ pub fn overlay() -> Overlay {
   }
 
   Overlay { highlights, held: hand.held(pointed_at()), followed: following.family }
+}
+
+// It's only marked as disabled, so that it keeps the keyboard's focus when a press dims it.
+pub view UndoSwap() {
+  if @tool != :swap { return }
+
+  <button class="undo-swap" aria-disabled={not @can_undo_swap} on.click={undo_swap()}>
+    <Icon name={icons.undo_2}/>
+    "Undo swap"
+  </button>
 }
 
 pub view Crosshair() {

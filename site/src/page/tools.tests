@@ -36,7 +36,7 @@ fn unlike_seats(visit: Visit) -> (Seat, Seat) {
   (seats[0], seats[seats.size - 1])
 }
 
-fn pattern_in(visit: Visit, seat: Seat) -> Pattern {
+pub fn pattern_in(visit: Visit, seat: Seat) -> Pattern {
   visit.marsh.commons.ledger.egg_at(seat)?.pattern else panic("the nests are full")
 }
 

@@ -1,0 +1,295 @@
+import shading { Vec2, smoothstep }
+import test_tabs { css, wait }
+import ./marsh/land
+import ./marsh/marsh { Marsh }
+import ./marsh/season { Season }
+import ./page/following { is_marked }
+import ./page/tools { pattern_in }
+import ./rules/ledger { NestId, Seat }
+import ./visit { Visit }
+
+with test_tabs
+
+// The first seat of each host's nest, in year 4 of /?seed=7.
+const pansy: Seat = 20
+const quince: Seat = 24
+const dill: Seat = 28
+const holly: Seat = 48
+const thyme: Seat = 68
+
+fn ready_to_swap(width: Int = 960, height: Int = 600) -> Visit {
+  visit = Visit.undrawn(seed: 7, width: width, height: height)
+  visit.tab.click("Pause")
+  visit.tab.click("Swap")
+  visit
+}
+
+fn drag(edit visit: Visit, from: Seat, to: Seat) {
+  visit.point_at(land.seat_at(from))
+  visit.tab.pointer_down()
+  visit.point_at(land.seat_at(to))
+  visit.tab.pointer_up()
+  visit.marsh.swap(from, to, land.seat_at(to))
+}
+
+fn run_and_pause(edit visit: Visit, frames: Int) {
+  visit.tab.press("p")
+  wait(250ms * frames)
+  visit.tab.press("p")
+  visit.marsh.run_for(F64(frames) / 4)
+}
+
+// What's said in one part of the cards of the eggs in some seats. It leaves Swap as the tool.
+fn read_cards(visit: Visit, seats: [Seat], part: Str) -> List<Text> {
+  var said = List<Text>()
+  for seat in seats {
+    visit.tab.press("escape")
+    visit.tap(land.seat_at(seat))
+    said.push(visit.tab.texts(part).join(" / "))
+  }
+
+  visit.tab.press("escape")
+  visit.tab.press("3")
+  said
+}
+
+// An egg's oddness tells it from its sisters.
+fn eggs_in(visit: Visit, seats: [Seat]) -> List<Text> {
+  read_cards(visit, seats, css(".mother, .fate, .figures span:first-child"))
+}
+
+fn mothers_in(visit: Visit, seats: [Seat]) -> List<Text> {
+  read_cards(visit, seats, css(".mother .name"))
+}
+
+test "Undo swap lights up after a swap, and has each egg glide back to its own place" {
+  set_time_limit(8m)
+  var visit = ready_to_swap()
+  (tab, began) = (visit.tab, eggs_in(visit, [dill, holly]))
+  expect began[0].starts_with("Dill the warbler’s / It lies in her own nest.")
+  expect tab.is_disabled("Undo swap")
+
+  drag(edit visit, dill, holly)
+  expect tab.is_enabled("Undo swap") and mothers_in(visit, [dill, holly]) == ["Holly", "Dill"]
+  wait(1s)
+
+  // One frame later, Holly's is over the water, and neither is home. A glide is timed from the
+  // last tick.
+  tab.click("Undo swap")
+  visit.draw()
+  (dills, hollys) = (pattern_in(visit, holly), pattern_in(visit, dill))
+  age = F32(visit.marsh.now - visit.marsh.commons.now()) + 0.25
+  between = land.seat_at(dill).mix(land.seat_at(holly), smoothstep(0, 0.45, age))
+  expect visit.shows_egg(hollys, between, land.egg_size)
+  expect not visit.shows_egg(dills, land.seat_at(dill), land.egg_size)
+  visit.draw()
+  expect visit.shows_egg(dills, land.seat_at(dill), land.egg_size)
+  expect visit.shows_egg(hollys, land.seat_at(holly), land.egg_size)
+  expect tab.is_disabled("Undo swap") and tab.is_focused("Undo swap")
+  expect eggs_in(visit, [dill, holly]) == began
+
+  for tool in ["Look", "Decoy", "Paint"] {
+    tab.click(tool)
+    expect not tab.is_visible("Undo swap")
+  }
+}
+
+test "each press undoes the swap before, until all 72 eggs are where they began" {
+  set_time_limit(8m)
+  var visit = ready_to_swap()
+  (tab, all) = (visit.tab, List.filled_by(ledger.seat_count, seat => Seat(seat)))
+  began = eggs_in(visit, all)
+  drag(edit visit, dill, holly)
+  drag(edit visit, holly, thyme)
+  drag(edit visit, pansy, pansy + 1)
+  expect eggs_in(visit, [pansy + 1, pansy]) == began[pansy..pansy + 2]
+  expect began[pansy] != began[pansy + 1]
+
+  tab.click("Undo swap")
+  expect eggs_in(visit, [pansy, pansy + 1]) == began[pansy..pansy + 2]
+  expect mothers_in(visit, [dill, holly, thyme]) == ["Holly", "Thyme", "Dill"]
+
+  tab.press("meta+z")
+  expect eggs_in(visit, all[thyme..]) == began[thyme..] and mothers_in(visit, [holly]) == ["Dill"]
+
+  tab.click("Undo swap")
+  expect eggs_in(visit, all) == began and tab.is_disabled("Undo swap")
+
+  for keys in ["ctrl+z", "ctrl+shift+z", "ctrl+y"] {
+    tab.press(keys)
+    expect mothers_in(visit, [dill, holly]) == ["Dill", "Holly"]
+  }
+}
+
+test "Ctrl+Z only undoes while Swap is the tool, and a card and a mark go with their egg" {
+  set_time_limit(8m)
+  var visit = ready_to_swap()
+  tab = visit.tab
+  drag(edit visit, dill, holly)
+  tab.click("Paint")
+  tab.press("ctrl+z")
+  tab.click("Look")
+  visit.tap(land.seat_at(holly))
+  tab.click("Follow")
+
+  // Follow puts the family's list in the card's place.
+  visit.tap(land.seat_at(holly))
+  tab.press("ctrl+z")
+  expect tab.texts(css(".mother, .fate")) == ["Dill the warbler’s", "It lies in Holly’s nest."]
+
+  tab.click("Swap")
+  tab.press("ctrl+z")
+  expect tab.texts(css(".mother, .fate")) == ["Dill the warbler’s", "It lies in her own nest."]
+
+  tab.click(css("#card [aria-label=Close]"))
+  tab.click(css(".following [aria-pressed]"))
+  wait(1s)
+  visit.draw()
+  expect [dill, holly].map(seat => is_marked(visit, land.seat_at(seat), 3.1)) == [true, false]
+  expect mothers_in(visit, [dill, holly]) == ["Dill", "Holly"]
+}
+
+test "a swap can be undone after the marsh has run, and no host's suspicion changes" {
+  set_time_limit(8m)
+  var visit = ready_to_swap()
+  swapped: List<Seat> = [quince + 3, holly + 3]
+  began = eggs_in(visit, swapped)
+  drag(edit visit, swapped[0], swapped[1])
+  run_and_pause(edit visit, 12)
+
+  firsts = List.filled_by(ledger.nest_count, nest => ledger.seats_in(nest)[0])
+  suspicions = visit.marsh.warblers.map(host => "Suspicion {host.mind.suspicion}%")
+  expect read_cards(visit, firsts, css(".figures span:last-child")) == suspicions
+  expect Set.of(suspicions).size > 1 and mothers_in(visit, swapped) == ["Holly", "Quince"]
+
+  visit.tab.click("Undo swap")
+  expect eggs_in(visit, swapped) == began
+  expect read_cards(visit, firsts, css(".figures span:last-child")) == suspicions
+}
+
+test "a swap can be undone while the marsh runs, but not once both eggs are thrown out" {
+  set_time_limit(8m)
+  var visit = ready_to_swap()
+  tab = visit.tab
+  tab.click("Pause")
+  drag(edit visit, dill, dill + 4)
+  tab.click("Undo swap")
+  expect mothers_in(visit, [dill, dill + 4]) == ["Dill", "Erica"]
+
+  drag(edit visit, dill, dill + 4)
+  expect tab.is_enabled("Undo swap")
+  wait(10s)
+  expect tab.is_disabled("Undo swap") and tab.has_text(css(".date"), "The cuckoos search")
+}
+
+test "nothing is undone while an egg is in hand, and putting it back isn't a swap" {
+  set_time_limit(8m)
+  var visit = ready_to_swap()
+  tab = visit.tab
+  drag(edit visit, dill, holly)
+  for place in [land.open_water(7, 0), land.seat_at(thyme)] {
+    visit.tap(land.seat_at(thyme))
+    expect tab.is_disabled("Undo swap")
+    tab.press("ctrl+z")
+    tab.press_in("Undo swap", "enter")
+    visit.tap(place)
+    expect tab.is_enabled("Undo swap")
+  }
+
+  expect mothers_in(visit, [dill, holly, thyme]) == ["Holly", "Dill", "Thyme"]
+  tab.click("Undo swap")
+  expect mothers_in(visit, [dill, holly, thyme]) == ["Dill", "Holly", "Thyme"]
+  expect tab.is_disabled("Undo swap")
+}
+
+// The first seat of the first nest that has this many eggs.
+fn nest_with(count: Int, marsh: Marsh) -> Seat? {
+  List
+    .filled_by(ledger.nest_count, nest => NestId(nest))
+    .first_where(nest => marsh.commons.looks_in(nest).size == count)
+    .map(nest => ledger.seats_in(nest)[0])
+}
+
+test "an egg goes back alone from an empty place, or trades with one that's been laid in its own" {
+  set_time_limit(8m)
+  var visit = Visit.undrawn(seed: 7)
+  visit.hurry_to(5, seconds: 0)
+  while nest_with(1, visit.marsh) is none { run_and_pause(edit visit, 1) }
+  home = nest_with(1, visit.marsh) else panic("one has laid")
+  away = (nest_with(0, visit.marsh) else panic("not all have laid")) + 3
+  began = eggs_in(visit, [home, away])
+  expect began[0].contains("It lies in her own nest.") and began[1] == ""
+
+  drag(edit visit, home, away)
+  expect eggs_in(visit, [home]) == [""]
+  visit.tab.click("Undo swap")
+  visit.marsh.undo_swap()
+  expect eggs_in(visit, [home, away]) == began
+
+  drag(edit visit, home, away)
+  while visit.marsh.commons.ledger.seats[home] is none { run_and_pause(edit visit, 1) }
+  (mother, laid) = (mothers_in(visit, [home])[0], eggs_in(visit, [home])[0])
+  expect laid != began[0] and laid.contains("It lies in her own nest.")
+  visit.tab.click("Undo swap")
+  expect eggs_in(visit, [home]) == [began[0]] and mothers_in(visit, [away]) == [mother]
+}
+
+test "nothing can be undone once hatching starts, or in the next year" {
+  set_time_limit(8m)
+  var visit = ready_to_swap()
+  tab = visit.tab
+  drag(edit visit, pansy, pansy + 1)
+  visit.hurry_to(4, seconds: Season.sitting.ends - 2)
+  expect tab.is_enabled("Undo swap")
+  while visit.marsh.are_nests_open() { run_and_pause(edit visit, 1) }
+  expect tab.is_disabled("Undo swap") and tab.has_text(css(".date"), "The eggs hatch")
+
+  visit.hurry_to(5)
+  expect tab.is_disabled("Undo swap") and tab.has_text(css(".date"), "Year 5 · The cuckoos search")
+}
+
+fn touch(visit: Visit, at: Vec2) {
+  pixel = visit.camera.to_window(at).to_f64()
+  visit.tab.finger_down(css(".marsh"), pixel.x, pixel.y)
+  visit.tab.finger_up()
+}
+
+test "on a phone, a swap can be made and undone by taps alone" {
+  set_time_limit(8m)
+  visit = Visit.undrawn(seed: 7, width: 390, height: 800)
+  visit.tab.tap("Pause")
+  visit.tab.tap("Swap")
+  for seat in [dill, dill + 4] { touch(visit, land.seat_at(seat)) }
+  expect mothers_in(visit, [dill, dill + 4]) == ["Erica", "Dill"]
+  visit.tab.tap("Undo swap")
+  expect mothers_in(visit, [dill, dill + 4]) == ["Dill", "Erica"]
+}
+
+fn is_clear_of(visit: Visit, part: Str) -> Bool {
+  (ours, theirs) = (visit.tab.bounding_box("Undo swap"), visit.tab.bounding_box(part))
+  ours.x >= theirs.x + theirs.width
+    or theirs.x >= ours.x + ours.width
+    or ours.y >= theirs.y + theirs.height
+    or theirs.y >= ours.y + ours.height
+}
+
+test "Undo swap is in the window, and clear of the other controls, a card and a list" {
+  set_time_limit(8m)
+  (width, height) = each((390, 800), (667, 375), (760, 500))
+  visit = Visit.undrawn(seed: 7, width: width, height: height)
+  tab = visit.tab
+  tab.click("Pause")
+  visit.tap(land.seat_at(dill))
+  tab.click("Swap")
+  expect is_clear_of(visit, css("#card"))
+
+  tab.click("Follow")
+  for part in [
+    "hgroup", ".tools", ".extras", ".your-eggs", ".zoom-buttons", ".following", "aside", ".hint",
+  ] {
+    expect (part, is_clear_of(visit, css(part))) == (part, true)
+  }
+
+  box = tab.bounding_box("Undo swap")
+  expect box.height >= 44 and box.y > F64(height) / 2 and box.y + box.height <= F64(height)
+}
