@@ -5,6 +5,8 @@ import graphics
 import shading { vec2 }
 import extra/gestures
 import widgets/tooltips { Tooltips }
+import ./draw/eggs { Posed }
+import ./draw/portrait
 import ./draw/scene { Scene }
 import ./page/card { Card }
 import ./page/easel { Easel }
@@ -60,9 +62,14 @@ task play {
 fn draw_portrait(edit scene: Scene) {
   canvas = panel.portrait else return
   if tools.tool == :paint {
-    scene.draw_portrait(canvas, easel.pattern, easel.model?.pattern)
+    scene.draw_portrait(
+      canvas,
+      Posed { pattern: easel.pattern, pose: portrait.subject },
+      easel.model?.pattern,
+    )
   } else if card.shown is some(story) {
-    scene.draw_portrait(canvas, story.pattern, story.model?.pattern)
+    pose = if story.model is none { portrait.alone } else { portrait.subject }
+    scene.draw_portrait(canvas, Posed { pattern: story.pattern, pose }, story.model?.pattern)
   }
 }
 

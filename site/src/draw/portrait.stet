@@ -10,11 +10,12 @@ import ./shot { Shot }
 pub const size = vec2(4, 3)
 pub const subject = Pose { at: vec2(1.3, 1.48), size: 1.3 }
 pub const beside = Pose { at: vec2(3.15, 1.48), size: 0.82 }
+pub const alone = Pose { at: vec2(2, 1.48), size: 1.3 }
 
 const cloth = srgb(0x27403e)
 
-pub fn draw(canvas: HTMLCanvasElement, edit painter: Eggs, egg: Pattern, model: Pattern?) {
-  var shown: List<Posed> = [Posed { pattern: egg, pose: subject }]
+pub fn draw(canvas: HTMLCanvasElement, edit painter: Eggs, egg: Posed, model: Pattern?) {
+  var shown: List<Posed> = [egg]
   if model is some(pattern) { shown.push(Posed { pattern, pose: beside }) }
   on_cloth(canvas, edit painter, shown, size)
 }

@@ -58,7 +58,7 @@ pub fn Scene.draw(
   })
 }
 
-pub fn Scene.draw_portrait(edit self, canvas: HTMLCanvasElement, egg: Pattern, model: Pattern?) {
+pub fn Scene.draw_portrait(edit self, canvas: HTMLCanvasElement, egg: Posed, model: Pattern?) {
   portrait.draw(canvas, edit @eggs, egg, model)
 }
 

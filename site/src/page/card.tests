@@ -1,5 +1,6 @@
 import shading { vec2 }
 import test_tabs { css }
+import ../draw/eggs { Pose }
 import ../draw/flock
 import ../draw/portrait
 import ../marsh/kin { bird_called }
@@ -32,6 +33,31 @@ test "tapping an egg tells whose it is, and what its host makes of it" {
 
   visit.tap(vec2(60, 73))
   expect tab.count(css(".mother")) == 0
+}
+
+test "an egg with no other to compare is in the middle of its card's picture" {
+  set_time_limit(8m)
+  visit = Visit.undrawn(seed: 7, width: 390, height: 800)
+  (tab, book) = (visit.tab, visit.marsh.commons.ledger)
+  tab.click("Pause")
+  visit.tap(land.seat_at(28))
+  visit.draw()
+  dills = book.egg_at(28)?.pattern else panic("the nests are full")
+  expect visit.portrays(dills, portrait.subject) and visit.portrays(dills, portrait.beside)
+  expect tab.texts(css("figcaption")) == ["What Dill remembers"]
+
+  tab.click("Close")
+  tab.click("Show all")
+  at = vec2(land.column(7), shore.row_y(3, visit.marsh.now))
+  visit.tap(at)
+  visit.draw()
+  signature = book.eggs[visit.marsh.egg_under(at) else panic("she laid")].pattern
+  across = List.filled_by(5, k => visit.portrays(signature, Pose {
+    at: vec2(0.7 + F32(k) * 0.65, 1.4),
+    size: 0.2,
+  }))
+
+  expect across == [false, true, true, true, false] and tab.texts(css("figcaption")) == [""]
 }
 
 test "tapping a forgery on the shore tells its fate" {

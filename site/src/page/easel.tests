@@ -183,3 +183,20 @@ test "whatever fingers, a mouse and keys do, the easel holds just the strokes th
     expect tab.is_enabled("Undo") == expected.can_undo()
   }
 }
+
+test "the easel's egg stays under the brush for a host who has nothing to remember yet" {
+  set_time_limit(8m)
+  var visit = Visit.undrawn(seed: 7)
+  visit.hurry_to(5, seconds: 0)
+  newcomer = visit.marsh.warblers.first_where(host => host.mind.memory is none)?.nest
+    else panic("some are new")
+  visit.tab.click("Paint")
+  for _ in 0..(newcomer + 11) % 18 { visit.tab.click("Next nest") }
+  visit.draw()
+  expect visit.tab.texts(css("figcaption")) == [""] and not is_inked(visit, vec2(-0.4, -0.2))
+
+  visit.tab.click("Blotch")
+  paint(visit, [vec2(-0.4, -0.2)])
+  visit.draw()
+  expect is_inked(visit, vec2(-0.4, -0.2))
+}
