@@ -37,6 +37,14 @@ Every egg is in a ledger, which the birds and the viewer can only change through
 
 **An egg's pattern stays fixed when it's moved.** Nothing that's done to a marsh changes an egg's pattern, and until the hatching starts, a swap exchanges the two places and moves no other egg.
 
+**Swaps come undone.**
+
+- While no time passes for the birds, any run of swaps and then as many undos leaves every egg where it began.
+- An undo changes no host's memory or suspicion, and it makes, ends and brings back no egg.
+- Until the hatching starts, an undo takes the latest swap that has an egg left in a nest, exchanges its two places again, and moves no other egg. With no such swap, or once hatching starts, it changes nothing.
+- Putting an egg down where it was adds nothing to undo, and each spring starts with no swaps.
+- That each egg still finds its very place after the birds have laid, eaten and thrown out others is only tested. So is the stirring of the reeds.
+
 **The shore preserves every year.** Each year that's over has its row, and no row is ever changed. What goes into a row is only tested.
 
 **A cuckoo makes no hopeless bet.** Every egg that she lays is within 190 of the clutch that she last saw in that nest. What she saw is the average of the eggs that lay there as she finished looking, and nothing else changes it. When she's ready to choose, she finds a nest if any that she has seen and not used is that close. That she then goes and lays there, or else looks further, is only tested.
@@ -68,7 +76,7 @@ The proofs stop at the marsh. They say nothing of what's drawn, or of whether th
 - That the shore has each year's signatures and forgeries, however the viewer meddles.
 - What cards and lists say of a bird: her years, eggs and daughters, and each egg's host and oddness. A test with the same viewer compares the years, eggs, hosts and oddness with what it saw happen.
 - Which bird a tap finds, the marks, threads and dimming, that a list keeps its place, and that a panel's subject and the year labels stay in sight.
-- The controls: that each tool does the same by keyboard as by mouse, that the easel holds just the strokes that were drawn, that moving the view never moves or drops an egg, that Show all is dimmed just on the first screen, and that no time passes while the marsh is paused.
+- The controls: that each tool does the same by keyboard as by mouse, that the easel holds just the strokes that were drawn, that moving the view never moves or drops an egg, that Show all is dimmed just on the first screen, that Undo swap and its keys only work with Swap and an empty hand, that its button is clear of the other controls, and that no time passes while the marsh is paused.
 - The picture and the page's words. Tests open the page with a GPU, and look for eggs, marks, birds, chicks, ripples, the decoy and the shore. One zooms in on two swapped eggs and a held one, and looks for their speckles, blotches and scrawls. They use Chromium's software GPU, and it hasn't been run on a real one.
 
 ## Where the brief was silent
@@ -93,6 +101,7 @@ These are about undoing a swap:
 - A swap with none of its eggs left has nothing to undo. A press passes over it to the swap before, and the button is dimmed if there's none.
 - An egg that goes back trades places with any that has come to its place since, whether that's a host's, a cuckoo's or a painted one.
 - As with a swap, the reeds are stirred at each nest that an egg arrives in.
+- The button is at the bottom of the window, and the hint and any panel make room for it.
 - A host who has learned a swapped egg as part of her first clutch doesn't unlearn it.
 
 These are about families:
@@ -104,7 +113,7 @@ These are about families:
 - A warbler's thread runs through her signatures, from her mother's of the year that she hatched. A cuckoo's eggs are each joined to the egg that she came from, and a stranger's to her first.
 - A year's label is left out while its row is behind the header, or a phone's hint or panel.
 - An egg with no other to compare is in the middle of its card's picture. On the easel, it stays at the left.
-- One panel shows at a time. A card or the easel covers an open list, which is where it was left when they close.
+- One panel shows at a time. A card or the easel covers an open list, which is where it was left when they close. Follow closes its card to show the list.
 - The view only moves for a card or the easel if its subject would be hidden. It zooms out if the subject wouldn't fit, and doesn't chase a bird who then flies off. While a panel is open, the view can be pulled further, so that anything can be brought out from under it.
 
 ## How the forgeries fare
@@ -131,4 +140,4 @@ It's all in site/src.
 | draw | The shaders. There are no images, and reeds, straws and feathers are all one kind of stroke | scene.stet |
 | page | The tools, cards, lists and labels | tools.stet |
 
-The page uses Stet's look, icons, dialog, tooltips, shortcuts, extra/gestures and extra/undo. It leaves out extra/zoomable, which scales a finished picture, where this one is drawn again at each zoom. Its buttons light Zoom out and Show all together, and here the view can move without zooming. It leaves out toasts because each notice belongs over a nest, and tabs because the tools change what the pointer does, and most have no panel. The lists aren't extra/data_table or extra/tree_view, since their rows are pictures and sentences in one fixed order, and a family's line would nest eighty deep.
+The page uses Stet's look, icons, dialog, tooltips, shortcuts, extra/gestures and extra/undo. It leaves out extra/zoomable, which scales a finished picture, where this one is drawn again at each zoom. Its buttons light Zoom out and Show all together, and here the view can move without zooming. Undo swap doesn't use extra/undo, as the easel does, since that brings back an earlier copy, and the birds have changed the marsh meanwhile. The page leaves out toasts because each notice belongs over a nest, and tabs because the tools change what the pointer does, and most have no panel. The lists aren't extra/data_table or extra/tree_view, since their rows are pictures and sentences in one fixed order, and a family's line would nest eighty deep.
