@@ -277,8 +277,15 @@ pub fn Marsh.swap(edit self, from: Seat, to: Seat, dropped_at: Vec2) {
   claim every id, egg in old @commons.ledger.eggs { @commons.ledger.eggs[id].fate == egg.fate }
   claim every nest, host in old @warblers { @warblers[nest].mind == host.mind }
 
-  // An egg that's put down where it was leaves nothing to undo.
+  // An egg that's put down where it was leaves nothing to undo. Any other is noted, with the one
+  // that it trades places with.
+  spec seats = old @commons.ledger.seats
   claim if from == to { identical(@swaps, old @swaps) }
+  claim if (old self).are_nests_open() and from != to and seats[from] is not none {
+    @swaps.get(old @swaps.size) is some(made)
+      and (made.from, made.to) == (from, to)
+      and every id: Size { made.eggs.has(id) == (seats[from] == id or seats[to] == id) }
+  }
 
   if not @are_nests_open() { return }
   eggs = [from, to].filter_map(seat => @commons.ledger.seats[seat])
