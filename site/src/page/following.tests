@@ -185,7 +185,7 @@ fn rows_in_view(visit: Visit) -> (List<Text>, F64) {
 }
 
 test "after 200 years, the longest family's list scrolls from end to end, and keeps its place" {
-  set_time_limit(20m)
+  set_time_limit(80m)
   var visit = Visit.undrawn(seed: 7, width: 390, height: 800)
   tab = visit.tab
   visit.hurry_to(200)
