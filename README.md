@@ -17,60 +17,57 @@ Drag and zoom to get closer, or to walk down the shore. Show all brings back the
 
 ## The rules, and what's proved
 
-Every egg is in a ledger, which the birds and the viewer can only change through a few operations. package.stet says which module may call each.
+An egg's *look* is seven figures, for its color, depth, ink, speckles, blotches, scrawls, and how far the marks crowd toward one end. Its *oddness* is how far its look is from the one that a host remembers. Her *limit* is the most oddness that she puts up with, which is 190 when she's calm. The *ledger* is the record of every egg, and package.stet says which module may make each kind of change to it.
 
-**A host judges an egg only by its appearance and her suspicion.**
+These rules are proved, except where they say "only tested". The proofs stop at the marsh. They say nothing of what's drawn or written on the page, or of whether the page passes on the viewer's moves rightly and keeps one marsh for the whole visit. They take the program's own word for how a look is measured and which family an egg is in. They don't cover a step that stops with an error.
 
-- Only a judgment can throw an egg out. A host judges each egg of her own nest as she finishes inspecting it, and throws it out exactly when its look is further from her memory than her suspicion allows.
-- She's shown nothing of an egg but its look. In two marshes whose nests look alike, her turn leaves her with the same mind, errand and timing, and leaves the nests alike, whoever laid the eggs.
-- As hatching starts, every egg gets a last look from its own nest's host, all on the same tick. No egg is laid, moved or thrown out after that, so a cuckoo's gains and loses nothing by hatching first.
-- On her turn, any cuckoo or decoy that she notices makes her more suspicious, unless she's as suspicious as she can be. Which ones she notices is only tested.
-- With no cuckoo or decoy about, her suspicion never rises as she tends her nest. A swap or a painting leaves her mind as it was.
+**A host judges an egg only by its appearance and her suspicion.** What's proved is that she goes by its look. A look can count marks that the viewer can't see, such as speckles painted on solid ink (see REVIEWS.md).
+
+- When a host finishes inspecting an egg in her nest, she throws it out exactly if its oddness is over her limit. One who hasn't yet learned a clutch keeps every egg.
+- As hatching starts, every host takes a last look at all her eggs at once, by the same rule. No egg is thrown out in any other way, and none is laid, moved or thrown out after that.
+- Each step that she takes is the same whoever laid the eggs, so long as they look the same. That this holds over a whole year is only tested.
+- Laid and painted eggs get their looks from their own marks, by the same measure.
+- Her memory is the average look of the clutch that she learns, and never changes after that.
+- More suspicion never saves an egg, and a closer match never does worse.
+- However frightened she is, she keeps an egg that looks just as she remembers. However calm she is, she rejects one that's half the color scale away from that.
+- Any cuckoo or decoy that she notices makes her stricter, unless she's as strict as she can be. Which ones she notices is only tested.
+- With no cuckoo or decoy about, her suspicion never rises as she tends her nest. A swap or a painting changes neither her memory nor her suspicion.
 
 **Every egg has one mother and one recorded fate.**
 
-- An egg either lies in exactly one place in one nest, or has a fate. Every egg has one by the time the young fly.
-- Whatever the birds or the viewer do to a marsh, no egg is lost, its mother never changes, and a fate is final.
-- A new egg is entered under the warbler or cuckoo whose turn it is, and a painted one under the viewer. A painting adds just one egg, and changes just one seat.
-- Each fate has its cause. An egg is only eaten as a cuckoo's takes its place in a full nest, and only taken as a painted one does. It's only pushed out of a nest where a cuckoo has hatched that year. It only hatches after the last look, in a nest with no cuckoo's chick, and a cuckoo's egg goes first.
+- An egg either lies in exactly one place in one nest, or has a fate. Every egg has a fate by the time the young fly.
+- Whatever the birds or the viewer do, no egg drops out of the ledger, its mother never changes, and a fate is final.
+- A new egg's mother is the bird who lays it, or the viewer if it's painted. A painting adds just one egg, and changes just one place in a nest.
 - A host can only end an egg by throwing it out, a cuckoo by eating it, and a painter by taking it. A swap ends none.
+- An egg is only eaten or taken from a full nest, as a cuckoo's or a painted one takes its place.
+- An egg only hatches after the last look, and a cuckoo's goes first. Its chick pushes out the rest of that nest's eggs, and no egg is pushed out otherwise.
 
-**An egg's pattern stays fixed when it's moved.** Nothing that's done to a marsh changes an egg's pattern, and until the hatching starts, a swap exchanges the two places and moves no other egg.
+**An egg's pattern stays fixed when it's moved.** Nothing ever changes an egg's pattern. Until hatching starts, a swap exchanges what's in its two places, and moves no other egg.
 
 **Swaps come undone.**
 
 - While no time passes for the birds, any run of swaps and then as many undos leaves every egg where it began.
 - An undo changes no host's memory or suspicion, and it makes, ends and brings back no egg.
-- Until the hatching starts, an undo takes the latest swap that has an egg left in a nest, exchanges its two places again, and moves no other egg. With no such swap, or once hatching starts, it changes nothing.
+- An undo finds the latest swap that still has an egg in a nest, exchanges what's now in its two places, and moves no other egg. With no such swap, or once hatching starts, it changes nothing.
 - Putting an egg down where it was adds nothing to undo, and each spring starts with no swaps.
-- That each egg still finds its very place after the birds have laid, eaten and thrown out others is only tested. So is the stirring of the reeds.
+- Once the marsh has run on, it's only tested that the year's swaps are still remembered, and that each egg finds its very place. The stirring of the reeds is only tested too.
 
 **The shore preserves every year.** Each year that's over has its row, and no row is ever changed. What goes into a row is only tested.
 
-**A cuckoo makes no hopeless bet.** Every egg that she lays is within 190 of the clutch that she last saw in that nest. What she saw is the average of the eggs that lay there as she finished looking, and nothing else changes it. When she's ready to choose, she finds a nest if any that she has seen and not used is that close. That she then goes and lays there, or else looks further, is only tested.
+**A cuckoo makes no hopeless bet.** Every egg that she lays is within a calm host's limit of the clutch's average look, as she last saw it in that nest. When she chooses a nest, she finds one if any that she has seen and not used is that close. That she then goes and lays there, or else looks further, is only tested.
 
-**A nest stays in the family.** It passes to a stranger only if no warbler chick hatched there in any of its host's years. Any other heir came from such a chick's egg, which was either painted or of the latest year that had one. That her eggs take after that chick's, and that a painted chick goes first, is only tested.
+**A nest passes to a chick that was raised in it.** It goes to a stranger only if its host never raised a warbler. Any other heir hatched there in that host's years, either from a painted egg or in the latest year that had a warbler chick. She needn't be the host's own daughter. That her eggs take after the one that she hatched from, and that a painted chick goes first, is only tested.
 
-**Every bird is a stranger, or came from one egg.** That egg hatched in a year before her first, and gave no other bird. She's of its family, which is that of whoever laid it, and none of that ever changes. That a cuckoo's record has the very egg that her looks came from is only tested.
+**Every bird is a stranger, or came from one egg.** That egg hatched before her first year, and gave no other bird. She's of that egg's family, and none of this ever changes. That a cuckoo's daughter does come back, with eggs that take after the one that she hatched from, is only tested.
 
-**A family that has died out never comes back.** It's said to have died out exactly when none of its birds is in the marsh, none of its eggs is in a nest, and none of its chicks could be a nest's heir by the rule above. Whatever the birds or the viewer then do, it stays so, and gets no new bird or egg.
-
-**Looking and following change nothing.** The record of families is kept outside all that a bird is handed on her turn, and a host doesn't know her own mother. package.stet only lets the tools, the hand and the easel change the marsh. That every seed keeps its history is only tested, on three seeds, with and without meddling.
-
-These are proved of a host's mind:
-
-- Her memory is the average of the clutch that she's given to learn, and never changes after that.
-- Seeing a cuckoo makes her stricter, unless she's as strict as she can be. More suspicion never saves an egg, and a closer match never does worse.
-- She keeps an egg that looks just as she remembers, however frightened she is. Once she has learned, she rejects one from half the color scale away, however calm she is.
-- Laid and painted eggs get their looks from their own marks, by the same measure.
-
-The proofs stop at the marsh. They say nothing of what's drawn, or of whether the page passes on the viewer's moves rightly and keeps one marsh for the whole visit. They cover the calls that return. Indexes and sums that the compiler can't prove safe are checked as the page runs, but none of the rules above is left to such a check.
+**A family that has died out never comes back.** It has died out exactly when none of its birds is in the marsh, none of its eggs is in a nest, and none of its chicks could still inherit a nest. Whatever the birds or the viewer then do, it gets no new bird or egg.
 
 ## What's only tested
 
 - That a whole year is as blind to mothers as one host's turn is. The code that hands out the turns, says where the cuckoos are and has a host look again after the viewer's move could read a mother. So a test gives every egg another mother after every tick, while a viewer meddles, and expects each host to do just the same.
 - That the bird who lays or eats an egg has come to that nest, and that each hatched egg leaves its chick. A test with the same viewer matches every new egg and every fate with its cause.
-- That the paint which a host counts can be seen. On a laid egg or a scribbled one, a brush's marks may overlap, but on average they lie no more than three deep.
+- That looking and following change nothing in the marsh. package.stet only lets the tools, the hand and the easel change it directly, but doesn't stop a card or a list from calling those. That a seed always gives the same history is tested on three seeds, with and without meddling.
+- That one brush's marks don't pile up unseen. On a laid egg or a scribbled one, they may overlap, but on average they lie no more than three deep. Nothing checks that they show against another brush's.
 - That the features are weighed rightly, and that the clutch which a host learns is her first full nest.
 - What the birds do: who notices a cuckoo, how soon a host inspects her eggs, and which of the hopeful nests a cuckoo chooses. The figures below on daughters and forgeries are tested too.
 - That the shore has each year's signatures and forgeries, however the viewer meddles.
