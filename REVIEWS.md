@@ -37,3 +37,52 @@ README.md gives the first four as choices.
 ### What the proofs let through
 
 Three slips were planted in a copy, and `stet prove` passed with all of them: the marsh forgets its swaps whenever it runs, no cuckoo's daughter ever comes back, and Follow undoes a swap. README.md now says that those things are only tested.
+
+## 2027-01-09, a second look, at c698c66
+
+Five more bugs, and four things for the owner to decide. The two bugs above are still open. This review drove the built page in a plain Chromium, by touch and by mouse. Every case begins on `/?seed=7`, paused as the page opens in year 4, unless it says otherwise. A test's tab shows bugs 1 and 3 too, after `tab.add_touch_screen()`, which no test calls.
+
+### Bugs
+
+**1. On a phone, a tap on an egg also presses whatever its card puts under the finger.**
+
+- Input: on a touch screen at 390 by 800, with Look, tap each of these once, with Escape between them: Rowan's egg at (335, 329), the signature at (140, 642), and the one at (36, 558). Then hurry to year 5, pause, and tap the signature at (187, 685), in year 1's row.
+- Right: each egg's card opens and stays, as it does for a mouse at the same places. README.md says "Tap any egg, in a nest or on the shore, to learn whose it is".
+- Seen: Rowan's egg shows no card, however often it's tapped, since the same tap presses Close. The next two open the cards of Yarrow and Pansy, the birds, and not of the eggs. The last starts following Hazel's family and opens its list, and the egg's card is gone. On the first screen, 4 of the 63 eggs go wrong. In year 5, 7 of the 8 signatures in year 1's row start a following. At 390 by 664 it was 4 of 76, and at 844 by 390 none of 143.
+
+**2. An egg that's let go outside the window is swapped into a nest that's out of sight, and can be lost for good.** It's like the first review's bug 2, but needs no card.
+
+- Input: with a mouse at 700 by 800, take up Swap. Drag Dill's egg from (279, 242) out past the window's right edge, and let go at (738, 317). Unpause.
+- Right: the egg goes back where it was. No nest shows there, and by the ticket, putting an egg down outside any nest isn't a swap.
+- Seen: it traded places with one of Thyme's, whose nest is off the screen. In about half a second both eggs were thrown out, and Undo swap was dimmed. At 1280 by 800, after one Zoom in, a drag from (568, 250) to (1464, 534) swaps Erica's egg with Saffron's in the same way.
+
+**3. On a small tablet, or some phones held sideways, the field guide can't be opened.**
+
+- Input: open the page on a touch screen at 744 by 1133, or at 740 by 360.
+- Right: all of the header's buttons are in the window. Without a keyboard, that button is the only way to the guide.
+- Seen: Field guide runs from x = 748 to 792, wholly past the edge, and no drag brings it in. It stays there at every width from 705 to 800. So at 768 less than half of it shows, and at 720 more than half of Hurry is gone too. The figures will vary a little with the font.
+
+**4. The easel asks for darker ink when the Ink slider can do nothing.**
+
+- Input: take up Paint, and tap Pansy's nest, the sixth column's. Set Color to 5 and Depth to 77, and make no mark yet. Do as the easel says.
+- Right: its advice is a change that brings the egg closer. Here that has to be a mark.
+- Seen: it says "Use darker ink" and "Oddness 90" with Ink at 0, 40, 89 and 100 alike. Over 300 seeds, a blank egg of the right color and depth gets advice about its ink for 476 of 5,400 hosts.
+
+**5. A tap on an empty place in a nest opens no card.** This one is slight.
+
+- Input: after bug 2, pause, take up Look, and tap (279, 242), where Dill's egg was. She has three left.
+- Right: README.md says that any other tap in a nest goes to the nearest egg.
+- Seen: nothing opens.
+
+### For the owner to decide
+
+1. **The brushes stop working at 1,200 marks, and nothing says so.** Paint for Cicely, the first column's host, with Color 60, Depth 26 and Ink 71. Scribble over the whole shell with Speckle six times, at ten strokes each. The easel says "She would throw it out" and "Add blotches", but Blotch now leaves no mark. Neither README.md nor the field guide gives the limit.
+2. **A host doesn't see marks past the top of a scale.** With the same dyes, cover the shell with Blotch until little of it shows, and add seven strokes of Scrawl and four of Speckle. The egg is dark brown and Cicely's are pale green, but its oddness is 58 and she would keep it. This is the reverse of the first review's bug 1, since these marks show and aren't counted.
+3. **On a phone, the decoy frightens a host before it's been flown.** At 390 by 800, tap Dill's egg at (124, 242), close its card, tap Decoy, and unpause. The decoy starts at the last tap, so twelve seconds later her suspicion is 100%, against 36% without it.
+4. **On a phone held sideways, the easel hides its own controls.** At 844 by 390, the brushes, sliders and verdict are all below the panel's edge, "Slip it into Dill's nest" lies over the egg's point, and the panel covers the zoom buttons.
+
+### What was tried, and held
+
+- On the page: Ctrl+Z with Caps Lock on and with a Cyrillic layout, Cmd+Z, and the right button pressed during a drag. After 120 paintings in one nest, Your eggs scrolled to its end, and over the next thirteen years the heap stayed near 10 MB, at 60 frames a second with drawing off. No error reached the console. The easel was opened at twelve sizes, from 320 by 568 to 2560 by 1080.
+- Outside the page: over 300 seeds, the picture of what a host remembers was never more than 10 from her memory. In ten marshes, one nest was flooded with paintings each spring for six years, and every card and thread could still be made.
+- Not tried: a real GPU, a real phone, or any browser but Chromium. Touch was Chromium's emulation of it.
