@@ -23,9 +23,15 @@ pub fn Visit.new(seconds: F64) -> Visit {
 }
 
 // Opens the page without drawing it, which is much quicker for a test that only reads its words.
-pub fn Visit.undrawn(seed: Int = 1, width: Int = 960, height: Int = 600) -> Visit {
+pub fn Visit.undrawn(
+  seed: Int = 1,
+  width: Int = 960,
+  height: Int = 600,
+  has_touch_screen: Bool = false,
+) -> Visit {
   tab = open_blank_tab()
   tab.add_gpu()
+  if has_touch_screen { tab.add_touch_screen() }
   tab.resize(width, height)
   tab.set_frame_rate(4)
   tab.set_gpu_drawing(false)
@@ -103,6 +109,12 @@ pub fn Visit.tap(self, at: Vec2) {
   @point_at(at)
   @tab.pointer_down()
   @tab.pointer_up()
+}
+
+// Taps a pixel of the marsh with a finger.
+pub fn Visit.touch(self, x: F64, y: F64) {
+  @tab.finger_down(css(".marsh"), x, y)
+  @tab.finger_up()
 }
 
 // Whether the open panel's portrait shows an egg in this pose.
