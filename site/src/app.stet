@@ -10,6 +10,7 @@ import ./draw/portrait
 import ./draw/scene { Scene }
 import ./page/card { Card }
 import ./page/easel { Easel }
+import ./page/finger
 import ./page/following { FamilyList, FollowingBar }
 import ./page/guide { Guide }
 import ./page/header { Header }
@@ -87,6 +88,7 @@ view Page() {
       on.pointermove={tools.move(event)}
       on.pointerup={tools.lift(event)}
       on.pointercancel={tools.cancel(event)}
+      on.touchend={finger.lift(event, @screen)}
       on.wheel.prevent={lens.follow(gestures.wheel(event, always_zooms: true))}
     ></canvas>
     if @has_gpu == false {

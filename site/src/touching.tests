@@ -3,8 +3,7 @@ import shading { Vec2, vec2 }
 import test_tabs { css, wait }
 import ./marsh/land
 import ./marsh/shore
-import ./page/tools { Tool }
-import ./rules/ledger
+import ./rules/ledger { NestId }
 import ./visit { Visit }
 
 with test_tabs
@@ -68,38 +67,51 @@ fn eggs_in_sight(visit: Visit) -> List<Vec2> {
   places.map(at => visit.camera.to_window(at)).filter(pixel => pixel.max(near).min(far) == pixel)
 }
 
-// All that the page says after a tap on each egg, and whether the keys would then go to the marsh.
-fn after_each_tap(tool: Tool, by_finger: Bool) -> List<(Text, Bool)> {
-  visit = on_a_phone()
-  tab = visit.tab
-  var seen = List<(Text, Bool)>()
-  for pixel in eggs_in_sight(visit) {
-    tab.press("escape")
-    tab.press_in("Show all", "enter")
-    tab.press("{Int(tool) + 1}")
-    wait(250ms)
-    if tool == :paint and F64(pixel.y) > tab.bounding_box(css("aside:not(.covered)")).y - 20 {
-      continue
-    }
-
-    if by_finger {
-      visit.touch(F64(pixel.x), F64(pixel.y))
-    } else {
-      visit.tap(visit.camera.to_world(pixel))
-    }
-
-    wait(250ms)
-    seen.push((tab.screen(), tab.is_focused(css(".marsh"))))
+// All that the page says after a tap on a pixel, and whether the keys would then go to the marsh.
+fn after_tap(visit: Visit, pixel: Vec2, by_finger: Bool) -> (Text, Bool) {
+  if by_finger {
+    visit.touch(F64(pixel.x), F64(pixel.y))
+  } else {
+    visit.tap(visit.camera.to_world(pixel))
   }
 
-  tab.close()
+  wait(250ms)
+  (visit.tab.screen(), visit.tab.is_focused(css(".marsh")))
+}
+
+fn after_looking(visit: Visit, pixel: Vec2, by_finger: Bool) -> (Text, Bool) {
+  visit.tab.press("escape")
+  visit.tab.press_in("Show all", "enter")
+  wait(250ms)
+  after_tap(visit, pixel, by_finger)
+}
+
+test "on any egg, a finger's tap does just what a mouse's does" {
+  set_time_limit(8m)
+  visit = on_a_phone()
+  expect eggs_in_sight(visit).size >= 12
+  for pixel in eggs_in_sight(visit) {
+    by_mouse = after_looking(visit, pixel, false)
+    expect by_mouse.0.contains("[Follow]")
+    expect (pixel, after_looking(visit, pixel, true)) == (pixel, by_mouse)
+  }
+}
+
+// The view is pulled so that the nest is at the left, which is where its easel goes.
+fn after_aiming(nest: NestId, by_finger: Bool) -> (Text, Bool) {
+  var visit = Visit.undrawn(seed: 7, width: 744, height: 1133, has_touch_screen: true)
+  visit.tab.press("p")
+  visit.tab.press("4")
+  wait(250ms)
+  visit.drag_by(vec2(-280, 0))
+  seen = after_tap(visit, visit.camera.to_window(land.nest_at(nest)), by_finger)
+  expect visit.tab.count(css("aside.left")) == 1
+  visit.tab.close()
   seen
 }
 
-test "wherever a tap brings up a card or aims the easel, a finger does just what a mouse does" {
+test "a tap that brings the easel across to the finger does just what a mouse's does" {
   set_time_limit(8m)
-  tool = each(Tool.look, Tool.paint)
-  (by_finger, by_mouse) = (after_each_tap(tool, true), after_each_tap(tool, false))
-  expect by_finger.size == by_mouse.size and by_mouse.size >= 2
-  for k, seen in by_finger { expect (k, seen) == (k, by_mouse[k]) }
+  nest = each(9, 11)
+  expect after_aiming(nest, true) == after_aiming(nest, false)
 }

@@ -7,6 +7,7 @@ import ../marsh/land
 import ../marsh/painting { Painting, Touch }
 import ../rules/ledger { NestId }
 import ../rules/marks { Brush }
+import ./finger
 import ./keys
 import ./names
 import ./panel { Panel, Portrait }
@@ -149,6 +150,7 @@ view Shell() {
     }
     on.pointerup={lift(event)}
     on.pointercancel={lift(event)}
+    on.touchend={finger.lift(event, panel.portrait)}
   >
     if @model is some(model) { {words.plain(model.label)} }
   </Portrait>
