@@ -17,7 +17,7 @@ const dill: Seat = 28
 const holly: Seat = 48
 const thyme: Seat = 68
 
-fn ready_to_swap(width: Int = 960, height: Int = 600) -> Visit {
+pub fn ready_to_swap(width: Int = 960, height: Int = 600) -> Visit {
   visit = Visit.undrawn(seed: 7, width: width, height: height)
   visit.tab.click("Pause")
   visit.tab.click("Swap")
