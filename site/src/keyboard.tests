@@ -9,7 +9,7 @@ import ./page/tools { Tool }
 with test_tabs
 
 // Takes the crosshair from one place to another, to within the two units that an arrow moves it.
-fn steer(visit: Visit, from: Vec2, to: Vec2) -> Vec2 {
+pub fn steer(visit: Visit, from: Vec2, to: Vec2) -> Vec2 {
   steps = ((to - from) / 2).map(part => part.round())
   for (count, back, forth) in [(steps.x, "left", "right"), (steps.y, "up", "down")] {
     (key, presses) = (if count < 0 { back } else { forth }, count.abs().to_int_clamped())

@@ -1,5 +1,6 @@
 import shading { vec2 }
-import test_tabs { css, wait }
+import test_tabs { BoundingBox, css, wait }
+import ../keyboard { steer }
 import ../undoing { ready_to_swap }
 import ../visit { Visit }
 
@@ -76,4 +77,61 @@ test "an egg that's let go past the window's edge goes back" {
 
   drag(visit, dills, visit.camera.to_window(land.seat_at(48)))
   expect tab.is_enabled("Undo swap")
+}
+
+// All that the page puts over the marsh while a family is followed.
+const parts: List<Text> = [
+  "hgroup", ".tools", ".extras", ".following", "aside:not(.covered)", ".hint", ".undo-swap",
+  ".zoom-buttons",
+]
+
+fn holds(box: BoundingBox, pixel: Vec2, margin: F64) -> Bool {
+  box.x - margin < F64(pixel.x) < box.x + box.width + margin
+    and box.y - margin < F64(pixel.y) < box.y + box.height + margin
+}
+
+test "whatever is over the marsh, an egg is swapped just if it's let go where a nest shows" {
+  set_time_limit(8m)
+  var visit = with_card_of(vec2(545, 207), 1280, 800)
+  (tab, middle) = (visit.tab, visit.camera.window / 2)
+  tab.click("Follow")
+  tab.click("Zoom in")
+  visit.camera.follow(middle, middle, 2)
+  boxes = parts.map(part => tab.bounding_box(css(part)))
+  pixels = List.filled_by(128 * 80, k => vec2(F32(k % 128), F32(k / 128)) * 10 + 5)
+  var untried = parts
+  for pull in [vec2(0, 0), vec2(0, 150), vec2(-120, 0), vec2(0, 100)] {
+    tab.press("1")
+    visit.drag_by(pull)
+    tab.press("3")
+    in_nests = pixels.filter(pixel => land.nest_under(visit.camera.to_world(pixel)) is not none)
+    in_sight = in_nests.filter(pixel => not boxes.any(box => holds(box, pixel, 2)))
+    from = in_sight.min_by(pixel => (pixel - middle).length()) else panic("a nest shows")
+    for k, box in boxes {
+      hidden = in_nests.first_where(pixel => holds(box, pixel, -6)) else continue
+      if not untried.has(parts[k]) { continue }
+      untried.retain(part => part != parts[k])
+      drag(visit, from, hidden)
+      expect (parts[k], tab.is_enabled("Undo swap")) == (parts[k], false)
+
+      beside = in_sight.min_by(pixel => (pixel - hidden).length()) else panic("a nest shows")
+      drag(visit, from, beside)
+      expect (parts[k], tab.is_enabled("Undo swap")) == (parts[k], true)
+      tab.press("ctrl+z")
+    }
+  }
+
+  expect untried == []
+}
+
+test "an egg that the keys put down behind a card goes back" {
+  set_time_limit(8m)
+  visit = with_card_of(vec2(545, 207), 1280, 800)
+  tab = visit.tab
+  for (seat, place) in [(68, "her own"), (48, "Holly’s")] {
+    drag(visit, vec2(545, 207), vec2(545, 207))
+    _ = steer(visit, visit.camera.to_world(vec2(545, 207)), land.seat_at(seat))
+    tab.press("enter")
+    expect tab.texts(css(".fate")) == ["It lies in {place} nest."]
+  }
 }
