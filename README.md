@@ -4,7 +4,7 @@ A marsh of eighteen nests, drawn in the browser by WebGPU. Each warbler learns t
 
 - **Look.** Tap any egg, in a nest or on the shore, to learn whose it is and what becomes of it. Tap a bird to learn where she came from, and how her eggs have fared.
 - **Decoy.** Fly a paper cuckoo over a nest. Its host will be harder to fool, and may turn on her own clutch.
-- **Swap.** Drag an egg onto one in another nest, and see whether either host notices. Undo swap, Ctrl+Z or Cmd+Z takes back the latest swap, and then the one before, back to the year's first. It's dimmed while an egg is in hand, and once hatching starts.
+- **Swap.** Drag an egg onto one in another nest, and see whether either host notices. If it's let go where no nest shows, as on a panel, a button or the hint, or outside the window, it goes back and leaves nothing to undo. Undo swap, Ctrl+Z or Cmd+Z takes back the latest swap, and then the one before, back to the year's first. It's dimmed while an egg is in hand, and once hatching starts.
 - **Paint.** Speckle, blotch and scrawl an egg by hand, and slip it into a nest. If it hatches, its chick takes over that nest and lays eggs like yours. Your eggs lists all that you've painted.
 
 Every card has a Follow button for its family, which is one stranger or one painted egg, with every bird and egg descended from it. Descent goes by who laid an egg, and never by the nest. The family's birds and eggs are marked, a thread joins them down the shore, and a list tells their story, until Stop following or Escape.

@@ -5,6 +5,7 @@ import ../draw/eggs { Pose }
 import ../draw/scene { Held }
 import ../marsh/land
 import ../rules/ledger { Seat }
+import ./sight
 import ./stage
 
 pub var seat: Seat? = none
@@ -16,10 +17,16 @@ pub fn pick_up(at: Vec2) {
   }
 }
 
-// Anywhere but over a nest, the egg goes back where it was.
+// The seat that the egg in hand would go to, if it's over a nest that the viewer can see there.
+pub fn target(at: Vec2) -> Seat? {
+  if @seat is not none and sight.shows_marsh(at) { land.seat_under(at) } else { none }
+}
+
+// Anywhere else, the egg goes back where it was.
 pub fn put_down(at: Vec2) {
+  to = target(at)
   from = @seat.take() else return
-  stage.swap(from, land.seat_under(at) else from, at)
+  stage.swap(from, to else from, at)
 }
 
 pub fn let_go() { @seat = none }

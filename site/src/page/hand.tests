@@ -56,7 +56,7 @@ test "an egg that's let go on a button goes back, and doesn't press it" {
   drag(visit, ericas, vec2(500, 28))
   expect tab.attribute("Swap", "aria-pressed") == "true" and tab.is_disabled("Undo swap")
 
-  drag(visit, ericas, vec2(500, 90))
+  drag(visit, ericas, vec2(750, 550))
   expect tab.is_enabled("Undo swap")
 }
 
@@ -124,14 +124,13 @@ test "whatever is over the marsh, an egg is swapped just if it's let go where a 
   expect untried == []
 }
 
-test "an egg that the keys put down behind a card goes back" {
+test "an egg that the keys put down behind a card goes back, and one beside it is swapped" {
   set_time_limit(8m)
-  visit = with_card_of(vec2(545, 207), 1280, 800)
-  tab = visit.tab
-  for (seat, place) in [(68, "her own"), (48, "Holly’s")] {
-    drag(visit, vec2(545, 207), vec2(545, 207))
-    _ = steer(visit, visit.camera.to_world(vec2(545, 207)), land.seat_at(seat))
-    tab.press("enter")
-    expect tab.texts(css(".fate")) == ["It lies in {place} nest."]
-  }
+  (goal, place) = each((68, "her own"), (48, "Holly’s"))
+  dills = vec2(545, 207)
+  visit = with_card_of(dills, 1280, 800)
+  drag(visit, dills, dills)
+  _ = steer(visit, visit.camera.to_world(dills), land.seat_at(goal))
+  visit.tab.press("enter")
+  expect visit.tab.texts(css(".fate")) == ["It lies in {place} nest."]
 }

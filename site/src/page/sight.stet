@@ -1,4 +1,5 @@
 // Which part of the window is clear of the controls, and keeping a panel's subject in it.
+import browser
 import page { Rect }
 import shading { Vec2, vec2 }
 import ../draw/camera { Cover }
@@ -27,6 +28,16 @@ var panel: Rect? = none
 pub fn clear_corner(y: F32) -> Vec2 {
   near = lens.camera.cover.near
   if @panel is some(box) and y < F32(box.y + box.height) + 10 { near } else { vec2(0, near.y) }
+}
+
+// Whether a place is in the window, with no panel or button over it. The browser doesn't count the
+// hint, since that lets the pointer through.
+pub fn shows_marsh(at: Vec2) -> Bool {
+  pixel = lens.camera.to_window(at).to_f64()
+  is_under_hint = page.rect(".hint") is some(box)
+    and 0 <= pixel.x - box.x <= box.width
+    and 0 <= pixel.y - box.y <= box.height
+  not is_under_hint and document.element_from_point(pixel.x, pixel.y)?.id == "marsh"
 }
 
 // The page calls this on each frame, with the window's size. The view moves for a new subject, or

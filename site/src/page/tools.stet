@@ -165,9 +165,7 @@ fn is_marsh_waiting() -> Bool {
 pub fn overlay() -> Overlay {
   var highlights = card.highlights()
   if @tool == :paint { highlights.push(signs.nest_ring(easel.nest)) }
-  if hand.seat is not none and land.seat_under(pointed_at()) is some(target) {
-    highlights.push(signs.seat_ring(target))
-  }
+  if hand.target(pointed_at()) is some(seat) { highlights.push(signs.seat_ring(seat)) }
 
   Overlay { highlights, held: hand.held(pointed_at()), followed: following.family }
 }
