@@ -1,4 +1,5 @@
-import test_tabs { css }
+import test_tabs { BrowserTab, css }
+import ../marsh/land
 import ../visit { Visit }
 
 with test_tabs
@@ -7,6 +8,22 @@ const labels: List<Text> = [
   "Look", "Decoy", "Swap", "Paint", "Your eggs", "Pause", "Hurry", "Field guide",
 ]
 
+// Those of the header's buttons that aren't wholly in the window, or that overlap the title or any
+// other button.
+fn out_of_reach(tab: BrowserTab, width: Int, height: Int) -> List<Text> {
+  tab.resize(width, height)
+  ours = tab.bounding_boxes(css(".bar button"))
+  all = tab.bounding_boxes(css("hgroup, button:not(aside *)"))
+  expect ours.size == labels.size
+  var lost = List<Text>()
+  for k, box in ours {
+    is_inside = 0 <= box.x <= F64(width) - box.width and 0 <= box.y <= F64(height) - box.height
+    if not is_inside or all.count(other => other.overlaps(box)) > 1 { lost.push(labels[k]) }
+  }
+
+  lost
+}
+
 test "on a phone or a small tablet, all of the header's buttons are in reach, and the guide opens" {
   set_time_limit(8m)
   tab = Visit.undrawn(seed: 7, has_touch_screen: true).tab
@@ -14,16 +31,23 @@ test "on a phone or a small tablet, all of the header's buttons are in reach, an
   for (width, height) in [
     (320, 568), (705, 800), (720, 1024), (740, 360), (744, 1133), (768, 1024), (844, 390),
   ] {
-    tab.resize(width, height)
-    boxes = labels.map(label => tab.bounding_box(label))
-    for k, box in boxes {
-      is_inside = 0 <= box.x <= F64(width) - box.width and 0 <= box.y <= F64(height) - box.height
-      is_clear = not boxes[..k].any(other => other.overlaps(box))
-      expect (width, labels[k], is_inside, is_clear) == (width, labels[k], true, true)
-    }
-
+    expect (width, out_of_reach(tab, width, height)) == (width, [])
     tab.tap("Field guide")
     expect tab.is_visible(css(".guide"))
     tab.press("escape")
   }
+}
+
+test "at any width, by touch or mouse, the header's buttons are in the window and in the clear" {
+  set_time_limit(8m)
+  visit = Visit.undrawn(seed: 7, has_touch_screen: each(true, false))
+  tab = visit.tab
+  tab.press("p")
+  visit.tap(land.seat_at(28))
+  tab.click("Follow")
+  tab.click("Swap")
+
+  // A layout is tightest one pixel past its breakpoint, and those are multiples of eight.
+  widths = [320].list() + List.filled_by(100, k => 321 + k * 8) + [1280, 2560]
+  expect widths.filter(width => not out_of_reach(tab, width, 568).is_empty()) == []
 }
