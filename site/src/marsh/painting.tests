@@ -1,5 +1,7 @@
 import shading { vec2 }
+import ../rules/ledger { NestId }
 import ../rules/marks { layers, most_layers }
+import ./marsh { Marsh }
 
 fn stroke(brush: Brush, from: Vec2, to: Vec2, events: Int) -> Painting {
   var painting = Painting {}, touch = Touch { brush, at: from }
@@ -75,4 +77,63 @@ test "each brush can reach the top of its scale" {
     (scribble(:speckle, 140, 20, 1), scribble(:blotch, 140, 20, 1), scribble(:scrawl, 140, 20, 1))
   expect speckled.pattern().look.speckles == 100 and blotched.pattern().look.blotches == 100
   expect scrawled.pattern().look.scrawls == 100
+}
+
+// The hosts of /?seed=7, as the page opens.
+const cicely: NestId = 0
+const flax: NestId = 9
+
+fn memory_of(nest: NestId) -> Look {
+  Marsh.under_way(7).warblers[nest].mind.memory else panic("she has had a clutch")
+}
+
+fn Painting.oddness(self, model: Look) -> Int { @pattern().look.difference(model) }
+
+fn Painting.stroke(edit self, brush: Brush, from: Vec2, to: Vec2) {
+  var touch = Touch { brush, at: from }
+  @touch(touch)
+  @drag(edit touch, to)
+}
+
+// Level strokes, evenly spaced down a square in the middle of the shell.
+fn Painting.hatch(edit self, brush: Brush, strokes: Int, side: F32) {
+  for k in 0..strokes {
+    y = (F32(k) / F32(strokes - 1) - 0.5) * side
+    @stroke(brush, vec2(-side / 2, y), vec2(side / 2, y))
+  }
+}
+
+fn Painting.add_square(edit self) {
+  @hatch(:blotch, 6, 0.9)
+  @hatch(:scrawl, 37, 0.98)
+}
+
+test "speckles in a solid square of ink don't sway Flax, whichever was painted first" {
+  (model, clean) = (memory_of(flax), Painting { hue: 88, depth: 64, ink: 78 })
+  var square = copy clean
+  square.add_square()
+
+  var over = copy square
+  over.hatch(:speckle, 20, 0.3)
+  expect (over.oddness(model) - square.oddness(model)).abs() <= 10
+
+  var under = copy clean
+  under.hatch(:speckle, 20, 0.3)
+  under.add_square()
+  expect (under.oddness(model) - square.oddness(model)).abs() <= 30
+}
+
+test "speckles that show still fool Flax, and a copy with all three brushes fools Cicely" {
+  var speckled = Painting { hue: 88, depth: 64, ink: 78 }
+  expect speckled.oddness(memory_of(flax)) == 153
+  speckled.hatch(:speckle, 5, 1)
+  expect speckled.oddness(memory_of(flax)) < 60
+
+  var copied = Painting { hue: 60, depth: 26, ink: 71 }
+  expect copied.oddness(memory_of(cicely)) == 282
+  for (brush, strokes) in [(Brush.blotch, 5), (:scrawl, 7), (:speckle, 5)] {
+    copied.hatch(brush, strokes, 1.1)
+  }
+
+  expect copied.oddness(memory_of(cicely)) < 100
 }
