@@ -48,14 +48,15 @@ test "dabbing one place again and again makes one blotch, and counts as one" {
 }
 
 // Strokes between random places in a patch of the shell that's this many hundredths across.
+fn Painting.scribble(edit self, brush: Brush, patch: u8, strokes: Int, seed: Int) {
+  for k in 0..strokes {
+    @stroke(brush, place_in(patch, seed + k * 4), place_in(patch, seed + k * 4 + 2))
+  }
+}
+
 fn scribble(brush: Brush, patch: u8, strokes: Int, seed: Int) -> Painting {
   var painting = Painting {}
-  for k in 0..strokes {
-    var touch = Touch { brush, at: place_in(patch, seed + k * 4) }
-    painting.touch(touch)
-    painting.drag(edit touch, place_in(patch, seed + k * 4 + 2))
-  }
-
+  painting.scribble(brush, patch, strokes, seed)
   painting
 }
 
@@ -136,4 +137,46 @@ test "speckles that show still fool Flax, and a copy with all three brushes fool
   }
 
   expect copied.oddness(memory_of(cicely)) < 100
+}
+
+type Strokes = Int where 1 <= it <= 80
+data Coat { brush: Brush, patch: u8, strokes: Strokes, seed: u16 }
+type Coats = List<Coat> where it.size <= 4
+
+fn painted_with(coats: [Coat]) -> Painting {
+  var painting = Painting {}
+  for coat in coats {
+    painting.scribble(coat.brush, coat.patch, coat.strokes, coat.seed)
+  }
+
+  painting
+}
+
+// The share of a mark that's on the shell, where no other brush has put ink, on a fine grid.
+fn share_that_shows(mark: Mark, all: [Mark]) -> F32 {
+  (middle, reach) = (mark.from.vector(), F32(mark.radius) / 1000 + 0.04)
+  others = all.filter(
+    other => other.brush != mark.brush
+      and (other.from.vector() - middle).length() < reach + F32(other.radius) / 1000 + 0.04
+  )
+  span = if mark.brush == :scrawl { reach } else { reach - 0.04 }
+  inked = List
+    .filled_by(625, k => middle + (vec2(F32(k % 25), F32(k / 25)) / 12 - 1) * span)
+    .filter(at => mark.covers(at))
+  F32(inked.count(at => marks.is_on_shell(at) and not others.any(other => other.covers(at))))
+    / F32(inked.size)
+}
+
+test "whatever is painted, in whatever order, every mark that a host counts can be seen" (
+  coats: Coats,
+) {
+  counted = painted_with(coats).pattern().marks()
+  for mark in counted { expect share_that_shows(mark, counted) > 0.04 }
+}
+
+test "no brush changes an egg's look by painting on solid ink, whichever brush made that" {
+  var solid = scribble(each(Brush.all), 60, 600, 1)
+  before = solid.pattern().look
+  solid.scribble(each(Brush.all), 10, 30, 2)
+  expect solid.pattern().look.difference(before) <= 2
 }
