@@ -21,7 +21,7 @@ An egg's *look* is seven figures, for its color, depth, ink, speckles, blotches,
 
 These rules are proved, except where they say "only tested". The proofs stop at the marsh. They say nothing of what's drawn or written on the page, or of whether the page passes on the viewer's moves rightly and keeps one marsh for the whole visit. They take the program's own word for how a look is measured and which family an egg is in. They don't cover a step that stops with an error.
 
-**A host judges an egg only by its appearance and her suspicion.** What's proved is that she goes by its look. A look can count marks that the viewer can't see, such as speckles painted on solid ink (see REVIEWS.md).
+**A host judges an egg only by its appearance and her suspicion.** What's proved is that she goes by its look. That a painted egg's look only counts marks that show is only tested, and the rule for that is below.
 
 - When a host finishes inspecting an egg in her nest, she throws it out exactly if its oddness is over her limit. One who hasn't yet learned a clutch keeps every egg.
 - As hatching starts, every host takes a last look at all her eggs at once, by the same rule. No egg is thrown out in any other way, and none is laid, moved or thrown out after that.
@@ -67,7 +67,8 @@ These rules are proved, except where they say "only tested". The proofs stop at 
 - That a whole year is as blind to mothers as one host's turn is. The code that hands out the turns, says where the cuckoos are and has a host look again after the viewer's move could read a mother. So a test gives every egg another mother after every tick, while a viewer meddles, and expects each host to do just the same.
 - That the bird who lays or eats an egg has come to that nest, and that each hatched egg leaves its chick. A test with the same viewer matches every new egg and every fate with its cause.
 - That looking and following change nothing in the marsh. package.stet only lets the tools, the hand and the easel change it directly, but doesn't stop a card or a list from calling those. That a seed always gives the same history is tested on three seeds, with and without meddling.
-- That one brush's marks don't pile up unseen. On a laid egg or a scribbled one, they may overlap, but on average they lie no more than three deep. Nothing checks that they show against another brush's.
+- That one brush's marks don't pile up unseen. On a laid egg or a scribbled one, they may overlap, but on average they lie no more than three deep. On a painted egg, some of each mark is clear of the other brushes' ink, in whatever order they were used. A laid egg's marks are all counted, even where one lies on another.
+- That a careful painter can fool any host. One who tries strokes and undoes the bad ones comes within 30, the limit of a host at her strictest, for all eighteen hosts of one marsh. She comes within 100 for any memory that was tried, up to the most crowded.
 - That the features are weighed rightly, and that the clutch which a host learns is her first full nest.
 - What the birds do: who notices a cuckoo, how soon a host inspects her eggs, and which of the hopeful nests a cuckoo chooses. The figures below on daughters and forgeries are tested too.
 - That the shore has each year's signatures and forgeries, however the viewer meddles.
@@ -85,12 +86,17 @@ These rules are proved, except where they say "only tested". The proofs stop at 
 - A first clutch is whatever fills the nest, so a young host can be taught a stranger's eggs. If the viewer leaves her none at all, she learns nothing until the next year.
 - A host at home sees every cuckoo or decoy that stops near her nest, though she takes fright at most once in two and a half seconds. While she's away, she may miss one.
 - A painted egg's mother is the viewer, and it hatches into a warbler.
-- A brush leaves no mark on top of one of its own.
 - No two birds have the same name, so one that comes round again gets a numeral.
 - A host's signature is the first egg that she lays in a year.
 - One year stands for many, so each daughter is the fittest of five. A host's vary from the egg that she hatched from, which takes her about 40 points of oddness further from the forgery in her nest. A cuckoo's vary from halfway between her egg and her foster mother's, which brings her about 19 closer. She looks first into the nest that raised her.
 - The marsh waits while an egg is in the viewer's hand, and while there are full clutches for a painter to copy. Eggs can't be moved or added once hatching starts.
 - An egg that's swapped or slipped into a nest stirs the reeds, so its host looks over her whole clutch as soon as she can, as she does when she sees a cuckoo. It tells her nothing about any egg.
+
+These are about painting:
+
+- A painted egg only has marks that show, so no others are drawn or counted. Where one mark covers the middle of another brush's, or leaves it only a sliver, the finer one is left off or rubbed out, whichever came first. Speckles give way to scrawls, and both give way to blotches. Undo brings back what was rubbed out.
+- A brush leaves no mark on top of one of its own, and a speckle or a blotch leaves none where the shell round it is already over three quarters ink.
+- The limit of that rule is that a mark counts in full or not at all. One whose middle is clear counts even if much of it is covered, and so do one brush's marks that have run together. A scrawl isn't kept on a blotch, where it might have shown a little.
 
 These are about undoing a swap:
 

@@ -47,23 +47,58 @@ fn Painting.dab(edit self, touch: Touch, to: Vec2) {
   }
 }
 
-// Paint leaves no mark if it misses the shell, or lands on one that the same brush has made, so a
-// host never counts what can't be seen.
+// A host counts every mark on an egg, so one that wouldn't show is left off, or rubbed out.
 fn Painting.add(edit self, touch: Touch, from: Vec2, to: Vec2, radius: F32) {
-  if @marks.size >= most_marks or not marks.is_on_shell(from) or not marks.is_on_shell(to) {
-    return
+  size = u8(radius.to_int_clamped(1, 255))
+  mark = Mark { brush: touch.brush, from: Spot.of(from), to: Spot.of(to), radius: size, ink: @ink }
+  if not @takes(mark) { return }
+  @marks.retain(earlier => not gives_way(earlier, mark))
+  @marks.push(mark)
+}
+
+fn Painting.takes(self, mark: Mark) -> Bool {
+  if @marks.size >= most_marks { return false }
+  if not marks.is_on_shell(mark.from.vector()) or not marks.is_on_shell(mark.to.vector()) {
+    return false
   }
 
-  if @marks.any(mark => mark.brush == touch.brush and mark.covers(from.mix(to, 0.5))) { return }
+  (middle, reach) = (mark.middle(), max(F32(mark.radius) / 1000, least_patch))
+  near = @marks.filter(other => other.comes_within(reach, middle))
+  if near.any(other => other.brush == mark.brush and other.covers(middle)) { return false }
+  if near.any(other => gives_way(mark, other)) { return false }
 
-  size = u8(radius.to_int_clamped(1, 255))
-  @marks.push(Mark {
-    brush: touch.brush,
-    from: Spot.of(from),
-    to: Spot.of(to),
-    radius: size,
-    ink: @ink,
-  })
+  // A line stops at a blotch and at another line, and speckles are never dense enough to hide it.
+  mark.brush == :scrawl or not is_dark(middle, reach, near)
+}
+
+table boldness(brush: Brush) -> Int {
+  :speckle => 0
+  :scrawl  => 1
+  :blotch  => 2
+}
+
+// A mark's middle needs this much room round it, since nothing can be seen in a narrower gap.
+const sliver: F32 = 0.006
+
+// Where one brush's mark covers the middle of another's, the finer of the two goes, whichever was
+// painted first.
+fn gives_way(mark: Mark, other: Mark) -> Bool {
+  boldness(mark.brush) < boldness(other.brush)
+    and (other.comes_within(sliver, mark.middle()) or mark.covers(other.middle()))
+}
+
+// Even the smallest speckle is lost if there's too much ink within this distance of it.
+const least_patch: F32 = 0.1
+
+// Places that are evenly spread over a circle of radius 1.
+const probes = List.filled_by(30, k => direction(F32(k) * 2.4) * ((F32(k) + 0.5) / 30).sqrt())
+
+// Whether less than a quarter of a circle is bare shell.
+fn is_dark(middle: Vec2, radius: F32, ink: [Mark]) -> Bool {
+  bare = probes
+    .map(probe => middle + probe * radius)
+    .count(at => marks.is_on_shell(at) and not ink.any(mark => mark.covers(at)))
+  bare * 4 < probes.size
 }
 
 fn Painting.roll(self, k: Int) -> F32 { random(@marks.size * 9 + k) }

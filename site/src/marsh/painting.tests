@@ -132,7 +132,7 @@ test "speckles that show still fool Flax, and a copy with all three brushes fool
 
   var copied = Painting { hue: 60, depth: 26, ink: 71 }
   expect copied.oddness(memory_of(cicely)) == 282
-  for (brush, strokes) in [(Brush.blotch, 5), (:scrawl, 7), (:speckle, 5)] {
+  for (brush, strokes) in [(Brush.blotch, 4), (:scrawl, 10), (:speckle, 7)] {
     copied.hatch(brush, strokes, 1.1)
   }
 
@@ -174,9 +174,82 @@ test "whatever is painted, in whatever order, every mark that a host counts can 
   for mark in counted { expect share_that_shows(mark, counted) > 0.04 }
 }
 
-test "no brush changes an egg's look by painting on solid ink, whichever brush made that" {
+test "a speckle isn't left in a sliver between other marks" {
+  counted = painted_with([
+    Coat { brush: :scrawl, patch: 55, strokes: 2, seed: 23665 },
+    Coat { brush: :speckle, patch: 218, strokes: 24, seed: 53094 },
+    Coat { brush: :blotch, patch: 65, strokes: 6, seed: 50542 },
+    Coat { brush: :scrawl, patch: 154, strokes: 2, seed: 14154 },
+  ]).marks
+  expect counted.all(mark => share_that_shows(mark, counted) > 0.04)
+
+  var hatched = scribble(:speckle, 20, 20, 1)
+  hatched.hatch(:scrawl, 26, 0.95)
+  expect hatched.pattern().look.speckles == 0
+}
+
+// Which places on a fine grid round the middle of the shell have ink on them.
+fn Painting.picture(self) -> List<Bool> {
+  places = List.filled_by(1600, k => (vec2(F32(k % 40), F32(k / 40)) - 19.5) / 50)
+  places.map(at => @marks.any(mark => mark.covers(at)))
+}
+
+test "on any brush's thickest ink, no brush changes an egg's look more than it changes its picture" {
   var solid = scribble(each(Brush.all), 60, 600, 1)
-  before = solid.pattern().look
+  (before, picture) = (solid.pattern().look, solid.picture())
   solid.scribble(each(Brush.all), 10, 30, 2)
-  expect solid.pattern().look.difference(before) <= 2
+  var changed = 0
+  for k, is_inked in solid.picture() {
+    if is_inked != picture[k] { changed += 1 }
+  }
+
+  expect solid.pattern().look.difference(before) <= changed + 2
+}
+
+test "a finer mark gives way to a bolder one in just the same way, whichever came first" {
+  (fine, bold) =
+    each((Brush.speckle, Brush.scrawl), (Brush.speckle, Brush.blotch), (Brush.scrawl, Brush.blotch))
+  (fines, bolds) = (scribble(fine, 100, 4, 1).marks, scribble(bold, 100, 4, 9).marks)
+  (left, other) = (repainted(fines + bolds), repainted(bolds + fines))
+  expect Set.of(left) == Set.of(other) and bolds.size < left.size < bolds.size + fines.size
+}
+
+fn repainted(all: [Mark]) -> List<Mark> {
+  var painting = Painting {}
+  for mark in all {
+    (from, to) = (mark.from.vector(), mark.to.vector())
+    painting.add(Touch { brush: mark.brush, at: from }, from, to, F32(mark.radius))
+  }
+
+  painting.marks
+}
+
+// She matches the dyes, and then tries short strokes of each brush, undoing any that doesn't help.
+fn careful_copy(model: Look) -> Painting {
+  var best = Painting { hue: model.hue, depth: model.depth, ink: model.ink }
+  for k in 0..1200 {
+    brush = Brush.all.reversed()[k / 200 % 3]
+    from = place_in(140, k * 4) * vec2(1, 0.8) + vec2(0, F32(50 - model.crown) / 100)
+    var tried = best
+    tried.stroke(brush, from, from + place_in(40, k * 4 + 2))
+    if tried.oddness(model) < best.oddness(model) { best = tried }
+  }
+
+  best
+}
+
+test "a careful painter can fool every host in a marsh, however frightened" {
+  for host in Marsh.under_way(7).warblers {
+    model = host.mind.memory else panic("she has had a clutch")
+    expect (host.nest, careful_copy(model).oddness(model) <= 30) == (host.nest, true)
+  }
+}
+
+test "a careful painter can fool a host whatever she remembers" (model: Look) {
+  expect careful_copy(model).oddness(model) <= 100
+}
+
+test "a careful painter can fool a host whose eggs are as crowded as can be" {
+  model = Look { ..Look.of(_ => 100), crown: each(0, 50, 100) }
+  expect careful_copy(model).oddness(model) <= 100
 }

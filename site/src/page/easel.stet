@@ -43,22 +43,22 @@ data Stroke { pointer: Int?, touch: Touch, has_marked: Bool = false }
 
 fn begin(pointer: Int?, at: Vec2) -> Stroke {
   var stroke = Stroke { pointer, touch: Touch { brush: @brush, at } }
-  earlier = @work.marks.size
+  earlier = @work.marks
   @work.touch(stroke.touch)
   remember(edit stroke, earlier)
   stroke
 }
 
 fn extend(edit stroke: Stroke, to: Vec2) {
-  earlier = @work.marks.size
+  earlier = @work.marks
   @work.drag(edit stroke.touch, to)
   remember(edit stroke, earlier)
 }
 
 // A stroke becomes a step in the history with its first mark.
-fn remember(edit stroke: Stroke, earlier: Size) {
-  if stroke.has_marked or @work.marks.size == earlier { return }
-  @history.record(@work.marks[..earlier])
+fn remember(edit stroke: Stroke, earlier: [marks.Mark]) {
+  if stroke.has_marked or @work.marks == earlier { return }
+  @history.record(earlier)
   stroke.has_marked = true
 }
 

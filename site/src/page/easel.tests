@@ -200,3 +200,27 @@ test "the easel's egg stays under the brush for a host who has nothing to rememb
   visit.draw()
   expect is_inked(visit, vec2(-0.4, -0.2))
 }
+
+fn oddness_on(visit: Visit) -> Text { visit.tab.texts(css(".figures span"))[0] }
+
+test "a blotch rubs out the scrawl under it, and Undo brings that back" {
+  set_time_limit(8m)
+  visit = at_the_easel()
+  (tab, host) = (visit.tab, visit.marsh.warblers[7])
+  var same = Painting {}, line = Touch { brush: :scrawl, at: vec2(-0.07, 0) }
+  paint(visit, [line.at, vec2(0.07, 0)])
+  same.drag(edit line, vec2(0.07, 0))
+  scrawled = oddness_on(visit)
+
+  tab.click("Blotch")
+  paint(visit, [vec2(0, 0)])
+  same.touch(Touch { brush: :blotch, at: vec2(0, 0) })
+  expect same.marks.size == 1
+  expect oddness_on(visit) == "Oddness {host.mind.oddness(same.pattern().look)}"
+  expect oddness_on(visit) != scrawled
+
+  tab.click("Undo")
+  expect oddness_on(visit) == scrawled
+  tab.click("Undo")
+  expect tab.is_disabled("Wipe clean")
+}

@@ -107,6 +107,7 @@ pub view Guide() {
         </dd>
         <dt>"Your eggs"</dt>
         <dd>
+          "Paint on bare shell, since a blotch or a scrawl rubs out the finer marks that it hides. "
           "If a painted egg hatches, its chick takes over the nest and lays eggs like yours. A "
           "host in her first year will learn whatever you put in her nest before it’s full. The "
           "Your eggs button lists all that you’ve painted, and the nests that their families hold."

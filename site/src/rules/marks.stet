@@ -38,10 +38,14 @@ pub fn Mark.amount(self) -> Int {
 // How much the mark catches the eye, on a scale that all the brushes share.
 pub fn Mark.weight(self) -> Int { @amount() * 100_000 / @brush.full }
 
-pub fn Mark.covers(self, at: Vec2) -> Bool {
+pub fn Mark.middle(self) -> Vec2 { @from.vector().mix(@to.vector(), 0.5) }
+
+pub fn Mark.covers(self, at: Vec2) -> Bool { @comes_within(0, at) }
+
+pub fn Mark.comes_within(self, gap: F32, at: Vec2) -> Bool {
   (offset, line) = (at - @from.vector(), @to.vector() - @from.vector())
   along = if @from == @to { 0 } else { saturate(offset.dot(line) / line.length_squared()) }
-  (offset - line * along).length() * 1000 < F32(@radius)
+  ((offset - line * along).length() - gap) * 1000 < F32(@radius)
 }
 
 // An egg is a ball that's been squeezed sideways by this much, and more so toward its point.

@@ -24,8 +24,8 @@ test "a shell is wider at its blunt end" {
 }
 
 // How thickly one brush's marks are piled up: the ink that's counted, over the ink that shows. A
-// place that's under several of them shows only once. The ink is thin, so another brush's marks
-// show through.
+// place that's under several of them shows only once. Other brushes' marks are left
+// out.
 pub fn layers(all: [Mark], brush: Brush) -> F32 {
   same = all.filter(mark => mark.brush == brush)
   dots = same.map(mark => (mark.from.vector().mix(mark.to.vector(), 0.5), F32(mark.radius) / 1000))
