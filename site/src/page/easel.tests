@@ -224,3 +224,45 @@ test "a blotch rubs out the scrawl under it, and Undo brings that back" {
   tab.click("Undo")
   expect tab.is_disabled("Wipe clean")
 }
+
+// The easel for a host of /?seed=7, with its three sliders set.
+fn painting_for(host: NestId, hue: Int, depth: Int, ink: Int) -> Visit {
+  visit = Visit.undrawn(seed: 7)
+  visit.tab.press("p")
+  visit.tab.click("Paint")
+  for _ in host..7 { visit.tab.click("Previous nest") }
+  for (slider, level) in [("Color", hue), ("Depth", depth), ("Ink", ink)] {
+    visit.tab.type(slider, "{level}")
+  }
+
+  visit
+}
+
+test "the easel asks for marks on a bare egg, and for darker ink once that would help" {
+  set_time_limit(8m)
+  visit = painting_for(5, 5, 77, 40)
+  tab = visit.tab
+  expect oddness_on(visit) == "Oddness 90" and tab.texts(css(".advice")) == ["Add scrawls."]
+
+  tab.click("Scrawl")
+  for y in [F32(-0.1), 0.1] { paint(visit, [vec2(-0.5, y), vec2(0.5, y)]) }
+  expect oddness_on(visit) == "Oddness 78" and tab.texts(css(".advice")) == ["Use darker ink."]
+  tab.type("Ink", "89")
+  expect oddness_on(visit) == "Oddness 29"
+}
+
+// Sixty strokes of Speckle, all over the shell.
+fn fill_with_speckles(visit: Visit) {
+  paint(visit, List.filled_by(61, k => vec2(F32(k % 2) * 1.4 - 0.7, F32(k % 12) * 0.15 - 0.85)))
+}
+
+test "the easel says when an egg can take no more marks, and asks for none until it can" {
+  set_time_limit(8m)
+  visit = painting_for(0, 60, 26, 71)
+  fill_with_speckles(visit)
+  expect visit.tab.texts(css(".advice"))
+    == ["This egg can take no more marks. It has too many speckles."]
+
+  visit.tab.click("Undo")
+  expect visit.tab.texts(css(".advice")) == ["Add blotches."]
+}
