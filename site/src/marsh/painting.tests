@@ -253,3 +253,96 @@ test "a careful painter can fool a host whose eggs are as crowded as can be" {
   model = Look { ..Look.of(_ => 100), crown: each(0, 50, 100) }
   expect careful_copy(model).oddness(model) <= 100
 }
+
+fn Painting.told(self, model: Look) -> Text {
+  advice(@pattern().look, model) else "That’s a fine likeness."
+}
+
+// Whether a patient painter gets any paint to stay, between two heights.
+fn Painting.can_be_marked(self, brush: Brush, top: F32 = -1, bottom: F32 = 1) -> Bool {
+  var tried = copy self
+  for k in 0..120 {
+    y = mix(top, bottom, F32(k) / 120)
+    tried.stroke(brush, vec2(random(k) * 0.3 - 1.1, y), vec2(1, y))
+    if tried.marks != @marks { return true }
+  }
+
+  false
+}
+
+// Whether the egg changes if the painter does just as she's told.
+fn Painting.can_heed(self, words: Str) -> Bool {
+  look = @pattern().look
+  match words {
+    "Move the color toward blue." => Painting { ..self, hue: 100 }.pattern().look.hue > look.hue
+    "Move the color toward red." => Painting { ..self, hue: 0 }.pattern().look.hue < look.hue
+    "Make the shell richer." => Painting { ..self, depth: 100 }.pattern().look.depth > look.depth
+    "Make the shell paler." => Painting { ..self, depth: 0 }.pattern().look.depth < look.depth
+    "Use darker ink." => Painting { ..self, ink: 100 }.pattern().look.ink > look.ink
+    "Use redder ink." => Painting { ..self, ink: 0 }.pattern().look.ink < look.ink
+    "Add speckles." => @can_be_marked(:speckle)
+    "Add blotches." => @can_be_marked(:blotch)
+    "Add scrawls." => @can_be_marked(:scrawl)
+    "Put more marks near the top." => Brush.all.any(brush => @can_be_marked(brush, bottom: -0.5))
+    "Put more marks near the point." => Brush.all.any(brush => @can_be_marked(brush, top: 0.5))
+    "It has too many speckles." => look.speckles > 0
+    "It has too many blotches." => look.blotches > 0
+    "It has too many scrawls." => look.scrawls > 0
+    "Undo, or wipe it clean, to make room." => not @marks.is_empty()
+    else => false
+  }
+}
+
+const no_more = "This egg can take no more marks. "
+
+fn expect_sound_advice(painting: Painting, model: Look) {
+  said = painting.told(model)
+  words = said.strip_prefix(no_more) else said
+  if not Brush.all.any(brush => painting.can_be_marked(brush)) { expect said.starts_with(no_more) }
+  if words == "That’s a fine likeness." {
+    expect painting.oddness(model) < 70
+  } else {
+    expect (words, painting.can_heed(words)) == (words, true)
+  }
+}
+
+test "whatever has been painted, and for whichever host, the advice can be followed" (
+  coats: Coats,
+  model: Look,
+  is_dyed: Bool,
+) {
+  painting = painted_with(coats)
+  dyed = Painting { ..painting, hue: model.hue, depth: model.depth }
+  expect_sound_advice(if is_dyed { dyed } else { painting }, model)
+}
+
+// Dabs a blotch wherever one will go, between two heights.
+fn blotted(top: F32, bottom: F32) -> Painting {
+  var painting = Painting {}
+  for k in 0..6000 {
+    at = vec2(random(k * 2) * 1.6 - 0.8, mix(top, bottom, random(k * 2 + 1)))
+    painting.touch(Touch { brush: :blotch, at })
+  }
+
+  painting
+}
+
+test "on an egg that's bare, full or inked over, the advice on any one feature can be followed" {
+  eggs = [
+    Painting {},
+    scribble(:speckle, 200, 200, 1),
+    blotted(-1, 1),
+    blotted(-1, -0.2),
+    blotted(0.2, 1),
+  ]
+  for painting in eggs {
+    look = painting.pattern().look
+    for changed in Feature.all {
+      for level in [0, 100] {
+        model = Look.of(feature => if feature == changed { level } else { look.level(feature) })
+        expect_sound_advice(painting, model)
+        expect painting.told(model).ends_with("likeness.") == (look.difference(model) < 10)
+      }
+    }
+  }
+}
