@@ -97,6 +97,8 @@ These are about painting:
 - A painted egg only has marks that show, so no others are drawn or counted. Where one mark covers the middle of another brush's, or leaves it only a sliver, the finer one is left off or rubbed out, whichever came first. Speckles give way to scrawls, and both give way to blotches. Undo brings back what was rubbed out.
 - A brush leaves no mark on top of one of its own, and a speckle or a blotch leaves none where the shell round it is already over three quarters ink.
 - The limit of that rule is that a mark counts in full or not at all. One whose middle is clear counts even if much of it is covered, and so do one brush's marks that have run together. A scrawl isn't kept on a blotch, where it might have shown a little.
+- An egg holds 1,200 marks at most. The easel says that it can take no more when it has that many, or when it's so inked over that no brush has room. A brush has room if it would leave a mark at three or more of about 150 places, so a stray mark may still find a gap.
+- The easel's advice is the most useful change that can be made just then. It asks for no ink on an egg with no marks, and for no marks where there's no room. If that leaves nothing, it asks for speckles on a bare egg, and on any other says to undo or wipe it.
 
 These are about undoing a swap:
 

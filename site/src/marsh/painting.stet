@@ -1,6 +1,6 @@
 // An egg that the viewer is painting. Places are on the shell, as in rules/marks.stet.
 import math { tau }
-import shading { Vec2, direction, mix, random }
+import shading { Vec2, direction, mix, random, vec2 }
 import ../rules/look { Feature, Level, Look }
 import ../rules/marks { Brush, Mark, Spot }
 import ../rules/pattern { Pattern }
@@ -103,11 +103,84 @@ fn is_dark(middle: Vec2, radius: F32, ink: [Mark]) -> Bool {
 
 fn Painting.roll(self, k: Int) -> F32 { random(@marks.size * 9 + k) }
 
-// The one change that would bring an egg nearest to a model, unless it's already very near.
-pub fn advice(egg: Look, model: Look) -> Text? {
-  feature = try Feature.all.max_by(feature => gain_from(feature, egg, model))
-  if gain_from(feature, egg, model) < 10 { return none }
-  remedy(feature, egg.level(feature) < model.level(feature))
+// What the brushes can still do: which of them have room, and whether any has at each end.
+pub data Room {
+  brushes: List<Brush> = Brush.all,
+  is_top_open: Bool = true,
+  is_point_open: Bool = true,
+  is_bare: Bool = false,
+}
+
+// Places all over the shell, an eighth of a half length apart.
+const places =
+  List.filled_by(13 * 17, k => vec2(F32(k % 13 - 6), F32(k / 13 - 8)) / 8).filter(marks.is_on_shell)
+
+// A gap or two is too hard to find to be called room.
+const fewest_places = 3
+
+// A mark that's over halfway to an end takes the crown that way, wherever the others are.
+pub fn Painting.room(self) -> Room {
+  (top, point) = (places.filter(at => at.y < -0.5), places.filter(at => at.y > 0.5))
+  brushes = Brush.all.filter(brush => @has_room(brush, places))
+  Room {
+    brushes,
+    is_top_open: brushes.any(brush => @has_room(brush, top)),
+    is_point_open: brushes.any(brush => @has_room(brush, point)),
+    is_bare: @marks.is_empty(),
+  }
+}
+
+// It tries the brush on a copy, so the answer can't differ from what the brush would do.
+fn Painting.has_room(self, brush: Brush, among: [Vec2]) -> Bool {
+  var trial = copy self, found = 0
+  for at in among {
+    trial.dab(Touch { brush, at: at - vec2(spacing(brush), 0) }, at)
+    if trial.marks == @marks { continue }
+    found += 1
+    if found == fewest_places { return true }
+    trial.marks = @marks
+  }
+
+  false
+}
+
+// The sliders can always be moved, and marks can always be taken off.
+fn Room.allows(self, feature: Feature, needs_more: Bool) -> Bool {
+  match feature {
+    :hue | :depth => true
+    :ink => not @is_bare
+    :speckles => not needs_more or @brushes.has(:speckle)
+    :blotches => not needs_more or @brushes.has(:blotch)
+    :scrawls => not needs_more or @brushes.has(:scrawl)
+    :crown => if needs_more { @is_top_open } else { @is_point_open }
+  }
+}
+
+// Of the changes that can be made, the one that would bring an egg nearest to a model, unless it's
+// already very near. If none can, it's a step that would make one possible.
+pub fn advice(egg: Look, model: Look, room: Room = Room {}) -> Text? {
+  flaws = Feature.all.filter(feature => gain_from(feature, egg, model) >= 10)
+  if flaws.is_empty() { return none }
+
+  curable = flaws.filter(feature => room.allows(feature, egg.level(feature) < model.level(feature)))
+  if curable.max_by(feature => gain_from(feature, egg, model)) is some(feature) {
+    remedy(feature, egg.level(feature) < model.level(feature))
+  } else if room.is_bare {
+    remedy(:speckles, true)
+  } else {
+    "Undo, or wipe it clean, to make room."
+  }
+}
+
+// All that the easel says of an egg. A host who has learned nothing gives no model.
+pub fn remarks(egg: Look, model: Look?, room: Room) -> Text? {
+  var said = List<Text>()
+  if room.brushes.is_empty() { said.push("This egg can take no more marks.") }
+  if model is some(look) {
+    said.push(advice(egg, look, room: room) else "That’s a fine likeness.")
+  }
+
+  if said.is_empty() { none } else { said.join(" ") }
 }
 
 fn gain_from(fixed: Feature, egg: Look, model: Look) -> Int {

@@ -1,4 +1,3 @@
-import shading { vec2 }
 import ../rules/ledger { NestId }
 import ../rules/marks { layers, most_layers }
 import ./marsh { Marsh }
@@ -255,7 +254,7 @@ test "a careful painter can fool a host whose eggs are as crowded as can be" {
 }
 
 fn Painting.told(self, model: Look) -> Text {
-  advice(@pattern().look, model) else "That’s a fine likeness."
+  remarks(@pattern().look, model, @room()) else panic("there's a model")
 }
 
 // Whether a patient painter gets any paint to stay, between two heights.
@@ -345,4 +344,12 @@ test "on an egg that's bare, full or inked over, the advice on any one feature c
       }
     }
   }
+}
+
+test "only an egg that's full is said to be, even for a host who has learned nothing" {
+  (full, speckled) = (scribble(:speckle, 200, 200, 1), scribble(:speckle, 200, 20, 1))
+  expect full.marks.size == most_marks
+  expect remarks(full.pattern().look, none, full.room()) == "This egg can take no more marks."
+  expect speckled.room() == Room {} and remarks(speckled.pattern().look, none, Room {}) is none
+  expect blotted(-1, -0.2).room() == Room { is_top_open: false }
 }

@@ -67,9 +67,8 @@ fn wipe() { @history.change(edit @work.marks, all => all.clear()) }
 // `on.slip` gets the id of the new egg.
 pub view Easel(on.close, on.slip: Size) {
   live host = stage.marsh.warblers[@nest]
-  live advice = @host.mind.memory.map(
-    memory => painting.advice(@pattern.look, memory) else "That’s a fine likeness."
-  )
+  live room = @work.room()
+  live advice = painting.remarks(@pattern.look, @host.mind.memory, @room)
 
   <Panel title="Paint an egg" away_from={land.column(@nest)} on.close={on.close()}>
     <Shell/>

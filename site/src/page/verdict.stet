@@ -30,7 +30,10 @@ pub view Verdict(
     if has_passed {
       <p class="ruling">"She has taken her last look, and kept it."</p>
     } else if host.mind.memory is none {
-      <p class="ruling">"She’s still laying her first clutch, and will learn whatever is in it."</p>
+      <p class="ruling">
+        "She’s still laying her first clutch, and will learn whatever is in it."
+        if advice is some(words) { <span class="advice">" {words}"</span> }
+      </p>
     } else {
       is_kept = host.mind.accepts(egg)
       <div class="scale" aria-hidden="true">
