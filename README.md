@@ -5,7 +5,7 @@ A marsh of eighteen nests, drawn in the browser by WebGPU. Each warbler learns t
 - **Look.** Tap any egg, in a nest or on the shore, to learn whose it is and what becomes of it. Tap a bird to learn where she came from, and how her eggs have fared.
 - **Decoy.** Fly a paper cuckoo over a nest. Its host will be harder to fool, and may turn on her own clutch.
 - **Swap.** Drag an egg onto one in another nest, and see whether either host notices. If it's let go where no nest shows, as on a panel, a button or the hint, or outside the window, it goes back and leaves nothing to undo. Undo swap, Ctrl+Z or Cmd+Z takes back the latest swap, and then the one before, back to the year's first. It's dimmed while an egg is in hand, and once hatching starts.
-- **Paint.** Speckle, blotch and scrawl an egg by hand, and slip it into a nest. If it hatches, its chick takes over that nest and lays eggs like yours. Your eggs lists all that you've painted.
+- **Paint.** Speckle, blotch and scrawl an egg by hand, and slip it into a nest. If it hatches, its chick takes over that nest and lays eggs like yours. Of two painted chicks in one nest, the one whose egg was slipped in later takes it. Your eggs lists all that you've painted.
 
 Every card has a Follow button for its family, which is one stranger or one painted egg, with every bird and egg descended from it. Descent goes by who laid an egg, and never by the nest. The family's birds and eggs are marked, a thread joins them down the shore, and a list tells their story, until Stop following or Escape.
 
@@ -67,7 +67,7 @@ These rules are proved, except where they say "only tested". The proofs stop at 
 - That a whole year is as blind to mothers as one host's turn is. The code that hands out the turns, says where the cuckoos are and has a host look again after the viewer's move could read a mother. So a test gives every egg another mother after every tick, while a viewer meddles, and expects each host to do just the same.
 - That the bird who lays or eats an egg has come to that nest, and that each hatched egg leaves its chick. A test with the same viewer matches every new egg and every fate with its cause.
 - That looking and following change nothing in the marsh. package.stet only lets the tools, the hand and the easel change it directly, but doesn't stop a card or a list from calling those. That a seed always gives the same history is tested on three seeds, with and without meddling.
-- That one brush's marks don't pile up unseen. On a laid egg or a scribbled one, they may overlap, but on average they lie no more than three deep. On a painted egg, some of each mark is clear of the other brushes' ink, in whatever order they were used. A laid egg's marks are all counted, even where one lies on another.
+- That marks don't pile up unseen. On a laid egg or a scribbled one, one brush's may overlap, but on average they lie no more than three deep. On a painted egg, some of each mark is clear of the other brushes' ink, in whatever order they were used. A laid egg's marks are all counted, even where one lies on another.
 - That a careful painter can fool any host. One who tries strokes and undoes the bad ones comes within 30, the limit of a host at her strictest, for all eighteen hosts of one marsh. She comes within 100 for any memory that was tried, up to the most crowded.
 - That the features are weighed rightly, and that the clutch which a host learns is her first full nest.
 - What the birds do: who notices a cuckoo, how soon a host inspects her eggs, and which of the hopeful nests a cuckoo chooses. The figures below on daughters and forgeries are tested too.
@@ -75,6 +75,10 @@ These rules are proved, except where they say "only tested". The proofs stop at 
 - What cards and lists say of a bird: her years, eggs and daughters, and each egg's host and oddness. A test with the same viewer compares the years, eggs, hosts and oddness with what it saw happen.
 - Which bird a tap finds, the marks, threads and dimming, that a list keeps its place, and that a panel's subject and the year labels stay in sight.
 - The controls: that each tool does the same by keyboard as by mouse, that the easel holds just the strokes that were drawn, that moving the view never moves or drops an egg, that Show all is dimmed just on the first screen, that Undo swap and its keys only work with Swap and an empty hand, that its button is clear of the other controls, and that no time passes while the marsh is paused.
+- That a tap does the same by finger as by mouse, and presses nothing that it brings up. Touch is Chromium's emulation of it.
+- That an egg is swapped just if it's let go where a nest shows, by a drag or by the keys.
+- That the header's buttons are in the window and clear of all others, by touch and by mouse, at every eighth width from 320 to 1,113.
+- That the easel's advice can be followed. A test does what it says on all sorts of paintings, and expects the egg to change.
 - The picture and the page's words. Tests open the page with a GPU, and look for eggs, marks, birds, chicks, ripples, the decoy and the shore. One zooms in on two swapped eggs and a held one, and looks for their speckles, blotches and scrawls. They use Chromium's software GPU, and it hasn't been run on a real one.
 
 ## Where the brief was silent
@@ -97,6 +101,7 @@ These are about painting:
 - A painted egg only has marks that show, so no others are drawn or counted. Where one mark covers the middle of another brush's, or leaves it only a sliver, the finer one is left off or rubbed out, whichever came first. Speckles give way to scrawls, and both give way to blotches. Undo brings back what was rubbed out.
 - A brush leaves no mark on top of one of its own, and a speckle or a blotch leaves none where the shell round it is already over three quarters ink.
 - The limit of that rule is that a mark counts in full or not at all. One whose middle is clear counts even if much of it is covered, and so do one brush's marks that have run together. A scrawl isn't kept on a blotch, where it might have shown a little.
+- Marks past the top of a scale count for no more on that scale, so a shell that's covered in blotches is no blotchier to a host than one with about twenty. They still weigh in where the marks crowd.
 - An egg holds 1,200 marks at most. The easel says that it can take no more when it has that many, or when it's so inked over that no brush has room. A brush has room if it would leave a mark at three or more of about 150 places, so a stray mark may still find a gap.
 - The easel's advice is the most useful change that can be made just then. It asks for no ink on an egg with no marks, and for no marks where there's no room. If that leaves nothing, it asks for speckles on a bare egg, and on any other says to undo or wipe it.
 
@@ -114,7 +119,7 @@ These are about families:
 - A chick could still become a bird while the host who raised it has her nest, and has raised no later brood of warblers. Until then, its family hasn't died out. Chicks have no names, so they have no cards or marks.
 - A bird was raised by that year's host of the nest where her egg hatched, and a cuckoo's one year is the year after that.
 - An ended egg's oddness is to the clutch that its host learned, even if she learned it after the egg had gone.
-- A tap on an egg's shell goes to the egg, then one on a bird goes to her, and any other in a nest goes to the nearest egg.
+- A tap on an egg's shell goes to the egg, then one on a bird goes to her, and any other in a nest goes to the nearest of its four places. A tap on an empty place opens no egg's card.
 - A warbler's thread runs through her signatures, from her mother's of the year that she hatched. A cuckoo's eggs are each joined to the egg that she came from, and a stranger's to her first.
 - A year's label is left out while its row is behind the header, or a phone's hint or panel.
 - An egg with no other to compare is in the middle of its card's picture. On the easel, it stays at the left.

@@ -250,8 +250,7 @@ test "nothing can be undone once hatching starts, or in the next year" {
 
 fn touch(visit: Visit, at: Vec2) {
   pixel = visit.camera.to_window(at).to_f64()
-  visit.tab.finger_down(css(".marsh"), pixel.x, pixel.y)
-  visit.tab.finger_up()
+  visit.touch(pixel.x, pixel.y)
 }
 
 test "on a phone, a swap can be made and undone by taps alone" {

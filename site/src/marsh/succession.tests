@@ -1,7 +1,7 @@
 import ../page/names
 import ../page/story
 import ../page/words
-import ../rules/ledger { Mother }
+import ../rules/ledger { Mother, Seat }
 import ../rules/pattern { Pattern }
 
 const blue = Look {
@@ -58,6 +58,16 @@ test "if she raised only a cuckoo, a stranger takes her nest" {
   var spring = Spring.after((:cuckoo(9), blue), true)
   heir = spring.heir() else panic("she's old")
   expect heir.egg is none
+}
+
+test "of two painted chicks in one nest, the later takes it" {
+  var commons = Commons(1), chicks = List<Chick>()
+  host = Warbler(0, blue, edit commons)
+  for seat in each([0, 1], [1, 0]) { commons.lay(Seat(seat), :viewer, Pattern.laid(blue, seat)) }
+  brood.start_hatching(edit commons, List.filled(ledger.nest_count, host.mind))
+  for _ in 0..2 { brood.hatch_next(edit chicks, edit commons, 0) }
+  commons.ledger.turn_year()
+  expect chicks.size == 2 and next_host(host, [blue], edit commons)?.egg == 1
 }
 
 test "a painted egg's chick takes the nest at once, and lays eggs like the painting" {

@@ -13,6 +13,12 @@ test "speckles are counted, blotches go by size, and scrawls by length" {
   expect (seen.speckles, seen.blotches, seen.scrawls) == (20, 5, 10)
 }
 
+test "marks past the top of a scale count for no more" {
+  (enough, twice) =
+    (List.filled(20, dab(:blotch, 0, 130, 0)), List.filled(40, dab(:blotch, 0, 130, 0)))
+  expect measure(0, 0, enough).blotches == 100 and measure(0, 0, twice) == measure(0, 0, enough)
+}
+
 test "a large mark counts for more of the ink and the crown than a small one" {
   seen = measure(0, 0, [dab(:blotch, -400, 195, 100), dab(:blotch, 400, 65, 20)])
   expect (seen.ink, seen.crown) == (80, 70)
