@@ -13,7 +13,7 @@ Drag and zoom to get closer, or to walk down the shore. Show all brings back the
 
     stet run     # serves it at http://127.0.0.1:8080
     stet prove   # proves the claims
-    stet test    # runs the tests, which takes about a quarter of an hour, since many draw the page in software
+    stet test    # runs the tests, which takes about twenty minutes, since many draw the page in software
 
 ## The rules, and what's proved
 

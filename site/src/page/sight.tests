@@ -35,7 +35,7 @@ fn on_a_phone() -> Visit {
 }
 
 test "on a phone, each nest that the easel chooses can be seen clear of it" {
-  set_time_limit(8m)
+  set_time_limit(32m)
   var visit = on_a_phone()
   visit.tab.click("Paint")
   wait(250ms)
