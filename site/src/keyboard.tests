@@ -1,6 +1,7 @@
 import shading { Vec2, vec2 }
 import test_tabs { css, wait }
 import ./marsh/land
+import ./marsh/seventh { dills_nest }
 import ./rules/marks { Brush }
 import ./visit { Visit }
 import ./page/names
@@ -61,7 +62,7 @@ test "with only a keyboard, a host's mother's family can be followed, until Esca
   visit = Visit.undrawn(seed: 7, width: 390, height: 800)
   tab = visit.tab
   tab.press("p")
-  dill = visit.marsh.warblers[7].flight.posture(visit.marsh.now).at
+  dill = visit.marsh.warblers[dills_nest].flight.posture(visit.marsh.now).at
   _ = steer(visit, visit.camera.to_world(visit.camera.window / 2), dill)
   tab.press("enter")
   expect tab.texts(css("#card h2")) == ["Dill the warbler"]

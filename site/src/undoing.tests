@@ -3,19 +3,15 @@ import test_tabs { css, wait }
 import ./marsh/land
 import ./marsh/marsh { Marsh }
 import ./marsh/season { Season }
+import ./marsh/seventh {
+  dills_nest, dills_seat, ericas_seat, hollys_seat, pansys_seat, quinces_seat, thymes_seat,
+}
 import ./page/following { is_marked }
 import ./page/tools { pattern_in }
 import ./rules/ledger { NestId, Seat }
 import ./visit { Visit }
 
 with test_tabs
-
-// The first seat of each host's nest, in year 4 of /?seed=7.
-const pansy: Seat = 20
-const quince: Seat = 24
-const dill: Seat = 28
-const holly: Seat = 48
-const thyme: Seat = 68
 
 pub fn ready_to_swap(width: Int = 960, height: Int = 600) -> Visit {
   visit = Visit.undrawn(seed: 7, width: width, height: height)
@@ -65,28 +61,29 @@ fn mothers_in(visit: Visit, seats: [Seat]) -> List<Text> {
 test "Undo swap lights up after a swap, and has each egg glide back to its own place" {
   set_time_limit(8m)
   var visit = ready_to_swap()
-  (tab, began) = (visit.tab, eggs_in(visit, [dill, holly]))
+  (tab, began) = (visit.tab, eggs_in(visit, [dills_seat, hollys_seat]))
   expect began[0].starts_with("Dill the warbler’s / It lies in her own nest.")
   expect tab.is_disabled("Undo swap")
 
-  drag(edit visit, dill, holly)
-  expect tab.is_enabled("Undo swap") and mothers_in(visit, [dill, holly]) == ["Holly", "Dill"]
+  drag(edit visit, dills_seat, hollys_seat)
+  expect tab.is_enabled("Undo swap")
+    and mothers_in(visit, [dills_seat, hollys_seat]) == ["Holly", "Dill"]
   wait(1s)
 
   // One frame later, Holly's is over the water, and neither is home. A glide is timed from the
   // last tick.
   tab.click("Undo swap")
   visit.draw()
-  (dills, hollys) = (pattern_in(visit, holly), pattern_in(visit, dill))
+  (dills, hollys) = (pattern_in(visit, hollys_seat), pattern_in(visit, dills_seat))
   age = F32(visit.marsh.now - visit.marsh.commons.now()) + 0.25
-  between = land.seat_at(dill).mix(land.seat_at(holly), smoothstep(0, 0.45, age))
+  between = land.seat_at(dills_seat).mix(land.seat_at(hollys_seat), smoothstep(0, 0.45, age))
   expect visit.shows_egg(hollys, between, land.egg_size)
-  expect not visit.shows_egg(dills, land.seat_at(dill), land.egg_size)
+  expect not visit.shows_egg(dills, land.seat_at(dills_seat), land.egg_size)
   visit.draw()
-  expect visit.shows_egg(dills, land.seat_at(dill), land.egg_size)
-  expect visit.shows_egg(hollys, land.seat_at(holly), land.egg_size)
+  expect visit.shows_egg(dills, land.seat_at(dills_seat), land.egg_size)
+  expect visit.shows_egg(hollys, land.seat_at(hollys_seat), land.egg_size)
   expect tab.is_disabled("Undo swap") and tab.is_focused("Undo swap")
-  expect eggs_in(visit, [dill, holly]) == began
+  expect eggs_in(visit, [dills_seat, hollys_seat]) == began
 
   for tool in ["Look", "Decoy", "Paint"] {
     tab.click(tool)
@@ -99,25 +96,26 @@ test "each press undoes the swap before, until all 72 eggs are where they began"
   var visit = ready_to_swap()
   (tab, all) = (visit.tab, List.filled_by(ledger.seat_count, seat => Seat(seat)))
   began = eggs_in(visit, all)
-  drag(edit visit, dill, holly)
-  drag(edit visit, holly, thyme)
-  drag(edit visit, pansy, pansy + 1)
-  expect eggs_in(visit, [pansy + 1, pansy]) == began[pansy..pansy + 2]
-  expect began[pansy] != began[pansy + 1]
+  drag(edit visit, dills_seat, hollys_seat)
+  drag(edit visit, hollys_seat, thymes_seat)
+  drag(edit visit, pansys_seat, pansys_seat + 1)
+  expect eggs_in(visit, [pansys_seat + 1, pansys_seat]) == began[pansys_seat..pansys_seat + 2]
+  expect began[pansys_seat] != began[pansys_seat + 1]
 
   tab.click("Undo swap")
-  expect eggs_in(visit, [pansy, pansy + 1]) == began[pansy..pansy + 2]
-  expect mothers_in(visit, [dill, holly, thyme]) == ["Holly", "Thyme", "Dill"]
+  expect eggs_in(visit, [pansys_seat, pansys_seat + 1]) == began[pansys_seat..pansys_seat + 2]
+  expect mothers_in(visit, [dills_seat, hollys_seat, thymes_seat]) == ["Holly", "Thyme", "Dill"]
 
   tab.press("meta+z")
-  expect eggs_in(visit, all[thyme..]) == began[thyme..] and mothers_in(visit, [holly]) == ["Dill"]
+  expect eggs_in(visit, all[thymes_seat..]) == began[thymes_seat..]
+    and mothers_in(visit, [hollys_seat]) == ["Dill"]
 
   tab.click("Undo swap")
   expect eggs_in(visit, all) == began and tab.is_disabled("Undo swap")
 
   for keys in ["ctrl+z", "ctrl+shift+z", "ctrl+y"] {
     tab.press(keys)
-    expect mothers_in(visit, [dill, holly]) == ["Dill", "Holly"]
+    expect mothers_in(visit, [dills_seat, hollys_seat]) == ["Dill", "Holly"]
   }
 }
 
@@ -125,15 +123,15 @@ test "Ctrl+Z only undoes while Swap is the tool, and a card and a mark go with t
   set_time_limit(8m)
   var visit = ready_to_swap()
   tab = visit.tab
-  drag(edit visit, dill, holly)
+  drag(edit visit, dills_seat, hollys_seat)
   tab.click("Paint")
   tab.press("ctrl+z")
   tab.click("Look")
-  visit.tap(land.seat_at(holly))
+  visit.tap(land.seat_at(hollys_seat))
   tab.click("Follow")
 
   // Follow puts the family's list in the card's place.
-  visit.tap(land.seat_at(holly))
+  visit.tap(land.seat_at(hollys_seat))
   tab.press("ctrl+z")
   expect tab.texts(css(".mother, .fate")) == ["Dill the warbler’s", "It lies in Holly’s nest."]
 
@@ -145,14 +143,15 @@ test "Ctrl+Z only undoes while Swap is the tool, and a card and a mark go with t
   tab.click(css(".following [aria-pressed]"))
   wait(1s)
   visit.draw()
-  expect [dill, holly].map(seat => is_marked(visit, land.seat_at(seat), 3.1)) == [true, false]
-  expect mothers_in(visit, [dill, holly]) == ["Dill", "Holly"]
+  expect [dills_seat, hollys_seat].map(seat => is_marked(visit, land.seat_at(seat), 3.1))
+    == [true, false]
+  expect mothers_in(visit, [dills_seat, hollys_seat]) == ["Dill", "Holly"]
 }
 
 test "a swap can be undone after the marsh has run, and no host's suspicion changes" {
   set_time_limit(8m)
   var visit = ready_to_swap()
-  swapped: List<Seat> = [quince + 3, holly + 3]
+  swapped: List<Seat> = [quinces_seat + 3, hollys_seat + 3]
   began = eggs_in(visit, swapped)
   drag(edit visit, swapped[0], swapped[1])
   run_and_pause(edit visit, 12)
@@ -172,11 +171,11 @@ test "a swap can be undone while the marsh runs, but not once both eggs are thro
   var visit = ready_to_swap()
   tab = visit.tab
   tab.click("Pause")
-  drag(edit visit, dill, dill + 4)
+  drag(edit visit, dills_seat, ericas_seat)
   tab.click("Undo swap")
-  expect mothers_in(visit, [dill, dill + 4]) == ["Dill", "Erica"]
+  expect mothers_in(visit, [dills_seat, ericas_seat]) == ["Dill", "Erica"]
 
-  drag(edit visit, dill, dill + 4)
+  drag(edit visit, dills_seat, ericas_seat)
   expect tab.is_enabled("Undo swap")
   wait(10s)
   expect tab.is_disabled("Undo swap") and tab.has_text(css(".date"), "The cuckoos search")
@@ -186,9 +185,9 @@ test "nothing is undone while an egg is in hand, and putting it back isn't a swa
   set_time_limit(8m)
   var visit = ready_to_swap()
   tab = visit.tab
-  drag(edit visit, dill, holly)
-  for place in [land.open_water(7, 0), land.seat_at(thyme)] {
-    visit.tap(land.seat_at(thyme))
+  drag(edit visit, dills_seat, hollys_seat)
+  for place in [land.open_water(dills_nest, 0), land.seat_at(thymes_seat)] {
+    visit.tap(land.seat_at(thymes_seat))
     expect tab.is_disabled("Undo swap")
     tab.press("ctrl+z")
     tab.press_in("Undo swap", "enter")
@@ -196,9 +195,9 @@ test "nothing is undone while an egg is in hand, and putting it back isn't a swa
     expect tab.is_enabled("Undo swap")
   }
 
-  expect mothers_in(visit, [dill, holly, thyme]) == ["Holly", "Dill", "Thyme"]
+  expect mothers_in(visit, [dills_seat, hollys_seat, thymes_seat]) == ["Holly", "Dill", "Thyme"]
   tab.click("Undo swap")
-  expect mothers_in(visit, [dill, holly, thyme]) == ["Dill", "Holly", "Thyme"]
+  expect mothers_in(visit, [dills_seat, hollys_seat, thymes_seat]) == ["Dill", "Holly", "Thyme"]
   expect tab.is_disabled("Undo swap")
 }
 
@@ -238,7 +237,7 @@ test "nothing can be undone once hatching starts, or in the next year" {
   set_time_limit(8m)
   var visit = ready_to_swap()
   tab = visit.tab
-  drag(edit visit, pansy, pansy + 1)
+  drag(edit visit, pansys_seat, pansys_seat + 1)
   visit.hurry_to(4, seconds: Season.sitting.ends - 2)
   expect tab.is_enabled("Undo swap")
   while visit.marsh.are_nests_open() { run_and_pause(edit visit, 1) }
@@ -258,10 +257,10 @@ test "on a phone, a swap can be made and undone by taps alone" {
   visit = Visit.undrawn(seed: 7, width: 390, height: 800)
   visit.tab.tap("Pause")
   visit.tab.tap("Swap")
-  for seat in [dill, dill + 4] { touch(visit, land.seat_at(seat)) }
-  expect mothers_in(visit, [dill, dill + 4]) == ["Erica", "Dill"]
+  for seat in [dills_seat, ericas_seat] { touch(visit, land.seat_at(seat)) }
+  expect mothers_in(visit, [dills_seat, ericas_seat]) == ["Erica", "Dill"]
   visit.tab.tap("Undo swap")
-  expect mothers_in(visit, [dill, dill + 4]) == ["Dill", "Erica"]
+  expect mothers_in(visit, [dills_seat, ericas_seat]) == ["Dill", "Erica"]
 }
 
 fn is_clear_of(visit: Visit, part: Str) -> Bool {
@@ -278,7 +277,7 @@ test "Undo swap is in the window, and clear of the other controls, a card and a 
   visit = Visit.undrawn(seed: 7, width: width, height: height)
   tab = visit.tab
   tab.click("Pause")
-  visit.tap(land.seat_at(dill))
+  visit.tap(land.seat_at(dills_seat))
   tab.click("Swap")
   expect is_clear_of(visit, css("#card"))
 

@@ -1,31 +1,15 @@
-import ../page/names
 import ../rules/ledger { Fate, NestId }
 import ../rules/pattern { Pattern }
 import ./land
 import ./marsh { forge, rob_nest, without_cuckoos }
 import ./season { Season }
-
-// The marsh of /?seed=7, a little way into a year.
-pub fn seventh_marsh(year: Int) -> Marsh {
-  var marsh = Marsh.under_way(7)
-  marsh.run_for(season.year_seconds * F64(year - 4))
-  marsh
-}
-
-fn name(marsh: Marsh, id: Int) -> Text {
-  if marsh.birds[id].nest is none { names.cuckoo(id) } else { names.warbler(id) }
-}
-
-pub fn bird_called(marsh: Marsh, wanted: Str) -> Int {
-  List.filled_by(marsh.birds.size, id => id).first_where(id => name(marsh, id) == wanted)
-    else panic("there's no {wanted}")
-}
+import ./seventh { bird_called, dills_nest, name_of, seventh_marsh }
 
 test "a host who has left is remembered, with her years, her eggs and her daughter" {
   marsh = seventh_marsh(4)
-  (dill, yarrow) = (marsh.warblers[7].id, bird_called(marsh, "Yarrow"))
+  (dill, yarrow) = (marsh.warblers[dills_nest].id, bird_called(marsh, "Yarrow"))
   shell = marsh.birds[dill].egg else panic("she hatched here")
-  expect name(marsh, dill) == "Dill" and mother_of(marsh, dill) == Mother.warbler(yarrow)
+  expect name_of(marsh, dill) == "Dill" and mother_of(marsh, dill) == Mother.warbler(yarrow)
   expect marsh.commons.ledger.eggs[shell].year == 3 and host_of(marsh, shell) == yarrow
   expect is_here(marsh, dill) and not is_here(marsh, yarrow)
 
@@ -41,7 +25,11 @@ test "of a cuckoo's two chicks, just one is her daughter's egg" {
   hatched = eggs_of(marsh, agrippina)
     .filter(id => marsh.commons.ledger.eggs[id].fate == Fate.hatched)
     .map(
-      id => (name(marsh, host_of(marsh, id)), oddness_of(marsh, id), marsh.birds[salome].egg == id)
+      id => (
+        name_of(marsh, host_of(marsh, id)),
+        oddness_of(marsh, id),
+        marsh.birds[salome].egg == id,
+      )
     )
   expect hatched == [("Laurel II", some(90), false), ("Clover II", some(180), true)]
 }
@@ -51,9 +39,9 @@ fn family_called(marsh: Marsh, founder: Str) -> Family { :stranger(bird_called(m
 test "a line of hosts and a line of cuckoos each die out, oldest first" {
   marsh = seventh_marsh(9)
   (tansy, carmen) = (family_called(marsh, "Tansy"), family_called(marsh, "Carmen II"))
-  expect members(marsh, tansy).map(id => name(marsh, id))
+  expect members(marsh, tansy).map(id => name_of(marsh, id))
     == ["Tansy", "Laurel", "Thistle", "Bramble II"]
-  expect members(marsh, carmen).map(id => name(marsh, id))
+  expect members(marsh, carmen).map(id => name_of(marsh, id))
     == ["Carmen II", "Lucrezia III", "Zenobia III"]
   expect has_died_out(marsh, tansy) and not has_died_out(seventh_marsh(8), tansy)
   expect has_died_out(seventh_marsh(7), carmen) and not has_died_out(seventh_marsh(6), carmen)

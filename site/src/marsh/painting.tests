@@ -1,6 +1,6 @@
 import ../rules/ledger { NestId }
 import ../rules/marks { layers, most_layers }
-import ./marsh { Marsh }
+import ./seventh { cicelys_nest, flaxs_nest, seventh_marsh }
 
 fn stroke(brush: Brush, from: Vec2, to: Vec2, events: Int) -> Painting {
   var painting = Painting {}, touch = Touch { brush, at: from }
@@ -79,12 +79,8 @@ test "each brush can reach the top of its scale" {
   expect scrawled.pattern().look.scrawls == 100
 }
 
-// The hosts of /?seed=7, as the page opens.
-const cicely: NestId = 0
-const flax: NestId = 9
-
 fn memory_of(nest: NestId) -> Look {
-  Marsh.under_way(7).warblers[nest].mind.memory else panic("she has had a clutch")
+  seventh_marsh(4).warblers[nest].mind.memory else panic("she has had a clutch")
 }
 
 fn Painting.oddness(self, model: Look) -> Int { @pattern().look.difference(model) }
@@ -109,7 +105,7 @@ fn Painting.add_square(edit self) {
 }
 
 test "speckles in a solid square of ink don't sway Flax, whichever was painted first" {
-  (model, clean) = (memory_of(flax), Painting { hue: 88, depth: 64, ink: 78 })
+  (model, clean) = (memory_of(flaxs_nest), Painting { hue: 88, depth: 64, ink: 78 })
   var square = copy clean
   square.add_square()
 
@@ -125,17 +121,17 @@ test "speckles in a solid square of ink don't sway Flax, whichever was painted f
 
 test "speckles that show still fool Flax, and a copy with all three brushes fools Cicely" {
   var speckled = Painting { hue: 88, depth: 64, ink: 78 }
-  expect speckled.oddness(memory_of(flax)) == 153
+  expect speckled.oddness(memory_of(flaxs_nest)) == 153
   speckled.hatch(:speckle, 5, 1)
-  expect speckled.oddness(memory_of(flax)) < 60
+  expect speckled.oddness(memory_of(flaxs_nest)) < 60
 
   var copied = Painting { hue: 60, depth: 26, ink: 71 }
-  expect copied.oddness(memory_of(cicely)) == 282
+  expect copied.oddness(memory_of(cicelys_nest)) == 282
   for (brush, strokes) in [(Brush.blotch, 4), (:scrawl, 10), (:speckle, 7)] {
     copied.hatch(brush, strokes, 1.1)
   }
 
-  expect copied.oddness(memory_of(cicely)) < 100
+  expect copied.oddness(memory_of(cicelys_nest)) < 100
 }
 
 type Strokes = Int where 1 <= it <= 80
@@ -238,7 +234,7 @@ fn careful_copy(model: Look) -> Painting {
 }
 
 test "a careful painter can fool every host in a marsh, however frightened" {
-  for host in Marsh.under_way(7).warblers {
+  for host in seventh_marsh(4).warblers {
     model = host.mind.memory else panic("she has had a clutch")
     expect (host.nest, careful_copy(model).oddness(model) <= 30) == (host.nest, true)
   }

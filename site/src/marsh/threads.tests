@@ -1,7 +1,8 @@
 import ../rules/pattern { Pattern }
-import ./kin { bird_called, seventh_marsh, two_daughters }
+import ./kin { two_daughters }
 import ./marsh { without_cuckoos }
 import ./season
+import ./seventh { bird_called, seventh_marsh }
 
 // The year and the column, counting from 1, of the place at one end of a thread.
 fn cell(marsh: Marsh, at: Vec2) -> (Int, Int) {

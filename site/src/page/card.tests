@@ -3,9 +3,9 @@ import test_tabs { css }
 import ../draw/eggs { Pose }
 import ../draw/flock
 import ../draw/portrait
-import ../marsh/kin { bird_called }
 import ../marsh/land
 import ../marsh/marsh { Marsh }
+import ../marsh/seventh { bird_called, dills_nest, dills_seat }
 import ../marsh/shore
 import ../visit { Visit }
 import ./names
@@ -40,15 +40,15 @@ test "an egg with no other to compare is in the middle of its card's picture" {
   visit = Visit.undrawn(seed: 7, width: 390, height: 800)
   (tab, book) = (visit.tab, visit.marsh.commons.ledger)
   tab.click("Pause")
-  visit.tap(land.seat_at(28))
+  visit.tap(land.seat_at(dills_seat))
   visit.draw()
-  dills = book.egg_at(28)?.pattern else panic("the nests are full")
+  dills = book.egg_at(dills_seat)?.pattern else panic("the nests are full")
   expect visit.portrays(dills, portrait.subject) and visit.portrays(dills, portrait.beside)
   expect tab.texts(css("figcaption")) == ["What Dill remembers"]
 
   tab.click("Close")
   tab.click("Show all")
-  at = vec2(land.column(7), shore.row_y(3, visit.marsh.now))
+  at = vec2(land.column(dills_nest), shore.row_y(3, visit.marsh.now))
   visit.tap(at)
   visit.draw()
   signature = book.eggs[visit.marsh.egg_under(at) else panic("she laid")].pattern
@@ -114,7 +114,7 @@ test "a forgery on the shore names the host that it had, and each name opens tha
 test "every name on the card of an egg in a nest is a link, and none on the easel is" {
   set_time_limit(8m)
   visit = Visit.undrawn(seed: 7)
-  visit.tap(land.seat_at(28))
+  visit.tap(land.seat_at(dills_seat))
   expect visit.tab.texts(css("aside .name")) == ["Dill", "Dill", "Dill", "Yarrow"]
   visit.tab.click("Paint")
   expect visit.tab.texts(css("figcaption, .host"))
@@ -125,11 +125,11 @@ test "every name on the card of an egg in a nest is a link, and none on the ease
 test "tapping a host opens her card, and her mother's name opens that of one who has left" {
   set_time_limit(8m)
   visit = Visit.undrawn(seed: 7)
-  (tab, dill) = (visit.tab, visit.marsh.warblers[7].flight.posture(visit.marsh.now))
+  (tab, dill) = (visit.tab, visit.marsh.warblers[dills_nest].flight.posture(visit.marsh.now))
   tab.click("Pause")
 
   // Her head is over the nest, where a tap beside her goes to the nearest egg.
-  expect land.nest_under(dill.ahead(1.5)) == 7
+  expect land.nest_under(dill.ahead(1.5)) == dills_nest
   visit.tap(dill.ahead(1.5))
   expect tab.texts(css("aside h2, .years, .origin")) == [
     "Dill the warbler",

@@ -1,6 +1,7 @@
 import random
 import test_tabs { TestColor, becomes_true, css }
 import ../marsh/land
+import ../marsh/seventh { cicelys_nest, dills_nest, pansys_nest }
 import ../rules/pattern { Pattern }
 import ../visit { Visit }
 
@@ -225,12 +226,12 @@ test "a blotch rubs out the scrawl under it, and Undo brings that back" {
   expect tab.is_disabled("Wipe clean")
 }
 
-// The easel for a host of /?seed=7, with its three sliders set.
+// The easel for a host of /?seed=7, with its three sliders set. It opens at Dill's nest.
 fn painting_for(host: NestId, hue: Int, depth: Int, ink: Int) -> Visit {
   visit = Visit.undrawn(seed: 7)
   visit.tab.press("p")
   visit.tab.click("Paint")
-  for _ in host..7 { visit.tab.click("Previous nest") }
+  for _ in host..dills_nest { visit.tab.click("Previous nest") }
   for (slider, level) in [("Color", hue), ("Depth", depth), ("Ink", ink)] {
     visit.tab.type(slider, "{level}")
   }
@@ -240,7 +241,7 @@ fn painting_for(host: NestId, hue: Int, depth: Int, ink: Int) -> Visit {
 
 test "the easel asks for marks on a bare egg, and for darker ink once that would help" {
   set_time_limit(8m)
-  visit = painting_for(5, 5, 77, 40)
+  visit = painting_for(pansys_nest, 5, 77, 40)
   tab = visit.tab
   expect oddness_on(visit) == "Oddness 90" and tab.texts(css(".advice")) == ["Add scrawls."]
 
@@ -258,7 +259,7 @@ fn fill_with_speckles(visit: Visit) {
 
 test "the easel says when an egg can take no more marks, and asks for none until it can" {
   set_time_limit(8m)
-  visit = painting_for(0, 60, 26, 71)
+  visit = painting_for(cicelys_nest, 60, 26, 71)
   fill_with_speckles(visit)
   expect visit.tab.texts(css(".advice"))
     == ["This egg can take no more marks. It has too many speckles."]

@@ -3,8 +3,9 @@ import test_tabs { css, wait }
 import ../draw/flock
 import ../draw/gallery
 import ../draw/signs
-import ../marsh/kin { bird_called, two_daughters }
+import ../marsh/kin { two_daughters }
 import ../marsh/land
+import ../marsh/seventh { bird_called, dills_nest, dills_seat }
 import ../marsh/shore
 import ../rules/ledger { Seat }
 import ../visit { Visit, resembles }
@@ -75,15 +76,16 @@ test "just a followed family's eggs are bright on the shore, with a thread betwe
 test "a followed host and her eggs are marked, whatever the tool, until Escape" {
   set_time_limit(8m)
   visit = Visit.undrawn(seed: 7)
-  (tab, dill) = (visit.tab, visit.marsh.warblers[7].id)
+  (tab, dill) = (visit.tab, visit.marsh.warblers[dills_nest].id)
   tab.click("Pause")
-  visit.tap(land.seat_at(28))
+  visit.tap(land.seat_at(dills_seat))
   tab.click("Follow")
   tab.click("Swap")
-  visit.tap(land.seat_at(29))
+  visit.tap(land.seat_at(dills_seat + 1))
   visit.tap(land.seat_at(0))
   visit.draw()
-  expect [0, 1, 28, 29, 30].map(seat => is_marked(visit, land.seat_at(Seat(seat)), 3.1))
+  seats: List<Seat> = [0, 1, dills_seat, dills_seat + 1, dills_seat + 2]
+  expect seats.map(seat => is_marked(visit, land.seat_at(seat), 3.1))
     == [true, false, true, false, true]
   expect is_bird_marked(visit, dill) and not is_bird_marked(visit, visit.marsh.warblers[0].id)
 
@@ -237,7 +239,7 @@ fn history(is_curious: Bool) -> List<Text> {
   for year in [4, 5] {
     if is_curious {
       tab.click("Your eggs")
-      visit.tap(land.seat_at(28))
+      visit.tap(land.seat_at(dills_seat))
       tab.click(css(".mother .name"))
       wait(1s)
       tab.click("Follow")
@@ -246,7 +248,7 @@ fn history(is_curious: Bool) -> List<Text> {
     visit.hurry_to(year + 1, seconds: 30)
   }
 
-  places = [0, 13, 28, 45, 70].map(seat => land.seat_at(Seat(seat)))
+  places = [0, 13, dills_seat, 45, 70].map(seat => land.seat_at(Seat(seat)))
     + [2, 7, 13].map(column => on_shore(visit, 5, column, offset: 1))
   cards = places.map(at => {
     tab.press("escape")

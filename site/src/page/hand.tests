@@ -1,6 +1,7 @@
 import shading { vec2 }
 import test_tabs { BoundingBox, css, wait }
 import ../keyboard { steer }
+import ../marsh/seventh { hollys_seat, thymes_seat }
 import ../undoing { ready_to_swap }
 import ../visit { Visit }
 
@@ -75,7 +76,7 @@ test "an egg that's let go past the window's edge goes back" {
   tab.pointer_up()
   expect tab.is_disabled("Undo swap")
 
-  drag(visit, dills, visit.camera.to_window(land.seat_at(48)))
+  drag(visit, dills, visit.camera.to_window(land.seat_at(hollys_seat)))
   expect tab.is_enabled("Undo swap")
 }
 
@@ -126,7 +127,7 @@ test "whatever is over the marsh, an egg is swapped just if it's let go where a 
 
 test "an egg that the keys put down behind a card goes back, and one beside it is swapped" {
   set_time_limit(8m)
-  (goal, place) = each((68, "her own"), (48, "Holly’s"))
+  (goal, place) = each((thymes_seat, "her own"), (hollys_seat, "Holly’s"))
   dills = vec2(545, 207)
   visit = with_card_of(dills, 1280, 800)
   drag(visit, dills, dills)

@@ -1,5 +1,6 @@
 import test_tabs { BrowserTab, css }
 import ../marsh/land
+import ../marsh/seventh { dills_seat }
 import ../visit { Visit }
 
 with test_tabs
@@ -43,7 +44,7 @@ test "at any width, by touch or mouse, the header's buttons are in the window an
   visit = Visit.undrawn(seed: 7, has_touch_screen: each(true, false))
   tab = visit.tab
   tab.press("p")
-  visit.tap(land.seat_at(28))
+  visit.tap(land.seat_at(dills_seat))
   tab.click("Follow")
   tab.click("Swap")
 

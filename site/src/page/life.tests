@@ -1,4 +1,5 @@
-import ../marsh/kin { bird_called, seventh_marsh, two_daughters }
+import ../marsh/kin { two_daughters }
+import ../marsh/seventh { bird_called, seventh_marsh }
 import ../rules/pattern { Pattern }
 import ./names
 

@@ -4,6 +4,7 @@ import ../draw/camera { Cover }
 import ../draw/flock
 import ../draw/signs
 import ../marsh/land
+import ../marsh/seventh { dills_nest }
 import ../marsh/shore
 import ../rules/ledger
 import ../visit { Visit }
@@ -41,7 +42,7 @@ test "on a phone, each nest that the easel chooses can be seen clear of it" {
   wait(250ms)
   for step in 1..=ledger.nest_count {
     visit.tab.click("Next nest")
-    ring = signs.nest_ring((7 + step) % ledger.nest_count)
+    ring = signs.nest_ring((dills_nest + step) % ledger.nest_count)
     expect (step, is_in_sight(edit visit, ring.at, land.nest_radius - 1, ring.radius))
       == (step, true)
   }
@@ -62,7 +63,7 @@ test "on a phone, an egg on the shore stays in sight above its card, and the vie
 test "on a phone, a bird's name brings her into sight" {
   set_time_limit(8m)
   var visit = on_a_phone()
-  at = vec2(land.column(7), shore.row_y(3, visit.marsh.now))
+  at = vec2(land.column(dills_nest), shore.row_y(3, visit.marsh.now))
   visit.tap(at)
   expect is_in_sight(edit visit, at, land.egg_size, 3.1)
 
@@ -70,6 +71,6 @@ test "on a phone, a bird's name brings her into sight" {
   wait(250ms)
   expect visit.tab.texts(css("#card h2")) == ["Yarrow the warbler"]
   visit.tab.click("Dill")
-  ring = signs.bird_ring(flock.in_sight(visit.marsh)[visit.marsh.warblers[7].id])
+  ring = signs.bird_ring(flock.in_sight(visit.marsh)[visit.marsh.warblers[dills_nest].id])
   expect is_in_sight(edit visit, ring.at, land.egg_size, ring.radius)
 }
