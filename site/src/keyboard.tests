@@ -9,18 +9,6 @@ import ./page/tools { Tool }
 
 with test_tabs
 
-// Takes the crosshair from one place to another, to within the two units that an arrow moves it.
-pub fn steer(visit: Visit, from: Vec2, to: Vec2) -> Vec2 {
-  steps = ((to - from) / 2).map(part => part.round())
-  for (count, back, forth) in [(steps.x, "left", "right"), (steps.y, "up", "down")] {
-    (key, presses) = (if count < 0 { back } else { forth }, count.abs().to_int_clamped())
-    for _ in 0..presses / 5 { visit.tab.press("shift+{key}") }
-    for _ in 0..presses % 5 { visit.tab.press(key) }
-  }
-
-  from + steps * 2
-}
-
 test "keys still zoom after a button has been pressed" {
   set_time_limit(8m)
   tab = Visit.undrawn().tab
@@ -36,9 +24,9 @@ test "with only a keyboard, an egg can be swapped into another nest and looked a
   (tab, hosts) = (visit.tab, visit.marsh.warblers)
   tab.press("p")
   tab.press_in("Swap", "enter")
-  at = steer(visit, land.size / 2, land.seat_at(3))
+  at = visit.steer(land.size / 2, land.seat_at(3))
   tab.press("enter")
-  _ = steer(visit, at, land.seat_at(67))
+  _ = visit.steer(at, land.seat_at(67))
   tab.press("enter")
   tab.press("1")
   tab.press("space")
@@ -63,7 +51,7 @@ test "with only a keyboard, a host's mother's family can be followed, until Esca
   tab = visit.tab
   tab.press("p")
   dill = visit.marsh.warblers[dills_nest].flight.posture(visit.marsh.now).at
-  _ = steer(visit, visit.camera.to_world(visit.camera.window / 2), dill)
+  _ = visit.steer(visit.camera.to_world(visit.camera.window / 2), dill)
   tab.press("enter")
   expect tab.texts(css("#card h2")) == ["Dill the warbler"]
 
@@ -101,10 +89,10 @@ fn after_using(tool: Tool, by_keys: Bool) -> List<Text> {
     visit.tab.press("{Int(chosen) + 1}")
     for place in places {
       if by_keys {
-        at = steer(visit, at, place)
+        at = visit.steer(at, place)
         visit.tab.press("enter")
       } else {
-        visit.tap(place)
+        visit.click_at(place)
       }
 
       wait(1s)

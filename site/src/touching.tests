@@ -15,10 +15,10 @@ fn on_a_phone() -> Visit {
 }
 
 // What the card says after a tap, and a moment for it to change its mind.
-fn card_at(visit: Visit, x: F64, y: F64) -> List<Text> {
+fn card_at(visit: Visit, pixel: Vec2) -> List<Text> {
   visit.tab.press("escape")
   wait(250ms)
-  visit.touch(x, y)
+  visit.touch_pixel(pixel)
   wait(500ms)
   visit.tab.texts(css("#card h2, .mother, .fate"))
 }
@@ -27,15 +27,17 @@ test "a tap on an egg opens its card, and it takes another to press Close or a n
   set_time_limit(8m)
   visit = on_a_phone()
   (tab, title) = (visit.tab, "Whose egg is this?")
-  expect card_at(visit, 335, 329) == [title, "Rowan the warbler’s", "It lies in her own nest."]
+  expect card_at(visit, vec2(335, 329))
+    == [title, "Rowan the warbler’s", "It lies in her own nest."]
   tab.tap("Close")
   expect tab.count(css("#card")) == 0
 
-  expect card_at(visit, 140, 642) == [title, "Yarrow the warbler’s", "Laid in year 1. It hatched."]
+  expect card_at(visit, vec2(140, 642))
+    == [title, "Yarrow the warbler’s", "Laid in year 1. It hatched."]
   tab.tap(css(".mother .name"))
   expect tab.texts(css("#card h2")) == ["Yarrow the warbler"]
 
-  expect card_at(visit, 36, 558)
+  expect card_at(visit, vec2(36, 558))
     == [title, "Pansy the warbler’s", "Laid in year 3. A cuckoo ate it, to make room for her own."]
 }
 
@@ -46,7 +48,7 @@ test "a tap on a signature follows no family, and it takes another to press Foll
   tab.tap("Hurry")
   wait(12s)
   tab.tap("Pause")
-  said = card_at(visit, 187, 685)
+  said = card_at(visit, vec2(187, 685))
   expect said.get(1) == "Hazel the warbler’s" and said[2].starts_with("Laid in year 1.")
   expect not tab.is_visible("Stop following")
 
@@ -69,12 +71,7 @@ fn eggs_in_sight(visit: Visit) -> List<Vec2> {
 
 // All that the page says after a tap on a pixel, and whether the keys would then go to the marsh.
 fn after_tap(visit: Visit, pixel: Vec2, by_finger: Bool) -> (Text, Bool) {
-  if by_finger {
-    visit.touch(F64(pixel.x), F64(pixel.y))
-  } else {
-    visit.tap(visit.camera.to_world(pixel))
-  }
-
+  if by_finger { visit.touch_pixel(pixel) } else { visit.click_pixel(pixel) }
   wait(250ms)
   (visit.tab.screen(), visit.tab.is_focused(css(".marsh")))
 }
@@ -103,7 +100,7 @@ fn after_aiming(nest: NestId, by_finger: Bool) -> (Text, Bool) {
   visit.tab.press("p")
   visit.tab.press("4")
   wait(250ms)
-  visit.drag_by(vec2(-280, 0))
+  visit.pull_view(vec2(-280, 0))
   seen = after_tap(visit, visit.camera.to_window(land.nest_at(nest)), by_finger)
   expect visit.tab.count(css("aside.left")) == 1
   visit.tab.close()

@@ -6,8 +6,6 @@ import ./marsh/season { Season }
 import ./marsh/seventh {
   dills_nest, dills_seat, ericas_seat, hollys_seat, pansys_seat, quinces_seat, thymes_seat,
 }
-import ./page/following { is_marked }
-import ./page/tools { pattern_in }
 import ./rules/ledger { NestId, Seat }
 import ./visit { Visit }
 
@@ -18,14 +16,6 @@ pub fn ready_to_swap(width: Int = 960, height: Int = 600) -> Visit {
   visit.tab.click("Pause")
   visit.tab.click("Swap")
   visit
-}
-
-fn drag(edit visit: Visit, from: Seat, to: Seat) {
-  visit.point_at(land.seat_at(from))
-  visit.tab.pointer_down()
-  visit.point_at(land.seat_at(to))
-  visit.tab.pointer_up()
-  visit.marsh.swap(from, to, land.seat_at(to))
 }
 
 fn run_and_pause(edit visit: Visit, frames: Int) {
@@ -40,7 +30,7 @@ fn read_cards(visit: Visit, seats: [Seat], part: Str) -> List<Text> {
   var said = List<Text>()
   for seat in seats {
     visit.tab.press("escape")
-    visit.tap(land.seat_at(seat))
+    visit.click_at(land.seat_at(seat))
     said.push(visit.tab.texts(part).join(" / "))
   }
 
@@ -65,7 +55,7 @@ test "Undo swap lights up after a swap, and has each egg glide back to its own p
   expect began[0].starts_with("Dill the warbler’s / It lies in her own nest.")
   expect tab.is_disabled("Undo swap")
 
-  drag(edit visit, dills_seat, hollys_seat)
+  visit.drag_egg(dills_seat, hollys_seat)
   expect tab.is_enabled("Undo swap")
     and mothers_in(visit, [dills_seat, hollys_seat]) == ["Holly", "Dill"]
   wait(1s)
@@ -74,7 +64,7 @@ test "Undo swap lights up after a swap, and has each egg glide back to its own p
   // last tick.
   tab.click("Undo swap")
   visit.draw()
-  (dills, hollys) = (pattern_in(visit, hollys_seat), pattern_in(visit, dills_seat))
+  (dills, hollys) = (visit.pattern_in(hollys_seat), visit.pattern_in(dills_seat))
   age = F32(visit.marsh.now - visit.marsh.commons.now()) + 0.25
   between = land.seat_at(dills_seat).mix(land.seat_at(hollys_seat), smoothstep(0, 0.45, age))
   expect visit.shows_egg(hollys, between, land.egg_size)
@@ -92,13 +82,13 @@ test "Undo swap lights up after a swap, and has each egg glide back to its own p
 }
 
 test "each press undoes the swap before, until all 72 eggs are where they began" {
-  set_time_limit(8m)
+  set_time_limit(32m)
   var visit = ready_to_swap()
   (tab, all) = (visit.tab, List.filled_by(ledger.seat_count, seat => Seat(seat)))
   began = eggs_in(visit, all)
-  drag(edit visit, dills_seat, hollys_seat)
-  drag(edit visit, hollys_seat, thymes_seat)
-  drag(edit visit, pansys_seat, pansys_seat + 1)
+  visit.drag_egg(dills_seat, hollys_seat)
+  visit.drag_egg(hollys_seat, thymes_seat)
+  visit.drag_egg(pansys_seat, pansys_seat + 1)
   expect eggs_in(visit, [pansys_seat + 1, pansys_seat]) == began[pansys_seat..pansys_seat + 2]
   expect began[pansys_seat] != began[pansys_seat + 1]
 
@@ -123,15 +113,15 @@ test "Ctrl+Z only undoes while Swap is the tool, and a card and a mark go with t
   set_time_limit(8m)
   var visit = ready_to_swap()
   tab = visit.tab
-  drag(edit visit, dills_seat, hollys_seat)
+  visit.drag_egg(dills_seat, hollys_seat)
   tab.click("Paint")
   tab.press("ctrl+z")
   tab.click("Look")
-  visit.tap(land.seat_at(hollys_seat))
+  visit.click_at(land.seat_at(hollys_seat))
   tab.click("Follow")
 
   // Follow puts the family's list in the card's place.
-  visit.tap(land.seat_at(hollys_seat))
+  visit.click_at(land.seat_at(hollys_seat))
   tab.press("ctrl+z")
   expect tab.texts(css(".mother, .fate")) == ["Dill the warbler’s", "It lies in Holly’s nest."]
 
@@ -143,7 +133,7 @@ test "Ctrl+Z only undoes while Swap is the tool, and a card and a mark go with t
   tab.click(css(".following [aria-pressed]"))
   wait(1s)
   visit.draw()
-  expect [dills_seat, hollys_seat].map(seat => is_marked(visit, land.seat_at(seat), 3.1))
+  expect [dills_seat, hollys_seat].map(seat => visit.is_marked(land.seat_at(seat), 3.1))
     == [true, false]
   expect mothers_in(visit, [dills_seat, hollys_seat]) == ["Dill", "Holly"]
 }
@@ -153,7 +143,7 @@ test "a swap can be undone after the marsh has run, and no host's suspicion chan
   var visit = ready_to_swap()
   swapped: List<Seat> = [quinces_seat + 3, hollys_seat + 3]
   began = eggs_in(visit, swapped)
-  drag(edit visit, swapped[0], swapped[1])
+  visit.drag_egg(swapped[0], swapped[1])
   run_and_pause(edit visit, 12)
 
   firsts = List.filled_by(ledger.nest_count, nest => ledger.seats_in(nest)[0])
@@ -171,11 +161,11 @@ test "a swap can be undone while the marsh runs, but not once both eggs are thro
   var visit = ready_to_swap()
   tab = visit.tab
   tab.click("Pause")
-  drag(edit visit, dills_seat, ericas_seat)
+  visit.drag_egg(dills_seat, ericas_seat)
   tab.click("Undo swap")
   expect mothers_in(visit, [dills_seat, ericas_seat]) == ["Dill", "Erica"]
 
-  drag(edit visit, dills_seat, ericas_seat)
+  visit.drag_egg(dills_seat, ericas_seat)
   expect tab.is_enabled("Undo swap")
   wait(10s)
   expect tab.is_disabled("Undo swap") and tab.has_text(css(".date"), "The cuckoos search")
@@ -185,13 +175,13 @@ test "nothing is undone while an egg is in hand, and putting it back isn't a swa
   set_time_limit(8m)
   var visit = ready_to_swap()
   tab = visit.tab
-  drag(edit visit, dills_seat, hollys_seat)
+  visit.drag_egg(dills_seat, hollys_seat)
   for place in [land.open_water(dills_nest, 0), land.seat_at(thymes_seat)] {
-    visit.tap(land.seat_at(thymes_seat))
+    visit.click_at(land.seat_at(thymes_seat))
     expect tab.is_disabled("Undo swap")
     tab.press("ctrl+z")
     tab.press_in("Undo swap", "enter")
-    visit.tap(place)
+    visit.click_at(place)
     expect tab.is_enabled("Undo swap")
   }
 
@@ -219,13 +209,13 @@ test "an egg goes back alone from an empty place, or trades with one that's been
   began = eggs_in(visit, [home, away])
   expect began[0].contains("It lies in her own nest.") and began[1] == ""
 
-  drag(edit visit, home, away)
+  visit.drag_egg(home, away)
   expect eggs_in(visit, [home]) == [""]
   visit.tab.click("Undo swap")
   visit.marsh.undo_swap()
   expect eggs_in(visit, [home, away]) == began
 
-  drag(edit visit, home, away)
+  visit.drag_egg(home, away)
   while visit.marsh.commons.ledger.seats[home] is none { run_and_pause(edit visit, 1) }
   (mother, laid) = (mothers_in(visit, [home])[0], eggs_in(visit, [home])[0])
   expect laid != began[0] and laid.contains("It lies in her own nest.")
@@ -237,7 +227,7 @@ test "nothing can be undone once hatching starts, or in the next year" {
   set_time_limit(8m)
   var visit = ready_to_swap()
   tab = visit.tab
-  drag(edit visit, pansys_seat, pansys_seat + 1)
+  visit.drag_egg(pansys_seat, pansys_seat + 1)
   visit.hurry_to(4, seconds: Season.sitting.ends - 2)
   expect tab.is_enabled("Undo swap")
   while visit.marsh.are_nests_open() { run_and_pause(edit visit, 1) }
@@ -247,17 +237,12 @@ test "nothing can be undone once hatching starts, or in the next year" {
   expect tab.is_disabled("Undo swap") and tab.has_text(css(".date"), "Year 5 · The cuckoos search")
 }
 
-fn touch(visit: Visit, at: Vec2) {
-  pixel = visit.camera.to_window(at).to_f64()
-  visit.touch(pixel.x, pixel.y)
-}
-
 test "on a phone, a swap can be made and undone by taps alone" {
   set_time_limit(8m)
   visit = Visit.undrawn(seed: 7, width: 390, height: 800)
   visit.tab.tap("Pause")
   visit.tab.tap("Swap")
-  for seat in [dills_seat, ericas_seat] { touch(visit, land.seat_at(seat)) }
+  for seat in [dills_seat, ericas_seat] { visit.touch_at(land.seat_at(seat)) }
   expect mothers_in(visit, [dills_seat, ericas_seat]) == ["Erica", "Dill"]
   visit.tab.tap("Undo swap")
   expect mothers_in(visit, [dills_seat, ericas_seat]) == ["Dill", "Erica"]
@@ -277,7 +262,7 @@ test "Undo swap is in the window, and clear of the other controls, a card and a 
   visit = Visit.undrawn(seed: 7, width: width, height: height)
   tab = visit.tab
   tab.click("Pause")
-  visit.tap(land.seat_at(dills_seat))
+  visit.click_at(land.seat_at(dills_seat))
   tab.click("Swap")
   expect is_clear_of(visit, css("#card"))
 

@@ -4,10 +4,14 @@ import test_tabs { BrowserTab, TestColor, css, open_blank_tab, wait }
 import ./draw/camera { Camera, most_zoom }
 import ./draw/dyes
 import ./draw/eggs { Pose }
+import ./draw/flock
 import ./draw/portrait
+import ./draw/signs
+import ./marsh/land
 import ./marsh/marsh { Marsh }
 import ./marsh/season
 import ./marsh/shore
+import ./rules/ledger { Seat }
 import ./rules/marks { Brush, Mark }
 import ./rules/pattern { Pattern }
 
@@ -63,6 +67,7 @@ pub fn Visit.hurry_to(edit self, year: Int, seconds: F64 = 10) {
   @tab.press("p")
   @marsh.run_for(F64(frames) * 1.25)
   @camera.resize(@camera.window, shore.row_y(0, @marsh.now))
+  expect @tab.texts(css(".date")) == ["Year {year} · {@marsh.commons.season().label}"]
 }
 
 // Draws the marsh while it's paused.
@@ -72,9 +77,52 @@ pub fn Visit.draw(self) {
   @tab.set_gpu_drawing(false)
 }
 
-pub fn Visit.point_at(self, at: Vec2) {
-  pixel = @camera.to_window(at).to_f64()
-  @tab.point_at(css(".marsh"), pixel.x, pixel.y)
+// The pattern of the egg that should be in a seat.
+pub fn Visit.pattern_in(self, seat: Seat) -> Pattern {
+  @marsh.commons.ledger.egg_at(seat)?.pattern else panic("the nests are full")
+}
+
+// The mouse points, clicks and drags, and a finger touches. A `pixel` is in the window, and any
+// other place is in the world's units.
+pub fn Visit.point_at_pixel(self, pixel: Vec2) {
+  @tab.point_at(css(".marsh"), F64(pixel.x), F64(pixel.y))
+}
+
+pub fn Visit.point_at(self, at: Vec2) { @point_at_pixel(@camera.to_window(at)) }
+
+pub fn Visit.click_pixel(self, pixel: Vec2) {
+  @point_at_pixel(pixel)
+  @tab.pointer_down()
+  @tab.pointer_up()
+}
+
+pub fn Visit.click_at(self, at: Vec2) { @click_pixel(@camera.to_window(at)) }
+
+pub fn Visit.touch_pixel(self, pixel: Vec2) {
+  @tab.finger_down(css(".marsh"), F64(pixel.x), F64(pixel.y))
+  @tab.finger_up()
+}
+
+pub fn Visit.touch_at(self, at: Vec2) { @touch_pixel(@camera.to_window(at)) }
+
+pub fn Visit.drag_between_pixels(self, from: Vec2, to: Vec2) {
+  @point_at_pixel(from)
+  @tab.pointer_down()
+  @point_at_pixel(to)
+  @tab.pointer_up()
+}
+
+// Swaps two eggs, on the page and in our own marsh. Swap has to be the tool.
+pub fn Visit.drag_egg(edit self, from: Seat, to: Seat) {
+  @drag_between_pixels(@camera.to_window(land.seat_at(from)), @camera.to_window(land.seat_at(to)))
+  @marsh.swap(from, to, land.seat_at(to))
+}
+
+// Drags the view, on the page and in our own camera.
+pub fn Visit.pull_view(edit self, pixels: Vec2, from_pixel: Vec2? = none) {
+  grip = from_pixel else @camera.window / 2
+  @drag_between_pixels(grip, grip + pixels)
+  @camera.follow(grip, grip + pixels, 1)
 }
 
 // Zooms in until a speckle is wider than a pixel, and drags a place to the middle of the window.
@@ -86,35 +134,19 @@ pub fn Visit.close_in_on(edit self, at: Vec2) {
   }
 
   grip = (middle + (@camera.to_window(at) - middle) / 8).map(floor)
-  for _ in 0..8 {
-    @point_at(@camera.to_world(grip))
-    @tab.pointer_down()
-    @point_at(@camera.to_world(middle))
-    @tab.pointer_up()
-    @camera.follow(grip, middle, 1)
+  for _ in 0..8 { @pull_view(middle - grip, from_pixel: grip) }
+}
+
+// Takes the crosshair from one place to another, to within the two units that an arrow moves it.
+pub fn Visit.steer(self, from: Vec2, to: Vec2) -> Vec2 {
+  steps = ((to - from) / 2).map(part => part.round())
+  for (count, back, forth) in [(steps.x, "left", "right"), (steps.y, "up", "down")] {
+    (key, presses) = (if count < 0 { back } else { forth }, count.abs().to_int_clamped())
+    for _ in 0..presses / 5 { @tab.press("shift+{key}") }
+    for _ in 0..presses % 5 { @tab.press(key) }
   }
-}
 
-// Pulls the view by some pixels, from the middle of the window.
-pub fn Visit.drag_by(edit self, pixels: Vec2) {
-  middle = @camera.window / 2
-  @point_at(@camera.to_world(middle))
-  @tab.pointer_down()
-  @point_at(@camera.to_world(middle + pixels))
-  @tab.pointer_up()
-  @camera.follow(middle, middle + pixels, 1)
-}
-
-pub fn Visit.tap(self, at: Vec2) {
-  @point_at(at)
-  @tab.pointer_down()
-  @tab.pointer_up()
-}
-
-// Taps a pixel of the marsh with a finger.
-pub fn Visit.touch(self, x: F64, y: F64) {
-  @tab.finger_down(css(".marsh"), x, y)
-  @tab.finger_up()
+  from + steps * 2
 }
 
 // Whether the open panel's portrait shows an egg in this pose.
@@ -156,6 +188,16 @@ pub fn Visit.is_clear(self, at: Vec2, margin: F32 = 0) -> Bool {
 // The colors at evenly spaced places on a circle.
 pub fn Visit.ring(self, at: Vec2, radius: F32, count: Size = 40) -> List<TestColor> {
   List.filled_by(count, k => @color_at(at + direction(F32(k) * 6.283 / F32(count)) * radius))
+}
+
+// Whether a place has a followed family's ring round it.
+pub fn Visit.is_marked(self, at: Vec2, radius: F32) -> Bool {
+  @ring(at, radius - 0.35, count: 8).count(color => resembles(color, signs.kindred)) >= 6
+}
+
+pub fn Visit.is_bird_marked(self, id: Int) -> Bool {
+  bird = flock.in_sight(@marsh)[id]
+  @is_marked(bird.posture.at, bird.reach())
 }
 
 // Marks hide some of a shell, so it's enough to find its color in a few places.

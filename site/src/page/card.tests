@@ -18,7 +18,7 @@ test "tapping an egg tells whose it is, and what its host makes of it" {
   (seat, tab, host) = (21, visit.tab, visit.marsh.warblers[5])
   egg = copy visit.marsh.commons.ledger.egg_at(seat) else panic("the nests are full")
   tab.click("Pause")
-  visit.tap(land.seat_at(seat))
+  visit.click_at(land.seat_at(seat))
   visit.pass(0.5)
   expect tab.texts(css(".mother")) == ["{names.warbler(host.id)} the warbler’s"]
   expect tab.texts(css(".fate, .ruling")) == ["It lies in her own nest.", "She would keep it."]
@@ -31,7 +31,7 @@ test "tapping an egg tells whose it is, and what its host makes of it" {
     and visit.portrays(egg.pattern, portrait.beside)
   expect visit.ring(land.seat_at(seat), 3.1, count: 8).count(color => color.b > 200) >= 6
 
-  visit.tap(vec2(60, 73))
+  visit.click_at(vec2(60, 73))
   expect tab.count(css(".mother")) == 0
 }
 
@@ -40,7 +40,7 @@ test "an egg with no other to compare is in the middle of its card's picture" {
   visit = Visit.undrawn(seed: 7, width: 390, height: 800)
   (tab, book) = (visit.tab, visit.marsh.commons.ledger)
   tab.click("Pause")
-  visit.tap(land.seat_at(dills_seat))
+  visit.click_at(land.seat_at(dills_seat))
   visit.draw()
   dills = book.egg_at(dills_seat)?.pattern else panic("the nests are full")
   expect visit.portrays(dills, portrait.subject) and visit.portrays(dills, portrait.beside)
@@ -49,7 +49,7 @@ test "an egg with no other to compare is in the middle of its card's picture" {
   tab.click("Close")
   tab.click("Show all")
   at = vec2(land.column(dills_nest), shore.row_y(3, visit.marsh.now))
-  visit.tap(at)
+  visit.click_at(at)
   visit.draw()
   signature = book.eggs[visit.marsh.egg_under(at) else panic("she laid")].pattern
   across = List.filled_by(5, k => visit.portrays(signature, Pose {
@@ -67,7 +67,7 @@ test "tapping a forgery on the shore tells its fate" {
   exhibit = row.exhibits.first_where(
     shown => shown.is_forgery and eggs[shown.egg].fate == ledger.Fate.thrown_out
   ) else panic("most are caught")
-  visit.tap(exhibit.at(shore.row_y(2, visit.marsh.now)))
+  visit.click_at(exhibit.at(shore.row_y(2, visit.marsh.now)))
   expect visit.tab.has_text(css(".mother"), " the cuckoo’s")
   expect visit.tab.texts(css(".fate")) == ["Laid in year 2. Its host threw it out."]
 }
@@ -77,7 +77,7 @@ test "once hatching starts, an egg's card no longer says what its host would do"
   visit = Visit.when(marsh => marsh.commons.ledger.is_hatching)
   egg = visit.marsh.commons.ledger.eggs.last_where(egg => egg.fate is none)
     else panic("few have hatched")
-  visit.tap(land.seat_at(egg.seat))
+  visit.click_at(land.seat_at(egg.seat))
   expect visit.tab.texts(css(".ruling")) == ["She has taken her last look, and kept it."]
 }
 
@@ -86,7 +86,7 @@ test "a forgery on the shore names the host that it had, and each name opens tha
   var visit = Visit.undrawn(seed: 7)
   tab = visit.tab
   visit.hurry_to(7)
-  visit.tap(vec2(land.column(12) + 1.85, shore.row_y(4, visit.marsh.now)))
+  visit.click_at(vec2(land.column(12) + 1.85, shore.row_y(4, visit.marsh.now)))
   expect tab.texts(css(".mother, .fate, .care")) == [
     "Carmen II the cuckoo’s",
     "Laid in year 4. It hatched.",
@@ -114,7 +114,7 @@ test "a forgery on the shore names the host that it had, and each name opens tha
 test "every name on the card of an egg in a nest is a link, and none on the easel is" {
   set_time_limit(8m)
   visit = Visit.undrawn(seed: 7)
-  visit.tap(land.seat_at(dills_seat))
+  visit.click_at(land.seat_at(dills_seat))
   expect visit.tab.texts(css("aside .name")) == ["Dill", "Dill", "Dill", "Yarrow"]
   visit.tab.click("Paint")
   expect visit.tab.texts(css("figcaption, .host"))
@@ -130,7 +130,7 @@ test "tapping a host opens her card, and her mother's name opens that of one who
 
   // Her head is over the nest, where a tap beside her goes to the nearest egg.
   expect land.nest_under(dill.ahead(1.5)) == dills_nest
-  visit.tap(dill.ahead(1.5))
+  visit.click_at(dill.ahead(1.5))
   expect tab.texts(css("aside h2, .years, .origin")) == [
     "Dill the warbler",
     "Year 4, and still here",
@@ -163,10 +163,10 @@ test "a cuckoo can be tapped as she flies, but an egg under her wins" {
   visit = Visit.when(marsh => overflown(marsh) is not none)
   (id, seat) = overflown(visit.marsh) else panic("she's there")
   expect flock.bird_under(visit.marsh, land.seat_at(seat)) == id
-  visit.tap(land.seat_at(seat))
+  visit.click_at(land.seat_at(seat))
   expect visit.tab.texts(css("aside h2")) == ["Whose egg is this?"]
 
   visit.tab.press("escape")
-  visit.tap(flock.in_sight(visit.marsh)[id].posture.ahead(-7.5))
+  visit.click_at(flock.in_sight(visit.marsh)[id].posture.ahead(-7.5))
   expect visit.tab.texts(css("aside h2")) == ["{names.cuckoo(id)} the cuckoo"]
 }

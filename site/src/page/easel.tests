@@ -58,7 +58,7 @@ test "a painted egg goes into the chosen nest, where its host throws out a poor 
   (tab, host) = (visit.tab, visit.marsh.warblers[2])
   hue = (host.genes.hue + 50) % 100
   tab.click("Paint")
-  visit.tap(land.nest_at(1))
+  visit.click_at(land.nest_at(1))
   tab.click("Next nest")
   tab.type("Color", "{hue}")
   tab.type("Depth", "90")

@@ -13,7 +13,7 @@ import ./names
 
 with test_tabs
 
-pub fn on_shore(visit: Visit, year: Int, column: Int, offset: F32 = 0) -> Vec2 {
+fn on_shore(visit: Visit, year: Int, column: Int, offset: F32 = 0) -> Vec2 {
   vec2(land.column(column - 1) + offset, shore.row_y(year, visit.marsh.now))
 }
 
@@ -34,20 +34,11 @@ fn bright_eggs(visit: Visit, years: [Int], columns: Int = 18) -> List<(Int, Int)
   found
 }
 
-pub fn is_marked(visit: Visit, at: Vec2, radius: F32) -> Bool {
-  visit.ring(at, radius - 0.35, count: 8).count(color => resembles(color, signs.kindred)) >= 6
-}
-
-pub fn is_bird_marked(visit: Visit, id: Int) -> Bool {
-  bird = flock.in_sight(visit.marsh)[id]
-  is_marked(visit, bird.posture.at, bird.reach())
-}
-
 test "just a followed family's eggs are bright on the shore, with a thread between them" {
   set_time_limit(8m)
   var visit = Visit.undrawn(seed: 7)
   visit.hurry_to(7)
-  visit.tap(on_shore(visit, 4, 13, offset: 1.85))
+  visit.click_at(on_shore(visit, 4, 13, offset: 1.85))
   visit.tab.click("Follow")
   expect visit.tab.texts(css(".who .name, .outcome, .prospects")) == [
     "This family has died out.",
@@ -78,20 +69,20 @@ test "a followed host and her eggs are marked, whatever the tool, until Escape" 
   visit = Visit.undrawn(seed: 7)
   (tab, dill) = (visit.tab, visit.marsh.warblers[dills_nest].id)
   tab.click("Pause")
-  visit.tap(land.seat_at(dills_seat))
+  visit.click_at(land.seat_at(dills_seat))
   tab.click("Follow")
   tab.click("Swap")
-  visit.tap(land.seat_at(dills_seat + 1))
-  visit.tap(land.seat_at(0))
+  visit.click_at(land.seat_at(dills_seat + 1))
+  visit.click_at(land.seat_at(0))
   visit.draw()
   seats: List<Seat> = [0, 1, dills_seat, dills_seat + 1, dills_seat + 2]
-  expect seats.map(seat => is_marked(visit, land.seat_at(seat), 3.1))
+  expect seats.map(seat => visit.is_marked(land.seat_at(seat), 3.1))
     == [true, false, true, false, true]
-  expect is_bird_marked(visit, dill) and not is_bird_marked(visit, visit.marsh.warblers[0].id)
+  expect visit.is_bird_marked(dill) and not visit.is_bird_marked(visit.marsh.warblers[0].id)
 
   tab.press("escape")
   visit.draw()
-  expect not is_bird_marked(visit, dill) and not tab.is_visible("Stop following")
+  expect not visit.is_bird_marked(dill) and not tab.is_visible("Stop following")
 }
 
 test "a fostered daughter is marked with her mother's family, and not with the neighbor's" {
@@ -103,7 +94,7 @@ test "a fostered daughter is marked with her mother's family, and not with the n
 
 // Opens the card of a bird who's in sight, by a tap that's on her and on no egg.
 fn tap_bird(visit: Visit, name: Str) {
-  visit.tap(flock.in_sight(visit.marsh)[bird_called(visit.marsh, name)].posture.ahead(-2))
+  visit.click_at(flock.in_sight(visit.marsh)[bird_called(visit.marsh, name)].posture.ahead(-2))
   expect visit.tab.texts(css("#card h2"))[0].starts_with("{name} the ")
 }
 
@@ -127,7 +118,7 @@ test "a cuckoo's daughter joins the list and is marked, with no further tap" {
 
   tab.click("Close")
   visit.draw()
-  expect is_bird_marked(visit, salome)
+  expect visit.is_bird_marked(salome)
 
   tab.click(css(".following [aria-pressed]"))
   tab.click("Salome V")
@@ -139,10 +130,10 @@ test "a line of hosts is listed with their years and first eggs, and its nest's 
   var visit = Visit.undrawn(seed: 7)
   tab = visit.tab
   visit.hurry_to(9)
-  visit.drag_by(vec2(0, -230))
+  visit.pull_view(vec2(0, -230))
   signature =
     visit.marsh.shore[0].exhibits.first_where(shown => shown.nest == 1) else panic("she laid")
-  visit.tap(signature.at(shore.row_y(1, visit.marsh.now)))
+  visit.click_at(signature.at(shore.row_y(1, visit.marsh.now)))
   tab.click("Follow")
   visit.draw()
   expect tab.texts(css(".prospects, .who .name, .who small")) == [
@@ -198,7 +189,7 @@ test "after 200 years, the longest family's list scrolls from end to end, and ke
   roll = kin.members(visit.marsh, longest).map(names.warbler)
   expect visit.marsh.birds.all(bird => kin.members(visit.marsh, bird.family).size <= roll.size)
 
-  visit.drag_by(vec2(195 - visit.camera.to_window(land.nest_at(host.nest)).x, 0))
+  visit.pull_view(vec2(195 - visit.camera.to_window(land.nest_at(host.nest)).x, 0))
   tap_bird(visit, names.warbler(host.id))
   tab.click("Follow")
   var seen = Set<Text>()
@@ -239,7 +230,7 @@ fn history(is_curious: Bool) -> List<Text> {
   for year in [4, 5] {
     if is_curious {
       tab.click("Your eggs")
-      visit.tap(land.seat_at(dills_seat))
+      visit.click_at(land.seat_at(dills_seat))
       tab.click(css(".mother .name"))
       wait(1s)
       tab.click("Follow")
@@ -252,7 +243,7 @@ fn history(is_curious: Bool) -> List<Text> {
     + [2, 7, 13].map(column => on_shore(visit, 5, column, offset: 1))
   cards = places.map(at => {
     tab.press("escape")
-    visit.tap(at)
+    visit.click_at(at)
     tab.texts(css("#card")).join("")
   })
 

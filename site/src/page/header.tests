@@ -44,7 +44,7 @@ test "at any width, by touch or mouse, the header's buttons are in the window an
   visit = Visit.undrawn(seed: 7, has_touch_screen: each(true, false))
   tab = visit.tab
   tab.press("p")
-  visit.tap(land.seat_at(dills_seat))
+  visit.click_at(land.seat_at(dills_seat))
   tab.click("Follow")
   tab.click("Swap")
 

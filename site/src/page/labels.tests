@@ -44,10 +44,10 @@ test "the years can be read on the first screen, and at any zoom on the shore" {
 
   for _ in 0..3 {
     spread_fingers(edit visit)
-    for _ in 0..5 { visit.drag_by(vec2(0, -300)) }
+    for _ in 0..5 { visit.pull_view(vec2(0, -300)) }
     expect readable_years(visit).has(1)
     for across in [F32(180), -180] {
-      for _ in 0..3 { visit.drag_by(vec2(across, 23)) }
+      for _ in 0..3 { visit.pull_view(vec2(across, 23)) }
       expect not readable_years(visit).is_empty()
     }
   }
@@ -57,6 +57,6 @@ test "the years can be read beside a panel that covers the end of their rows" {
   set_time_limit(8m)
   visit = Visit.undrawn(seed: 7, width: 1000, height: 500)
   visit.tab.click("Pause")
-  visit.tap(land.seat_at(60))
+  visit.click_at(land.seat_at(60))
   expect readable_years(visit) == [1, 2, 3]
 }

@@ -1,33 +1,8 @@
 import random
-import test_tabs { BrowserTab, BoundingBox, becomes_true, css, open_blank_tab, wait }
+import test_tabs { BrowserTab, BoundingBox, css, wait }
+import ../visit { Visit }
 
 with test_tabs
-
-fn open_at(width: Int, height: Int) -> BrowserTab {
-  tab = open_blank_tab()
-  tab.add_gpu()
-  tab.resize(width, height)
-  tab.set_frame_rate(4)
-  tab.set_gpu_drawing(false)
-  tab.visit("/?seed=7")
-  wait(500ms)
-  tab
-}
-
-// Pauses once that year's newest row has washed up.
-fn hurry_to(tab: BrowserTab, year: Int) {
-  tab.click("Hurry")
-  expect becomes_true(2m, () => tab.has_text(css(".date"), "Year {year} · The cuckoos"))
-  tab.click("Pause")
-}
-
-fn drag(tab: BrowserTab, across: F64, down: F64) {
-  (x, y) = (if across < 0 { 300.0 } else { 90.0 }, if down < 0 { 680.0 } else { 150.0 })
-  tab.point_at(css(".marsh"), x, y)
-  tab.pointer_down()
-  tab.point_at(css(".marsh"), x + across, y + down)
-  tab.pointer_up()
-}
 
 // The years' labels slide to stay in the window, but the pins that hold them are fixed to the
 // shore, so they tell where the view is.
@@ -40,17 +15,18 @@ fn landmarks(tab: BrowserTab) -> List<BoundingBox> {
 test "Show all is lit far down the shore, and brings the first screen back" {
   set_time_limit(8m)
   by_keys = each(false, true)
-  tab = open_at(1280, 800)
+  var visit = Visit.undrawn(seed: 7, width: 1280, height: 800)
+  tab = visit.tab
   expect tab.is_disabled("Show all")
 
-  hurry_to(tab, 10)
+  visit.hurry_to(10)
   first_screen = landmarks(tab)
   expect tab.is_disabled("Show all")
 
   if by_keys {
     for _ in 0..8 { tab.press("shift+down") }
   } else {
-    drag(tab, 0, -600)
+    visit.pull_view(vec2(0, -600), from_pixel: vec2(90, 680))
   }
 
   expect landmarks(tab) != first_screen and tab.is_visible("Year 1")
@@ -62,11 +38,12 @@ test "Show all is lit far down the shore, and brings the first screen back" {
 
 test "on a phone, Show all is lit after a drag sideways" {
   set_time_limit(8m)
-  tab = open_at(390, 800)
+  var visit = Visit.undrawn(seed: 7, width: 390, height: 800)
+  tab = visit.tab
   first_screen = landmarks(tab)
   expect tab.is_visible("Show all") and tab.is_disabled("Show all")
 
-  drag(tab, 200, 0)
+  visit.pull_view(vec2(200, 0), from_pixel: vec2(90, 150))
   expect landmarks(tab) != first_screen and tab.is_enabled("Show all")
 
   tab.click("Show all")
@@ -76,12 +53,12 @@ test "on a phone, Show all is lit after a drag sideways" {
 type Move = drag_across | drag_up | there_and_back | fingers | wheel | zoom_keys | arrows | nudge
 
 // `way` is 1 or -1.
-fn make(move: Move, way: F64, tab: BrowserTab) {
-  marsh = css(".marsh")
+fn make(move: Move, way: F64, edit visit: Visit) {
+  (tab, marsh) = (visit.tab, css(".marsh"))
   match move {
-    :drag_across => drag(tab, 60 * way, 0)
-    :drag_up => drag(tab, 0, 60 * way)
-    :there_and_back => for across in [31 * way, -31 * way] { drag(tab, across, 0) }
+    :drag_across => visit.pull_view(vec2(60, 0) * F32(way))
+    :drag_up => visit.pull_view(vec2(0, 60) * F32(way))
+    :there_and_back => for across in [way, -way] { visit.pull_view(vec2(31, 0) * F32(across)) }
     :fingers => {
       tab.finger_down(marsh, 100, 400)
       tab.finger_down(marsh, 250, 400, finger: 2)
@@ -108,13 +85,14 @@ fn is_same_view(a: [BoundingBox], b: [BoundingBox]) -> Bool {
 test "in any window, however the view is moved, Show all is dimmed just on the first screen" {
   set_time_limit(8m)
   (width, height) = each((1280, 800), (1000, 780), (390, 800))
-  tab = open_at(width, height)
+  var visit = Visit.undrawn(seed: 7, width: width, height: height)
+  tab = visit.tab
   tab.click("Pause")
   first_screen = landmarks(tab)
   var rng = random.new(width)
   for first in Move.all {
     for move in [first] + List.filled_by(2, _ => Move.all[rng.below(Move.all.size)]) {
-      make(move, if rng.chance(0.5) { 1 } else { -1 }, tab)
+      make(move, if rng.chance(0.5) { 1 } else { -1 }, edit visit)
       is_first_screen = is_same_view(landmarks(tab), first_screen)
       expect (move, tab.is_disabled("Show all")) == (move, is_first_screen)
     }
@@ -126,8 +104,9 @@ test "in any window, however the view is moved, Show all is dimmed just on the f
 
 test "Show all stays dimmed while the shore grows and the window changes shape" {
   set_time_limit(8m)
-  tab = open_at(1000, 780)
-  hurry_to(tab, 5)
+  var visit = Visit.undrawn(seed: 7, width: 1000, height: 780)
+  tab = visit.tab
+  visit.hurry_to(5)
   for (width, height) in [(1000, 780), (390, 800), (800, 390), (1000, 780)] {
     tab.resize(width, height)
     wait(500ms)

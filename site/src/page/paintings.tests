@@ -4,7 +4,6 @@ import ../marsh/season
 import ../rules/ledger { Fate, NestId }
 import ../rules/pattern { Pattern }
 import ../visit { Visit }
-import ./following { is_bird_marked }
 import ./names
 
 with test_tabs
@@ -84,7 +83,7 @@ test "Your eggs lists each painting, newest first, with the nests that its famil
   // The view has moved, to bring the easel's nests out from under the header.
   tab.click("Show all")
   visit.draw()
-  expect not is_bird_marked(visit, heir)
+  expect not visit.is_bird_marked(heir)
 
   tab.click("Your eggs")
   tab.click(css(".painting:nth-child(2 of .painting) div > button"))
@@ -98,5 +97,5 @@ test "Your eggs lists each painting, newest first, with the nests that its famil
   tab.click("Close")
   if tab.is_enabled("Show all") { tab.click("Show all") }
   visit.draw()
-  expect is_bird_marked(visit, heir)
+  expect visit.is_bird_marked(heir)
 }

@@ -52,7 +52,7 @@ test "on a phone, an egg on the shore stays in sight above its card, and the vie
   set_time_limit(8m)
   var visit = on_a_phone()
   at = vec2(land.column(8), shore.row_y(2, visit.marsh.now))
-  visit.tap(at)
+  visit.click_at(at)
   expect is_in_sight(edit visit, at, land.egg_size, 3.1) and visit.tab.is_enabled("Show all")
 
   visit.tab.click("Close")
@@ -64,7 +64,7 @@ test "on a phone, a bird's name brings her into sight" {
   set_time_limit(8m)
   var visit = on_a_phone()
   at = vec2(land.column(dills_nest), shore.row_y(3, visit.marsh.now))
-  visit.tap(at)
+  visit.click_at(at)
   expect is_in_sight(edit visit, at, land.egg_size, 3.1)
 
   visit.tab.click(css(".mother .name"))

@@ -32,19 +32,15 @@ fn unlike_seats(visit: Visit) -> (Seat, Seat) {
   seats = List
     .filled_by(ledger.nest_count, nest => Seat(nest * ledger.clutch_size))
     .filter(seat => visit.is_clear(land.seat_at(seat), margin: 12))
-    .sorted_by(seat => pattern_in(visit, seat).look.hue)
+    .sorted_by(seat => visit.pattern_in(seat).look.hue)
   (seats[0], seats[seats.size - 1])
-}
-
-pub fn pattern_in(visit: Visit, seat: Seat) -> Pattern {
-  visit.marsh.commons.ledger.egg_at(seat)?.pattern else panic("the nests are full")
 }
 
 test "a dragged egg goes with the pointer, and trades places with the one that it's dropped on" {
   set_time_limit(8m)
   var visit = Visit(0.25)
   (red, blue) = unlike_seats(visit)
-  (red_egg, blue_egg, tab) = (pattern_in(visit, red), pattern_in(visit, blue), visit.tab)
+  (red_egg, blue_egg, tab) = (visit.pattern_in(red), visit.pattern_in(blue), visit.tab)
   tab.click("Swap")
   visit.point_at(land.seat_at(red))
   tab.pointer_down()
@@ -65,11 +61,11 @@ test "two taps swap eggs too, even while the marsh is paused, and the hosts then
   set_time_limit(8m)
   var visit = Visit(0.25)
   (red, blue) = unlike_seats(visit)
-  (red_egg, tab) = (pattern_in(visit, red), visit.tab)
+  (red_egg, tab) = (visit.pattern_in(red), visit.tab)
   tab.click("Pause")
   tab.click("Swap")
-  visit.tap(land.seat_at(red))
-  visit.tap(land.seat_at(blue))
+  visit.click_at(land.seat_at(red))
+  visit.click_at(land.seat_at(blue))
   visit.pass(1)
   expect visit.shows_egg(red_egg, land.seat_at(blue), land.egg_size)
 
@@ -86,8 +82,8 @@ fn well_marked_seats(visit: Visit) -> (Seat, Seat) {
     .filter(seat => visit.is_clear(land.seat_at(seat), margin: 5))
   for here in seats {
     for there in seats {
-      is_good_pair = is_well_marked(pattern_in(visit, here), clutches.seated(there))
-        and is_well_marked(pattern_in(visit, there), clutches.seated(here))
+      is_good_pair = is_well_marked(visit.pattern_in(here), clutches.seated(there))
+        and is_well_marked(visit.pattern_in(there), clutches.seated(here))
       if here != there and is_good_pair { return (here, there) }
     }
   }
@@ -99,11 +95,11 @@ test "an egg's speckles, blotches and scrawls go with it, in the hand and into a
   set_time_limit(8m)
   var visit = Visit(0.25)
   (here, there) = well_marked_seats(visit)
-  (ours, theirs, tab) = (pattern_in(visit, here), pattern_in(visit, there), visit.tab)
+  (ours, theirs, tab) = (visit.pattern_in(here), visit.pattern_in(there), visit.tab)
   tab.click("Pause")
   tab.click("Swap")
-  visit.tap(land.seat_at(here))
-  visit.tap(land.seat_at(there))
+  visit.click_at(land.seat_at(here))
+  visit.click_at(land.seat_at(there))
   tab.click("Look")
   for (seat, arrived, left) in [(there, ours, theirs), (here, theirs, ours)] {
     visit.close_in_on(land.seat_at(seat))
@@ -116,7 +112,7 @@ test "an egg's speckles, blotches and scrawls go with it, in the hand and into a
 
   held = Pose { at: land.seat_at(here) + vec2(6, 0), size: land.egg_size * 1.35, angle: 0.2 }
   tab.click("Swap")
-  visit.tap(land.seat_at(here))
+  visit.click_at(land.seat_at(here))
   visit.point_at(held.at)
   visit.pass(0.25)
   expect visit.shows_marks(theirs, held)
@@ -148,7 +144,7 @@ fn slide_left(edit visit: Visit, grip: Vec2, pixels: F64) {
 // Whether the card says that the egg in this seat was laid by the host of that nest.
 fn has_egg_from(visit: Visit, seat: Seat, nest: ledger.NestId) -> Bool {
   visit.tab.press("escape")
-  visit.tap(land.seat_at(seat))
+  visit.click_at(land.seat_at(seat))
   visit.tab.texts(css(".mother"))
     == ["{names.warbler(visit.marsh.warblers[nest].id)} the warbler’s"]
 }
@@ -157,12 +153,12 @@ test "on a phone, an egg can be carried to a nest that's out of sight" {
   set_time_limit(8m)
   var visit = on_a_phone()
   visit.tab.click("Swap")
-  visit.tap(land.seat_at(31))
+  visit.click_at(land.seat_at(31))
   for _ in 0..2 {
     slide_left(edit visit, visit.camera.to_world(vec2(200, 560)), 130)
   }
 
-  visit.tap(land.seat_at(67))
+  visit.click_at(land.seat_at(67))
   expect has_egg_from(visit, 67, 7)
 }
 
@@ -175,7 +171,7 @@ test "moving the view never picks an egg up, puts it down or drops it" {
   (tab, held, passed, goal) = (visit.tab, 3, 31, 15)
   tab.click("Pause")
   tab.click("Swap")
-  if is_holding { visit.tap(land.seat_at(held)) }
+  if is_holding { visit.click_at(land.seat_at(held)) }
   match gesture {
     :fingers_on_sand => slide_left(edit visit, vec2(80, 75), 100)
     :fingers_on_an_egg => slide_left(edit visit, land.seat_at(passed), 100)
@@ -188,7 +184,7 @@ test "moving the view never picks an egg up, puts it down or drops it" {
   tab.click("Zoom in")
   tab.click("Show all")
   visit.camera.go_home()
-  visit.tap(land.seat_at(goal))
+  visit.click_at(land.seat_at(goal))
   expect has_egg_from(visit, goal, if is_holding { 0 } else { 3 })
   expect has_egg_from(visit, held, if is_holding { 3 } else { 0 })
   expect has_egg_from(visit, passed, 7)
@@ -200,8 +196,8 @@ test "while the marsh is paused, two whole clutches can be swapped before either
   visit.tab.click("Pause")
   visit.tab.click("Swap")
   for place in 0..ledger.clutch_size {
-    visit.tap(land.seat_at(ledger.seats_in(0)[place]))
-    visit.tap(land.seat_at(ledger.seats_in(3)[place]))
+    visit.click_at(land.seat_at(ledger.seats_in(0)[place]))
+    visit.click_at(land.seat_at(ledger.seats_in(3)[place]))
     wait(1s)
   }
 
@@ -223,8 +219,8 @@ test "whatever the viewer does while the marsh is paused, no time passes in it" 
       match move {
         :swap | :put_back => {
           tab.click("Swap")
-          visit.tap(land.seat_at(3))
-          visit.tap(if move == :swap { land.seat_at(15) } else { vec2(80, 75) })
+          visit.click_at(land.seat_at(3))
+          visit.click_at(if move == :swap { land.seat_at(15) } else { vec2(80, 75) })
         }
         :paint => {
           tab.click("Paint")
@@ -232,7 +228,7 @@ test "whatever the viewer does while the marsh is paused, no time passes in it" 
         }
         :fly_decoy | :look => {
           tab.click(if move == :look { "Look" } else { "Decoy" })
-          visit.tap(land.seat_at(3))
+          visit.click_at(land.seat_at(3))
         }
       }
 
