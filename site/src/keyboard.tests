@@ -20,9 +20,8 @@ test "keys still zoom after a button has been pressed" {
 
 test "with only a keyboard, an egg can be swapped into another nest and looked at" {
   set_time_limit(8m)
-  visit = Visit.undrawn()
+  visit = Visit.paused()
   (tab, hosts) = (visit.tab, visit.marsh.warblers)
-  tab.press("p")
   tab.press_in("Swap", "enter")
   at = visit.steer(land.size / 2, land.seat_at(3))
   tab.press("enter")
@@ -47,9 +46,8 @@ fn tab_to(visit: Visit, target: Str) {
 
 test "with only a keyboard, a host's mother's family can be followed, until Escape" {
   set_time_limit(8m)
-  visit = Visit.undrawn(seed: 7, width: 390, height: 800)
+  visit = Visit.paused(seed: 7, width: 390, height: 800)
   tab = visit.tab
-  tab.press("p")
   dill = visit.marsh.warblers[dills_nest].flight.posture(visit.marsh.now).at
   _ = visit.steer(visit.camera.to_world(visit.camera.window / 2), dill)
   tab.press("enter")

@@ -9,9 +9,7 @@ import ./visit { Visit }
 with test_tabs
 
 fn on_a_phone() -> Visit {
-  visit = Visit.undrawn(seed: 7, width: 390, height: 800, has_touch_screen: true)
-  visit.tab.press("p")
-  visit
+  Visit.paused(seed: 7, width: 390, height: 800, has_touch_screen: true)
 }
 
 // What the card says after a tap, and a moment for it to change its mind.
@@ -96,8 +94,7 @@ test "on any egg, a finger's tap does just what a mouse's does" {
 
 // The view is pulled so that the nest is at the left, which is where its easel goes.
 fn after_aiming(nest: NestId, by_finger: Bool) -> (Text, Bool) {
-  var visit = Visit.undrawn(seed: 7, width: 744, height: 1133, has_touch_screen: true)
-  visit.tab.press("p")
+  var visit = Visit.paused(seed: 7, width: 744, height: 1133, has_touch_screen: true)
   visit.tab.press("4")
   wait(250ms)
   visit.pull_view(vec2(-280, 0))

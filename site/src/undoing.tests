@@ -11,13 +11,6 @@ import ./visit { Visit }
 
 with test_tabs
 
-pub fn ready_to_swap(width: Int = 960, height: Int = 600) -> Visit {
-  visit = Visit.undrawn(seed: 7, width: width, height: height)
-  visit.tab.click("Pause")
-  visit.tab.click("Swap")
-  visit
-}
-
 fn run_and_pause(edit visit: Visit, frames: Int) {
   visit.tab.press("p")
   wait(250ms * frames)
@@ -50,7 +43,7 @@ fn mothers_in(visit: Visit, seats: [Seat]) -> List<Text> {
 
 test "Undo swap lights up after a swap, and has each egg glide back to its own place" {
   set_time_limit(8m)
-  var visit = ready_to_swap()
+  var visit = Visit.ready_to_swap()
   (tab, began) = (visit.tab, eggs_in(visit, [dills_seat, hollys_seat]))
   expect began[0].starts_with("Dill the warbler’s / It lies in her own nest.")
   expect tab.is_disabled("Undo swap")
@@ -83,7 +76,7 @@ test "Undo swap lights up after a swap, and has each egg glide back to its own p
 
 test "each press undoes the swap before, until all 72 eggs are where they began" {
   set_time_limit(32m)
-  var visit = ready_to_swap()
+  var visit = Visit.ready_to_swap()
   (tab, all) = (visit.tab, List.filled_by(ledger.seat_count, seat => Seat(seat)))
   began = eggs_in(visit, all)
   visit.drag_egg(dills_seat, hollys_seat)
@@ -111,7 +104,7 @@ test "each press undoes the swap before, until all 72 eggs are where they began"
 
 test "Ctrl+Z only undoes while Swap is the tool, and a card and a mark go with their egg" {
   set_time_limit(8m)
-  var visit = ready_to_swap()
+  var visit = Visit.ready_to_swap()
   tab = visit.tab
   visit.drag_egg(dills_seat, hollys_seat)
   tab.click("Paint")
@@ -140,7 +133,7 @@ test "Ctrl+Z only undoes while Swap is the tool, and a card and a mark go with t
 
 test "a swap can be undone after the marsh has run, and no host's suspicion changes" {
   set_time_limit(8m)
-  var visit = ready_to_swap()
+  var visit = Visit.ready_to_swap()
   swapped: List<Seat> = [quinces_seat + 3, hollys_seat + 3]
   began = eggs_in(visit, swapped)
   visit.drag_egg(swapped[0], swapped[1])
@@ -158,7 +151,7 @@ test "a swap can be undone after the marsh has run, and no host's suspicion chan
 
 test "a swap can be undone while the marsh runs, but not once both eggs are thrown out" {
   set_time_limit(8m)
-  var visit = ready_to_swap()
+  var visit = Visit.ready_to_swap()
   tab = visit.tab
   tab.click("Pause")
   visit.drag_egg(dills_seat, ericas_seat)
@@ -173,7 +166,7 @@ test "a swap can be undone while the marsh runs, but not once both eggs are thro
 
 test "nothing is undone while an egg is in hand, and putting it back isn't a swap" {
   set_time_limit(8m)
-  var visit = ready_to_swap()
+  var visit = Visit.ready_to_swap()
   tab = visit.tab
   visit.drag_egg(dills_seat, hollys_seat)
   for place in [land.open_water(dills_nest, 0), land.seat_at(thymes_seat)] {
@@ -225,7 +218,7 @@ test "an egg goes back alone from an empty place, or trades with one that's been
 
 test "nothing can be undone once hatching starts, or in the next year" {
   set_time_limit(8m)
-  var visit = ready_to_swap()
+  var visit = Visit.ready_to_swap()
   tab = visit.tab
   visit.drag_egg(pansys_seat, pansys_seat + 1)
   visit.hurry_to(4, seconds: Season.sitting.ends - 2)
@@ -259,9 +252,8 @@ fn is_clear_of(visit: Visit, part: Str) -> Bool {
 test "Undo swap is in the window, and clear of the other controls, a card and a list" {
   set_time_limit(8m)
   (width, height) = each((390, 800), (667, 375), (760, 500))
-  visit = Visit.undrawn(seed: 7, width: width, height: height)
+  visit = Visit.paused(seed: 7, width: width, height: height)
   tab = visit.tab
-  tab.click("Pause")
   visit.click_at(land.seat_at(dills_seat))
   tab.click("Swap")
   expect is_clear_of(visit, css("#card"))

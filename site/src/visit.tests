@@ -26,6 +26,19 @@ pub fn Visit.new(seconds: F64) -> Visit {
   visit
 }
 
+// Opens the page at the first moment that passes the test.
+pub fn Visit.when(is_ready: fn(Marsh) -> Bool) -> Visit {
+  var ahead = Marsh.under_way(1)
+  start = ahead.now
+  ahead.run_for(0.75)
+  while not is_ready(ahead) {
+    expect ahead.now < start + 200
+    ahead.run_for(0.25)
+  }
+
+  Visit(ahead.now - start - 0.5)
+}
+
 // Opens the page without drawing it, which is much quicker for a test that only reads its words.
 pub fn Visit.undrawn(
   seed: Int = 1,
@@ -45,6 +58,26 @@ pub fn Visit.undrawn(
   visit.camera.resize(vec2(F32(width), F32(height)), 0)
 
   visit.marsh.run_for(0.5)
+  visit
+}
+
+// Opens the page undrawn, and pauses it at once.
+pub fn Visit.paused(
+  seed: Int = 1,
+  width: Int = 960,
+  height: Int = 600,
+  has_touch_screen: Bool = false,
+) -> Visit {
+  visit =
+    Visit.undrawn(seed: seed, width: width, height: height, has_touch_screen: has_touch_screen)
+  visit.tab.press("p")
+  visit
+}
+
+// The marsh of /?seed=7, paused, with Swap as the tool.
+pub fn Visit.ready_to_swap(width: Int = 960, height: Int = 600) -> Visit {
+  visit = Visit.paused(seed: 7, width: width, height: height)
+  visit.tab.click("Swap")
   visit
 }
 
@@ -258,17 +291,4 @@ pub fn resembles(seen: TestColor, color: Rgb) -> Bool {
     (vec3(F32(seen.r), F32(seen.g), F32(seen.b)) / 255, vec3(wanted.r, wanted.g, wanted.b))
   ours.length() > theirs.length() * 0.7
     and (ours.normalize_or_zero() - theirs.normalize_or_zero()).length() < 0.05
-}
-
-// Opens the page at the first moment that passes the test.
-pub fn Visit.when(is_ready: fn(Marsh) -> Bool) -> Visit {
-  var ahead = Marsh.under_way(1)
-  start = ahead.now
-  ahead.run_for(0.75)
-  while not is_ready(ahead) {
-    expect ahead.now < start + 200
-    ahead.run_for(0.25)
-  }
-
-  Visit(ahead.now - start - 0.5)
 }

@@ -37,9 +37,8 @@ test "tapping an egg tells whose it is, and what its host makes of it" {
 
 test "an egg with no other to compare is in the middle of its card's picture" {
   set_time_limit(8m)
-  visit = Visit.undrawn(seed: 7, width: 390, height: 800)
+  visit = Visit.paused(seed: 7, width: 390, height: 800)
   (tab, book) = (visit.tab, visit.marsh.commons.ledger)
-  tab.click("Pause")
   visit.click_at(land.seat_at(dills_seat))
   visit.draw()
   dills = book.egg_at(dills_seat)?.pattern else panic("the nests are full")
@@ -124,9 +123,8 @@ test "every name on the card of an egg in a nest is a link, and none on the ease
 
 test "tapping a host opens her card, and her mother's name opens that of one who has left" {
   set_time_limit(8m)
-  visit = Visit.undrawn(seed: 7)
+  visit = Visit.paused(seed: 7)
   (tab, dill) = (visit.tab, visit.marsh.warblers[dills_nest].flight.posture(visit.marsh.now))
-  tab.click("Pause")
 
   // Her head is over the nest, where a tap beside her goes to the nearest egg.
   expect land.nest_under(dill.ahead(1.5)) == dills_nest

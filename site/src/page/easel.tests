@@ -228,8 +228,7 @@ test "a blotch rubs out the scrawl under it, and Undo brings that back" {
 
 // The easel for a host of /?seed=7, with its three sliders set. It opens at Dill's nest.
 fn painting_for(host: NestId, hue: Int, depth: Int, ink: Int) -> Visit {
-  visit = Visit.undrawn(seed: 7)
-  visit.tab.press("p")
+  visit = Visit.paused(seed: 7)
   visit.tab.click("Paint")
   for _ in host..dills_nest { visit.tab.click("Previous nest") }
   for (slider, level) in [("Color", hue), ("Depth", depth), ("Ink", ink)] {

@@ -66,9 +66,8 @@ test "just a followed family's eggs are bright on the shore, with a thread betwe
 
 test "a followed host and her eggs are marked, whatever the tool, until Escape" {
   set_time_limit(8m)
-  visit = Visit.undrawn(seed: 7)
+  visit = Visit.paused(seed: 7)
   (tab, dill) = (visit.tab, visit.marsh.warblers[dills_nest].id)
-  tab.click("Pause")
   visit.click_at(land.seat_at(dills_seat))
   tab.click("Follow")
   tab.click("Swap")
@@ -224,9 +223,8 @@ test "after 200 years, the longest family's list scrolls from end to end, and ke
 
 // What the cards of some nests and some of the shore say, early in year 6.
 fn history(is_curious: Bool) -> List<Text> {
-  var visit = Visit.undrawn(seed: 7)
+  var visit = Visit.paused(seed: 7)
   tab = visit.tab
-  tab.press("p")
   for year in [4, 5] {
     if is_curious {
       tab.click("Your eggs")

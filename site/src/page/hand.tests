@@ -1,7 +1,6 @@
 import shading { vec2 }
 import test_tabs { BoundingBox, css, wait }
 import ../marsh/seventh { hollys_seat, thymes_seat }
-import ../undoing { ready_to_swap }
 import ../visit { Visit }
 
 with test_tabs
@@ -14,7 +13,7 @@ fn is_swapped(visit: Visit, from: Vec2, to: Vec2) -> Bool {
 }
 
 fn with_card_of(egg: Vec2, width: Int, height: Int) -> Visit {
-  visit = ready_to_swap(width: width, height: height)
+  visit = Visit.ready_to_swap(width: width, height: height)
   visit.tab.click("Look")
   visit.click_pixel(egg)
   wait(250ms)
@@ -45,7 +44,7 @@ test "an egg that's let go on a phone's card goes back" {
 
 test "an egg that's let go on a button goes back, and doesn't press it" {
   set_time_limit(8m)
-  visit = ready_to_swap(width: 1280, height: 800)
+  visit = Visit.ready_to_swap(width: 1280, height: 800)
   (tab, ericas) = (visit.tab, vec2(568, 250))
   tab.click("Zoom in")
   expect not is_swapped(visit, ericas, vec2(500, 28))
@@ -55,7 +54,7 @@ test "an egg that's let go on a button goes back, and doesn't press it" {
 
 test "an egg that's let go past the window's edge goes back" {
   set_time_limit(8m)
-  visit = ready_to_swap(width: 700, height: 800)
+  visit = Visit.ready_to_swap(width: 700, height: 800)
   (tab, dills) = (visit.tab, vec2(279, 242))
   visit.point_at_pixel(dills)
   tab.pointer_down()

@@ -27,8 +27,7 @@ fn out_of_reach(tab: BrowserTab, width: Int, height: Int) -> List<Text> {
 
 test "on a phone or a small tablet, all of the header's buttons are in reach, and the guide opens" {
   set_time_limit(8m)
-  tab = Visit.undrawn(seed: 7, has_touch_screen: true).tab
-  tab.press("p")
+  tab = Visit.paused(seed: 7, has_touch_screen: true).tab
   for (width, height) in [
     (320, 568), (705, 800), (720, 1024), (740, 360), (744, 1133), (768, 1024), (844, 390),
   ] {
@@ -41,9 +40,8 @@ test "on a phone or a small tablet, all of the header's buttons are in reach, an
 
 test "at any width, by touch or mouse, the header's buttons are in the window and in the clear" {
   set_time_limit(8m)
-  visit = Visit.undrawn(seed: 7, has_touch_screen: each(true, false))
+  visit = Visit.paused(seed: 7, has_touch_screen: each(true, false))
   tab = visit.tab
-  tab.press("p")
   visit.click_at(land.seat_at(dills_seat))
   tab.click("Follow")
   tab.click("Swap")

@@ -38,8 +38,7 @@ fn spread_fingers(edit visit: Visit) {
 test "the years can be read on the first screen, and at any zoom on the shore" {
   set_time_limit(8m)
   (width, height) = each((390, 800), (1280, 800))
-  var visit = Visit.undrawn(seed: 7, width: width, height: height)
-  visit.tab.click("Pause")
+  var visit = Visit.paused(seed: 7, width: width, height: height)
   expect readable_years(visit) == [1, 2, 3]
 
   for _ in 0..3 {
@@ -55,8 +54,7 @@ test "the years can be read on the first screen, and at any zoom on the shore" {
 
 test "the years can be read beside a panel that covers the end of their rows" {
   set_time_limit(8m)
-  visit = Visit.undrawn(seed: 7, width: 1000, height: 500)
-  visit.tab.click("Pause")
+  visit = Visit.paused(seed: 7, width: 1000, height: 500)
   visit.click_at(land.seat_at(60))
   expect readable_years(visit) == [1, 2, 3]
 }

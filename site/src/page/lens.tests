@@ -85,9 +85,8 @@ fn is_same_view(a: [BoundingBox], b: [BoundingBox]) -> Bool {
 test "in any window, however the view is moved, Show all is dimmed just on the first screen" {
   set_time_limit(8m)
   (width, height) = each((1280, 800), (1000, 780), (390, 800))
-  var visit = Visit.undrawn(seed: 7, width: width, height: height)
+  var visit = Visit.paused(seed: 7, width: width, height: height)
   tab = visit.tab
-  tab.click("Pause")
   first_screen = landmarks(tab)
   var rng = random.new(width)
   for first in Move.all {

@@ -28,9 +28,8 @@ fn fools(marsh: Marsh, nest: NestId) -> Bool {
 
 test "Your eggs lists each painting, newest first, with the nests that its family holds" {
   set_time_limit(8m)
-  var visit = Visit.undrawn(seed: 7)
+  var visit = Visit.paused(seed: 7)
   tab = visit.tab
-  tab.click("Pause")
   tab.click("Your eggs")
   expect tab.has_text(css(".how"), "Choose Paint") and tab.count(css(".painting")) == 0
 

@@ -29,15 +29,9 @@ fn is_in_sight(edit visit: Visit, at: Vec2, radius: F32, ring: F32) -> Bool {
     and top + reach < pixel.y < bottom - reach
 }
 
-fn on_a_phone() -> Visit {
-  visit = Visit.undrawn(seed: 7, width: 390, height: 800)
-  visit.tab.click("Pause")
-  visit
-}
-
 test "on a phone, each nest that the easel chooses can be seen clear of it" {
   set_time_limit(32m)
-  var visit = on_a_phone()
+  var visit = Visit.paused(seed: 7, width: 390, height: 800)
   visit.tab.click("Paint")
   wait(250ms)
   for step in 1..=ledger.nest_count {
@@ -50,7 +44,7 @@ test "on a phone, each nest that the easel chooses can be seen clear of it" {
 
 test "on a phone, an egg on the shore stays in sight above its card, and the view then goes back" {
   set_time_limit(8m)
-  var visit = on_a_phone()
+  var visit = Visit.paused(seed: 7, width: 390, height: 800)
   at = vec2(land.column(8), shore.row_y(2, visit.marsh.now))
   visit.click_at(at)
   expect is_in_sight(edit visit, at, land.egg_size, 3.1) and visit.tab.is_enabled("Show all")
@@ -62,7 +56,7 @@ test "on a phone, an egg on the shore stays in sight above its card, and the vie
 
 test "on a phone, a bird's name brings her into sight" {
   set_time_limit(8m)
-  var visit = on_a_phone()
+  var visit = Visit.paused(seed: 7, width: 390, height: 800)
   at = vec2(land.column(dills_nest), shore.row_y(3, visit.marsh.now))
   visit.click_at(at)
   expect is_in_sight(edit visit, at, land.egg_size, 3.1)

@@ -119,16 +119,6 @@ test "an egg's speckles, blotches and scrawls go with it, in the hand and into a
   expect not visit.shows_marks(Pattern.painted(theirs.look.hue, theirs.look.depth, []), held)
 }
 
-// A paused marsh on a phone, which shows less than half of it.
-fn on_a_phone() -> Visit {
-  var visit = Visit.undrawn()
-  visit.tab.click("Pause")
-  visit.tab.resize(390, 800)
-  visit.camera.resize(vec2(390, 800), 0)
-  wait(250ms)
-  visit
-}
-
 // Slides the marsh to the left with two fingers, the first of which starts at `grip`.
 fn slide_left(edit visit: Visit, grip: Vec2, pixels: F64) {
   (tab, at) = (visit.tab, visit.camera.to_window(grip).to_f64())
@@ -151,7 +141,7 @@ fn has_egg_from(visit: Visit, seat: Seat, nest: ledger.NestId) -> Bool {
 
 test "on a phone, an egg can be carried to a nest that's out of sight" {
   set_time_limit(8m)
-  var visit = on_a_phone()
+  var visit = Visit.paused(width: 390, height: 800)
   visit.tab.click("Swap")
   visit.click_at(land.seat_at(31))
   for _ in 0..2 {
@@ -167,9 +157,8 @@ type Gesture = fingers_on_sand | fingers_on_an_egg | wheel | keys | buttons | me
 test "moving the view never picks an egg up, puts it down or drops it" {
   set_time_limit(8m)
   (gesture, is_holding) = (each(Gesture.all), each(true, false))
-  var visit = Visit.undrawn()
+  var visit = Visit.paused()
   (tab, held, passed, goal) = (visit.tab, 3, 31, 15)
-  tab.click("Pause")
   tab.click("Swap")
   if is_holding { visit.click_at(land.seat_at(held)) }
   match gesture {
@@ -192,8 +181,7 @@ test "moving the view never picks an egg up, puts it down or drops it" {
 
 test "while the marsh is paused, two whole clutches can be swapped before either host objects" {
   set_time_limit(8m)
-  visit = Visit.undrawn()
-  visit.tab.click("Pause")
+  visit = Visit.paused()
   visit.tab.click("Swap")
   for place in 0..ledger.clutch_size {
     visit.click_at(land.seat_at(ledger.seats_in(0)[place]))
@@ -209,9 +197,8 @@ type Move = swap | put_back | paint | fly_decoy | look
 
 test "whatever the viewer does while the marsh is paused, no time passes in it" {
   set_time_limit(8m)
-  visit = Visit.undrawn()
+  visit = Visit.paused()
   (tab, clock) = (visit.tab, css(".year-track > div"))
-  tab.click("Pause")
   paused_at = tab.attribute(clock, "style")
   for move in Move.all {
     // The clock shows hundredths of a year, so it takes a few moves to show a little time.
