@@ -40,11 +40,13 @@ pub fn Visit.when(is_ready: fn(Marsh) -> Bool) -> Visit {
 }
 
 // Opens the page without drawing it, which is much quicker for a test that only reads its words.
+// It runs for a few `frames`, at four a second.
 pub fn Visit.undrawn(
   seed: Int = 1,
   width: Int = 960,
   height: Int = 600,
   has_touch_screen: Bool = false,
+  frames: Int = 2,
 ) -> Visit {
   tab = open_blank_tab()
   tab.add_gpu()
@@ -53,11 +55,11 @@ pub fn Visit.undrawn(
   tab.set_frame_rate(4)
   tab.set_gpu_drawing(false)
   tab.visit("/?seed={seed}")
-  wait(500ms)
+  wait(250ms * frames)
   var visit = Visit { tab, marsh: Marsh.under_way(seed), camera: Camera() }
   visit.camera.resize(vec2(F32(width), F32(height)), 0)
 
-  visit.marsh.run_for(0.5)
+  visit.marsh.run_for(F64(frames) / 4)
   visit
 }
 
@@ -94,13 +96,19 @@ pub fn Visit.pass(edit self, seconds: F64) {
 // Hurries on to some seconds into a year, and pauses there.
 pub fn Visit.hurry_to(edit self, year: Int, seconds: F64 = 10) {
   goal = season.year_seconds * F64(year - 1) + seconds
-  frames = ((goal - @marsh.now) / 1.25).ceil().to_int_clamped()
+  @hurry_for(((goal - @marsh.now) / 1.25).ceil() / 4)
+  expect @tab.texts(css(".date")) == ["Year {year} · {@marsh.commons.season().label}"]
+}
+
+// Hurries for this long by the viewer's clock, in which the marsh's runs five times as far, and
+// pauses.
+pub fn Visit.hurry_for(edit self, seconds: F64) {
+  frames = (seconds * 4).round().to_int_clamped()
   @tab.press("h")
   wait(250ms * frames)
   @tab.press("p")
   @marsh.run_for(F64(frames) * 1.25)
   @camera.resize(@camera.window, shore.row_y(0, @marsh.now))
-  expect @tab.texts(css(".date")) == ["Year {year} · {@marsh.commons.season().label}"]
 }
 
 // Draws the marsh while it's paused.

@@ -71,6 +71,14 @@ test "tapping a forgery on the shore tells its fate" {
   expect visit.tab.texts(css(".fate")) == ["Laid in year 2. Its host threw it out."]
 }
 
+test "a signature's card says if a cuckoo's chick pushed it out" {
+  set_time_limit(8m)
+  visit = Visit.paused(seed: 7, width: 1280, height: 800)
+  visit.click_pixel(vec2(236, 747))
+  expect visit.tab.texts(css(".mother, .fate"))
+    == ["Bryony the warbler’s", "Laid in year 1. A cuckoo’s chick pushed it out."]
+}
+
 test "once hatching starts, an egg's card no longer says what its host would do" {
   set_time_limit(8m)
   visit = Visit.when(marsh => marsh.commons.ledger.is_hatching)

@@ -202,6 +202,19 @@ test "the easel's egg stays under the brush for a host who has nothing to rememb
   expect is_inked(visit, vec2(-0.4, -0.2))
 }
 
+test "the easel gives no oddness and no advice for a host who is still laying her first clutch" {
+  set_time_limit(8m)
+  var visit = Visit.paused(seed: 7, width: 1280, height: 800)
+  visit.hurry_for(11)
+  visit.tab.click("Paint")
+  visit.click_pixel(vec2(160, 185))
+  expect visit.tab.texts(css(".verdict p")) == [
+    "Thistle, daughter of Laurel, in her first year",
+    "She’s still laying her first clutch, and will learn whatever is in it.",
+  ]
+  expect visit.tab.count(css(".scale, .advice, .rejected")) == 0
+}
+
 fn oddness_on(visit: Visit) -> Text { visit.tab.texts(css(".figures span"))[0] }
 
 test "a blotch rubs out the scrawl under it, and Undo brings that back" {

@@ -98,3 +98,22 @@ test "Your eggs lists each painting, newest first, with the nests that its famil
   visit.draw()
   expect visit.is_bird_marked(heir)
 }
+
+test "a fifth painting in one nest takes the place of the first" {
+  set_time_limit(8m)
+  tab = Visit.paused(seed: 7, width: 1280, height: 800).tab
+  for hue in [10, 20, 30, 40, 50] {
+    tab.click("Paint")
+    tab.type("Color", "{hue}")
+    tab.click("Slip it into Dill’s nest")
+  }
+
+  tab.click("Your eggs")
+  expect tab.texts(css(".outcome")) == [
+    "With Dill, oddness 289, in the nest",
+    "With Dill, oddness 249, in the nest",
+    "With Dill, oddness 209, in the nest",
+    "With Dill, oddness 169, in the nest",
+    "With Dill, oddness 129, taken",
+  ]
+}

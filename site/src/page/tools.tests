@@ -229,3 +229,21 @@ test "whatever the viewer does while the marsh is paused, no time passes in it" 
   wait(1s)
   expect tab.attribute(clock, "style") != paused_at
 }
+
+test "while the eggs hatch, Swap and Paint do nothing, and the hint says why" {
+  set_time_limit(8m)
+  var visit = Visit.paused(seed: 7, width: 1280, height: 800)
+  (tab, hatching) = (visit.tab, "The eggs are hatching. There’ll be new ones in a moment.")
+  visit.hurry_for(8)
+  tab.click("Swap")
+  visit.drag_between_pixels(vec2(545, 207), vec2(603, 325))
+  expect tab.texts(css(".hint")) == [hatching] and tab.is_disabled("Undo swap")
+
+  tab.click("Paint")
+  expect tab.texts(css(".hint")) == [hatching] and tab.is_disabled("Slip it into Dill’s nest")
+
+  tab.click("Look")
+  expect tab.texts(css(".hint")) == [
+    "Can you spot a forgery? Tap any egg or bird to learn its story. Drag to see more of the shore.",
+  ]
+}
