@@ -3,8 +3,10 @@ import icons { Icon }
 import shading { Vec2, vec2 }
 import extra/undo { History }
 import ../draw/portrait
+import ../marsh/advice
 import ../marsh/land
 import ../marsh/painting { Painting, Touch }
+import ../marsh/room { Room }
 import ../rules/ledger { NestId }
 import ../rules/marks { Brush }
 import ./finger
@@ -67,8 +69,8 @@ fn wipe() { @history.change(edit @work.marks, all => all.clear()) }
 // `on.slip` gets the id of the new egg.
 pub view Easel(on.close, on.slip: Size) {
   live host = stage.marsh.warblers[@nest]
-  live room = @work.room()
-  live advice = painting.remarks(@pattern.look, @host.mind.memory, @room)
+  live room = Room.of(@work)
+  live remarks = advice.remarks(@pattern.look, @work.is_bare(), @room, @host.mind.memory)
 
   <Panel title="Paint an egg" away_from={land.column(@nest)} on.close={on.close()}>
     <Shell/>
@@ -84,7 +86,7 @@ pub view Easel(on.close, on.slip: Size) {
         "Ink" <input class="ink" type="range" min="0" max="100" value={edit @work.ink}/>
       </label>
     </div>
-    <Verdict host={@host} egg={@pattern.look} advice={@advice}/>
+    <Verdict host={@host} egg={@pattern.look} advice={@remarks}/>
     <div class="choice">
       <button
         class="icon"
@@ -177,7 +179,7 @@ view Brushes() {
       class="ghost icon small"
       aria-label="Wipe clean"
       data-tip="Wipe clean"
-      disabled={@work.marks.is_empty()}
+      disabled={@work.is_bare()}
       on.click={wipe()}
     >
       <Icon name={icons.eraser}/>
