@@ -17,7 +17,7 @@ import ./page/header { Header }
 import ./page/keys
 import ./page/labels { Labels }
 import ./page/lens { ZoomButtons }
-import ./page/paintings { YourEggs }
+import ./page/your_eggs { YourEggs }
 import ./page/panel
 import ./page/sight
 import ./page/stage
