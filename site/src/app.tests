@@ -235,9 +235,8 @@ test "zooming in makes the eggs larger, and the marsh outlasts a lost GPU" {
   visit.tab.lose_gpu(missing_for: 1s)
   visit.pass(5)
   for seat in ledger.seats_in(8) {
-    egg = visit.marsh.commons.ledger.eggs[visit.marsh.commons.first_egg..].first_where(
-      egg => egg.seat == seat
-    ) else panic("the nest is full")
+    egg = visit.marsh.commons.ledger.eggs.first_where(egg => egg.year == 4 and egg.seat == seat)
+      else panic("the nest is full")
     expect visit.shows_egg(egg.pattern, land.seat_at(seat) * 2 - land.size / 2, land.egg_size * 2)
   }
 }

@@ -52,7 +52,7 @@ fn Marsh.follow_calendar(edit self) {
 
   @commons.tick()
   if @commons.year() > @commons.ledger.year {
-    @shore.push(Row.of(@commons, @warblers))
+    @shore.push(Row.of(@commons.ledger, @warblers))
     @commons.ledger.turn_year()
     @start_year()
   } else if @commons.season() is :hatching | :fledging {

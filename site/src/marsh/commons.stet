@@ -19,14 +19,13 @@ const hatching_starts = ticks_in(Season.sitting.ends)
 
 fn ticks_in(seconds: F64) -> Int { (seconds / tick_seconds).round().to_int_clamped() }
 
-// `ticks` counts from the start of the first year. The eggs of the latest year start at the id
-// `first_egg`. `carried` has the id of any egg that each nest's host has in her beak.
+// `ticks` counts from the start of the first year. `carried` has the id of any egg that each nest's
+// host has in her beak.
 pub data Commons {
   ledger: Ledger,
   rng: Rng,
   ticks: Size = 0,
   bird_count: Int = 0,
-  first_egg: Size = 0,
   news: List<News> = [],
   carried: [Size?; ledger.nest_count] = [none; ledger.nest_count],
 }
@@ -123,16 +122,4 @@ pub fn Commons.judge(edit self, seat: Seat, mind: Mind) {
 pub fn Commons.drop_carried(edit self, nest: NestId, at: Vec2) {
   egg = @carried[nest].take() else return
   @report(nest, :fell(egg, at, at))
-}
-
-pub fn Commons.latest_eggs(self) -> List<Size> {
-  List.filled_by(@ledger.eggs.size - @first_egg, k => @first_egg + k)
-}
-
-// The latest year's eggs that no warbler laid, and that lie or last lay in this nest.
-pub fn Commons.forgeries_in(self, nest: NestId) -> List<Size> {
-  @latest_eggs().filter(
-    id => @ledger.eggs[id].mother is not :warbler(_)
-      and ledger.nest_of(@ledger.eggs[id].seat) == nest
-  )
 }

@@ -29,7 +29,8 @@ test "forgeries suit the nests that they're laid in, and few are hopeless" {
   set_time_limit(2m)
   var by_span = List.filled(year_count / 5, List<Int>()), to_any_host = List<Int>()
   at_each_spring((autumn, _) => {
-    for id in autumn.commons.latest_eggs() {
+    year = autumn.commons.year()
+    for id in autumn.commons.ledger.laid_in(year, year) {
       egg = autumn.commons.ledger.eggs[id]
       if egg.mother is not :cuckoo(_) { continue }
       oddness = autumn.warblers.map(host => host.mind.oddness(egg.pattern.look))
@@ -123,7 +124,7 @@ test "a host's daughter moves further from the forgery that was in her nest" {
     for nest, heir in spring.warblers {
       retired = autumn.warblers[nest]
       if heir.id == retired.id or spring.birds[heir.id].egg is none { continue }
-      id = autumn.commons.forgeries_in(nest).last() else continue
+      id = autumn.commons.ledger.forgeries_in(nest, autumn.commons.year()).last() else continue
       forgery = autumn.commons.ledger.eggs[id].pattern.look
       gains.push(heir.genes.difference(forgery) - retired.genes.difference(forgery))
     }

@@ -13,7 +13,7 @@ pub fn is_here(marsh: Marsh, id: Int) -> Bool { last_year(marsh, id) == marsh.co
 
 // The last of her years so far.
 pub fn last_year(marsh: Marsh, id: Int) -> Int {
-  if marsh.birds[id].nest is none { return marsh.birds[id].first_year }
+  if marsh.birds[id].is_cuckoo() { return marsh.birds[id].first_year }
   marsh.retired.get(id)?.last_year else marsh.commons.ledger.year
 }
 

@@ -132,7 +132,8 @@ test "two hosts with unlike eggs each throw out the one that's swapped into her 
   expect marsh.place_of(swapped[0]) == land.seat_at(blue)
 
   marsh.run_for(15)
-  expect marsh.commons.latest_eggs().filter(id => marsh.commons.ledger.eggs[id].fate is not none)
+  expect marsh.commons.ledger.laid_in(1, 1)
+      .filter(id => marsh.commons.ledger.eggs[id].fate is not none)
     == swapped.sorted()
 }
 

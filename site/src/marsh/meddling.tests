@@ -47,7 +47,8 @@ fn marsh_after(years: Int, seed: Int) -> Marsh {
 }
 
 fn thrown_out(marsh: Marsh) -> List<Size> {
-  marsh.commons.latest_eggs().filter(id => marsh.commons.ledger.eggs[id].fate == Fate.thrown_out)
+  book = marsh.commons.ledger
+  book.laid_in(book.year, book.year).filter(id => book.eggs[id].fate == Fate.thrown_out)
 }
 
 test "every host does just the same all year, if all the eggs are given other mothers" (seed: u8) {

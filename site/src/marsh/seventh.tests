@@ -26,7 +26,7 @@ pub fn seventh_marsh(year: Int) -> Marsh {
 }
 
 pub fn name_of(marsh: Marsh, id: Int) -> Text {
-  if marsh.birds[id].nest is none { names.cuckoo(id) } else { names.warbler(id) }
+  if marsh.birds[id].is_cuckoo() { names.cuckoo(id) } else { names.warbler(id) }
 }
 
 pub fn bird_called(marsh: Marsh, wanted: Str) -> Int {

@@ -1,8 +1,7 @@
-// The rows along the shore, one for each year. Under every nest is its host's signature, which is
-// the first egg that she laid, and beside that are the forgeries that ended up in her care.
+// The rows along the shore, one for each year. Under every nest is its host's signature, and
+// beside that are the forgeries that ended up in her care.
 import shading { Vec2, smoothstep, vec2 }
-import ../rules/ledger { NestId }
-import ./commons { Commons }
+import ../rules/ledger { Ledger, NestId }
 import ./land
 import ./season
 import ./warbler { Warbler }
@@ -16,13 +15,11 @@ pub data Exhibit { egg: Size, nest: NestId, is_forgery: Bool, offset: Vec2, size
 
 pub data Row { year: Int, exhibits: List<Exhibit> }
 
-pub fn Row.of(commons: Commons, hosts: [Warbler]) -> Row {
+pub fn Row.of(book: Ledger, hosts: [Warbler]) -> Row {
   var exhibits = List<Exhibit>()
   for host in hosts {
-    signature =
-      commons.latest_eggs().first_where(id => commons.ledger.eggs[id].mother == :warbler(host.id))
-    forgeries = commons.forgeries_in(host.nest)
-    if signature is some(egg) {
+    forgeries = book.forgeries_in(host.nest, book.year)
+    if book.signature_of(host.id, book.year) is some(egg) {
       offset = vec2(if forgeries.is_empty() { 0 } else { -1.85 }, 0)
       exhibits.push(Exhibit { egg, nest: host.nest, is_forgery: false, offset, size: egg_size })
     }
@@ -30,7 +27,7 @@ pub fn Row.of(commons: Commons, hosts: [Warbler]) -> Row {
     for k, egg in forgeries { exhibits.push(forgery(egg, host.nest, k, forgeries.size)) }
   }
 
-  Row { year: commons.ledger.year, exhibits }
+  Row { year: book.year, exhibits }
 }
 
 // However many forgeries a nest had, they shrink to share one egg's place.

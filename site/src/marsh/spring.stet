@@ -31,7 +31,6 @@ fn Marsh.start_year(edit self) {
 
   @chicks.clear()
   @swaps.clear()
-  @commons.first_egg = @commons.ledger.eggs.size
 }
 
 spec fn Marsh.has_passed_on(self, host: Warbler, nest: NestId) -> Bool {

@@ -27,7 +27,9 @@ pub fn next_host(host: Warbler, residents: [Look], edit commons: Commons) -> Hei
   if commons.ledger.year <= host.last_year { return none }
   egg = commons.rng.choice(chicks)
   genes = if egg is some(id) {
-    forgery = commons.forgeries_in(host.nest).last().map(other => shell_of(other, commons))
+    // The year has already turned.
+    forgeries = commons.ledger.forgeries_in(host.nest, commons.ledger.year - 1)
+    forgery = forgeries.last().map(other => shell_of(other, commons))
     heredity.host_daughter(shell_of(id, commons), forgery, edit commons.rng)
   } else {
     heredity.stranger(residents, edit commons.rng)

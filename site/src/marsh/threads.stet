@@ -38,10 +38,9 @@ pub fn forerunner(marsh: Marsh, id: Size) -> Size? {
   shown_for(marsh, earlier.last() else try marsh.birds[bird].egg)
 }
 
-// A warbler's egg is only on the shore if it was her first of the year, which stands for the rest.
+// Every forgery is on the shore, but a warbler's signature stands for all her eggs of that year.
 fn shown_for(marsh: Marsh, id: Size) -> Size? {
-  book = marsh.commons.ledger
-  egg = book.eggs[id]
-  if egg.mother == :viewer { return id }
-  book.laid_in(egg.year, egg.year).first_where(other => book.eggs[other].mother == egg.mother)
+  egg = marsh.commons.ledger.eggs[id]
+  :warbler(mother) = egg.mother else return id
+  marsh.commons.ledger.signature_of(mother, egg.year)
 }

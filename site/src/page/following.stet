@@ -84,7 +84,7 @@ view Member(id: Int) {
   live name = words.bird(stage.marsh, id)
   live years = life.years(stage.marsh, id)
   live eggs = kin.eggs_of(stage.marsh, id)
-  live is_cuckoo = stage.marsh.birds[id].nest is none
+  live is_cuckoo = stage.marsh.birds[id].is_cuckoo()
 
   <li class="member">
     <div class="line">

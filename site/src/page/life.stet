@@ -17,7 +17,7 @@ pub data Life {
 
 pub fn Life.of(marsh: Marsh, id: Int) -> Life {
   bird = marsh.birds[id]
-  kind = if bird.nest is none { "cuckoo" } else { "warbler" }
+  kind = if bird.is_cuckoo() { "cuckoo" } else { "warbler" }
   Life {
     title: "{words.plain(words.bird(marsh, id))} the {kind}",
     years: years(marsh, id),

@@ -12,7 +12,7 @@ pub fn warbler(id: Int) -> Phrase { [Word { text: names.warbler(id), bird: id }]
 pub fn cuckoo(id: Int) -> Phrase { [Word { text: names.cuckoo(id), bird: id }] }
 
 pub fn bird(marsh: Marsh, id: Int) -> Phrase {
-  if marsh.birds[id].nest is none { cuckoo(id) } else { warbler(id) }
+  if marsh.birds[id].is_cuckoo() { cuckoo(id) } else { warbler(id) }
 }
 
 pub fn plain(phrase: [Word]) -> Text { phrase.map(word => word.text).join("") }

@@ -160,6 +160,17 @@ pub fn Ledger.laid_in(self, first_year: Int, last_year: Int) -> List<Size> {
   ids
 }
 
+// A host's signature is the first egg that she lays in a year.
+pub fn Ledger.signature_of(self, host: Int, year: Int) -> Size? {
+  @laid_in(year, year).first_where(id => @eggs[id].mother == :warbler(host))
+}
+
+// A year's eggs that no warbler laid, and that lie or last lay in this nest.
+pub fn Ledger.forgeries_in(self, nest: NestId, year: Int) -> List<Size> {
+  @laid_in(year, year)
+    .filter(id => @eggs[id].mother is not :warbler(_) and nest_of(@eggs[id].seat) == nest)
+}
+
 // If the seat has an egg already, a cuckoo eats it, and the viewer takes it.
 pub fn Ledger.lay(edit self, seat: Seat, mother: Mother, pattern: Pattern) {
   proved require @may_lay(seat, mother)

@@ -49,6 +49,23 @@ test "a seat is used again, and its first egg keeps the fate that it had" {
     == [Fate.eaten, :taken, :pushed_out, :pushed_out, :hatched, :pushed_out, :hatched]
 }
 
+test "a signature goes by who laid it, and a forgery by where it lay, each in its own year" {
+  var ledger = Ledger()
+  for _ in 0..2 {
+    ledger.lay(0, :cuckoo(2), colored(10))
+    ledger.lay(4, :warbler(1), colored(10))
+    ledger.lay(1, :warbler(1), colored(10))
+    ledger.lay(5, :viewer, colored(10))
+    ledger.exchange(5, 2)
+    hatch_all(edit ledger)
+    ledger.turn_year()
+  }
+
+  expect [1, 2, 3].map(year => ledger.signature_of(1, year)) == [some(1), some(5), none]
+  expect ledger.forgeries_in(0, 1) == [0, 3] and ledger.forgeries_in(0, 2) == [4, 7]
+  expect ledger.forgeries_in(1, 1) == [] and ledger.signature_of(2, 1) is none
+}
+
 // Takes an egg and leaves nothing in its place, as only a test can.
 pub fn rob(edit ledger: Ledger, seat: Seat) { ledger.record(seat, :taken) }
 

@@ -8,6 +8,8 @@ pub type Family = stranger(bird: Int) | painting(egg: Size)
 // of the one that she hatched from, and is none for a stranger.
 pub data Bird { nest: NestId?, first_year: Int, egg: Size?, family: Family }
 
+pub fn Bird.is_cuckoo(self) -> Bool { @nest is none }
+
 pub fn family_of(id: Size, eggs: [Egg], birds: [Bird]) -> Family {
   mother = eggs[id].mother.bird() else return :painting(id)
   birds[mother].family
