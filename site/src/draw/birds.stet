@@ -52,9 +52,9 @@ const pupil = srgb(0x0c0908)
 // A bird that's being drawn. In her own frame, x is forward and y is to her right. `time` should
 // differ from bird to bird, so that they don't flap together. `alarm` goes from 0 to 1, and fans
 // and flicks her tail.
-pub data Bird { plumage: Plumage, posture: Posture, time: F32, alarm: F32 = 0 }
+pub data Figure { plumage: Plumage, posture: Posture, time: F32, alarm: F32 = 0 }
 
-pub fn Bird.add_to(self, edit strokes: List<Stroke>) {
+pub fn Figure.add_to(self, edit strokes: List<Stroke>) {
   var parts = List<Stroke>()
   @add_tail(edit parts)
   @add_wing(edit parts, -1)
@@ -77,20 +77,20 @@ pub fn Bird.add_to(self, edit strokes: List<Stroke>) {
   }
 }
 
-pub fn Bird.height(self) -> F32 { @posture.lift * @plumage.size }
+pub fn Figure.height(self) -> F32 { @posture.lift * @plumage.size }
 
 // The radius of a circle that holds her.
-pub fn Bird.reach(self) -> F32 { @plumage.size * mix(4.2, 5.6, @posture.lift) }
+pub fn Figure.reach(self) -> F32 { @plumage.size * mix(4.2, 5.6, @posture.lift) }
 
 // Whether a place is on her feathers, or near enough for a finger. Her wings count as spread,
 // wherever they are in their beat.
-pub fn Bird.covers(self, at: Vec2) -> Bool {
+pub fn Figure.covers(self, at: Vec2) -> Bool {
   var parts = List<Stroke>()
-  Bird { ..self, time: tau / 4 / @plumage.beat }.add_to(edit parts)
+  Figure { ..self, time: tau / 4 / @plumage.beat }.add_to(edit parts)
   parts.any(part => part.distance_to(at) < part.width + 1)
 }
 
-fn Bird.add_tail(self, edit parts: List<Stroke>) {
+fn Figure.add_tail(self, edit parts: List<Stroke>) {
   fan = 0.05 + @posture.lift * 0.07 + @alarm * 0.11
   flick = sin(@time * 1.3) * 0.06 + sin(@time * 13) * @alarm * 0.2
   for place in [F32(-2), 2, -1, 1, 0] {
@@ -113,7 +113,7 @@ fn Bird.add_tail(self, edit parts: List<Stroke>) {
 const wing_feathers = 9
 
 // `side` is -1 for her left, and 1 for her right.
-fn Bird.add_wing(self, edit parts: List<Stroke>, side: F32) {
+fn Figure.add_wing(self, edit parts: List<Stroke>, side: F32) {
   (open, stroke_angle) = (@posture.lift, @time * @plumage.beat)
   span = vec2(1, side * mix(1, 0.76 + sin(stroke_angle) * 0.28, open))
   shoulder = vec2(0.7, 0.55)
@@ -147,7 +147,7 @@ fn Bird.add_wing(self, edit parts: List<Stroke>, side: F32) {
   })
 }
 
-fn Bird.add_body(self, edit parts: List<Stroke>) {
+fn Figure.add_body(self, edit parts: List<Stroke>) {
   parts.push(Stroke {
     from: vec2(1.8, 0),
     to: vec2(-0.6, 0),
@@ -166,7 +166,7 @@ fn Bird.add_body(self, edit parts: List<Stroke>) {
   })
 }
 
-fn Bird.add_head(self, edit parts: List<Stroke>) {
+fn Figure.add_head(self, edit parts: List<Stroke>) {
   // A perched bird glances about.
   glance = direction((sin(@time * 1.1) * 3).clamp(-1, 1) * 0.3 * (1 - @posture.lift))
   neck = vec2(1.2, 0)

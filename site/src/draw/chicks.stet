@@ -5,7 +5,7 @@ import ../marsh/brood { Chick }
 import ../marsh/flight { Flight, Posture }
 import ../marsh/land
 import ../marsh/season { Season }
-import ./birds { Bird, Plumage }
+import ./birds { Figure, Plumage }
 import ./stroke { Stroke }
 
 pub const warbler_down = srgb(0xb98a5e)
@@ -77,8 +77,8 @@ fn oval(at: Vec2, half: Vec2, width: F32, root: Rgb, tip: Rgb) -> Stroke {
 }
 
 // The chicks that have left their nests, each flying up and out of the picture.
-pub fn fledglings(chicks: [Chick], now: F64, time: F32) -> List<Bird> {
-  var flock = List<Bird>()
+pub fn fledglings(chicks: [Chick], now: F64, time: F32) -> List<Figure> {
+  var flock = List<Figure>()
   for chick in chicks {
     if now < leaves_at(chick) { continue }
     (at, _) = place(chick, now)
@@ -93,7 +93,7 @@ pub fn fledglings(chicks: [Chick], now: F64, time: F32) -> List<Bird> {
     }
 
     if now < flight.ends {
-      flock.push(Bird { plumage, posture: flight.posture(now), time: time + random(chick.egg) })
+      flock.push(Figure { plumage, posture: flight.posture(now), time: time + random(chick.egg) })
     }
   }
 

@@ -2,15 +2,15 @@
 import shading { Vec2 }
 import ../marsh/land
 import ../marsh/marsh { Marsh }
-import ./birds { Bird }
+import ./birds { Figure }
 import ./chicks
 import ./stroke { Stroke }
 
 // The grown birds that can be seen, by their ids.
-pub fn in_sight(marsh: Marsh, time: F32 = 0) -> Map<Int, Bird> {
-  var flock = Map<Int, Bird>()
+pub fn in_sight(marsh: Marsh, time: F32 = 0) -> Map<Int, Figure> {
+  var flock = Map<Int, Figure>()
   for warbler in marsh.warblers {
-    flock[warbler.id] = Bird {
+    flock[warbler.id] = Figure {
       plumage: birds.warbler,
       posture: warbler.flight.posture(marsh.now),
       time: time + F32(warbler.nest) * 1.7,
@@ -20,14 +20,14 @@ pub fn in_sight(marsh: Marsh, time: F32 = 0) -> Map<Int, Bird> {
 
   for id, flight in marsh.departures {
     if marsh.now < flight.ends {
-      flock[id] = Bird { plumage: birds.warbler, posture: flight.posture(marsh.now), time }
+      flock[id] = Figure { plumage: birds.warbler, posture: flight.posture(marsh.now), time }
     }
   }
 
   for cuckoo in marsh.cuckoos {
     posture = cuckoo.flight.posture(marsh.now)
     if posture.at.y > land.out_of_sight {
-      flock[cuckoo.id] = Bird { plumage: birds.cuckoo, posture, time: time + F32(cuckoo.id % 7) }
+      flock[cuckoo.id] = Figure { plumage: birds.cuckoo, posture, time: time + F32(cuckoo.id % 7) }
     }
   }
 

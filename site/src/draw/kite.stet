@@ -2,7 +2,7 @@
 import shading { Vec2, sin, srgb, vec2 }
 import ../marsh/decoy { Decoy }
 import ../marsh/flight { Posture }
-import ./birds { Bird, Plumage }
+import ./birds { Figure, Plumage }
 import ./stroke { Stroke }
 
 pub const paper = srgb(0xfaf3e4)
@@ -44,7 +44,7 @@ pub fn strokes(decoy: Decoy, anchor: Vec2, time: F32) -> List<Stroke> {
   }
 
   rocking = Posture { ..decoy.posture, angle: decoy.posture.angle + sin(time * 2.1) * 0.08 }
-  Bird { plumage, posture: rocking, time }.add_to(edit parts)
+  Figure { plumage, posture: rocking, time }.add_to(edit parts)
   parts
 }
 

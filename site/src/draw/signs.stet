@@ -7,7 +7,7 @@ import ../marsh/marsh { Marsh }
 import ../marsh/warbler
 import ../rules/ledger { NestId, Seat }
 import ../rules/lineage { Family }
-import ./birds { Bird }
+import ./birds { Figure }
 import ./clutches
 import ./flock
 import ./rings { Ring }
@@ -107,7 +107,9 @@ pub fn nest_ring(nest: NestId) -> Ring {
 
 fn egg_ring(at: Vec2) -> Ring { Ring { at, radius: 3.1, width: 0.13, color: white } }
 
-pub fn bird_ring(bird: Bird) -> Ring { Ring { ..egg_ring(bird.posture.at), radius: bird.reach() } }
+pub fn bird_ring(bird: Figure) -> Ring {
+  Ring { ..egg_ring(bird.posture.at), radius: bird.reach() }
+}
 
 // Marks a family's birds, and its eggs in the nests.
 pub fn family_rings(marsh: Marsh, family: Family) -> List<Ring> {

@@ -54,9 +54,13 @@ pub spec fn Commons.is_in_step(self) -> Bool {
   @ledger.year == @year() and @ledger.is_hatching == (@ticks_of_hatching() >= 0)
 }
 
-pub fn draw(edit rng: Rng, low: F64, high: F64) -> F64 { low + (high - low) * rng.float() }
+pub fn random_between(edit rng: Rng, low: F64, high: F64) -> F64 {
+  low + (high - low) * rng.float()
+}
 
-pub fn Commons.between(edit self, low: F64, high: F64) -> F64 { draw(edit @rng, low, high) }
+pub fn Commons.between(edit self, low: F64, high: F64) -> F64 {
+  random_between(edit @rng, low, high)
+}
 
 // A moment that's between these numbers of seconds from now.
 pub fn Commons.later(edit self, soonest: F64, latest: F64) -> F64 {

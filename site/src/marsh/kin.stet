@@ -9,16 +9,18 @@ pub fn family_of(marsh: Marsh, egg: Size) -> Family {
 }
 
 // A cuckoo has just one year, and is in the marsh for all of it.
-pub fn is_here(marsh: Marsh, id: Int) -> Bool { last_year(marsh, id) == marsh.commons.ledger.year }
+pub fn is_here(marsh: Marsh, id: Int) -> Bool {
+  latest_year(marsh, id) == marsh.commons.ledger.year
+}
 
 // The last of her years so far.
-pub fn last_year(marsh: Marsh, id: Int) -> Int {
+pub fn latest_year(marsh: Marsh, id: Int) -> Int {
   if marsh.birds[id].is_cuckoo() { return marsh.birds[id].first_year }
   marsh.retired.get(id)?.last_year else marsh.commons.ledger.year
 }
 
 pub fn eggs_of(marsh: Marsh, id: Int) -> List<Size> {
-  marsh.commons.ledger.laid_in(marsh.birds[id].first_year, last_year(marsh, id))
+  marsh.commons.ledger.laid_in(marsh.birds[id].first_year, latest_year(marsh, id))
     .filter(egg => marsh.commons.ledger.eggs[egg].mother.bird() == id)
 }
 

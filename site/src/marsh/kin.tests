@@ -14,7 +14,7 @@ test "a host who has left is remembered, with her years, her eggs and her daught
   expect is_here(marsh, dill) and not is_here(marsh, yarrow)
 
   fates = eggs_of(marsh, yarrow).filter_map(id => marsh.commons.ledger.eggs[id].fate)
-  expect marsh.birds[yarrow].egg is none and last_year(marsh, yarrow) == 3
+  expect marsh.birds[yarrow].egg is none and latest_year(marsh, yarrow) == 3
   expect fates.size == 12 and fates.count(fate => fate == Fate.hatched) == 11
   expect daughters_of(marsh, yarrow) == [dill]
 }
@@ -58,11 +58,11 @@ pub data Fostering { marsh: Marsh, mother: Int, neighbor: Int, nest: NestId, egg
 
 // Swaps it in for the only chick of a neighbor who leaves after that year, if one would keep it.
 fn foster(take marsh: Marsh, neighbor_leaves: Int) -> Fostering? {
-  if marsh.warblers[0].last_year != marsh.commons.year() { return none }
+  if marsh.warblers[0].leaves_after != marsh.commons.year() { return none }
   egg = try marsh.commons.ledger.seats[0]
   look = marsh.commons.ledger.eggs[egg].pattern.look
   neighbor = copy try marsh.warblers[1..].first_where(
-    host => host.last_year == neighbor_leaves and host.mind.accepts(look)
+    host => host.leaves_after == neighbor_leaves and host.mind.accepts(look)
   )
   rob_nest(edit marsh, neighbor.nest)
   marsh.swap(0, ledger.seats_in(neighbor.nest)[0], land.seat_at(0))

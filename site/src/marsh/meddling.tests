@@ -181,7 +181,7 @@ test "however the viewer meddles, a nest goes to a chick of its host's latest br
       if not brood.is_empty() { broods[nest] = brood }
 
       heir = marsh.warblers[nest]
-      expect (heir.id != host.id) == (brood.has(:viewer) or host.last_year == marsh.shore.size)
+      expect (heir.id != host.id) == (brood.has(:viewer) or host.leaves_after == marsh.shore.size)
       if heir.id == host.id { continue }
       if kin.mother_of(marsh, heir.id) is some(mother) {
         expect broods[nest].has(mother) and (mother == :viewer) == brood.has(:viewer)
@@ -278,7 +278,7 @@ test "however the viewer meddles, the records name the hosts that each egg reall
 
   expect years.size == marsh.birds.size
   for id, seen in years {
-    expect marsh.birds[id].first_year == seen.first() and kin.last_year(marsh, id) == seen.last()
+    expect marsh.birds[id].first_year == seen.first() and kin.latest_year(marsh, id) == seen.last()
     expect kin.eggs_of(marsh, id).size
       == marsh.commons.ledger.eggs.count(egg => egg.mother.bird() == id)
   }

@@ -14,7 +14,7 @@ pub data Heir<T> { bird: T, egg: Size? }
 // it to a chick of her latest brood, and if she never raised one, her line ends and a stranger
 // moves in. A chick from a painted egg doesn't wait, and lays eggs just like the painting.
 pub fn next_host(host: Warbler, residents: [Look], edit commons: Commons) -> Heir<Warbler>? {
-  claim if commons.ledger.year > host.last_year { result is not none }
+  claim if commons.ledger.year > host.leaves_after { result is not none }
   claim if result is some(heir) {
     heir.bird.first_year == commons.ledger.year and may_follow(heir.egg, host, commons.ledger.eggs)
   }
@@ -24,7 +24,7 @@ pub fn next_host(host: Warbler, residents: [Look], edit commons: Commons) -> Hei
     return Heir { bird: Warbler(host.nest, shell_of(egg, commons), edit commons), egg }
   }
 
-  if commons.ledger.year <= host.last_year { return none }
+  if commons.ledger.year <= host.leaves_after { return none }
   egg = commons.rng.choice(chicks)
   genes = if egg is some(id) {
     // The year has already turned.

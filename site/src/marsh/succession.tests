@@ -28,7 +28,7 @@ fn Spring.after(hatched: (Mother, Look)?, is_host_old: Bool) -> Spring {
     brood.hatch_next(edit chicks, edit commons, 0)
   }
 
-  for _ in 0..(if is_host_old { host.last_year } else { 1 }) { commons.ledger.turn_year() }
+  for _ in 0..(if is_host_old { host.leaves_after } else { 1 }) { commons.ledger.turn_year() }
   Spring { commons, host, chicks }
 }
 
@@ -108,7 +108,7 @@ fn Spring.heir_after_cuckoos(edit self) -> Heir<Warbler> {
 
 test "a host who loses her last clutch to a cuckoo leaves her nest to a chick of the year before" {
   var spring = Spring.of_year_five()
-  expect (spring.host.first_year, spring.host.last_year) == (5, 6)
+  expect (spring.host.first_year, spring.host.leaves_after) == (5, 6)
   spring.raise(List.filled(4, (Mother.warbler(spring.host.id), blue)))
   heir = spring.heir_after_cuckoos()
   expect heir.bird.first_year == 7 and heir.bird.genes.difference(blue) < 150

@@ -7,7 +7,7 @@ import ../rules/ledger { NestId, Seat }
 import ../rules/look { Look }
 import ../rules/mind { Mind }
 import ../rules/pattern { Pattern }
-import ./commons { Commons, Glimpse, draw }
+import ./commons { Commons, Glimpse, random_between }
 import ./flight { Flight, Posture }
 import ./heredity
 import ./land
@@ -32,14 +32,15 @@ pub type Errand = laying | guarding | foraging | returning | inspecting(Seat) | 
 // She takes an egg that she rejects in her beak, and drops it once she's over the water.
 pub type Deed = lay(Seat, Pattern) | reject(Seat) | drop(at: Vec2)
 
-// She keeps at her errand until `busy_until`, and then chooses the next. `has_doubts` says that
-// she'll look over her eggs as soon as she can. She knows nothing of her family.
+// She `leaves_after` that year, unless a painted egg's chick takes her nest sooner. She keeps at
+// her errand until `busy_until`, and then chooses the next. `has_doubts` says that she'll look over
+// her eggs as soon as she can. She knows nothing of her family.
 pub type Warbler {
   pub readonly id: Int,
   pub readonly nest: NestId,
   pub readonly genes: Look,
   pub readonly first_year: Int,
-  pub readonly last_year: Int,
+  pub readonly leaves_after: Int,
   pub readonly mind: Mind,
   pub readonly flight: Flight,
   pub readonly errand: Errand = :laying,
@@ -65,7 +66,7 @@ pub fn Warbler.new(nest: NestId, genes: Look, edit commons: Commons) -> Warbler 
     nest,
     genes,
     first_year: commons.ledger.year,
-    last_year: commons.ledger.year + commons.rng.between(1, most_years - 1),
+    leaves_after: commons.ledger.year + commons.rng.between(1, most_years - 1),
     mind: Mind(),
     flight,
     busy_until: flight.ends,
@@ -149,7 +150,7 @@ pub fn Warbler.step(edit self, seen: Glimpse, edit rng: Rng) -> Deed? {
 fn Warbler.lay(edit self, seen: Glimpse, edit rng: Rng) -> Deed? {
   if seen.season is :laying | :prowling and seen.clutch.find(none) is some(place) {
     egg = heredity.egg(@genes, edit rng)
-    @busy_until = seen.now + draw(edit rng, 0.9, 1.5)
+    @busy_until = seen.now + random_between(edit rng, 0.9, 1.5)
     return :lay(ledger.seats_in(@nest)[place], egg)
   }
 
@@ -165,9 +166,13 @@ fn has_time_to_feed(now: F64) -> Bool {
 
 // She hunts insects in the reed bed or the shallows, which leaves her nest open.
 fn Warbler.forage(edit self, now: F64, edit rng: Rng) {
-  at = land.feeding_place(@nest, F32(draw(edit rng, -1, 1)), F32(draw(edit rng, 0, 1)))
-  @flight.head_for(Posture { at, angle: F32(draw(edit rng, 0, tau)) }, speed, now)
-  (@errand, @busy_until) = (:foraging, @flight.ends + draw(edit rng, 0.8, 2))
+  at = land.feeding_place(
+    @nest,
+    F32(random_between(edit rng, -1, 1)),
+    F32(random_between(edit rng, 0, 1)),
+  )
+  @flight.head_for(Posture { at, angle: F32(random_between(edit rng, 0, tau)) }, speed, now)
+  (@errand, @busy_until) = (:foraging, @flight.ends + random_between(edit rng, 0.8, 2))
 }
 
 fn Warbler.come_home(edit self, now: F64) {
@@ -192,7 +197,7 @@ fn Warbler.decide(edit self, seen: Glimpse, seat: Seat, edit rng: Rng) -> Deed? 
 
   place = seat % ledger.clutch_size
   if not seen.is_hatching and seen.clutch[place] is some(egg) and not @mind.accepts(egg) {
-    water = land.open_water(@nest, F32(draw(edit rng, 0, tau)))
+    water = land.open_water(@nest, F32(random_between(edit rng, 0, tau)))
     outward = flight.angle_of(water - land.nest_at(@nest))
     over_water = Posture { at: water - direction(outward) * beak_reach, angle: outward, lift: 1 }
     @flight.head_for(over_water, speed / 2, seen.now)
@@ -204,7 +209,7 @@ fn Warbler.decide(edit self, seen: Glimpse, seat: Seat, edit rng: Rng) -> Deed? 
     @inspect(seen.now, seat + 1)
   } else {
     @flight.head_for(perch(@nest), speed, seen.now)
-    (@errand, @busy_until) = (:guarding, seen.now + draw(edit rng, 2, 11))
+    (@errand, @busy_until) = (:guarding, seen.now + random_between(edit rng, 2, 11))
   }
 
   none

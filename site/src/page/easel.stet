@@ -41,27 +41,27 @@ fn on_shell(event: PointerEvent) -> Vec2 {
 
 // The brush while it's down. `pointer` is the finger or mouse that holds it, or none for a key, and
 // `has_marked` says whether it has left anything to undo.
-data Stroke { pointer: Int?, touch: Touch, has_marked: Bool = false }
+data HeldBrush { pointer: Int?, touch: Touch, has_marked: Bool = false }
 
-fn begin(pointer: Int?, at: Vec2) -> Stroke {
-  var stroke = Stroke { pointer, touch: Touch { brush: @brush, at } }
+fn begin(pointer: Int?, at: Vec2) -> HeldBrush {
+  var held = HeldBrush { pointer, touch: Touch { brush: @brush, at } }
   earlier = @work.marks
-  @work.touch(stroke.touch)
-  remember(edit stroke, earlier)
-  stroke
+  @work.touch(held.touch)
+  remember(edit held, earlier)
+  held
 }
 
-fn extend(edit stroke: Stroke, to: Vec2) {
+fn extend(edit held: HeldBrush, to: Vec2) {
   earlier = @work.marks
-  @work.drag(edit stroke.touch, to)
-  remember(edit stroke, earlier)
+  @work.drag(edit held.touch, to)
+  remember(edit held, earlier)
 }
 
 // A stroke becomes a step in the history with its first mark.
-fn remember(edit stroke: Stroke, earlier: [marks.Mark]) {
-  if stroke.has_marked or @work.marks == earlier { return }
+fn remember(edit held: HeldBrush, earlier: [marks.Mark]) {
+  if held.has_marked or @work.marks == earlier { return }
   @history.record(earlier)
-  stroke.has_marked = true
+  held.has_marked = true
 }
 
 fn wipe() { @history.change(edit @work.marks, all => all.clear()) }
@@ -110,13 +110,13 @@ pub view Easel(on.close, on.slip: Size) {
   </Panel>
 }
 
-// The stroke belongs to this view, so that it ends if the easel closes.
+// The held brush belongs to this view, so that a stroke ends if the easel closes.
 view Shell() {
-  var stroke: Stroke? = none
+  var held: HeldBrush? = none
   var nib = Vec2.zero()
 
   fn lift(event: PointerEvent) {
-    if @stroke?.pointer == event.id { @stroke = none }
+    if @held?.pointer == event.id { @held = none }
   }
 
   fn press_key(event: KeyEvent) {
@@ -142,11 +142,11 @@ view Shell() {
     aria-label="Your egg. Drag across it to paint, or hold Shift and use the arrows."
     on.keydown={press_key(event)}
     on.pointerdown={
-      if @stroke is none and event.button == 0 { @stroke = begin(event.id, on_shell(event)) }
+      if @held is none and event.button == 0 { @held = begin(event.id, on_shell(event)) }
     }
     on.pointermove={
-      if edit @stroke is some(held) and held.pointer == event.id {
-        extend(edit held, on_shell(event))
+      if edit @held is some(down) and down.pointer == event.id {
+        extend(edit down, on_shell(event))
       }
     }
     on.pointerup={lift(event)}

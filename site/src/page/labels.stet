@@ -8,17 +8,17 @@ import ./lens
 import ./sight
 import ./stage
 
-table Outcome | words: Str {
-  caught      | "Forgery caught"
-  own         | "Her own egg!"
-  neighbors   | "A neighbor’s egg"
-  painted     | "Your egg, caught"
-  cuckoo      | "A cuckoo!"
-  changeling  | "Your egg hatched!"
-  learning    | "Learning her first clutch"
+table Notice | words: Str {
+  caught     | "Forgery caught"
+  own        | "Her own egg!"
+  neighbors  | "A neighbor’s egg"
+  painted    | "Your egg, caught"
+  cuckoo     | "A cuckoo!"
+  changeling | "Your egg hatched!"
+  learning   | "Learning her first clutch"
 }
 
-data Caption { key nest: NestId, outcome: Outcome }
+data Caption { key nest: NestId, notice: Notice }
 
 const caption_seconds = 3.2
 
@@ -26,17 +26,17 @@ const caption_seconds = 3.2
 fn captions(marsh: Marsh) -> List<Caption> {
   var all = List<Caption>()
   for nest in 0..ledger.nest_count {
-    outcome = hatchling(marsh, nest)
+    notice = hatchling(marsh, nest)
       else latest_rejection(marsh, nest)
       else lesson(marsh, nest)
       else continue
-    all.push(Caption { nest, outcome })
+    all.push(Caption { nest, notice })
   }
 
   all
 }
 
-fn hatchling(marsh: Marsh, nest: NestId) -> Outcome? {
+fn hatchling(marsh: Marsh, nest: NestId) -> Notice? {
   for chick in marsh.chicks {
     if chick.nest() != nest or marsh.now > chick.hatched + caption_seconds * 2 { continue }
     if chick.is_cuckoo { return :cuckoo }
@@ -46,19 +46,19 @@ fn hatchling(marsh: Marsh, nest: NestId) -> Outcome? {
   none
 }
 
-fn latest_rejection(marsh: Marsh, nest: NestId) -> Outcome? {
+fn latest_rejection(marsh: Marsh, nest: NestId) -> Notice? {
   item = try marsh.commons.news.last_where(item => item.nest == nest and item.event is :rejected(_))
   :rejected(egg) = item.event else return none
   if marsh.now >= item.time + caption_seconds { return none }
   rejection(marsh.commons.ledger.eggs[egg], marsh.warblers[nest].id)
 }
 
-fn lesson(marsh: Marsh, nest: NestId) -> Outcome? {
+fn lesson(marsh: Marsh, nest: NestId) -> Notice? {
   host = marsh.warblers[nest]
   if host.mind.memory is none and marsh.now > host.flight.ends { :learning } else { none }
 }
 
-fn rejection(egg: Egg, host: Int) -> Outcome {
+fn rejection(egg: Egg, host: Int) -> Notice {
   match egg.mother {
     :cuckoo(_) => :caught
     :viewer => :painted
@@ -88,7 +88,7 @@ pub view Labels() {
   <div class="labels">
     for caption in @shown {
       <Pinned at={land.nest_at(caption.nest) - vec2(0, land.nest_radius)}>
-        <span class="caption {caption.outcome.name}">{caption.outcome.words}</span>
+        <span class="caption {caption.notice.name}">{caption.notice.words}</span>
       </Pinned>
     }
     for row in @rows { <YearLabel row={row}/> }

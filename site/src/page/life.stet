@@ -29,7 +29,7 @@ pub fn Life.of(marsh: Marsh, id: Int) -> Life {
 }
 
 pub fn years(marsh: Marsh, id: Int) -> Text {
-  (first, last) = (marsh.birds[id].first_year, kin.last_year(marsh, id))
+  (first, last) = (marsh.birds[id].first_year, kin.latest_year(marsh, id))
   span = if first == last { "Year {first}" } else { "Years {first} to {last}" }
   if kin.is_here(marsh, id) { "{span}, and still here" } else { span }
 }
