@@ -22,9 +22,9 @@ limits site
 
   // Cards, lists and following only read the marsh.
   only site/src/page/hand may use site/src/page/stage.swap
-  only site/src/page/tools may use site/src/page/stage.undo_swap
+  only site/src/page/undo_swap may use site/src/page/stage.undo_swap
   only site/src/page/easel may use site/src/page/stage.slip_in
-  only site/src/page/tools may use site/src/page/stage.advance
-  only site/src/page/tools may use site/src/page/stage.fly_decoy
+  only site/src/page/frame may use site/src/page/stage.advance
+  only site/src/page/frame may use site/src/page/stage.fly_decoy
 
 ui site/

@@ -38,21 +38,6 @@ main:has(.undo-swap) { --undo-room: 3.25rem; }
   z-index: 3;
 }
 
-.undo-swap {
-  position: absolute;
-  bottom: 0.4rem;
-  left: 50%;
-  translate: -50%;
-  height: 2.75rem;
-  border-color: var(--edge);
-  border-radius: 0.7rem;
-  color: var(--cream);
-  background: var(--glass);
-}
-
-/* Only its words fade, since the shore would show through them. */
-.undo-swap[aria-disabled="true"] { opacity: 1; color: rgb(247 239 217 / 0.35); }
-
 .hint {
   position: absolute;
   bottom: calc(0.2rem + var(--undo-room));
@@ -77,6 +62,5 @@ dialog { width: 36rem; background: #0d2325; }
 
 /* On a phone, the tools are at the bottom, where a thumb can reach them. */
 @media (max-width: 44rem) {
-  .undo-swap { bottom: 3.9rem; }
   .hint { bottom: calc(3.9rem + var(--undo-room)); max-width: calc(100% - 2.5rem); }
 }

@@ -9,20 +9,24 @@ import ./draw/eggs { Posed }
 import ./draw/portrait
 import ./draw/scene { Scene }
 import ./page/card { Card }
+import ./page/crosshair { Crosshair }
 import ./page/easel { Easel }
 import ./page/finger
 import ./page/following { FamilyList, FollowingBar }
+import ./page/frame
 import ./page/guide { Guide }
 import ./page/header { Header }
 import ./page/keys
 import ./page/labels { Labels }
 import ./page/lens { ZoomButtons }
-import ./page/your_eggs { YourEggs }
 import ./page/panel
+import ./page/pointer
 import ./page/sight
 import ./page/stage
 import ./page/thumbnail
-import ./page/tools { Crosshair, UndoSwap }
+import ./page/tools
+import ./page/undo_swap { UndoSwap }
+import ./page/your_eggs { YourEggs }
 
 var screen: HTMLCanvasElement? = none
 var has_gpu: Bool? = none
@@ -48,11 +52,11 @@ task play {
     now = await Window.next_frame()
 
     // A hidden tab gets no frames, so the gap is limited.
-    tools.advance(min(now - last_frame, 250.0) / 1000.0)
+    frame.advance(min(now - last_frame, 250.0) / 1000.0)
     last_frame = now
     graphics.resize_to_display(canvas)
     sight.fit(vec2(F32(canvas.client_width), F32(canvas.client_height)))
-    scene.draw(canvas, stage.marsh, tools.overlay(), lens.camera, F32(now / 1000.0))
+    scene.draw(canvas, stage.marsh, frame.overlay(), lens.camera, F32(now / 1000.0))
     draw_portrait(edit scene)
     for picture in thumbnail.showing() {
       scene.draw_thumbnail(picture.canvas, stage.marsh.commons.ledger.eggs[picture.egg].pattern)
@@ -83,11 +87,11 @@ view Page() {
       tabindex="0"
       aria-label="A marsh, seen from above. Warblers tend nests of patterned eggs, cuckoos search among them, and earlier years' eggs lie in rows on the shore."
       on.mount={@screen = element}
-      on.keydown={if keys.is_tap(event) { tools.tap() }}
-      on.pointerdown={tools.press(event)}
-      on.pointermove={tools.move(event)}
-      on.pointerup={tools.lift(event)}
-      on.pointercancel={tools.cancel(event)}
+      on.keydown={if keys.is_tap(event) { crosshair.tap() }}
+      on.pointerdown={pointer.press(event)}
+      on.pointermove={pointer.move(event)}
+      on.pointerup={pointer.lift(event)}
+      on.pointercancel={pointer.cancel(event)}
       on.touchend={finger.lift(event, @screen)}
       on.wheel.prevent={lens.follow(gestures.wheel(event, always_zooms: true))}
     ></canvas>

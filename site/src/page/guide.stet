@@ -3,12 +3,14 @@ import extra/gestures
 import widgets/dialog { Dialog }
 import widgets/shortcuts { Command }
 import ./card
+import ./crosshair
 import ./following
 import ./keys
 import ./lens
 import ./lists
 import ./stage { Pace }
 import ./tools { Tool }
+import ./undo_swap
 
 type Action = use_tool(Tool) | set_pace(Pace) | undo_swap | put_away | open_guide
 
@@ -33,7 +35,7 @@ pub fn press_key(event: KeyEvent) {
   match @listener.press(event, commands) {
     some(:use_tool(tool)) => tools.take_up(tool)
     some(:set_pace(pace)) => stage.toggle_pace(pace)
-    some(:undo_swap) => tools.undo_swap()
+    some(:undo_swap) => undo_swap.press()
     some(:open_guide) => open()
     some(:put_away) => {
       tools.take_up(:look)
@@ -49,7 +51,7 @@ pub fn press_key(event: KeyEvent) {
 fn get_about(event: KeyEvent) {
   window = lens.camera.window.to_f64()
   if keys.arrow(event) is some(way) {
-    tools.steer(if event.shift { way * 5 } else { way })
+    crosshair.steer(if event.shift { way * 5 } else { way })
     Window.focus("marsh")
   } else if gestures.key(KeyEvent { ..event, target_is_self: true }, window.x, window.y)
       is some(motion) {

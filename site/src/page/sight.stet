@@ -7,6 +7,7 @@ import ../draw/flock
 import ../marsh/land
 import ../rules/ledger { NestId }
 import ./card { Subject }
+import ./crosshair
 import ./easel
 import ./lens
 import ./stage
@@ -50,7 +51,7 @@ pub fn fit(window: Vec2) {
   lens.resize(window, measure(window))
   is_crowded = was_shown and (lens.camera.window, lens.camera.cover) != before
   if spot is some((at, radius)) and (@topic != @last_topic or is_crowded) {
-    tools.uncover(at, radius)
+    crosshair.uncover(at, radius)
   }
 
   @last_topic = @topic

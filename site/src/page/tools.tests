@@ -1,7 +1,9 @@
+import shading { vec2 }
 import test_tabs { becomes_true, css, wait }
 import ../draw/clutches
 import ../draw/eggs { Pose }
 import ../draw/kite
+import ../draw/signs
 import ../rules/ledger { Seat }
 import ../rules/pattern { Pattern }
 import ./names
