@@ -79,7 +79,7 @@ fn draw_portrait(edit scene: Scene) {
 }
 
 view Page() {
-  <main class="dark" on.keydown={guide.press_key(event)}>
+  <main class="dark" on.keydown={keys.press(event)}>
     <canvas
       id="marsh"
       class="marsh {tools.tool.name}-tool"

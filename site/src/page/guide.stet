@@ -1,63 +1,11 @@
-// The field guide, which explains the picture, and the keys that it lists.
-import extra/gestures
+// The field guide, which explains the picture and lists the keys.
 import widgets/dialog { Dialog }
-import widgets/shortcuts { Command }
-import ./card
-import ./crosshair
-import ./following
+import widgets/shortcuts
 import ./keys
-import ./lens
-import ./lists
-import ./stage { Pace }
-import ./tools { Tool }
-import ./undo_swap
 
-type Action = use_tool(Tool) | set_pace(Pace) | undo_swap | put_away | open_guide
-
-const commands: List<Command<Action>> = [
-  Command { id: :use_tool(:look), label: "Look", keys: "1" },
-  Command { id: :use_tool(:decoy), label: "Decoy", keys: "2" },
-  Command { id: :use_tool(:swap), label: "Swap", keys: "3" },
-  Command { id: :use_tool(:paint), label: "Paint", keys: "4" },
-  Command { id: :undo_swap, label: "Undo swap", keys: "mod+z" },
-  Command { id: :set_pace(:paused), label: "Pause", keys: "p" },
-  Command { id: :set_pace(:fast), label: "Hurry", keys: "h" },
-  Command { id: :put_away, label: "Put everything away", keys: "escape" },
-  Command { id: :open_guide, label: "Field guide", keys: "?" },
-]
-
-var listener = shortcuts.Listener()
 var is_open = false
 
 pub fn open() { @is_open = true }
-
-pub fn press_key(event: KeyEvent) {
-  match @listener.press(event, commands) {
-    some(:use_tool(tool)) => tools.take_up(tool)
-    some(:set_pace(pace)) => stage.toggle_pace(pace)
-    some(:undo_swap) => undo_swap.press()
-    some(:open_guide) => open()
-    some(:put_away) => {
-      tools.take_up(:look)
-      card.close()
-      following.stop()
-      lists.close(:your_eggs)
-    }
-    none => get_about(event)
-  }
-}
-
-// These keys work wherever the focus is. An arrow brings it to the marsh, so that Enter taps there.
-fn get_about(event: KeyEvent) {
-  window = lens.camera.window.to_f64()
-  if keys.arrow(event) is some(way) {
-    crosshair.steer(if event.shift { way * 5 } else { way })
-    Window.focus("marsh")
-  } else if gestures.key(KeyEvent { ..event, target_is_self: true }, window.x, window.y)
-      is some(motion) {
-    lens.follow(motion)
-  }
-}
 
 pub view Guide() {
   if not @is_open { return }
@@ -115,7 +63,7 @@ pub view Guide() {
           "Your eggs button lists all that you’ve painted, and the nests that their families hold."
         </dd>
       </dl>
-      <shortcuts.Sheet commands={commands}/>
+      <shortcuts.Sheet commands={keys.commands}/>
       <p class="arrows">
         "The arrows move a crosshair, further with Shift, and Enter taps there. + and − zoom. Tab "
         "goes to a card’s names and buttons, and in a list the arrows scroll. To paint, Tab to your "
