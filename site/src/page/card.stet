@@ -8,13 +8,13 @@ import ../marsh/land
 import ../rules/ledger { NestId }
 import ./following
 import ./life { Life }
+import ./linked_words { LinkedWords }
 import ./lists
 import ./panel { Panel, Portrait }
 import ./stage
 import ./story { Story }
 import ./thumbnail { Thumbnail }
 import ./verdict { Verdict }
-import ./words { Phrase }
 
 pub type Subject = egg(Size) | bird(Int)
 
@@ -102,21 +102,14 @@ pub view Card() {
 
 view OfEgg(story: Story) {
   <Portrait role="img" aria-label="The egg, close up">
-    if story.model is some(model) { <Words phrase={model.label}/> }
+    if story.model is some(model) { <LinkedWords phrase={model.label}/> }
   </Portrait>
   <div>
-    <p class="mother"><Words phrase={story.mother}/></p>
-    <p class="fate"><Words phrase={story.fate}/></p>
-    if story.care is some(care) { <p class="care"><Words phrase={care}/></p> }
+    <p class="mother"><LinkedWords phrase={story.mother}/></p>
+    <p class="fate"><LinkedWords phrase={story.fate}/></p>
+    if story.care is some(care) { <p class="care"><LinkedWords phrase={care}/></p> }
   </div>
-  if story.host is some(host) {
-    <Verdict
-      host={host}
-      egg={story.pattern.look}
-      has_passed={stage.marsh.commons.ledger.is_hatching}
-      has_links={true}
-    />
-  }
+  if story.host is some(host) { <Verdict host={host} egg={story.pattern.look}/> }
 }
 
 view OfBird(bird: Life) {
@@ -125,19 +118,8 @@ view OfBird(bird: Life) {
     if bird.shell is some(egg) {
       <Thumbnail egg={egg} label="The egg that she hatched from"/>
     }
-    <p><Words phrase={bird.origin}/></p>
+    <p><LinkedWords phrase={bird.origin}/></p>
   </div>
   <p class="tally">{bird.eggs}</p>
-  <p class="daughters"><Words phrase={bird.daughters}/></p>
-}
-
-// Each bird's name opens her card.
-pub view Words(phrase: Phrase) {
-  for k, word in phrase key k {
-    if word.bird is some(id) {
-      <button class="link name" on.click={turn_to(:bird(id))}>{word.text}</button>
-    } else {
-      {word.text}
-    }
-  }
+  <p class="daughters"><LinkedWords phrase={bird.daughters}/></p>
 }

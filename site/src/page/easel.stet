@@ -15,7 +15,7 @@ import ./names
 import ./panel { Panel, Portrait }
 import ./stage
 import ./story
-import ./verdict { Verdict }
+import ./verdict { Forecast }
 import ./words
 
 // How far an arrow moves the brush.
@@ -86,7 +86,7 @@ pub view Easel(on.close, on.slip: Size) {
         "Ink" <input class="ink" type="range" min="0" max="100" value={edit @work.ink}/>
       </label>
     </div>
-    <Verdict host={@host} egg={@pattern.look} advice={@remarks}/>
+    <Forecast host={@host} egg={@pattern.look} advice={@remarks}/>
     <div class="choice">
       <button
         class="icon"

@@ -2,8 +2,8 @@
 import icons { Icon }
 import ../marsh/kin
 import ../rules/lineage { Family }
-import ./card { Words }
 import ./life
+import ./linked_words { LinkedWords }
 import ./lists { ListPanel, Listing, Outcome }
 import ./stage
 import ./thumbnail { Thumbnail }
@@ -91,7 +91,7 @@ view Member(id: Int) {
       if not @is_cuckoo and @eggs.first() is some(egg) {
         <Thumbnail egg={egg} label="Her first egg"/>
       }
-      <p class="who"><Words phrase={@name}/> <small>{@years}</small></p>
+      <p class="who"><LinkedWords phrase={@name}/> <small>{@years}</small></p>
     </div>
     if @is_cuckoo {
       for egg in @eggs {

@@ -1,7 +1,8 @@
 // The lists, one of which can be open, and the panel that they share.
 import ../marsh/kin
-import ./card { Words }
+import ./card
 import ./life
+import ./linked_words { LinkedWords }
 import ./panel { Panel }
 import ./stage
 import ./tools
@@ -62,7 +63,7 @@ pub view Outcome(egg: Size) {
 
   <p class="outcome">
     "With "
-    <Words phrase={@host}/>
+    <LinkedWords phrase={@host}/>
     if @oddness is some(figure) { ", oddness {figure}" }
     ", {@fate.map(ending => life.label(ending)) else "in the nest"}"
   </p>
