@@ -7,9 +7,13 @@
   --glass: rgb(10 27 29 / 0.9);
   --edge: rgb(255 244 214 / 0.16);
   --cream: #f7efd9;
+  --faint-text: #c5d3c4;
   --gold: #ffc83c;
   --alarm: #ff6a4d;
   --kin: #ff7ae0;
+
+  /* This far from the window's bottom is clear of the buttons there, such as a phone's tools. */
+  --above-buttons: 3.9rem;
 }
 
 html, body { margin: 0; height: 100%; overflow: hidden; background: #0d3338; }
@@ -62,5 +66,5 @@ dialog { width: 36rem; background: #0d2325; }
 
 /* On a phone, the tools are at the bottom, where a thumb can reach them. */
 @media (max-width: 44rem) {
-  .hint { bottom: calc(3.9rem + var(--undo-room)); max-width: calc(100% - 2.5rem); }
+  .hint { bottom: calc(var(--above-buttons) + var(--undo-room)); max-width: calc(100% - 2.5rem); }
 }

@@ -20,7 +20,7 @@ p { margin: 0; }
 .member { display: grid; gap: 0.3rem; margin: 0; padding: 0.35rem 0; border-top: 1px solid var(--edge); }
 .line { display: flex; align-items: center; gap: 0.6rem; }
 .who { flex: 1; display: flex; align-items: baseline; justify-content: space-between; gap: 0.5rem; font-weight: 600; }
-.who small { font-weight: 400; color: #c5d3c4; }
+.who small { font-weight: 400; color: var(--faint-text); }
 
 @media (max-width: 56rem) {
   .following { top: 4.2rem; }

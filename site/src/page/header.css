@@ -18,7 +18,7 @@
 /* The title gives way, so that it never pushes a button out of the window. */
 hgroup { justify-self: start; display: block; width: 100%; max-width: 15.5rem; overflow: hidden; }
 h1 { margin: 0; padding: 0.35rem 0.8rem 0; font-size: 1.2rem; line-height: 1.2; color: var(--cream); }
-.date { margin: 0; padding: 0 0.8rem 0.25rem; font-size: 0.8rem; color: #c5d3c4; white-space: nowrap; }
+.date { margin: 0; padding: 0 0.8rem 0.25rem; font-size: 0.8rem; color: var(--faint-text); white-space: nowrap; }
 .year-track > div { height: 3px; background: var(--gold); }
 
 .tools, .extras { display: flex; padding: 0.25rem; gap: 0.15rem; }

@@ -20,7 +20,7 @@ aside {
 .covered { visibility: hidden; }
 
 /* A long list stops short of the buttons at the bottom. */
-aside:has(:global(.rows)) { max-height: calc(100% - var(--below-header) - 3.9rem); }
+aside:has(:global(.rows)) { max-height: calc(100% - var(--below-header) - var(--above-buttons)); }
 
 .left { right: auto; left: 0.6rem; }
 
@@ -40,7 +40,7 @@ figcaption {
   text-align: center;
   font-size: 0.75rem;
   line-height: 1.2;
-  color: #c5d3c4;
+  color: var(--faint-text);
   pointer-events: none;
 }
 
@@ -50,12 +50,12 @@ figcaption {
 
 /* On a phone it's a sheet, which leaves room for a nest above it. */
 @media (max-width: 44rem) and (orientation: portrait) {
-  aside, .left { inset: auto 0.5rem calc(3.9rem + var(--undo-room)); width: auto; max-height: calc(100% - 16.3rem - var(--undo-room)); gap: 0.45rem; background: #0a1b1d; }
+  aside, .left { inset: auto 0.5rem calc(var(--above-buttons) + var(--undo-room)); width: auto; max-height: calc(100% - 16.3rem - var(--undo-room)); gap: 0.45rem; background: #0a1b1d; }
 
   /* A list's rows would move if it grew. */
   aside:has(:global(.rows)) { height: calc(46% - var(--undo-room)); }
 }
 
 @media (max-width: 44rem) and (orientation: landscape) {
-  aside, aside:has(:global(.rows)) { max-width: 55%; max-height: calc(100% - var(--below-header) - 3.9rem - var(--undo-room)); }
+  aside, aside:has(:global(.rows)) { max-width: 55%; max-height: calc(100% - var(--below-header) - var(--above-buttons) - var(--undo-room)); }
 }

@@ -1,11 +1,12 @@
-// A panel beside the marsh, with a portrait of an egg in it.
+// The panel beside the marsh that holds a card, a list or the easel, and the portrait that only an
+// egg's card and the easel put in it.
 import browser
 import icons { Icon }
 import shading { Vec2 }
 import ../marsh/land
 import ./keys
 
-// The canvas of the panel that's open, for the frame loop to draw on.
+// The canvas of the latest portrait, for the frame loop to draw on.
 pub var portrait: HTMLCanvasElement? = none
 
 // It opens on the side of the marsh that's away from an x. It keeps the arrows for its own

@@ -15,5 +15,5 @@
 
 /* On a phone, it's above the tools. */
 @media (max-width: 44rem) {
-  .undo-swap { bottom: 3.9rem; }
+  .undo-swap { bottom: var(--above-buttons); }
 }
