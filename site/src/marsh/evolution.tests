@@ -99,6 +99,14 @@ test "every marsh has five forgeries a year, of which some but not most hatch, a
   expect Set.of(marsh.warblers.map(host => host.genes.hue / 20)).size >= 4
 }
 
+test "over twenty years, hosts throw out a few of the warblers' eggs, but only a few" {
+  set_time_limit(2m)
+  var marsh = Marsh(each(1..6))
+  marsh.run_for(season.year_seconds * F64(year_count))
+  eggs = marsh.commons.ledger.eggs
+  expect 2 <= eggs.count(egg => egg.mother is :warbler(_) and egg.fate == Fate.thrown_out) < 40
+}
+
 test "a cuckoo's daughter is more like her foster mother than her own egg was" {
   set_time_limit(2m)
   var gains = List<Int>()

@@ -49,20 +49,6 @@ test "by the end of hatching, every egg has met its fate" (seed: u8) {
   expect marsh.commons.ledger.eggs.all(egg => egg.fate is not none)
 }
 
-test "over twenty years, neither side wins, and the marsh stays colorful" {
-  set_time_limit(2m)
-  var marsh = Marsh(each(1..6))
-  marsh.run_for(season.year_seconds * 20)
-  eggs = marsh.commons.ledger.eggs
-  forgeries = eggs.filter(egg => egg.mother is :cuckoo(_))
-  fooled = forgeries.count(egg => egg.fate == ledger.Fate.hatched)
-  expect forgeries.size >= 100 and forgeries.size / 8 < fooled < forgeries.size / 2
-  expect 2
-    <= eggs.count(egg => egg.mother is :warbler(_) and egg.fate == ledger.Fate.thrown_out)
-    < 40
-  expect Set.of(marsh.warblers.map(host => host.genes.hue / 20)).size >= 4
-}
-
 test "a host keeps the memory of her first clutch for life" {
   var marsh = Marsh(1)
   marsh.run_for(Season.laying.ends)
@@ -73,14 +59,13 @@ test "a host keeps the memory of her first clutch for life" {
 }
 
 test "the decoy frightens the host that it hangs over, and she calms down once it's put away" {
-  var marsh = Marsh(1)
+  var marsh = without_cuckoos(1)
   marsh.fly_decoy(land.nest_at(4), 0)
   marsh.run_for(12)
   expect marsh.warblers[4].mind.suspicion >= 75
-  expect marsh.warblers[..4].all(host => host.mind.suspicion <= 25)
+  expect marsh.warblers[..4].all(host => host.mind.suspicion == 0)
 
   marsh.fly_decoy(none, 0)
-  marsh.cuckoos.clear()
   marsh.run_for(61)
   expect marsh.warblers[4].mind.suspicion == 0
 }
@@ -121,8 +106,7 @@ test "no cuckoo comes to a nest unnoticed while its host is at home" {
 }
 
 test "two hosts with unlike eggs each throw out the one that's swapped into her nest" {
-  var marsh = Marsh(1)
-  marsh.cuckoos.clear()
+  var marsh = without_cuckoos(1)
   marsh.run_for(Season.laying.ends)
   by_hue = marsh.warblers.sorted_by(host => host.genes.hue)
   (red, blue) = (ledger.seats_in(by_hue[0].nest)[1], ledger.seats_in(by_hue[17].nest)[3])
@@ -148,8 +132,7 @@ test "a host whose nest is robbed all year stops laying in time for the year to 
 }
 
 test "a good painting hatches and takes over the nest, and a bad one is thrown out" {
-  var marsh = Marsh(1)
-  marsh.cuckoos.clear()
+  var marsh = without_cuckoos(1)
   marsh.run_for(Season.laying.ends)
   model = marsh.warblers[3].genes
   copied = Pattern.painted(model.hue, model.depth, Pattern.laid(model, 7).marks())
@@ -181,8 +164,7 @@ fn egg_of_oddness(host: Warbler, oddness: Int) -> Pattern {
 // The decoy hangs over nest 3 for six seconds from `decoy_at`, and the egg in that nest's last seat
 // is replaced just before the hatching.
 fn fate_of_late_egg(mother: Mother, oddness: Int, decoy_at: F64) -> ledger.Fate? {
-  var marsh = Marsh(1), id = 0
-  marsh.cuckoos.clear()
+  var marsh = without_cuckoos(1), id = 0
   for tenth in 0..550 {
     is_flying = decoy_at <= marsh.now < decoy_at + 6
     marsh.fly_decoy(if is_flying { land.nest_at(3) } else { none }, 0)
@@ -229,36 +211,4 @@ pub fn rob_nest(edit marsh: Marsh, nest: NestId) {
 pub fn forge(edit marsh: Marsh, nest: NestId) {
   forgery = Pattern.laid(marsh.warblers[nest].genes, 1)
   marsh.commons.lay(ledger.seats_in(nest)[0], :cuckoo(ledger.nest_count), forgery)
-}
-
-// What a viewer can do, and when.
-type Meddling =
-  | wait(quarter_seconds: u8)
-  | swap(Seat, Seat)
-  | paint(NestId, look.Level)
-  | fly(NestId?)
-
-test "whatever the viewer does, no egg's history is rewritten, and the years go on" (
-  seed: u8,
-  steps: List<Meddling>,
-) {
-  set_time_limit(2m)
-  var marsh = Marsh(seed)
-  for step in steps[..min(steps.size, 30)] + [:wait(255)] {
-    before = marsh.commons.ledger.eggs
-    match step {
-      :wait(time) => marsh.run_for(F64(time) / 4)
-      :swap(from, to) => marsh.swap(from, to, land.seat_at(to))
-      :paint(nest, hue) => _ = marsh.slip_in(nest, Pattern.painted(hue, 50, []))
-      :fly(nest) => marsh.fly_decoy(nest.map(land.nest_at), 1)
-    }
-
-    for id, egg in before {
-      after = marsh.commons.ledger.eggs[id]
-      expect after.mother == egg.mother and after.pattern == egg.pattern
-      expect egg.fate is none or after == egg
-    }
-  }
-
-  expect marsh.shore.size == marsh.commons.ledger.year - 1 >= 1
 }

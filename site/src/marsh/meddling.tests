@@ -12,7 +12,12 @@ import ./land
 import ./marsh { Marsh, misattribute }
 import ./season { Season }
 
-type Move = tick | swap(Seat, Seat) | paint(NestId, Pattern) | fly(NestId?)
+type Move =
+  | tick
+  | wait(quarter_seconds: u8)
+  | swap(Seat, Seat)
+  | paint(NestId, Pattern)
+  | fly(NestId?)
 
 // The viewer meddles about once a second, and keeps to a few nests so that the moves pile up. The
 // paintings are near misses, whose verdicts turn on a host's suspicion.
@@ -33,6 +38,7 @@ fn next_move(marsh: Marsh, edit rng: Rng) -> Move {
 fn make(move: Move, edit marsh: Marsh) {
   match move {
     :tick => marsh.run_for(tick_seconds)
+    :wait(time) => marsh.run_for(F64(time) / 4)
     :swap(from, to) => marsh.swap(from, to, land.seat_at(to))
     :paint(nest, pattern) => _ = marsh.slip_in(nest, pattern)
     :fly(nest) => marsh.fly_decoy(nest.map(land.nest_at), 1)
@@ -44,6 +50,26 @@ fn marsh_after(years: Int, seed: Int) -> Marsh {
   var marsh = Marsh(seed)
   marsh.run_for(season.year_seconds * F64(years) + tick_seconds / 2)
   marsh
+}
+
+// These may be any moves at all, where `next_move` keeps to a few nests and to near misses.
+test "whatever the viewer does, no egg's history is rewritten, and the years go on" (
+  seed: u8,
+  moves: List<Move>,
+) {
+  set_time_limit(2m)
+  var marsh = Marsh(seed)
+  for move in moves[..min(moves.size, 30)] + [:wait(255)] {
+    before = marsh.commons.ledger.eggs
+    make(move, edit marsh)
+    for id, egg in before {
+      after = marsh.commons.ledger.eggs[id]
+      expect after.mother == egg.mother and after.pattern == egg.pattern
+      expect egg.fate is none or after == egg
+    }
+  }
+
+  expect marsh.shore.size == marsh.commons.ledger.year - 1 >= 1
 }
 
 fn thrown_out(marsh: Marsh) -> List<Size> {

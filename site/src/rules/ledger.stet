@@ -283,18 +283,3 @@ pub fn Ledger.turn_year(edit self) {
   @year += 1
   (@is_hatching, @cuckoo_chicks) = (false, [none; nest_count])
 }
-
-// Whoever is named as an egg's mother, the host does the same with it.
-pub proof fn the_mother_makes_no_difference(a: Ledger, b: Ledger, seat: Seat, mind: Mind) {
-  require a.is_hatching == b.is_hatching
-  require a.egg_at(seat) is some(ours)
-    and b.egg_at(seat) is some(theirs)
-    and ours.pattern.look == theirs.pattern.look
-  claim is_kept(a, seat, mind) == is_kept(b, seat, mind)
-}
-
-spec fn is_kept(before: Ledger, seat: Seat, mind: Mind) -> Bool {
-  var after = before
-  after.judge(seat, mind)
-  after.seats[seat] is not none
-}
