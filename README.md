@@ -10,7 +10,7 @@ You need Stet, and a browser that has WebGPU.
 
     stet run     # serves the page at http://127.0.0.1:8080
     stet prove   # proves the claims
-    stet test    # runs the tests, which takes about twenty minutes, since many draw in software
+    stet test    # runs the tests, which takes up to half an hour, since many draw in software
 
 Each visit gets a new marsh, unless the address has a seed. Nothing is saved, so a reload starts afresh.
 
